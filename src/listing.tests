@@ -1,4 +1,4 @@
-fn riverside(price: Price) -> Listing { Listing { price, neighborhood: "Riverside" } }
+import ./samples { riverside }
 
 test "a price range includes both its ends" {
   query = Query { lowest: 300, highest: 500 }

@@ -1,0 +1,124 @@
+// One replica's log, and the catalog that its committed entries add up to.
+import ./listing { Catalog, Home, Listing }
+
+pub type Term = Size
+
+// Position n is the point just after the log's nth entry, so an empty log ends at 0.
+pub type Position = Size
+
+pub type RequestId = Size
+
+// A listing of none withdraws the home.
+pub data Change { id: RequestId, home: Home, listing: Listing? }
+
+// An entry with no change opens a leader's term.
+pub data Entry { term: Term, change: Change? = none }
+
+// Names an entry. Two logs that have the same stamp are the same up to its position.
+pub data Stamp { position: Position, term: Term }
+
+// A home's listing at a position, which is whatever the last change to it says.
+pub spec fn listing_at(log: [Entry], position: Int, home: Home) -> Listing? {
+  if position <= 0 or position > log.size { return none }
+  if log[position - 1].change is some(change) and change.home == home { return change.listing }
+  listing_at(log, position - 1, home)
+}
+
+pub spec fn term_in(log: [Entry], position: Int) -> Term {
+  if 1 <= position <= log.size { log[position - 1].term } else { 0 }
+}
+
+// Both logs reach the position, and they're the same up to it.
+pub spec fn agree_up_to(a: [Entry], b: [Entry], position: Int) -> Bool {
+  position <= a.size and position <= b.size and every i in 0..position { a[i] == b[i] }
+}
+
+pub proof fn same_listing(a: [Entry], b: [Entry], position: Int, home: Home) {
+  require agree_up_to(a, b, position)
+  claim listing_at(a, position, home) == listing_at(b, position, home)
+}
+
+// The entries after `applied` are pending. A later leader may still replace them.
+pub type Journal {
+  pub readonly entries: List<Entry> = [],
+  pub readonly applied: Position = 0,
+  pub readonly catalog: Catalog = Map(),
+}
+  claim @applied <= @entries.size
+  // The catalog shows every applied change, and no pending one.
+  claim every home: Home { @catalog.get(home) == listing_at(@entries, @applied, home) }
+  // An applied entry is never changed or taken back.
+  claim every method {
+    @applied >= old @applied and agree_up_to(@entries, old @entries, old @applied)
+  }
+
+pub fn Journal.new() -> Journal { Journal {} }
+
+pub fn Journal.stamp_at(self, position: Position) -> Stamp {
+  require position <= @entries.size
+
+  Stamp { position, term: if position == 0 { 0 } else { @entries[position - 1].term } }
+}
+
+pub fn Journal.last_stamp(self) -> Stamp { @stamp_at(@entries.size) }
+
+pub fn Journal.has(self, stamp: Stamp) -> Bool {
+  stamp.position <= @entries.size and @stamp_at(stamp.position) == stamp
+}
+
+pub fn Journal.append(edit self, take entry: Entry) {
+  claim @entries == old @entries + [old entry] and @applied == old @applied
+
+  spec before = @entries
+  @entries.push(entry)
+  prove every home: Home {
+    listing_at(@entries, @applied, home) == listing_at(before, @applied, home)
+  } by {
+    same_listing(@entries, before, @applied, home)
+  }
+}
+
+// Stores the leader's entries, which follow the position `after`. Only a conflict removes entries,
+// so a late copy of an earlier message can't shorten the log.
+pub fn Journal.merge(edit self, after: Position, entries: [Entry]) {
+  require after <= @entries.size
+  claim @applied == old @applied
+
+  var shared = 0
+  while shared < entries.size
+      and after + shared < @entries.size
+      and @entries[after + shared].term == entries[shared].term {
+    shared += 1
+  }
+
+  if shared == entries.size { return }
+  if after + shared < @applied { panic("a leader's log conflicts with an applied entry") }
+  spec before = @entries
+  @entries.truncate(after + shared)
+  @entries.extend(entries[shared..])
+  prove every home: Home {
+    listing_at(@entries, @applied, home) == listing_at(before, @applied, home)
+  } by {
+    same_listing(@entries, before, @applied, home)
+  }
+}
+
+// The caller has to know that the position is committed.
+pub fn Journal.apply_up_to(edit self, position: Position) {
+  require position <= @entries.size
+  claim @entries == old @entries and @applied == max(old @applied, position)
+
+  while @applied < position {
+    invariant every home: Home { @catalog.get(home) == listing_at(@entries, @applied, home) }
+
+    if @entries[@applied].change is some(change) {
+      if change.listing is some(listing) {
+        @catalog[change.home] = listing
+      } else {
+        @catalog.swap_remove(change.home)
+      }
+    }
+
+    @applied += 1
+  }
+}
