@@ -1,0 +1,92 @@
+// The client's rule for a search: what to wait for, and when to answer.
+import ./cluster { NodeId, is_majority }
+import ./journal { Stamp }
+import ./report { Pending, Report, Snapshot }
+
+// A change is settled once its position is committed, whether to it or to another entry. It's also
+// settled once a later term has committed anything, because terms never go down along a log.
+// Without that, a search could wait forever on a fallen leader's change that's past the log's end.
+pub fn is_settled(change: Stamp, committed: Stamp) -> Bool {
+  change.position <= committed.position or change.term < committed.term
+}
+
+pub data Answer { from: NodeId, snapshot: Snapshot }
+
+pub type Search {
+  // The first report of each node in the first majority to reply. Later reports add nothing to wait
+  // for, so a steady stream of new changes can't hold a search up.
+  pub readonly reports: List<Report?>,
+  // The furthest snapshot in any report.
+  pub readonly latest: Answer?,
+}
+  claim every heard in @reports {
+    if heard is some(report) {
+      @latest is some(latest) and latest.snapshot.stamp.position >= report.snapshot.stamp.position
+    }
+  }
+
+pub fn Search.new(node_count: Size) -> Search {
+  Search { reports: List.filled(node_count, none), latest: none }
+}
+
+pub fn Search.has_majority(self) -> Bool {
+  is_majority(@reports.count(report => report is not none), @reports.size)
+}
+
+// The report has to have been made after the search started.
+pub fn Search.hear(edit self, from: NodeId, take report: Report) {
+  require from < @reports.size
+
+  // Once a majority has replied, the list of changes to wait for is closed.
+  claim if (old self).has_majority() { identical(@reports, old @reports) }
+
+  is_furthest = if @latest is some(latest) {
+    report.snapshot.stamp.position > latest.snapshot.stamp.position
+  } else {
+    true
+  }
+
+  is_wanted = @reports[from] is none and not @has_majority()
+  if is_furthest { @latest = Answer { from, snapshot: report.snapshot } }
+  if is_wanted { @reports[from] = report }
+}
+
+// Returns none while the search has to wait.
+pub fn Search.answer(self) -> Answer? {
+  // A search waits for a majority, and for the changes that it reported. It waits for nothing else.
+  claim (result is not none)
+    == (@has_majority() and @latest is some(latest) and every heard in @reports {
+      if heard is some(report) {
+        every change in report.pending { is_settled(change.stamp, latest.snapshot.stamp) }
+      }
+    })
+
+  claim result is none or identical(result, @latest)
+
+  latest = try @latest
+  if not @has_majority() { return none }
+  for heard in @reports {
+    report = heard else continue
+    if report.pending.any(change => not is_settled(change.stamp, latest.snapshot.stamp)) {
+      return none
+    }
+  }
+
+  latest
+}
+
+// The reported changes that aren't known to be settled, each once.
+pub fn Search.unsettled(self) -> List<Pending> {
+  latest = @latest else return []
+  var seen = Set<Stamp>(), unsettled = List<Pending>()
+  for heard in @reports {
+    report = heard else continue
+    for change in report.pending {
+      if is_settled(change.stamp, latest.snapshot.stamp) or seen.has(change.stamp) { continue }
+      seen.add(change.stamp)
+      unsettled.push(change)
+    }
+  }
+
+  unsettled
+}
