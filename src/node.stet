@@ -1,16 +1,28 @@
 // The rules by which nodes choose a leader and copy its log, which are Raft's. They have no clock,
 // and they're safe whenever they're called. server.stet decides when.
 import ./cluster { NodeId, is_majority }
-import ./journal { Entry, Journal, Stamp, Term }
+import ./journal { Change, Entry, Journal, Position, RequestId, Stamp, Term }
 
 pub data Message { from: NodeId, to: NodeId, term: Term, body: Body }
 
-pub type Body = vote_request(last: Stamp) | vote
+pub type Body =
+  | vote_request(last: Stamp)
+  | vote
+  | append(previous: Stamp, entries: List<Entry>)  // with no entries, this is a heartbeat
+  | stored(position: Position)  // the follower's log is the leader's, up to this position
+  | mismatch(applied: Position)  // the follower lacks `previous`, so resend from here
+  | committed(stamp: Stamp)  // a commit notice
 
 pub type Role =
   | follower
   | candidate(votes: List<Bool>)  // by node
-  | leader
+  | leader(Leadership)
+
+pub data Leadership {
+  stored: List<Position>,               // by node, how much of the log it's known to have
+  sent: List<Position>,                 // by node, how much it has been sent
+  positions: Map<RequestId, Position>,  // where each change is in the log
+}
 
 // All but the role is on the node's disk, and is saved before any message is sent.
 pub type Node {
@@ -29,7 +41,7 @@ pub fn Node.new(id: NodeId, node_count: Size) -> Node {
   Node { id, node_count, journal: Journal() }
 }
 
-pub fn Node.is_leader(self) -> Bool { @role is :leader }
+pub fn Node.is_leader(self) -> Bool { @role is :leader(_) }
 
 pub fn Node.peers(self) -> List<NodeId> {
   List.filled_by(@node_count, peer => NodeId(peer)).filter(peer => peer != @id)
@@ -46,17 +58,51 @@ pub fn Node.campaign(edit self) -> List<Message> {
   @peers().map(peer => @message_to(peer, :vote_request(@journal.last_stamp())))
 }
 
+// Adds the change to the leader's log, unless it's there already, and returns its position.
+pub fn Node.propose(edit self, change: Change) -> Position {
+  if edit @role is :leader(leadership) {
+    if leadership.positions.get(change.id) is some(position) { return position }
+    @journal.append(Entry { term: @term, change })
+    leadership.positions[change.id] = @journal.entries.size
+    leadership.stored[@id] = @journal.entries.size
+    return @journal.entries.size
+  }
+
+  panic("only a leader takes changes")
+}
+
+pub fn Node.has_unsent(self, peer: NodeId) -> Bool {
+  @role is :leader(leadership) and leadership.sent[peer] < @journal.entries.size
+}
+
+// The leader supposes that these entries arrive. If they don't, the next message is a mismatch.
+pub fn Node.send_entries(edit self, peer: NodeId) -> Message {
+  if edit @role is :leader(leadership) {
+    after = replace(edit leadership.sent[peer], @journal.entries.size)
+    return @message_to(peer, :append(@journal.stamp_at(after), @journal.entries[after..]))
+  }
+
+  panic("only a leader sends entries")
+}
+
+pub fn Node.commit_notice(self, peer: NodeId) -> Message {
+  @message_to(peer, :committed(@journal.stamp_at(@journal.applied)))
+}
+
 // Returns the reply, if there is one.
 pub fn Node.receive(edit self, message: Message) -> Message? {
   if message.term > @term { @follow_term(message.term) }
   if message.term < @term { return none }
   match message.body {
-    :vote_request(last) => @consider_candidate(message.from, last)
-    :vote => {
-      @count_vote(message.from)
-      none
-    }
+    :vote_request(last) => return @consider_candidate(message.from, last)
+    :vote => @count_vote(message.from)
+    :append(previous, entries) => return @store(message.from, previous, entries)
+    :stored(position) => @count_copy(message.from, position)
+    :mismatch(applied) => @resend_from(message.from, applied)
+    :committed(stamp) => if @journal.has(stamp) { @journal.apply_up_to(stamp.position) }
   }
+
+  none
 }
 
 fn Node.message_to(self, to: NodeId, take body: Body) -> Message {
@@ -89,5 +135,52 @@ fn Node.count_vote(edit self, voter: NodeId) {
 // The opening entry settles whatever earlier leaders left pending, even if no client writes again.
 fn Node.take_office(edit self) {
   @journal.append(Entry { term: @term })
-  @role = :leader
+  var stored = List.filled(@node_count, Position(0))
+  stored[@id] = @journal.entries.size
+  sent = List.filled(@node_count, Position(@journal.entries.size - 1))
+  @role = :leader(Leadership { stored, sent, positions: positions_in(@journal.entries) })
+}
+
+fn positions_in(entries: [Entry]) -> Map<RequestId, Position> {
+  var positions = Map<RequestId, Position>()
+  for index, entry in entries {
+    if entry.change is some(change) { positions[change.id] = index + 1 }
+  }
+
+  positions
+}
+
+fn Node.store(edit self, leader: NodeId, previous: Stamp, entries: [Entry]) -> Message {
+  @role = :follower
+  if not @journal.has(previous) { return @message_to(leader, :mismatch(@journal.applied)) }
+  @journal.merge(previous.position, entries)
+  @message_to(leader, :stored(previous.position + entries.size))
+}
+
+fn Node.resend_from(edit self, peer: NodeId, applied: Position) {
+  if edit @role is :leader(leadership) {
+    leadership.sent[peer] = max(leadership.stored[peer], applied)
+  }
+}
+
+fn Node.count_copy(edit self, peer: NodeId, position: Position) {
+  if edit @role is :leader(leadership) {
+    leadership.stored[peer] = max(leadership.stored[peer], position)
+    on_majority = furthest_on_majority(leadership.stored)
+
+    // An earlier term's entry can still be replaced, even when a majority has it. It's committed
+    // only along with one from this term.
+    if @journal.stamp_at(on_majority).term == @term { @journal.apply_up_to(on_majority) }
+  }
+}
+
+fn furthest_on_majority(stored: [Position]) -> Position {
+  var furthest: Position = 0
+  for position in stored {
+    if position > furthest and is_majority(stored.count(each => each >= position), stored.size) {
+      furthest = position
+    }
+  }
+
+  furthest
 }

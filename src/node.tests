@@ -45,3 +45,61 @@ test "a leader steps down for a later term, but doesn't vote for a log that's be
   elect(edit nodes, 1, [0])
   expect nodes.all(node => not node.is_leader()) and nodes[0].term == 2
 }
+
+fn withdrawal(id: RequestId) -> Change { Change { id, home: "elm", listing: none } }
+
+// Two rounds, since the first may be a mismatch.
+fn replicate(edit nodes: List<Node>, leader: NodeId, followers: [NodeId]) {
+  for follower in followers + followers {
+    message = nodes[leader].send_entries(follower)
+    deliver(edit nodes, [message], followers)
+  }
+}
+
+test "a change is committed once a majority has it, and followers apply it on notice" {
+  var nodes = cluster_of(5)
+  elect(edit nodes, 0, [1, 2])
+  expect nodes[0].propose(withdrawal(1)) == 2
+  replicate(edit nodes, 0, [1])
+  expect nodes[0].journal.applied == 0
+  replicate(edit nodes, 0, [2])
+  expect nodes.map(node => node.journal.applied) == [2, 0, 0, 0, 0]
+
+  notices = nodes[0].peers().map(peer => nodes[0].commit_notice(peer))
+  deliver(edit nodes, notices, [1, 2, 3, 4])
+  expect nodes.map(node => node.journal.applied) == [2, 2, 2, 0, 0]
+}
+
+test "a change that's sent again is in the log once, even under a new leader" {
+  var nodes = cluster_of(3)
+  elect(edit nodes, 0, [1])
+  expect nodes[0].propose(withdrawal(1)) == 2 and nodes[0].propose(withdrawal(1)) == 2
+  replicate(edit nodes, 0, [1])
+  elect(edit nodes, 1, [2])
+  expect nodes[1].propose(withdrawal(1)) == 2 and nodes[1].journal.entries.size == 3
+}
+
+test "a fallen leader's uncommitted change is replaced, and never applied" {
+  var nodes = cluster_of(3)
+  elect(edit nodes, 0, [1, 2])
+  replicate(edit nodes, 0, [1, 2])
+  _ = nodes[0].propose(withdrawal(1))
+  elect(edit nodes, 1, [2])
+  replicate(edit nodes, 1, [2])
+
+  deliver(edit nodes, [nodes[1].commit_notice(0)], [0])
+  expect nodes[0].journal.applied == 1
+  replicate(edit nodes, 1, [0])
+  expect nodes[0].journal.entries == [Entry { term: 1 }, Entry { term: 2 }]
+}
+
+test "an earlier term's entry isn't committed just because a majority has it" {
+  var nodes = cluster_of(3)
+  elect(edit nodes, 0, [1])
+  elect(edit nodes, 0, [1])
+  first_entry = Body.append(Stamp { position: 0, term: 0 }, [Entry { term: 1 }])
+  deliver(edit nodes, [Message { from: 0, to: 1, term: 2, body: first_entry }], [1])
+  expect nodes[1].journal.entries.size == 1 and nodes[0].journal.applied == 0
+  replicate(edit nodes, 0, [1])
+  expect nodes[0].journal.applied == 2
+}
