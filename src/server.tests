@@ -1,0 +1,51 @@
+fn servers_of(seed: Int) -> List<Server> {
+  List.filled_by(3, id => Server(id, 3, random.stream(seed, id)))
+}
+
+// Runs the servers on a network with no delay, and returns what they sent to clients.
+fn run_between(edit servers: List<Server>, from_ms: Int, to_ms: Int) -> List<Reply> {
+  var replies = List<Reply>()
+  for ms in from_ms..to_ms {
+    now = Duration.from_ms(ms)
+    for id in 0..servers.size {
+      for packet in servers[id].tick(now) {
+        if packet is :reply(_, reply) { replies.push(reply) }
+        var next: Message? = if packet is :peer(message) { message } else { none }
+        while next.take() is some(message) { next = servers[message.to].receive(message, now) }
+      }
+    }
+  }
+
+  replies
+}
+
+fn leader_of(servers: [Server]) -> Int {
+  servers.find_where(server => server.node.is_leader()) else panic("no leader was elected")
+}
+
+test "servers elect one leader by themselves, whose heartbeats keep it in office" (seed: Int) {
+  var servers = servers_of(seed)
+  _ = run_between(edit servers, 0, 900)
+  expect servers.count(server => server.node.is_leader()) == 1
+  expect servers.all(server => server.node.term == 1 and server.node.journal.applied == 1)
+}
+
+test "a change is confirmed only when it's committed, and again if it's sent again" {
+  var servers = servers_of(1)
+  _ = run_between(edit servers, 0, 400)
+  leader = leader_of(servers)
+  request = Request.submit(Change { id: 7, home: "elm", listing: none })
+  expect servers[(leader + 1) % 3].serve(request) is none
+  expect servers[leader].serve(request) is none
+  expect run_between(edit servers, 400, 500) == [:done(7, 2)]
+  expect servers[leader].serve(request) == :done(7, 2)
+}
+
+test "the leader reports on a search only as a last resort" {
+  var servers = servers_of(1)
+  _ = run_between(edit servers, 0, 400)
+  leader = leader_of(servers)
+  expect servers[leader].serve(:search(1, Query {}, false)) == :leading(1)
+  expect servers[leader].serve(:search(1, Query {}, true)) is some(:report(1, _))
+  expect servers[(leader + 1) % 3].serve(:search(1, Query {}, false)) is some(:report(1, _))
+}
