@@ -1,0 +1,145 @@
+// The agency's client: whom it asks, when it asks again, and when it gives up.
+import ./cluster { NodeId }
+import ./journal { Change, Position, RequestId }
+import ./listing { Query }
+import ./report { Pending, Report }
+import ./search { Answer, Search }
+import ./server { Packet, Reply, Request }
+
+const change_retry_interval = 50ms
+const search_retry_interval = 20ms
+const last_resort_after = 200ms
+
+pub data OpenChange { change: Change, started: Duration, retry_at: Duration }
+
+pub data OpenSearch {
+  id: RequestId,
+  query: Query,
+  started: Duration,
+  retry_at: Duration,
+  search: Search,
+  quorum: Quorum? = none,
+}
+
+// When a majority had replied, and what was then left to wait for.
+pub data Quorum { at: Duration, awaited: List<Pending> }
+
+// How a request ended. It has none if the client gave up, and such a change may still happen.
+pub type Outcome = changed(OpenChange, Position?) | searched(OpenSearch, Answer?)
+
+pub type Client {
+  node_count: Size,
+  patience: Duration,
+  leader: NodeId = 0,  // only a guess
+  changes: Map<RequestId, OpenChange> = Map(),
+  searches: Map<RequestId, OpenSearch> = Map(),
+}
+
+pub fn Client.new(node_count: Size, patience: Duration) -> Client {
+  require node_count >= 3
+
+  Client { node_count, patience }
+}
+
+pub fn Client.is_open(self, id: RequestId) -> Bool { @changes.has(id) or @searches.has(id) }
+
+pub fn Client.is_idle(self) -> Bool { @changes.is_empty() and @searches.is_empty() }
+
+pub fn Client.start_change(edit self, change: Change, now: Duration) -> List<Packet> {
+  @changes[change.id] = OpenChange { change, started: now, retry_at: now + change_retry_interval }
+  [:request(@leader, :submit(change))]
+}
+
+// The id has to be new, or a report from before the search started could be taken for a fresh one.
+pub fn Client.start_search(edit self, id: RequestId, query: Query, now: Duration) -> List<Packet> {
+  retry_at = now + search_retry_interval
+  @searches[id] = OpenSearch { id, query, started: now, retry_at, search: Search(@node_count) }
+
+  // Each search begins with a different follower, to spread the load.
+  followers = @followers()
+  majority = List.filled_by(@node_count / 2 + 1, at => followers[(id + at) % followers.size])
+  to_each(majority, :search(id, query, false))
+}
+
+pub fn Client.receive(edit self, from: NodeId, take reply: Reply, now: Duration) -> Outcome? {
+  match take reply {
+    :done(id, position) => {
+      open = try @changes.swap_remove(id)
+      @leader = from
+      :changed(open, position)
+    }
+    :report(id, report) => @hear(id, from, report, now)
+    :leading(_) => {
+      @leader = from
+      none
+    }
+  }
+}
+
+// Any message can be lost, and the leader may have changed, so a retry goes to more nodes.
+pub fn Client.retry(edit self, now: Duration) -> List<Packet> {
+  var packets = List<Packet>()
+  everyone = List.filled_by(@node_count, id => NodeId(id))
+  followers = @followers()
+  for _, edit open in @changes {
+    if now < open.retry_at { continue }
+    open.retry_at = now + change_retry_interval
+    packets.append(to_each(everyone, :submit(open.change)))
+  }
+
+  for id, edit open in @searches {
+    if now < open.retry_at { continue }
+    open.retry_at = now + search_retry_interval
+    is_last_resort = open.quorum is none and now - open.started >= last_resort_after
+    asked = if is_last_resort { everyone[..] } else { followers[..] }
+    packets.append(to_each(asked, :search(id, open.query, is_last_resort)))
+  }
+
+  packets
+}
+
+// Ends the requests that have been open for too long. A search never falls back on an old answer.
+pub fn Client.give_up(edit self, now: Duration) -> List<Outcome> {
+  cutoff = now - @patience
+  var outcomes = List<Outcome>()
+  for _, open in @changes {
+    if open.started <= cutoff { outcomes.push(:changed(open, none)) }
+  }
+
+  for _, open in @searches {
+    if open.started <= cutoff { outcomes.push(:searched(open, none)) }
+  }
+
+  if not outcomes.is_empty() {
+    @changes.retain((_, open) => open.started > cutoff)
+    @searches.retain((_, open) => open.started > cutoff)
+  }
+
+  outcomes
+}
+
+fn Client.hear(
+  edit self,
+  id: RequestId,
+  from: NodeId,
+  take report: Report,
+  now: Duration,
+) -> Outcome? {
+  edit open = try @searches.get(id)
+  open.search.hear(from, report)
+  if open.quorum is none and open.search.has_majority() {
+    open.quorum = Quorum { at: now, awaited: open.search.unsettled() }
+  }
+
+  answer = try open.search.answer()
+  finished = @searches.swap_remove(id) else panic("the search was open")
+  :searched(finished, answer)
+}
+
+fn Client.followers(self) -> List<NodeId> {
+  List.filled_by(@node_count, id => NodeId(id)).filter(id => id != @leader)
+}
+
+fn to_each(nodes: [NodeId], request: Request) -> List<Packet> {
+  nodes.map(to => Packet.request(to, request))
+}

@@ -1,0 +1,50 @@
+import ./report { report_on }
+import ./samples { journal_of, listed }
+
+fn recipients(packets: [Packet]) -> List<Int> {
+  packets.filter_map(packet => if packet is :request(to, _) { Int(to) } else { none })
+}
+
+fn elm_report(id: RequestId, applied: Position) -> Reply {
+  :report(id, report_on(journal_of([listed(1, "elm", 400)], applied), Query {}))
+}
+
+test "a search asks a majority, then all the followers, and only at last the leader" {
+  var client = Client(5, 5s)
+  expect recipients(client.start_search(2, Query {}, 0ms)) == [3, 4, 1]
+  expect client.retry(19ms) == []
+  expect recipients(client.retry(20ms)) == [1, 2, 3, 4]
+  expect client.retry(200ms) == to_each([0, 1, 2, 3, 4], :search(2, Query {}, true))
+}
+
+test "a search that has its majority leaves the leader alone, however long it waits" {
+  var client = Client(3, 5s)
+  _ = client.start_search(1, Query {}, 0ms)
+  for node in [1, 2] { expect client.receive(node, elm_report(1, 0), 5ms) is none }
+  expect client.retry(4s) == to_each([1, 2], :search(1, Query {}, false))
+  expect client.receive(2, elm_report(1, 1), 4s) is some(:searched(_, some(_)))
+  expect client.is_idle()
+}
+
+test "a late report for one search doesn't count toward the next" {
+  var client = Client(3, 5s)
+  _ = client.start_search(2, Query {}, 0ms)
+  for node in [1, 2] { expect client.receive(node, elm_report(1, 1), 5ms) is none }
+  expect client.is_open(2)
+}
+
+test "the client learns who leads" {
+  var client = Client(3, 5s)
+  _ = client.receive(2, :leading(1), 0ms)
+  expect recipients(client.start_search(2, Query {}, 0ms)) == [0, 1]
+  expect recipients(client.start_change(Change { id: 3, home: "elm", listing: none }, 0ms)) == [2]
+}
+
+test "a change is sent again until the client gives up" {
+  var client = Client(3, 5s)
+  _ = client.start_change(Change { id: 1, home: "elm", listing: none }, 0ms)
+  expect recipients(client.retry(50ms)) == [0, 1, 2]
+  expect client.give_up(4999ms).is_empty()
+  expect client.give_up(5s) is [:changed(_, none)]
+  expect client.is_idle()
+}
