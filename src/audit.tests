@@ -1,0 +1,52 @@
+import ./samples { journal_of, riverside }
+
+fn entry(id: RequestId, home: Str, listing: Listing?) -> Entry {
+  Entry { term: 1, change: Change { id, home, listing } }
+}
+
+fn audit_of(journals: [Journal]) -> Audit {
+  var audit = Audit(journals.size)
+  audit.observe(journals.map(journal => View { journal, leads: none }))
+  audit
+}
+
+fn snapshot(position: Position, homes: [Str]) -> Snapshot {
+  Snapshot {
+    stamp: Stamp { position, term: 1 },
+    homes: Map.of(homes, home => (Text(home), riverside(400))),
+  }
+}
+
+test "the audit refuses stale and uncommitted answers, and accepts the right ones" {
+  log = [
+    entry(1, "elm", riverside(400)),
+    entry(2, "oak", riverside(900)),
+    entry(3, "elm", none),
+    entry(4, "ash", riverside(400)),
+  ]
+  audit = audit_of([journal_of(log, 3)])
+  query = Query { highest: 500 }
+  expect audit.check_answer(query, snapshot(3, []), 3) succeeds
+  expect audit.check_answer(query, snapshot(1, ["elm"]), 2) succeeds
+  expect audit.check_answer(query, snapshot(2, ["elm"]), 3) fails :stale_read
+  expect audit.check_answer(query, snapshot(3, ["ash"]), 3) fails :uncommitted_read
+  expect audit.check_answer(query, snapshot(4, []), 3) fails :uncommitted_read
+}
+
+test "the audit refuses a receipt for a change that isn't committed" {
+  audit = audit_of([journal_of([entry(1, "elm", none), entry(2, "elm", none)], 1)])
+  expect audit.check_receipt(Change { id: 1, home: "elm", listing: none }, 1) succeeds
+  expect audit.check_receipt(Change { id: 2, home: "elm", listing: none }, 2) fails :false_receipt
+}
+
+test "the audit notices each way that replication could go wrong" {
+  elm = entry(1, "elm", none)
+  expect audit_of([journal_of([elm], 1), journal_of([entry(2, "oak", none)], 1)]) fails :logs_differ
+  expect audit_of([journal_of([elm], 1), Journal()]) fails :not_on_majority
+  expect audit_of([journal_of([elm, elm], 2)]) fails :change_repeated
+  expect audit_of([journal_of([Entry { term: 2 }, elm], 2)]) fails :term_fell
+
+  var audit = Audit(2)
+  journal = Journal()
+  expect audit.observe([View { journal, leads: 1 }, View { journal, leads: 1 }]) fails :two_leaders
+}
