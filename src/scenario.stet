@@ -1,0 +1,198 @@
+// The script that drives a simulation, with one step on each line. README.md describes the steps.
+import ./cluster { NodeId }
+import ./listing { Home, Listing, Price, Query }
+import ./network { Fault, Percent, Span }
+
+// With fewer than three nodes, the followers aren't a majority.
+pub type NodeCount = Int where 3 <= it <= 99
+
+pub data Scenario { node_count: NodeCount = 5, steps: List<Step> = [] }
+
+pub type Errand = list(Home, Listing) | withdraw(Home) | search(Query)
+
+// A role is looked up when its step runs.
+pub type Target = node(NodeId) | leader | follower
+
+pub type Step =
+  | request(errand: Errand, in_background: Bool)
+  | wait(Span)
+  | wait_for_requests
+  | inject(Fault)
+  | slow(Target, Span)
+  | isolate(List<Target>)
+  | heal
+  | crash(Target)
+  | restart
+  | elect(Target)
+
+pub table Problem | message: Str {
+  bad_text        | "the line isn't printable UTF-8"
+  unknown_step    | "unknown step. The steps are list, withdraw, search, wait, delay, jitter, lose, duplicate, slow, isolate, heal, crash, restart and elect"
+  bad_words       | "this step has missing or extra words"
+  bad_price       | "expected a price in whole dollars, such as 450000"
+  bad_range       | "expected a price range such as 300000..500000, with the lower price first"
+  bad_span        | "expected a time such as 200ms or 2s"
+  bad_percent     | "expected a percentage from 0% to 100%"
+  bad_target      | "expected leader, follower, or a node of this cluster, such as n1"
+  bad_node_count  | "expected a number of nodes from 3 to 99"
+  late_node_count | "`nodes` has to come before the first step"
+}
+
+pub data BadLine { number: Int, problem: Problem }
+
+pub fn parse(script: [u8]) -> Scenario {
+  var scenario = Scenario {}
+  for index, line in script.split('\n').list() {
+    scenario.add_line(line) catch problem { fail BadLine { number: index + 1, problem } }
+  }
+
+  scenario
+}
+
+fn Scenario.add_line(edit self, line: [u8]) {
+  text = line.utf8() else fail Problem.bad_text
+  all_words = text.words().list()
+  words = all_words[..all_words.find_where(word => word.starts_with("#")) else all_words.size]
+  if words.any(word => word.char_list().any(c => c.is_unsafe_to_print())) { fail Problem.bad_text }
+  match words {
+    [] => {}
+    ["nodes", ..] => {
+      if not @steps.is_empty() { fail Problem.late_node_count }
+      [_, count] = words else fail Problem.bad_words
+      @node_count = NodeCount.of(whole_number(count) else fail Problem.bad_node_count)
+        else fail Problem.bad_node_count
+    }
+    else => @steps.push(parse_step(words, @node_count))
+  }
+}
+
+fn parse_step(words: [Str], node_count: NodeCount) -> Step {
+  if words[0] is "list" | "withdraw" | "search" {
+    in_background = words.last() == "&"
+    return :request(parse_errand(words[..words.size - Int(in_background)]), in_background)
+  }
+
+  match words {
+    ["wait"] => :wait_for_requests
+    ["wait", span] => :wait(parse_span(span))
+    ["delay", "commits", span] => :inject(:delay_commits(parse_span(span)))
+    ["delay", "notices", span] => :inject(:delay_notices(parse_span(span)))
+    ["jitter", span] => :inject(:jitter(parse_span(span)))
+    ["lose", percent] => :inject(:lose(parse_percent(percent)))
+    ["duplicate", percent] => :inject(:duplicate(parse_percent(percent)))
+    ["slow", target, span] => :slow(parse_target(target, node_count), parse_span(span))
+    ["isolate", _, ..] => :isolate(words[1..].map(word => parse_target(word, node_count)))
+    ["heal"] => :heal
+    ["crash", target] => :crash(parse_target(target, node_count))
+    ["restart"] => :restart
+    ["elect", target] => :elect(parse_target(target, node_count))
+    ["wait" | "delay" | "jitter" | "lose" | "duplicate" | "slow", ..] => fail Problem.bad_words
+    ["isolate" | "heal" | "crash" | "restart" | "elect", ..] => fail Problem.bad_words
+    else => fail Problem.unknown_step
+  }
+}
+
+fn parse_errand(words: [Str]) -> Errand {
+  match words {
+    ["list", home, price, _, ..] =>
+      :list(home, Listing { price: parse_price(price), neighborhood: words[3..].join(" ") })
+    ["withdraw", home] => :withdraw(home)
+    ["search"] => :search(Query {})
+    ["search", "in", _, ..] => :search(Query { neighborhood: words[2..].join(" ") })
+    ["search", "in"] => fail Problem.bad_words
+    ["search", range] => :search(parse_range(range))
+    ["search", range, "in", _, ..] =>
+      :search(Query { ..parse_range(range), neighborhood: words[3..].join(" ") })
+    else => fail Problem.bad_words
+  }
+}
+
+fn parse_range(word: Str) -> Query {
+  (low, some(high)) = word.cut_text("..") else fail Problem.bad_range
+  lowest: Price? = if low.is_empty() { none } else { parse_price(low) }
+  highest: Price? = if high.is_empty() { none } else { parse_price(high) }
+  if lowest is some(from) and highest is some(to) and from > to { fail Problem.bad_range }
+  Query { lowest, highest }
+}
+
+fn parse_price(word: Str) -> Price { whole_number(word) else fail Problem.bad_price }
+
+fn parse_span(word: Str) -> Span {
+  (digits, micros_each) = if word.strip_suffix("ms") is some(ms) {
+    (ms, 1000)
+  } else {
+    (word.strip_suffix("s") else fail Problem.bad_span, 1_000_000)
+  }
+
+  count = whole_number(digits) else fail Problem.bad_span
+  micros = count.checked_mul(micros_each) else fail Problem.bad_span
+  Duration.checked_from_micros(micros) else fail Problem.bad_span
+}
+
+fn parse_percent(word: Str) -> Percent {
+  digits = word.strip_suffix("%") else fail Problem.bad_percent
+  Percent.of(whole_number(digits) else fail Problem.bad_percent) else fail Problem.bad_percent
+}
+
+fn parse_target(word: Str, node_count: NodeCount) -> Target {
+  if word == "leader" { return :leader }
+  if word == "follower" { return :follower }
+  digits = word.strip_prefix("n") else fail Problem.bad_target
+  number = whole_number(digits) else fail Problem.bad_target
+  if 1 <= number <= node_count { :node(number - 1) } else { fail Problem.bad_target }
+}
+
+fn whole_number(digits: Str) -> Int? { Int.of(try digits.to_u64()) }
+
+pub fn node_name(id: NodeId) -> Text { "n{id + 1}" }
+
+pub fn Scenario.script(self) -> Text {
+  "nodes {@node_count}\n" + @steps.map(step => "{step.line()}\n").join("")
+}
+
+pub fn Step.line(self) -> Text {
+  match self {
+    :request(errand, in_background) => errand.line() + if in_background { " &" } else { "" }
+    :wait(span) => "wait {span.ms()}ms"
+    :wait_for_requests => "wait"
+    :inject(:delay_commits(span)) => "delay commits {span.ms()}ms"
+    :inject(:delay_notices(span)) => "delay notices {span.ms()}ms"
+    :inject(:jitter(span)) => "jitter {span.ms()}ms"
+    :inject(:lose(percent)) => "lose {percent}%"
+    :inject(:duplicate(percent)) => "duplicate {percent}%"
+    :slow(target, span) => "slow {target.word()} {span.ms()}ms"
+    :isolate(targets) => "isolate {targets.map(target => target.word()).join(" ")}"
+    :heal => "heal"
+    :crash(target) => "crash {target.word()}"
+    :restart => "restart"
+    :elect(target) => "elect {target.word()}"
+  }
+}
+
+pub fn Errand.line(self) -> Text {
+  match self {
+    :list(home, listing) => "list {home} {listing.price} {listing.neighborhood}"
+    :withdraw(home) => "withdraw {home}"
+    :search(query) => {
+      var line = "search"
+      if query.lowest is not none or query.highest is not none {
+        line.add(" {price_word(query.lowest)}..{price_word(query.highest)}")
+      }
+
+      if query.neighborhood is some(neighborhood) { line.add(" in {neighborhood}") }
+      line
+    }
+  }
+}
+
+fn price_word(price: Price?) -> Text {
+  if price is some(dollars) { "{dollars}" } else { "" }
+}
+
+fn Target.word(self) -> Text {
+  match self {
+    :node(id) => node_name(id)
+    :leader => "leader"
+    :follower => "follower"
+  }
+}

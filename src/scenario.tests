@@ -1,0 +1,69 @@
+const every_step = """
+  nodes 3
+  list 12-elm 450000 Old Town
+  withdraw 12-elm &
+  search
+  search 300000..500000 in Old Town &
+  search ..500000
+  search 300000..
+  search in Riverside
+  wait
+  wait 50ms
+  delay commits 200ms
+  delay notices 0ms
+  jitter 30ms
+  lose 20%
+  duplicate 100%
+  slow n3 100ms
+  isolate leader n2
+  heal
+  crash follower
+  restart
+  elect n1
+
+  """
+
+test "every kind of step reads back as it was written" {
+  expect parse(every_step).script() == every_step
+}
+
+test "comments, blank lines and spacing are ignored" {
+  expect parse("# A note\r\n\r\n  list\telm 5  Old   Town & # another\r\nwait 2s") == Scenario {
+    node_count: 5,
+    steps: [
+      :request(:list("elm", Listing { price: 5, neighborhood: "Old Town" }), true),
+      :wait(2s),
+    ],
+  }
+}
+
+fn problem_in(script: [u8]) -> Problem? {
+  _ = parse(script) catch bad { return bad.problem }
+  none
+}
+
+test problem_in {
+  "sell elm"                               => :unknown_step
+  "&"                                      => :unknown_step
+  "list elm 5"                             => :bad_words
+  "list elm 5 &"                           => :bad_words
+  "search in"                              => :bad_words
+  "heal &"                                 => :bad_words
+  "list elm -5 Riverside"                  => :bad_price
+  "list elm 9223372036854775808 Riverside" => :bad_price
+  "search 500..300"                        => :bad_range
+  "search Riverside"                       => :bad_range
+  "wait 5"                                 => :bad_span
+  "wait 9223372036854775807s"              => :bad_span
+  "lose 101%"                              => :bad_percent
+  "crash n0"                               => :bad_target
+  "nodes 3\ncrash n4"                      => :bad_target
+  "nodes 2"                                => :bad_node_count
+  "heal\nnodes 3"                          => :late_node_count
+  "withdraw \u{1b}[2J"                     => :bad_text
+  [0xff]                                   => :bad_text
+}
+
+test "a mistake is reported with its line" {
+  expect parse("heal\n\nsell elm") fails BadLine { number: 3, .. }
+}
