@@ -33,6 +33,10 @@ pub fn Audit.new(node_count: Size) -> Audit { Audit { checked: List.filled(node_
 
 pub fn Audit.committed(self) -> Position { @history.size }
 
+pub fn Audit.newest(self) -> Stamp {
+  Stamp { position: @history.size, term: @history.last()?.term else 0 }
+}
+
 pub fn Audit.is_committed(self, stamp: Stamp) -> Bool {
   @history.get(stamp.position - 1)?.term == stamp.term
 }

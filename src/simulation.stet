@@ -1,0 +1,240 @@
+// Runs servers and a client on the simulated network, a millisecond at a time, under the audit.
+// The same seed and steps always give the same run.
+import random
+import ./audit { Audit, View, Violation }
+import ./client { Client, OpenSearch, Outcome }
+import ./cluster { NodeId }
+import ./journal { Change, Position, RequestId, Term }
+import ./network { Network }
+import ./report { Pending }
+import ./scenario { Errand, NodeCount, Step, Target }
+import ./search { Answer, is_settled }
+import ./server { Packet, Server }
+
+pub data Event { at: Duration, what: Happening }
+
+pub type Happening =
+  | took(Step)     // with each role replaced by its node
+  | skipped(Step)  // no running node fits its target
+  | elected(NodeId, Term)
+  | started(RequestId, Errand)
+  | changed(id: RequestId, took: Duration, position: Position?)
+  | searched(search: OpenSearch, answer: Answer?, waits: List<Wait>)
+
+// A change that a search waited for, and what had become of it when the search ended.
+pub data Wait { change: Pending, fate: Fate }
+pub type Fate = committed | discarded | undecided
+
+pub data Load { follower_reports: Size = 0, leader_reports: Size = 0 }
+
+pub type Simulation {
+  pub readonly now: Duration = 0s,
+  pub readonly load: Load = Load {},
+  servers: List<Server>,
+  is_down: List<Bool>,
+  network: Network,
+  client: Client,
+  audit: Audit,
+  last_id: RequestId = 0,
+  last_term_led: Term = 0,
+  committed_at_start: Map<RequestId, Position> = Map(),  // for each open search
+  events: List<Event> = [],
+}
+
+// The cluster starts with n1 as its leader, so that a script can name nodes whatever the seed.
+pub fn Simulation.new(node_count: NodeCount, seed: Int, patience: Duration) -> Simulation {
+  var simulation = Simulation {
+    servers: List.filled_by(node_count, id => Server(id, node_count, random.stream(seed, id + 1))),
+    is_down: List.filled(node_count, false),
+    network: Network(node_count, random.stream(seed, 0)),
+    client: Client(node_count, patience),
+    audit: Audit(node_count),
+  }
+
+  simulation.campaign(0)
+  while simulation.servers.any(server => server.node.journal.applied == 0) { simulation.advance() }
+  simulation
+}
+
+// Returns what has happened since the last call.
+pub fn Simulation.take_events(edit self) -> List<Event> { replace(edit @events, []) }
+
+pub fn Simulation.run(edit self, step: Step) fails Violation {
+  match step {
+    :request(errand, in_background) => {
+      id = @start(errand)
+      while not in_background and @client.is_open(id) { @advance() }
+    }
+    :wait(span) => {
+      end = @now + span
+      while @now < end { @advance() }
+    }
+    :wait_for_requests => while not @client.is_idle() { @advance() }
+    :inject(fault) => {
+      @network.inject(fault)
+      @note(:took(step))
+    }
+    :heal => {
+      @network.heal()
+      @note(:took(step))
+    }
+    :restart => {
+      for id in 0..@servers.size {
+        if replace(edit @is_down[id], false) { @servers[id].restart(@now) }
+      }
+
+      @note(:took(step))
+    }
+    :slow(target, lag) => {
+      id = @find(target) else return @note(:skipped(step))
+      @network.slow(id, lag)
+      @note(:took(:slow(:node(id), lag)))
+    }
+    :isolate(targets) => {
+      ids = targets.filter_map(target => @find(target))
+      if ids.size < targets.size { return @note(:skipped(step)) }
+      @network.isolate(ids)
+      @note(:took(:isolate(ids.map(id => Target.node(id)))))
+    }
+    :crash(target) => {
+      id = @find_running(target) else return @note(:skipped(step))
+      @is_down[id] = true
+      @note(:took(:crash(:node(id))))
+    }
+    :elect(target) => {
+      id = @find_running(target) else return @note(:skipped(step))
+      @campaign(id)
+      @note(:took(:elect(:node(id))))
+    }
+  }
+}
+
+// A leader that's cut off may not know that it was replaced, so the one with the latest term
+// counts.
+fn Simulation.find(self, target: Target) -> NodeId? {
+  running =
+    @servers.filter_map(server => if @is_down[server.node.id] { none } else { server.node.id })
+  match target {
+    :node(id) => id
+    :leader =>
+      running.filter(id => @servers[id].node.is_leader()).max_by(id => @servers[id].node.term)
+    :follower => running.first_where(id => not @servers[id].node.is_leader())
+  }
+}
+
+fn Simulation.find_running(self, target: Target) -> NodeId? {
+  id = try @find(target)
+  if @is_down[id] { none } else { id }
+}
+
+fn Simulation.campaign(edit self, id: NodeId) {
+  packets = @servers[id].campaign(@now)
+  @send(packets)
+}
+
+fn Simulation.start(edit self, errand: Errand) -> RequestId {
+  @last_id += 1
+  id = @last_id
+  @note(:started(id, errand))
+  packets = match errand {
+    :list(home, listing) => @client.start_change(Change { id, home, listing }, @now)
+    :withdraw(home) => @client.start_change(Change { id, home, listing: none }, @now)
+    :search(query) => {
+      @committed_at_start[id] = @audit.committed()
+      @client.start_search(id, query, @now)
+    }
+  }
+
+  @send(packets)
+  id
+}
+
+fn Simulation.advance(edit self) {
+  @now += 1ms
+  arrivals = @network.arrivals(@now)
+  for packet in take arrivals { @deliver(packet) }
+
+  for id in 0..@servers.size {
+    if @is_down[id] { continue }
+    packets = @servers[id].tick(@now)
+    @send(packets)
+  }
+
+  @observe()
+  abandoned = @client.give_up(@now)
+  for outcome in take abandoned { @finish(outcome) }
+  retries = @client.retry(@now)
+  @send(retries)
+}
+
+fn Simulation.deliver(edit self, take packet: Packet) {
+  match take packet {
+    :peer(message) => {
+      if @is_down[message.to] { return }
+      reply = @servers[message.to].receive(message, @now) else return
+      @network.send(:peer(reply), @now)
+    }
+    :request(to, request) => {
+      if @is_down[to] { return }
+      reply = @servers[to].serve(request) else return
+      if reply is :report(_, _) {
+        if @servers[to].node.is_leader() {
+          @load.leader_reports += 1
+        } else {
+          @load.follower_reports += 1
+        }
+      }
+
+      @network.send(:reply(to, reply), @now)
+    }
+    :reply(from, reply) => {
+      outcome = @client.receive(from, reply, @now) else return
+      @finish(outcome)
+    }
+  }
+}
+
+fn Simulation.observe(edit self) {
+  @audit.observe(@servers.map(server => View {
+    journal: server.node.journal,
+    leads: if server.node.is_leader() { server.node.term } else { none },
+  }))
+
+  for id in 0..@servers.size {
+    if @servers[id].node.is_leader() and @servers[id].node.term > @last_term_led {
+      @last_term_led = @servers[id].node.term
+      @note(:elected(id, @last_term_led))
+    }
+  }
+}
+
+// The event is noted before it's checked, so that the story shows an answer that breaks a rule.
+fn Simulation.finish(edit self, take outcome: Outcome) {
+  match take outcome {
+    :changed(open, position) => {
+      @note(:changed(open.change.id, @now - open.started, position))
+      if position is some(at) { @audit.check_receipt(open.change, at) }
+    }
+    :searched(open, answer) => {
+      var waits = List<Wait>()
+      if open.quorum is some(quorum) {
+        waits = quorum.awaited.map(change => Wait { change, fate: @fate_of(change) })
+      }
+
+      @note(:searched(open, answer, waits))
+      committed = @committed_at_start.swap_remove(open.id) else panic("the search was started")
+      if answer is some(given) { @audit.check_answer(open.query, given.snapshot, committed) }
+    }
+  }
+}
+
+fn Simulation.fate_of(self, change: Pending) -> Fate {
+  if @audit.is_committed(change.stamp) { return :committed }
+  if is_settled(change.stamp, @audit.newest()) { :discarded } else { :undecided }
+}
+
+fn Simulation.send(edit self, take packets: List<Packet>) {
+  for packet in take packets { @network.send(packet, @now) }
+}
+
+fn Simulation.note(edit self, take what: Happening) { @events.push(Event { at: @now, what }) }
