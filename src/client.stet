@@ -19,6 +19,7 @@ pub data OpenSearch {
   retry_at: Duration,
   search: Search,
   quorum: Quorum? = none,
+  has_asked_leader: Bool = false,
 }
 
 // When a majority had replied, and what was then left to wait for.
@@ -91,6 +92,7 @@ pub fn Client.retry(edit self, now: Duration) -> List<Packet> {
     if now < open.retry_at { continue }
     open.retry_at = now + search_retry_interval
     is_last_resort = open.quorum is none and now - open.started >= last_resort_after
+    if is_last_resort { open.has_asked_leader = true }
     asked = if is_last_resort { everyone[..] } else { followers[..] }
     packets.append(to_each(asked, :search(id, open.query, is_last_resort)))
   }
