@@ -1,0 +1,68 @@
+import ./scenario
+import ./simulation { Happening, Simulation }
+
+type SmallCount = Int where 3 <= it <= 6
+
+test "an invented scenario reads back from its script" (seed: Int, node_count: NodeCount) {
+  invented = invent(seed, node_count, 30)
+  expect scenario.parse(invented.script()) == invented
+}
+
+// The client is patient enough that every request outlasts the faults.
+fn happenings(seed: Int, node_count: NodeCount) -> List<Happening> {
+  var simulation = Simulation(node_count, seed, 1m)
+  for step in invent(seed, node_count, 50).steps { simulation.run(step) }
+  simulation.run(:wait_for_requests)
+  simulation.take_events().map(event => event.what)
+}
+
+// What a single server would show, if it made the changes with receipts up to this position.
+fn model(receipts: Map<Int, Errand>, position: Int, query: Query) -> Map<Text, Listing> {
+  var market = Map<Text, Listing>()
+  for at in 1..=position {
+    match receipts.get(at) {
+      some(:list(home, listing)) => market[home] = listing
+      some(:withdraw(home)) => _ = market.swap_remove(home)
+      else => {}
+    }
+  }
+
+  market.filter(
+    (_, listing) => listing.price >= (query.lowest else 0)
+      and listing.price <= (query.highest else listing.price)
+      and listing.neighborhood == (query.neighborhood else listing.neighborhood)
+  )
+}
+
+// This judges only by what clients were told, so it doesn't rely on the audit.
+test "whatever fails, every request ends, and clients see one server" (
+  seed: Int,
+  node_count: SmallCount,
+) {
+  set_time_limit(120s)
+  story = happenings(seed, node_count)
+  var errands = Map<Int, Errand>(), receipts = Map<Int, Errand>()
+  var newest_receipt = 0, done_before = Map<Int, Int>(), ended_count = 0
+  for what in story {
+    if what is :started(id, errand) {
+      errands[id] = errand
+      done_before[id] = newest_receipt
+    } else if what is :changed(id, _, some(position)) {
+      expect position > done_before[id] and not receipts.has(position)
+      receipts[position] = errands[id]
+      newest_receipt = max(newest_receipt, position)
+      ended_count += 1
+    }
+  }
+
+  for what in story {
+    :searched(open, some(answer), waits) = what else continue
+    position = answer.snapshot.stamp.position
+    expect answer.snapshot.homes == model(receipts, position, open.query)
+    expect answer.snapshot.homes == model(receipts, max(position, done_before[open.id]), open.query)
+    expect waits.all(wait => wait.fate != :undecided)
+    ended_count += 1
+  }
+
+  expect ended_count == errands.size
+}
