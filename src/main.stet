@@ -1,69 +1,124 @@
-// listings run [FILE]
+// listings run [FILE] | invent | stress
 //
 // The command that drives the simulator. Only this module reads and writes.
 import cli
 import io
 import system
 import ./audit { Violation }
-import ./scenario { Scenario }
-import ./simulation { Simulation }
+import ./chaos
+import ./scenario { NodeCount, Scenario }
+import ./simulation { Event, Simulation }
 import ./story
+import ./tally { Tally }
 
 // Simulates searches for homes that are answered by followers, and not by the leader.
 data Options { command: Command }
 
 type Command =
-  | run(Run)  // play a scenario, and explain each search
+  | run(Run)        // play a scenario, and explain each search
+  | invent(Invent)  // print a random scenario
+  | stress(Stress)  // play many random scenarios, and print the totals
+
+const usual_patience = 5s
 
 data Run {
-  file: cli.FileOrDash?,    // the scenario, or else standard input
-  seed: Int = 1,            // decides each packet's delay and each node's timers
-  patience: Patience = 5s,  // how long the client tries each request
+  file: cli.FileOrDash?,                // the scenario, or else standard input
+  seed: Int = 1,                        // decides each packet's delay and each node's timers
+  patience: Patience = usual_patience,  // how long the client tries each request
+}
+
+data Invent {
+  seed: Int = 1,         // decides the steps
+  nodes: NodeCount = 5,  // the cluster's size
+  steps: Size = 100,     // how many random steps to take
+}
+
+data Stress {
+  runs: Size = 1000,     // how many scenarios to play, with the seeds from 1 up
+  nodes: NodeCount = 5,  // the cluster's size
+  steps: Size = 100,     // how many random steps each has
 }
 
 type Patience = Duration where it > 0s, "has to be more than 0s"
 
 Options is cli.Cli { command as "COMMAND" }
 Run is cli.Cli { file as "FILE" }
+Invent is cli.Cli
+Stress is cli.Cli
 
-const broken_rule_code: u8 = 1
-const bad_input_code: u8 = 2
-const lost_output_code: u8 = 3
+type Failure = broken_rule(Text) | bad_input(Text)
 
 fn main() -> u8 {
   options = cli.read<Options>("listings") catch e { return cli.report(e) }
-  match options.command {
-    :run(run) => run_file(run)
-  }
-}
-
-fn run_file(run: Run) -> u8 {
-  script = io.reader_or_stdin(run.file?.path()).read_all() catch e {
-    return complain(bad_input_code, "{e}")
-  }
-
-  parsed = scenario.parse(script) catch bad {
-    return complain(bad_input_code, "line {bad.number}: {bad.problem.message}")
-  }
-
-  io.with_stdout(write => narrate(parsed, run.seed, run.patience, write)) catch e {
+  io.with_stdout(write => match options.command {
+    :run(run) => narrate(run, write)
+    :invent(invent) => write(chaos.invent(invent.seed, invent.nodes, invent.steps).script())
+    :stress(stress) => write(stress_summary(stress))
+  }) catch e {
     return match e {
-      Violation(violation) => complain(broken_rule_code, "a rule was broken: {violation.message}")
-      io.Error(reason) => complain(lost_output_code, "the output is incomplete: {reason}")
+      Failure(:broken_rule(message)) => complain(1, "a rule was broken: {message}")
+      Failure(:bad_input(message)) => complain(2, message)
+      io.Error(reason) => complain(3, "the output is incomplete: {reason}")
     }
   }
 
   0
 }
 
-fn narrate(script: Scenario, seed: Int, patience: Duration, write: fn([u8]) fails io.Error) {
+fn narrate(run: Run, write: fn([u8]) fails io.Error) {
+  script = io.reader_or_stdin(run.file?.path()).read_all() catch e { fail Failure.bad_input("{e}") }
+  parsed = scenario.parse(script) catch bad {
+    fail Failure.bad_input("line {bad.number}: {bad.problem.message}")
+  }
+
+  var tally = Tally()
+  play(
+    parsed,
+    run.seed,
+    run.patience,
+    edit tally,
+    event => write(story.tell(event)),
+  ) catch Violation(violation) {
+    fail Failure.broken_rule(violation.message)
+  }
+
+  write("\n{tally.summary()}The audit found no broken rule.\n")
+}
+
+fn stress_summary(stress: Stress) -> Text {
+  var tally = Tally()
+  for seed in 1..=stress.runs {
+    invented = chaos.invent(seed, stress.nodes, stress.steps)
+    play(invented, seed, usual_patience, edit tally, _ => {}) catch violation {
+      invent = "listings invent --seed {seed} --nodes {stress.nodes} --steps {stress.steps}"
+      fail Failure.broken_rule("{violation.message}. See: {invent} | listings run --seed {seed}")
+    }
+  }
+
+  "{tally.summary()}The audit found no broken rule in {stress.runs.with_noun("run", "runs")}.\n"
+}
+
+// If a rule is broken, this first shows the events that led up to it.
+fn play<E>(
+  script: Scenario,
+  seed: Int,
+  patience: Duration,
+  edit tally: Tally,
+  show: fn(Event) fails E,
+) {
   var simulation = Simulation(script.node_count, seed, patience)
   for step in script.steps + [:wait_for_requests] {
     var broken: Violation? = none
     simulation.run(step) catch violation { broken = violation }
-    for event in simulation.take_events() { write(story.tell(event)) }
+    for event in simulation.take_events() {
+      tally.add(event)
+      show(event)
+    }
+
     if broken is some(violation) { fail violation }
   }
+
+  tally.add_load(simulation.load)
 }
 
 fn complain(exit_code: u8, message: Str) -> u8 {

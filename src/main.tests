@@ -32,6 +32,13 @@ test "requests that can't finish are explained" with scenarios {
                    n1 had applied position 1; pending changes: 0 relevant, 1 unrelated
       1016ms  crash n2: skipped, as no such node is running
 
+    Searches: 0 didn't wait (0 despite unrelated changes), 0 waited, 1 had no answer
+    Waited for: 0 committed, 0 discarded
+    Reports: 0 from followers, 40 from leaders
+    Changes: 0 done, 1 unconfirmed
+    Leaders elected: 1
+    The audit found no broken rule.
+
     """
   with_tool(() => {
     expect run_command("run --patience 1s", input: script) == CommandResult { stdout: story }
@@ -49,5 +56,16 @@ test "bad input is refused before anything runs" with scenarios {
     }
 
     expect run_command("run in --patience 0s").exit_code == 2
+  })
+}
+
+test "a stress run can be replayed by invent and run" with scenarios {
+  with_tool(() => {
+    totals = run_command("stress --runs 1 --nodes 3 --steps 40")
+    script = run_command("invent --seed 1 --nodes 3 --steps 40").stdout
+    expect totals.exit_code == 0 and totals.stdout.lines().size == 6
+    expect run_command("run --seed 1", input: script).stdout.lines().last_items(6)[..5]
+      == totals.stdout.lines()[..5]
+    expect run_command("stress --nodes 2").exit_code == 2
   })
 }

@@ -30,3 +30,10 @@
              It didn't wait, as one node's position had already settled each relevant change.
              At position 5, n4 shows 1 home:
                9-birch: $410,000 in Riverside
+
+Searches: 1 didn't wait (0 despite unrelated changes), 1 waited, 0 had no answer
+Waited for: 0 committed, 1 discarded
+Reports: 22 from followers, 0 from leaders
+Changes: 3 done, 0 unconfirmed
+Leaders elected: 2
+The audit found no broken rule.

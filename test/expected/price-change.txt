@@ -31,3 +31,10 @@
                3-pine: $900,000 in Hilltop -> $480,000 in Hilltop (position 4, term 1): committed
              At position 4, n2 shows 1 home:
                3-pine: $480,000 in Hilltop
+
+Searches: 1 didn't wait (1 despite unrelated changes), 2 waited, 0 had no answer
+Waited for: 2 committed, 0 discarded
+Reports: 46 from followers, 0 from leaders
+Changes: 3 done, 0 unconfirmed
+Leaders elected: 1
+The audit found no broken rule.

@@ -25,3 +25,10 @@
                12-elm: $450,000 in Riverside -> off the market (position 5, term 1): committed
              At position 5, n3 shows 1 home:
                7-oak: $380,000 in Riverside
+
+Searches: 1 didn't wait (1 despite unrelated changes), 1 waited, 0 had no answer
+Waited for: 1 committed, 0 discarded
+Reports: 34 from followers, 0 from leaders
+Changes: 4 done, 0 unconfirmed
+Leaders elected: 1
+The audit found no broken rule.

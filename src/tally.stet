@@ -1,0 +1,54 @@
+// Adds up what happened in one or more simulations.
+import ./simulation { Event, Load, Wait }
+
+pub type Tally {
+  prompt_searches: Size = 0,
+  past_unrelated: Size = 0,  // prompt searches that saw an unrelated pending change
+  delayed_searches: Size = 0,
+  failed_searches: Size = 0,
+  committed_waits: Size = 0,
+  discarded_waits: Size = 0,
+  done_changes: Size = 0,
+  unconfirmed_changes: Size = 0,
+  leaders: Size = 0,
+  load: Load = Load {},
+}
+
+pub fn Tally.new() -> Tally { Tally {} }
+
+pub fn Tally.add(edit self, event: Event) {
+  match event.what {
+    :elected(_, _) => @leaders += 1
+    :changed(_, _, some(_)) => @done_changes += 1
+    :changed(_, _, none) => @unconfirmed_changes += 1
+    :searched(_, none, _) => @failed_searches += 1
+    :searched(open, some(_), []) => {
+      @prompt_searches += 1
+      if open.search.reports.any(heard => heard is some(report) and report.unrelated_count > 0) {
+        @past_unrelated += 1
+      }
+    }
+    :searched(_, some(_), waits) => {
+      @delayed_searches += 1
+      @committed_waits += waits.count(wait => wait.fate is :committed)
+      @discarded_waits += waits.count(wait => wait.fate is :discarded)
+    }
+    :took(_) | :skipped(_) | :started(_, _) => {}
+  }
+}
+
+pub fn Tally.add_load(edit self, load: Load) {
+  @load.follower_reports += load.follower_reports
+  @load.leader_reports += load.leader_reports
+}
+
+pub fn Tally.summary(self) -> Text {
+  """
+    Searches: {@prompt_searches} didn't wait ({@past_unrelated} despite unrelated changes), {@delayed_searches} waited, {@failed_searches} had no answer
+    Waited for: {@committed_waits} committed, {@discarded_waits} discarded
+    Reports: {@load.follower_reports} from followers, {@load.leader_reports} from leaders
+    Changes: {@done_changes} done, {@unconfirmed_changes} unconfirmed
+    Leaders elected: {@leaders}
+
+    """
+}

@@ -1,0 +1,26 @@
+#!/bin/sh
+# Runs many random scenarios, and some large ones, through the built program.
+set -eu
+
+for nodes in 3 4 5 7; do
+  "$PROGRAM" stress --runs 2000 --nodes "$nodes" > totals
+  grep -q 'no broken rule in 2,000 runs' totals
+
+  # The runs have to reach both kinds of wait, or they show little.
+  grep -Eq '^Waited for: [1-9][0-9]* committed, [1-9][0-9]* discarded' totals
+done
+
+"$PROGRAM" stress --runs 10 --nodes 99 > totals
+"$PROGRAM" stress --runs 1 --steps 100000 > totals
+
+# 100,000 homes are listed at once, and then half are withdrawn while the leader is replaced.
+awk 'BEGIN {
+  for (i = 0; i < 100000; i++) print "list home-" i, 100000 + i, "Area", i % 100, "&"
+  print "wait"
+  for (i = 0; i < 100000; i += 2) print "withdraw home-" i, "&"
+  print "wait 6ms\ncrash leader\nwait"
+  for (i = 0; i < 100; i++) print "search in Area", i, "&"
+}' | "$PROGRAM" run > story
+grep -q '^Changes: 150000 done, 0 unconfirmed' story
+[ "$(grep -c 'shows no homes' story)" = 50 ]
+[ "$(grep -c 'shows 1,000 homes' story)" = 50 ]
