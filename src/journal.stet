@@ -33,6 +33,20 @@ pub spec fn agree_up_to(a: [Entry], b: [Entry], position: Int) -> Bool {
   position <= a.size and position <= b.size and every i in 0..position { a[i] == b[i] }
 }
 
+pub spec fn terms_never_fall(log: [Entry]) -> Bool {
+  every j in 0..log.size {
+    every i in 0..j { log[i].term <= log[j].term }
+  }
+}
+
+pub spec fn repeats_no_change(log: [Entry]) -> Bool {
+  every j in 0..log.size {
+    every i in 0..j {
+      log[j].change is none or log[i].change?.id != log[j].change?.id
+    }
+  }
+}
+
 pub proof fn same_listing(a: [Entry], b: [Entry], position: Int, home: Home) {
   require agree_up_to(a, b, position)
   claim listing_at(a, position, home) == listing_at(b, position, home)

@@ -1,10 +1,12 @@
 // The proof that a quorum search is right, for any cluster size and any order of replies. It runs
 // the replicas' real rule and the client's, and takes replication's guarantees as given.
-import ./cluster { NodeId }
-import ./journal { Entry, Journal, agree_up_to, same_listing, term_in }
-import ./listing { Home, Query }
-import ./report { Report, Snapshot, are_results, is_report_on, matters, names, report_on, shown_at }
-import ./search { Search }
+import /src/cluster { NodeId }
+import /src/journal { Entry, Journal, agree_up_to, same_listing, term_in, terms_never_fall }
+import /src/listing { Home, Query }
+import /src/report {
+  Report, Snapshot, are_results, is_report_on, matters, names, report_on, shown_at,
+}
+import /src/search { Search }
 
 // A node's journal at a moment when it answered the search. A node may answer many times.
 pub data Reply { from: NodeId, journal: Journal }
@@ -30,12 +32,6 @@ pub spec fn is_true_of(truth: Truth, node_count: Int, replies: [Reply]) -> Bool 
         and (not truth.holders[reply.from]
           or agree_up_to(reply.journal.entries, history, truth.completed))
     }
-}
-
-pub spec fn terms_never_fall(log: [Entry]) -> Bool {
-  every j in 0..log.size {
-    every i in 0..j { log[i].term <= log[j].term }
-  }
 }
 
 pub spec fn replier_count(replies: [Reply], node_count: Int) -> Int {
