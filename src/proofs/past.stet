@@ -145,15 +145,18 @@ pub spec fn Past.steps_to(self, later: Past, actor: NodeId) -> Bool {
     }
 }
 
-pub proof fn count_grows<T: Exact>(a: [T], b: [T], f: fn(T) -> Bool) {
-  require a.size == b.size,
-    every i in 0..a.size {
-      if f(a[i]) { f(b[i]) }
-    }
+pub proof fn count_follows<A: Exact, B: Exact>(a: [A], b: [B], f: fn(A) -> Bool, g: fn(B) -> Bool) {
+  require a.size == b.size, every i in 0..a.size { not f(a[i]) or g(b[i]) }
+  claim a.count(f) <= b.count(g)
 
+  if a.size > 0 { count_follows(a[..a.size - 1], b[..a.size - 1], f, g) }
+}
+
+proof fn count_grows<T: Exact>(a: [T], b: [T], f: fn(T) -> Bool) {
+  require a.size == b.size, every i in 0..a.size { not f(a[i]) or f(b[i]) }
   claim a.count(f) <= b.count(f)
 
-  if a.size > 0 { count_grows(a[..a.size - 1], b[..a.size - 1], f) }
+  count_follows(a, b, f, f)
 }
 
 pub proof fn growth_chains(a: Past, b: Past, c: Past) {
