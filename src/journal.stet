@@ -98,6 +98,18 @@ pub fn Journal.merge(edit self, after: Position, entries: [Entry]) {
   require after <= @entries.size
   claim @applied == old @applied
 
+  // Given that entries with the same stamp are the same, a log that has them all is left alone.
+  claim if every i in 0..min(entries.size, (old @entries).size - after) {
+    (old @entries)[after + i].term != entries[i].term or (old @entries)[after + i] == entries[i]
+  } {
+    @entries
+      == if entries.is_prefix_of((old @entries)[after..]) {
+        old @entries
+      } else {
+        (old @entries)[..after] + entries
+      }
+  }
+
   var shared = 0
   while shared < entries.size
       and after + shared < @entries.size

@@ -89,9 +89,17 @@ pub fn Node.commit_notice(self, peer: NodeId) -> Message {
   @message_to(peer, :committed(@journal.stamp_at(@journal.applied)))
 }
 
+// A node that hears of a later term joins it, as a follower that hasn't voted.
+pub fn Node.notice_term(edit self, term: Term) {
+  if term <= @term { return }
+  @term = term
+  @voted_for = none
+  @role = :follower
+}
+
 // Returns the reply, if there is one.
 pub fn Node.receive(edit self, message: Message) -> Message? {
-  if message.term > @term { @follow_term(message.term) }
+  @notice_term(message.term)
   if message.term < @term { return none }
   match message.body {
     :vote_request(last) => return @consider_candidate(message.from, last)
@@ -107,12 +115,6 @@ pub fn Node.receive(edit self, message: Message) -> Message? {
 
 fn Node.message_to(self, to: NodeId, take body: Body) -> Message {
   Message { from: @id, to, term: @term, body }
-}
-
-fn Node.follow_term(edit self, term: Term) {
-  @term = term
-  @voted_for = none
-  @role = :follower
 }
 
 // A candidate whose log is behind this one might lack a committed change.
@@ -141,9 +143,23 @@ fn Node.take_office(edit self) {
   @role = :leader(Leadership { stored, sent, positions: positions_in(@journal.entries) })
 }
 
+// Every change in the log is in the index, and each position there holds its change.
+pub spec fn is_index_of(positions: Map<RequestId, Position>, log: [Entry]) -> Bool {
+  (every entry in log {
+    if entry.change is some(change) { positions.has(change.id) }
+  })
+    and every id, position in positions {
+      1 <= position <= log.size and log[position - 1].change?.id == id
+    }
+}
+
 fn positions_in(entries: [Entry]) -> Map<RequestId, Position> {
+  claim is_index_of(result, entries)
+
   var positions = Map<RequestId, Position>()
   for index, entry in entries {
+    invariant is_index_of(positions, entries[..index])
+
     if entry.change is some(change) { positions[change.id] = index + 1 }
   }
 
@@ -175,6 +191,9 @@ fn Node.count_copy(edit self, peer: NodeId, position: Position) {
 }
 
 fn furthest_on_majority(stored: [Position]) -> Position {
+  claim result == 0
+    or (stored.has(result) and 2 * stored.count(each => each >= result) > stored.size)
+
   var furthest: Position = 0
   for position in stored {
     if position > furthest and is_majority(stored.count(each => each >= position), stored.size) {
