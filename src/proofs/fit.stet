@@ -115,3 +115,24 @@ pub proof fn message_still_fits(past: Past, later: Past, message: Message) {
     )
   }
 }
+
+// A node's step leaves the past sound, and the node fitting it.
+pub spec fn is_fair_step(past: Past, later: Past, before: Node, after: Node) -> Bool {
+  later.is_sound()
+    and past.steps_to(later, before.id)
+    and after.id == before.id
+    and node_fits(later, after)
+}
+
+pub proof fn own_log_facts_last(past: Past, later: Past, node: Node, now: Term) {
+  require past.is_sound(), past.grows_into(later), node_fits(past, node), node.term <= now
+
+  spec log = node.journal.entries
+  claim later.is_well_formed(log, now) and is_vouched_for(later, log, node.journal.applied, now)
+  claim later.covers(log, past.records[node.id], now + 1)
+
+  prove past.allows(past.records[node.id])
+  log_facts_last(past, later, log, node.term)
+  all_respect_lasts(past, later, log)
+  vouching_lasts(past, later, log, log, node.journal.applied, node.term, now)
+}
