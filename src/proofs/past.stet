@@ -248,3 +248,32 @@ pub proof fn leader_is_complete(past: Past, earlier: Term, term: Term) {
     chosen_is_kept(past, past.log(term), earlier, past.commit(earlier))
   }
 }
+
+// The committed log.
+pub spec fn Past.history(self) -> [Entry] { @log(@newest).first_items(@commit(@newest)) }
+
+pub proof fn history_has_commit(past: Past, term: Term) {
+  require past.is_sound()
+  claim agree_up_to(past.history(), past.log(term), past.commit(term))
+
+  prove past.is_sound_in(term) and past.is_sound_in(past.newest)
+
+  if past.commit(term) > 0 {
+    leader_is_complete(past, term, past.newest)
+    prove terms_never_fall(past.log(past.newest))
+  }
+}
+
+pub proof fn history_grows(past: Past, later: Past) {
+  require past.is_sound(), later.is_sound(), past.grows_into(later)
+  claim agree_up_to(past.history(), later.history(), past.history().size)
+
+  history_has_commit(later, past.newest)
+}
+
+pub proof fn history_is_well_formed(past: Past) {
+  require past.is_sound()
+  claim terms_never_fall(past.history()) and repeats_no_change(past.history())
+
+  prove past.is_sound_in(past.newest)
+}
