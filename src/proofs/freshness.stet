@@ -11,7 +11,7 @@ import /src/search { Search }
 // A node's journal at a moment when it answered the search. A node may answer many times.
 pub data Reply { from: NodeId, journal: Journal }
 
-// What replication guarantees. The simulator's audit checks each part on every run.
+// What replication guarantees. end_to_end.stet proves that it does.
 pub spec data Truth {
   history: List<Entry>,  // the committed log, as of the search's end
   completed: Int,        // how much of that was committed when the search started
