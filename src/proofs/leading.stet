@@ -43,6 +43,7 @@ pub fn campaign(edit node: Node, edit past: ProofOnly<Past>) -> List<Message> {
 pub fn propose(edit node: Node, edit past: ProofOnly<Past>, change: Change) -> Position {
   proved require past.is_sound() and node_fits(past, node) and node.is_leader()
   claim is_fair_step(old past, past, old node, node)
+  claim never panics
   claim 1 <= result <= node.journal.entries.size
     and node.journal.entries[result - 1].change?.id == change.id
 
@@ -65,6 +66,7 @@ pub fn send_entries(edit node: Node, past: ProofOnly<Past>, peer: NodeId) -> Mes
     and node.is_leader()
     and peer < node.node_count
   claim is_fair_step(past, past, old node, node) and message_fits(past, result)
+  claim never panics
 
   prove past.is_sound_in(node.term)
   node.send_entries(peer)

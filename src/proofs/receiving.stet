@@ -37,6 +37,9 @@ pub fn receive(edit node: Node, edit past: ProofOnly<Past>, message: Message) ->
   proved require can_receive(past, node, message)
   claim is_fair_step(old past, past, old node, node) and reply_fits(past, result)
 
+  // In particular, no leader's log conflicts with an entry that the node has applied.
+  claim never panics
+
   // The proof takes the change of term as a step of its own, which makes no difference.
   claim identical((node, result), received(old node, message))
 
