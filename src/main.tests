@@ -45,6 +45,16 @@ test "requests that can't finish are explained" with scenarios {
   })
 }
 
+test "a search that gives up on a committed change says why" with scenarios {
+  script = "list elm 5 Riverside\nwait 20ms\ndelay notices 9s\nwithdraw elm\nsearch\n"
+  with_tool(() => {
+    story = run_command("run --patience 1s", input: script).stdout
+    expect story.contains("#3 has no answer after 1000ms")
+    expect story.contains("elm: $5 in Riverside -> off the market (position 3, term 1): committed")
+    expect story.contains("so it gave up rather than be stale")
+  })
+}
+
 test "bad input is refused before anything runs" with scenarios {
   with_tool(() => {
     expect run_command("run in").exit_code == 0

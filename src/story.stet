@@ -42,7 +42,12 @@ fn explain(open: OpenSearch, answer: Answer?, waits: [Wait], now: Duration) -> L
   }
 
   if open.quorum is some(quorum) { lines.append(wait_lines(open, quorum, waits, now)) }
-  if answer is some(given) { lines.append(answer_lines(given)) }
+  if answer is some(given) {
+    lines.append(answer_lines(given))
+  } else if open.quorum is not none {
+    lines.push("No reply showed all of that as settled, so it gave up rather than be stale.")
+  }
+
   lines
 }
 
