@@ -83,13 +83,7 @@ pub fn Journal.has(self, stamp: Stamp) -> Bool {
 pub fn Journal.append(edit self, take entry: Entry) {
   claim @entries == old @entries + [old entry] and @applied == old @applied
 
-  spec before = @entries
   @entries.push(entry)
-  prove every home: Home {
-    listing_at(@entries, @applied, home) == listing_at(before, @applied, home)
-  } by {
-    same_listing(@entries, before, @applied, home)
-  }
 }
 
 // Stores the leader's entries, which follow the position `after`. Only a conflict removes entries,
@@ -119,14 +113,8 @@ pub fn Journal.merge(edit self, after: Position, entries: [Entry]) {
 
   if shared == entries.size { return }
   if after + shared < @applied { panic("a leader's log conflicts with an applied entry") }
-  spec before = @entries
   @entries.truncate(after + shared)
   @entries.extend(entries[shared..])
-  prove every home: Home {
-    listing_at(@entries, @applied, home) == listing_at(before, @applied, home)
-  } by {
-    same_listing(@entries, before, @applied, home)
-  }
 }
 
 // The caller has to know that the position is committed.

@@ -158,8 +158,6 @@ fn positions_in(entries: [Entry]) -> Map<RequestId, Position> {
 
   var positions = Map<RequestId, Position>()
   for index, entry in entries {
-    invariant is_index_of(positions, entries[..index])
-
     if entry.change is some(change) { positions[change.id] = index + 1 }
   }
 

@@ -1,5 +1,5 @@
 // Adds up what happened in one or more simulations.
-import ./simulation { Event, Load, Wait }
+import ./simulation { Event, Load }
 
 pub type Tally {
   prompt_searches: Size = 0,

@@ -1,9 +1,8 @@
 // Each thing that a node can add to the past, and why that keeps the past sound.
 import /src/cluster { NodeId }
-import /src/journal { Entry, Position, Term, agree_up_to, terms_never_fall }
+import /src/journal { Entry, Position, Term, agree_up_to }
 import ./past {
-  Past, Record, all_respect_lasts, choice_lasts, count_follows, log_facts_last, one_winner,
-  win_lasts,
+  Past, Record, all_respect_lasts, choice_lasts, count_follows, log_facts_last, win_lasts,
 }
 
 pub spec fn with_record(past: Past, id: NodeId, record: Record) -> Past {
@@ -74,7 +73,6 @@ pub proof fn commit_grows(past: Past, id: NodeId, term: Term, position: Position
   spec later = with_commit(past, term, position)
   claim later.is_sound() and past.steps_to(later, id)
 
-  prove past.grows_into(later)
   prove every each: Term { later.is_sound_in(each) } by { term_stays_sound(past, later, each) }
 }
 
@@ -96,16 +94,10 @@ pub proof fn log_grows(
   spec later = with_log(past, id, term, longer)
   claim later.is_sound() and past.steps_to(later, id)
 
-  prove past.is_sound_in(term)
-  if past.leaders.get(term) is some(leader) { one_winner(past, id, leader, term) }
-  prove past.grows_into(later)
-  win_lasts(past, later, id, term)
-  choice_lasts(past, later, term, past.commit(term))
   log_facts_last(past, later, log, term)
   prove later.is_well_formed(longer, term)
   longer_log_respects(later, log, longer)
   prove later.inherits(longer, term)
-  prove later.is_sound_in(term)
   prove every other: Term {
     if other != term { later.is_sound_in(other) }
   } by {
@@ -141,15 +133,7 @@ pub proof fn newer_log_respects(
 
   if mine.size > 0 and 1 <= position <= mine.size and mine[position - 1].term == term {
     spec last = theirs[theirs.size - 1].term
-    prove agree_up_to(theirs, past.log(last), theirs.size)
-    prove term <= mine[mine.size - 1].term
-    if term < last {
-      prove past.is_sound_in(last)
-      prove past.respects(past.log(last), term, position)
-      prove terms_never_fall(past.log(last))
-    } else {
-      prove agree_up_to(mine, past.log(last), mine.size)
-    }
+    if term < last { prove past.respects(past.log(last), term, position) }
   }
 }
 

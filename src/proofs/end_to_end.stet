@@ -33,8 +33,9 @@ pub fn search_during(edit world: World, query: Query, turns: [Turn]) -> Snapshot
   spec start = world.past
   var replies = List<Reply>()
   for turn in turns {
-    invariant start.grows_into(world.past)
     invariant agree_up_to(start.history(), world.history(), start.history().size)
+
+    // Each reply has applied only history, and a holder's has all that was there at the start.
     invariant every reply in replies {
       reply.from < world.nodes.size
         and agree_up_to(reply.journal.entries, world.history(), reply.journal.applied)
@@ -87,9 +88,7 @@ proof fn holder_keeps_history(start: Past, now: Past, node: Node) {
 
   spec term = start.newest
   spec end = start.commit(term)
-  prove start.is_sound_in(term) and now.allows(now.records[node.id])
   if holders(start)[node.id] and end > 0 {
-    prove start.records[node.id].grows_into(now.records[node.id])
     choice_lasts(start, now, term, end)
     chosen_is_kept(now, node.journal.entries, term, end)
   }

@@ -3,7 +3,7 @@
 import /src/cluster { NodeId }
 import /src/journal { Entry, Position, Term, agree_up_to, term_in }
 import /src/node { Message, Node, is_index_of }
-import ./deeds { backing_lasts, backs }
+import ./deeds { backs }
 import ./past { Past, all_respect_lasts, log_facts_last }
 
 // The log is committed up to the position, by a leader of this term or an earlier one.
@@ -82,13 +82,9 @@ pub proof fn node_still_fits(past: Past, later: Past, actor: NodeId, node: Node)
   claim node_fits(later, node)
 
   spec log = node.journal.entries
-  log_facts_last(past, later, log, node.term)
   all_respect_lasts(past, later, log)
-  vouching_lasts(past, later, log, log, node.journal.applied, node.term, node.term)
   prove every voter in 0..node.node_count {
     if backs(past, voter, node.id, node.term) { backs(later, voter, node.id, node.term) }
-  } by {
-    backing_lasts(past, later, voter, node.id, node.term)
   }
 }
 
@@ -97,22 +93,8 @@ pub proof fn message_still_fits(past: Past, later: Past, message: Message) {
   claim message_fits(later, message)
 
   spec term = message.term
-  prove past.records[message.from].grows_into(later.records[message.from])
   if past.records[message.from].bids.get(term) is some(log) {
     log_facts_last(past, later, log, term)
-  }
-
-  if message.body is :vote { backing_lasts(past, later, message.from, message.to, term) }
-  if message.body is :committed(stamp) {
-    vouching_lasts(
-      past,
-      later,
-      past.log(stamp.term),
-      later.log(stamp.term),
-      stamp.position,
-      term,
-      term,
-    )
   }
 }
 
@@ -132,7 +114,5 @@ pub proof fn own_log_facts_last(past: Past, later: Past, node: Node, now: Term) 
   claim later.covers(log, past.records[node.id], now + 1)
 
   prove past.allows(past.records[node.id])
-  log_facts_last(past, later, log, node.term)
   all_respect_lasts(past, later, log)
-  vouching_lasts(past, later, log, log, node.journal.applied, node.term, now)
 }

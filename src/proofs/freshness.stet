@@ -84,7 +84,6 @@ pub fn search_through(
       }
     }
 
-    invariant search.reports.size == node_count
     invariant if search.latest is some(latest) {
       is_committed(latest.snapshot, query, truth.history)
     }
@@ -94,7 +93,6 @@ pub fn search_through(
     }
 
     report = report_on(reply.journal, query)
-    proof snapshot_is_committed(report, reply.journal, query, truth.history)
     prove if truth.holders[reply.from] { misses_nothing(report, query, truth) } by {
       holder_misses_nothing(report, reply.journal, query, truth)
     }
@@ -105,6 +103,9 @@ pub fn search_through(
   proof counts_by_node(search.reports, replies)
   answer = try search.answer()
   proof majorities_meet(search.reports, truth.holders)
+
+  // Some holder is in the search's majority. It would have named a completed change that matters,
+  // and such a change is only settled once the answer's position has reached it.
   prove every position in answer.snapshot.stamp.position + 1..=truth.completed {
     not matters(query, truth.history, position)
   }
@@ -136,19 +137,6 @@ spec fn is_committed(snapshot: Snapshot, query: Query, history: [Entry]) -> Bool
 spec fn misses_nothing(report: Report, query: Query, truth: Truth) -> Bool {
   every position in report.snapshot.stamp.position + 1..=truth.completed {
     if matters(query, truth.history, position) { names(report.pending, truth.history, position) }
-  }
-}
-
-proof fn snapshot_is_committed(report: Report, journal: Journal, query: Query, history: [Entry]) {
-  require is_report_on(report, journal, query)
-  require agree_up_to(journal.entries, history, journal.applied)
-  claim is_committed(report.snapshot, query, history)
-
-  prove every home: Home {
-    shown_at(query, journal.entries, journal.applied, home)
-      == shown_at(query, history, journal.applied, home)
-  } by {
-    same_listing(journal.entries, history, journal.applied, home)
   }
 }
 

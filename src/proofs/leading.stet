@@ -1,12 +1,10 @@
 // Runs each rule by which a node starts something, and proves that it's a fair step.
 import /src/cluster { NodeId }
-import /src/journal { Change, Entry, Position, agree_up_to }
+import /src/journal { Change, Entry, Position }
 import /src/node { Message, Node }
 import ./deeds { backs, log_grows, longer_log_respects, record_grows, with_log, with_record }
-import ./fit {
-  is_fair_step, is_vouched_for, message_fits, node_fits, own_log_facts_last, vouching_lasts,
-}
-import ./past { Past, Record, steps_chain }
+import ./fit { is_fair_step, is_vouched_for, message_fits, node_fits, own_log_facts_last }
+import ./past { Past, Record }
 
 pub fn restart(edit node: Node, past: ProofOnly<Past>) {
   proved require node_fits(past, node)
@@ -21,7 +19,6 @@ pub fn campaign(edit node: Node, edit past: ProofOnly<Past>) -> List<Message> {
   claim every message in result { message_fits(past, message) }
 
   spec before = past
-  spec was = node
   spec record = before.records[node.id]
   requests = node.campaign()
   spec bid = Record {
@@ -34,8 +31,6 @@ pub fn campaign(edit node: Node, edit past: ProofOnly<Past>) -> List<Message> {
   prove before.allows(record) and before.is_sound_in(node.term)
   proof record_grows(before, node.id, bid)
   past = proof_only(with_record(before, node.id, bid))
-  proof own_log_facts_last(before, past, was, node.term)
-  prove past.covers(node.journal.entries, bid, node.term + 1)
   prove backs(past, node.id, node.id, node.term)
   requests
 }
@@ -68,7 +63,6 @@ pub fn send_entries(edit node: Node, past: ProofOnly<Past>, peer: NodeId) -> Mes
   claim is_fair_step(past, past, old node, node) and message_fits(past, result)
   claim never panics
 
-  prove past.is_sound_in(node.term)
   node.send_entries(peer)
 }
 
@@ -76,9 +70,6 @@ pub fn commit_notice(node: Node, past: ProofOnly<Past>, peer: NodeId) -> Message
   proved require past.is_sound() and node_fits(past, node)
   claim message_fits(past, result)
 
-  spec log = node.journal.entries
-  spec applied = node.journal.applied
-  prove applied == 0 or agree_up_to(log, past.log(log[applied - 1].term), applied)
   node.commit_notice(peer)
 }
 
@@ -111,9 +102,6 @@ pub proof fn leader_writes(past: Past, node: Node, entry: Entry, longer: List<En
   log_grows(past, node.id, node.term, log, entry, longer)
   prove written.allows(record)
   record_grows(written, node.id, acked)
-  steps_chain(past, written, later, node.id)
-  prove later.is_sound_in(node.term)
   own_log_facts_last(past, later, node, node.term)
   longer_log_respects(later, log, longer)
-  vouching_lasts(past, later, log, longer, node.journal.applied, node.term, node.term)
 }

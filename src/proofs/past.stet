@@ -155,8 +155,6 @@ pub proof fn count_follows<A: Exact, B: Exact>(a: [A], b: [B], f: fn(A) -> Bool,
 proof fn count_grows<T: Exact>(a: [T], b: [T], f: fn(T) -> Bool) {
   require a.size == b.size, every i in 0..a.size { not f(a[i]) or f(b[i]) }
   claim a.count(f) <= b.count(f)
-
-  count_follows(a, b, f, f)
 }
 
 pub proof fn growth_chains(a: Past, b: Past, c: Past) {
@@ -167,8 +165,6 @@ pub proof fn growth_chains(a: Past, b: Past, c: Past) {
 pub proof fn steps_chain(a: Past, b: Past, c: Past, actor: NodeId) {
   require a.steps_to(b, actor), b.steps_to(c, actor)
   claim a.steps_to(c, actor)
-
-  growth_chains(a, b, c)
 }
 
 pub proof fn win_lasts(past: Past, later: Past, candidate: NodeId, term: Term) {
@@ -219,6 +215,7 @@ pub proof fn one_winner(past: Past, a: NodeId, b: NodeId, term: Term) {
   require past.has_won(a, term), past.has_won(b, term)
   claim a == b
 
+  // The two majorities share a node, which has one vote.
   counts_overlap(
     past.records,
     record => record.votes.get(term) == a,
@@ -230,6 +227,7 @@ pub proof fn chosen_is_kept(past: Past, log: [Entry], term: Term, position: Posi
   require past.is_chosen(term, position), past.respects(log, term, position)
   claim agree_up_to(log, past.log(term), position)
 
+  // A chosen position isn't doomed, as some node would have to be in both majorities.
   counts_overlap(
     past.records,
     record => record.ack(term) >= position,
@@ -241,8 +239,6 @@ pub proof fn chosen_is_kept(past: Past, log: [Entry], term: Term, position: Posi
 pub proof fn leader_is_complete(past: Past, earlier: Term, term: Term) {
   require past.is_sound(), earlier <= term, past.log(term).size > 0
   claim agree_up_to(past.log(term), past.log(earlier), past.commit(earlier))
-
-  prove past.is_sound_in(earlier) and past.is_sound_in(term)
 
   if earlier < term and past.commit(earlier) > 0 {
     chosen_is_kept(past, past.log(term), earlier, past.commit(earlier))
@@ -256,12 +252,7 @@ pub proof fn history_has_commit(past: Past, term: Term) {
   require past.is_sound()
   claim agree_up_to(past.history(), past.log(term), past.commit(term))
 
-  prove past.is_sound_in(term) and past.is_sound_in(past.newest)
-
-  if past.commit(term) > 0 {
-    leader_is_complete(past, term, past.newest)
-    prove terms_never_fall(past.log(past.newest))
-  }
+  if past.commit(term) > 0 { leader_is_complete(past, term, past.newest) }
 }
 
 pub proof fn history_grows(past: Past, later: Past) {
@@ -274,6 +265,4 @@ pub proof fn history_grows(past: Past, later: Past) {
 pub proof fn history_is_well_formed(past: Past) {
   require past.is_sound()
   claim terms_never_fall(past.history()) and repeats_no_change(past.history())
-
-  prove past.is_sound_in(past.newest)
 }

@@ -12,8 +12,7 @@ import ./fit {
 }
 import ./leading { leader_writes, with_own_log }
 import ./past {
-  Past, Record, all_respect_lasts, count_follows, leader_is_complete, log_facts_last, one_winner,
-  steps_chain,
+  Past, Record, all_respect_lasts, count_follows, leader_is_complete, one_winner, steps_chain,
 }
 
 pub spec fn can_receive(past: Past, node: Node, message: Message) -> Bool {
@@ -274,7 +273,6 @@ proof fn follower_stores(past: Past, node: Node, merged: [Entry], end: Position)
   leader_has_applied(past, node)
   vouching_lasts(past, later, log, merged, node.journal.applied, node.term, node.term)
   prove past.is_well_formed(merged, node.term)
-  log_facts_last(past, later, merged, node.term)
   prove every term: Term {
     every position: Position {
       if term <= node.term and position <= record.ack(term) {

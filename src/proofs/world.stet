@@ -1,11 +1,11 @@
 // The proof that nodes agree. A World is any state that a cluster of real nodes can reach, when the
 // network may lose, delay, reorder and repeat messages, and any node may restart or campaign.
 import /src/cluster { NodeId }
-import /src/journal { Change, Entry, Position, Term, agree_up_to, repeats_no_change }
+import /src/journal { Change, Entry, Term, agree_up_to, repeats_no_change }
 import /src/node { Message, Node }
 import ./fit { is_fair_step, message_fits, message_still_fits, node_fits, node_still_fits }
 import ./leading
-import ./past { Past, Record, history_grows, history_has_commit, history_is_well_formed }
+import ./past { Past, Record, history_grows, history_has_commit }
 import ./receiving
 
 // Every call that changes a Node. One that names no node or message does nothing.
@@ -48,7 +48,6 @@ pub proof fn one_history(world: World) {
 
   claim repeats_no_change(world.history())
 
-  history_is_well_formed(world.past)
   prove every term: Term {
     agree_up_to(world.history(), world.past.log(term), world.past.commit(term))
   } by {
