@@ -5,6 +5,9 @@
   of replicas" once. Only a majority of the whole cluster is safe, so that's what a search needs. It
   asks followers, and turns to the leader only when too few of them answer. Otherwise one lost
   follower would stop every search in a cluster of three.
+- **May an answer name a position that's older than the newest commit?** Here it may, when the
+  changes since then can't affect that search. Its homes are the same at both positions, and reaching
+  the newer one would mean waiting for unrelated changes.
 
 ## Rules that must always hold
 1. **I never see a home that was withdrawn before I searched.** A search reflects every change that
@@ -17,5 +20,22 @@
    changes in the same order.
 5. **My change happens at most once,** however often it's sent, so a late copy can't put a withdrawn
    home back on the market.
-6. **My search doesn't load the leader** while a majority of the cluster answers promptly without it.
+6. **My search doesn't load the leader,** unless the followers that I asked haven't made a majority
+   within 200ms.
 7. **I get an answer** once a majority of the cluster is running and the network is healthy.
+
+## Other rules
+- A search that can't be sure gives no answer. A change that the client gave up on may still happen.
+- A change that a new leader discards is sent again by the client, and lands at a new position.
+- Changes that are open at the same time may be committed in either order.
+- Withdrawing a home that isn't listed succeeds, and affects no search.
+- A home's name is one word, and a price is in whole dollars. Names and neighborhoods match exactly,
+  including their case.
+- Results are shown by price, and then by name.
+- A packet takes 2ms to 5ms. A search asks again every 20ms and a change every 50ms. A leader sends a
+  heartbeat every 30ms, and a follower stands for election after 150ms to 300ms without one.
+- A delayed packet keeps its arrival time when the network heals.
+- A crashed node keeps its log, its applied position, its term and its vote.
+- `leader` in a scenario is the running leader with the latest term. A step whose node isn't there is
+  skipped, and the story says so.
+- A scenario with a mistake on any line is refused before it runs.
