@@ -37,6 +37,14 @@ pub fn Search.has_majority(self) -> Bool {
 pub fn Search.hear(edit self, from: NodeId, take report: Report) {
   require from < @reports.size
 
+  // Until there's a majority, each node's first report counts toward it.
+  claim (old self).has_majority() or @reports[from] is not none
+
+  // Every report can end the wait, as the furthest snapshot is always kept.
+  claim @latest is some(furthest)
+    and furthest.snapshot.stamp.position
+      == max((old report).snapshot.stamp.position, (old @latest)?.snapshot.stamp.position else 0)
+
   // Once a majority has replied, the list of changes to wait for is closed.
   claim if (old self).has_majority() { identical(@reports, old @reports) }
 
