@@ -140,6 +140,7 @@ pub proof fn newer_log_respects(
 // Why an election is safe: for each earlier position, either one of the voters acknowledged it,
 // and so the winner has it, or none did, and so it's doomed.
 pub proof fn winner_inherits(past: Past, id: NodeId, term: Term, log: List<Entry>, votes: [Bool]) {
+  require votes.size <= 1 << 56  // so that each index is a NodeId
   require id < past.records.size, past.records[id].bids.get(term) == log
   require votes.size == past.records.size, 2 * votes.count(vote => vote) > votes.size
   require every voter in 0..votes.size {
