@@ -1,3 +1,7 @@
+import ./listing { Query }
+import ./node { Message }
+import ./report { Report, report_on }
+import ./samples { listed }
 import ./scenario
 
 // What a search showed, or none if it gave up, and what became of each change that it waited for.
@@ -87,4 +91,61 @@ test "a step whose node isn't there is skipped, and says so" {
   simulation = play(1, ["crash leader", "crash leader", "elect n1"])
   expect simulation.events.map(event => event.what).last_items(3)
     is [:took(:crash(:node(0))), :skipped(:crash(:leader)), :skipped(:elect(:node(0)))]
+}
+
+// Real nodes never break a rule, so the tests below forge packets to see that the audit is asked.
+
+fn with_elm_listed() -> Simulation { play(1, ["nodes 3", "list elm 400 Riverside", "wait 20ms"]) }
+
+// Starts a search that only forged copies of this report will answer.
+fn Simulation.search_with_forgery(edit self, report: Report) {
+  for node in 0..3 { @run(:crash(:node(node))) }
+  id = @start(:search(Query {}))
+  for node in [1, 2] { @network.send(:reply(node, :report(id, report)), @now) }
+  @run(:wait_for_requests)
+}
+
+test "an answer that misses the last change before the search stops the run" {
+  var simulation = with_elm_listed()
+  before_withdrawal = report_on(simulation.servers[1].node.journal, Query {})
+  simulation.run(:request(:withdraw("elm"), false))
+  expect simulation.search_with_forgery(before_withdrawal) fails :stale_read
+
+  // The story has the answer that broke the rule.
+  expect simulation.found() == [Found { homes: ["elm"] }]
+}
+
+test "an answer that shows an uncommitted change stops the run" {
+  var simulation = with_elm_listed()
+  var journal = copy simulation.servers[1].node.journal
+  journal.append(listed(1, "oak", 900))
+  journal.apply_up_to(3)
+  expect simulation.search_with_forgery(report_on(journal, Query {})) fails :uncommitted_read
+}
+
+test "a receipt for a change that's uncommitted, or somewhere else, stops the run" {
+  var simulation = with_elm_listed()
+  simulation.run(:inject(:delay_commits(1s)))
+  id = simulation.start(:withdraw("elm"))
+  simulation.network.send(:reply(0, :done(id, each(2, 3))), simulation.now)
+  expect simulation.run(:wait_for_requests) fails :false_receipt
+}
+
+test "a second leader in one term stops the run" {
+  var simulation = with_elm_listed()
+  for candidate in [1, 2] {
+    simulation.campaign(candidate)
+    simulation.deliver(:peer(Message { from: 0, to: candidate, term: 2, body: :vote }))
+  }
+
+  expect simulation.run(:wait(1ms)) fails :two_leaders
+}
+
+test "a commit that isn't on a majority stops the run" {
+  var simulation = with_elm_listed()
+  simulation.run(:isolate([:leader]))
+  simulation.run(:request(:withdraw("elm"), true))
+  simulation.run(:wait(10ms))
+  simulation.deliver(:peer(Message { from: 1, to: 0, term: 1, body: :stored(3) }))
+  expect simulation.run(:wait(1ms)) fails :not_on_majority
 }
