@@ -48,13 +48,18 @@ Stress is cli.Cli
 
 type Failure = broken_rule(Text) | bad_input(Text)
 
+// The audit's violations reach this module as failures of these two.
+spec fn no_rule_was_broken() -> Bool { Simulation.new never failed and Simulation.run never failed }
+
 fn main() -> u8 {
+  // A rule that the audit finds broken ends the command with 1, or with 3 if output was lost too.
+  claim no_rule_was_broken() or result == 1 or (result == 3 and carry_out failed io.Error(_))
+
+  // The totals, which end by saying that no rule was broken, are only made if that's so.
+  claim before Tally.summary { no_rule_was_broken() }
+
   options = cli.read<Options>("listings") catch e { return cli.report(e) }
-  io.with_stdout(write => match options.command {
-    :run(run) => narrate(run, write)
-    :invent(invent) => write(chaos.invent(invent.seed, invent.nodes, invent.steps).script())
-    :stress(stress) => write(stress_summary(stress))
-  }) catch e {
+  carry_out(options.command) catch e {
     return match e {
       Failure(:broken_rule(message)) => complain(1, "a rule was broken: {message}")
       Failure(:bad_input(message)) => complain(2, message)
@@ -63,6 +68,14 @@ fn main() -> u8 {
   }
 
   0
+}
+
+fn carry_out(command: Command) {
+  io.with_stdout(write => match command {
+    :run(run) => narrate(run, write)
+    :invent(invent) => write(chaos.invent(invent.seed, invent.nodes, invent.steps).script())
+    :stress(stress) => write(stress_summary(stress))
+  })
 }
 
 fn narrate(run: Run, write: fn([u8]) fails io.Error) {
@@ -106,6 +119,8 @@ fn play<E>(
   edit tally: Tally,
   show: fn(Event) fails E,
 ) {
+  claim if succeeds { no_rule_was_broken() }
+
   var simulation = Simulation(script.node_count, seed, patience)
   for step in script.steps + [:wait_for_requests] {
     var broken: Violation? = none

@@ -41,8 +41,17 @@ pub type Simulation {
   events: List<Event> = [],
 }
 
+// Nothing here swallows a violation: a call that the audit objects to fails.
+spec fn audit_has_passed() -> Bool {
+  Audit.observe never failed
+    and Audit.check_receipt never failed
+    and Audit.check_answer never failed
+}
+
 // The cluster starts with n1 as its leader, so that a script can name nodes whatever the seed.
 pub fn Simulation.new(node_count: NodeCount, seed: Int, patience: Duration) -> Simulation {
+  claim if succeeds { audit_has_passed() }
+
   var simulation = Simulation {
     servers: List.filled_by(node_count, id => Server(id, node_count, random.stream(seed, id + 1))),
     is_down: List.filled(node_count, false),
@@ -60,6 +69,8 @@ pub fn Simulation.new(node_count: NodeCount, seed: Int, patience: Duration) -> S
 pub fn Simulation.take_events(edit self) -> List<Event> { replace(edit @events, []) }
 
 pub fn Simulation.run(edit self, step: Step) fails Violation {
+  claim if succeeds { audit_has_passed() }
+
   match step {
     :request(errand, in_background) => {
       id = @start(errand)
@@ -150,6 +161,8 @@ fn Simulation.start(edit self, errand: Errand) -> RequestId {
 }
 
 fn Simulation.advance(edit self) {
+  claim if succeeds { audit_has_passed() }
+
   @now += 1ms
   arrivals = @network.arrivals(@now)
   for packet in take arrivals { @deliver(packet) }
