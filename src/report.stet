@@ -37,6 +37,25 @@ pub spec fn names(pending: [Pending], log: [Entry], position: Int) -> Bool {
   }
 }
 
+// The change is the log's at its stamp, with its home's listing just before and just after.
+pub spec fn describes(change: Pending, log: [Entry]) -> Bool {
+  position = change.stamp.position
+  1 <= position <= log.size
+    and change.stamp.term == term_in(log, position)
+    and log[position - 1].change?.home == change.home
+    and change.before == listing_at(log, position - 1, change.home)
+    and change.after == listing_at(log, position, change.home)
+}
+
+spec fn is_in_log_order(pending: [Pending]) -> Bool {
+  every j in 0..pending.size {
+    every i in 0..j { pending[i].stamp.position < pending[j].stamp.position }
+  }
+}
+
+// An entry that opens a term isn't a change, so it's neither relevant nor unrelated.
+spec fn change_count(entries: [Entry]) -> Int { entries.count(entry => entry.change is not none) }
+
 pub spec fn is_report_on(report: Report, journal: Journal, query: Query) -> Bool {
   log = journal.entries
   stamp = report.snapshot.stamp
@@ -49,12 +68,15 @@ pub spec fn is_report_on(report: Report, journal: Journal, query: Query) -> Bool
     and (every position in journal.applied + 1..=log.size {
       if matters(query, log, position) { names(report.pending, log, position) }
     })
-    // No other is.
-    and every change in report.pending {
+    // No other is, and each is there once, as the log has it.
+    and (every change in report.pending {
       change.stamp.position > journal.applied
         and matters(query, log, change.stamp.position)
-        and change.stamp.term == term_in(log, change.stamp.position)
-    }
+        and describes(change, log)
+    })
+    and is_in_log_order(report.pending)
+    // The rest are counted as unrelated.
+    and report.pending.size + report.unrelated_count == change_count(log[journal.applied..])
 }
 
 pub fn report_on(journal: Journal, query: Query) -> Report {
@@ -74,10 +96,13 @@ pub fn report_on(journal: Journal, query: Query) -> Report {
     }
 
     invariant every change in pending {
-      change.stamp.position > journal.applied
+      journal.applied < change.stamp.position <= index
         and matters(query, log, change.stamp.position)
-        and change.stamp.term == term_in(log, change.stamp.position)
+        and describes(change, log)
     }
+
+    invariant is_in_log_order(pending)
+    invariant pending.size + unrelated_count == change_count(log[journal.applied..index])
 
     change = journal.entries[index].change else continue
     before = latest_listing(journal.catalog, changed, change.home)
