@@ -83,13 +83,64 @@ pub fn Search.answer(self) -> Answer? {
   latest
 }
 
-// The reported changes that aren't known to be settled, each once.
+spec fn Search.was_told_of(self, change: Pending) -> Bool {
+  any heard in @reports { heard is some(report) and report.pending.has(change) }
+}
+
+// Each of the changes is either settled or listed.
+spec fn are_accounted_for(changes: [Pending], listed: [Pending], committed: Stamp) -> Bool {
+  every change in changes {
+    is_settled(change.stamp, committed) or any each in listed { each.stamp == change.stamp }
+  }
+}
+
+spec fn are_distinct(changes: [Pending]) -> Bool {
+  every j in 0..changes.size {
+    every i in 0..j { changes[i].stamp != changes[j].stamp }
+  }
+}
+
+spec fn are_stamps_of(stamps: Set<Stamp>, changes: [Pending]) -> Bool {
+  every stamp: Stamp {
+    stamps.has(stamp) == any change in changes { change.stamp == stamp }
+  }
+}
+
 pub fn Search.unsettled(self) -> List<Pending> {
+  // These are the reported changes that aren't known to be settled: no other,
+  claim every change in result {
+    @was_told_of(change)
+      and @latest is some(furthest)
+      and not is_settled(change.stamp, furthest.snapshot.stamp)
+  }
+
+  // all of them,
+  claim every heard in @reports {
+    if heard is some(report) and @latest is some(furthest) {
+      are_accounted_for(report.pending, result, furthest.snapshot.stamp)
+    }
+  }
+
+  // and each once.
+  claim are_distinct(result)
+
   latest = @latest else return []
   var seen = Set<Stamp>(), unsettled = List<Pending>()
-  for heard in @reports {
+  for node, heard in @reports {
+    invariant are_distinct(unsettled) and are_stamps_of(seen, unsettled)
+    invariant every earlier in @reports[..node] {
+      if earlier is some(done) {
+        are_accounted_for(done.pending, unsettled, latest.snapshot.stamp)
+      }
+    }
+
     report = heard else continue
-    for change in report.pending {
+    spec listed = unsettled
+    for at, change in report.pending {
+      invariant are_distinct(unsettled) and are_stamps_of(seen, unsettled)
+      invariant listed.is_prefix_of(unsettled)
+      invariant are_accounted_for(report.pending[..at], unsettled, latest.snapshot.stamp)
+
       if is_settled(change.stamp, latest.snapshot.stamp) or seen.has(change.stamp) { continue }
       seen.add(change.stamp)
       unsettled.push(change)
