@@ -35,6 +35,8 @@ pub type Client {
   changes: Map<RequestId, OpenChange> = Map(),
   searches: Map<RequestId, OpenSearch> = Map(),
 }
+  // A search never stays open once it has heard enough to be answered.
+  claim every _, open in @searches { not open.search.is_ready() }
 
 pub fn Client.new(node_count: Size, patience: Duration) -> Client {
   require node_count >= 3
@@ -53,6 +55,8 @@ pub fn Client.start_change(edit self, change: Change, now: Duration) -> List<Pac
 
 // The id has to be new, or a report from before the search started could be taken for a fresh one.
 pub fn Client.start_search(edit self, id: RequestId, query: Query, now: Duration) -> List<Packet> {
+  claim @searches.get(id) is some(open) and open.started == now and open.retry_at == now + 20ms
+
   retry_at = now + search_retry_interval
   @searches[id] = OpenSearch { id, query, started: now, retry_at, search: Search(@node_count) }
 
@@ -77,8 +81,31 @@ pub fn Client.receive(edit self, from: NodeId, take reply: Reply, now: Duration)
   }
 }
 
+spec fn asks(packets: [Packet], node: NodeId, id: RequestId) -> Bool {
+  any packet in packets {
+    packet is :request(to, :search(asked, _, _)) and to == node and asked == id
+  }
+}
+
+// A search that's due asks every follower, and is due again in 20ms. Any other keeps its time.
+spec fn keeps_asking(
+  was: OpenSearch,
+  open: OpenSearch,
+  followers: [NodeId],
+  sent: [Packet],
+  now: Duration,
+) -> Bool {
+  if now < was.retry_at { return open.retry_at == was.retry_at }
+  open.retry_at == now + 20ms and every node in followers { asks(sent, node, was.id) }
+}
+
 // Any message can be lost, and the leader may have changed, so a retry goes to more nodes.
 pub fn Client.retry(edit self, now: Duration) -> List<Packet> {
+  // A search never slows down, however old it is.
+  claim every id, was in old @searches {
+    @searches.get(id) is some(open) and keeps_asking(was, open, @followers(), result, now)
+  }
+
   var packets = List<Packet>()
   everyone = List.filled_by(@node_count, id => NodeId(id))
   followers = @followers()
@@ -88,16 +115,32 @@ pub fn Client.retry(edit self, now: Duration) -> List<Packet> {
     packets.append(to_each(everyone, :submit(open.change)))
   }
 
-  for id, edit open in @searches {
+  for _, edit open in @searches {
+    invariant every id, was in old @searches {
+      _rest.has(id)
+        or (@searches.get(id) is some(done) and keeps_asking(was, done, followers, packets, now))
+    }
+
     if now < open.retry_at { continue }
-    open.retry_at = now + search_retry_interval
-    is_last_resort = open.quorum is none and now - open.started >= last_resort_after
-    if is_last_resort { open.has_asked_leader = true }
-    asked = if is_last_resort { everyone[..] } else { followers[..] }
-    packets.append(to_each(asked, :search(id, open.query, is_last_resort)))
+    packets.append(open.ask_again(everyone, followers, now))
   }
 
   packets
+}
+
+fn OpenSearch.ask_again(
+  edit self,
+  everyone: [NodeId],
+  followers: [NodeId],
+  now: Duration,
+) -> List<Packet> {
+  proved require every node in followers { everyone.has(node) }
+  claim every node in followers { asks(result, node, @id) }
+
+  @retry_at = now + search_retry_interval
+  is_last_resort = @quorum is none and now - @started >= last_resort_after
+  if is_last_resort { @has_asked_leader = true }
+  to_each(if is_last_resort { everyone } else { followers }, :search(@id, @query, is_last_resort))
 }
 
 // Ends the requests that have been open for too long. A search never falls back on an old answer.
@@ -139,6 +182,8 @@ fn Client.hear(
 }
 
 fn Client.followers(self) -> List<NodeId> {
+  claim every node: NodeId { result.has(node) == (node < @node_count and node != @leader) }
+
   List.filled_by(@node_count, id => NodeId(id)).filter(id => id != @leader)
 }
 

@@ -26,6 +26,22 @@ test "a search that has its majority leaves the leader alone, however long it wa
   expect client.is_idle()
 }
 
+test "a waiting search asks every 20ms until the client gives up, whatever it hears" {
+  var client = Client(3, 5s), asked_at = List<Int>()
+  _ = client.start_search(1, Query {}, 0ms)
+  for ms in 1..5000 {
+    now = Duration.from_ms(ms)
+    expect client.receive(1 + ms % 2, elm_report(1, 0), now) is none
+    expect client.give_up(now).is_empty()
+    asked = recipients(client.retry(now))
+    expect asked == [] or asked == [1, 2]
+    if asked != [] { asked_at.push(ms) }
+  }
+
+  expect asked_at == List.filled_by(249, round => 20 * (round + 1))
+  expect client.give_up(5s) is [:searched(_, none)]
+}
+
 test "a late report for one search doesn't count toward the next" {
   var client = Client(3, 5s)
   _ = client.start_search(2, Query {}, 0ms)

@@ -59,16 +59,18 @@ pub fn Search.hear(edit self, from: NodeId, take report: Report) {
   if is_wanted { @reports[from] = report }
 }
 
+// A search waits for a majority, and for the changes that it reported. It waits for nothing else.
+pub spec fn Search.is_ready(self) -> Bool {
+  @has_majority() and @latest is some(latest) and every heard in @reports {
+    if heard is some(report) {
+      every change in report.pending { is_settled(change.stamp, latest.snapshot.stamp) }
+    }
+  }
+}
+
 // Returns none while the search has to wait.
 pub fn Search.answer(self) -> Answer? {
-  // A search waits for a majority, and for the changes that it reported. It waits for nothing else.
-  claim (result is not none)
-    == (@has_majority() and @latest is some(latest) and every heard in @reports {
-      if heard is some(report) {
-        every change in report.pending { is_settled(change.stamp, latest.snapshot.stamp) }
-      }
-    })
-
+  claim (result is not none) == @is_ready()
   claim result is none or identical(result, @latest)
 
   latest = try @latest

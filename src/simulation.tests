@@ -37,6 +37,24 @@ test "a search waits for a completed withdrawal that no follower has applied" (s
   expect simulation.load.leader_reports == 0
 }
 
+// That's the 20ms until the search next asks, and 5ms each way.
+test "however long a search has waited, it's answered within 30ms of a follower's commit" (
+  seed: Int,
+) {
+  delay = "delay {each("commits", "notices")} {each(60, 450, 1800)}ms"
+  var simulation = play(seed, ["nodes 3", "list elm 400 Riverside", "wait 20ms", delay])
+  simulation.run(:request(:withdraw("elm"), true))
+  simulation.run(:wait(15ms))
+  id = simulation.start(:search(Query {}))
+  while simulation.servers[1..].all(follower => follower.node.journal.applied < 3) {
+    expect simulation.client.is_open(id)
+    simulation.advance()
+  }
+
+  simulation.run(:wait(30ms))
+  expect simulation.found() == [Found { homes: [], fates: [:committed] }]
+}
+
 test "a search waits for a cut-off leader's change only until it's discarded" (seed: Int) {
   // With n5 down, the search's majority has to include n2, which has the change.
   simulation = play(seed, [
