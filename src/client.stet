@@ -37,6 +37,9 @@ pub type Client {
 }
   // A search never stays open once it has heard enough to be answered.
   claim every _, open in @searches { not open.search.is_ready() }
+  claim every id, open in @searches {
+    open.id == id and (open.quorum is not none) == open.search.has_majority()
+  }
 
 pub fn Client.new(node_count: Size, patience: Duration) -> Client {
   require node_count >= 3
@@ -57,6 +60,11 @@ pub fn Client.start_change(edit self, change: Change, now: Duration) -> List<Pac
 pub fn Client.start_search(edit self, id: RequestId, query: Query, now: Duration) -> List<Packet> {
   claim @searches.get(id) is some(open) and open.started == now and open.retry_at == now + 20ms
 
+  // It begins with followers alone.
+  claim every packet in result {
+    packet is :request(to, request) and to != @leader and request == :search(id, query, false)
+  }
+
   retry_at = now + search_retry_interval
   @searches[id] = OpenSearch { id, query, started: now, retry_at, search: Search(@node_count) }
 
@@ -67,6 +75,10 @@ pub fn Client.start_search(edit self, id: RequestId, query: Query, now: Duration
 }
 
 pub fn Client.receive(edit self, from: NodeId, take reply: Reply, now: Duration) -> Outcome? {
+  // The leader is taken to be whichever node last confirmed a change or declined a search.
+  claim @leader
+    == if result is some(:changed(_, _)) or old reply is :leading(_) { from } else { old @leader }
+
   match take reply {
     :done(id, position) => {
       open = try @changes.swap_remove(id)
@@ -99,12 +111,30 @@ spec fn keeps_asking(
   open.retry_at == now + 20ms and every node in followers { asks(sent, node, was.id) }
 }
 
+// The packet repeats a request that's open.
+spec fn Client.may_send(self, packet: Packet, now: Duration) -> Bool {
+  :request(to, request) = packet else return false
+  match request {
+    :submit(_) => true
+    :search(id, query, is_last_resort) => @searches.get(id) is some(open)
+      and query == open.query
+      and (is_overdue(open, now) or (to != @leader and not is_last_resort))
+  }
+}
+
+spec fn is_overdue(open: OpenSearch, now: Duration) -> Bool {
+  not open.search.has_majority() and now - open.started >= 200ms
+}
+
 // Any message can be lost, and the leader may have changed, so a retry goes to more nodes.
 pub fn Client.retry(edit self, now: Duration) -> List<Packet> {
   // A search never slows down, however old it is.
   claim every id, was in old @searches {
     @searches.get(id) is some(open) and keeps_asking(was, open, @followers(), result, now)
   }
+
+  // It leaves the leader alone, unless it has had no majority for 200ms.
+  claim every packet in result { (old self).may_send(packet, now) }
 
   var packets = List<Packet>()
   everyone = List.filled_by(@node_count, id => NodeId(id))
@@ -116,6 +146,7 @@ pub fn Client.retry(edit self, now: Duration) -> List<Packet> {
   }
 
   for _, edit open in @searches {
+    invariant every packet in packets { (old self).may_send(packet, now) }
     invariant every id, was in old @searches {
       _rest.has(id)
         or (@searches.get(id) is some(done) and keeps_asking(was, done, followers, packets, now))

@@ -56,6 +56,26 @@ test "the client learns who leads" {
   expect recipients(client.start_change(Change { id: 3, home: "elm", listing: none }, 0ms)) == [2]
 }
 
+test "the client learns who leads from a receipt, but not from a late copy of one" {
+  var client = Client(3, 5s)
+  _ = client.start_change(Change { id: 1, home: "elm", listing: none }, 0ms)
+  expect client.receive(2, :done(1, 2), 60ms) is some(:changed(_, some(2)))
+  expect client.receive(0, :done(1, 2), 61ms) is none
+  expect recipients(client.start_search(2, Query {}, 61ms)) == [0, 1]
+}
+
+test "a search first asks a majority of different followers, whoever leads" {
+  node_count = each(3..9)
+  leader = each(0..node_count)
+  var client = Client(node_count, 5s)
+  _ = client.receive(leader, :leading(0), 0ms)
+  for id in 1..=node_count {
+    asked = recipients(client.start_search(id, Query {}, 0ms))
+    expect asked.size == node_count / 2 + 1 and Set.of(asked).size == asked.size
+    expect asked.all(node => node < node_count and node != leader)
+  }
+}
+
 test "a change is sent again until the client gives up" {
   var client = Client(3, 5s)
   _ = client.start_change(Change { id: 1, home: "elm", listing: none }, 0ms)

@@ -96,6 +96,22 @@ test "searches go on with no leader, and fall back on the leader with too few fo
   expect fallback.found() == [Found { homes: ["elm"] }] and fallback.load.leader_reports == 1
 }
 
+test "once a new leader has confirmed a change, searches go round it at once" (seed: Int) {
+  var simulation = play(seed, [
+    "nodes 3",
+    "wait 20ms",
+    "elect n2",
+    "wait 20ms",
+    "list elm 400 Riverside",
+    "wait 20ms",
+  ])
+
+  // Asking the leader first would take a second round, 20ms later.
+  simulation.run(:request(:search(Query {}), true))
+  simulation.run(:wait(10ms))
+  expect simulation.found() == [Found { homes: ["elm"] }] and simulation.load.leader_reports == 0
+}
+
 test "a search gives up rather than answer from a minority, or past an unsettled change" (
   seed: Int,
 ) {
