@@ -26,12 +26,6 @@ pub spec fn reply_fits(past: Past, reply: Message?) -> Bool {
   if reply is some(message) { message_fits(past, message) } else { true }
 }
 
-pub fn received(node: Node, message: Message) -> (Node, Message?) {
-  var after = copy node
-  reply = after.receive(message)
-  (after, reply)
-}
-
 pub fn receive(edit node: Node, edit past: ProofOnly<Past>, message: Message) -> Message? {
   proved require can_receive(past, node, message)
   claim is_fair_step(old past, past, old node, node) and reply_fits(past, result)
@@ -39,8 +33,25 @@ pub fn receive(edit node: Node, edit past: ProofOnly<Past>, message: Message) ->
   // In particular, no leader's log conflicts with an entry that the node has applied.
   claim never panics
 
-  // The proof takes the change of term as a step of its own, which makes no difference.
-  claim identical((node, result), received(old node, message))
+  spec before = past
+  prove if message.body is :append(_, _) and message.term >= node.term {
+    agree_up_to(node.journal.entries, before.log(message.term), node.journal.applied)
+  } by {
+    leader_has_applied(before, node, message.term)
+  }
+
+  // The proof follows a twin, which takes the change of term as a step of its own.
+  var twin = copy node
+  twins_reply = receive_in_two_steps(edit twin, edit past, message)
+  reply = node.receive(message)
+  prove identical(node, twin) and reply == twins_reply
+  reply
+}
+
+fn receive_in_two_steps(edit node: Node, edit past: ProofOnly<Past>, message: Message) -> Message? {
+  proved require can_receive(past, node, message)
+  claim is_fair_step(old past, past, old node, node) and reply_fits(past, result)
+  claim never panics
 
   spec before = past
   notice_term(edit node, edit past, message.term)
@@ -163,7 +174,7 @@ fn store(
   spec log = was.journal.entries
   spec theirs = before.log(node.term)
   prove before.is_sound_in(node.term)
-  proof leader_has_applied(before, was)
+  proof leader_has_applied(before, was, node.term)
   proof logs_match(before, log, theirs, node.term)
   reply = node.receive(message)
   if not was.journal.has(previous) { return reply }
@@ -233,16 +244,16 @@ proof fn logs_match(past: Past, a: [Entry], b: [Entry], term: Term) {
   claim every i in 0..min(a.size, b.size) { a[i].term != b[i].term or agree_up_to(a, b, i + 1) }
 }
 
-proof fn leader_has_applied(past: Past, node: Node) {
-  require past.is_sound(), node_fits(past, node), past.log(node.term).size > 0
-  claim agree_up_to(node.journal.entries, past.log(node.term), node.journal.applied)
+proof fn leader_has_applied(past: Past, node: Node, now: Term) {
+  require past.is_sound(), node_fits(past, node), node.term <= now, past.log(now).size > 0
+  claim agree_up_to(node.journal.entries, past.log(now), node.journal.applied)
 
   prove every term: Term {
-    if term <= node.term {
-      agree_up_to(past.log(node.term), past.log(term), past.commit(term))
+    if term <= now {
+      agree_up_to(past.log(now), past.log(term), past.commit(term))
     }
   } by {
-    leader_is_complete(past, term, node.term)
+    leader_is_complete(past, term, now)
   }
 }
 
@@ -270,7 +281,7 @@ proof fn follower_stores(past: Past, node: Node, merged: [Entry], end: Position)
   spec record = past.records[node.id]
   prove past.allows(record) and past.is_sound_in(node.term)
   record_grows(past, node.id, later.records[node.id])
-  leader_has_applied(past, node)
+  leader_has_applied(past, node, node.term)
   vouching_lasts(past, later, log, merged, node.journal.applied, node.term, node.term)
   prove past.is_well_formed(merged, node.term)
   prove every term: Term {
