@@ -1,7 +1,7 @@
 // A running node: when it campaigns and sends heartbeats, and how it answers clients.
 import random
 import ./cluster { NodeId }
-import ./journal { Change, Position, RequestId }
+import ./journal { Change, Position, RequestId, term_in }
 import ./listing { Query }
 import ./node { Message, Node }
 import ./report { Report, report_on }
@@ -46,8 +46,52 @@ pub fn Server.campaign(edit self, now: Duration) -> List<Packet> {
   @node.campaign().map(message => Packet.peer(message))
 }
 
+// The node has applied the change with this id, at this position.
+pub spec fn has_applied(node: Node, id: RequestId, position: Position) -> Bool {
+  1 <= position <= node.journal.applied and node.journal.entries[position - 1].change?.id == id
+}
+
+// The packet has the end of the leader's log, how far it has committed, or a change's receipt.
+pub spec fn is_news_of(packet: Packet, leader: Node) -> Bool {
+  log = leader.journal.entries
+  match packet {
+    :peer(message) => message.from == leader.id
+      and message.term == leader.term
+      and match message.body {
+        :append(previous, entries) => previous.position <= log.size
+          and previous.term == term_in(log, previous.position)
+          and entries == log[previous.position..]
+        :committed(stamp) =>
+          stamp.position == leader.journal.applied and stamp.term == term_in(log, stamp.position)
+        else => false
+      }
+    :reply(from, :done(id, position)) => from == leader.id and has_applied(leader, id, position)
+    else => false
+  }
+}
+
+// All that has changed is how much of its log the leader has sent to each node.
+pub spec fn has_only_sent(before: Node, after: Node) -> Bool {
+  (:leader(was), :leader(now)) = (before.role, after.role) else return false
+  after.id == before.id
+    and after.node_count == before.node_count
+    and after.term == before.term
+    and after.voted_for == before.voted_for
+    and identical(after.journal, before.journal)
+    and identical(now.positions, was.positions)
+    and now.stored == was.stored
+    and now.sent.size == was.sent.size
+    and every peer, sent in now.sent {
+      sent == was.sent[peer] or sent == after.journal.entries.size
+    }
+}
+
 // A leader sends only on a tick, so changes that arrive together travel together.
 pub fn Server.tick(edit self, now: Duration) -> List<Packet> {
+  claim if (old @node).is_leader() {
+    has_only_sent(old @node, @node) and every packet in result { is_news_of(packet, old @node) }
+  }
+
   newly_applied_from = replace(edit @announced, @node.journal.applied)
   if not @node.is_leader() {
     return if now >= @election_at { @campaign(now) } else { [] }
@@ -58,6 +102,9 @@ pub fn Server.tick(edit self, now: Duration) -> List<Packet> {
   if is_heartbeat { @heartbeat_at = now + heartbeat_interval }
   var packets = List<Packet>()
   for peer in @node.peers() {
+    invariant has_only_sent(old @node, @node)
+    invariant every packet in packets { is_news_of(packet, old @node) }
+
     if is_heartbeat or @node.has_unsent(peer) { packets.push(:peer(@node.send_entries(peer))) }
     if is_heartbeat or newly_applied_from < @announced {
       packets.push(:peer(@node.commit_notice(peer)))
@@ -65,6 +112,8 @@ pub fn Server.tick(edit self, now: Duration) -> List<Packet> {
   }
 
   for index in newly_applied_from..@announced {
+    invariant every packet in packets { is_news_of(packet, old @node) }
+
     change = @node.journal.entries[index].change else continue
     packets.push(:reply(@node.id, :done(change.id, index + 1)))
   }
