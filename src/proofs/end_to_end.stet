@@ -10,7 +10,7 @@ import ./past { Past, chosen_is_kept, choice_lasts, growth_chains, history_is_we
 import ./world { Action, World, one_history }
 
 // While a search is open, the cluster carries on, and now and then a node reports to it.
-pub type Turn = act(Action) | report(NodeId)
+pub type Turn = act(Action, now: Duration) | report(NodeId)
 
 // Starts a search in any reachable World, and runs it through any turns.
 pub fn search_during(edit world: World, query: Query, turns: [Turn]) -> Snapshot? {
@@ -37,22 +37,22 @@ pub fn search_during(edit world: World, query: Query, turns: [Turn]) -> Snapshot
 
     // Each reply has applied only history, and a holder's has all that was there at the start.
     invariant every reply in replies {
-      reply.from < world.nodes.size
+      reply.from < world.servers.size
         and agree_up_to(reply.journal.entries, world.history(), reply.journal.applied)
         and (not holders(start)[reply.from]
           or agree_up_to(reply.journal.entries, start.history(), start.history().size))
     }
 
     match turn {
-      :act(action) => {
+      :act(action, now) => {
         spec before = world.past
-        world.act(action)
+        _ = world.act(action, now)
         proof growth_chains(start, before, world.past)
       }
-      :report(from) => if from < world.nodes.size {
+      :report(from) => if from < world.servers.size {
         proof one_history(world)
-        proof holder_keeps_history(start, world.past, world.nodes[from])
-        replies.push(Reply { from, journal: world.nodes[from].journal })
+        proof holder_keeps_history(start, world.past, world.servers[from].node)
+        replies.push(Reply { from, journal: world.servers[from].node.journal })
       }
     }
   }
@@ -65,7 +65,7 @@ pub fn search_during(edit world: World, query: Query, turns: [Turn]) -> Snapshot
     holders: holders(start),
   }
 
-  search_through(query, world.nodes.size, replies, proof_only(truth))
+  search_through(query, world.servers.size, replies, proof_only(truth))
 }
 
 // By node, whether it has acknowledged the end of the history.

@@ -1,17 +1,10 @@
-// Runs each rule by which a node starts something, and proves that it's a fair step.
+// Runs a node's rules for campaigning and proposing, and proves that each is a fair step.
 import /src/cluster { NodeId }
 import /src/journal { Change, Entry, Position }
 import /src/node { Message, Node }
 import ./deeds { backs, log_grows, longer_log_respects, record_grows, with_log, with_record }
 import ./fit { is_fair_step, is_vouched_for, message_fits, node_fits, own_log_facts_last }
 import ./past { Past, Record }
-
-pub fn restart(edit node: Node, past: ProofOnly<Past>) {
-  proved require node_fits(past, node)
-  claim node_fits(past, node) and node.id == old node.id
-
-  node.restart()
-}
 
 pub fn campaign(edit node: Node, edit past: ProofOnly<Past>) -> List<Message> {
   proved require past.is_sound() and node_fits(past, node)
@@ -53,24 +46,6 @@ pub fn propose(edit node: Node, edit past: ProofOnly<Past>, change: Change) -> P
   }
 
   position
-}
-
-pub fn send_entries(edit node: Node, past: ProofOnly<Past>, peer: NodeId) -> Message {
-  proved require past.is_sound()
-    and node_fits(past, node)
-    and node.is_leader()
-    and peer < node.node_count
-  claim is_fair_step(past, past, old node, node) and message_fits(past, result)
-  claim never panics
-
-  node.send_entries(peer)
-}
-
-pub fn commit_notice(node: Node, past: ProofOnly<Past>, peer: NodeId) -> Message {
-  proved require past.is_sound() and node_fits(past, node)
-  claim message_fits(past, result)
-
-  node.commit_notice(peer)
 }
 
 // A leader's own copy of its log counts as an acknowledgment.

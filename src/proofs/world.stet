@@ -1,49 +1,51 @@
-// The proof that nodes agree. A World is any state that a cluster of real nodes can reach, when the
-// network may lose, delay, reorder and repeat messages, and any node may restart or campaign.
+// The proof that nodes agree. A World is any state that a cluster of real servers can reach, when
+// the network may lose, delay, reorder and repeat messages, any server may restart or campaign,
+// clients may ask anything, and the clock may say anything.
+import random
 import /src/cluster { NodeId }
-import /src/journal { Change, Entry, Term, agree_up_to, repeats_no_change }
-import /src/node { Message, Node }
+import /src/journal { Entry, Term, agree_up_to, repeats_no_change }
+import /src/node { Message }
+import /src/server { Packet, Reply, Request, Server }
 import ./fit { is_fair_step, message_fits, message_still_fits, node_fits, node_still_fits }
-import ./leading
 import ./past { Past, Record, history_grows, history_has_commit }
-import ./receiving
+import ./serving { packets_fit }
 
-// Every call that changes a Node. One that names no node or message does nothing.
+// With World.serve, these are all the calls that change a Server.
 pub type Action =
   | restart(NodeId)
   | campaign(NodeId)
-  | propose(NodeId, Change)
-  | send_entries(from: NodeId, to: NodeId)
-  | commit_notice(from: NodeId, to: NodeId)
-  | deliver(index: Size)  // any message that was ever sent
+  | tick(NodeId)
+  | deliver(index: Size)  // any message that one server ever sent to another
 
 pub type World {
-  pub readonly nodes: List<Node>,
-  sent: List<Message>,
+  pub readonly servers: List<Server>,
+  pub readonly sent: List<Packet>,
   pub readonly past: ProofOnly<Past>,
 }
-  claim all_fit(@past, @nodes, @sent)
+  claim all_fit(@past, @servers, @sent)
 
-spec fn all_fit(past: Past, nodes: [Node], sent: [Message]) -> Bool {
+spec fn all_fit(past: Past, servers: [Server], sent: [Packet]) -> Bool {
   past.is_sound()
-    and nodes.size == past.records.size
-    and nodes.size > 0
-    and (every id, node in nodes { node.id == id and node_fits(past, node) })
-    and every message in sent { message_fits(past, message) }
+    and servers.size == past.records.size
+    and servers.size > 0
+    and (every id, server in servers { server.node.id == id and node_fits(past, server.node) })
+    and packets_fit(past, sent)
 }
 
 pub spec fn World.history(self) -> [Entry] { @past.history() }
 
 // A term has at most one leader.
-pub proof fn one_leader(world: World, a: Node, b: Node) {
-  require world.nodes.has(a), world.nodes.has(b)
-  claim if a.is_leader() and b.is_leader() and a.term == b.term { a.id == b.id }
+pub proof fn one_leader(world: World, a: Server, b: Server) {
+  require world.servers.has(a), world.servers.has(b)
+  claim if a.node.is_leader() and b.node.is_leader() and a.node.term == b.node.term {
+    a.node.id == b.node.id
+  }
 }
 
 // What each node has applied is the start of one history, in which no change appears twice.
 pub proof fn one_history(world: World) {
-  claim every node in world.nodes {
-    agree_up_to(node.journal.entries, world.history(), node.journal.applied)
+  claim every server in world.servers {
+    agree_up_to(server.node.journal.entries, world.history(), server.node.journal.applied)
   }
 
   claim repeats_no_change(world.history())
@@ -55,9 +57,9 @@ pub proof fn one_history(world: World) {
   }
 }
 
-pub fn World.new(node_count: Size) -> World {
+pub fn World.new(node_count: Size, seed: Int) -> World {
   require node_count > 0
-  claim result.nodes.size == node_count and result.history().size == 0
+  claim result.servers.size == node_count and result.history().size == 0
 
   spec blank = Record { term: 0, bids: SpecMap(), votes: SpecMap(), acks: SpecMap() }
   spec past = Past {
@@ -68,62 +70,90 @@ pub fn World.new(node_count: Size) -> World {
     newest: 0,
   }
 
-  nodes = List.filled_by(node_count, id => Node(id, node_count))
-  World { nodes, sent: [], past: proof_only(past) }
+  servers = List.filled_by(node_count, id => Server(id, node_count, random.stream(seed, id + 1)))
+  World { servers, sent: [], past: proof_only(past) }
 }
 
-pub fn World.act(edit self, action: Action) {
-  // Nothing that's committed is ever changed or lost.
-  claim agree_up_to((old self).history(), @history(), (old self).history().size)
-  claim (old @past).grows_into(@past) and @nodes.size == (old @nodes).size
+// Nothing that's committed is ever changed or lost.
+pub spec fn World.leads_to(self, later: World) -> Bool {
+  agree_up_to(@history(), later.history(), @history().size)
+    and @past.grows_into(later.past)
+    and later.servers.size == @servers.size
+}
+
+// Returns what the server sent. An action that names no server or message does nothing.
+pub fn World.act(edit self, action: Action, now: Duration) -> List<Packet> {
+  claim (old self).leads_to(self)
+
+  id = match action {
+    :restart(actor) | :campaign(actor) | :tick(actor) => actor
+    :deliver(index) => if @sent.get(index) is some(:peer(message)) { message.to } else { return [] }
+  }
+
+  if id >= @servers.size { return [] }
+
+  var actor = copy @servers[id], past = copy @past
+  packets = perform(edit actor, edit past, action, @sent, now)
+  @accept(id, actor, packets, past)
+  packets
+}
+
+pub fn World.serve(edit self, id: NodeId, request: Request) -> Reply? {
+  require id < @servers.size
+  claim (old self).leads_to(self)
+
+  var actor = copy @servers[id], past = copy @past
+  reply = serving.serve(edit actor, edit past, request)
+  @accept(id, actor, [], past)
+  reply
+}
+
+// One server's fair step leaves every other server, and every message, fitting the past.
+fn World.accept(edit self, id: NodeId, actor: Server, packets: [Packet], past: ProofOnly<Past>) {
+  proved require id < @servers.size
+  proved require is_fair_step(@past, past, @servers[id].node, actor.node)
+    and packets_fit(past, packets)
+  claim (old self).leads_to(self)
 
   spec before = @past
-  id = match action {
-    :restart(actor) | :campaign(actor) | :propose(actor, _) => actor
-    :send_entries(actor, _) | :commit_notice(actor, _) => actor
-    :deliver(index) => @sent.get(index)?.to else return
+  prove every server in @servers { server.node.id == id or node_fits(past, server.node) } by {
+    if server.node.id != id { node_still_fits(before, past, id, server.node) }
   }
 
-  if id >= @nodes.size { return }
-
-  var actor = copy @nodes[id], past = @past
-  messages = perform(edit actor, edit past, action, @sent)
-  prove every node in @nodes { node.id == id or node_fits(past, node) } by {
-    if node.id != id { node_still_fits(before, past, id, node) }
-  }
-
-  prove every message in @sent { message_fits(past, message) } by {
-    message_still_fits(before, past, message)
+  prove every packet in @sent {
+    if packet is :peer(message) { message_fits(past, message) }
+  } by {
+    if packet is :peer(sent) { message_still_fits(before, past, sent) }
   }
 
   proof history_grows(before, past)
-  @nodes[id] = actor
-  @sent.append(messages)
+  @servers[id] = actor
+  @sent.extend(packets)
   @past = past
 }
 
 fn perform(
-  edit node: Node,
+  edit server: Server,
   edit past: ProofOnly<Past>,
   action: Action,
-  sent: [Message],
-) -> List<Message> {
-  proved require past.is_sound() and node_fits(past, node)
-  proved require every message in sent { message_fits(past, message) }
-  proved require if action is :deliver(index) { index < sent.size and sent[index].to == node.id }
-  claim is_fair_step(old past, past, old node, node)
-  claim every message in result { message_fits(past, message) }
+  sent: [Packet],
+  now: Duration,
+) -> List<Packet> {
+  proved require past.is_sound() and node_fits(past, server.node) and packets_fit(past, sent)
+  proved require if action is :deliver(index) {
+    index < sent.size and sent[index] is :peer(message) and message.to == server.node.id
+  }
+
+  claim is_fair_step(old past, past, old server.node, server.node) and packets_fit(past, result)
 
   match action {
-    :restart(_) => leading.restart(edit node, past)
-    :campaign(_) => return leading.campaign(edit node, edit past)
-    :propose(_, change) => if node.is_leader() { _ = leading.propose(edit node, edit past, change) }
-    :send_entries(_, to) => if node.is_leader() and to < node.node_count {
-      return [leading.send_entries(edit node, past, to)]
-    }
-    :commit_notice(_, to) => return [leading.commit_notice(node, past, to)]
-    :deliver(index) => if receiving.receive(edit node, edit past, sent[index]) is some(reply) {
-      return [reply]
+    :restart(_) => serving.restart(edit server, past, now)
+    :campaign(_) => return serving.campaign(edit server, edit past, now)
+    :tick(_) => return serving.tick(edit server, edit past, now)
+    :deliver(index) => if sent[index] is :peer(message) {
+      if serving.receive(edit server, edit past, message, now) is some(reply) {
+        return [:peer(reply)]
+      }
     }
   }
 
