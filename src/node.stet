@@ -13,6 +13,10 @@ pub type Body =
   | mismatch(applied: Position)  // the follower lacks `previous`, so resend from here
   | committed(stamp: Stamp)  // a commit notice
 
+pub spec fn Message.entries(self) -> [Entry] {
+  if @body is :append(_, entries) { entries } else { [] }
+}
+
 pub type Role =
   | follower
   | candidate(votes: List<Bool>)  // by node
@@ -99,6 +103,13 @@ pub fn Node.notice_term(edit self, term: Term) {
 
 // Returns the reply, if there is one.
 pub fn Node.receive(edit self, message: Message) -> Message? {
+  // A node gains no change but those that the message carries, and its reply carries none.
+  claim every entry in @journal.entries {
+    entry.change is none or (old @journal).entries.has(entry) or message.entries().has(entry)
+  }
+
+  claim if result is some(reply) { reply.entries().is_empty() }
+
   @notice_term(message.term)
   if message.term < @term { return none }
   match message.body {

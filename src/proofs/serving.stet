@@ -1,8 +1,7 @@
 // Runs each of a server's methods, and proves that it's a fair step of its node. Where a rule is
 // already proved of a bare node, a twin takes that step, and ends up the same as the server's node.
-import /src/journal { Change }
 import /src/node { Message, Node }
-import /src/server { Packet, Reply, Request, Server, has_only_sent, is_news_of }
+import /src/server { Packet, Reply, Request, Server, has_applied }
 import ./fit { is_fair_step, message_fits, node_fits }
 import ./leading
 import ./past { Past }
@@ -14,9 +13,21 @@ pub spec fn packets_fit(past: Past, packets: [Packet]) -> Bool {
   }
 }
 
+// The packets carry only entries of the node's log, and receipts for changes that it has applied.
+pub spec fn come_from(packets: [Packet], node: Node) -> Bool {
+  every packet in packets {
+    match packet {
+      :peer(message) => every entry in message.entries() { node.journal.entries.has(entry) }
+      :reply(_, :done(id, position)) => has_applied(node, id, position)
+      else => false
+    }
+  }
+}
+
 pub fn restart(edit server: Server, past: ProofOnly<Past>, now: Duration) {
   proved require past.is_sound() and node_fits(past, server.node)
   claim is_fair_step(past, past, old server.node, server.node)
+  claim server.node.journal.entries == old server.node.journal.entries
 
   server.restart(now)
 }
@@ -24,6 +35,8 @@ pub fn restart(edit server: Server, past: ProofOnly<Past>, now: Duration) {
 pub fn campaign(edit server: Server, edit past: ProofOnly<Past>, now: Duration) -> List<Packet> {
   proved require past.is_sound() and node_fits(past, server.node)
   claim is_fair_step(old past, past, old server.node, server.node) and packets_fit(past, result)
+  claim server.node.journal.entries == old server.node.journal.entries
+    and come_from(result, server.node)
 
   var twin = copy server.node
   _ = leading.campaign(edit twin, edit past)
@@ -33,6 +46,8 @@ pub fn campaign(edit server: Server, edit past: ProofOnly<Past>, now: Duration) 
 pub fn tick(edit server: Server, edit past: ProofOnly<Past>, now: Duration) -> List<Packet> {
   proved require past.is_sound() and node_fits(past, server.node)
   claim is_fair_step(old past, past, old server.node, server.node) and packets_fit(past, result)
+  claim server.node.journal.entries == old server.node.journal.entries
+    and come_from(result, server.node)
 
   if server.node.is_leader() { return lead(edit server, past, now) }
   var twin = copy server.node
@@ -44,6 +59,8 @@ pub fn tick(edit server: Server, edit past: ProofOnly<Past>, now: Duration) -> L
 fn lead(edit server: Server, past: ProofOnly<Past>, now: Duration) -> List<Packet> {
   proved require past.is_sound() and node_fits(past, server.node) and server.node.is_leader()
   claim is_fair_step(past, past, old server.node, server.node) and packets_fit(past, result)
+  claim server.node.journal.entries == old server.node.journal.entries
+    and come_from(result, server.node)
   claim never panics
 
   server.tick(now)
@@ -57,6 +74,13 @@ pub fn receive(
 ) -> Message? {
   proved require can_receive(past, server.node, message)
   claim is_fair_step(old past, past, old server.node, server.node) and reply_fits(past, result)
+  claim every entry in server.node.journal.entries {
+    entry.change is none
+      or (old server).node.journal.entries.has(entry)
+      or message.entries().has(entry)
+  }
+
+  claim if result is some(reply) { reply.entries().is_empty() }
 
   var twin = copy server.node
   _ = receiving.receive(edit twin, edit past, message)
@@ -66,6 +90,12 @@ pub fn receive(
 pub fn serve(edit server: Server, edit past: ProofOnly<Past>, request: Request) -> Reply? {
   proved require past.is_sound() and node_fits(past, server.node)
   claim is_fair_step(old past, past, old server.node, server.node)
+  claim every entry in server.node.journal.entries {
+    (old server).node.journal.entries.has(entry)
+      or (request is :submit(change) and entry.change == change)
+  }
+
+  claim if result is some(:done(id, position)) { has_applied(server.node, id, position) }
 
   var twin = copy server.node
   if request is :submit(change) and twin.is_leader() {

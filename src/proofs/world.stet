@@ -3,12 +3,12 @@
 // clients may ask anything, and the clock may say anything.
 import random
 import /src/cluster { NodeId }
-import /src/journal { Entry, Term, agree_up_to, repeats_no_change }
+import /src/journal { Change, Entry, Position, RequestId, Term, agree_up_to, repeats_no_change }
 import /src/node { Message }
-import /src/server { Packet, Reply, Request, Server }
+import /src/server { Packet, Reply, Request, Server, has_applied }
 import ./fit { is_fair_step, message_fits, message_still_fits, node_fits, node_still_fits }
 import ./past { Past, Record, history_grows, history_has_commit }
-import ./serving { packets_fit }
+import ./serving { come_from, packets_fit }
 
 // With World.serve, these are all the calls that change a Server.
 pub type Action =
@@ -20,9 +20,21 @@ pub type Action =
 pub type World {
   pub readonly servers: List<Server>,
   pub readonly sent: List<Packet>,
+  pub readonly submitted: List<Change>,  // every change that any server was asked to make
   pub readonly past: ProofOnly<Past>,
 }
   claim all_fit(@past, @servers, @sent)
+  // No server makes up a change, or alters one.
+  claim every server in @servers { hold_only(server.node.journal.entries, @submitted) }
+  claim every packet in @sent {
+    if packet is :peer(message) { hold_only(message.entries(), @submitted) }
+  }
+
+spec fn hold_only(entries: [Entry], changes: [Change]) -> Bool {
+  every entry in entries {
+    if entry.change is some(change) { changes.has(change) }
+  }
+}
 
 spec fn all_fit(past: Past, servers: [Server], sent: [Packet]) -> Bool {
   past.is_sound()
@@ -33,6 +45,14 @@ spec fn all_fit(past: Past, servers: [Server], sent: [Packet]) -> Bool {
 }
 
 pub spec fn World.history(self) -> [Entry] { @past.history() }
+
+// A change that was submitted with this id is committed at this position.
+pub spec fn World.is_done(self, id: RequestId, position: Position) -> Bool {
+  1 <= position <= @history().size
+    and @history()[position - 1].change is some(change)
+    and change.id == id
+    and @submitted.has(change)
+}
 
 // A term has at most one leader.
 pub proof fn one_leader(world: World, a: Server, b: Server) {
@@ -71,7 +91,7 @@ pub fn World.new(node_count: Size, seed: Int) -> World {
   }
 
   servers = List.filled_by(node_count, id => Server(id, node_count, random.stream(seed, id + 1)))
-  World { servers, sent: [], past: proof_only(past) }
+  World { servers, sent: [], submitted: [], past: proof_only(past) }
 }
 
 // Nothing that's committed is ever changed or lost.
@@ -83,7 +103,12 @@ pub spec fn World.leads_to(self, later: World) -> Bool {
 
 // Returns what the server sent. An action that names no server or message does nothing.
 pub fn World.act(edit self, action: Action, now: Duration) -> List<Packet> {
-  claim (old self).leads_to(self)
+  claim (old self).leads_to(self) and @submitted == old @submitted
+
+  // All that a server tells a client unasked is that a change is done, and then it is.
+  claim every packet in result {
+    packet is :peer(_) or (packet is :reply(_, :done(id, position)) and @is_done(id, position))
+  }
 
   id = match action {
     :restart(actor) | :campaign(actor) | :tick(actor) => actor
@@ -95,16 +120,24 @@ pub fn World.act(edit self, action: Action, now: Duration) -> List<Packet> {
   var actor = copy @servers[id], past = copy @past
   packets = perform(edit actor, edit past, action, @sent, now)
   @accept(id, actor, packets, past)
+  proof one_history(self)
   packets
 }
 
 pub fn World.serve(edit self, id: NodeId, request: Request) -> Reply? {
   require id < @servers.size
   claim (old self).leads_to(self)
+  claim @submitted
+    == if request is :submit(change) { old @submitted + [change] } else { old @submitted }
 
+  // A server says that a change is done only if it is.
+  claim if result is some(:done(change, position)) { @is_done(change, position) }
+
+  if request is :submit(change) { @submitted.push(change) }
   var actor = copy @servers[id], past = copy @past
   reply = serving.serve(edit actor, edit past, request)
   @accept(id, actor, [], past)
+  proof one_history(self)
   reply
 }
 
@@ -113,7 +146,10 @@ fn World.accept(edit self, id: NodeId, actor: Server, packets: [Packet], past: P
   proved require id < @servers.size
   proved require is_fair_step(@past, past, @servers[id].node, actor.node)
     and packets_fit(past, packets)
-  claim (old self).leads_to(self)
+  proved require hold_only(actor.node.journal.entries, @submitted)
+    and come_from(packets, actor.node)
+  claim (old self).leads_to(self) and @submitted == old @submitted
+  claim identical(@servers[id], actor)
 
   spec before = @past
   prove every server in @servers { server.node.id == id or node_fits(past, server.node) } by {
@@ -145,6 +181,14 @@ fn perform(
   }
 
   claim is_fair_step(old past, past, old server.node, server.node) and packets_fit(past, result)
+  claim come_from(result, server.node)
+  claim every entry in server.node.journal.entries {
+    entry.change is none
+      or (old server).node.journal.entries.has(entry)
+      or (action is :deliver(index)
+        and sent[index] is :peer(message)
+        and message.entries().has(entry))
+  }
 
   match action {
     :restart(_) => serving.restart(edit server, past, now)
