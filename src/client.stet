@@ -29,11 +29,12 @@ pub data Quorum { at: Duration, awaited: List<Pending> }
 pub type Outcome = changed(OpenChange, Position?) | searched(OpenSearch, Answer?)
 
 pub type Client {
-  node_count: Size,
+  pub readonly node_count: Size,
   patience: Duration,
   leader: NodeId = 0,  // only a guess
-  changes: Map<RequestId, OpenChange> = Map(),
-  searches: Map<RequestId, OpenSearch> = Map(),
+  pub readonly last_id: RequestId = 0,
+  pub readonly changes: Map<RequestId, OpenChange> = Map(),
+  pub readonly searches: Map<RequestId, OpenSearch> = Map(),
 }
   // A search never stays open once it has heard enough to be answered.
   claim every _, open in @searches { not open.search.is_ready() }
@@ -51,13 +52,18 @@ pub fn Client.is_open(self, id: RequestId) -> Bool { @changes.has(id) or @search
 
 pub fn Client.is_idle(self) -> Bool { @changes.is_empty() and @searches.is_empty() }
 
+// The id has to be new, or the leader would take the change for a repeat of an earlier one.
 pub fn Client.start_change(edit self, change: Change, now: Duration) -> List<Packet> {
+  require change.id > @last_id
+
+  @last_id = change.id
   @changes[change.id] = OpenChange { change, started: now, retry_at: now + change_retry_interval }
   [:request(@leader, :submit(change))]
 }
 
 // The id has to be new, or a report from before the search started could be taken for a fresh one.
 pub fn Client.start_search(edit self, id: RequestId, query: Query, now: Duration) -> List<Packet> {
+  require id > @last_id
   claim @searches.get(id) is some(open) and open.started == now and open.retry_at == now + 20ms
 
   // It begins with followers alone.
@@ -65,6 +71,7 @@ pub fn Client.start_search(edit self, id: RequestId, query: Query, now: Duration
     packet is :request(to, request) and to != @leader and request == :search(id, query, false)
   }
 
+  @last_id = id
   retry_at = now + search_retry_interval
   @searches[id] = OpenSearch { id, query, started: now, retry_at, search: Search(@node_count) }
 

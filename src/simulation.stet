@@ -35,7 +35,6 @@ pub type Simulation {
   network: Network,
   client: Client,
   audit: Audit,
-  last_id: RequestId = 0,
   last_term_led: Term = 0,
   committed_at_start: Map<RequestId, Position> = Map(),  // for each open search
   events: List<Event> = [],
@@ -144,8 +143,7 @@ fn Simulation.campaign(edit self, id: NodeId) {
 }
 
 fn Simulation.start(edit self, errand: Errand) -> RequestId {
-  @last_id += 1
-  id = @last_id
+  id = @client.last_id + 1
   @note(:started(id, errand))
   packets = match errand {
     :list(home, listing) => @client.start_change(Change { id, home, listing }, @now)
