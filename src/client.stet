@@ -38,6 +38,7 @@ pub type Client {
 }
   // A search never stays open once it has heard enough to be answered.
   claim every _, open in @searches { not open.search.is_ready() }
+  claim every id, open in @changes { open.change.id == id }
   claim every id, open in @searches {
     open.id == id and (open.quorum is not none) == open.search.has_majority()
   }
@@ -118,11 +119,23 @@ spec fn keeps_asking(
   open.retry_at == now + 20ms and every node in followers { asks(sent, node, was.id) }
 }
 
+// Each open request was open before, and has heard nothing since.
+pub spec fn Client.has_only_requests_of(self, earlier: Client) -> Bool {
+  (every id, open in @changes {
+    earlier.changes.get(id) is some(was) and open.change == was.change
+  })
+    and every id, open in @searches {
+      earlier.searches.get(id) is some(was)
+        and open.query == was.query
+        and identical(open.search, was.search)
+    }
+}
+
 // The packet repeats a request that's open.
-spec fn Client.may_send(self, packet: Packet, now: Duration) -> Bool {
+pub spec fn Client.may_send(self, packet: Packet, now: Duration) -> Bool {
   :request(to, request) = packet else return false
   match request {
-    :submit(_) => true
+    :submit(change) => any _, open in @changes { open.change == change }
     :search(id, query, is_last_resort) => @searches.get(id) is some(open)
       and query == open.query
       and (is_overdue(open, now) or (to != @leader and not is_last_resort))
@@ -142,6 +155,7 @@ pub fn Client.retry(edit self, now: Duration) -> List<Packet> {
 
   // It leaves the leader alone, unless it has had no majority for 200ms.
   claim every packet in result { (old self).may_send(packet, now) }
+  claim @has_only_requests_of(old self)
 
   var packets = List<Packet>()
   everyone = List.filled_by(@node_count, id => NodeId(id))
@@ -183,6 +197,9 @@ fn OpenSearch.ask_again(
 
 // Ends the requests that have been open for too long. A search never falls back on an old answer.
 pub fn Client.give_up(edit self, now: Duration) -> List<Outcome> {
+  claim every outcome in result { outcome is :changed(_, none) | :searched(_, none) }
+  claim @has_only_requests_of(old self)
+
   cutoff = now - @patience
   var outcomes = List<Outcome>()
   for _, open in @changes {
