@@ -4,7 +4,7 @@ import ./cluster { NodeId }
 import ./journal { Change, Position, RequestId, term_in }
 import ./listing { Query }
 import ./node { Message, Node }
-import ./report { Report, report_on }
+import ./report { Report, is_report_on, report_on }
 
 const heartbeat_interval = 30ms
 const shortest_election_timeout = 150ms  // The longest is twice this.
@@ -132,6 +132,16 @@ pub fn Server.receive(edit self, message: Message, now: Duration) -> Message? {
 pub fn Server.serve(edit self, request: Request) -> Reply? {
   // A leader does no work for a search, unless the client found no majority without it.
   claim if request is :search(id, _, false) and @node.is_leader() { result == :leading(id) }
+
+  // Any other search gets a report on its own query, under its own id. Nothing else gets one.
+  claim if request is :search(id, query, is_last_resort)
+      and (is_last_resort or not @node.is_leader()) {
+    result is some(:report(answered, report))
+      and answered == id
+      and is_report_on(report, @node.journal, query)
+  } else {
+    result is not some(:report(_, _))
+  }
 
   match request {
     :submit(change) => {

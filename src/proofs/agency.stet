@@ -5,7 +5,12 @@ import /src/cluster { NodeId }
 import /src/journal { Change, Entry, RequestId }
 import /src/listing { Query }
 import /src/server { Packet, Reply, Request }
-import ./world { Action, World }
+import ./freshness {
+  Start, answer_is_fresh, is_committed, is_fresh, new_report_fits, report_fits, same_results,
+  search_fits,
+}
+import ./past { growth_chains, history_grows, history_is_well_formed }
+import ./world { Action, World, one_history }
 
 pub type Step =
   | cluster(Action)
@@ -19,10 +24,14 @@ pub type Agency {
   pub readonly world: World,
   pub readonly client: Client,
   pub readonly packets: List<Packet> = [],
-  changes: ProofOnly<SpecMap<RequestId, Change>> = proof_only(SpecMap()),  // all that were started
+  // All the requests that were ever started.
+  changes: ProofOnly<SpecMap<RequestId, Change>> = proof_only(SpecMap()),
+  pub readonly searches: ProofOnly<SpecMap<RequestId, Start>> = proof_only(SpecMap()),
 }
   claim @client.node_count == @world.servers.size
-  claim every id: RequestId { id <= @client.last_id or @changes.get(id) is none }
+  claim every id: RequestId {
+    id <= @client.last_id or (@changes.get(id) is none and @searches.get(id) is none)
+  }
   // Everywhere, an id stands for the one change that the client started with it.
   claim every id, open in @client.changes { @changes.get(id) == open.change }
   claim every change in @world.submitted { @changes.get(change.id) == change }
@@ -33,15 +42,44 @@ pub type Agency {
   claim every packet in @packets {
     if packet is :reply(_, :done(id, position)) { @world.is_done(id, position) }
   }
+  claim every id: RequestId {
+    if @searches.get(id) is some(start) {
+      start.past.is_sound() and start.past.grows_into(@world.past)
+    }
+  }
+  // Whatever has a search's id was made for that search, after it started.
+  claim every packet in @packets { belongs_to_its_search(packet, @searches, @world.history()) }
+  claim every id, open in @client.searches {
+    @searches.get(id) is some(start)
+      and start.query == open.query
+      and search_fits(open.search, start, @world.history())
+  }
+
+spec fn belongs_to_its_search(
+  packet: Packet,
+  searches: SpecMap<RequestId, Start>,
+  history: [Entry],
+) -> Bool {
+  match packet {
+    :request(_, :search(id, query, _)) => searches.get(id) is some(start) and start.query == query
+    :reply(from, :report(id, report)) =>
+      searches.get(id) is some(start) and report_fits(report, from, start, history)
+    else => true
+  }
+}
 
 pub spec fn Agency.history(self) -> [Entry] { @world.history() }
 
-// A receipt names the committed position of the very change that the client started.
 pub spec fn Agency.is_right(self, outcome: Outcome) -> Bool {
-  if outcome is :changed(open, some(position)) {
-    1 <= position <= @history().size and @history()[position - 1].change == open.change
-  } else {
-    true
+  history = @history()
+  match outcome {
+    // A receipt names the committed position of the very change that the client started.
+    :changed(open, some(position)) =>
+      1 <= position <= history.size and history[position - 1].change == open.change
+    :searched(open, some(answer)) => @searches.get(open.id) is some(start)
+      and is_committed(answer.snapshot, start.query, history)
+      and is_fresh(answer.snapshot, start.query, history, start.completed().size)
+    :changed(_, none) | :searched(_, none) => true
   }
 }
 
@@ -57,6 +95,16 @@ pub fn Agency.step(edit self, step: Step, now: Duration) -> List<Outcome> {
 
   // What's committed stays so.
   claim (old @world).leads_to(@world)
+
+  // A search's start is recorded as it starts, and never changes.
+  claim identical(
+    @searches,
+    if step is :search(id, query) and id > old @client.last_id {
+      (old @searches).with_entry(id, Start { query, past: old @world.past })
+    } else {
+      old @searches
+    },
+  )
 
   match step {
     :cluster(action) => @act(action, now)
@@ -79,8 +127,10 @@ pub fn Agency.step(edit self, step: Step, now: Duration) -> List<Outcome> {
 fn Agency.act(edit self, action: Action, now: Duration) {
   claim (old @world).leads_to(@world)
 
+  spec before = self
   sent = @world.act(action, now)
-  @packets.append(sent)
+  proof searches_still_fit(before, @world)
+  @packets.append(sent.filter(packet => packet is :reply(_, _)))
 }
 
 fn Agency.start_change(edit self, change: Change, now: Duration) {
@@ -98,6 +148,7 @@ fn Agency.start_search(edit self, id: RequestId, query: Query, now: Duration) {
 
   sent = @client.start_search(id, query, now)
   @packets.append(sent)
+  @searches = proof_only(@searches.with_entry(id, Start { query, past: @world.past }))
 }
 
 fn Agency.retry(edit self, now: Duration) {
@@ -118,7 +169,20 @@ fn Agency.serve(edit self, to: NodeId, request: Request) {
   proved require any packet in @packets { packet is :request(_, sent) and sent == request }
   claim (old @world).leads_to(@world)
 
-  if @world.serve(to, request) is some(reply) { @packets.push(:reply(to, reply)) }
+  spec before = self
+  served = @world.serve(to, request)
+  proof searches_still_fit(before, @world)
+  reply = served else return
+  if reply is :report(id, report) {
+    proof one_history(@world)
+    prove @searches.get(id) is some(start) and report_fits(report, to, start, @world.history()) by {
+      if @searches.get(id) is some(begun) {
+        new_report_fits(report, @world.servers[to].node, begun, @world.past)
+      }
+    }
+  }
+
+  @packets.push(:reply(to, reply))
 }
 
 fn Agency.receive(edit self, from: NodeId, reply: Reply, now: Duration) -> Outcome? {
@@ -129,5 +193,44 @@ fn Agency.receive(edit self, from: NodeId, reply: Reply, now: Duration) -> Outco
   claim identical(@world, old @world)
   claim if result is some(outcome) { @is_right(outcome) }
 
-  @client.receive(from, reply, now)
+  outcome = @client.receive(from, reply, now)
+  if outcome is some(:searched(open, some(answer))) {
+    proof history_is_well_formed(@world.past)
+    prove @is_right(:searched(open, answer)) by {
+      if @searches.get(open.id) is some(start) {
+        history_grows(start.past, @world.past)
+        answer_is_fresh(open.search, answer.snapshot, start, @world.history())
+      }
+    }
+  }
+
+  outcome
+}
+
+// What's true of a search stays so as the cluster carries on.
+proof fn searches_still_fit(agency: Agency, later: World) {
+  require agency.world.leads_to(later)
+  claim every id: RequestId {
+    if agency.searches.get(id) is some(start) { start.past.grows_into(later.past) }
+  } by {
+    if agency.searches.get(id) is some(begun) {
+      growth_chains(begun.past, agency.world.past, later.past)
+    }
+  }
+
+  claim every packet in agency.packets {
+    belongs_to_its_search(packet, agency.searches, later.history())
+  } by {
+    if packet is :reply(_, :report(id, report)) and agency.searches.get(id) is some(start) {
+      same_results(report.snapshot, start.query, agency.history(), later.history())
+    }
+  }
+
+  claim every id, open in agency.client.searches {
+    agency.searches.get(id) is some(start) and search_fits(open.search, start, later.history())
+  } by {
+    if open.search.latest is some(latest) {
+      same_results(latest.snapshot, open.query, agency.history(), later.history())
+    }
+  }
 }

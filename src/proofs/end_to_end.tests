@@ -1,21 +1,36 @@
 import /src/journal { Change }
 import /src/samples { riverside }
 
-// The claims would also hold of a search that never answered.
-test "a search in a World waits for a committed change, and then shows it" {
-  var world = World(3, 1)
-  for action in [Action.campaign(0), :deliver(0), :deliver(2)] { _ = world.act(action, 0s) }
-  _ = world.serve(0, :submit(Change { id: 1, home: "elm", listing: riverside(400) }))
-  for action in [Action.tick(0), :deliver(3), :deliver(7)] { _ = world.act(action, 0s) }
-  expect search_during(edit world, Query {}, [:report(1), :report(2)]) is none
+fn turns_of(steps: [Step]) -> List<Turn> { steps.map(step => Turn { step, now: 20ms }) }
 
-  turns: List<Turn> = [
-    :report(1),
-    :report(2),
-    :act(:tick(0), 0s),
-    :act(:deliver(8), 0s),
-    :report(1),
+// n1 has committed a new listing. n2 has it as pending, and n3 has never heard of it.
+fn with_unannounced_listing() -> Agency {
+  var agency = Agency(3, 1, 5s)
+  steps: List<Step> = [
+    :cluster(:campaign(0)),
+    :cluster(:deliver(0)),
+    :cluster(:deliver(2)),
+    :change(Change { id: 1, home: "elm", listing: riverside(400) }),
+    :deliver(0),
+    :cluster(:tick(0)),
+    :cluster(:deliver(3)),
+    :cluster(:deliver(7)),
   ]
-  answer = search_during(edit world, Query {}, turns) else panic("the search has to be answered")
-  expect answer.homes.keys() == ["elm"]
+  for step in steps { _ = agency.step(step, 0s) }
+  agency
+}
+
+// The claims would also hold of a search that never answered.
+test "a search in an Agency waits for a committed change, and then shows it" {
+  // Packets 1 and 2 ask n2 and n3, and 3 and 4 are their reports.
+  hear_majority: List<Step> = [:deliver(1), :deliver(2), :deliver(3), :deliver(4)]
+  var agency = with_unannounced_listing()
+  expect search_during(edit agency, Query {}, 0s, turns_of(hear_majority)) is none
+  expect agency.client.searches[2].quorum is not none
+
+  // n2 hears of the commit, and is asked again.
+  settle: List<Step> = [:cluster(:tick(0)), :cluster(:deliver(8)), :deliver(1), :deliver(6)]
+  agency = with_unannounced_listing()
+  answer = search_during(edit agency, Query {}, 0s, turns_of(hear_majority + settle))
+  expect answer?.homes.keys() == ["elm"]
 }

@@ -1,155 +1,149 @@
-// The proof that a quorum search is right, for any cluster size and any order of replies. It runs
-// the replicas' real rule and the client's, and takes replication's guarantees as given.
+// Why a quorum search is right. A completed change is on a majority, so some node that the search
+// heard from has either applied it or reported it, unless it can't alter the results.
 import /src/cluster { NodeId }
 import /src/journal { Entry, Journal, agree_up_to, same_listing, term_in, terms_never_fall }
 import /src/listing { Home, Query }
-import /src/report {
-  Report, Snapshot, are_results, is_report_on, matters, names, report_on, shown_at,
-}
+import /src/node { Node }
+import /src/report { Report, Snapshot, are_results, is_report_on, matters, names, shown_at }
 import /src/search { Search }
+import ./fit { node_fits }
+import ./past { Past, chosen_is_kept, choice_lasts }
 
-// A node's journal at a moment when it answered the search. A node may answer many times.
-pub data Reply { from: NodeId, journal: Journal }
+// What a search asked for, and all that had happened when it started.
+pub spec data Start { query: Query, past: Past }
 
-// What replication guarantees. end_to_end.stet proves that it does.
-pub spec data Truth {
-  history: List<Entry>,  // the committed log, as of the search's end
-  completed: Int,        // how much of that was committed when the search started
-  holders: List<Bool>,   // which nodes had stored that much by then
+// The changes that were committed by then.
+pub spec fn Start.completed(self) -> [Entry] { @past.history() }
+
+// By node, whether it had acknowledged them all.
+spec fn Start.holders(self) -> [Bool] {
+  @past.records.map(record => record.ack(@past.newest) >= @past.commit(@past.newest))
 }
 
-pub spec fn is_true_of(truth: Truth, node_count: Int, replies: [Reply]) -> Bool {
-  history = truth.history
-  0 <= truth.completed <= history.size
-    and terms_never_fall(history)
-    // What's committed is on a majority.
-    and truth.holders.size == node_count
-    and 2 * truth.holders.count(holds => holds) > node_count
-    and every reply in replies {
-      reply.from < node_count
-        // A node applies only committed entries, and never loses one that it has stored.
-        and agree_up_to(reply.journal.entries, history, reply.journal.applied)
-        and (not truth.holders[reply.from]
-          or agree_up_to(reply.journal.entries, history, truth.completed))
-    }
-}
-
-pub spec fn replier_count(replies: [Reply], node_count: Int) -> Int {
-  range_list(0, node_count).count(node => replies.any(reply => reply.from == node))
-}
-
-pub spec fn nothing_matters(query: Query, replies: [Reply]) -> Bool {
-  every reply in replies {
-    every position in reply.journal.applied + 1..=reply.journal.entries.size {
-      not matters(query, reply.journal.entries, position)
-    }
-  }
-}
-
-// Runs one search on these replies. Returns none if it's still waiting after the last of them.
-pub fn search_through(
-  query: Query,
-  node_count: Size,
-  replies: [Reply],
-  truth: ProofOnly<Truth>,
-) -> Snapshot? {
-  proved require is_true_of(truth, node_count, replies)
-
-  // An answer is exactly the matching homes at the committed position that it names.
-  claim if result is some(answer) {
-    answer.stamp.position <= truth.history.size
-      and are_results(answer.homes, query, truth.history, answer.stamp.position)
-  }
-
-  // It reflects every change that was completed before the search started: if it names an earlier
-  // position, the changes since then make no difference to it.
-  claim if result is some(answer) {
-    are_results(answer.homes, query, truth.history, max(answer.stamp.position, truth.completed))
-  }
-
-  // If a majority replies, and none of them has a pending change that matters, it doesn't wait.
-  claim if 2 * replier_count(replies, node_count) > node_count and nothing_matters(query, replies) {
-    result is not none
-  }
-
-  var search = Search(node_count)
-  for at, reply in replies {
-    invariant search.has_majority() or every node, heard in search.reports {
-      (heard is not none) == replies[..at].any(earlier => earlier.from == node)
-    }
-
-    invariant if nothing_matters(query, replies) {
-      every heard in search.reports {
-        if heard is some(report) { report.pending.is_empty() }
-      }
-    }
-
-    invariant if search.latest is some(latest) {
-      is_committed(latest.snapshot, query, truth.history)
-    }
-
-    invariant every node, heard in search.reports {
-      if heard is some(report) and truth.holders[node] { misses_nothing(report, query, truth) }
-    }
-
-    report = report_on(reply.journal, query)
-    prove if truth.holders[reply.from] { misses_nothing(report, query, truth) } by {
-      holder_misses_nothing(report, reply.journal, query, truth)
-    }
-
-    search.hear(reply.from, report)
-  }
-
-  proof counts_by_node(search.reports, replies)
-  answer = try search.answer()
-  proof majorities_meet(search.reports, truth.holders)
-
-  // Some holder is in the search's majority. It would have named a completed change that matters,
-  // and such a change is only settled once the answer's position has reached it.
-  prove every position in answer.snapshot.stamp.position + 1..=truth.completed {
-    not matters(query, truth.history, position)
-  }
-
-  prove every home: Home {
-    shown_at(query, truth.history, answer.snapshot.stamp.position, home)
-      == shown_at(query, truth.history, max(answer.snapshot.stamp.position, truth.completed), home)
-  } by {
-    unrelated_changes_are_unseen(
-      query,
-      truth.history,
-      answer.snapshot.stamp.position,
-      max(answer.snapshot.stamp.position, truth.completed),
-      home,
-    )
-  }
-
-  answer.snapshot
-}
-
-spec fn is_committed(snapshot: Snapshot, query: Query, history: [Entry]) -> Bool {
+// The snapshot is exactly the matching homes at the committed position that it names.
+pub spec fn is_committed(snapshot: Snapshot, query: Query, history: [Entry]) -> Bool {
   position = snapshot.stamp.position
   position <= history.size
     and snapshot.stamp.term == term_in(history, position)
     and are_results(snapshot.homes, query, history, position)
 }
 
-// Each completed change that matters is either applied or named as pending.
-spec fn misses_nothing(report: Report, query: Query, truth: Truth) -> Bool {
-  every position in report.snapshot.stamp.position + 1..=truth.completed {
-    if matters(query, truth.history, position) { names(report.pending, truth.history, position) }
+// If it names a position before `completed`, the changes in between make no difference to it.
+pub spec fn is_fresh(snapshot: Snapshot, query: Query, history: [Entry], completed: Int) -> Bool {
+  are_results(snapshot.homes, query, history, max(snapshot.stamp.position, completed))
+}
+
+// If the node held the completed changes, each that matters is either applied or named as pending.
+pub spec fn misses_nothing(report: Report, from: NodeId, start: Start) -> Bool {
+  opaque
+  start.holders().get(from) != true
+    or every position in report.snapshot.stamp.position + 1..=start.completed().size {
+      if matters(start.query, start.completed(), position) {
+        names(report.pending, start.completed(), position)
+      }
+    }
+}
+
+pub spec fn report_fits(report: Report, from: NodeId, start: Start, history: [Entry]) -> Bool {
+  is_committed(report.snapshot, start.query, history) and misses_nothing(report, from, start)
+}
+
+// The search has heard only reports that fit.
+pub spec fn search_fits(search: Search, start: Start, history: [Entry]) -> Bool {
+  search.reports.size == start.past.records.size
+    and (if search.latest is some(latest) {
+      is_committed(latest.snapshot, start.query, history)
+    } else {
+      true
+    })
+    and every node, heard in search.reports {
+      if heard is some(report) { misses_nothing(report, node, start) }
+    }
+}
+
+// Any node's report fits, if it's made after the search started.
+pub proof fn new_report_fits(report: Report, node: Node, start: Start, now: Past) {
+  require start.past.is_sound(), start.past.grows_into(now), now.is_sound(), node_fits(now, node)
+  require agree_up_to(node.journal.entries, now.history(), node.journal.applied)
+  require is_report_on(report, node.journal, start.query)
+  claim report_fits(report, node.id, start, now.history())
+
+  prove is_committed(report.snapshot, start.query, node.journal.entries)
+
+  same_results(report.snapshot, start.query, node.journal.entries, now.history())
+  if start.holders()[node.id] {
+    holder_keeps_history(start, now, node)
+    same_changes_matter(start.query, node.journal.entries, start.completed())
   }
 }
 
-proof fn holder_misses_nothing(report: Report, journal: Journal, query: Query, truth: Truth) {
-  require is_report_on(report, journal, query)
-  require agree_up_to(journal.entries, truth.history, truth.completed)
-  claim misses_nothing(report, query, truth)
+pub proof fn same_results(snapshot: Snapshot, query: Query, a: [Entry], b: [Entry]) {
+  require is_committed(snapshot, query, a), agree_up_to(a, b, snapshot.stamp.position)
+  claim is_committed(snapshot, query, b)
 
-  prove every position in 1..=truth.completed {
-    matters(query, journal.entries, position) == matters(query, truth.history, position)
+  prove every home: Home {
+    shown_at(query, a, snapshot.stamp.position, home)
+      == shown_at(query, b, snapshot.stamp.position, home)
   } by {
-    if truth.history[position - 1].change is some(change) {
-      same_listing(journal.entries, truth.history, position - 1, change.home)
+    same_listing(a, b, snapshot.stamp.position, home)
+  }
+}
+
+pub proof fn answer_is_fresh(search: Search, answer: Snapshot, start: Start, history: [Entry]) {
+  spec completed = start.completed().size
+
+  require start.past.is_sound(),
+    terms_never_fall(history),
+    agree_up_to(history, start.completed(), completed)
+  require search_fits(search, start, history), search.is_ready()
+  require search.latest is some(latest) and identical(latest.snapshot, answer)
+
+  claim is_fresh(answer, start.query, history, completed)
+
+  holders_are_a_majority(start)
+  majorities_meet(search.reports, start.holders())
+  same_changes_matter(start.query, history, start.completed())
+
+  // Some holder is in the search's majority. It would have named a completed change that matters,
+  // and such a change is only settled once the answer's position has reached it.
+  spec position = answer.stamp.position
+  prove every later in position + 1..=completed { not matters(start.query, history, later) }
+
+  prove every home: Home {
+    shown_at(start.query, history, position, home)
+      == shown_at(start.query, history, max(position, completed), home)
+  } by {
+    unrelated_changes_are_unseen(start.query, history, position, max(position, completed), home)
+  }
+}
+
+proof fn holders_are_a_majority(start: Start) {
+  require start.past.is_sound(), start.past.records.size > 0
+  claim 2 * start.holders().count(holds => holds) > start.past.records.size
+
+  prove start.past.is_sound_in(start.past.newest)
+}
+
+proof fn holder_keeps_history(start: Start, now: Past, node: Node) {
+  require start.past.is_sound(), start.past.grows_into(now), now.is_sound(), node_fits(now, node)
+  require start.holders()[node.id]
+  claim agree_up_to(node.journal.entries, start.completed(), start.completed().size)
+
+  spec term = start.past.newest
+  spec end = start.past.commit(term)
+  if end > 0 {
+    choice_lasts(start.past, now, term, end)
+    chosen_is_kept(now, node.journal.entries, term, end)
+  }
+}
+
+proof fn same_changes_matter(query: Query, log: [Entry], prefix: [Entry]) {
+  require agree_up_to(log, prefix, prefix.size)
+  claim every position in 1..=prefix.size {
+    matters(query, log, position) == matters(query, prefix, position)
+  } by {
+    if prefix[position - 1].change is some(change) {
+      same_listing(log, prefix, position - 1, change.home)
     }
   }
 }
@@ -172,14 +166,4 @@ proof fn unrelated_changes_are_unseen(query: Query, log: [Entry], from: Int, to:
   claim shown_at(query, log, from, home) == shown_at(query, log, to, home)
 
   if from < to { unrelated_changes_are_unseen(query, log, from, to - 1, home) }
-}
-
-proof fn counts_by_node(reports: [Report?], replies: [Reply]) {
-  claim if every node, heard in reports {
-    (heard is not none) == replies.any(reply => reply.from == node)
-  } {
-    reports.count(report => report is not none) == replier_count(replies, reports.size)
-  }
-
-  if reports.size > 0 { counts_by_node(reports[..reports.size - 1], replies) }
 }

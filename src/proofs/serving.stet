@@ -1,6 +1,7 @@
 // Runs each of a server's methods, and proves that it's a fair step of its node. Where a rule is
 // already proved of a bare node, a twin takes that step, and ends up the same as the server's node.
 import /src/node { Message, Node }
+import /src/report { is_report_on }
 import /src/server { Packet, Reply, Request, Server, has_applied }
 import ./fit { is_fair_step, message_fits, node_fits }
 import ./leading
@@ -96,6 +97,11 @@ pub fn serve(edit server: Server, edit past: ProofOnly<Past>, request: Request) 
   }
 
   claim if result is some(:done(id, position)) { has_applied(server.node, id, position) }
+  claim if result is some(:report(answered, report)) {
+    request is :search(asked, query, _)
+      and answered == asked
+      and is_report_on(report, server.node.journal, query)
+  }
 
   var twin = copy server.node
   if request is :submit(change) and twin.is_leader() {

@@ -5,6 +5,7 @@ import random
 import /src/cluster { NodeId }
 import /src/journal { Change, Entry, Position, RequestId, Term, agree_up_to, repeats_no_change }
 import /src/node { Message }
+import /src/report { is_report_on }
 import /src/server { Packet, Reply, Request, Server, has_applied }
 import ./fit { is_fair_step, message_fits, message_still_fits, node_fits, node_still_fits }
 import ./past { Past, Record, history_grows, history_has_commit }
@@ -132,6 +133,11 @@ pub fn World.serve(edit self, id: NodeId, request: Request) -> Reply? {
 
   // A server says that a change is done only if it is.
   claim if result is some(:done(change, position)) { @is_done(change, position) }
+  claim if result is some(:report(answered, report)) {
+    request is :search(asked, query, _)
+      and answered == asked
+      and is_report_on(report, @servers[id].node.journal, query)
+  }
 
   if request is :submit(change) { @submitted.push(change) }
   var actor = copy @servers[id], past = copy @past
