@@ -82,10 +82,33 @@ pub fn Client.start_search(edit self, id: RequestId, query: Query, now: Duration
   to_each(majority, :search(id, query, false))
 }
 
+// The report counts toward a majority if there was none, and can end the wait.
+spec fn has_heard(was: Search, search: Search, from: NodeId, report: Report) -> Bool {
+  (was.has_majority() or search.reports.get(from) is some(some(_)))
+    and search.latest is some(latest)
+    and latest.snapshot.stamp.position >= report.snapshot.stamp.position
+}
+
 pub fn Client.receive(edit self, from: NodeId, take reply: Reply, now: Duration) -> Outcome? {
   // The leader is taken to be whichever node last confirmed a change or declined a search.
   claim @leader
     == if result is some(:changed(_, _)) or old reply is :leading(_) { from } else { old @leader }
+
+  // No report for an open search is ignored.
+  claim if old reply is :report(id, report) and (old @searches).get(id) is some(was) {
+    if @searches.get(id) is some(open) {
+      has_heard(was.search, open.search, from, report)
+    } else {
+      result is some(:searched(ended, some(_))) and ended.id == id
+    }
+  }
+
+  // No reply puts off a search's next round.
+  claim every id, open in @searches {
+    (old @searches).get(id) is some(was)
+      and open.retry_at == was.retry_at
+      and open.started == was.started
+  }
 
   match take reply {
     :done(id, position) => {
@@ -199,6 +222,10 @@ fn OpenSearch.ask_again(
 pub fn Client.give_up(edit self, now: Duration) -> List<Outcome> {
   claim every outcome in result { outcome is :changed(_, none) | :searched(_, none) }
   claim @has_only_requests_of(old self)
+
+  // A request stays open for just as long as the client's patience.
+  claim every id, was in old @changes { @changes.has(id) == (was.started > now - @patience) }
+  claim every id, was in old @searches { @searches.has(id) == (was.started > now - @patience) }
 
   cutoff = now - @patience
   var outcomes = List<Outcome>()

@@ -84,3 +84,17 @@ test "a change is sent again until the client gives up" {
   expect client.give_up(5s) is [:changed(_, none)]
   expect client.is_idle()
 }
+
+test "the client gives up on each request at its own time, and once" {
+  var client = Client(3, 5s)
+  for ms in 0..2 {
+    now = Duration.from_ms(ms)
+    _ = client.start_change(Change { id: 2 * ms + 1, home: "elm", listing: none }, now)
+    _ = client.start_search(2 * ms + 2, Query {}, now)
+  }
+
+  expect client.give_up(5000ms) is [:changed(_, none), :searched(_, none)]
+  expect client.changes.keys() == [3] and client.searches.keys() == [4]
+  expect client.give_up(5001ms) is [:changed(_, none), :searched(_, none)]
+  expect client.is_idle()
+}

@@ -7,6 +7,9 @@ import ./report { Pending, Report, Snapshot }
 // settled once a later term has committed anything, because terms never go down along a log.
 // Without that, a search could wait forever on a fallen leader's change that's past the log's end.
 pub fn is_settled(change: Stamp, committed: Stamp) -> Bool {
+  // A change is unsettled only if it could still follow what's committed.
+  claim result or (change.position > committed.position and change.term >= committed.term)
+
   change.position <= committed.position or change.term < committed.term
 }
 

@@ -47,13 +47,14 @@ test "a search doesn't wait for an unrelated change" {
 }
 
 test "a fallen leader's change is settled by a later term, even beyond the end of the log" {
+  opening = Entry { term: each(2, 5) }
   stale = [listed(1, "elm", 400), listed(1, "oak", 900), withdrawn(1, "elm")]
   var search = Search(3)
   search.hear(0, report_of(stale, 1))
-  search.hear(1, report_of([listed(1, "elm", 400), Entry { term: 2 }], 1))
+  search.hear(1, report_of([listed(1, "elm", 400), opening], 1))
   expect search.homes() is none
 
-  search.hear(1, report_of([listed(1, "elm", 400), Entry { term: 2 }], 2))
+  search.hear(1, report_of([listed(1, "elm", 400), opening], 2))
   expect search.homes() == ["elm"]
 }
 
