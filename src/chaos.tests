@@ -66,3 +66,27 @@ test "whatever fails, every request ends, and clients see one server" (
 
   expect ended_count == errands.size
 }
+
+// An invented scenario ends with every node running, which is more than a client is promised.
+test "whatever failed, every request ends once a bare majority is running and healthy" (
+  seed: Int,
+  node_count: SmallCount,
+) {
+  set_time_limit(120s)
+  var simulation = Simulation(node_count, seed, 1m)
+  steps = invent(seed, node_count, 50).steps
+  repair = steps.find_last_where(step => step == :heal) else panic("a scenario ends by healing")
+  for step in steps[..repair] + [:heal, :restart] { simulation.run(step) }
+
+  first_down = seed.floor_mod(node_count)
+  for offset in 0..(node_count - 1) / 2 {
+    simulation.run(:crash(:node((first_down + offset) % node_count)))
+  }
+
+  simulation.run(:request(:withdraw("12-elm"), true))
+  simulation.run(:request(:search(Query {}), true))
+  simulation.run(:wait_for_requests)
+  for event in simulation.take_events() {
+    expect event.what is not (:changed(_, _, none) | :searched(_, none, _))
+  }
+}

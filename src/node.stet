@@ -199,9 +199,19 @@ fn Node.count_copy(edit self, peer: NodeId, position: Position) {
   }
 }
 
+spec fn no_majority_is_past(stored: [Position], end: Position) -> Bool {
+  opaque
+  every position in stored {
+    position <= end or 2 * stored.count(each => each >= position) <= stored.size
+  }
+}
+
 fn furthest_on_majority(stored: [Position]) -> Position {
   claim result == 0
     or (stored.has(result) and 2 * stored.count(each => each >= result) > stored.size)
+
+  // A commit is never held back.
+  claim no_majority_is_past(stored, result)
 
   var furthest: Position = 0
   for position in stored {

@@ -49,3 +49,27 @@ test "the leader reports on a search only as a last resort" {
   expect servers[leader].serve(:search(1, Query {}, true)) is some(:report(1, _))
   expect servers[(leader + 1) % 3].serve(:search(1, Query {}, false)) is some(:report(1, _))
 }
+
+// How many milliseconds the server waits before it asks for votes, if it hears nothing.
+fn Server.silence_from(edit self, start_ms: Int) -> Int {
+  var ms = 0
+  while @tick(Duration.from_ms(start_ms + ms)).is_empty() { ms += 1 }
+  ms
+}
+
+test "a follower stands after 150ms to 300ms, also if it has just stopped leading" (seed: Int) {
+  var servers = servers_of(seed)
+  expect servers[0].silence_from(0) is 150..=300
+
+  servers = servers_of(seed)
+  _ = run_between(edit servers, 0, 1001)
+  edit leader = servers[leader_of(servers)]
+  if each(true, false) {
+    leader.restart(1s)
+  } else {
+    _ = leader.receive(Message { from: 0, to: leader.node.id, term: 9, body: :vote }, 1s)
+  }
+
+  expect not leader.node.is_leader()
+  expect leader.silence_from(1000) is 150..=300
+}

@@ -194,9 +194,20 @@ fn count_copy(edit node: Node, edit past: ProofOnly<Past>, message: Message) -> 
     and message.term == node.term
     and message.body is :stored(_)
   claim is_fair_step(old past, past, old node, node) and result is none
+  claim never panics
 
   spec before = past
   was = copy node
+
+  // No node is known to have more than the leader's log, so the majority's position is in it.
+  prove if node.role is :leader(known) {
+    every position in known.stored { position <= node.journal.entries.size }
+  }
+
+  prove if node.is_leader() and message.body is :stored(position) {
+    position <= node.journal.entries.size
+  }
+
   reply = node.receive(message)
   applied = node.journal.applied
   if node.role is :leader(leadership) and applied > was.journal.applied {
