@@ -50,3 +50,17 @@ test "the audit notices each way that replication could go wrong" {
   journal = Journal()
   expect audit.observe([View { journal, leads: 1 }, View { journal, leads: 1 }]) fails :two_leaders
 }
+
+test "the audit compares every part of an answer, a receipt and an entry" {
+  audit =
+    audit_of([journal_of([entry(1, "elm", riverside(400)), entry(2, "elm", riverside(450))], 2)])
+  expect audit.check_answer(Query {}, snapshot(1, ["elm"]), 1) succeeds
+  expect audit.check_answer(Query {}, snapshot(2, ["elm"]), 2) fails :uncommitted_read
+  expect audit.check_answer(Query {}, snapshot(1, ["elm"]), 2) fails :stale_read
+  expect audit.check_answer(Query {}, snapshot(0, []), 1) fails :stale_read
+  expect audit.check_receipt(Change { id: 1, home: "elm", listing: none }, 1) fails :false_receipt
+  expect audit_of([
+    journal_of([Entry { term: 1 }], 1),
+    journal_of([Entry { term: 2 }], 1),
+  ]) fails :logs_differ
+}
