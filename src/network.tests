@@ -47,3 +47,27 @@ test "packets can be repeated and lost" {
   network.inject(:lose(100))
   expect network.trips(between(0, 1, :vote)) == []
 }
+
+test "a slow node's own messages are slow too" (seed: Int) {
+  var network = Network(3, random.new(seed))
+  network.slow(1, 50ms)
+  expect network.trips(between(1, 0, :vote)) is [52..=55]
+}
+
+test "each isolation makes a group of its own" {
+  var network = Network(3, random.new(1))
+  network.isolate([0])
+  network.isolate([1])
+  expect network.trips(between(0, 1, :vote)) == []
+}
+
+test "jitter spreads trips over its whole range" {
+  var trips = List<Int>()
+  for seed in 0..200 {
+    var network = Network(3, random.new(seed))
+    network.inject(:jitter(10ms))
+    trips.append(network.trips(between(0, 1, :vote)))
+  }
+
+  expect trips.min() == 2 and trips.max() == 15
+}

@@ -127,6 +127,38 @@ test "a step whose node isn't there is skipped, and says so" {
     is [:took(:crash(:node(0))), :skipped(:crash(:leader)), :skipped(:elect(:node(0)))]
 }
 
+test "an isolation is skipped whole if one of its nodes isn't there" {
+  simulation = play(1, ["crash leader", "isolate n2 leader"])
+  expect simulation.events.last()?.what is some(:skipped(:isolate(_)))
+}
+
+test "`leader` is the one with the latest term, and `follower` the first that's running" {
+  simulation = play(1, ["wait 20ms", "isolate n1", "elect n3", "wait 20ms", "crash n2"])
+  expect simulation.servers[0].node.is_leader()
+  expect simulation.find(:leader) == 2 and simulation.find(:follower) == 3
+}
+
+test "a leader that crashes comes back as a follower, with its log" {
+  simulation = play(1, ["list elm 400 Riverside", "crash leader", "restart"])
+  expect simulation.find(:leader) is none and simulation.servers[0].node.journal.applied == 2
+}
+
+test "a change beyond the end of a later leader's log counts as discarded" (seed: Int) {
+  simulation = play(seed, [
+    "wait 20ms",
+    "isolate n1 n2",
+    "crash n5",
+    "list elm 400 Riverside &",
+    "list oak 900 Hilltop &",
+    "wait 20ms",
+    "search &",
+    "wait 40ms",
+    "restart",
+    "elect n3",
+  ])
+  expect simulation.found() is [Found { homes: some(_), fates: [:discarded, :discarded] }]
+}
+
 // Real nodes never break a rule, so the tests below forge packets to see that the audit is asked.
 
 fn with_elm_listed() -> Simulation { play(1, ["nodes 3", "list elm 400 Riverside", "wait 20ms"]) }
