@@ -55,6 +55,49 @@ test "a search that gives up on a committed change says why" with scenarios {
   })
 }
 
+test "an explanation has every change that was awaited, and its homes by price and then name"
+    with scenarios {
+  script = """
+    nodes 3
+    list oak 500 Hilltop
+    list elm 500 Riverside
+    list pine 300 Hilltop
+    wait 20ms
+    delay commits 200ms
+    list ash 700 Hilltop &
+    wait 10ms
+    list pine 400 Hilltop &
+    wait 10ms
+    withdraw ash &
+    wait 10ms
+    search
+    delay commits 9s
+    withdraw elm &
+    wait 20ms
+    search in Riverside
+    """
+  explanation = """
+       314ms  #7 is answered after 207ms
+                 A majority had replied after 10ms:
+                   n2 had applied position 4; pending changes: 3 relevant, 0 unrelated
+                   n3 had applied position 4; pending changes: 3 relevant, 0 unrelated
+                 It waited 197ms for 3 changes:
+                   ash: off the market -> $700 in Hilltop (position 5, term 1): committed
+                   pine: $300 in Hilltop -> $400 in Hilltop (position 6, term 1): committed
+                   ash: $700 in Hilltop -> off the market (position 7, term 1): committed
+                 At position 7, n2 shows 3 homes:
+                   pine: $400 in Hilltop
+                   elm: $500 in Riverside
+                   oak: $500 in Hilltop
+    """
+  with_tool(() => {
+    story = run_command("run --patience 1s", input: script).stdout
+    expect story.contains(explanation)
+    expect story.contains("off the market (position 8, term 1): still undecided")
+    expect story.contains("Waited for: 3 committed, 0 discarded")
+  })
+}
+
 test "bad input is refused before anything runs" with scenarios {
   with_tool(() => {
     expect run_command("run in").exit_code == 0
@@ -77,5 +120,23 @@ test "a stress run can be replayed by invent and run" with scenarios {
     expect run_command("run --seed 1", input: script).stdout.lines().last_items(6)[..5]
       == totals.stdout.lines()[..5]
     expect run_command("stress --nodes 2").exit_code == 2
+  })
+}
+
+fn numbers_in(totals: [Str]) -> List<Int> {
+  totals.join(" ").replace("(", "").words().filter_map(word => word.to_int())
+}
+
+test "a stress run's totals are the sums of its runs" with scenarios {
+  with_tool(() => {
+    var sums = List.filled(11, 0)
+    for seed in 1..=3 {
+      script = run_command("invent --seed {seed} --nodes 3 --steps 40").stdout
+      story = run_command("run --seed {seed}", input: script).stdout
+      for at, number in numbers_in(story.lines().last_items(6)) { sums[at] += number }
+    }
+
+    totals = run_command("stress --runs 3 --nodes 3 --steps 40").stdout
+    expect numbers_in(totals.lines()[..5]) == sums
   })
 }
