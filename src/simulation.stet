@@ -143,6 +143,8 @@ fn Simulation.campaign(edit self, id: NodeId) {
 }
 
 fn Simulation.start(edit self, errand: Errand) -> RequestId {
+  claim if errand is :search(_) { @committed_at_start.get(result) == @audit.committed() }
+
   id = @client.last_id + 1
   @note(:started(id, errand))
   packets = match errand {
@@ -159,7 +161,7 @@ fn Simulation.start(edit self, errand: Errand) -> RequestId {
 }
 
 fn Simulation.advance(edit self) {
-  claim if succeeds { audit_has_passed() }
+  claim if succeeds { Audit.observe called and audit_has_passed() }
 
   @now += 1ms
   arrivals = @network.arrivals(@now)
@@ -221,6 +223,20 @@ fn Simulation.observe(edit self) {
 
 // The event is noted before it's checked, so that the story shows an answer that breaks a rule.
 fn Simulation.finish(edit self, take outcome: Outcome) {
+  // The audit checks each receipt,
+  claim if succeeds and old outcome is :changed(open, some(position)) {
+    any Audit.check_receipt(_, change, at) returned _ { change == open.change and at == position }
+  }
+
+  // and each answer, against what was committed when its search started.
+  claim if succeeds and old outcome is :searched(open, some(answer)) {
+    any Audit.check_answer(_, query, snapshot, committed) returned _ {
+      query == open.query
+        and identical(snapshot, answer.snapshot)
+        and committed == (old @committed_at_start).get(open.id)
+    }
+  }
+
   match take outcome {
     :changed(open, position) => {
       @note(:changed(open.change.id, @now - open.started, position))
