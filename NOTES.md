@@ -34,6 +34,10 @@
 - Results are shown by price, and then by name.
 - A packet takes 2ms to 5ms. A search asks again every 20ms and a change every 50ms. A leader sends a
   heartbeat every 30ms, and a follower stands for election after 150ms to 300ms without one.
+- So on a healthy network, a search is answered within 30ms once it has a majority and a follower has
+  settled its changes, however long it has waited.
+- The client takes the leader to be whichever node last confirmed a change or declined a search. If
+  that's out of date, a search may reach the real leader, which declines it and does no work.
 - A delayed packet keeps its arrival time when the network heals.
 - A crashed node keeps its log, its applied position, its term and its vote.
 - `leader` in a scenario is the running leader with the latest term. A step whose node isn't there is

@@ -70,26 +70,49 @@ The client gives up on a request after `--patience`, which is 5s by default.
 
 ## What's proved, and what's tested
 
-**Proved** of the nodes' and the search's own code (src/proofs/), for a cluster of any size, however
-messages are lost, delayed, reordered or repeated, and whenever nodes restart or stand for election:
+**Proved of the real client and servers together** (src/proofs/), for any cluster of three or more,
+however packets are lost, delayed, reordered or repeated, whatever the clocks say, and whenever
+nodes restart or stand for election:
 
-- An answer is exactly the matching homes at one committed position, and it reflects every change
-  that was committed before the search started (end_to_end.stet).
+- An answer is exactly the homes that match that search at one committed position, and it reflects
+  every change that was committed before the search started (end_to_end.stet).
+- When the client says that a change is done, that very change is committed at the position that it
+  names, and stays there (agency.stet).
 - A term has at most one leader. All nodes apply one history, which never loses an entry and has no
   change twice (world.stet).
-- A replica reports just those pending changes whose old or new listing matches. A search has an
-  answer as soon as a majority has reported and those changes are settled (src/report.stet and
-  src/search.stet).
-- A leader declines a search that isn't marked as a last resort (src/server.stet).
 
-The proofs take it that a node's disk survives a crash, and that no message is forged or damaged.
+**Proved of each part by itself:**
+
+- A replica reports just those pending changes whose old or new listing matches. Each is there once,
+  with the right home and listings, and the rest are counted as unrelated (src/report.stet).
+- The client ignores no report for an open search, and the search ends as soon as a majority has
+  reported and a report shows their changes as settled. Until then it's due to ask each follower
+  again every 20ms, however old it is (src/search.stet and src/client.stet).
+- A search asks the node that the client takes for the leader only when it has had no majority for
+  200ms, and only then is it marked as a last resort. That node is whichever last confirmed a change
+  or declined a search. A leader declines any search without the mark (src/client.stet and
+  src/server.stet).
+- If the audit objects to anything, the command prints no totals and exits with 1, or with 3 if
+  output was lost too (src/simulation.stet and src/main.stet).
+
+**Where the proofs stop:**
+
+- They take it that a node's disk survives a crash, that no packet is forged or damaged, and that
+  there's one client.
+- They're about calls that return, and don't say that a request ever succeeds.
+- They join the client and the servers by a network of their own. The simulator's is only tested.
 
 **Only tested:**
 
-- That the client counts only reports that were made for this search, and when it turns to the leader.
-- That a client is told that a change is done only once it's committed.
-- That leaders get elected, and that requests finish once the network heals.
-- The simulated network, the scenario language and the explanations.
+- That leaders get elected, and that requests finish once a majority is running and the network
+  heals.
+- That on a healthy network, an answer comes within 30ms of a follower's settling its changes.
+- That a search first asks enough different followers for a majority, and that a change is sent
+  again.
+- The simulated network, the scenario language, and how the explanations and totals are put
+  together from the reports.
+- That the audit can tell right from wrong. Tests give it forged packets and logs.
 
 **Checked on every run:** an audit (src/audit.stet) compares the nodes' logs each millisecond, checks
-each confirmed change, and works out each answer again from the committed log.
+each confirmed change, and works out each answer again from the committed log. The client checks
+that each request's id is new.
