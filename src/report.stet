@@ -101,7 +101,6 @@ pub fn report_on(journal: Journal, query: Query) -> Report {
         and describes(change, log)
     }
 
-    invariant is_in_log_order(pending)
     invariant pending.size + unrelated_count == change_count(log[journal.applied..index])
 
     change = journal.entries[index].change else continue

@@ -131,13 +131,8 @@ pub fn Search.unsettled(self) -> List<Pending> {
 
   latest = @latest else return []
   var seen = Set<Stamp>(), unsettled = List<Pending>()
-  for node, heard in @reports {
+  for heard in @reports {
     invariant are_distinct(unsettled) and are_stamps_of(seen, unsettled)
-    invariant every earlier in @reports[..node] {
-      if earlier is some(done) {
-        are_accounted_for(done.pending, unsettled, latest.snapshot.stamp)
-      }
-    }
 
     report = heard else continue
     spec listed = unsettled

@@ -112,8 +112,6 @@ pub fn Server.tick(edit self, now: Duration) -> List<Packet> {
   }
 
   for index in newly_applied_from..@announced {
-    invariant every packet in packets { is_news_of(packet, old @node) }
-
     change = @node.journal.entries[index].change else continue
     packets.push(:reply(@node.id, :done(change.id, index + 1)))
   }

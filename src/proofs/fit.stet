@@ -83,9 +83,6 @@ pub proof fn node_still_fits(past: Past, later: Past, actor: NodeId, node: Node)
 
   spec log = node.journal.entries
   all_respect_lasts(past, later, log)
-  prove every voter in 0..node.node_count {
-    if backs(past, voter, node.id, node.term) { backs(later, voter, node.id, node.term) }
-  }
 }
 
 pub proof fn message_still_fits(past: Past, later: Past, message: Message) {

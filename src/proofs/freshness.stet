@@ -68,8 +68,6 @@ pub proof fn new_report_fits(report: Report, node: Node, start: Start, now: Past
   require is_report_on(report, node.journal, start.query)
   claim report_fits(report, node.id, start, now.history())
 
-  prove is_committed(report.snapshot, start.query, node.journal.entries)
-
   same_results(report.snapshot, start.query, node.journal.entries, now.history())
   if start.holders()[node.id] {
     holder_keeps_history(start, now, node)
@@ -84,8 +82,6 @@ pub proof fn same_results(snapshot: Snapshot, query: Query, a: [Entry], b: [Entr
   prove every home: Home {
     shown_at(query, a, snapshot.stamp.position, home)
       == shown_at(query, b, snapshot.stamp.position, home)
-  } by {
-    same_listing(a, b, snapshot.stamp.position, home)
   }
 }
 

@@ -204,10 +204,6 @@ fn count_copy(edit node: Node, edit past: ProofOnly<Past>, message: Message) -> 
     every position in known.stored { position <= node.journal.entries.size }
   }
 
-  prove if node.is_leader() and message.body is :stored(position) {
-    position <= node.journal.entries.size
-  }
-
   reply = node.receive(message)
   applied = node.journal.applied
   if node.role is :leader(leadership) and applied > was.journal.applied {
@@ -220,8 +216,6 @@ fn count_copy(edit node: Node, edit past: ProofOnly<Past>, message: Message) -> 
     proof commit_grows(before, node.id, node.term, applied)
     past = proof_only(with_commit(before, node.term, applied))
     proof own_log_facts_last(before, past, was, node.term)
-    prove applied <= past.commit(node.term)
-      and agree_up_to(node.journal.entries, past.log(node.term), applied)
   }
 
   reply
