@@ -150,6 +150,7 @@ pub spec fn Client.has_only_requests_of(self, earlier: Client) -> Bool {
     and every id, open in @searches {
       earlier.searches.get(id) is some(was)
         and open.query == was.query
+        and open.started == was.started
         and identical(open.search, was.search)
     }
 }
