@@ -98,7 +98,7 @@ nodes restart or stand for election:
 **Where the proofs stop:**
 
 - They take it that a node's disk survives a crash, that no packet is forged or damaged, and that
-  there's one client.
+  there's one client. They also rely on the claims of Stet's own libraries.
 - They're about calls that return, and don't say that a request ever succeeds.
 - They join the client and the servers by a network of their own. The simulator's is only tested.
 
