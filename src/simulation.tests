@@ -121,6 +121,11 @@ test "a search gives up rather than answer from a minority, or past an unsettled
     == [Found { homes: none, fates: [:undecided] }]
 }
 
+test "a withdrawal whose `&` has no space before it takes the home off the market" {
+  simulation = play(1, ["list elm 400 Riverside", "withdraw elm&", "wait", "search"])
+  expect simulation.found().map(found => found.homes) == [[]]
+}
+
 test "a step whose node isn't there is skipped, and says so" {
   simulation = play(1, ["crash leader", "crash leader", "elect n1"])
   expect simulation.events.map(event => event.what).last_items(3)
