@@ -8,6 +8,18 @@ test "an invented scenario reads back from its script" (seed: Int, node_count: N
   expect scenario.parse(invented.script()) == invented
 }
 
+test "spacing and comments never change what a scenario means" (seed: Int) {
+  invented = invent(seed, 5, 30)
+  gap = each(" ", "\t", "  ")
+  before_ampersand = each("", " ", "\t")
+  ending = each("", " ", "\r", " # a note &")
+  lines = invented.script().lines().map(line => {
+    line.replace(" &", "&").replace(" ", gap).replace("&", "{before_ampersand}&") + ending
+  })
+
+  expect scenario.parse(lines.join("\n")) == invented
+}
+
 // The client is patient enough that every request outlasts the faults.
 fn happenings(seed: Int, node_count: NodeCount) -> List<Happening> {
   var simulation = Simulation(node_count, seed, 1m)
