@@ -46,8 +46,9 @@ it as pending. If it wasn't reported, it can't alter the results.
 
 ## Scenarios
 
-A scenario has one step on each line, and `#` begins a comment. NODE is `n1`, `n2` and so on,
-`leader`, or `follower` for the first one that's running. TIME is like `200ms` or `2s`.
+A scenario has one step on each line. A `#` at the start of a word begins a comment, so `apt#4` is a
+name. NODE is `n1`, `n2` and so on, `leader`, or `follower` for the first one that's running. TIME is
+like `200ms` or `2s`.
 
 | Step | What it does |
 |-|-|

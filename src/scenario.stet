@@ -67,9 +67,11 @@ fn Scenario.add_line(edit self, line: [u8]) {
 }
 
 fn parse_step(words: [Str], node_count: NodeCount) -> Step {
-  if words[0] is "list" | "withdraw" | "search" {
-    in_background = words.last() == "&"
-    return :request(parse_errand(words[..words.size - Int(in_background)]), in_background)
+  // The `&` may touch the last word, and isn't part of it.
+  line = words.join(" ")
+  errand = line.trim_suffix("&").words().list()
+  if errand is ["list" | "withdraw" | "search", ..] {
+    return :request(parse_errand(errand), line.ends_with("&"))
   }
 
   match words {

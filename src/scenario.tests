@@ -37,6 +37,11 @@ test "comments, blank lines and spacing are ignored" {
   }
 }
 
+test "a name may have `&` or `#` inside it" {
+  listing = Listing { price: 5, neighborhood: "B&O & Ward#3" }
+  expect parse("list apt#4 5 B&O & Ward#3").steps == [:request(:list("apt#4", listing), false)]
+}
+
 fn problem_in(script: [u8]) -> Problem? {
   _ = parse(script) catch bad { return bad.problem }
   none
