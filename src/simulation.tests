@@ -143,6 +143,18 @@ test "`leader` is the one with the latest term, and `follower` the first that's 
   expect simulation.find(:leader) == 2 and simulation.find(:follower) == 3
 }
 
+fn Simulation.elections(self) -> List<(NodeId, Term)> {
+  @events.filter_map(event => if event.what is :elected(id, term) { (id, term) } else { none })
+}
+
+test "the story has a leader whose votes arrive after a later term has begun" {
+  simulation = play(1, [
+    "nodes 3", "wait 20ms", "slow n2 40ms", "elect n2", "wait 60ms", "elect n3", "wait 30ms",
+  ])
+  expect simulation.servers[1].node.is_leader()
+  expect simulation.elections() == [(0, 1), (2, 3), (1, 2)]
+}
+
 test "a leader that crashes comes back as a follower, with its log" {
   simulation = play(1, ["list elm 400 Riverside", "crash leader", "restart"])
   expect simulation.find(:leader) is none and simulation.servers[0].node.journal.applied == 2
