@@ -155,6 +155,28 @@ test "the story has a leader whose votes arrive after a later term has begun" {
   expect simulation.elections() == [(0, 1), (2, 3), (1, 2)]
 }
 
+// A term's first entry is in its leader's log before any other's.
+test "the story names the leader of every term that reaches a log, once" (seed: Int) {
+  var simulation = Simulation(5, seed, 2s), rng = random.new(seed)
+  var leaders = Map<Term, NodeId>.of_pairs([(1, 0)])
+  for _ in 0..2000 {
+    if rng.chance(0.05) {
+      simulation.run(:slow(:node(rng.below(5)), Duration.from_ms(rng.below(30))))
+    }
+
+    if rng.chance(0.04) { simulation.run(:elect(:node(rng.below(5)))) }
+    simulation.advance()
+    for server in simulation.servers {
+      term = server.node.journal.last_stamp().term
+      if not leaders.has(term) { leaders[term] = server.node.id }
+    }
+  }
+
+  for term, id in leaders {
+    expect simulation.elections().filter(((_, led)) => led == term) == [(id, term)]
+  }
+}
+
 test "a leader that crashes comes back as a follower, with its log" {
   simulation = play(1, ["list elm 400 Riverside", "crash leader", "restart"])
   expect simulation.find(:leader) is none and simulation.servers[0].node.journal.applied == 2
