@@ -40,6 +40,7 @@
   that's out of date, a search may reach the real leader, which declines it and does no work.
 - A delayed packet keeps its arrival time when the network heals.
 - A crashed node keeps its log, its applied position, its term and its vote.
+- The story and the totals have every leader, even one that wins after a later term has begun.
 - `leader` in a scenario is the running leader with the latest term. A step whose node isn't there is
   skipped, and the story says so.
 - A scenario with a mistake on any line is refused before it runs.

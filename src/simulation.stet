@@ -35,7 +35,6 @@ pub type Simulation {
   network: Network,
   client: Client,
   audit: Audit,
-  last_term_led: Term = 0,
   committed_at_start: Map<RequestId, Position> = Map(),  // for each open search
   events: List<Event> = [],
 }
@@ -184,8 +183,13 @@ fn Simulation.deliver(edit self, take packet: Packet) {
   match take packet {
     :peer(message) => {
       if @is_down[message.to] { return }
-      reply = @servers[message.to].receive(message, @now) else return
-      @network.send(:peer(reply), @now)
+      was_leader = @servers[message.to].node.is_leader()
+      reply = @servers[message.to].receive(message, @now)
+      if not was_leader and @servers[message.to].node.is_leader() {
+        @note(:elected(message.to, message.term))
+      }
+
+      if reply is some(answer) { @network.send(:peer(answer), @now) }
     }
     :request(to, request) => {
       if @is_down[to] { return }
@@ -212,13 +216,6 @@ fn Simulation.observe(edit self) {
     journal: server.node.journal,
     leads: if server.node.is_leader() { server.node.term } else { none },
   }))
-
-  for id in 0..@servers.size {
-    if @servers[id].node.is_leader() and @servers[id].node.term > @last_term_led {
-      @last_term_led = @servers[id].node.term
-      @note(:elected(id, @last_term_led))
-    }
-  }
 }
 
 // The event is noted before it's checked, so that the story shows an answer that breaks a rule.
