@@ -103,3 +103,28 @@ test "an earlier term's entry isn't committed just because a majority has it" {
   replicate(edit nodes, 0, [1])
   expect nodes[0].journal.applied == 2
 }
+
+test "one lost message is sent again once, however many heartbeats were behind it" {
+  var nodes = cluster_of(3)
+  elect(edit nodes, 0, [1])
+  _ = nodes[0].send_entries(1)
+  heartbeats = List.filled_by(10, _ => nodes[0].send_entries(1))
+  var resent_count = 0
+  for heartbeat in heartbeats {
+    deliver(edit nodes, [heartbeat], [0, 1])
+    if nodes[0].has_unsent(1) {
+      _ = nodes[0].send_entries(1)
+      resent_count += 1
+    }
+  }
+
+  expect resent_count == 1
+
+  // That one was lost too, and the next heartbeat finds out.
+  for _ in 0..2 {
+    message = nodes[0].send_entries(1)
+    deliver(edit nodes, [message], [0, 1])
+  }
+
+  expect nodes[1].journal.entries == nodes[0].journal.entries
+}
