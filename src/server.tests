@@ -1,3 +1,5 @@
+import ./network { Network }
+
 fn servers_of(seed: Int) -> List<Server> {
   List.filled_by(3, id => Server(id, 3, random.stream(seed, id)))
 }
@@ -72,4 +74,50 @@ test "a follower stands after 150ms to 300ms, also if it has just stopped leadin
 
   expect not leader.node.is_leader()
   expect leader.silence_from(1000) is 150..=300
+}
+
+// An entry is sent when it's new, and again if it was lost or overtaken. A rejection that crosses
+// that second copy brings a third.
+test "a leader sends a follower no entry more than three times, however slow it is" (
+  seed: Int,
+  lag_ms: u8,
+  outage_ms: u8,
+) {
+  var servers = servers_of(seed), network = Network(3, random.new(seed))
+  _ = run_between(edit servers, 0, 400)
+  leader = leader_of(servers)
+  follower = (leader + 1) % 3
+  network.slow(follower, Duration.from_ms(lag_ms))
+  network.inject(each(:jitter(0ms), :delay_commits(1s), :delay_notices(1s)))
+
+  // Only the leader ticks, so that the slow follower doesn't stand for election.
+  var times_sent = Map<RequestId, Int>()
+  for ms in 1..3000 {
+    now = 400ms + Duration.from_ms(ms)
+    if ms <= 500 {
+      _ = servers[leader].serve(:submit(Change { id: ms, home: "elm", listing: none }))
+    }
+
+    for packet in network.arrivals(now) {
+      :peer(message) = packet else continue
+      if servers[message.to].receive(message, now) is some(reply) {
+        network.send(:peer(reply), now)
+      }
+    }
+
+    for packet in servers[leader].tick(now) {
+      if packet is :peer(Message { to, body, .. }) and to == follower {
+        if body is :append(_, entries) {
+          for entry in entries { times_sent.increment(entry.change?.id else 0) }
+        }
+
+        if ms <= outage_ms { continue }
+      }
+
+      network.send(packet, now)
+    }
+  }
+
+  expect times_sent.values().max() is some(1..=3)
+  expect servers[follower].node.journal.entries == servers[leader].node.journal.entries
 }
