@@ -94,7 +94,7 @@ fn Conditions.delay_of(self, packet: Packet) -> Duration {
     :peer(message) => @lag[message.from] + @lag[message.to] + match message.body {
       :stored(_) => @commit_delay
       :committed(_) => @notice_delay
-      :vote_request(_) | :vote | :append(_, _) | :mismatch(_) => 0s
+      :vote_request(_) | :vote | :append(_, _, _) | :mismatch(_, _) => 0s
     }
   }
 }

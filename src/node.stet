@@ -5,16 +5,19 @@ import ./journal { Change, Entry, Journal, Position, RequestId, Stamp, Term }
 
 pub data Message { from: NodeId, to: NodeId, term: Term, body: Body }
 
+// How often the leader has gone back in its log for a follower. It's only compared, so it may wrap.
+pub type Attempt = u64
+
 pub type Body =
   | vote_request(last: Stamp)
   | vote
-  | append(previous: Stamp, entries: List<Entry>)  // with no entries, this is a heartbeat
+  | append(previous: Stamp, entries: List<Entry>, attempt: Attempt)  // a heartbeat has no entries
   | stored(position: Position)  // the follower's log is the leader's, up to this position
-  | mismatch(applied: Position)  // the follower lacks `previous`, so resend from here
+  | mismatch(shared: Position, attempt: Attempt)  // it lacks `previous`, so resend from here
   | committed(stamp: Stamp)  // a commit notice
 
 pub spec fn Message.entries(self) -> [Entry] {
-  if @body is :append(_, entries) { entries } else { [] }
+  if @body is :append(_, entries, _) { entries } else { [] }
 }
 
 pub type Role =
@@ -25,6 +28,7 @@ pub type Role =
 pub data Leadership {
   stored: List<Position>,               // by node, how much of the log it's known to have
   sent: List<Position>,                 // by node, how much it has been sent
+  attempts: List<Attempt>,              // by node
   positions: Map<RequestId, Position>,  // where each change is in the log
 }
 
@@ -83,7 +87,8 @@ pub fn Node.has_unsent(self, peer: NodeId) -> Bool {
 pub fn Node.send_entries(edit self, peer: NodeId) -> Message {
   if edit @role is :leader(leadership) {
     after = replace(edit leadership.sent[peer], @journal.entries.size)
-    return @message_to(peer, :append(@journal.stamp_at(after), @journal.entries[after..]))
+    attempt = leadership.attempts[peer]
+    return @message_to(peer, :append(@journal.stamp_at(after), @journal.entries[after..], attempt))
   }
 
   panic("only a leader sends entries")
@@ -115,9 +120,9 @@ pub fn Node.receive(edit self, message: Message) -> Message? {
   match message.body {
     :vote_request(last) => return @consider_candidate(message.from, last)
     :vote => @count_vote(message.from)
-    :append(previous, entries) => return @store(message.from, previous, entries)
+    :append(previous, entries, attempt) => return @store(message.from, previous, entries, attempt)
     :stored(position) => @count_copy(message.from, position)
-    :mismatch(applied) => @resend_from(message.from, applied)
+    :mismatch(shared, attempt) => @resend_from(message.from, shared, attempt)
     :committed(stamp) => if @journal.has(stamp) { @journal.apply_up_to(stamp.position) }
   }
 
@@ -151,7 +156,8 @@ fn Node.take_office(edit self) {
   var stored = List.filled(@node_count, Position(0))
   stored[@id] = @journal.entries.size
   sent = List.filled(@node_count, Position(@journal.entries.size - 1))
-  @role = :leader(Leadership { stored, sent, positions: positions_in(@journal.entries) })
+  attempts = List.filled(@node_count, Attempt(0))
+  @role = :leader(Leadership { stored, sent, attempts, positions: positions_in(@journal.entries) })
 }
 
 // Every change in the log is in the index, and each position there holds its change.
@@ -175,16 +181,33 @@ fn positions_in(entries: [Entry]) -> Map<RequestId, Position> {
   positions
 }
 
-fn Node.store(edit self, leader: NodeId, previous: Stamp, entries: [Entry]) -> Message {
+fn Node.store(
+  edit self,
+  leader: NodeId,
+  previous: Stamp,
+  entries: [Entry],
+  attempt: Attempt,
+) -> Message {
   @role = :follower
-  if not @journal.has(previous) { return @message_to(leader, :mismatch(@journal.applied)) }
+  if not @journal.has(previous) {
+    return @message_to(leader, :mismatch(@shared_with_leader(), attempt))
+  }
+
   @journal.merge(previous.position, entries)
   @message_to(leader, :stored(previous.position + entries.size))
 }
 
-fn Node.resend_from(edit self, peer: NodeId, applied: Position) {
-  if edit @role is :leader(leadership) {
-    leadership.sent[peer] = max(leadership.stored[peer], applied)
+// The leader has every applied entry, and the whole of a log that ends in its own term.
+fn Node.shared_with_leader(self) -> Position {
+  if @journal.last_stamp().term == @term { @journal.entries.size } else { @journal.applied }
+}
+
+// Every message behind a lost one is rejected too. Only the first rejection of an attempt counts,
+// or each would cost another copy of the log.
+fn Node.resend_from(edit self, peer: NodeId, shared: Position, attempt: Attempt) {
+  if edit @role is :leader(leadership) and attempt == leadership.attempts[peer] {
+    leadership.attempts[peer] = attempt +% 1
+    leadership.sent[peer] = max(leadership.stored[peer], shared)
   }
 }
 

@@ -97,7 +97,7 @@ test "an earlier term's entry isn't committed just because a majority has it" {
   var nodes = cluster_of(3)
   elect(edit nodes, 0, [1])
   elect(edit nodes, 0, [1])
-  first_entry = Body.append(Stamp { position: 0, term: 0 }, [Entry { term: 1 }])
+  first_entry = Body.append(Stamp { position: 0, term: 0 }, [Entry { term: 1 }], 0)
   deliver(edit nodes, [Message { from: 0, to: 1, term: 2, body: first_entry }], [1])
   expect nodes[1].journal.entries.size == 1 and nodes[0].journal.applied == 0
   replicate(edit nodes, 0, [1])

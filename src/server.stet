@@ -58,7 +58,7 @@ pub spec fn is_news_of(packet: Packet, leader: Node) -> Bool {
     :peer(message) => message.from == leader.id
       and message.term == leader.term
       and match message.body {
-        :append(previous, entries) => previous.position <= log.size
+        :append(previous, entries, _) => previous.position <= log.size
           and previous.term == term_in(log, previous.position)
           and entries == log[previous.position..]
         :committed(stamp) =>
@@ -80,6 +80,7 @@ pub spec fn has_only_sent(before: Node, after: Node) -> Bool {
     and identical(after.journal, before.journal)
     and identical(now.positions, was.positions)
     and now.stored == was.stored
+    and now.attempts == was.attempts
     and now.sent.size == was.sent.size
     and every peer, sent in now.sent {
       sent == was.sent[peer] or sent == after.journal.entries.size

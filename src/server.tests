@@ -107,7 +107,7 @@ test "a leader sends a follower no entry more than three times, however slow it 
 
     for packet in servers[leader].tick(now) {
       if packet is :peer(Message { to, body, .. }) and to == follower {
-        if body is :append(_, entries) {
+        if body is :append(_, entries, _) {
           for entry in entries { times_sent.increment(entry.change?.id else 0) }
         }
 

@@ -24,3 +24,11 @@ awk 'BEGIN {
 grep -q '^Changes: 150000 done, 0 unconfirmed' story
 [ "$(grep -c 'shows no homes' story)" = 50 ]
 [ "$(grep -c 'shows 1,000 homes' story)" = 50 ]
+
+# A slow follower misses the start of a stream of changes, and rejects seconds' worth of the rest.
+awk 'BEGIN {
+  print "crash n2\nslow n2 4s\nwait 4s\nrestart"
+  for (i = 0; i < 20000; i++) print "list home-" i, i, "Area &\nwait 1ms"
+  print "wait 20s\nheal\ncrash n4\ncrash n5\nwithdraw home-0"
+}' | "$PROGRAM" run > story
+grep -q '^Changes: 20001 done, 0 unconfirmed' story

@@ -36,6 +36,7 @@ pub spec fn node_fits(past: Past, node: Node) -> Bool {
         and is_index_of(leadership.positions, log)
         and leadership.stored.size == node.node_count
         and leadership.sent.size == node.node_count
+        and leadership.attempts.size == node.node_count
         and every peer in 0..node.node_count {
           leadership.stored[peer] <= past.records[peer].ack(node.term)
             and leadership.sent[peer] <= log.size
@@ -53,12 +54,12 @@ pub spec fn message_fits(past: Past, message: Message) -> Bool {
       and last.position == log.size
       and last.term == term_in(log, log.size)
     :vote => backs(past, message.from, message.to, term)
-    :append(previous, entries) => past.log(term).size > 0
+    :append(previous, entries, _) => past.log(term).size > 0
       and previous.position + entries.size <= past.log(term).size
       and previous.term == term_in(past.log(term), previous.position)
       and every i in 0..entries.size { entries[i] == past.log(term)[previous.position + i] }
     :stored(position) => position <= sender.ack(term)
-    :mismatch(applied) => applied <= past.log(term).size
+    :mismatch(shared, _) => shared <= past.log(term).size
     :committed(stamp) => is_vouched_for(past, past.log(stamp.term), stamp.position, term)
   }
 }

@@ -34,7 +34,7 @@ pub fn receive(edit node: Node, edit past: ProofOnly<Past>, message: Message) ->
   claim never panics
 
   spec before = past
-  prove if message.body is :append(_, _) and message.term >= node.term {
+  prove if message.body is :append(_, _, _) and message.term >= node.term {
     agree_up_to(node.journal.entries, before.log(message.term), node.journal.applied)
   } by {
     leader_has_applied(before, node, message.term)
@@ -62,9 +62,9 @@ fn receive_in_two_steps(edit node: Node, edit past: ProofOnly<Past>, message: Me
   reply = match message.body {
     :vote_request(last) => consider_candidate(edit node, edit past, message, last)
     :vote => count_vote(edit node, edit past, message)
-    :append(previous, entries) => store(edit node, edit past, message, previous, entries)
+    :append(previous, entries, _) => store(edit node, edit past, message, previous, entries)
     :stored(_) => count_copy(edit node, edit past, message)
-    :mismatch(_) => node.receive(message)
+    :mismatch(_, _) => node.receive(message)
     :committed(stamp) => apply(edit node, past, message, stamp)
   }
 
@@ -166,7 +166,7 @@ fn store(
   entries: [Entry],
 ) -> Message? {
   proved require can_receive(past, node, message) and message.term == node.term
-  proved require message.body is :append(stamp, sent) and stamp == previous and sent == entries
+  proved require message.body is :append(stamp, sent, _) and stamp == previous and sent == entries
   claim is_fair_step(old past, past, old node, node) and reply_fits(past, result)
 
   spec before = past
