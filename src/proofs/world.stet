@@ -8,7 +8,7 @@ import /src/node { Message }
 import /src/report { is_report_on }
 import /src/server { Packet, Reply, Request, Server, has_applied }
 import ./fit { is_fair_step, message_fits, message_still_fits, node_fits, node_still_fits }
-import ./past { Past, Record, history_grows, history_has_commit }
+import ./past { Past, Record, growth_chains, history_grows, history_has_commit }
 import ./serving { come_from, packets_fit }
 
 // With World.serve, these are all the calls that change a Server.
@@ -63,6 +63,14 @@ pub proof fn one_leader(world: World, a: Server, b: Server) {
   }
 }
 
+// Nor can one node lead a term, and another lead it later.
+pub proof fn one_leader_ever(world: World, later: World, a: Server, b: Server) {
+  require world.leads_to(later), world.servers.has(a), later.servers.has(b)
+  claim if a.node.is_leader() and b.node.is_leader() and a.node.term == b.node.term {
+    a.node.id == b.node.id
+  }
+}
+
 // What each node has applied is the start of one history, in which no change appears twice.
 pub proof fn one_history(world: World) {
   claim every server in world.servers {
@@ -100,6 +108,14 @@ pub spec fn World.leads_to(self, later: World) -> Bool {
   agree_up_to(@history(), later.history(), @history().size)
     and @past.grows_into(later.past)
     and later.servers.size == @servers.size
+}
+
+// Each step claims `leads_to`, so it holds across any number of them.
+pub proof fn leading_chains(first: World, second: World, third: World) {
+  require first.leads_to(second), second.leads_to(third)
+  claim first.leads_to(third)
+
+  growth_chains(first.past, second.past, third.past)
 }
 
 // Returns what the server sent. An action that names no server or message does nothing.
