@@ -8,7 +8,7 @@ import /src/node { Message }
 import /src/report { is_report_on }
 import /src/server { Packet, Reply, Request, Server, has_applied }
 import ./fit { is_fair_step, message_fits, message_still_fits, node_fits, node_still_fits }
-import ./past { Past, Record, growth_chains, history_grows, history_has_commit }
+import ./past { Past, Record, history_grows, history_has_commit }
 import ./serving { come_from, packets_fit }
 
 // With World.serve, these are all the calls that change a Server.
@@ -114,8 +114,6 @@ pub spec fn World.leads_to(self, later: World) -> Bool {
 pub proof fn leading_chains(first: World, second: World, third: World) {
   require first.leads_to(second), second.leads_to(third)
   claim first.leads_to(third)
-
-  growth_chains(first.past, second.past, third.past)
 }
 
 // Returns what the server sent. An action that names no server or message does nothing.
