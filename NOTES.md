@@ -1,6 +1,14 @@
 # Notes
 
 ## Open questions
+- **Should one client's changes to a home take effect in the order that it made them?** Here they
+  needn't, unless each was confirmed before the next began. So `list elm 5 Riverside &` and then
+  `withdraw elm` can end with the home on the market, even on a healthy network. So can a listing
+  that the client gave up on, if it arrives after the withdrawal is done. Each answer still matches
+  the log. The alternative is to refuse a change that's older than its home's latest one.
+- **Is one client enough?** The spec says "clients". Here one client has many requests open at once.
+  With several, ids would have to name their client, or a leader would take one's change for a
+  repeat of another's.
 - **May a search ever ask the leader?** The spec says "a majority of followers" once and "a majority
   of replicas" once. Only a majority of the whole cluster is safe, so that's what a search needs. It
   asks followers, and turns to the leader only when too few of them answer. Otherwise one lost
@@ -18,8 +26,8 @@
    matches it, and only until they're settled.
 4. **A change that I was told is done stays done,** whoever leads next. All replicas apply the same
    changes in the same order.
-5. **My change happens at most once,** however often it's sent, so a late copy can't put a withdrawn
-   home back on the market.
+5. **My change happens at most once,** however often it's sent, so once it's done, a late copy can't
+   put a withdrawn home back on the market.
 6. **My search doesn't load the leader,** unless the followers that I asked haven't made a majority
    within 200ms.
 7. **I get an answer** once a majority of the cluster is running and the network is healthy.
@@ -35,7 +43,9 @@
 - A packet takes 2ms to 5ms. A search asks again every 20ms and a change every 50ms. A leader sends a
   heartbeat every 30ms, and a follower stands for election after 150ms to 300ms without one.
 - So on a healthy network, a search is answered within 30ms once it has a majority and a follower has
-  settled its changes, however long it has waited.
+  settled its changes, however long it has waited. A follower that the client still takes for the
+  leader doesn't count, as it isn't asked.
+- A node that's slower than an election timeout can keep standing, and deposes the leader each time.
 - The client takes the leader to be whichever node last confirmed a change or declined a search. If
   that's out of date, a search may reach the real leader, which declines it and does no work.
 - A delayed packet keeps its arrival time when the network heals.

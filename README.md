@@ -28,7 +28,8 @@ In the first, a withdrawal is complete, but no follower has heard so. Only one s
                    7-oak: $380,000 in Riverside
 
 Time is simulated, and the same scenario and `--seed` always give the same run. The exit code is 1
-if the audit finds a broken rule, 2 for bad input, and 3 if output was lost.
+if the audit finds a broken rule, 2 for bad input, and 3 if output was lost. A closed pipe, as with
+`| head`, ends it quietly with 141.
 
 ## How a search works
 
@@ -107,7 +108,9 @@ nodes restart or stand for election:
 
 - That leaders get elected, and that requests finish once a majority is running and the network
   heals.
-- That on a healthy network, an answer comes within 30ms of a follower's settling its changes.
+- That on a healthy network, an answer comes within 30ms of a follower's settling its changes,
+  unless the client takes that follower for the leader.
+- That a leader doesn't flood a slow follower with copies of its log.
 - That a search first asks enough different followers for a majority, and that a change is sent
   again.
 - The simulated network, the scenario language, and how the explanations and totals are put
