@@ -7,9 +7,9 @@ import ./scenario
 // What a search showed, or none if it gave up, and what became of each change that it waited for.
 data Found { homes: List<Text>?, fates: List<Fate> = [] }
 
-fn play(seed: Int, lines: [Str]) -> Simulation {
+fn play(seed: Int, lines: [Str], patience: Duration = 2s) -> Simulation {
   script = scenario.parse(lines.join("\n"))
-  var simulation = Simulation(script.node_count, seed, 2s)
+  var simulation = Simulation(script.node_count, seed, patience)
   for step in script.steps { simulation.run(step) }
   simulation.run(:wait_for_requests)
   simulation
@@ -124,6 +124,91 @@ test "a search gives up rather than answer from a minority, or past an unsettled
 test "a withdrawal whose `&` has no space before it takes the home off the market" {
   simulation = play(1, ["list elm 400 Riverside", "withdraw elm&", "wait", "search"])
   expect simulation.found().map(found => found.homes) == [[]]
+}
+
+// The homes that each search showed, with their prices.
+fn Simulation.prices(self) -> List<List<(Text, Int)>> {
+  @events.filter_map(event => {
+    :searched(_, some(answer), _) = event.what else return none
+    answer.snapshot.homes.map((home, listing) => (home, Int(listing.price))).sorted()
+  })
+}
+
+// How long the change took and where it landed, if the client was told that it's done.
+fn Simulation.receipt(self, id: RequestId) -> (Duration, Position)? {
+  @events
+    .filter_map(event => {
+      :changed(ended, took, some(position)) = event.what else return none
+      if ended == id { (took, position) } else { none }
+    })
+    .first()
+}
+
+fn Simulation.is_done_within(self, id: RequestId, limit: Duration) -> Bool {
+  @receipt(id) is some((took, _)) and took <= limit
+}
+
+fn Simulation.is_unconfirmed(self, id: RequestId) -> Bool {
+  @events.any(event => event.what is :changed(ended, _, none) and ended == id)
+}
+
+test "a listing can't undo the withdrawal that was asked for after it" {
+  simulation = play(each(1..=100), ["list elm 5 Riverside &", "withdraw elm", "wait", "search"])
+  expect simulation.receipt(2) is not none and simulation.prices() == [[]]
+}
+
+test "nor can a listing that the client gave up on" {
+  simulation = play(
+    each(1..=100),
+    [
+      "nodes 3",
+      "slow n1 100ms",
+      "list elm 5 Riverside",
+      "heal",
+      "withdraw elm",
+      "wait 500ms",
+      "search",
+    ],
+    40ms,
+  )
+  expect simulation.is_unconfirmed(1) and simulation.receipt(2) is not none
+  expect simulation.prices() == [[]]
+}
+
+const slow_listing: List<Str> = ["nodes 3", "slow n1 30ms", "list elm 500 Riverside &", "heal"]
+
+test "an old price can't replace a new one, which isn't held back for it" {
+  simulation = play(each(1..=100), slow_listing + ["list elm 400 Riverside", "wait", "search"])
+  expect simulation.is_done_within(2, 25ms) and simulation.prices() == [[("elm", 400)]]
+}
+
+test "changes to different homes may commit in either order" {
+  simulation = play(each(1..=100), slow_listing + ["list oak 400 Riverside", "wait", "search"])
+  expect simulation.receipt(1) is some((_, 3)) and simulation.receipt(2) is some((_, 2))
+  expect simulation.prices() == [[("elm", 500), ("oak", 400)]]
+}
+
+test "a home stays withdrawn when its leader restarts, until it's listed again" {
+  simulation = play(
+    each(1..=100),
+    [
+      "nodes 3",
+      "slow n1 2s",
+      "list elm 5 Riverside",
+      "heal",
+      "withdraw elm",
+      "crash n1",
+      "restart",
+      "elect n1",
+      "wait 3s",
+      "search",
+      "list elm 7 Riverside",
+      "search",
+    ],
+    40ms,
+  )
+  expect simulation.elections() == [(0, 1), (0, 2)]
+  expect simulation.prices() == [[], [("elm", 7)]]
 }
 
 test "a step whose node isn't there is skipped, and says so" {
