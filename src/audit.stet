@@ -12,6 +12,7 @@ pub table Violation | message: Str {
   term_fell         | "a committed entry has an earlier term than the one before it"
   not_on_majority   | "a committed entry isn't on a majority of the nodes"
   change_repeated   | "a change was committed twice"
+  out_of_order      | "a change was committed after a higher-numbered change to the same home"
   false_receipt     | "a client was told that a change was done, and it wasn't"
   uncommitted_read  | "an answer doesn't match the committed position that it names"
   stale_read        | "an answer misses a change that was committed before the search started"
@@ -19,7 +20,7 @@ pub table Violation | message: Str {
 
 pub data View { journal: read Journal, leads: Term? }
 
-data Version { position: Position, listing: Listing? }
+data Version { id: RequestId, position: Position, listing: Listing? }
 
 pub type Audit {
   history: List<Entry> = [],  // every entry that any node has applied
@@ -83,8 +84,9 @@ fn Audit.record(edit self, entry: Entry) {
   change = entry.change else return
   if @committed_ids.has(change.id) { fail Violation.change_repeated }
   @committed_ids.add(change.id)
-  version = Version { position: @history.size, listing: change.listing }
-  @versions.get_or_insert(change.home, []).push(version)
+  edit versions = @versions.get_or_insert(change.home, [])
+  if versions.last() is some(latest) and latest.id > change.id { fail Violation.out_of_order }
+  versions.push(Version { id: change.id, position: @history.size, listing: change.listing })
 }
 
 fn Audit.results(self, query: Query, position: Position) -> Catalog {

@@ -51,6 +51,15 @@ test "the audit notices each way that replication could go wrong" {
   expect audit.observe([View { journal, leads: 1 }, View { journal, leads: 1 }]) fails :two_leaders
 }
 
+test "the audit refuses a home's changes out of order, and lets different homes' be" {
+  first = entry(1, "elm", riverside(400))
+  withdrawal = entry(3, "elm", none)
+  oak = entry(2, "oak", none)
+  expect audit_of([journal_of([withdrawal, oak, first], 3)]) fails :out_of_order
+  expect audit_of([journal_of([first, withdrawal, entry(2, "elm", none)], 3)]) fails :out_of_order
+  expect audit_of([journal_of([oak, first, withdrawal], 3)]) succeeds
+}
+
 test "the audit compares every part of an answer, a receipt and an entry" {
   audit =
     audit_of([journal_of([entry(1, "elm", riverside(400)), entry(2, "elm", riverside(450))], 2)])

@@ -20,9 +20,9 @@ test "spacing and comments never change what a scenario means" (seed: Int) {
   expect scenario.parse(lines.join("\n")) == invented
 }
 
-// The client is patient enough that every request outlasts the faults.
-fn happenings(seed: Int, node_count: NodeCount) -> List<Happening> {
-  var simulation = Simulation(node_count, seed, 1m)
+// By default, the client is patient enough that every request outlasts the faults.
+fn happenings(seed: Int, node_count: NodeCount, patience: Duration = 1m) -> List<Happening> {
+  var simulation = Simulation(node_count, seed, patience)
   for step in invent(seed, node_count, 50).steps { simulation.run(step) }
   simulation.run(:wait_for_requests)
   simulation.take_events().map(event => event.what)
@@ -77,6 +77,44 @@ test "whatever fails, every request ends, and clients see one server" (
   }
 
   expect ended_count == errands.size
+}
+
+// What a change makes of this home, or none if the errand isn't a change to it.
+fn effect_on(home: Str, errand: Errand) -> Listing?? {
+  match errand {
+    :list(changed, listing) if changed == home => some(listing)
+    :withdraw(changed) if changed == home => some(none)
+    else => none
+  }
+}
+
+// This too judges only by what the client was told, and here it often gives up.
+test "whatever fails, a search shows nothing that was asked for before a change that's done" (
+  seed: Int,
+  node_count: SmallCount,
+  patience_ms: u8,
+) {
+  set_time_limit(120s)
+  var errands = Map<Int, Errand>(), done = List<Int>(), done_before = Map<Int, List<Int>>()
+  for what in happenings(seed, node_count, 20ms + Duration.from_ms(patience_ms)) {
+    if what is :started(id, errand) {
+      errands[id] = errand
+      done_before[id] = done
+    } else if what is :changed(id, _, some(_)) {
+      done.push(id)
+    }
+
+    :searched(open, some(answer), _) = what else continue
+    for home in homes {
+      latest = done_before[open.id].filter(id => effect_on(home, errands[id]) is not none).max()
+        else continue
+      expect errands.any((id, errand) => {
+        listing = effect_on(home, errand) else return false
+        shown = if open.query.matches(listing) { listing } else { none }
+        id >= latest and answer.snapshot.homes.get(home) == shown
+      })
+    }
+  }
 }
 
 // An invented scenario ends with every node running, which is more than a client is promised.

@@ -47,6 +47,17 @@ pub spec fn repeats_no_change(log: [Entry]) -> Bool {
   }
 }
 
+// Each home's changes are in the order of their request numbers.
+pub spec fn keeps_request_order(log: [Entry]) -> Bool {
+  every j in 0..log.size {
+    every i in 0..j {
+      if log[i].change is some(first) and log[j].change is some(second) {
+        first.home != second.home or first.id < second.id
+      }
+    }
+  }
+}
+
 pub proof fn same_listing(a: [Entry], b: [Entry], position: Int, home: Home) {
   require agree_up_to(a, b, position)
   claim listing_at(a, position, home) == listing_at(b, position, home)

@@ -3,7 +3,9 @@
 // clients may ask anything, and the clock may say anything.
 import random
 import /src/cluster { NodeId }
-import /src/journal { Change, Entry, Position, RequestId, Term, agree_up_to, repeats_no_change }
+import /src/journal {
+  Change, Entry, Position, RequestId, Term, agree_up_to, keeps_request_order, repeats_no_change,
+}
 import /src/node { Message }
 import /src/report { is_report_on }
 import /src/server { Packet, Reply, Request, Server, has_applied }
@@ -78,6 +80,9 @@ pub proof fn one_history(world: World) {
   }
 
   claim repeats_no_change(world.history())
+
+  // No change to a home is committed after one with a higher number.
+  claim keeps_request_order(world.history())
 
   prove every term: Term {
     agree_up_to(world.history(), world.past.log(term), world.past.commit(term))
