@@ -6,16 +6,17 @@ import ./journal { Change, Entry, Journal, Position, RequestId, Stamp, Term }
 import ./listing { Catalog, Home, Listing, Query }
 import ./report { Snapshot }
 
-pub table Violation | message: Str {
-  two_leaders       | "two nodes led the same term"
-  logs_differ       | "two nodes applied different entries at one position"
-  term_fell         | "a committed entry has an earlier term than the one before it"
-  not_on_majority   | "a committed entry isn't on a majority of the nodes"
-  change_repeated   | "a change was committed twice"
-  out_of_order      | "a change was committed after a higher-numbered change to the same home"
-  false_receipt     | "a client was told that a change was done, and it wasn't"
-  uncommitted_read  | "an answer doesn't match the committed position that it names"
-  stale_read        | "an answer misses a change that was committed before the search started"
+pub table Violation  | message: Str {
+  two_leaders        | "two nodes led the same term"
+  logs_differ        | "two nodes applied different entries at one position"
+  term_fell          | "a committed entry has an earlier term than the one before it"
+  not_on_majority    | "a committed entry isn't on a majority of the nodes"
+  change_repeated    | "a change was committed twice"
+  out_of_order       | "a change was committed after a higher-numbered change to the same home"
+  false_receipt      | "a client was told that a change was done, and it wasn't"
+  falsely_superseded | "a client was told that another change superseded its own, and that one didn't"
+  uncommitted_read   | "an answer doesn't match the committed position that it names"
+  stale_read         | "an answer misses a change that was committed before the search started"
 }
 
 pub data View { journal: read Journal, leads: Term? }
@@ -25,7 +26,7 @@ data Version { id: RequestId, position: Position, listing: Listing? }
 pub type Audit {
   history: List<Entry> = [],  // every entry that any node has applied
   versions: Map<Home, List<Version>> = Map(),
-  committed_ids: Set<RequestId> = Set(),
+  committed_homes: Map<RequestId, Home> = Map(),  // the home of each committed change
   leaders: Map<Term, NodeId> = Map(),
   checked: List<Position>,  // by node, how much of its log has been compared with the history
 }
@@ -66,6 +67,12 @@ pub fn Audit.check_receipt(self, change: Change, position: Position) {
   if @history.get(position - 1)?.change != change { fail Violation.false_receipt }
 }
 
+// If the change is committed after this, it's out of order.
+pub fn Audit.check_superseded(self, change: Change, by: RequestId) {
+  has_lost = by > change.id and @committed_homes.get(by) == change.home
+  if not has_lost or @committed_homes.has(change.id) { fail Violation.falsely_superseded }
+}
+
 pub fn Audit.check_answer(self, query: Query, answer: Snapshot, committed_at_start: Position) {
   position = answer.stamp.position
   if position > @history.size or answer.homes != @results(query, position) {
@@ -82,8 +89,8 @@ fn Audit.record(edit self, entry: Entry) {
   if @history.last() is some(previous) and previous.term > entry.term { fail Violation.term_fell }
   @history.push(entry)
   change = entry.change else return
-  if @committed_ids.has(change.id) { fail Violation.change_repeated }
-  @committed_ids.add(change.id)
+  if @committed_homes.has(change.id) { fail Violation.change_repeated }
+  @committed_homes[change.id] = change.home
   edit versions = @versions.get_or_insert(change.home, [])
   if versions.last() is some(latest) and latest.id > change.id { fail Violation.out_of_order }
   versions.push(Version { id: change.id, position: @history.size, listing: change.listing })

@@ -60,6 +60,22 @@ test "the audit refuses a home's changes out of order, and lets different homes'
   expect audit_of([journal_of([oak, first, withdrawal], 3)]) succeeds
 }
 
+test "the audit lets only a committed, higher-numbered change to its home supersede a change" {
+  log = [entry(2, "elm", none), entry(4, "elm", none), entry(5, "oak", none), entry(6, "elm", none)]
+  audit = audit_of([journal_of(log, 3)])
+  expect audit.check_superseded(Change { id: 1, home: "elm", listing: none }, each(2, 4)) succeeds
+  expect audit.check_superseded(
+    Change { id: 3, home: "elm", listing: none },
+    each(2, 3, 5, 6, 7),
+  ) fails :falsely_superseded
+
+  // This one took effect.
+  expect audit.check_superseded(
+    Change { id: 2, home: "elm", listing: none },
+    4,
+  ) fails :falsely_superseded
+}
+
 test "the audit compares every part of an answer, a receipt and an entry" {
   audit =
     audit_of([journal_of([entry(1, "elm", riverside(400)), entry(2, "elm", riverside(450))], 2)])

@@ -67,6 +67,14 @@ test "whatever fails, every request ends, and clients see one server" (
     }
   }
 
+  // A superseded change is in no receipt, so the model shows none of them.
+  for what in story {
+    :superseded(id, _, by) = what else continue
+    expect by > id and story.any(other => other is :changed(done, _, some(_)) and done == by)
+    expect homes.any(home => [id, by].all(each => effect_on(home, errands[each]) is not none))
+    ended_count += 1
+  }
+
   for what in story {
     :searched(open, some(answer), waits) = what else continue
     position = answer.snapshot.stamp.position

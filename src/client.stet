@@ -25,8 +25,12 @@ pub data OpenSearch {
 // When a majority had replied, and what was then left to wait for.
 pub data Quorum { at: Duration, awaited: List<Pending> }
 
-// How a request ended. It has none if the client gave up, and such a change may still happen.
-pub type Outcome = changed(OpenChange, Position?) | searched(OpenSearch, Answer?)
+// How a request ended. The position or answer is none if the client gave up, and such a change may
+// still happen.
+pub type Outcome =
+  | changed(OpenChange, Position?)
+  | superseded(OpenChange, by: RequestId)
+  | searched(OpenSearch, Answer?)
 
 pub type Client {
   pub readonly node_count: Size,
@@ -90,9 +94,13 @@ spec fn has_heard(was: Search, search: Search, from: NodeId, report: Report) -> 
 }
 
 pub fn Client.receive(edit self, from: NodeId, take reply: Reply, now: Duration) -> Outcome? {
-  // The leader is taken to be whichever node last confirmed a change or declined a search.
+  // The leader is taken to be whichever node last ended a change or declined a search.
   claim @leader
-    == if result is some(:changed(_, _)) or old reply is :leading(_) { from } else { old @leader }
+    == if result is some(:changed(_, _) | :superseded(_, _)) or old reply is :leading(_) {
+      from
+    } else {
+      old @leader
+    }
 
   // No report for an open search is ignored.
   claim if old reply is :report(id, report) and (old @searches).get(id) is some(was) {
@@ -115,6 +123,11 @@ pub fn Client.receive(edit self, from: NodeId, take reply: Reply, now: Duration)
       open = try @changes.swap_remove(id)
       @leader = from
       :changed(open, position)
+    }
+    :superseded(id, by) => {
+      open = try @changes.swap_remove(id)
+      @leader = from
+      :superseded(open, by)
     }
     :report(id, report) => @hear(id, from, report, now)
     :leading(_) => {

@@ -64,6 +64,14 @@ test "the client learns who leads from a receipt, but not from a late copy of on
   expect recipients(client.start_search(2, Query {}, 61ms)) == [0, 1]
 }
 
+test "a superseded change ends once, and shows who leads" {
+  var client = Client(3, 5s)
+  _ = client.start_change(Change { id: 1, home: "elm", listing: none }, 0ms)
+  expect client.receive(2, :superseded(1, 2), 60ms) is some(:superseded(_, 2))
+  expect client.receive(0, :superseded(1, 2), 61ms) is none and client.is_idle()
+  expect recipients(client.start_search(3, Query {}, 61ms)).sorted() == [0, 1]
+}
+
 test "a search first asks a majority of different followers, whoever leads" {
   node_count = each(3..9)
   leader = each(0..node_count)

@@ -91,6 +91,11 @@ pub fn Journal.has(self, stamp: Stamp) -> Bool {
   stamp.position <= @entries.size and @stamp_at(stamp.position) == stamp
 }
 
+// There has to be a change at this position.
+pub fn Journal.id_at(self, position: Position) -> RequestId {
+  @entries[position - 1].change?.id else panic("that entry opens a term")
+}
+
 pub fn Journal.append(edit self, take entry: Entry) {
   claim @entries == old @entries + [old entry] and @applied == old @applied
 

@@ -35,13 +35,22 @@ test "requests that can't finish are explained" with scenarios {
     Searches: 0 didn't wait (0 despite unrelated changes), 0 waited, 1 had no answer
     Waited for: 0 committed, 0 discarded
     Reports: 0 from followers, 40 from leaders
-    Changes: 0 done, 1 unconfirmed
+    Changes: 0 done, 0 superseded, 1 unconfirmed
     Leaders elected: 1
     The audit found no broken rule.
 
     """
   with_tool(() => {
     expect run_command("run --patience 1s", input: script) == CommandResult { stdout: story }
+  })
+}
+
+test "a superseded change is told, and counted" with scenarios {
+  script = "nodes 3\nslow n1 30ms\nlist elm 500 Riverside &\nheal\nlist elm 400 Riverside\n"
+  with_tool(() => {
+    story = run_command("run", input: script).stdout
+    expect story.contains("ms  #1 is superseded after 38ms, by #2\n")
+    expect story.contains("\nChanges: 1 done, 1 superseded, 0 unconfirmed\n")
   })
 }
 
@@ -129,7 +138,7 @@ fn numbers_in(totals: [Str]) -> List<Int> {
 
 test "a stress run's totals are the sums of its runs" with scenarios {
   with_tool(() => {
-    var sums = List.filled(11, 0)
+    var sums = List.filled(12, 0)
     for seed in 1..=3 {
       script = run_command("invent --seed {seed} --nodes 3 --steps 40").stdout
       story = run_command("run --seed {seed}", input: script).stdout

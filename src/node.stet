@@ -2,6 +2,7 @@
 // and they're safe whenever they're called. server.stet decides when.
 import ./cluster { NodeId, is_majority }
 import ./journal { Change, Entry, Journal, Position, RequestId, Stamp, Term }
+import ./listing { Home }
 
 pub data Message { from: NodeId, to: NodeId, term: Term, body: Body }
 
@@ -30,6 +31,7 @@ pub data Leadership {
   sent: List<Position>,                 // by node, how much it has been sent
   attempts: List<Attempt>,              // by node
   positions: Map<RequestId, Position>,  // where each change is in the log
+  by_home: Map<Home, List<Position>>,   // where each home's changes are, in order
 }
 
 // All but the role is on the node's disk, and is saved before any message is sent.
@@ -66,11 +68,18 @@ pub fn Node.campaign(edit self) -> List<Message> {
   @peers().map(peer => @message_to(peer, :vote_request(@journal.last_stamp())))
 }
 
-// Adds the change to the leader's log, unless it's there already, and returns its position.
+// Adds the change to the leader's log, unless it's there already, and returns its position. But a
+// change may not follow a higher-numbered one to its home. Then it's left out, and the result is
+// the position of the first of those, which is the soonest to be committed.
 pub fn Node.propose(edit self, change: Change) -> Position {
   if edit @role is :leader(leadership) {
     if leadership.positions.get(change.id) is some(position) { return position }
+    edit of_home = leadership.by_home.get_or_insert(change.home, [])
+    lower_count = of_home.partition_point(position => @journal.id_at(position) < change.id)
+    if of_home.get(lower_count) is some(higher) { return higher }
+
     @journal.append(Entry { term: @term, change })
+    of_home.push(@journal.entries.size)
     leadership.positions[change.id] = @journal.entries.size
     leadership.stored[@id] = @journal.entries.size
     return @journal.entries.size
@@ -157,7 +166,9 @@ fn Node.take_office(edit self) {
   stored[@id] = @journal.entries.size
   sent = List.filled(@node_count, Position(@journal.entries.size - 1))
   attempts = List.filled(@node_count, Attempt(0))
-  @role = :leader(Leadership { stored, sent, attempts, positions: positions_in(@journal.entries) })
+  positions = positions_in(@journal.entries)
+  by_home = positions_by_home(@journal.entries)
+  @role = :leader(Leadership { stored, sent, attempts, positions, by_home })
 }
 
 // Every change in the log is in the index, and each position there holds its change.
@@ -179,6 +190,15 @@ fn positions_in(entries: [Entry]) -> Map<RequestId, Position> {
   }
 
   positions
+}
+
+fn positions_by_home(entries: [Entry]) -> Map<Home, List<Position>> {
+  var by_home = Map<Home, List<Position>>()
+  for index, entry in entries {
+    if entry.change is some(change) { by_home.get_or_insert(change.home, []).push(index + 1) }
+  }
+
+  by_home
 }
 
 fn Node.store(

@@ -79,6 +79,24 @@ test "a change that's sent again is in the log once, even under a new leader" {
   expect nodes[1].propose(withdrawal(1)) == 2 and nodes[1].journal.entries.size == 3
 }
 
+test "a change is left out after a higher-numbered one to its home, even under a new leader" {
+  var nodes = cluster_of(3)
+  elect(edit nodes, 0, [1])
+  for id in [2, 4, 6] { _ = nodes[0].propose(withdrawal(id)) }
+  replicate(edit nodes, 0, [1])
+  leader = each(0, 1)
+  if leader == 1 { elect(edit nodes, 1, [2]) }
+
+  log = copy nodes[leader].journal.entries
+  for id, position in [2, 2, 2, 3, 3, 4, 4] {
+    expect nodes[leader].propose(withdrawal(id)) == position
+  }
+
+  expect nodes[leader].journal.entries == log
+  expect nodes[leader].propose(Change { id: 1, home: "oak", listing: none }) == log.size + 1
+  expect nodes[leader].propose(withdrawal(7)) == log.size + 2
+}
+
 test "a fallen leader's uncommitted change is replaced, and never applied" {
   var nodes = cluster_of(3)
   elect(edit nodes, 0, [1, 2])

@@ -13,6 +13,7 @@ pub type Request = submit(Change) | search(id: RequestId, query: Query, is_last_
 
 pub type Reply =
   | done(id: RequestId, position: Position)
+  | superseded(id: RequestId, by: RequestId)
   | report(id: RequestId, report: Report)
   | leading(id: RequestId)  // the leader declines a search
 
@@ -146,7 +147,11 @@ pub fn Server.serve(edit self, request: Request) -> Reply? {
     :submit(change) => {
       if not @node.is_leader() { return none }
       position = @node.propose(change)
-      if position <= @node.journal.applied { :done(change.id, position) } else { none }
+
+      // Until it's committed, even a change that would supersede this one may be discarded.
+      if position > @node.journal.applied { return none }
+      winner = @node.journal.id_at(position)
+      if winner == change.id { :done(change.id, position) } else { :superseded(change.id, winner) }
     }
     :search(id, query, is_last_resort) => {
       if @node.is_leader() and not is_last_resort { return :leading(id) }

@@ -19,6 +19,7 @@ pub type Happening =
   | elected(NodeId, Term)
   | started(RequestId, Errand)
   | changed(id: RequestId, took: Duration, position: Position?)
+  | superseded(id: RequestId, took: Duration, by: RequestId)
   | searched(search: OpenSearch, answer: Answer?, waits: List<Wait>)
 
 // A change that a search waited for, and what had become of it when the search ended.
@@ -43,6 +44,7 @@ pub type Simulation {
 spec fn audit_has_passed() -> Bool {
   Audit.observe never failed
     and Audit.check_receipt never failed
+    and Audit.check_superseded never failed
     and Audit.check_answer never failed
 }
 
@@ -225,6 +227,13 @@ fn Simulation.finish(edit self, take outcome: Outcome) {
     any Audit.check_receipt(_, change, at) returned _ { change == open.change and at == position }
   }
 
+  // each change that's called superseded,
+  claim if succeeds and old outcome is :superseded(open, by) {
+    any Audit.check_superseded(_, change, named) returned _ {
+      change == open.change and named == by
+    }
+  }
+
   // and each answer, against what was committed when its search started.
   claim if succeeds and old outcome is :searched(open, some(answer)) {
     any Audit.check_answer(_, query, snapshot, committed) returned _ {
@@ -238,6 +247,10 @@ fn Simulation.finish(edit self, take outcome: Outcome) {
     :changed(open, position) => {
       @note(:changed(open.change.id, @now - open.started, position))
       if position is some(at) { @audit.check_receipt(open.change, at) }
+    }
+    :superseded(open, by) => {
+      @note(:superseded(open.change.id, @now - open.started, by))
+      @audit.check_superseded(open.change, by)
     }
     :searched(open, answer) => {
       var waits = List<Wait>()

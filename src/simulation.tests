@@ -1,7 +1,7 @@
 import ./listing { Query }
 import ./node { Message }
 import ./report { Report, report_on }
-import ./samples { listed }
+import ./samples { listed, riverside }
 import ./scenario
 
 // What a search showed, or none if it gave up, and what became of each change that it waited for.
@@ -152,9 +152,18 @@ fn Simulation.is_unconfirmed(self, id: RequestId) -> Bool {
   @events.any(event => event.what is :changed(ended, _, none) and ended == id)
 }
 
+fn Simulation.supersessions(self) -> List<(RequestId, RequestId)> {
+  @events.filter_map(event => if event.what is :superseded(id, _, by) { (id, by) } else { none })
+}
+
 test "a listing can't undo the withdrawal that was asked for after it" {
   simulation = play(each(1..=100), ["list elm 5 Riverside &", "withdraw elm", "wait", "search"])
-  expect simulation.receipt(2) is not none and simulation.prices() == [[]]
+  expect simulation.prices() == [[]]
+  if simulation.supersessions() == [(1, 2)] {
+    expect simulation.receipt(1) is none and simulation.receipt(2) is some((_, 2))
+  } else {
+    expect simulation.receipt(1) is some((_, 2)) and simulation.receipt(2) is some((_, 3))
+  }
 }
 
 test "nor can a listing that the client gave up on" {
@@ -180,6 +189,7 @@ const slow_listing: List<Str> = ["nodes 3", "slow n1 30ms", "list elm 500 Rivers
 test "an old price can't replace a new one, which isn't held back for it" {
   simulation = play(each(1..=100), slow_listing + ["list elm 400 Riverside", "wait", "search"])
   expect simulation.is_done_within(2, 25ms) and simulation.prices() == [[("elm", 400)]]
+  expect simulation.supersessions() == [(1, 2)]
 }
 
 test "changes to different homes may commit in either order" {
@@ -209,6 +219,44 @@ test "a home stays withdrawn when its leader restarts, until it's listed again" 
   )
   expect simulation.elections() == [(0, 1), (0, 2)]
   expect simulation.prices() == [[], [("elm", 7)]]
+}
+
+test "a change that took effect is done, though a later one's receipt came first" {
+  simulation = play(each(1..=100), [
+    "nodes 3",
+    "delay commits 30ms",
+    "list elm 5 Riverside &",
+    "wait 20ms",
+    "lose 100%",
+    "wait 35ms",
+    "heal",
+    "withdraw elm",
+    "wait",
+  ])
+  expect simulation.events.map(event => event.what).last_items(2)
+    is [:changed(2, _, some(3)), :changed(1, _, some(2))]
+  expect simulation.supersessions() == []
+}
+
+test "a change isn't superseded by one that's discarded" (seed: Int) {
+  // Only n1 has the withdrawal, and it's cut off. The next leader takes the listing.
+  var simulation = play(seed, ["nodes 3", "wait 20ms", "isolate n1", "slow n1 30ms"])
+  id = simulation.start(:list("elm", riverside(5)))
+  _ = simulation.servers[0].serve(:submit(Change { id: id + 1, home: "elm", listing: none }))
+  simulation.run(:wait_for_requests)
+  expect simulation.receipt(id) is some((_, 3)) and simulation.servers[0].node.is_leader()
+}
+
+test "a change is superseded even while its home's newest change is always pending" (seed: Int) {
+  var simulation = play(seed, ["nodes 3", "slow n1 30ms"])
+  id = simulation.start(:withdraw("elm"))
+  for step in [Step.heal, :inject(:delay_commits(20ms))] { simulation.run(step) }
+  for price in 0..10 {
+    simulation.run(:request(:list("elm", riverside(price)), true))
+    simulation.run(:wait(10ms))
+  }
+
+  expect simulation.supersessions() == [(id, id + 1)]
 }
 
 test "a step whose node isn't there is skipped, and says so" {
@@ -319,6 +367,16 @@ test "a receipt for a change that's uncommitted, or somewhere else, stops the ru
   id = simulation.start(:withdraw("elm"))
   simulation.network.send(:reply(0, :done(id, each(2, 3))), simulation.now)
   expect simulation.run(:wait_for_requests) fails :false_receipt
+}
+
+test "calling a change superseded, by one that isn't committed, stops the run" {
+  var simulation = with_elm_listed()
+  simulation.run(:inject(:delay_commits(1s)))
+  id = simulation.start(:withdraw("elm"))
+  later = simulation.start(:withdraw("elm"))
+  simulation.network.send(:reply(0, :superseded(id, later)), simulation.now)
+  expect simulation.run(:wait_for_requests) fails :falsely_superseded
+  expect simulation.supersessions() == [(id, later)]
 }
 
 test "a second leader in one term stops the run" {

@@ -25,6 +25,7 @@ fn lines_of(event: Event) -> List<Text> {
       "#{id} is done after {in_ms(took)}, at position {position}",
     ]
     :changed(id, took, none) => ["#{id} is unconfirmed after {in_ms(took)}, and may yet happen"]
+    :superseded(id, took, by) => ["#{id} is superseded after {in_ms(took)}, by #{by}"]
     :searched(open, answer, waits) => explain(open, answer, waits, event.at)
   }
 }

@@ -9,6 +9,7 @@ pub type Tally {
   committed_waits: Size = 0,
   discarded_waits: Size = 0,
   done_changes: Size = 0,
+  superseded_changes: Size = 0,
   unconfirmed_changes: Size = 0,
   leaders: Size = 0,
   load: Load = Load {},
@@ -21,6 +22,7 @@ pub fn Tally.add(edit self, event: Event) {
     :elected(_, _) => @leaders += 1
     :changed(_, _, some(_)) => @done_changes += 1
     :changed(_, _, none) => @unconfirmed_changes += 1
+    :superseded(_, _, _) => @superseded_changes += 1
     :searched(_, none, _) => @failed_searches += 1
     :searched(open, some(_), []) => {
       @prompt_searches += 1
@@ -47,7 +49,7 @@ pub fn Tally.summary(self) -> Text {
     Searches: {@prompt_searches} didn't wait ({@past_unrelated} despite unrelated changes), {@delayed_searches} waited, {@failed_searches} had no answer
     Waited for: {@committed_waits} committed, {@discarded_waits} discarded
     Reports: {@load.follower_reports} from followers, {@load.leader_reports} from leaders
-    Changes: {@done_changes} done, {@unconfirmed_changes} unconfirmed
+    Changes: {@done_changes} done, {@superseded_changes} superseded, {@unconfirmed_changes} unconfirmed
     Leaders elected: {@leaders}
 
     """

@@ -21,7 +21,7 @@ awk 'BEGIN {
   print "wait 6ms\ncrash leader\nwait"
   for (i = 0; i < 100; i++) print "search in Area", i, "&"
 }' | "$PROGRAM" run > story
-grep -q '^Changes: 150000 done, 0 unconfirmed' story
+grep -q '^Changes: 150000 done, 0 superseded, 0 unconfirmed' story
 [ "$(grep -c 'shows no homes' story)" = 50 ]
 [ "$(grep -c 'shows 1,000 homes' story)" = 50 ]
 
@@ -31,4 +31,4 @@ awk 'BEGIN {
   for (i = 0; i < 20000; i++) print "list home-" i, i, "Area &\nwait 1ms"
   print "wait 20s\nheal\ncrash n4\ncrash n5\nwithdraw home-0"
 }' | "$PROGRAM" run > story
-grep -q '^Changes: 20001 done, 0 unconfirmed' story
+grep -q '^Changes: 20001 done, 0 superseded, 0 unconfirmed' story

@@ -29,6 +29,6 @@
 Searches: 1 didn't wait (1 despite unrelated changes), 1 waited, 0 had no answer
 Waited for: 1 committed, 0 discarded
 Reports: 34 from followers, 0 from leaders
-Changes: 4 done, 0 unconfirmed
+Changes: 4 done, 0 superseded, 0 unconfirmed
 Leaders elected: 1
 The audit found no broken rule.
