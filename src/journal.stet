@@ -58,6 +58,29 @@ pub spec fn keeps_request_order(log: [Entry]) -> Bool {
   }
 }
 
+// The entry may come next: it repeats no change, and has a higher number than any to its home.
+pub spec fn can_follow(log: [Entry], entry: Entry) -> Bool {
+  change = entry.change else return true
+  every earlier in log {
+    if earlier.change is some(other) {
+      other.id != change.id and (other.home != change.home or other.id < change.id)
+    }
+  }
+}
+
+// The log lacks the change, and has the one named, which is to the same home and higher-numbered.
+pub spec fn is_superseded(log: [Entry], change: Change, by: RequestId) -> Bool {
+  by > change.id and (every entry in log { entry.change != change }) and any entry in log {
+    entry.change is some(winner) and winner.id == by and winner.home == change.home
+  }
+}
+
+// However the log grows, it has no place left for the change.
+pub proof fn superseded_for_good(log: [Entry], longer: [Entry], change: Change, by: RequestId) {
+  require agree_up_to(log, longer, log.size), keeps_request_order(longer)
+  claim if is_superseded(log, change, by) { is_superseded(longer, change, by) }
+}
+
 pub proof fn same_listing(a: [Entry], b: [Entry], position: Int, home: Home) {
   require agree_up_to(a, b, position)
   claim listing_at(a, position, home) == listing_at(b, position, home)

@@ -192,9 +192,27 @@ fn positions_in(entries: [Entry]) -> Map<RequestId, Position> {
   positions
 }
 
+// Each of a home's positions holds a change to it, and it has no change after the last of them.
+pub spec fn is_home_index_of(by_home: Map<Home, List<Position>>, log: [Entry]) -> Bool {
+  (every index, entry in log {
+    if entry.change is some(change) {
+      by_home.get(change.home) is some(of_home) and index < (of_home.last() else 0)
+    }
+  })
+    and every home, of_home in by_home {
+      every position in of_home {
+        1 <= position <= log.size and log[position - 1].change?.home == home
+      }
+    }
+}
+
 fn positions_by_home(entries: [Entry]) -> Map<Home, List<Position>> {
+  claim is_home_index_of(result, entries)
+
   var by_home = Map<Home, List<Position>>()
   for index, entry in entries {
+    invariant is_home_index_of(by_home, entries[..index])
+
     if entry.change is some(change) { by_home.get_or_insert(change.home, []).push(index + 1) }
   }
 

@@ -80,6 +80,7 @@ pub spec fn has_only_sent(before: Node, after: Node) -> Bool {
     and after.voted_for == before.voted_for
     and identical(after.journal, before.journal)
     and identical(now.positions, was.positions)
+    and identical(now.by_home, was.by_home)
     and now.stored == was.stored
     and now.attempts == was.attempts
     and now.sent.size == was.sent.size

@@ -2,7 +2,7 @@
 // when requests and replies too may be lost, delayed, reordered and repeated.
 import /src/client { Client, Outcome }
 import /src/cluster { NodeId }
-import /src/journal { Change, Entry, RequestId }
+import /src/journal { Change, Entry, RequestId, is_superseded, superseded_for_good }
 import /src/listing { Query }
 import /src/server { Packet, Reply, Request }
 import ./freshness {
@@ -42,6 +42,8 @@ pub type Agency {
   claim every packet in @packets {
     if packet is :reply(_, :done(id, position)) { @world.is_done(id, position) }
   }
+  // So does the news that a change is superseded.
+  claim every packet in @packets { supersedes_rightly(packet, @changes, @world.history()) }
   claim every id: RequestId {
     if @searches.get(id) is some(start) {
       start.past.is_sound() and start.past.grows_into(@world.past)
@@ -54,6 +56,15 @@ pub type Agency {
       and start.query == open.query
       and search_fits(open.search, start, @world.history())
   }
+
+spec fn supersedes_rightly(
+  packet: Packet,
+  changes: SpecMap<RequestId, Change>,
+  history: [Entry],
+) -> Bool {
+  :reply(_, :superseded(id, by)) = packet else return true
+  changes.get(id) is some(change) and is_superseded(history, change, by)
+}
 
 spec fn belongs_to_its_search(
   packet: Packet,
@@ -76,10 +87,11 @@ pub spec fn Agency.is_right(self, outcome: Outcome) -> Bool {
     // A receipt names the committed position of the very change that the client started.
     :changed(open, some(position)) =>
       1 <= position <= history.size and history[position - 1].change == open.change
+    :superseded(open, by) => is_superseded(history, open.change, by)
     :searched(open, some(answer)) => @searches.get(open.id) is some(start)
       and is_committed(answer.snapshot, start.query, history)
       and is_fresh(answer.snapshot, start.query, history, start.completed().size)
-    :changed(_, none) | :superseded(_, _) | :searched(_, none) => true
+    :changed(_, none) | :searched(_, none) => true
   }
 }
 
@@ -130,6 +142,7 @@ fn Agency.act(edit self, action: Action, now: Duration) {
   spec before = self
   sent = @world.act(action, now)
   proof searches_still_fit(before, @world)
+  proof supersessions_last(before, @world)
   @packets.append(sent.filter(packet => packet is :reply(_, _)))
 }
 
@@ -172,6 +185,7 @@ fn Agency.serve(edit self, to: NodeId, request: Request) {
   spec before = self
   served = @world.serve(to, request)
   proof searches_still_fit(before, @world)
+  proof supersessions_last(before, @world)
   reply = served else return
   if reply is :report(id, report) {
     proof one_history(@world)
@@ -231,6 +245,18 @@ proof fn searches_still_fit(agency: Agency, later: World) {
   } by {
     if open.search.latest is some(latest) {
       same_results(latest.snapshot, open.query, agency.history(), later.history())
+    }
+  }
+}
+
+proof fn supersessions_last(agency: Agency, later: World) {
+  require agency.world.leads_to(later)
+  claim every packet in agency.packets {
+    supersedes_rightly(packet, agency.changes, later.history())
+  } by {
+    if packet is :reply(_, :superseded(id, by)) and agency.changes.get(id) is some(change) {
+      one_history(later)
+      superseded_for_good(agency.history(), later.history(), change, by)
     }
   }
 }

@@ -36,3 +36,12 @@ test "an Agency's client gets a receipt for its change" {
   change = Change { id: 1, home: "elm", listing: riverside(400) }
   expect agency.run(:change(change)) is [:changed(_, some(2))]
 }
+
+test "an Agency's client hears that a change is superseded" {
+  var agency = Agency(3, 1, 5s)
+  _ = agency.run(:cluster(:campaign(0)))
+  late_copy = agency.packets.size
+  _ = agency.step(:change(Change { id: 1, home: "elm", listing: riverside(400) }), 0s)
+  expect agency.run(:change(Change { id: 2, home: "elm", listing: none })) is [:changed(_, some(2))]
+  expect agency.run(:deliver(late_copy)) is [:superseded(_, 2)]
+}

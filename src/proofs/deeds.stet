@@ -1,6 +1,6 @@
 // Each thing that a node can add to the past, and why that keeps the past sound.
 import /src/cluster { NodeId }
-import /src/journal { Entry, Position, Term, agree_up_to }
+import /src/journal { Entry, Position, Term, agree_up_to, can_follow }
 import ./past {
   Past, Record, all_respect_lasts, choice_lasts, count_follows, log_facts_last, win_lasts,
 }
@@ -89,7 +89,7 @@ pub proof fn log_grows(
   require past.has_won(id, term), past.leaders.get(term) is none or past.log(term) == log
   require past.is_well_formed(log, term), past.inherits(log, term)
   require longer == log + [entry], entry.term == term
-  require entry.change is none or every earlier in log { earlier.change?.id != entry.change?.id }
+  require can_follow(log, entry)
 
   spec later = with_log(past, id, term, longer)
   claim later.is_sound() and past.steps_to(later, id)

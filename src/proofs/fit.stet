@@ -2,7 +2,7 @@
 // can't spoil that.
 import /src/cluster { NodeId }
 import /src/journal { Entry, Position, Term, agree_up_to, term_in }
-import /src/node { Message, Node, is_index_of }
+import /src/node { Message, Node, is_home_index_of, is_index_of }
 import ./deeds { backs }
 import ./past { Past, all_respect_lasts, log_facts_last }
 
@@ -34,6 +34,7 @@ pub spec fn node_fits(past: Past, node: Node) -> Bool {
       :leader(leadership) => past.leaders.get(node.term) == node.id
         and past.log(node.term) == log
         and is_index_of(leadership.positions, log)
+        and is_home_index_of(leadership.by_home, log)
         and leadership.stored.size == node.node_count
         and leadership.sent.size == node.node_count
         and leadership.attempts.size == node.node_count

@@ -1,6 +1,6 @@
 // Runs a node's rules for campaigning and proposing, and proves that each is a fair step.
 import /src/cluster { NodeId }
-import /src/journal { Change, Entry, Position }
+import /src/journal { Change, Entry, Position, can_follow, is_superseded, keeps_request_order }
 import /src/node { Message, Node }
 import ./deeds { backs, log_grows, longer_log_respects, record_grows, with_log, with_record }
 import ./fit { is_fair_step, is_vouched_for, message_fits, node_fits, own_log_facts_last }
@@ -33,14 +33,17 @@ pub fn propose(edit node: Node, edit past: ProofOnly<Past>, change: Change) -> P
   claim is_fair_step(old past, past, old node, node)
   claim never panics
   claim 1 <= result <= node.journal.entries.size
-    and node.journal.entries[result - 1].change?.id == change.id
+    and node.journal.entries[result - 1].change is some(winner)
+    and (winner.id == change.id or is_superseded(node.journal.entries[..result], change, winner.id))
 
   spec before = past
   was = copy node
+  prove keeps_request_order(was.journal.entries)
   position = node.propose(change)
   if node.journal.entries.size > was.journal.entries.size {
     prove before.is_sound_in(node.term)
     spec entry = Entry { term: node.term, change }
+    prove can_follow(was.journal.entries, entry)
     proof leader_writes(before, was, entry, node.journal.entries)
     past = proof_only(with_own_log(before, node.id, node.journal.entries))
   }
@@ -63,7 +66,7 @@ pub proof fn leader_writes(past: Past, node: Node, entry: Entry, longer: List<En
   require past.inherits(log, node.term),
     past.leaders.get(node.term) is none or past.log(node.term) == log
   require longer == log + [entry], entry.term == node.term
-  require entry.change is none or every earlier in log { earlier.change?.id != entry.change?.id }
+  require can_follow(log, entry)
 
   spec later = with_own_log(past, node.id, longer)
   claim later.is_sound() and past.steps_to(later, node.id)

@@ -4,7 +4,9 @@
 // wrote it, and *doomed* once a majority has left that term without doing so. It can't be both,
 // and each leader has every earlier position that isn't doomed. So it has every chosen one.
 import /src/cluster { NodeId }
-import /src/journal { Entry, Position, Term, agree_up_to, repeats_no_change, terms_never_fall }
+import /src/journal {
+  Entry, Position, Term, agree_up_to, keeps_request_order, repeats_no_change, terms_never_fall,
+}
 
 // What one node has done, by term.
 pub spec data Record {
@@ -76,9 +78,12 @@ pub spec fn Past.inherits(self, log: [Entry], before: Term) -> Bool {
 // Up to each entry, the log is that of the leader who wrote the entry.
 pub spec fn Past.is_well_formed(self, log: [Entry], term: Term) -> Bool {
   opaque
-  terms_never_fall(log) and repeats_no_change(log) and every i in 0..log.size {
-    log[i].term <= term and agree_up_to(log, @log(log[i].term), i + 1)
-  }
+  terms_never_fall(log)
+    and repeats_no_change(log)
+    and keeps_request_order(log)
+    and every i in 0..log.size {
+      log[i].term <= term and agree_up_to(log, @log(log[i].term), i + 1)
+    }
 }
 
 pub spec fn Past.is_sound_in(self, term: Term) -> Bool {

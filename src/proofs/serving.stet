@@ -1,5 +1,6 @@
 // Runs each of a server's methods, and proves that it's a fair step of its node. Where a rule is
 // already proved of a bare node, a twin takes that step, and ends up the same as the server's node.
+import /src/journal { is_superseded }
 import /src/node { Message, Node }
 import /src/report { is_report_on }
 import /src/server { Packet, Reply, Request, Server, has_applied }
@@ -97,6 +98,12 @@ pub fn serve(edit server: Server, edit past: ProofOnly<Past>, request: Request) 
   }
 
   claim if result is some(:done(id, position)) { has_applied(server.node, id, position) }
+  claim if result is some(:superseded(id, by)) {
+    request is :submit(change)
+      and id == change.id
+      and is_superseded(server.node.journal.entries[..server.node.journal.applied], change, by)
+  }
+
   claim if result is some(:report(answered, report)) {
     request is :search(asked, query, _)
       and answered == asked

@@ -4,7 +4,8 @@
 import random
 import /src/cluster { NodeId }
 import /src/journal {
-  Change, Entry, Position, RequestId, Term, agree_up_to, keeps_request_order, repeats_no_change,
+  Change, Entry, Position, RequestId, Term, agree_up_to, is_superseded, keeps_request_order,
+  repeats_no_change, superseded_for_good,
 }
 import /src/node { Message }
 import /src/report { is_report_on }
@@ -152,6 +153,12 @@ pub fn World.serve(edit self, id: NodeId, request: Request) -> Reply? {
 
   // A server says that a change is done only if it is.
   claim if result is some(:done(change, position)) { @is_done(change, position) }
+
+  // Nor does it call one superseded unless it is.
+  claim if result is some(:superseded(answered, by)) {
+    request is :submit(change) and answered == change.id and is_superseded(@history(), change, by)
+  }
+
   claim if result is some(:report(answered, report)) {
     request is :search(asked, query, _)
       and answered == asked
@@ -163,6 +170,11 @@ pub fn World.serve(edit self, id: NodeId, request: Request) -> Reply? {
   reply = serving.serve(edit actor, edit past, request)
   @accept(id, actor, [], past)
   proof one_history(self)
+  if request is :submit(change) and reply is some(:superseded(_, by)) {
+    spec journal = actor.node.journal
+    proof superseded_for_good(journal.entries[..journal.applied], @history(), change, by)
+  }
+
   reply
 }
 
