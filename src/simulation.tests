@@ -310,6 +310,42 @@ test "the story names the leader of every term that reaches a log, once" (seed: 
   }
 }
 
+test "a very slow follower doesn't unseat the leader" {
+  simulation = play(each(1..=100), ["slow n5 400ms", "wait 20s", "list elm 5 Riverside"])
+  expect simulation.elections() == [(0, 1)] and simulation.is_done_within(1, 25ms)
+}
+
+test "a follower that was cut off doesn't unseat the leader, and counts toward its majority" {
+  simulation = play(each(1..=100), [
+    "isolate n5",
+    "list elm 5 Riverside",
+    "wait 2s",
+    "heal",
+    "wait 1s",
+    "crash n3",
+    "crash n4",
+    "withdraw elm",
+  ])
+  expect simulation.elections() == [(0, 1)] and simulation.is_done_within(2, 25ms)
+}
+
+test "a node that was told to stand while it was cut off still counts toward a majority" {
+  simulation = play(each(1..=100), [
+    "nodes 3",
+    "wait 20ms",
+    "elect n2",
+    "wait 100ms",
+    "isolate n3",
+    "elect n3",
+    "wait 1s",
+    "heal",
+    "wait 2s",
+    "crash n1",
+    "list elm 5 Riverside",
+  ])
+  expect simulation.elections()[..2] == [(0, 1), (1, 2)] and simulation.receipt(1) is not none
+}
+
 test "a leader that crashes comes back as a follower, with its log" {
   simulation = play(1, ["list elm 400 Riverside", "crash leader", "restart"])
   expect simulation.find(:leader) is none and simulation.servers[0].node.journal.applied == 2
