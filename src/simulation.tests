@@ -346,6 +346,92 @@ test "a node that was told to stand while it was cut off still counts toward a m
   expect simulation.elections()[..2] == [(0, 1), (1, 2)] and simulation.receipt(1) is not none
 }
 
+// Slows each of the nodes, cuts it off alone or with the others, crashes it or restarts it.
+fn Simulation.trouble(edit self, nodes: [NodeId], edit rng: random.Rng) {
+  if rng.chance(0.3) { @run(:isolate(nodes.map(id => Target.node(id)))) }
+  for id in nodes {
+    match rng.below(5) {
+      0 => @run(:isolate([:node(id)]))
+      1 | 2 => @run(:slow(:node(id), Duration.from_ms(rng.below(600))))
+      else => @run(:crash(:node(id)))
+    }
+
+    if rng.chance(0.3) { @run(:restart) }
+  }
+}
+
+fn Simulation.recover(edit self) {
+  for step in [Step.heal, :restart] { @run(step) }
+}
+
+fn Simulation.has_caught_up(self) -> Bool {
+  @servers.all(server => server.node.journal.applied == @audit.committed())
+}
+
+type FewNodes = Int where 3 <= it <= 7
+
+test "a leader with a healthy majority stays, whatever befalls the rest" (
+  seed: Int,
+  node_count: FewNodes,
+) {
+  var simulation = Simulation(node_count, seed, 2s), rng = random.new(seed)
+  var followers = List.filled_by(node_count - 1, at => NodeId(at + 1))
+  for _ in 0..10 {
+    rng.shuffle(edit followers)
+    simulation.trouble(followers[..(node_count - 1) / 2], edit rng)
+    simulation.run(:request(:withdraw("elm"), false))
+
+    // A heartbeat reaches each healthy node before the trouble moves on.
+    simulation.run(:wait(Duration.from_ms(rng.between(35, 700))))
+    simulation.recover()
+  }
+
+  simulation.run(:wait(100ms))
+  expect simulation.elections() == [(0, 1)] and simulation.has_caught_up()
+}
+
+test "a node that stood in an outage, and is only heard later, doesn't cost a healthy leader" (
+  seed: Int,
+  node_count: FewNodes,
+) {
+  var simulation = Simulation(node_count, seed, 2s), rng = random.new(seed)
+  simulation.run(:isolate([:leader]))
+  while simulation.servers.all(server => server.node.term == 1) { simulation.advance() }
+
+  // The outage ends in the middle of the election, which some nodes then drop out of.
+  simulation.run(:wait(Duration.from_ms(rng.below(4))))
+  joined = simulation.servers.filter(server => server.node.term > 1).map(server => server.node.id)
+  dropouts = joined.first_items((node_count - 1) / 2)
+  simulation.recover()
+  simulation.run(:isolate(dropouts.map(id => Target.node(id))))
+  simulation.run(:request(:withdraw("elm"), false))
+  simulation.run(:wait(1s))
+  leader = simulation.find(:leader)
+
+  _ = simulation.take_events()
+  simulation.recover()
+  simulation.trouble(dropouts, edit rng)
+  simulation.run(:wait(1s))
+  simulation.recover()
+  simulation.run(:wait(1s))
+  expect simulation.find(:leader) == leader and simulation.has_caught_up()
+  expect simulation.elections().all(((id, _)) => id == leader)
+}
+
+// The rest split the vote, and need a second timeout.
+test "a lost leader is nearly always replaced within the longest election timeout" {
+  start: List<Str> = [each("nodes 3", "nodes 5", "slow n5 400ms", "isolate n5")]
+  loss = each("crash n1", "isolate n1")
+  var prompt_count = 0
+  for seed in 1..=100 {
+    if play(seed, start + ["wait 1s", loss, "wait 310ms"]).elections().size == 2 {
+      prompt_count += 1
+    }
+  }
+
+  expect prompt_count >= 90
+}
+
 test "a leader that crashes comes back as a follower, with its log" {
   simulation = play(1, ["list elm 400 Riverside", "crash leader", "restart"])
   expect simulation.find(:leader) is none and simulation.servers[0].node.journal.applied == 2
