@@ -10,7 +10,9 @@ pub data Message { from: NodeId, to: NodeId, term: Term, body: Body }
 pub type Attempt = u64
 
 pub type Body =
-  | vote_request(last: Stamp)
+  | poll(last: Stamp, asked_at: Duration)       // asks who would vote for the sender, if it stood
+  | support(asked_at: Duration)                 // the sender would, but it promises nothing
+  | vote_request(last: Stamp, is_forced: Bool)  // it's forced if the candidate took no poll
   | vote
   | append(previous: Stamp, entries: List<Entry>, attempt: Attempt)  // a heartbeat has no entries
   | stored(position: Position)  // the follower's log is the leader's, up to this position
@@ -60,12 +62,17 @@ pub fn Node.peers(self) -> List<NodeId> {
 // Comes back after a crash.
 pub fn Node.restart(edit self) { @role = :follower }
 
+// A poll is in the node's present term, so a node that polls in vain leaves no leader behind.
+pub fn Node.poll(self, asked_at: Duration) -> List<Message> {
+  @peers().map(peer => @message_to(peer, :poll(@journal.last_stamp(), asked_at)))
+}
+
 // Stands for election in a new term.
-pub fn Node.campaign(edit self) -> List<Message> {
+pub fn Node.campaign(edit self, is_forced: Bool) -> List<Message> {
   @term += 1
   @voted_for = @id
   @role = :candidate(List.filled_by(@node_count, voter => voter == @id))
-  @peers().map(peer => @message_to(peer, :vote_request(@journal.last_stamp())))
+  @peers().map(peer => @message_to(peer, :vote_request(@journal.last_stamp(), is_forced)))
 }
 
 // Adds the change to the leader's log, unless it's there already, and returns its position. But a
@@ -127,7 +134,11 @@ pub fn Node.receive(edit self, message: Message) -> Message? {
   @notice_term(message.term)
   if message.term < @term { return none }
   match message.body {
-    :vote_request(last) => return @consider_candidate(message.from, last)
+    :poll(last, asked_at) => if not is_behind(last, @journal.last_stamp()) {
+      return @message_to(message.from, :support(asked_at))
+    }
+    :support(_) => {}  // The server counts these.
+    :vote_request(last, _) => return @consider_candidate(message.from, last)
     :vote => @count_vote(message.from)
     :append(previous, entries, attempt) => return @store(message.from, previous, entries, attempt)
     :stored(position) => @count_copy(message.from, position)

@@ -1,13 +1,16 @@
 // A running node: when it campaigns and sends heartbeats, and how it answers clients.
 import random
-import ./cluster { NodeId }
-import ./journal { Change, Position, RequestId, term_in }
+import ./cluster { NodeId, is_majority }
+import ./journal { Change, Position, RequestId, Term, term_in }
 import ./listing { Query }
 import ./node { Message, Node }
 import ./report { Report, is_report_on, report_on }
 
 const heartbeat_interval = 30ms
 const shortest_election_timeout = 150ms  // The longest is twice this.
+
+// It runs out before any node's timeout, even for one that missed a lost leader's last heartbeat.
+const loyalty_span = shortest_election_timeout - heartbeat_interval
 
 pub type Request = submit(Change) | search(id: RequestId, query: Query, is_last_resort: Bool)
 
@@ -22,30 +25,36 @@ pub type Packet =
   | request(to: NodeId, request: Request)
   | reply(from: NodeId, reply: Reply)
 
+// Until then, the server helps no other node to get elected.
+data Loyalty { to: NodeId, until: Duration }
+
+// A server stands only once a majority has supported its latest poll.
+data Poll { term: Term, asked_at: Duration, supporters: Set<NodeId> }
+
 pub type Server {
   pub readonly node: Node,
   rng: random.Rng,
+  loyalty: Loyalty,
+  poll: Poll? = none,
   election_at: Duration = 0s,
   heartbeat_at: Duration = 0s,
   announced: Position = 0,  // the applied position at the last tick
 }
 
 pub fn Server.new(id: NodeId, node_count: Size, take rng: random.Rng) -> Server {
-  var server = Server { node: Node(id, node_count), rng }
+  var server = Server { node: Node(id, node_count), rng, loyalty: Loyalty { to: id, until: 0s } }
   server.put_off_election(0s)
   server
 }
 
+// It backs no other node at first, which gives a healthy leader the time to reach it.
 pub fn Server.restart(edit self, now: Duration) {
   @node.restart()
-  @put_off_election(now)
+  @back(@node.id, now)
 }
 
-pub fn Server.campaign(edit self, now: Duration) -> List<Packet> {
-  @put_off_election(now)
-  @heartbeat_at = now
-  @node.campaign().map(message => Packet.peer(message))
-}
+// Stands at once, with no poll. Even a healthy leader gives way.
+pub fn Server.campaign(edit self, now: Duration) -> List<Packet> { @stand(now, is_forced: true) }
 
 // The node has applied the change with this id, at this position.
 pub spec fn has_applied(node: Node, id: RequestId, position: Position) -> Bool {
@@ -97,10 +106,11 @@ pub fn Server.tick(edit self, now: Duration) -> List<Packet> {
 
   newly_applied_from = replace(edit @announced, @node.journal.applied)
   if not @node.is_leader() {
-    return if now >= @election_at { @campaign(now) } else { [] }
+    if @has_support() { return @stand(now, is_forced: false) }
+    return if now >= @election_at { @start_poll(now) } else { [] }
   }
 
-  @put_off_election(now)
+  @back(@node.id, now)
   is_heartbeat = now >= @heartbeat_at
   if is_heartbeat { @heartbeat_at = now + heartbeat_interval }
   var packets = List<Packet>()
@@ -123,11 +133,32 @@ pub fn Server.tick(edit self, now: Duration) -> List<Packet> {
 }
 
 pub fn Server.receive(edit self, message: Message, now: Duration) -> Message? {
-  reply = @node.receive(message)
+  if @turns_away(message, now) {
+    // The sender can never follow an earlier term than its own. So the leader moves past that term,
+    // and polls at once, while its followers are still loyal and no one else can win.
+    if @node.is_leader() and message.term > @node.term {
+      @node.notice_term(message.term)
+      @election_at = now
+    }
 
-  // A node replies only to its leader, or to the candidate that it votes for.
-  if reply is not none { @put_off_election(now) }
+    return none
+  }
+
+  if message.body is :support(asked_at) and edit @poll is some(poll) and poll.asked_at == asked_at {
+    poll.supporters.add(message.from)
+  }
+
+  reply = try @node.receive(message)
+
+  // Apart from polls, a node replies only to its leader, or to the candidate that it votes for.
+  if reply.body is not :support(_) { @back(message.from, now) }
   reply
+}
+
+// The message is a bid for the lead, and the server has a leader or a candidate already.
+pub fn Server.turns_away(self, message: Message, now: Duration) -> Bool {
+  if message.body is not (:poll(_, _) | :vote_request(_, false)) { return false }
+  @node.is_leader() or (now < @loyalty.until and message.from != @loyalty.to)
 }
 
 pub fn Server.serve(edit self, request: Request) -> Reply? {
@@ -159,6 +190,31 @@ pub fn Server.serve(edit self, request: Request) -> Reply? {
       :report(id, report_on(@node.journal, query))
     }
   }
+}
+
+fn Server.start_poll(edit self, now: Duration) -> List<Packet> {
+  @put_off_election(now)
+  @poll = Poll { term: @node.term, asked_at: now, supporters: Set.of([@node.id]) }
+  @node.poll(now).map(message => Packet.peer(message))
+}
+
+fn Server.has_support(self) -> Bool {
+  @poll is some(poll)
+    and poll.term == @node.term
+    and is_majority(poll.supporters.size, @node.node_count)
+}
+
+fn Server.stand(edit self, now: Duration, is_forced: Bool) -> List<Packet> {
+  @back(@node.id, now)
+  @heartbeat_at = now
+  @node.campaign(is_forced).map(message => Packet.peer(message))
+}
+
+// Gives a leader or a candidate time, in which this server neither polls nor helps another.
+fn Server.back(edit self, id: NodeId, now: Duration) {
+  @loyalty = Loyalty { to: id, until: now + loyalty_span }
+  @poll = none
+  @put_off_election(now)
 }
 
 // The random part keeps nodes from standing at the same moment, and splitting the vote each time.

@@ -1,4 +1,6 @@
+import ./journal { Stamp }
 import ./network { Network }
+import ./node { Body }
 
 fn servers_of(seed: Int) -> List<Server> {
   List.filled_by(3, id => Server(id, 3, random.stream(seed, id)))
@@ -52,7 +54,7 @@ test "the leader reports on a search only as a last resort" {
   expect servers[(leader + 1) % 3].serve(:search(1, Query {}, false)) is some(:report(1, _))
 }
 
-// How many milliseconds the server waits before it asks for votes, if it hears nothing.
+// How many milliseconds the server waits before it polls, if it hears nothing.
 fn Server.silence_from(edit self, start_ms: Int) -> Int {
   var ms = 0
   while @tick(Duration.from_ms(start_ms + ms)).is_empty() { ms += 1 }
@@ -74,6 +76,72 @@ test "a follower stands after 150ms to 300ms, also if it has just stopped leadin
 
   expect not leader.node.is_leader()
   expect leader.silence_from(1000) is 150..=300
+}
+
+fn Server.first_poll(edit self, start_ms: Int) -> Message {
+  var twin = copy self
+  ms = twin.silence_from(start_ms)
+  [:peer(poll), ..] = @tick(Duration.from_ms(start_ms + ms)) else panic("it has peers to poll")
+  poll
+}
+
+fn support_for(poll: Message) -> Message {
+  :poll(_, asked_at) = poll.body else panic("it's a poll")
+  Message { from: poll.to, to: poll.from, term: poll.term, body: :support(asked_at) }
+}
+
+test "a server stands only when a majority supports its latest poll, in its present term" {
+  var server = Server(0, 5, random.new(1))
+  earlier = support_for(server.first_poll(0))
+  latest = support_for(server.first_poll(300))
+  for support in [latest, latest, Message { ..earlier, from: 2 }] {
+    _ = server.receive(support, 300ms)
+  }
+
+  expect server.tick(300ms) == []
+
+  has_moved_on = each(false, true)
+  if has_moved_on {
+    _ = server.receive(Message { from: 3, to: 0, term: 5, body: :vote }, 300ms)
+  }
+
+  _ = server.receive(Message { ..latest, from: 2 }, 300ms)
+  expect server.tick(300ms).size == if has_moved_on { 0 } else { 4 }
+}
+
+test "a server helps no rival for 120ms after it hears its leader or restarts, unless forced" {
+  last = Stamp { position: 0, term: 0 }
+  var server = Server(0, 3, random.new(1))
+  _ = server.receive(Message { from: 1, to: 0, term: 1, body: :append(last, [], 0) }, 1s)
+  since = each(1s, 2s)
+  if since == 2s { server.restart(since) }
+
+  bid = Message { from: 2, to: 0, term: 2, body: each(:poll(last, 0s), :vote_request(last, false)) }
+  expect server.receive(bid, since + 119ms) is none and server.node.term == 1
+  if each(true, false) {
+    expect server.receive(bid, since + 120ms) is not none
+  } else {
+    expect server.receive(Message { ..bid, body: :vote_request(last, true) }, since)?.body == :vote
+  }
+}
+
+test "supporting a poll doesn't put off a server's own" (seed: Int) {
+  var server = Server(0, 3, random.new(seed)), twin = copy server
+  poll = Message { from: 1, to: 0, term: 0, body: :poll(Stamp { position: 0, term: 0 }, 140ms) }
+  expect server.receive(poll, 140ms)?.body == :support(140ms)
+  expect server.silence_from(140) == twin.silence_from(140)
+}
+
+test "a leader that hears a bid from a later term leads the one after it" (seed: Int) {
+  var servers = servers_of(seed)
+  _ = run_between(edit servers, 0, 400)
+  leader = leader_of(servers)
+  last = servers[leader].node.journal.last_stamp()
+  body: Body = each(:poll(last, 0s), :vote_request(last, false))
+  bid = Message { from: (leader + 1) % 3, to: leader, term: 7, body }
+  expect servers[leader].receive(bid, 400ms) is none
+  _ = run_between(edit servers, 400, 403)
+  expect servers[leader].node.is_leader() and servers.all(server => server.node.term == 8)
 }
 
 // An entry is sent when it's new, and again if it was lost or overtaken. A rejection that crosses

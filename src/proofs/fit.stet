@@ -50,7 +50,8 @@ pub spec fn message_fits(past: Past, message: Message) -> Bool {
   sender = past.records[message.from]
   term = message.term
   match message.body {
-    :vote_request(last) => sender.bids.get(term) is some(log)
+    :poll(_, _) | :support(_) => true
+    :vote_request(last, _) => sender.bids.get(term) is some(log)
       and past.is_well_formed(log, term)
       and last.position == log.size
       and last.term == term_in(log, log.size)

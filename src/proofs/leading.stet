@@ -6,14 +6,14 @@ import ./deeds { backs, log_grows, longer_log_respects, record_grows, with_log, 
 import ./fit { is_fair_step, is_vouched_for, message_fits, node_fits, own_log_facts_last }
 import ./past { Past, Record }
 
-pub fn campaign(edit node: Node, edit past: ProofOnly<Past>) -> List<Message> {
+pub fn campaign(edit node: Node, edit past: ProofOnly<Past>, is_forced: Bool) -> List<Message> {
   proved require past.is_sound() and node_fits(past, node)
   claim is_fair_step(old past, past, old node, node)
   claim every message in result { message_fits(past, message) }
 
   spec before = past
   spec record = before.records[node.id]
-  requests = node.campaign()
+  requests = node.campaign(is_forced)
   spec bid = Record {
     ..record,
     term: node.term,

@@ -60,11 +60,11 @@ fn receive_in_two_steps(edit node: Node, edit past: ProofOnly<Past>, message: Me
 
   spec between = past
   reply = match message.body {
-    :vote_request(last) => consider_candidate(edit node, edit past, message, last)
+    :vote_request(last, _) => consider_candidate(edit node, edit past, message, last)
     :vote => count_vote(edit node, edit past, message)
     :append(previous, entries, _) => store(edit node, edit past, message, previous, entries)
     :stored(_) => count_copy(edit node, edit past, message)
-    :mismatch(_, _) => node.receive(message)
+    :poll(_, _) | :support(_) | :mismatch(_, _) => node.receive(message)
     :committed(stamp) => apply(edit node, past, message, stamp)
   }
 
@@ -72,7 +72,7 @@ fn receive_in_two_steps(edit node: Node, edit past: ProofOnly<Past>, message: Me
   reply
 }
 
-fn notice_term(edit node: Node, edit past: ProofOnly<Past>, term: Term) {
+pub fn notice_term(edit node: Node, edit past: ProofOnly<Past>, term: Term) {
   proved require past.is_sound() and node_fits(past, node)
   claim is_fair_step(old past, past, old node, node) and node.term >= term
 
@@ -93,7 +93,7 @@ fn consider_candidate(
   last: Stamp,
 ) -> Message? {
   proved require can_receive(past, node, message) and message.term == node.term
-  proved require message.body == :vote_request(last)
+  proved require message.body is :vote_request(stamp, _) and stamp == last
   claim is_fair_step(old past, past, old node, node) and reply_fits(past, result)
 
   spec before = past

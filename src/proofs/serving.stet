@@ -41,7 +41,7 @@ pub fn campaign(edit server: Server, edit past: ProofOnly<Past>, now: Duration) 
     and come_from(result, server.node)
 
   var twin = copy server.node
-  _ = leading.campaign(edit twin, edit past)
+  _ = leading.campaign(edit twin, edit past, is_forced: true)
   server.campaign(now)
 }
 
@@ -54,7 +54,7 @@ pub fn tick(edit server: Server, edit past: ProofOnly<Past>, now: Duration) -> L
   if server.node.is_leader() { return lead(edit server, past, now) }
   var twin = copy server.node
   packets = server.tick(now)
-  if server.node.term > twin.term { _ = leading.campaign(edit twin, edit past) }
+  if server.node.term > twin.term { _ = leading.campaign(edit twin, edit past, is_forced: false) }
   packets
 }
 
@@ -85,7 +85,12 @@ pub fn receive(
   claim if result is some(reply) { reply.entries().is_empty() }
 
   var twin = copy server.node
-  _ = receiving.receive(edit twin, edit past, message)
+  if not server.turns_away(message, now) {
+    _ = receiving.receive(edit twin, edit past, message)
+  } else if twin.is_leader() {
+    receiving.notice_term(edit twin, edit past, message.term)
+  }
+
   server.receive(message, now)
 }
 
