@@ -72,7 +72,14 @@ pub fn Node.campaign(edit self, is_forced: Bool) -> List<Message> {
   @term += 1
   @voted_for = @id
   @role = :candidate(List.filled_by(@node_count, voter => voter == @id))
-  @peers().map(peer => @message_to(peer, :vote_request(@journal.last_stamp(), is_forced)))
+  @ask_for_votes(is_forced)
+}
+
+// A candidate asks each node whose vote it lacks.
+pub fn Node.ask_for_votes(self, is_forced: Bool) -> List<Message> {
+  :candidate(votes) = @role else return []
+  request = Body.vote_request(@journal.last_stamp(), is_forced)
+  @peers().filter(peer => not votes[peer]).map(peer => @message_to(peer, request))
 }
 
 // Adds the change to the leader's log, unless it's there already, and returns its position. But a

@@ -37,6 +37,7 @@ pub type Server {
   loyalty: Loyalty,
   poll: Poll? = none,
   election_at: Duration = 0s,
+  ask_again_at: Duration = 0s,
   heartbeat_at: Duration = 0s,
   announced: Position = 0,  // the applied position at the last tick
 }
@@ -107,7 +108,7 @@ pub fn Server.tick(edit self, now: Duration) -> List<Packet> {
   newly_applied_from = replace(edit @announced, @node.journal.applied)
   if not @node.is_leader() {
     if @has_support() { return @stand(now, is_forced: false) }
-    return if now >= @election_at { @start_poll(now) } else { [] }
+    return if now >= @election_at { @start_poll(now) } else { @ask_again(now) }
   }
 
   @back(@node.id, now)
@@ -207,7 +208,16 @@ fn Server.has_support(self) -> Bool {
 fn Server.stand(edit self, now: Duration, is_forced: Bool) -> List<Packet> {
   @back(@node.id, now)
   @heartbeat_at = now
+  @ask_again_at = now + heartbeat_interval
   @node.campaign(is_forced).map(message => Packet.peer(message))
+}
+
+// A candidate keeps asking until its time is up, so that one lost vote doesn't cost it another
+// poll.
+fn Server.ask_again(edit self, now: Duration) -> List<Packet> {
+  if now < @ask_again_at or @poll is not none { return [] }
+  @ask_again_at = now + heartbeat_interval
+  @node.ask_for_votes(is_forced: false).map(message => Packet.peer(message))
 }
 
 // Gives a leader or a candidate time, in which this server neither polls nor helps another.

@@ -125,6 +125,20 @@ test "a server helps no rival for 120ms after it hears its leader or restarts, u
   }
 }
 
+test "a candidate asks again every 30ms for the votes that it lacks, until it times out" {
+  var server = Server(0, 5, random.new(1)), asked = List<(Int, Int)>()
+  _ = server.campaign(0ms)
+  _ = server.receive(Message { from: 2, to: 0, term: 1, body: :vote }, 5ms)
+  for ms in 1..1000 {
+    for packet in server.tick(Duration.from_ms(ms)) {
+      if packet is :peer(Message { to, body: :vote_request(_, _), .. }) { asked.push((ms, to)) }
+    }
+  }
+
+  expect asked[..6] == [(30, 1), (30, 3), (30, 4), (60, 1), (60, 3), (60, 4)]
+  expect asked.all(((ms, _)) => ms < 300)
+}
+
 test "supporting a poll doesn't put off a server's own" (seed: Int) {
   var server = Server(0, 3, random.new(seed)), twin = copy server
   poll = Message { from: 1, to: 0, term: 0, body: :poll(Stamp { position: 0, term: 0 }, 140ms) }
