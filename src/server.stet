@@ -105,6 +105,17 @@ pub fn Server.tick(edit self, now: Duration) -> List<Packet> {
     has_only_sent(old @node, @node) and every packet in result { is_news_of(packet, old @node) }
   }
 
+  // No timeout ends a term, unless a majority has supported a poll in that term.
+  claim @node.term == old @node.term
+    or (old @poll is some(poll)
+      and poll.term == old @node.term
+      and 2 * poll.supporters.size > @node.node_count)
+
+  // Nor does it force a vote.
+  claim every packet in result {
+    if packet is :peer(message) { message.body is not :vote_request(_, true) }
+  }
+
   newly_applied_from = replace(edit @announced, @node.journal.applied)
   if not @node.is_leader() {
     if @has_support() { return @stand(now, is_forced: false) }
@@ -134,6 +145,21 @@ pub fn Server.tick(edit self, now: Duration) -> List<Packet> {
 }
 
 pub fn Server.receive(edit self, message: Message, now: Duration) -> Message? {
+  // Each message with its leader's log, even a heartbeat, makes a server loyal for 120ms.
+  claim if message.body is :append(_, _, _) and message.term >= old @node.term {
+    @loyalty.to == message.from and @loyalty.until == now + 120ms
+  }
+
+  // Unless it's forced, a rival gets no help from a loyal server or a leader. It doesn't change
+  // their term either, except that of a leader that it has already left behind.
+  claim if message.body is :poll(_, _) | :vote_request(_, false) {
+    if (old @node).is_leader() {
+      result is none and (message.term > old @node.term or identical(@node, old @node))
+    } else if now < old @loyalty.until and message.from != old @loyalty.to {
+      result is none and identical(@node, old @node)
+    }
+  }
+
   if @turns_away(message, now) {
     // The sender can never follow an earlier term than its own. So the leader moves past that term,
     // and polls at once, while its followers are still loyal and no one else can win.
