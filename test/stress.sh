@@ -6,8 +6,9 @@ for nodes in 3 4 5 7; do
   "$PROGRAM" stress --runs 2000 --nodes "$nodes" > totals
   grep -q 'no broken rule in 2,000 runs' totals
 
-  # The runs have to reach both kinds of wait, or they show little.
+  # The runs have to reach both kinds of wait and both ends of a change, or they show little.
   grep -Eq '^Waited for: [1-9][0-9]* committed, [1-9][0-9]* discarded' totals
+  grep -Eq '^Changes: [1-9][0-9]* done, [1-9][0-9]* superseded' totals
 done
 
 "$PROGRAM" stress --runs 10 --nodes 99 > totals
@@ -24,6 +25,15 @@ awk 'BEGIN {
 grep -q '^Changes: 150000 done, 0 superseded, 0 unconfirmed' story
 [ "$(grep -c 'shows no homes' story)" = 50 ]
 [ "$(grep -c 'shows 1,000 homes' story)" = 50 ]
+
+# One home has 100,000 changes open at once, and many lose while the winners are still pending.
+awk 'BEGIN {
+  print "delay commits 200ms"
+  for (i = 1; i <= 100000; i++) print "list elm", i, "Area &"
+  print "wait\nheal\nsearch"
+}' | "$PROGRAM" run > story
+grep -Eq '^Changes: [1-9][0-9]* done, [1-9][0-9]* superseded, 0 unconfirmed' story
+grep -q '^ *elm: $100,000 in Area' story
 
 # A slow follower misses the start of a stream of changes, and rejects seconds' worth of the rest.
 awk 'BEGIN {
