@@ -1,21 +1,11 @@
 # Notes
 
 ## Open questions
-- **Should one client's changes to a home take effect in the order that it made them?** Here they
-  needn't, unless each was confirmed before the next began. So `list elm 5 Riverside &` and then
-  `withdraw elm` can end with the home on the market, even on a healthy network. So can a listing
-  that the client gave up on, if it arrives after the withdrawal is done. Each answer still matches
-  the log. The alternative is to refuse a change that's older than its home's latest one.
-- **Is one client enough?** The spec says "clients". Here one client has many requests open at once.
-  With several, ids would have to name their client, or a leader would take one's change for a
-  repeat of another's.
-- **May a search ever ask the leader?** The spec says "a majority of followers" once and "a majority
-  of replicas" once. Only a majority of the whole cluster is safe, so that's what a search needs. It
-  asks followers, and turns to the leader only when too few of them answer. Otherwise one lost
-  follower would stop every search in a cluster of three.
-- **May an answer name a position that's older than the newest commit?** Here it may, when the
-  changes since then can't affect that search. Its homes are the same at both positions, and reaching
-  the newer one would mean waiting for unrelated changes.
+- **Does a leader "stay" if it's elected again?** A node may return with a later term than a healthy
+  leader's, if it stood or voted during a real outage, or by `elect`. It can't safely follow an
+  earlier term, yet it has to count toward a majority. So the same leader is elected again, in about
+  15ms, and the story and "Leaders elected" show that. The alternative is to leave that node out
+  until the next election.
 
 ## Rules that must always hold
 1. **I never see a home that was withdrawn before I searched.** A search reflects every change that
@@ -31,26 +21,52 @@
 6. **My search doesn't load the leader,** unless the followers that I asked haven't made a majority
    within 200ms.
 7. **I get an answer** once a majority of the cluster is running and the network is healthy.
+8. **Once my change to a home is done, nothing that I asked for before it can undo it,** whoever
+   leads and whatever restarts. That includes a change that the client gave up on.
+9. **If I'm told that my change was superseded, it never took effect and never will,** and the one
+   named did. That one is a higher-numbered change to the same home.
+10. **A slow or returning follower doesn't cost me a healthy leader,** which is one that reaches
+    enough followers for a majority with no faults. Only `elect` can unseat it.
 
 ## Other rules
-- A search that can't be sure gives no answer. A change that the client gave up on may still happen.
-- A change that a new leader discards is sent again by the client, and lands at a new position.
-- Changes that are open at the same time may be committed in either order.
-- Withdrawing a home that isn't listed succeeds, and affects no search.
+- One client, with many requests open, stands for all of the agency's users.
+- A majority is of the whole cluster. A search asks followers, and the leader reports only as a last
+  resort.
+- An answer may name an older position than the newest commit, when the changes since can't affect
+  it.
+- A search that can't be sure gives no answer. A change that the client gave up on is told as
+  unconfirmed, and may still happen, unless a higher-numbered change to its home has.
+- A change that a new leader discards is sent again by the client. It lands at a new position, or is
+  superseded.
+- No change is held back for an earlier one. Changes to different homes may commit in either order.
+- A change that took effect is never called superseded, however late its receipt is.
+- The client learns that a change is superseded when it next sends it, after the winner is
+  committed.
+- Withdrawing a home that isn't listed succeeds, and affects no search. It still supersedes the
+  earlier changes to that home that haven't happened.
 - A home's name is one word, and a price is in whole dollars. Names and neighborhoods match exactly,
   including their case.
 - Results are shown by price, and then by name.
-- A packet takes 2ms to 5ms. A search asks again every 20ms and a change every 50ms. A leader sends a
-  heartbeat every 30ms, and a follower stands for election after 150ms to 300ms without one.
-- So on a healthy network, a search is answered within 30ms once it has a majority and a follower has
-  settled its changes, however long it has waited. A follower that the client still takes for the
-  leader doesn't count, as it isn't asked.
-- A node that's slower than an election timeout can keep standing, and deposes the leader each time.
-- The client takes the leader to be whichever node last confirmed a change or declined a search. If
-  that's out of date, a search may reach the real leader, which declines it and does no work.
+- A packet takes 2ms to 5ms. A search asks again every 20ms and a change every 50ms. A leader sends
+  a heartbeat every 30ms, and a follower polls the others after 150ms to 300ms without one.
+- So on a healthy network, a search is answered within 30ms once it has a majority and a follower
+  has settled its changes, however long it has waited. A follower that the client still takes for
+  the leader doesn't count, as it isn't asked.
+- A node stands only if a majority supports its poll before its next timeout, which adds a round
+  trip to replacing a leader. It then asks every 30ms for the votes that it lacks.
+- A leader helps no rival, and nor does a node for 120ms after it hears its leader, votes or
+  restarts.
+- After an outage that cost a leader its majority, it's healthy again only once a heartbeat has
+  reached enough followers, which takes up to 35ms. An election that begins before that may replace
+  it.
+- A node that comes back catches up and counts toward a majority, even if it stood while it was
+  away.
+- The client takes the leader to be whichever node last called a change done or superseded, or
+  declined a search. If that's out of date, a search may reach the real leader, which declines it
+  and does no work.
 - A delayed packet keeps its arrival time when the network heals.
 - A crashed node keeps its log, its applied position, its term and its vote.
 - The story and the totals have every leader, even one that wins after a later term has begun.
-- `leader` in a scenario is the running leader with the latest term. A step whose node isn't there is
-  skipped, and the story says so.
+- `leader` in a scenario is the running leader with the latest term. A step whose node isn't there
+  is skipped, and the story says so.
 - A scenario with a mistake on any line is refused before it runs.

@@ -45,11 +45,22 @@ Changes go through a leader, by Raft's rules (src/node.stet). A search doesn't:
 A completed change is on a majority, so someone that the client asked has either applied it or holds
 it as pending. If it wasn't reported, it can't alter the results.
 
+## How changes and leaders work
+
+Changes to one home keep the order of their request numbers. A leader leaves out a change if its log
+has a higher-numbered one to that home, and says so once that one is committed:
+
+        54ms  #1 is superseded after 38ms, by #2
+
+A follower that stops hearing its leader polls the others first, and stands only if a majority has
+lost that leader too (src/server.stet). So a slow or returning follower doesn't unseat a healthy
+one.
+
 ## Scenarios
 
 A scenario has one step on each line. A `#` at the start of a word begins a comment, so `apt#4` is a
-name. NODE is `n1`, `n2` and so on, `leader`, or `follower` for the first one that's running. TIME is
-like `200ms` or `2s`.
+name. NODE is `n1`, `n2` and so on, `leader`, or `follower` for the first one that's running. TIME
+is like `200ms` or `2s`.
 
 | Step | What it does |
 |-|-|
@@ -65,7 +76,7 @@ like `200ms` or `2s`.
 | `isolate NODE...` | Cuts these nodes off from the others. Clients still reach them. |
 | `heal` | Ends all of the network's faults. |
 | `crash NODE`, `restart` | Stops a node, or restarts all that are stopped. |
-| `elect NODE` | Has a node stand for election now. It may lose, if its log is behind. |
+| `elect NODE` | Has a node stand for election now, even against a healthy leader. It may lose, if its log is behind. |
 
 `list`, `withdraw` and `search` run to their end before the next step, unless the line ends in `&`.
 The client gives up on a request after `--patience`, which is 5s by default.
@@ -79,9 +90,12 @@ nodes restart or stand for election:
 - An answer is exactly the homes that match that search at one committed position, and it reflects
   every change that was committed before the search started (end_to_end.stet).
 - When the client says that a change is done, that very change is committed at the position that it
-  names, and stays there (agency.stet).
-- A term has at most one leader. All nodes apply one history, which never loses an entry and has no
-  change twice (world.stet).
+  names, and stays there (agency.stet). From there on, its home is as it left it, until a
+  higher-numbered change to that home is committed (end_to_end.stet).
+- When the client says that a change is superseded, that change is never committed. The one that it
+  names is committed, has a higher number, and is to the same home (end_to_end.stet).
+- A term has at most one leader. All nodes apply one history, which never loses an entry, has no
+  change twice, and has each home's changes in the order of their numbers (world.stet).
 
 **Proved of each part by itself:**
 
@@ -91,9 +105,12 @@ nodes restart or stand for election:
   reported and a report shows their changes as settled. Until then it's due to ask each follower
   again every 20ms, however old it is (src/search.stet and src/client.stet).
 - A search asks the node that the client takes for the leader only when it has had no majority for
-  200ms, and only then is it marked as a last resort. That node is whichever last confirmed a change
-  or declined a search. A leader declines any search without the mark (src/client.stet and
-  src/server.stet).
+  200ms, and only then is it marked as a last resort. That node is whichever last called a change
+  done or superseded, or declined a search. A leader declines any search without the mark
+  (src/client.stet and src/server.stet).
+- A node stands by itself only if it has counted a majority for a poll in its present term. A
+  heartbeat starts 120ms of loyalty to its sender. A leader or a loyal node answers no rival's poll,
+  and gives it no vote unless the vote is forced, which no timeout does (src/server.stet).
 - If the audit objects to anything, the command prints no totals and exits with 1, or with 3 if
   output was lost too (src/simulation.stet and src/main.stet).
 
@@ -108,6 +125,9 @@ nodes restart or stand for election:
 
 - That leaders get elected, and that requests finish once a majority is running and the network
   heals.
+- That those rules for polls add up to keeping a healthy leader, that a poll's support is counted
+  rightly, and that a lost leader is soon replaced.
+- That a change that has lost is told so, and isn't left unconfirmed.
 - That on a healthy network, an answer comes within 30ms of a follower's settling its changes,
   unless the client takes that follower for the leader.
 - That a leader doesn't flood a slow follower with copies of its log.
@@ -117,6 +137,6 @@ nodes restart or stand for election:
   together from the reports.
 - That the audit can tell right from wrong. Tests give it forged packets and logs.
 
-**Checked on every run:** an audit (src/audit.stet) compares the nodes' logs each millisecond, checks
-each confirmed change, and works out each answer again from the committed log. The client checks
-that each request's id is new.
+**Checked on every run:** an audit (src/audit.stet) compares the nodes' logs each millisecond,
+checks the order of each home's changes and each change that's called done or superseded, and works
+out each answer again from the committed log. The client checks that each request's id is new.
