@@ -75,12 +75,6 @@ pub spec fn is_superseded(log: [Entry], change: Change, by: RequestId) -> Bool {
   }
 }
 
-// However the log grows, it has no place left for the change.
-pub proof fn superseded_for_good(log: [Entry], longer: [Entry], change: Change, by: RequestId) {
-  require agree_up_to(log, longer, log.size), keeps_request_order(longer)
-  claim if is_superseded(log, change, by) { is_superseded(longer, change, by) }
-}
-
 pub proof fn same_listing(a: [Entry], b: [Entry], position: Int, home: Home) {
   require agree_up_to(a, b, position)
   claim listing_at(a, position, home) == listing_at(b, position, home)

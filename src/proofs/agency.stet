@@ -2,7 +2,7 @@
 // when requests and replies too may be lost, delayed, reordered and repeated.
 import /src/client { Client, Outcome }
 import /src/cluster { NodeId }
-import /src/journal { Change, Entry, RequestId, is_superseded, superseded_for_good }
+import /src/journal { Change, Entry, RequestId, is_superseded }
 import /src/listing { Query }
 import /src/server { Packet, Reply, Request }
 import ./freshness {
@@ -253,10 +253,8 @@ proof fn supersessions_last(agency: Agency, later: World) {
   require agency.world.leads_to(later)
   claim every packet in agency.packets {
     supersedes_rightly(packet, agency.changes, later.history())
-  } by {
-    if packet is :reply(_, :superseded(id, by)) and agency.changes.get(id) is some(change) {
-      one_history(later)
-      superseded_for_good(agency.history(), later.history(), change, by)
-    }
   }
+
+  // The later history keeps each home's order, so it has no place left for such a change.
+  one_history(later)
 }

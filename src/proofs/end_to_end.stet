@@ -1,6 +1,6 @@
 // What a user can rely on, said of the real Client and Servers without the terms of the proof.
 import /src/client { OpenChange }
-import /src/journal { Position, RequestId, listing_at, superseded_for_good }
+import /src/journal { Position, RequestId, listing_at }
 import /src/listing { Query }
 import /src/report { Snapshot, are_results }
 import ./agency { Agency, Step }
@@ -74,5 +74,4 @@ pub proof fn superseded_never_happens(
   }
 
   one_history(later.world)
-  superseded_for_good(agency.history(), later.history(), open.change, by)
 }

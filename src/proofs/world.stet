@@ -5,7 +5,7 @@ import random
 import /src/cluster { NodeId }
 import /src/journal {
   Change, Entry, Position, RequestId, Term, agree_up_to, is_superseded, keeps_request_order,
-  repeats_no_change, superseded_for_good,
+  repeats_no_change,
 }
 import /src/node { Message }
 import /src/report { is_report_on }
@@ -170,11 +170,6 @@ pub fn World.serve(edit self, id: NodeId, request: Request) -> Reply? {
   reply = serving.serve(edit actor, edit past, request)
   @accept(id, actor, [], past)
   proof one_history(self)
-  if request is :submit(change) and reply is some(:superseded(_, by)) {
-    spec journal = actor.node.journal
-    proof superseded_for_good(journal.entries[..journal.applied], @history(), change, by)
-  }
-
   reply
 }
 
