@@ -109,6 +109,21 @@ test "a server stands only when a majority supports its latest poll, in its pres
   expect server.tick(300ms).size == if has_moved_on { 0 } else { 4 }
 }
 
+test "support that arrives after a server has heard its leader again doesn't count" {
+  var server = Server(0, 3, random.new(1))
+  heartbeat = Message {
+    from: 2,
+    to: 0,
+    term: 1,
+    body: :append(Stamp { position: 0, term: 0 }, [], 0),
+  }
+
+  _ = server.receive(heartbeat, 0ms)
+  support = support_for(server.first_poll(0))
+  for message in [heartbeat, support] { _ = server.receive(message, 300ms) }
+  expect server.tick(300ms) == []
+}
+
 test "a server helps no rival for 120ms after it hears its leader or restarts, unless forced" {
   last = Stamp { position: 0, term: 0 }
   var server = Server(0, 3, random.new(1))
