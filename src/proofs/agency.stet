@@ -210,6 +210,12 @@ fn Agency.receive(edit self, from: NodeId, reply: Reply, now: Duration) -> Outco
   outcome = @client.receive(from, reply, now)
   if outcome is some(:searched(open, some(answer))) {
     proof history_is_well_formed(@world.past)
+
+    // Only a report ends a search with an answer. Saying so keeps the next step quick.
+    prove reply is :report(id, report)
+      and id == open.id
+      and @searches.get(id) is some(start)
+      and report_fits(report, from, start, @world.history())
     prove @is_right(:searched(open, answer)) by {
       if @searches.get(open.id) is some(start) {
         history_grows(start.past, @world.past)
