@@ -1,11 +1,9 @@
 # Notes
 
 ## Open questions
-- **Does a leader "stay" if it's elected again?** A node may return with a later term than a healthy
-  leader's, if it stood or voted during a real outage, or by `elect`. It can't safely follow an
-  earlier term, yet it has to count toward a majority. So the same leader is elected again, in about
-  15ms, and the story and "Leaders elected" show that. The alternative is to leave that node out
-  until the next election.
+- **Was a watch "opened" if its first answer never came?** The totals count it, as they count every
+  `watch` step. Its last line is `has no answer`, with no `ends` line, even if an `unwatch` was
+  waiting for it.
 
 ## Rules that must always hold
 1. **I never see a home that was withdrawn before I searched.** A search reflects every change that
@@ -26,7 +24,14 @@
 9. **If I'm told that my change was superseded, it never took effect and never will,** and the one
    named did. That one is a higher-numbered change to the same home.
 10. **A slow or returning follower doesn't cost me a healthy leader,** which is one that reaches
-    enough followers for a majority with no faults. Only `elect` can unseat it.
+    enough followers for a majority with no faults. Only `elect` can unseat it. A leader that's
+    elected again has stayed.
+11. **My watch's first answer, with the changes that it has told me, is always exactly the matching
+    homes at one committed position,** which never goes back.
+12. **My watch never shows a withdrawn home for more than a second,** unless it has told me that it's
+    in doubt.
+13. **Watching doesn't load the leader while the followers answer,** which is unless they've given
+    the watch no majority for 200ms.
 
 ## Other rules
 - One client, with many requests open, stands for all of the agency's users.
@@ -60,13 +65,38 @@
   reached enough followers, which takes up to 35ms. An election that begins before that may replace
   it.
 - A node that comes back catches up and counts toward a majority, even if it stood while it was
-  away.
+  away. If it has a later term than a healthy leader's, that leader is elected again, in about 15ms,
+  and the story and "Leaders elected" show that.
 - The client takes the leader to be whichever node last called a change done or superseded, or
-  declined a search. If that's out of date, a search may reach the real leader, which declines it
-  and does no work.
+  declined a search or a watch. If that's out of date, either may reach the real leader, which
+  declines it and does no work.
 - A delayed packet keeps its arrival time when the network heals.
 - A crashed node keeps its log, its applied position, its term and its vote.
 - The story and the totals have every leader, even one that wins after a later term has begun.
 - `leader` in a scenario is the running leader with the latest term. A step whose node isn't there
   is skipped, and the story says so.
 - A scenario with a mistake on any line is refused before it runs.
+
+## Other rules for watches
+- A watch's first answer is a search's in every way, and counts as one in the totals. After that, the
+  patience applies only to its ending.
+- It tells each committed change that alters its results, once and in the log's order, however
+  briefly a home was there. A change that leaves the listing the same isn't told.
+- On a healthy network, a line comes within 150ms of the commit.
+- It asks every follower every 120ms, or every 20ms while it's ending. Until a majority has replied,
+  it asks the silent ones again every 20ms. Each reply counts as a report, so on five healthy nodes a
+  quiet watch costs at most 40 a second. Homes that haven't changed aren't sent again.
+- It never waits for an unrelated change. A pending change is relevant just as it is to a search,
+  even if it leaves the listing the same.
+- It says once that it's in doubt, when it can't be sure that it reflects every change committed 1s
+  or more ago. It still tells changes, and says that it's sure again as soon as it is.
+- While a majority is healthy and no relevant change is pending, a sure watch stays sure.
+- A first answer is only known to be as fresh as the moment when the watch started. So one that took
+  about 1s or more is followed by doubt, until a majority has replied again.
+- `unwatch` tells every change committed before that step, and may tell later ones, before the watch
+  ends. It ends in doubt if it can't be sure of that within the patience, counted from the step.
+- A watch that's ending may still say that it's in doubt, which the totals count. They don't count
+  `ends in doubt`.
+- An `unwatch` of a watch that's over or ending is skipped, and waits for nothing.
+- The watches that remain after the last step end together, once the open requests have, and the
+  story shows no step for that.
