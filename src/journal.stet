@@ -85,6 +85,7 @@ pub type Journal {
   pub readonly entries: List<Entry> = [],
   pub readonly applied: Position = 0,
   pub readonly catalog: Catalog = Map(),
+  pub readonly replaced: List<Listing?> = [],  // by applied entry, its home's listing until then
 }
   claim @applied <= @entries.size
   // The catalog shows every applied change, and no pending one.
@@ -158,14 +159,16 @@ pub fn Journal.apply_up_to(edit self, position: Position) {
   while @applied < position {
     invariant every home: Home { @catalog.get(home) == listing_at(@entries, @applied, home) }
 
+    var before: Listing? = none
     if @entries[@applied].change is some(change) {
       if change.listing is some(listing) {
-        @catalog[change.home] = listing
+        before = @catalog.put(change.home, listing)
       } else {
-        @catalog.swap_remove(change.home)
+        before = @catalog.swap_remove(change.home)
       }
     }
 
+    @replaced.push(before)
     @applied += 1
   }
 }

@@ -56,6 +56,22 @@ spec fn is_in_log_order(pending: [Pending]) -> Bool {
 // An entry that opens a term isn't a change, so it's neither relevant nor unrelated.
 spec fn change_count(entries: [Entry]) -> Int { entries.count(entry => entry.change is not none) }
 
+pub spec fn are_relevant_changes(pending: [Pending], journal: Journal, query: Query) -> Bool {
+  log = journal.entries
+
+  // Every pending change that matters is there.
+  (every position in journal.applied + 1..=log.size {
+    if matters(query, log, position) { names(pending, log, position) }
+  })
+    // No other is, and each is there once, as the log has it.
+    and (every change in pending {
+      change.stamp.position > journal.applied
+        and matters(query, log, change.stamp.position)
+        and describes(change, log)
+    })
+    and is_in_log_order(pending)
+}
+
 pub spec fn is_report_on(report: Report, journal: Journal, query: Query) -> Bool {
   log = journal.entries
   stamp = report.snapshot.stamp
@@ -64,23 +80,24 @@ pub spec fn is_report_on(report: Report, journal: Journal, query: Query) -> Bool
   stamp.position == journal.applied
     and stamp.term == term_in(log, journal.applied)
     and are_results(report.snapshot.homes, query, log, journal.applied)
-    // Every pending change that matters is there.
-    and (every position in journal.applied + 1..=log.size {
-      if matters(query, log, position) { names(report.pending, log, position) }
-    })
-    // No other is, and each is there once, as the log has it.
-    and (every change in report.pending {
-      change.stamp.position > journal.applied
-        and matters(query, log, change.stamp.position)
-        and describes(change, log)
-    })
-    and is_in_log_order(report.pending)
+    and are_relevant_changes(report.pending, journal, query)
     // The rest are counted as unrelated.
     and report.pending.size + report.unrelated_count == change_count(log[journal.applied..])
 }
 
 pub fn report_on(journal: Journal, query: Query) -> Report {
   claim is_report_on(result, journal, query)
+
+  (pending, unrelated_count) = pending_in(journal, query)
+  stamp = journal.stamp_at(journal.applied)
+  snapshot = Snapshot { stamp, homes: query.select(journal.catalog) }
+  Report { snapshot, pending, unrelated_count }
+}
+
+// Returns the pending changes that could affect the search, and how many others there are.
+pub fn pending_in(journal: Journal, query: Query) -> (List<Pending>, Size) {
+  claim are_relevant_changes(result.0, journal, query)
+  claim result.0.size + result.1 == change_count(journal.entries[journal.applied..])
 
   // A change's old listing may itself be pending, so the catalog alone can't give it.
   var changed = Map<Home, Listing?>()
@@ -115,9 +132,7 @@ pub fn report_on(journal: Journal, query: Query) -> Report {
     changed[change.home] = change.listing
   }
 
-  stamp = journal.stamp_at(journal.applied)
-  snapshot = Snapshot { stamp, homes: query.select(journal.catalog) }
-  Report { snapshot, pending, unrelated_count }
+  (pending, unrelated_count)
 }
 
 fn latest_listing(catalog: Catalog, changed: Map<Home, Listing?>, home: Str) -> Listing? {
