@@ -5,6 +5,7 @@ import ./listing { Query }
 import ./report { Pending, Report }
 import ./search { Answer, Search }
 import ./server { Packet, Reply, Request }
+import ./watch { Notice, Watch }
 
 const change_retry_interval = 50ms
 const search_retry_interval = 20ms
@@ -20,17 +21,19 @@ pub data OpenSearch {
   search: Search,
   quorum: Quorum? = none,
   has_asked_leader: Bool = false,
+  is_watch: Bool = false,  // its answer is a watch's first
 }
 
 // When a majority had replied, and what was then left to wait for.
 pub data Quorum { at: Duration, awaited: List<Pending> }
 
 // How a request ended. The position or answer is none if the client gave up, and such a change may
-// still happen.
+// still happen. A watch has a search's outcome, and then any number of its own.
 pub type Outcome =
   | changed(OpenChange, Position?)
   | superseded(OpenChange, by: RequestId)
   | searched(OpenSearch, Answer?)
+  | watched(RequestId, List<Notice>)
 
 pub type Client {
   pub readonly node_count: Size,
@@ -39,6 +42,7 @@ pub type Client {
   pub readonly last_id: RequestId = 0,
   pub readonly changes: Map<RequestId, OpenChange> = Map(),
   pub readonly searches: Map<RequestId, OpenSearch> = Map(),
+  pub readonly watches: Map<RequestId, Watch> = Map(),  // those that have had their first answer
 }
   // A search never stays open once it has heard enough to be answered.
   claim every _, open in @searches { not open.search.is_ready() }
@@ -67,7 +71,13 @@ pub fn Client.start_change(edit self, change: Change, now: Duration) -> List<Pac
 }
 
 // The id has to be new, or a report from before the search started could be taken for a fresh one.
-pub fn Client.start_search(edit self, id: RequestId, query: Query, now: Duration) -> List<Packet> {
+pub fn Client.start_search(
+  edit self,
+  id: RequestId,
+  query: Query,
+  now: Duration,
+  is_watch: Bool = false,
+) -> List<Packet> {
   require id > @last_id
   claim @searches.get(id) is some(open) and open.started == now and open.retry_at == now + 20ms
 
@@ -78,7 +88,8 @@ pub fn Client.start_search(edit self, id: RequestId, query: Query, now: Duration
 
   @last_id = id
   retry_at = now + search_retry_interval
-  @searches[id] = OpenSearch { id, query, started: now, retry_at, search: Search(@node_count) }
+  search = Search(@node_count)
+  @searches[id] = OpenSearch { id, query, started: now, retry_at, search, is_watch }
 
   // Each search begins with a different follower, to spread the load.
   followers = @followers()
@@ -94,7 +105,7 @@ spec fn has_heard(was: Search, search: Search, from: NodeId, report: Report) -> 
 }
 
 pub fn Client.receive(edit self, from: NodeId, take reply: Reply, now: Duration) -> Outcome? {
-  // The leader is taken to be whichever node last ended a change or declined a search.
+  // The leader is taken to be whichever node last ended a change or declined a request.
   claim @leader
     == if result is some(:changed(_, _) | :superseded(_, _)) or old reply is :leading(_) {
       from
@@ -130,6 +141,10 @@ pub fn Client.receive(edit self, from: NodeId, take reply: Reply, now: Duration)
       :superseded(open, by)
     }
     :report(id, report) => @hear(id, from, report, now)
+    :news(id, news) => {
+      edit watch = try @watches.get(id)
+      :watched(id, watch.hear(news).map(alteration => Notice.altered(alteration)))
+    }
     :leading(_) => {
       @leader = from
       none
@@ -176,6 +191,7 @@ pub spec fn Client.may_send(self, packet: Packet, now: Duration) -> Bool {
     :search(id, query, is_last_resort) => @searches.get(id) is some(open)
       and query == open.query
       and (is_overdue(open, now) or (to != @leader and not is_last_resort))
+    :watch(_) => false
   }
 }
 
@@ -232,6 +248,12 @@ fn OpenSearch.ask_again(
   to_each(if is_last_resort { everyone } else { followers }, :search(@id, @query, is_last_resort))
 }
 
+pub fn Client.ask_for_news(edit self, now: Duration) -> List<Packet> {
+  var packets = List<Packet>()
+  for _, edit watch in @watches { packets.append(watch.ask(@leader, now)) }
+  packets
+}
+
 // Ends the requests that have been open for too long. A search never falls back on an old answer.
 pub fn Client.give_up(edit self, now: Duration) -> List<Outcome> {
   claim every outcome in result { outcome is :changed(_, none) | :searched(_, none) }
@@ -274,6 +296,10 @@ fn Client.hear(
 
   answer = try open.search.answer()
   finished = @searches.swap_remove(id) else panic("the search was open")
+  if finished.is_watch {
+    @watches[id] = Watch(id, finished.query, answer.snapshot, @node_count, finished.started)
+  }
+
   :searched(finished, answer)
 }
 

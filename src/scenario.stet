@@ -8,7 +8,7 @@ pub type NodeCount = Int where 3 <= it <= 99
 
 pub data Scenario { node_count: NodeCount = 5, steps: List<Step> = [] }
 
-pub type Errand = list(Home, Listing) | withdraw(Home) | search(Query)
+pub type Errand = list(Home, Listing) | withdraw(Home) | search(Query) | watch(Query)
 
 // A role is looked up when its step runs.
 pub type Target = node(NodeId) | leader | follower
@@ -27,7 +27,7 @@ pub type Step =
 
 pub table Problem | message: Str {
   bad_text        | "the line isn't printable UTF-8"
-  unknown_step    | "unknown step. The steps are list, withdraw, search, wait, delay, jitter, lose, duplicate, slow, isolate, heal, crash, restart and elect"
+  unknown_step    | "unknown step. The steps are list, withdraw, search, watch, wait, delay, jitter, lose, duplicate, slow, isolate, heal, crash, restart and elect"
   bad_words       | "this step has missing or extra words"
   bad_price       | "expected a price in whole dollars, such as 450000"
   bad_range       | "expected a price range such as 300000..500000, with the lower price first"
@@ -70,7 +70,7 @@ fn parse_step(words: [Str], node_count: NodeCount) -> Step {
   // The `&` may touch the last word, and isn't part of it.
   line = words.join(" ")
   errand = line.trim_suffix("&").words().list()
-  if errand is ["list" | "withdraw" | "search", ..] {
+  if errand is ["list" | "withdraw" | "search" | "watch", ..] {
     return :request(parse_errand(errand), line.ends_with("&"))
   }
 
@@ -99,12 +99,19 @@ fn parse_errand(words: [Str]) -> Errand {
     ["list", home, price, _, ..] =>
       :list(home, Listing { price: parse_price(price), neighborhood: words[3..].join(" ") })
     ["withdraw", home] => :withdraw(home)
-    ["search"] => :search(Query {})
-    ["search", "in", _, ..] => :search(Query { neighborhood: words[2..].join(" ") })
-    ["search", "in"] => fail Problem.bad_words
-    ["search", range] => :search(parse_range(range))
-    ["search", range, "in", _, ..] =>
-      :search(Query { ..parse_range(range), neighborhood: words[3..].join(" ") })
+    ["search", ..] => :search(parse_query(words[1..]))
+    ["watch", ..] => :watch(parse_query(words[1..]))
+    else => fail Problem.bad_words
+  }
+}
+
+fn parse_query(words: [Str]) -> Query {
+  match words {
+    [] => Query {}
+    ["in", _, ..] => Query { neighborhood: words[1..].join(" ") }
+    ["in"] => fail Problem.bad_words
+    [range] => parse_range(range)
+    [range, "in", _, ..] => Query { ..parse_range(range), neighborhood: words[2..].join(" ") }
     else => fail Problem.bad_words
   }
 }
@@ -175,16 +182,19 @@ pub fn Errand.line(self) -> Text {
   match self {
     :list(home, listing) => "list {home} {listing.price} {listing.neighborhood}"
     :withdraw(home) => "withdraw {home}"
-    :search(query) => {
-      var line = "search"
-      if query.lowest is not none or query.highest is not none {
-        line.add(" {price_word(query.lowest)}..{price_word(query.highest)}")
-      }
-
-      if query.neighborhood is some(neighborhood) { line.add(" in {neighborhood}") }
-      line
-    }
+    :search(query) => query_line("search", query)
+    :watch(query) => query_line("watch", query)
   }
+}
+
+fn query_line(verb: Str, query: Query) -> Text {
+  var line = Text(verb)
+  if query.lowest is not none or query.highest is not none {
+    line.add(" {price_word(query.lowest)}..{price_word(query.highest)}")
+  }
+
+  if query.neighborhood is some(neighborhood) { line.add(" in {neighborhood}") }
+  line
 }
 
 fn price_word(price: Price?) -> Text {

@@ -7,6 +7,8 @@ const every_step = """
   search ..500000
   search 300000..
   search in Riverside
+  watch
+  watch ..500000 in Old Town &
   wait
   wait 50ms
   delay commits 200ms
@@ -53,6 +55,8 @@ test problem_in {
   "list elm 5"                             => :bad_words
   "list elm 5 &"                           => :bad_words
   "search in"                              => :bad_words
+  "watch in"                               => :bad_words
+  "watch 5..4"                             => :bad_range
   "heal &"                                 => :bad_words
   "list elm -5 Riverside"                  => :bad_price
   "list elm 9223372036854775808 Riverside" => :bad_price

@@ -3,6 +3,7 @@ import random
 import ./cluster { NodeId, is_majority }
 import ./journal { Change, Position, RequestId, Term, term_in }
 import ./listing { Query }
+import ./news { News, news_in }
 import ./node { Message, Node }
 import ./report { Report, is_report_on, report_on }
 
@@ -12,13 +13,20 @@ const shortest_election_timeout = 150ms  // The longest is twice this.
 // It runs out before any node's timeout, even for one that missed a lost leader's last heartbeat.
 const loyalty_span = shortest_election_timeout - heartbeat_interval
 
-pub type Request = submit(Change) | search(id: RequestId, query: Query, is_last_resort: Bool)
+pub type Request =
+  | submit(Change)
+  | search(id: RequestId, query: Query, is_last_resort: Bool)
+  | watch(question: Question)
+
+// A watch asks what has changed after its position.
+pub data Question { id: RequestId, query: Query, since: Position }
 
 pub type Reply =
   | done(id: RequestId, position: Position)
   | superseded(id: RequestId, by: RequestId)
   | report(id: RequestId, report: Report)
-  | leading(id: RequestId)  // the leader declines a search
+  | news(id: RequestId, news: News)
+  | leading(id: RequestId)  // the leader declines a search or a watch
 
 pub type Packet =
   | peer(Message)
@@ -215,6 +223,10 @@ pub fn Server.serve(edit self, request: Request) -> Reply? {
     :search(id, query, is_last_resort) => {
       if @node.is_leader() and not is_last_resort { return :leading(id) }
       :report(id, report_on(@node.journal, query))
+    }
+    :watch(question) => {
+      if @node.is_leader() { return :leading(question.id) }
+      :news(question.id, news_in(@node.journal, question.query, question.since))
     }
   }
 }

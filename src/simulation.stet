@@ -10,6 +10,7 @@ import ./report { Pending }
 import ./scenario { Errand, NodeCount, Step, Target }
 import ./search { Answer, is_settled }
 import ./server { Packet, Server }
+import ./watch { Notice }
 
 pub data Event { at: Duration, what: Happening }
 
@@ -21,6 +22,7 @@ pub type Happening =
   | changed(id: RequestId, took: Duration, position: Position?)
   | superseded(id: RequestId, took: Duration, by: RequestId)
   | searched(search: OpenSearch, answer: Answer?, waits: List<Wait>)
+  | told(id: RequestId, notice: Notice)
 
 // A change that a search waited for, and what had become of it when the search ended.
 pub data Wait { change: Pending, fate: Fate }
@@ -144,16 +146,18 @@ fn Simulation.campaign(edit self, id: NodeId) {
 }
 
 fn Simulation.start(edit self, errand: Errand) -> RequestId {
-  claim if errand is :search(_) { @committed_at_start.get(result) == @audit.committed() }
+  claim if errand is :search(_) | :watch(_) {
+    @committed_at_start.get(result) == @audit.committed()
+  }
 
   id = @client.last_id + 1
   @note(:started(id, errand))
   packets = match errand {
     :list(home, listing) => @client.start_change(Change { id, home, listing }, @now)
     :withdraw(home) => @client.start_change(Change { id, home, listing: none }, @now)
-    :search(query) => {
+    :search(query) | :watch(query) => {
       @committed_at_start[id] = @audit.committed()
-      @client.start_search(id, query, @now)
+      @client.start_search(id, query, @now, is_watch: errand is :watch(_))
     }
   }
 
@@ -179,6 +183,8 @@ fn Simulation.advance(edit self) {
   for outcome in take abandoned { @finish(outcome) }
   retries = @client.retry(@now)
   @send(retries)
+  questions = @client.ask_for_news(@now)
+  @send(questions)
 }
 
 fn Simulation.deliver(edit self, take packet: Packet) {
@@ -196,7 +202,7 @@ fn Simulation.deliver(edit self, take packet: Packet) {
     :request(to, request) => {
       if @is_down[to] { return }
       reply = @servers[to].serve(request) else return
-      if reply is :report(_, _) {
+      if reply is :report(_, _) | :news(_, _) {
         if @servers[to].node.is_leader() {
           @load.leader_reports += 1
         } else {
@@ -262,6 +268,7 @@ fn Simulation.finish(edit self, take outcome: Outcome) {
       committed = @committed_at_start.swap_remove(open.id) else panic("the search was started")
       if answer is some(given) { @audit.check_answer(open.query, given.snapshot, committed) }
     }
+    :watched(id, notices) => for notice in notices { @note(:told(id, notice)) }
   }
 }
 

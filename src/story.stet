@@ -6,6 +6,7 @@ import ./report { Report }
 import ./scenario { node_name }
 import ./search { Answer }
 import ./simulation { Event, Fate, Wait }
+import ./watch { Notice }
 
 const time_width = 8
 
@@ -27,6 +28,14 @@ fn lines_of(event: Event) -> List<Text> {
     :changed(id, took, none) => ["#{id} is unconfirmed after {in_ms(took)}, and may yet happen"]
     :superseded(id, took, by) => ["#{id} is superseded after {in_ms(took)}, by #{by}"]
     :searched(open, answer, waits) => explain(open, answer, waits, event.at)
+    :told(id, notice) => ["#{id} {notice_words(notice)}"]
+  }
+}
+
+fn notice_words(notice: Notice) -> Text {
+  match notice {
+    :altered(change) => "{change.effect.name} {change.home} at position {change.position}: "
+      + "{describe(change.before)} -> {describe(change.after)}"
   }
 }
 

@@ -35,7 +35,7 @@ pub fn Tally.add(edit self, event: Event) {
       @committed_waits += waits.count(wait => wait.fate is :committed)
       @discarded_waits += waits.count(wait => wait.fate is :discarded)
     }
-    :took(_) | :skipped(_) | :started(_, _) => {}
+    :took(_) | :skipped(_) | :started(_, _) | :told(_, _) => {}
   }
 }
 
