@@ -3,13 +3,11 @@ import ./cluster { NodeId }
 import ./journal { Change, Position, RequestId }
 import ./listing { Query }
 import ./report { Pending, Report }
-import ./search { Answer, Search }
+import ./search { Answer, Search, last_resort_after, search_retry_interval }
 import ./server { Packet, Reply, Request }
 import ./watch { Notice, Watch }
 
 const change_retry_interval = 50ms
-const search_retry_interval = 20ms
-const last_resort_after = 200ms
 
 pub data OpenChange { change: Change, started: Duration, retry_at: Duration }
 
@@ -141,9 +139,9 @@ pub fn Client.receive(edit self, from: NodeId, take reply: Reply, now: Duration)
       :superseded(open, by)
     }
     :report(id, report) => @hear(id, from, report, now)
-    :news(id, news) => {
+    :news(id, asked_at, news) => {
       edit watch = try @watches.get(id)
-      :watched(id, watch.hear(news).map(alteration => Notice.altered(alteration)))
+      :watched(id, watch.hear(from, asked_at, news).map(alteration => Notice.altered(alteration)))
     }
     :leading(_) => {
       @leader = from
@@ -191,7 +189,7 @@ pub spec fn Client.may_send(self, packet: Packet, now: Duration) -> Bool {
     :search(id, query, is_last_resort) => @searches.get(id) is some(open)
       and query == open.query
       and (is_overdue(open, now) or (to != @leader and not is_last_resort))
-    :watch(_) => false
+    :watch(_, _) => false
   }
 }
 

@@ -3,6 +3,9 @@ import ./cluster { NodeId, is_majority }
 import ./journal { Stamp }
 import ./report { Pending, Report, Snapshot }
 
+pub const search_retry_interval = 20ms
+pub const last_resort_after = 200ms
+
 // A change is settled once its position is committed, whether to it or to another entry. It's also
 // settled once a later term has committed anything, because terms never go down along a log.
 // Without that, a search could wait forever on a fallen leader's change that's past the log's end.

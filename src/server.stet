@@ -16,16 +16,16 @@ const loyalty_span = shortest_election_timeout - heartbeat_interval
 pub type Request =
   | submit(Change)
   | search(id: RequestId, query: Query, is_last_resort: Bool)
-  | watch(question: Question)
+  | watch(question: Question, is_last_resort: Bool)
 
 // A watch asks what has changed after its position.
-pub data Question { id: RequestId, query: Query, since: Position }
+pub data Question { id: RequestId, query: Query, since: Position, asked_at: Duration }
 
 pub type Reply =
   | done(id: RequestId, position: Position)
   | superseded(id: RequestId, by: RequestId)
   | report(id: RequestId, report: Report)
-  | news(id: RequestId, news: News)
+  | news(id: RequestId, asked_at: Duration, news: News)
   | leading(id: RequestId)  // the leader declines a search or a watch
 
 pub type Packet =
@@ -224,9 +224,9 @@ pub fn Server.serve(edit self, request: Request) -> Reply? {
       if @node.is_leader() and not is_last_resort { return :leading(id) }
       :report(id, report_on(@node.journal, query))
     }
-    :watch(question) => {
-      if @node.is_leader() { return :leading(question.id) }
-      :news(question.id, news_in(@node.journal, question.query, question.since))
+    :watch(question, is_last_resort) => {
+      if @node.is_leader() and not is_last_resort { return :leading(question.id) }
+      :news(question.id, question.asked_at, news_in(@node.journal, question.query, question.since))
     }
   }
 }

@@ -54,13 +54,14 @@ test "the leader reports on a search only as a last resort" {
   expect servers[(leader + 1) % 3].serve(:search(1, Query {}, false)) is some(:report(1, _))
 }
 
-test "the leader declines a watch" {
+test "the leader answers a watch only as a last resort" {
   var servers = servers_of(1)
   _ = run_between(edit servers, 0, 400)
   leader = leader_of(servers)
-  question = Question { id: 1, query: Query {}, since: 0 }
-  expect servers[leader].serve(:watch(question)) == :leading(1)
-  expect servers[(leader + 1) % 3].serve(:watch(question)) is some(:news(1, _))
+  question = Question { id: 1, query: Query {}, since: 0, asked_at: 7ms }
+  expect servers[leader].serve(:watch(question, false)) == :leading(1)
+  expect servers[leader].serve(:watch(question, true)) is some(:news(1, _, _))
+  expect servers[(leader + 1) % 3].serve(:watch(question, false)) is some(:news(1, _, _))
 }
 
 // How many milliseconds the server waits before it polls, if it hears nothing.

@@ -202,7 +202,7 @@ fn Simulation.deliver(edit self, take packet: Packet) {
     :request(to, request) => {
       if @is_down[to] { return }
       reply = @servers[to].serve(request) else return
-      if reply is :report(_, _) | :news(_, _) {
+      if reply is :report(_, _) | :news(_, _, _) {
         if @servers[to].node.is_leader() {
           @load.leader_reports += 1
         } else {

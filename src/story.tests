@@ -66,3 +66,21 @@ test "a watch with no first answer is over" (seed: Int) {
   expect story.time_of("#1 has no answer") == story.time_of("#1 watch") + 100ms
   expect story.told_by(1) == [] and story.load == Load {}
 }
+
+test "a watch leaves the leader alone while enough followers answer" (seed: Int) {
+  trouble = each(
+    "watch; crash n5",
+    "watch; slow n5 2s",
+    "watch; slow n2 90ms; slow n3 90ms",
+    "watch; isolate n1",
+    "watch; isolate n2 n3",
+    "watch; delay notices 9s; list elm 5 Riverside",
+    "nodes 3; watch; elect n2",
+  )
+  expect story_of(seed, "{trouble}; wait 3s").load.leader_reports == 0
+}
+
+test "a watch falls back on the leader when too few followers answer" (seed: Int) {
+  story = story_of(seed, "watch; slow n2 9s; slow n3 9s; delay notices 9s; list elm 5 Old; wait 1s")
+  expect story.told_by(1)[0].starts_with("gains elm") and 0 < story.load.leader_reports <= 5
+}

@@ -22,9 +22,16 @@ fn recipients(packets: [Packet]) -> List<Int> {
   packets.filter_map(packet => if packet is :request(to, _) { Int(to) } else { none })
 }
 
+// These nodes have applied the whole log.
+fn Watch.hear_all(edit self, nodes: [NodeId], asked_at: Duration) {
+  for node in nodes {
+    _ = @hear(node, asked_at, news_in(journal_of(log, log.size), cheap, 1))
+  }
+}
+
 // Hears a node that has applied so much of the log, and returns the positions that are told.
 fn Watch.hear_up_to(edit self, applied: Position) -> List<Int> {
-  @hear(news_in(journal_of(log, applied), cheap, 1)).map(alteration => alteration.position)
+  @hear(1, 0ms, news_in(journal_of(log, applied), cheap, 1)).map(alteration => alteration.position)
 }
 
 test "late, repeated and overlapping news tells each change once, and takes nothing back" {
@@ -40,5 +47,30 @@ test "a watch asks the followers every 120ms, for what follows its position" {
   expect watch.ask(2, 119ms) == []
   expect recipients(watch.ask(2, 120ms)) == [0, 1, 3, 4]
   _ = watch.hear_up_to(3)
-  expect watch.ask(2, 240ms)[0] is :request(0, :watch(Question { since: 3, .. }))
+  expect watch.ask(2, 240ms)[0] is :request(0, :watch(Question { since: 3, .. }, false))
+}
+
+test "a round that has its majority isn't retried" {
+  var watch = new_watch()
+  _ = watch.ask(0, 120ms)
+  watch.hear_all([1, 2, 3], 120ms)
+  expect watch.ask(0, 239ms) == []
+  expect recipients(watch.ask(0, 240ms)) == [1, 2, 3, 4]
+}
+
+test "a round with no majority asks the silent followers again, and only at last the leader" {
+  var watch = new_watch()
+  _ = watch.ask(0, 120ms)
+  watch.hear_all([1, 2, 2], 120ms)
+  watch.hear_all([3], 119ms)  // This answers an earlier round.
+  expect watch.ask(0, 139ms) == []
+  expect recipients(watch.ask(0, 140ms)) == [3, 4]
+  expect recipients(watch.ask(0, 240ms)) == [1, 2, 3, 4]
+  expect recipients(watch.ask(0, 300ms)) == [3, 4]
+  last_resort = watch.ask(0, 320ms)
+  expect recipients(last_resort) == [0, 3, 4] and last_resort[0] is :request(_, :watch(_, true))
+
+  // The next round gives the followers another chance.
+  watch.hear_all([0], 320ms)
+  expect recipients(watch.ask(0, 360ms)) == [1, 2, 3, 4]
 }
