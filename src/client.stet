@@ -252,6 +252,16 @@ pub fn Client.ask_for_news(edit self, now: Duration) -> List<Packet> {
   packets
 }
 
+// Has each watch say whether it has fallen into doubt, or is sure again.
+pub fn Client.review_watches(edit self, now: Duration) -> List<Outcome> {
+  var outcomes = List<Outcome>()
+  for id, edit watch in @watches {
+    if watch.review(now) is some(notice) { outcomes.push(:watched(id, [notice])) }
+  }
+
+  outcomes
+}
+
 // Ends the requests that have been open for too long. A search never falls back on an old answer.
 pub fn Client.give_up(edit self, now: Duration) -> List<Outcome> {
   claim every outcome in result { outcome is :changed(_, none) | :searched(_, none) }

@@ -181,6 +181,8 @@ fn Simulation.advance(edit self) {
   @observe()
   abandoned = @client.give_up(@now)
   for outcome in take abandoned { @finish(outcome) }
+  reviews = @client.review_watches(@now)
+  for outcome in take reviews { @finish(outcome) }
   retries = @client.retry(@now)
   @send(retries)
   questions = @client.ask_for_news(@now)

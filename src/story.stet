@@ -36,6 +36,8 @@ fn notice_words(notice: Notice) -> Text {
   match notice {
     :altered(change) => "{change.effect.name} {change.home} at position {change.position}: "
       + "{describe(change.before)} -> {describe(change.after)}"
+    :in_doubt => "is in doubt"
+    :sure_again => "is sure again"
   }
 }
 

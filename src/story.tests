@@ -84,3 +84,70 @@ test "a watch falls back on the leader when too few followers answer" (seed: Int
   story = story_of(seed, "watch; slow n2 9s; slow n3 9s; delay notices 9s; list elm 5 Old; wait 1s")
   expect story.told_by(1)[0].starts_with("gains elm") and 0 < story.load.leader_reports <= 5
 }
+
+test "only the watch that a delayed change affects is in doubt, until it has told that change" {
+  story = story_of(
+    each(1..=100),
+    "list elm 5 Riverside; watch in Riverside; watch in Hilltop; delay notices 3s; withdraw elm; "
+      + "wait 5s",
+  )
+  expect story.told_by(2) == [
+    "is in doubt",
+    "loses elm at position 3: $5 in Riverside -> off the market",
+    "is sure again",
+  ]
+  expect story.time_of("#2 is in doubt") - story.time_of("#4 is done") <= 1s
+  expect story.told_by(3) == [] and story.load.leader_reports == 0
+}
+
+const outage = "watch; crash n3; crash n4; crash n5; wait 10s"
+
+test "a watch is in doubt for as long as it has no majority" {
+  story = story_of(each(1..=100), "{outage}; restart; list elm 5 Riverside; wait 2s")
+  gain = "gains elm at position 2: off the market -> $5 in Riverside"
+
+  // If the restarted nodes first reply while the listing is pending, it has to be told first.
+  expect story.told_by(1).sorted() == [gain, "is in doubt", "is sure again"]
+  expect story.time_of("#1 is in doubt") - story.time_of("crash n5") <= 1s
+  expect 0s < story.time_of("#1 is sure again") - story.time_of("restart") <= 150ms
+}
+
+test "with nothing pending, a watch is sure again within 30ms of a majority's return" (seed: Int) {
+  story = story_of(seed, "{outage}; restart; wait 1s")
+  expect story.time_of("#1 is sure again") - story.time_of("restart") <= 30ms
+}
+
+test "a watch that needs the leader for its majority is never in doubt" {
+  story =
+    story_of(each(1..=100), "nodes 3; crash n3; watch; wait 10s; list elm 5 Riverside; wait 1s")
+  expect story.told_by(1) == ["gains elm at position 2: off the market -> $5 in Riverside"]
+}
+
+test "a sure watch stays sure while a majority is healthy and nothing relevant is pending" (
+  seed: Int,
+) {
+  trouble = each(
+    "crash n1",
+    "crash n1; crash n2",
+    "crash n4; crash n5",
+    "slow n4 700ms; slow n5 700ms",
+    "isolate n1 n2; wait 1s; crash n2",
+    "elect n3; crash n4; crash n5",
+    "delay commits 9s; list elm 5 Riverside &",
+    "delay notices 9s; list elm 5 Riverside",
+  )
+  expect story_of(seed, "watch in Hilltop; {trouble}; wait 4s").told_by(1) == []
+}
+
+test "a steady stream of changes that each settle in time leaves a watch sure" (seed: Int) {
+  stream = List.filled_by(40, price => "list elm {price} Riverside; wait 60ms").join("; ")
+  told = story_of(seed, "watch; delay notices 600ms; {stream}; wait 1s").told_by(1)
+  expect told.size == 40 and not told.has("is in doubt")
+}
+
+test "a first answer that took over a second is in doubt from the start" (seed: Int) {
+  story = story_of(seed, "delay notices 2s; list elm 5 Riverside; watch; wait 1s")
+  expect story.told_by(2) == ["is in doubt", "is sure again"]
+  expect story.time_of("#2 is in doubt") == story.time_of("#2 is answered")
+  expect story.time_of("#2 is sure again") - story.time_of("#2 is answered") <= 10ms
+}

@@ -1,17 +1,19 @@
-// The client's rule for a watch that has had its first answer: whom to ask, and what to tell.
+// The client's rule for a watch that has had its first answer: whom to ask, what to tell, and when
+// to doubt.
 import ./cluster { NodeId, is_majority }
 import ./journal { RequestId, Stamp }
 import ./listing { Catalog, Query }
 import ./news { Alteration, News }
 import ./report { Snapshot }
-import ./search { last_resort_after, search_retry_interval }
+import ./search { is_settled, last_resort_after, search_retry_interval }
 import ./server { Packet, Question }
 
 // A change is told within 150ms, and four followers make fewer than 40 reports a second.
 const round_interval = 120ms
+const doubt_after = 1s
 
 // A line that a watch tells after its first answer.
-pub type Notice = altered(Alteration)
+pub type Notice = altered(Alteration) | in_doubt | sure_again
 
 // A reply to a later round counts toward this one too.
 data Round { started: Duration, repliers: Set<NodeId> = Set() }
@@ -22,12 +24,17 @@ pub type Watch {
   // What it has told adds up to these homes, which are the results at this committed entry.
   pub readonly stamp: Stamp,
   pub readonly homes: Catalog,
-  node_count: Size,
+  // By node, a time by which it had no relevant change that the watch doesn't now reflect.
+  confirmed: List<Duration>,
+  // Replies that will confirm such a time, once this node's pending change is settled.
+  held: Map<(NodeId, Stamp), Duration> = Map(),
+  pub readonly is_in_doubt: Bool = false,
   round_at: Duration,
   retry_at: Duration = 0s,
   unanswered: Round? = none,  // a round that has had no majority yet
 }
 
+// However long the first answer took, it may miss what was committed after the watch started.
 pub fn Watch.new(
   id: RequestId,
   query: Query,
@@ -40,7 +47,7 @@ pub fn Watch.new(
     query,
     stamp: answer.stamp,
     homes: answer.homes,
-    node_count,
+    confirmed: List.filled(node_count, started),
     round_at: started + round_interval,
   }
 }
@@ -60,7 +67,7 @@ pub fn Watch.ask(edit self, leader: NodeId, now: Duration) -> List<Packet> {
   is_last_resort = now - round.started >= last_resort_after
   question = Question { id: @id, query: @query, since: @stamp.position, asked_at: now }
   var packets = List<Packet>()
-  for node in 0..@node_count {
+  for node in 0..@confirmed.size {
     if (is_last_resort or node != leader) and (is_new_round or not round.repliers.has(node)) {
       packets.push(:request(node, :watch(question, is_last_resort)))
     }
@@ -74,10 +81,32 @@ pub fn Watch.ask(edit self, leader: NodeId, now: Duration) -> List<Packet> {
 pub fn Watch.hear(edit self, from: NodeId, asked_at: Duration, news: News) -> List<Alteration> {
   if edit @unanswered is some(round) and asked_at >= round.started {
     round.repliers.add(from)
-    if is_majority(round.repliers.size, @node_count) { @unanswered = none }
+    if is_majority(round.repliers.size, @confirmed.size) { @unanswered = none }
   }
 
-  @catch_up(news)
+  untold = @catch_up(news)
+  if news.awaited is some(change) {
+    edit latest = @held.get_or_insert((from, change), asked_at)
+    latest = max(latest, asked_at)
+  } else {
+    @confirmed[from] = max(@confirmed[from], asked_at)
+  }
+
+  @release_settled()
+  untold
+}
+
+// A committed change is on a majority, and so on one of any majority that has confirmed a later
+// time.
+pub fn Watch.reflects_commits_until(self, time: Duration) -> Bool {
+  is_majority(@confirmed.count(confirmed => confirmed > time), @confirmed.size)
+}
+
+// Returns what the watch has to say about itself, if anything.
+pub fn Watch.review(edit self, now: Duration) -> Notice? {
+  is_in_doubt = not @reflects_commits_until(now - doubt_after)
+  if replace(edit @is_in_doubt, is_in_doubt) == is_in_doubt { return none }
+  if is_in_doubt { :in_doubt } else { :sure_again }
 }
 
 fn Watch.catch_up(edit self, news: News) -> List<Alteration> {
@@ -93,4 +122,13 @@ fn Watch.catch_up(edit self, news: News) -> List<Alteration> {
 
   @stamp = news.stamp
   untold
+}
+
+// Each reply waits only for its own changes, so a steady stream of new ones can't starve the watch.
+fn Watch.release_settled(edit self) {
+  for (node, change), asked_at in @held {
+    if is_settled(change, @stamp) { @confirmed[node] = max(@confirmed[node], asked_at) }
+  }
+
+  @held.retain(((_, change), _) => not is_settled(change, @stamp))
 }

@@ -74,3 +74,31 @@ test "a round with no majority asks the silent followers again, and only at last
   watch.hear_all([0], 320ms)
   expect recipients(watch.ask(0, 360ms)) == [1, 2, 3, 4]
 }
+
+test "a watch is in doubt, once, 1s after the last question that a majority confirmed" {
+  var watch = new_watch()
+  expect watch.review(999ms) is none
+  watch.hear_all([1, 2], 500ms)
+  expect watch.review(1000ms) == :in_doubt and watch.review(1001ms) is none
+  watch.hear_all([3], 700ms)
+  watch.hear_all([1], 100ms)  // A late reply takes nothing back.
+  expect watch.review(1002ms) == :sure_again and watch.review(1499ms) is none
+  expect watch.review(1500ms) == :in_doubt
+}
+
+test "a reply confirms nothing until its relevant changes are settled" {
+  var watch = new_watch()
+  pending = news_in(journal_of(log, 1), cheap, 1)
+  for node in [1, 2, 3] {
+    for asked_at in [500ms, 400ms] { _ = watch.hear(node, asked_at, pending) }
+  }
+
+  _ = watch.hear_up_to(3)
+  expect not watch.reflects_commits_until(0ms)
+
+  // They're either committed, or discarded by a later leader.
+  settled = each(journal_of(log, 4), journal_of(log[..3] + [Entry { term: 2 }], 4))
+  _ = watch.hear(4, 0ms, news_in(settled, cheap, 1))
+  expect watch.reflects_commits_until(499ms) and not watch.reflects_commits_until(500ms)
+  expect watch.held.is_empty()
+}
