@@ -20,6 +20,7 @@ pub data OpenSearch {
   quorum: Quorum? = none,
   has_asked_leader: Bool = false,
   is_watch: Bool = false,  // its answer is a watch's first
+  unwatched_at: Duration? = none,
 }
 
 // When a majority had replied, and what was then left to wait for.
@@ -55,9 +56,16 @@ pub fn Client.new(node_count: Size, patience: Duration) -> Client {
   Client { node_count, patience }
 }
 
-pub fn Client.is_open(self, id: RequestId) -> Bool { @changes.has(id) or @searches.has(id) }
+// A watch counts only until its first answer, and while it's ending.
+pub fn Client.is_open(self, id: RequestId) -> Bool {
+  @changes.has(id) or @searches.has(id) or @watches.get(id)?.unwatched_at is not none
+}
 
-pub fn Client.is_idle(self) -> Bool { @changes.is_empty() and @searches.is_empty() }
+pub fn Client.is_idle(self) -> Bool {
+  @changes.is_empty()
+    and @searches.is_empty()
+    and @watches.all((_, watch) => watch.unwatched_at is none)
+}
 
 // The id has to be new, or the leader would take the change for a repeat of an earlier one.
 pub fn Client.start_change(edit self, change: Change, now: Duration) -> List<Packet> {
@@ -93,6 +101,21 @@ pub fn Client.start_search(
   followers = @followers()
   majority = List.filled_by(@node_count / 2 + 1, at => followers[(id + at) % followers.size])
   to_each(majority, :search(id, query, false))
+}
+
+// Begins to end a watch. Returns false if it's already over or ending.
+pub fn Client.unwatch(edit self, id: RequestId, now: Duration) -> Bool {
+  if edit @searches.get(id) is some(open) and open.is_watch and open.unwatched_at is none {
+    open.unwatched_at = now
+    return true
+  }
+
+  if edit @watches.get(id) is some(watch) and watch.unwatched_at is none {
+    watch.unwatch(now)
+    return true
+  }
+
+  false
 }
 
 // The report counts toward a majority if there was none, and can end the wait.
@@ -252,11 +275,16 @@ pub fn Client.ask_for_news(edit self, now: Duration) -> List<Packet> {
   packets
 }
 
-// Has each watch say whether it has fallen into doubt, or is sure again.
+// Has each watch say whether it has fallen into doubt, is sure again, or has ended.
 pub fn Client.review_watches(edit self, now: Duration) -> List<Outcome> {
   var outcomes = List<Outcome>()
   for id, edit watch in @watches {
     if watch.review(now) is some(notice) { outcomes.push(:watched(id, [notice])) }
+    if watch.ending(@patience, now) is some(notice) { outcomes.push(:watched(id, [notice])) }
+  }
+
+  if not outcomes.is_empty() {
+    @watches.retain((_, watch) => watch.ending(@patience, now) is none)
   }
 
   outcomes
@@ -305,7 +333,9 @@ fn Client.hear(
   answer = try open.search.answer()
   finished = @searches.swap_remove(id) else panic("the search was open")
   if finished.is_watch {
-    @watches[id] = Watch(id, finished.query, answer.snapshot, @node_count, finished.started)
+    var watch = Watch(id, finished.query, answer.snapshot, @node_count, finished.started)
+    if finished.unwatched_at is some(at) { watch.unwatch(at) }
+    @watches[id] = watch
   }
 
   :searched(finished, answer)

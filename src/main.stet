@@ -48,8 +48,10 @@ Stress is cli.Cli
 
 type Failure = broken_rule(Text) | bad_input(Text)
 
-// The audit's violations reach this module as failures of these two.
-spec fn no_rule_was_broken() -> Bool { Simulation.new never failed and Simulation.run never failed }
+// The audit's violations reach this module as failures of these three.
+spec fn no_rule_was_broken() -> Bool {
+  Simulation.new never failed and Simulation.run never failed and Simulation.conclude never failed
+}
 
 fn main() -> u8 {
   // A rule that the audit finds broken ends the command with 1, or with 3 if output was lost too.
@@ -122,9 +124,14 @@ fn play<E>(
   claim if succeeds { no_rule_was_broken() }
 
   var simulation = Simulation(script.node_count, seed, patience)
-  for step in script.steps + [:wait_for_requests] {
+  for at in 0..=script.steps.size {
     var broken: Violation? = none
-    simulation.run(step) catch violation { broken = violation }
+    {
+      if script.steps.get(at) is some(step) { simulation.run(step) } else { simulation.conclude() }
+    } catch violation {
+      broken = violation
+    }
+
     for event in simulation.take_events() {
       tally.add(event)
       show(event)

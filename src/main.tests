@@ -121,6 +121,20 @@ test "bad input is refused before anything runs" with scenarios {
   })
 }
 
+test "a bad `watch` or `unwatch` is refused, with its line" with scenarios {
+  (script, line) = each(
+    ("search\nunwatch 1", 2),
+    ("unwatch 1\nwatch", 1),
+    ("watch\nunwatch", 2),
+    ("watch 5..4", 1),
+  )
+  with_tool(() => {
+    refusal = run_command("run", input: script)
+    expect refusal.exit_code == 2 and refusal.stdout == ""
+    expect refusal.stderr.starts_with("listings: line {line}: ")
+  })
+}
+
 test "a stress run can be replayed by invent and run" with scenarios {
   with_tool(() => {
     totals = run_command("stress --runs 1 --nodes 3 --steps 40")

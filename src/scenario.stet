@@ -1,5 +1,6 @@
 // The script that drives a simulation, with one step on each line. README.md describes the steps.
 import ./cluster { NodeId }
+import ./journal { RequestId }
 import ./listing { Home, Listing, Price, Query }
 import ./network { Fault, Percent, Span }
 
@@ -15,6 +16,7 @@ pub type Target = node(NodeId) | leader | follower
 
 pub type Step =
   | request(errand: Errand, in_background: Bool)
+  | unwatch(id: RequestId, in_background: Bool)
   | wait(Span)
   | wait_for_requests
   | inject(Fault)
@@ -27,29 +29,37 @@ pub type Step =
 
 pub table Problem | message: Str {
   bad_text        | "the line isn't printable UTF-8"
-  unknown_step    | "unknown step. The steps are list, withdraw, search, watch, wait, delay, jitter, lose, duplicate, slow, isolate, heal, crash, restart and elect"
+  unknown_step    | "unknown step. The steps are list, withdraw, search, watch, unwatch, wait, delay, jitter, lose, duplicate, slow, isolate, heal, crash, restart and elect"
   bad_words       | "this step has missing or extra words"
   bad_price       | "expected a price in whole dollars, such as 450000"
   bad_range       | "expected a price range such as 300000..500000, with the lower price first"
   bad_span        | "expected a time such as 200ms or 2s"
   bad_percent     | "expected a percentage from 0% to 100%"
   bad_target      | "expected leader, follower, or a node of this cluster, such as n1"
+  bad_watch       | "expected the request number of an earlier watch"
   bad_node_count  | "expected a number of nodes from 3 to 99"
   late_node_count | "`nodes` has to come before the first step"
 }
 
 pub data BadLine { number: Int, problem: Problem }
 
-pub fn parse(script: [u8]) -> Scenario {
-  var scenario = Scenario {}
-  for index, line in script.split('\n').list() {
-    scenario.add_line(line) catch problem { fail BadLine { number: index + 1, problem } }
-  }
-
-  scenario
+// Requests are numbered from 1, in the order of their steps.
+type Parser {
+  scenario: Scenario = Scenario {},
+  request_count: RequestId = 0,
+  watches: Set<RequestId> = Set(),
 }
 
-fn Scenario.add_line(edit self, line: [u8]) {
+pub fn parse(script: [u8]) -> Scenario {
+  var parser = Parser {}
+  for index, line in script.split('\n').list() {
+    parser.add_line(line) catch problem { fail BadLine { number: index + 1, problem } }
+  }
+
+  parser.scenario
+}
+
+fn Parser.add_line(edit self, line: [u8]) {
   text = line.utf8() else fail Problem.bad_text
   all_words = text.words().list()
   words = all_words[..all_words.find_where(word => word.starts_with("#")) else all_words.size]
@@ -57,13 +67,23 @@ fn Scenario.add_line(edit self, line: [u8]) {
   match words {
     [] => {}
     ["nodes", ..] => {
-      if not @steps.is_empty() { fail Problem.late_node_count }
+      if not @scenario.steps.is_empty() { fail Problem.late_node_count }
       [_, count] = words else fail Problem.bad_words
-      @node_count = NodeCount.of(whole_number(count) else fail Problem.bad_node_count)
+      @scenario.node_count = NodeCount.of(whole_number(count) else fail Problem.bad_node_count)
         else fail Problem.bad_node_count
     }
-    else => @steps.push(parse_step(words, @node_count))
+    else => @add_step(parse_step(words, @scenario.node_count))
   }
+}
+
+fn Parser.add_step(edit self, take step: Step) {
+  if step is :unwatch(id, _) and not @watches.has(id) { fail Problem.bad_watch }
+  if step is :request(errand, _) {
+    @request_count += 1
+    if errand is :watch(_) { @watches.add(@request_count) }
+  }
+
+  @scenario.steps.push(step)
 }
 
 fn parse_step(words: [Str], node_count: NodeCount) -> Step {
@@ -72,6 +92,12 @@ fn parse_step(words: [Str], node_count: NodeCount) -> Step {
   errand = line.trim_suffix("&").words().list()
   if errand is ["list" | "withdraw" | "search" | "watch", ..] {
     return :request(parse_errand(errand), line.ends_with("&"))
+  }
+
+  if errand is ["unwatch", ..] {
+    [_, number] = errand else fail Problem.bad_words
+    id = RequestId.of(whole_number(number) else fail Problem.bad_watch) else fail Problem.bad_watch
+    return :unwatch(id, line.ends_with("&"))
   }
 
   match words {
@@ -162,6 +188,7 @@ pub fn Scenario.script(self) -> Text {
 pub fn Step.line(self) -> Text {
   match self {
     :request(errand, in_background) => errand.line() + if in_background { " &" } else { "" }
+    :unwatch(id, in_background) => "unwatch {id}" + if in_background { " &" } else { "" }
     :wait(span) => "wait {span.ms()}ms"
     :wait_for_requests => "wait"
     :inject(:delay_commits(span)) => "delay commits {span.ms()}ms"

@@ -9,6 +9,8 @@ const every_step = """
   search in Riverside
   watch
   watch ..500000 in Old Town &
+  unwatch 9
+  unwatch 8 &
   wait
   wait 50ms
   delay commits 200ms
@@ -57,6 +59,13 @@ test problem_in {
   "search in"                              => :bad_words
   "watch in"                               => :bad_words
   "watch 5..4"                             => :bad_range
+  "watch\nunwatch"                         => :bad_words
+  "watch\nunwatch 1 1"                     => :bad_words
+  "watch\nunwatch one"                     => :bad_watch
+  "watch\nunwatch 9223372036854775807"     => :bad_watch
+  "search\nunwatch 1"                      => :bad_watch
+  "unwatch 1\nwatch"                       => :bad_watch
+  "watch\nunwatch 1\nwatch\nunwatch 3"     => :bad_watch
   "heal &"                                 => :bad_words
   "list elm -5 Riverside"                  => :bad_price
   "list elm 9223372036854775808 Riverside" => :bad_price

@@ -15,8 +15,8 @@ import ./watch { Notice }
 pub data Event { at: Duration, what: Happening }
 
 pub type Happening =
-  | took(Step)     // with each role replaced by its node
-  | skipped(Step)  // no running node fits its target
+  | took(Step)     // with each role replaced by its node, and without its `&`
+  | skipped(Step)  // no running node fits its target, or its watch is over or ending
   | elected(NodeId, Term)
   | started(RequestId, Errand)
   | changed(id: RequestId, took: Duration, position: Position?)
@@ -78,6 +78,11 @@ pub fn Simulation.run(edit self, step: Step) fails Violation {
       id = @start(errand)
       while not in_background and @client.is_open(id) { @advance() }
     }
+    :unwatch(id, in_background) => {
+      if not @client.unwatch(id, @now) { return @note(:skipped(:unwatch(id, false))) }
+      @note(:took(:unwatch(id, false)))
+      while not in_background and @client.is_open(id) { @advance() }
+    }
     :wait(span) => {
       end = @now + span
       while @now < end { @advance() }
@@ -120,6 +125,15 @@ pub fn Simulation.run(edit self, step: Step) fails Violation {
       @note(:took(:elect(:node(id))))
     }
   }
+}
+
+// After the last step, the open requests end, and then all of the remaining watches do.
+pub fn Simulation.conclude(edit self) fails Violation {
+  claim if succeeds { audit_has_passed() }
+
+  @run(:wait_for_requests)
+  for id in @client.watches.keys() { _ = @client.unwatch(id, @now) }
+  @run(:wait_for_requests)
 }
 
 // A leader that's cut off may not know that it was replaced, so the one with the latest term

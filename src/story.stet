@@ -19,6 +19,7 @@ pub fn tell(event: Event) -> Text {
 fn lines_of(event: Event) -> List<Text> {
   match event.what {
     :took(step) => [step.line()]
+    :skipped(:unwatch(id, _)) => ["unwatch {id}: skipped, as that watch is already over or ending"]
     :skipped(step) => ["{step.line()}: skipped, as no such node is running"]
     :elected(id, term) => ["{node_name(id)} leads term {term}"]
     :started(id, errand) => ["#{id} {errand.line()}"]
@@ -38,6 +39,9 @@ fn notice_words(notice: Notice) -> Text {
       + "{describe(change.before)} -> {describe(change.after)}"
     :in_doubt => "is in doubt"
     :sure_again => "is sure again"
+    :ended(none) => "ends in doubt"
+    :ended(some(0)) => "ends with no homes"
+    :ended(some(count)) => "ends with {count.with_noun("home", "homes")}"
   }
 }
 

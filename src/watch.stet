@@ -13,7 +13,11 @@ const round_interval = 120ms
 const doubt_after = 1s
 
 // A line that a watch tells after its first answer.
-pub type Notice = altered(Alteration) | in_doubt | sure_again
+pub type Notice =
+  | altered(Alteration)
+  | in_doubt
+  | sure_again
+  | ended(home_count: Size?)  // It's none if the watch ends in doubt.
 
 // A reply to a later round counts toward this one too.
 data Round { started: Duration, repliers: Set<NodeId> = Set() }
@@ -29,6 +33,7 @@ pub type Watch {
   // Replies that will confirm such a time, once this node's pending change is settled.
   held: Map<(NodeId, Stamp), Duration> = Map(),
   pub readonly is_in_doubt: Bool = false,
+  pub readonly unwatched_at: Duration? = none,
   round_at: Duration,
   retry_at: Duration = 0s,
   unanswered: Round? = none,  // a round that has had no majority yet
@@ -52,12 +57,18 @@ pub fn Watch.new(
   }
 }
 
+// The watch begins to end. Only questions after this can make it sure, so it asks at once.
+pub fn Watch.unwatch(edit self, now: Duration) {
+  @unwatched_at = now
+  @round_at = now
+}
+
 // A round asks every follower. Until it has a majority, it's retried like a search, but only on the
 // nodes that are silent.
 pub fn Watch.ask(edit self, leader: NodeId, now: Duration) -> List<Packet> {
   is_new_round = now >= @round_at
   if is_new_round {
-    @round_at = now + round_interval
+    @round_at = now + if @unwatched_at is none { round_interval } else { search_retry_interval }
     if @unanswered is none { @unanswered = Round { started: now } }
   }
 
@@ -102,7 +113,14 @@ pub fn Watch.reflects_commits_until(self, time: Duration) -> Bool {
   is_majority(@confirmed.count(confirmed => confirmed > time), @confirmed.size)
 }
 
-// Returns what the watch has to say about itself, if anything.
+// Returns the watch's last line, once that's due.
+pub fn Watch.ending(self, patience: Duration, now: Duration) -> Notice? {
+  unwatched_at = try @unwatched_at
+  if @reflects_commits_until(unwatched_at) { return :ended(@homes.size) }
+  if now - unwatched_at >= patience { :ended(none) } else { none }
+}
+
+// Returns a line if the watch has fallen into doubt, or is sure again.
 pub fn Watch.review(edit self, now: Duration) -> Notice? {
   is_in_doubt = not @reflects_commits_until(now - doubt_after)
   if replace(edit @is_in_doubt, is_in_doubt) == is_in_doubt { return none }
