@@ -36,6 +36,7 @@ test "requests that can't finish are explained" with scenarios {
     Waited for: 0 committed, 0 discarded
     Reports: 0 from followers, 40 from leaders
     Changes: 0 done, 0 superseded, 1 unconfirmed
+    Watches: 0 opened, 0 changes told, 0 times in doubt
     Leaders elected: 1
     The audit found no broken rule.
 
@@ -121,6 +122,33 @@ test "bad input is refused before anything runs" with scenarios {
   })
 }
 
+test "a watch's first answer is a search's, in the story and in the totals" with scenarios {
+  script = "list elm 5 Old\ndelay notices 300ms\nlist oak 7 Old\nsearch ..7 in Old &\nwait\nheal\n"
+  with_tool(() => {
+    searched = run_command("run", input: script).stdout
+    watched = run_command("run", input: script.replace("search", "watch")).stdout
+    explanation = searched.cut_text("ms  heal").0.replace("#3 search", "#3 watch")
+    expect explanation.contains("It waited") and watched.starts_with(explanation)
+    expect watched.contains("\nSearches: 0 didn't wait (0 despite unrelated changes), 1 waited")
+  })
+}
+
+test "the totals count watches, their changes and their doubts, but not endings" with scenarios {
+  (script, totals) = each(
+    (
+      "list elm 500 Riverside; watch ..600 in Riverside; list oak 380 Riverside; "
+        + "list oak 350 Riverside; list oak 350 Riverside; list pine 900 Hilltop; "
+        + "list elm 700 Riverside; withdraw oak",
+      "1 opened, 4 changes told, 0 times in doubt",
+    ),
+    ("watch; watch; lose 100%; watch", "3 opened, 0 changes told, 2 times in doubt"),
+  )
+  with_tool(() => {
+    run = run_command("run", input: script.replace("; ", "\n"))
+    expect run.exit_code == 0 and run.stdout.contains(" unconfirmed\nWatches: {totals}\n")
+  })
+}
+
 test "a bad `watch` or `unwatch` is refused, with its line" with scenarios {
   (script, line) = each(
     ("search\nunwatch 1", 2),
@@ -139,9 +167,9 @@ test "a stress run can be replayed by invent and run" with scenarios {
   with_tool(() => {
     totals = run_command("stress --runs 1 --nodes 3 --steps 40")
     script = run_command("invent --seed 1 --nodes 3 --steps 40").stdout
-    expect totals.exit_code == 0 and totals.stdout.lines().size == 6
-    expect run_command("run --seed 1", input: script).stdout.lines().last_items(6)[..5]
-      == totals.stdout.lines()[..5]
+    expect totals.exit_code == 0 and totals.stdout.lines().size == 7
+    expect run_command("run --seed 1", input: script).stdout.lines().last_items(7)[..6]
+      == totals.stdout.lines()[..6]
     expect run_command("stress --nodes 2").exit_code == 2
   })
 }
@@ -152,14 +180,14 @@ fn numbers_in(totals: [Str]) -> List<Int> {
 
 test "a stress run's totals are the sums of its runs" with scenarios {
   with_tool(() => {
-    var sums = List.filled(12, 0)
+    var sums = List.filled(15, 0)
     for seed in 1..=3 {
       script = run_command("invent --seed {seed} --nodes 3 --steps 40").stdout
       story = run_command("run --seed {seed}", input: script).stdout
-      for at, number in numbers_in(story.lines().last_items(6)) { sums[at] += number }
+      for at, number in numbers_in(story.lines().last_items(7)) { sums[at] += number }
     }
 
     totals = run_command("stress --runs 3 --nodes 3 --steps 40").stdout
-    expect numbers_in(totals.lines()[..5]) == sums
+    expect numbers_in(totals.lines()[..6]) == sums
   })
 }

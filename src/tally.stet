@@ -11,6 +11,9 @@ pub type Tally {
   done_changes: Size = 0,
   superseded_changes: Size = 0,
   unconfirmed_changes: Size = 0,
+  watches: Size = 0,
+  told_changes: Size = 0,
+  doubts: Size = 0,
   leaders: Size = 0,
   load: Load = Load {},
 }
@@ -35,7 +38,10 @@ pub fn Tally.add(edit self, event: Event) {
       @committed_waits += waits.count(wait => wait.fate is :committed)
       @discarded_waits += waits.count(wait => wait.fate is :discarded)
     }
-    :took(_) | :skipped(_) | :started(_, _) | :told(_, _) => {}
+    :started(_, :watch(_)) => @watches += 1
+    :told(_, :altered(_)) => @told_changes += 1
+    :told(_, :in_doubt) => @doubts += 1
+    :took(_) | :skipped(_) | :started(_, _) | :told(_, :sure_again | :ended(_)) => {}
   }
 }
 
@@ -50,6 +56,7 @@ pub fn Tally.summary(self) -> Text {
     Waited for: {@committed_waits} committed, {@discarded_waits} discarded
     Reports: {@load.follower_reports} from followers, {@load.leader_reports} from leaders
     Changes: {@done_changes} done, {@superseded_changes} superseded, {@unconfirmed_changes} unconfirmed
+    Watches: {@watches} opened, {@told_changes} changes told, {@doubts} times in doubt
     Leaders elected: {@leaders}
 
     """

@@ -35,5 +35,6 @@ Searches: 1 didn't wait (0 despite unrelated changes), 1 waited, 0 had no answer
 Waited for: 0 committed, 1 discarded
 Reports: 22 from followers, 0 from leaders
 Changes: 3 done, 0 superseded, 0 unconfirmed
+Watches: 0 opened, 0 changes told, 0 times in doubt
 Leaders elected: 2
 The audit found no broken rule.

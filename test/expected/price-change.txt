@@ -36,5 +36,6 @@ Searches: 1 didn't wait (1 despite unrelated changes), 2 waited, 0 had no answer
 Waited for: 2 committed, 0 discarded
 Reports: 46 from followers, 0 from leaders
 Changes: 3 done, 0 superseded, 0 unconfirmed
+Watches: 0 opened, 0 changes told, 0 times in doubt
 Leaders elected: 1
 The audit found no broken rule.

@@ -30,5 +30,6 @@ Searches: 1 didn't wait (1 despite unrelated changes), 1 waited, 0 had no answer
 Waited for: 1 committed, 0 discarded
 Reports: 34 from followers, 0 from leaders
 Changes: 4 done, 0 superseded, 0 unconfirmed
+Watches: 0 opened, 0 changes told, 0 times in doubt
 Leaders elected: 1
 The audit found no broken rule.
