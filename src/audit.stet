@@ -1,10 +1,12 @@
 // A referee that sees every node at once, and stops the simulation if a rule is broken. It works
-// out each search's answer again from the committed log, with none of the replicas' or the client's
-// rules, so that a mistake in those can't hide itself.
+// out each search's answer and each watch's lines again from the committed log, with none of the
+// replicas' or the client's rules, so that a mistake in those can't hide itself.
 import ./cluster { NodeId }
 import ./journal { Change, Entry, Journal, Position, RequestId, Stamp, Term }
 import ./listing { Catalog, Home, Listing, Query }
+import ./news { Alteration, Effect }
 import ./report { Snapshot }
+import ./watch { Notice }
 
 pub table Violation  | message: Str {
   two_leaders        | "two nodes led the same term"
@@ -17,11 +19,22 @@ pub table Violation  | message: Str {
   falsely_superseded | "a client was told that another change superseded its own, and that one didn't"
   uncommitted_read   | "an answer doesn't match the committed position that it names"
   stale_read         | "an answer misses a change that was committed before the search started"
+  wrong_line         | "a watch told something that isn't so"
+  missing_line       | "a watch left out a committed change to its results"
+  repeated_line      | "a watch told the same thing twice"
+  stale_watch        | "a watch that isn't in doubt misses a change that was committed 1s ago"
 }
 
 pub data View { journal: read Journal, leads: Term? }
 
 data Version { id: RequestId, position: Position, listing: Listing? }
+
+// A watch that has had its first answer, and hasn't ended.
+data Watched {
+  query: Query,
+  position: Position,  // no change up to here is still to be told
+  is_in_doubt: Bool = false,
+}
 
 pub type Audit {
   history: List<Entry> = [],  // every entry that any node has applied
@@ -29,6 +42,10 @@ pub type Audit {
   committed_homes: Map<RequestId, Home> = Map(),  // the home of each committed change
   leaders: Map<Term, NodeId> = Map(),
   checked: List<Position>,  // by node, how much of its log has been compared with the history
+  commit_times: List<Duration> = [],  // by entry of the history
+  watches: Map<RequestId, Watched> = Map(),
+  // For each watch that's ending, what was committed before that began.
+  owed: Map<RequestId, Position> = Map(),
 }
 
 pub fn Audit.new(node_count: Size) -> Audit { Audit { checked: List.filled(node_count, 0) } }
@@ -85,6 +102,84 @@ pub fn Audit.check_answer(self, query: Query, answer: Snapshot, committed_at_sta
   }
 }
 
+// Call this with a watch's first answer, once that has been checked.
+pub fn Audit.open_watch(edit self, id: RequestId, query: Query, position: Position) {
+  @watches[id] = Watched { query, position }
+}
+
+pub fn Audit.unwatch(edit self, id: RequestId) { @owed[id] = @history.size }
+
+pub fn Audit.check_notice(edit self, id: RequestId, notice: Notice) {
+  edit watch = @watches.get(id) else fail Violation.wrong_line
+  due = watch.next_due(@history, @versions)
+  match notice {
+    :altered(told) => {
+      if told != due {
+        if told != alteration_at(told.position, watch.query, @history, @versions) {
+          fail Violation.wrong_line
+        }
+
+        fail if told.position <= watch.position {
+          Violation.repeated_line
+        } else {
+          Violation.missing_line
+        }
+      }
+
+      watch.position = told.position
+    }
+    :in_doubt => if replace(edit watch.is_in_doubt, true) { fail Violation.repeated_line }
+    :sure_again => if not replace(edit watch.is_in_doubt, false) { fail Violation.repeated_line }
+    :ended(home_count) => {
+      ended = @watches.swap_remove(id) else panic("the watch was open")
+      owed = @owed.swap_remove(id) else fail Violation.wrong_line
+      count = home_count else return
+      if ended.position < owed { fail Violation.missing_line }
+      if count != @results(ended.query, ended.position).size { fail Violation.wrong_line }
+    }
+  }
+}
+
+// Call this each millisecond, once the watches have told all that they're going to.
+pub fn Audit.check_watches(edit self, now: Duration) {
+  @commit_times.grow_to(@history.size, now)
+  for _, edit watch in @watches {
+    if watch.is_in_doubt { continue }
+    due = watch.next_due(@history, @versions) else continue
+    if now - @commit_times[due.position - 1] >= 1s { fail Violation.stale_watch }
+  }
+}
+
+// Passes over the entries that there's nothing to tell of, and returns the next line's change.
+fn Watched.next_due(
+  edit self,
+  history: [Entry],
+  versions: Map<Home, List<Version>>,
+) -> Alteration? {
+  while @position < history.size {
+    if alteration_at(@position + 1, @query, history, versions) is some(due) { return due }
+    @position += 1
+  }
+
+  none
+}
+
+fn alteration_at(
+  position: Position,
+  query: Query,
+  history: [Entry],
+  versions: Map<Home, List<Version>>,
+) -> Alteration? {
+  change = try history.get(position - 1)?.change
+  of_home = versions[change.home]
+  before =
+    of_home[..of_home.partition_point(version => version.position < position)].last()?.listing
+  (was_shown, is_now_shown) = (is_shown(query, before), is_shown(query, change.listing))
+  if before == change.listing or not (was_shown or is_now_shown) { return none }
+  effect: Effect = if not was_shown { :gains } else if is_now_shown { :updates } else { :loses }
+  Alteration { effect, position, home: change.home, before, after: change.listing }
+}
+
 fn Audit.record(edit self, entry: Entry) {
   if @history.last() is some(previous) and previous.term > entry.term { fail Violation.term_fell }
   @history.push(entry)
@@ -100,11 +195,16 @@ fn Audit.results(self, query: Query, position: Position) -> Catalog {
   var homes = Map<Home, Listing>()
   for home, versions in @versions {
     version = versions.last_where(each => each.position <= position) else continue
-    listing = version.listing else continue
-    is_in_range = (query.lowest else 0) <= listing.price <= (query.highest else Int.max_value())
-    is_in_area = query.neighborhood is none or query.neighborhood == listing.neighborhood
-    if is_in_range and is_in_area { homes[home] = listing }
+    if is_shown(query, version.listing) and version.listing is some(listing) {
+      homes[home] = listing
+    }
   }
 
   homes
+}
+
+fn is_shown(query: Query, listing: Listing?) -> Bool {
+  listed = listing else return false
+  is_in_range = (query.lowest else 0) <= listed.price <= (query.highest else Int.max_value())
+  is_in_range and (query.neighborhood is none or query.neighborhood == listed.neighborhood)
 }

@@ -89,3 +89,104 @@ test "the audit compares every part of an answer, a receipt and an entry" {
     journal_of([Entry { term: 2 }], 1),
   ]) fails :logs_differ
 }
+
+// Watch 9 is of prices up to 500, and its first answer shows elm, at position 1.
+fn watching() -> Audit {
+  log = [
+    entry(1, "elm", riverside(400)),
+    entry(2, "oak", riverside(900)),
+    entry(3, "oak", riverside(300)),
+    entry(4, "elm", riverside(400)),
+    entry(5, "elm", riverside(450)),
+    entry(6, "elm", none),
+    entry(7, "oak", none),
+  ]
+  var audit = audit_of([journal_of(log, 6)])
+  audit.open_watch(9, Query { highest: 500 }, 1)
+  audit
+}
+
+const gain = Alteration {
+  effect: :gains,
+  position: 3,
+  home: "oak",
+  before: riverside(900),
+  after: riverside(300),
+}
+
+const update = Alteration {
+  effect: :updates,
+  position: 5,
+  home: "elm",
+  before: riverside(400),
+  after: riverside(450),
+}
+
+const loss = Alteration {
+  effect: :loses,
+  position: 6,
+  home: "elm",
+  before: riverside(450),
+  after: none,
+}
+
+fn Audit.hear(edit self, notices: [Notice]) {
+  for notice in notices { @check_notice(9, notice) }
+}
+
+test "the audit accepts a watch's right lines, and nothing after the last" {
+  var audit = watching()
+  audit.unwatch(9)
+  audit.hear([:altered(gain), :in_doubt, :altered(update), :altered(loss), :sure_again, :ended(1)])
+  expect audit.hear([each(:in_doubt, :ended(1))]) fails :wrong_line
+}
+
+test "the audit refuses a line that's wrong in any part, uncommitted or no alteration" {
+  var audit = watching()
+  wrong = each(
+    Alteration { ..gain, effect: :updates },
+    Alteration { ..gain, position: each(0, 2) },
+    Alteration { ..gain, home: "elm" },
+    Alteration { ..gain, before: none },
+    Alteration { ..gain, after: riverside(301) },
+    Alteration { ..update, position: 4, after: riverside(400) },
+    Alteration { ..loss, position: 7, home: "oak", before: riverside(300) },
+  )
+  expect audit.hear([:altered(wrong)]) fails :wrong_line
+}
+
+test "the audit refuses a missing or a repeated line" {
+  var audit = watching()
+  (notices, violation): (List<Notice>, Violation) = each(
+    ([:altered(update)], :missing_line),
+    ([:altered(gain), :altered(update), :ended(2)], :missing_line),
+    ([:altered(gain), :altered(gain)], :repeated_line),
+    ([:in_doubt, :in_doubt], :repeated_line),
+    ([:sure_again], :repeated_line),
+  )
+  audit.unwatch(9)
+  var found: Violation? = none
+  audit.hear(notices) catch objection { found = objection }
+  expect found == violation
+}
+
+test "the audit refuses an ending that has the wrong count, or that nobody asked for" {
+  var audit = watching()
+  audit.hear([:altered(gain), :altered(update), :altered(loss)])
+  var unasked = copy audit
+  expect unasked.hear([:ended(1)]) fails :wrong_line
+  audit.unwatch(9)
+  expect audit.hear([:ended(each(0, 2))]) fails :wrong_line
+}
+
+test "the audit refuses a watch that's 1s behind, unless it's in doubt" {
+  var audit = watching()
+  for now in [5s, 5999ms] { audit.check_watches(now) }
+  expect audit.check_watches(6s) fails :stale_watch
+  audit.hear([:in_doubt])
+  expect audit.check_watches(6s) succeeds
+  audit.hear([:altered(gain), :altered(update), :sure_again])
+  expect audit.check_watches(6s) fails :stale_watch
+  audit.hear([:altered(loss)])
+  expect audit.check_watches(9s) succeeds
+}

@@ -48,6 +48,8 @@ spec fn audit_has_passed() -> Bool {
     and Audit.check_receipt never failed
     and Audit.check_superseded never failed
     and Audit.check_answer never failed
+    and Audit.check_notice never failed
+    and Audit.check_watches never failed
 }
 
 // The cluster starts with n1 as its leader, so that a script can name nodes whatever the seed.
@@ -79,7 +81,7 @@ pub fn Simulation.run(edit self, step: Step) fails Violation {
       while not in_background and @client.is_open(id) { @advance() }
     }
     :unwatch(id, in_background) => {
-      if not @client.unwatch(id, @now) { return @note(:skipped(:unwatch(id, false))) }
+      if not @unwatch(id) { return @note(:skipped(:unwatch(id, false))) }
       @note(:took(:unwatch(id, false)))
       while not in_background and @client.is_open(id) { @advance() }
     }
@@ -132,7 +134,7 @@ pub fn Simulation.conclude(edit self) fails Violation {
   claim if succeeds { audit_has_passed() }
 
   @run(:wait_for_requests)
-  for id in @client.watches.keys() { _ = @client.unwatch(id, @now) }
+  for id in @client.watches.keys() { _ = @unwatch(id) }
   @run(:wait_for_requests)
 }
 
@@ -179,8 +181,17 @@ fn Simulation.start(edit self, errand: Errand) -> RequestId {
   id
 }
 
+// Returns false if the watch is already over or ending.
+fn Simulation.unwatch(edit self, id: RequestId) -> Bool {
+  if not @client.unwatch(id, @now) { return false }
+  @audit.unwatch(id)
+  true
+}
+
 fn Simulation.advance(edit self) {
-  claim if succeeds { Audit.observe called and audit_has_passed() }
+  claim if succeeds {
+    Audit.observe called and Audit.check_watches called and audit_has_passed()
+  }
 
   @now += 1ms
   arrivals = @network.arrivals(@now)
@@ -197,6 +208,7 @@ fn Simulation.advance(edit self) {
   for outcome in take abandoned { @finish(outcome) }
   reviews = @client.review_watches(@now)
   for outcome in take reviews { @finish(outcome) }
+  @audit.check_watches(@now)
   retries = @client.retry(@now)
   @send(retries)
   questions = @client.ask_for_news(@now)
@@ -282,9 +294,16 @@ fn Simulation.finish(edit self, take outcome: Outcome) {
 
       @note(:searched(open, answer, waits))
       committed = @committed_at_start.swap_remove(open.id) else panic("the search was started")
-      if answer is some(given) { @audit.check_answer(open.query, given.snapshot, committed) }
+      given = answer else return
+      @audit.check_answer(open.query, given.snapshot, committed)
+      if open.is_watch {
+        @audit.open_watch(open.id, open.query, given.snapshot.stamp.position)
+      }
     }
-    :watched(id, notices) => for notice in notices { @note(:told(id, notice)) }
+    :watched(id, notices) => for notice in notices {
+      @note(:told(id, notice))
+      @audit.check_notice(id, notice)
+    }
   }
 }
 

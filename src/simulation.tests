@@ -1,4 +1,5 @@
 import ./listing { Query }
+import ./news { News, news_in }
 import ./node { Message }
 import ./report { Report, report_on }
 import ./samples { listed, riverside }
@@ -499,6 +500,43 @@ test "calling a change superseded, by one that isn't committed, stops the run" {
   simulation.network.send(:reply(0, :superseded(id, later)), simulation.now)
   expect simulation.run(:wait_for_requests) fails :falsely_superseded
   expect simulation.supersessions() == [(id, later)]
+}
+
+// Watch #2 shows elm, which has been withdrawn, and the watch hears nothing but forgeries.
+fn with_withdrawal_untold() -> Simulation {
+  var simulation = with_elm_listed()
+  simulation.run(:request(:watch(Query {}), false))
+  simulation.run(:request(:withdraw("elm"), false))
+  for node in 0..3 { simulation.run(:crash(:node(node))) }
+  simulation
+}
+
+fn Simulation.forge_news(edit self, news: News) {
+  for node in [1, 2] {
+    @network.send(:reply(node, :news(2, @now + 1ms, news)), @now)
+  }
+}
+
+test "a watch that tells a wrong change stops the run" {
+  var simulation = with_withdrawal_untold()
+  var news = news_in(simulation.servers[0].node.journal, Query {}, 2)
+  news.alterations[0].home = "oak"
+  simulation.forge_news(news)
+  expect simulation.run(:wait(5ms)) fails :wrong_line
+
+  // The story has the line that broke the rule.
+  expect simulation.events.last()?.what is some(:told(2, :altered(_)))
+}
+
+test "a watch that misses a withdrawal stops the run, when it ends or a second later" {
+  var simulation = with_withdrawal_untold()
+  silence = news_in(simulation.servers[0].node.journal, Query {}, 3)
+  var ending = copy simulation
+  ending.forge_news(silence)
+  expect ending.conclude() fails :missing_line
+
+  simulation.forge_news(silence)
+  expect simulation.run(:wait(1s)) fails :stale_watch
 }
 
 test "a second leader in one term stops the run" {
