@@ -1,5 +1,6 @@
-// Invents scenarios that are hard on searches.
+// Invents scenarios that are hard on searches and watches.
 import random { Rng }
+import ./journal { RequestId }
 import ./listing { Listing, Price, Query }
 import ./network { Span }
 import ./scenario { Errand, NodeCount, Scenario, Step, Target }
@@ -11,6 +12,8 @@ const neighborhoods: List<Text> = ["Riverside", "Hilltop", "Old Town"]
 table Move | weight: F64 {
   change   | 26.0
   search   | 30.0
+  watch    | 3.0
+  unwatch  | 4.0
   pause    | 20.0
   delay    | 5.0
   disturb  | 3.0
@@ -21,13 +24,16 @@ table Move | weight: F64 {
   repair   | 6.0
 }
 
+// The requests so far. Watches are ended faster than they're opened, so they don't pile up.
+data Requests { count: RequestId = 0, open_watches: List<RequestId> = [] }
+
 // After the random steps, everything is repaired, and there's one last change and search.
 pub fn invent(seed: Int, node_count: NodeCount, step_count: Size) -> Scenario {
-  var rng = random.new(seed), steps = List<Step>()
+  var rng = random.new(seed), steps = List<Step>(), requests = Requests {}
   weights = Move.all.map(move => move.weight)
   for _ in 0..step_count {
     move = Move.all[rng.weighted(weights) else panic("the weights are positive")]
-    steps.append(steps_for(move, node_count, edit rng))
+    steps.append(steps_for(move, node_count, edit requests, edit rng))
   }
 
   steps.append([:heal, :restart, :wait(1s)])
@@ -35,10 +41,27 @@ pub fn invent(seed: Int, node_count: NodeCount, step_count: Size) -> Scenario {
   Scenario { node_count, steps }
 }
 
-fn steps_for(move: Move, node_count: NodeCount, edit rng: Rng) -> List<Step> {
+fn steps_for(
+  move: Move,
+  node_count: NodeCount,
+  edit requests: Requests,
+  edit rng: Rng,
+) -> List<Step> {
+  if move is :change | :search | :watch { requests.count += 1 }
   match move {
     :change => [:request(some_change(edit rng), true)]
     :search => [:request(:search(some_query(edit rng)), true)]
+    :watch => {
+      requests.open_watches.push(requests.count)
+      [:request(:watch(some_query(edit rng)), true)]
+    }
+    :unwatch => {
+      if requests.open_watches.is_empty() {
+        return steps_for(:watch, node_count, edit requests, edit rng)
+      }
+
+      [:unwatch(requests.open_watches.swap_remove(rng.below(requests.open_watches.size)), true)]
+    }
     :pause => [:wait(some_span(edit rng))]
     :delay => {
       span = some_span(edit rng)

@@ -1,5 +1,6 @@
+import ./news { Effect }
 import ./scenario
-import ./simulation { Happening, Simulation }
+import ./simulation { Event, Happening, Simulation }
 
 type SmallCount = Int where 3 <= it <= 6
 
@@ -24,7 +25,7 @@ test "spacing and comments never change what a scenario means" (seed: Int) {
 fn happenings(seed: Int, node_count: NodeCount, patience: Duration = 1m) -> List<Happening> {
   var simulation = Simulation(node_count, seed, patience)
   for step in invent(seed, node_count, 50).steps { simulation.run(step) }
-  simulation.run(:wait_for_requests)
+  simulation.conclude()
   simulation.take_events().map(event => event.what)
 }
 
@@ -146,5 +147,95 @@ test "whatever failed, every request ends once a bare majority is running and he
   simulation.run(:wait_for_requests)
   for event in simulation.take_events() {
     expect event.what is not (:changed(_, _, none) | :searched(_, none, _))
+  }
+}
+
+// An invented scenario whose pauses are stretched, so that faults can outlast a second.
+fn slow_events(seed: Int, node_count: NodeCount) -> List<Event> {
+  var simulation = Simulation(node_count, seed, 1m)
+  simulation.run(:request(:watch(Query {}), false))
+  for step in invent(seed, node_count, 50).steps {
+    simulation.run(match step {
+      :wait(span) => :wait(min(span * 5, 1500ms))
+      :unwatch(id, in_background) => :unwatch(id + 1, in_background)
+      else => step
+    })
+  }
+
+  simulation.conclude()
+  simulation.take_events()
+}
+
+// When each position's receipt came, which is no earlier than its commit, and what was done there.
+data Receipts { times: Map<Int, Duration> = Map(), errands: Map<Int, Errand> = Map() }
+
+fn receipts_in(events: [Event]) -> Receipts {
+  var errands = Map<Int, Errand>(), receipts = Receipts {}
+  for event in events {
+    if event.what is :started(id, errand) { errands[id] = errand }
+    :changed(id, _, some(position)) = event.what else continue
+    receipts.times[position] = event.at
+    receipts.errands[position] = errands[id]
+  }
+
+  receipts
+}
+
+// The positions after this one at which a single server's results would change.
+fn Receipts.turns_after(self, position: Int, query: Query) -> List<Int> {
+  @errands.keys().sorted().filter(at => {
+    at > position and model(@errands, at - 1, query) != model(@errands, at, query)
+  })
+}
+
+// This too judges only by what the client was told.
+test "whatever fails, a watch tells just what one server would, or says that it's in doubt" (
+  seed: Int,
+  node_count: SmallCount,
+) {
+  set_time_limit(120s)
+  events = slow_events(seed, node_count)
+  receipts = receipts_in(events)
+  for first, opening in events {
+    :searched(open, some(answer), _) = opening.what else continue
+    if not open.is_watch { continue }
+    var shown = copy answer.snapshot.homes, is_in_doubt = false, has_ended = false
+    var due = receipts.turns_after(answer.snapshot.stamp.position, open.query)
+    unwatched_at = events.first_where(event => event.what == :took(:unwatch(open.id, false)))?.at
+    for event in events[first + 1..] {
+      :told(id, notice) = event.what else continue
+      if id != open.id { continue }
+      expect not has_ended
+
+      // Until this line, it hadn't been both sure and a second behind.
+      if not is_in_doubt and event.at > opening.at and due.first() is some(next) {
+        expect event.at - receipts.times[next] <= 1s
+      }
+
+      match notice {
+        :altered(told) => {
+          expect told.position == due.remove(0)
+          expect told.before == model(receipts.errands, told.position - 1, Query {}).get(told.home)
+          expect told.after == model(receipts.errands, told.position, Query {}).get(told.home)
+          expect (told.effect == Effect.gains) == not shown.has(told.home)
+          if told.effect == :loses {
+            shown.swap_remove(told.home)
+          } else {
+            shown[told.home] = told.after else panic("a home that's shown is listed")
+          }
+
+          expect shown == model(receipts.errands, told.position, open.query)
+        }
+        :in_doubt => expect not replace(edit is_in_doubt, true)
+        :sure_again => expect replace(edit is_in_doubt, false)
+        :ended(count) => {
+          has_ended = true
+          expect count == shown.size
+          expect due.all(next => receipts.times[next] > (unwatched_at else event.at))
+        }
+      }
+    }
+
+    expect has_ended
   }
 }

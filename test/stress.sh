@@ -6,9 +6,10 @@ for nodes in 3 4 5 7; do
   "$PROGRAM" stress --runs 2000 --nodes "$nodes" > totals
   grep -q 'no broken rule in 2,000 runs' totals
 
-  # The runs have to reach both kinds of wait and both ends of a change, or they show little.
+  # The runs have to reach both kinds of wait, both ends of a change and doubt, or they show little.
   grep -Eq '^Waited for: [1-9][0-9]* committed, [1-9][0-9]* discarded' totals
   grep -Eq '^Changes: [1-9][0-9]* done, [1-9][0-9]* superseded' totals
+  grep -Eq '^Watches: [1-9][0-9]* opened, [1-9][0-9]* changes told, [1-9][0-9]* times' totals
 done
 
 "$PROGRAM" stress --runs 10 --nodes 99 > totals
