@@ -2,6 +2,7 @@
 import ./cluster { NodeId }
 import ./journal { Change, Position, RequestId }
 import ./listing { Query }
+import ./news { Alteration }
 import ./report { Pending, Report }
 import ./search { Answer, Search, last_resort_after, search_retry_interval }
 import ./server { Packet, Reply, Request }
@@ -32,7 +33,8 @@ pub type Outcome =
   | changed(OpenChange, Position?)
   | superseded(OpenChange, by: RequestId)
   | searched(OpenSearch, Answer?)
-  | watched(RequestId, List<Notice>)
+  | altered(RequestId, List<Alteration>)
+  | reviewed(RequestId, Notice)
 
 pub type Client {
   pub readonly node_count: Size,
@@ -164,7 +166,7 @@ pub fn Client.receive(edit self, from: NodeId, take reply: Reply, now: Duration)
     :report(id, report) => @hear(id, from, report, now)
     :news(id, asked_at, news) => {
       edit watch = try @watches.get(id)
-      :watched(id, watch.hear(from, asked_at, news).map(alteration => Notice.altered(alteration)))
+      :altered(id, watch.hear(from, asked_at, news))
     }
     :leading(_) => {
       @leader = from
@@ -279,8 +281,8 @@ pub fn Client.ask_for_news(edit self, now: Duration) -> List<Packet> {
 pub fn Client.review_watches(edit self, now: Duration) -> List<Outcome> {
   var outcomes = List<Outcome>()
   for id, edit watch in @watches {
-    if watch.review(now) is some(notice) { outcomes.push(:watched(id, [notice])) }
-    if watch.ending(@patience, now) is some(notice) { outcomes.push(:watched(id, [notice])) }
+    if watch.review(now) is some(notice) { outcomes.push(:reviewed(id, notice)) }
+    if watch.ending(@patience, now) is some(notice) { outcomes.push(:reviewed(id, notice)) }
   }
 
   if not outcomes.is_empty() {

@@ -216,6 +216,8 @@ fn Simulation.advance(edit self) {
 }
 
 fn Simulation.deliver(edit self, take packet: Packet) {
+  claim if succeeds { audit_has_passed() }
+
   match take packet {
     :peer(message) => {
       if @is_down[message.to] { return }
@@ -256,6 +258,8 @@ fn Simulation.observe(edit self) {
 
 // The event is noted before it's checked, so that the story shows an answer that breaks a rule.
 fn Simulation.finish(edit self, take outcome: Outcome) {
+  claim if succeeds { audit_has_passed() }
+
   // The audit checks each receipt,
   claim if succeeds and old outcome is :changed(open, some(position)) {
     any Audit.check_receipt(_, change, at) returned _ { change == open.change and at == position }
@@ -300,11 +304,14 @@ fn Simulation.finish(edit self, take outcome: Outcome) {
         @audit.open_watch(open.id, open.query, given.snapshot.stamp.position)
       }
     }
-    :watched(id, notices) => for notice in notices {
-      @note(:told(id, notice))
-      @audit.check_notice(id, notice)
-    }
+    :altered(id, alterations) => for alteration in alterations { @tell(id, :altered(alteration)) }
+    :reviewed(id, notice) => @tell(id, notice)
   }
+}
+
+fn Simulation.tell(edit self, id: RequestId, notice: Notice) {
+  @note(:told(id, notice))
+  @audit.check_notice(id, notice)
 }
 
 fn Simulation.fate_of(self, change: Pending) -> Fate {

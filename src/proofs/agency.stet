@@ -91,7 +91,7 @@ pub spec fn Agency.is_right(self, outcome: Outcome) -> Bool {
     :searched(open, some(answer)) => @searches.get(open.id) is some(start)
       and is_committed(answer.snapshot, start.query, history)
       and is_fresh(answer.snapshot, start.query, history, start.completed().size)
-    :changed(_, none) | :searched(_, none) | :watched(_, _) => true
+    :changed(_, none) | :searched(_, none) | :altered(_, _) | :reviewed(_, _) => true
   }
 }
 
