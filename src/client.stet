@@ -51,6 +51,9 @@ pub type Client {
   claim every id, open in @searches {
     open.id == id and (open.quorum is not none) == open.search.has_majority()
   }
+  // Nothing can give a watch a second first answer.
+  claim every id, _ in @searches { id <= @last_id }
+  claim every id, watch in @watches { watch.id == id and id <= @last_id and not @searches.has(id) }
 
 pub fn Client.new(node_count: Size, patience: Duration) -> Client {
   require node_count >= 3
@@ -202,6 +205,7 @@ pub spec fn Client.has_only_requests_of(self, earlier: Client) -> Bool {
       earlier.searches.get(id) is some(was)
         and open.query == was.query
         and open.started == was.started
+        and open.is_watch == was.is_watch
         and identical(open.search, was.search)
     }
 }
@@ -271,7 +275,19 @@ fn OpenSearch.ask_again(
   to_each(if is_last_resort { everyone } else { followers }, :search(@id, @query, is_last_resort))
 }
 
+// Each watch was open before, and has heard nothing since.
+pub spec fn Client.has_only_watches_of(self, earlier: Client) -> Bool {
+  every id, watch in @watches {
+    earlier.watches.get(id) is some(was) and watch.knows_the_same_as(was)
+  }
+}
+
 pub fn Client.ask_for_news(edit self, now: Duration) -> List<Packet> {
+  claim @has_only_watches_of(old self)
+  claim every packet in result {
+    any _, watch in @watches { watch.may_send(packet) }
+  }
+
   var packets = List<Packet>()
   for _, edit watch in @watches { packets.append(watch.ask(@leader, now)) }
   packets
@@ -279,6 +295,11 @@ pub fn Client.ask_for_news(edit self, now: Duration) -> List<Packet> {
 
 // Has each watch say whether it has fallen into doubt, is sure again, or has ended.
 pub fn Client.review_watches(edit self, now: Duration) -> List<Outcome> {
+  claim @has_only_watches_of(old self)
+  claim every outcome in result {
+    outcome is :reviewed(_, notice) and notice is not :altered(_)
+  }
+
   var outcomes = List<Outcome>()
   for id, edit watch in @watches {
     if watch.review(now) is some(notice) { outcomes.push(:reviewed(id, notice)) }

@@ -75,6 +75,13 @@ pub spec fn is_superseded(log: [Entry], change: Change, by: RequestId) -> Bool {
   }
 }
 
+// For each of the log's first changes, this has its home's listing just before it.
+pub spec fn are_replaced_in(replaced: [Listing?], log: [Entry]) -> Bool {
+  replaced.size <= log.size and every index, before in replaced {
+    if log[index].change is some(change) { before == listing_at(log, index, change.home) }
+  }
+}
+
 pub proof fn same_listing(a: [Entry], b: [Entry], position: Int, home: Home) {
   require agree_up_to(a, b, position)
   claim listing_at(a, position, home) == listing_at(b, position, home)
@@ -90,6 +97,7 @@ pub type Journal {
   claim @applied <= @entries.size
   // The catalog shows every applied change, and no pending one.
   claim every home: Home { @catalog.get(home) == listing_at(@entries, @applied, home) }
+  claim @replaced.size == @applied and are_replaced_in(@replaced, @entries)
   // An applied entry is never changed or taken back.
   claim every method {
     @applied >= old @applied and agree_up_to(@entries, old @entries, old @applied)
@@ -158,6 +166,7 @@ pub fn Journal.apply_up_to(edit self, position: Position) {
 
   while @applied < position {
     invariant every home: Home { @catalog.get(home) == listing_at(@entries, @applied, home) }
+    invariant @replaced.size == @applied and are_replaced_in(@replaced, @entries)
 
     var before: Listing? = none
     if @entries[@applied].change is some(change) {

@@ -11,6 +11,7 @@ fn effects(entries: [Entry], since: Position) -> List<(Int, Effect)> {
 test "a home that's gained has its old listing, though that didn't match" {
   journal = journal_of([listed(1, "elm", 900), Entry { term: 2 }, listed(2, "elm", 400)], 3)
   expect news_in(journal, midrange, 2) == News {
+    since: 2,
     stamp: Stamp { position: 3, term: 2 },
     alterations: [
       Alteration {

@@ -3,7 +3,7 @@ import random
 import ./cluster { NodeId, is_majority }
 import ./journal { Change, Position, RequestId, Term, term_in }
 import ./listing { Query }
-import ./news { News, news_in }
+import ./news { News, is_news_in, news_in }
 import ./node { Message, Node }
 import ./report { Report, is_report_on, report_on }
 
@@ -208,6 +208,22 @@ pub fn Server.serve(edit self, request: Request) -> Reply? {
       and is_report_on(report, @node.journal, query)
   } else {
     result is not some(:report(_, _))
+  }
+
+  // Both rules hold for a watch too.
+  claim if request is :watch(question, false) and @node.is_leader() {
+    result == :leading(question.id)
+  }
+
+  claim if request is :watch(question, is_last_resort)
+      and (is_last_resort or not @node.is_leader()) {
+    result is some(:news(answered, asked_at, news))
+      and answered == question.id
+      and asked_at == question.asked_at
+      and news.since == question.since
+      and is_news_in(news, @node.journal, question.query)
+  } else {
+    result is not some(:news(_, _, _))
   }
 
   match request {

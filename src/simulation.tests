@@ -530,7 +530,7 @@ test "a watch that tells a wrong change stops the run" {
 
 test "a watch that misses a withdrawal stops the run, when it ends or a second later" {
   var simulation = with_withdrawal_untold()
-  silence = news_in(simulation.servers[0].node.journal, Query {}, 3)
+  silence = News { ..news_in(simulation.servers[0].node.journal, Query {}, 2), alterations: [] }
   var ending = copy simulation
   ending.forge_news(silence)
   expect ending.conclude() fails :missing_line

@@ -2,8 +2,8 @@
 // to doubt.
 import ./cluster { NodeId, is_majority }
 import ./journal { RequestId, Stamp }
-import ./listing { Catalog, Query }
-import ./news { Alteration, News }
+import ./listing { Home, Query }
+import ./news { Alteration, News, shown_after }
 import ./report { Snapshot }
 import ./search { is_settled, last_resort_after, search_retry_interval }
 import ./server { Packet, Question }
@@ -25,9 +25,7 @@ data Round { started: Duration, repliers: Set<NodeId> = Set() }
 pub type Watch {
   pub readonly id: RequestId,
   pub readonly query: Query,
-  // What it has told adds up to these homes, which are the results at this committed entry.
-  pub readonly stamp: Stamp,
-  pub readonly homes: Catalog,
+  pub readonly shown: Snapshot,  // what its first answer and its lines add up to
   // By node, a time by which it had no relevant change that the watch doesn't now reflect.
   confirmed: List<Duration>,
   // Replies that will confirm such a time, once this node's pending change is settled.
@@ -50,8 +48,7 @@ pub fn Watch.new(
   Watch {
     id,
     query,
-    stamp: answer.stamp,
-    homes: answer.homes,
+    shown: answer,
     confirmed: List.filled(node_count, started),
     round_at: started + round_interval,
   }
@@ -63,9 +60,24 @@ pub fn Watch.unwatch(edit self, now: Duration) {
   @round_at = now
 }
 
+// It has heard nothing since.
+pub spec fn Watch.knows_the_same_as(self, was: Watch) -> Bool {
+  @id == was.id
+    and @query == was.query
+    and identical(@shown, was.shown)
+    and @confirmed == was.confirmed
+    and identical(@held, was.held)
+}
+
+pub spec fn Watch.may_send(self, packet: Packet) -> Bool {
+  packet is :request(_, :watch(question, _)) and question.id == @id and question.query == @query
+}
+
 // A round asks every follower. Until it has a majority, it's retried like a search, but only on the
 // nodes that are silent.
 pub fn Watch.ask(edit self, leader: NodeId, now: Duration) -> List<Packet> {
+  claim every packet in result { @may_send(packet) }
+
   is_new_round = now >= @round_at
   if is_new_round {
     @round_at = now + if @unwatched_at is none { round_interval } else { search_retry_interval }
@@ -76,7 +88,7 @@ pub fn Watch.ask(edit self, leader: NodeId, now: Duration) -> List<Packet> {
   if not is_new_round and now < @retry_at { return [] }
   @retry_at = now + search_retry_interval
   is_last_resort = now - round.started >= last_resort_after
-  question = Question { id: @id, query: @query, since: @stamp.position, asked_at: now }
+  question = Question { id: @id, query: @query, since: @shown.stamp.position, asked_at: now }
   var packets = List<Packet>()
   for node in 0..@confirmed.size {
     if (is_last_resort or node != leader) and (is_new_round or not round.repliers.has(node)) {
@@ -87,9 +99,27 @@ pub fn Watch.ask(edit self, leader: NodeId, now: Duration) -> List<Packet> {
   packets
 }
 
-// Returns the changes to tell. The news has to answer one of this watch's questions, so it begins
-// no later than the watch's position, and leaves no gap.
+// It has told the part of the news that follows its old position, and shows what that adds up to.
+pub spec fn Watch.has_caught_up(self, was: Watch, news: News, told: [Alteration]) -> Bool {
+  position = was.shown.stamp.position
+  news.since <= position
+    and if news.stamp.position <= position {
+      told.is_empty() and identical(@shown, was.shown)
+    } else {
+      told == news.alterations.filter(alteration => alteration.position > position)
+        and @shown.stamp == news.stamp
+        and every home: Home {
+          @shown.homes.get(home) == shown_after(was.shown.homes, told, home)
+        }
+    }
+}
+
+// Returns the changes to tell. The news has to answer one of this watch's questions, or it could
+// leave a gap.
 pub fn Watch.hear(edit self, from: NodeId, asked_at: Duration, news: News) -> List<Alteration> {
+  require news.since <= @shown.stamp.position
+  claim @has_caught_up(old self, news, result)
+
   if edit @unanswered is some(round) and asked_at >= round.started {
     round.repliers.add(from)
     if is_majority(round.repliers.size, @confirmed.size) { @unanswered = none }
@@ -116,7 +146,7 @@ pub fn Watch.reflects_commits_until(self, time: Duration) -> Bool {
 // Returns the watch's last line, once that's due.
 pub fn Watch.ending(self, patience: Duration, now: Duration) -> Notice? {
   unwatched_at = try @unwatched_at
-  if @reflects_commits_until(unwatched_at) { return :ended(@homes.size) }
+  if @reflects_commits_until(unwatched_at) { return :ended(@shown.homes.size) }
   if now - unwatched_at >= patience { :ended(none) } else { none }
 }
 
@@ -128,25 +158,29 @@ pub fn Watch.review(edit self, now: Duration) -> Notice? {
 }
 
 fn Watch.catch_up(edit self, news: News) -> List<Alteration> {
-  if news.stamp.position <= @stamp.position { return [] }
-  untold = news.alterations.filter(alteration => alteration.position > @stamp.position)
-  for alteration in untold {
+  if news.stamp.position <= @shown.stamp.position { return [] }
+  untold = news.alterations.filter(alteration => alteration.position > @shown.stamp.position)
+  for at, alteration in untold {
+    invariant every home: Home {
+      @shown.homes.get(home) == shown_after((old @shown).homes, untold[..at], home)
+    }
+
     if alteration.effect is not :loses and alteration.after is some(listing) {
-      @homes[alteration.home] = listing
+      @shown.homes[alteration.home] = listing
     } else {
-      @homes.swap_remove(alteration.home)
+      @shown.homes.swap_remove(alteration.home)
     }
   }
 
-  @stamp = news.stamp
+  @shown.stamp = news.stamp
   untold
 }
 
 // Each reply waits only for its own changes, so a steady stream of new ones can't starve the watch.
 fn Watch.release_settled(edit self) {
   for (node, change), asked_at in @held {
-    if is_settled(change, @stamp) { @confirmed[node] = max(@confirmed[node], asked_at) }
+    if is_settled(change, @shown.stamp) { @confirmed[node] = max(@confirmed[node], asked_at) }
   }
 
-  @held.retain(((_, change), _) => not is_settled(change, @stamp))
+  @held.retain(((_, change), _) => not is_settled(change, @shown.stamp))
 }

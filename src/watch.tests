@@ -37,9 +37,9 @@ fn Watch.hear_up_to(edit self, applied: Position) -> List<Int> {
 test "late, repeated and overlapping news tells each change once, and takes nothing back" {
   var watch = new_watch()
   expect watch.hear_up_to(3) == [2, 3]
-  expect watch.hear_up_to(each(0, 2, 3)) == [] and watch.stamp.position == 3
-  expect watch.hear_up_to(5) == [4] and watch.stamp.position == 5
-  expect watch.homes == Map.of_pairs([("oak", riverside(350))])
+  expect watch.hear_up_to(each(0, 2, 3)) == [] and watch.shown.stamp.position == 3
+  expect watch.hear_up_to(5) == [4] and watch.shown.stamp.position == 5
+  expect watch.shown.homes == Map.of_pairs([("oak", riverside(350))])
 }
 
 test "a watch asks the followers every 120ms, for what follows its position" {

@@ -1,6 +1,7 @@
 // Runs each of a server's methods, and proves that it's a fair step of its node. Where a rule is
 // already proved of a bare node, a twin takes that step, and ends up the same as the server's node.
 import /src/journal { is_superseded }
+import /src/news { is_news_in }
 import /src/node { Message, Node }
 import /src/report { is_report_on }
 import /src/server { Packet, Reply, Request, Server, has_applied }
@@ -113,6 +114,13 @@ pub fn serve(edit server: Server, edit past: ProofOnly<Past>, request: Request) 
     request is :search(asked, query, _)
       and answered == asked
       and is_report_on(report, server.node.journal, query)
+  }
+
+  claim if result is some(:news(answered, asked_at, news)) {
+    request is :watch(question, _)
+      and answered == question.id
+      and asked_at == question.asked_at
+      and is_news_in(news, server.node.journal, question.query)
   }
 
   var twin = copy server.node

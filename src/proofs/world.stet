@@ -7,6 +7,7 @@ import /src/journal {
   Change, Entry, Position, RequestId, Term, agree_up_to, is_superseded, keeps_request_order,
   repeats_no_change,
 }
+import /src/news { is_news_in }
 import /src/node { Message }
 import /src/report { is_report_on }
 import /src/server { Packet, Reply, Request, Server, has_applied }
@@ -163,6 +164,13 @@ pub fn World.serve(edit self, id: NodeId, request: Request) -> Reply? {
     request is :search(asked, query, _)
       and answered == asked
       and is_report_on(report, @servers[id].node.journal, query)
+  }
+
+  claim if result is some(:news(answered, asked_at, news)) {
+    request is :watch(question, _)
+      and answered == question.id
+      and asked_at == question.asked_at
+      and is_news_in(news, @servers[id].node.journal, question.query)
   }
 
   if request is :submit(change) { @submitted.push(change) }
