@@ -4,19 +4,24 @@ import /src/client { Client, Outcome }
 import /src/cluster { NodeId }
 import /src/journal { Change, Entry, RequestId, is_superseded }
 import /src/listing { Query }
+import /src/news { Alteration, News }
 import /src/server { Packet, Reply, Request }
 import ./freshness {
   Start, answer_is_fresh, is_committed, is_fresh, new_report_fits, report_fits, same_results,
   search_fits,
 }
 import ./past { growth_chains, history_grows, history_is_well_formed }
+import ./telling { has_told, is_committed_news, news_is_told, same_alterations }
 import ./world { Action, World, one_history }
 
 pub type Step =
   | cluster(Action)
   | change(Change)
-  | search(RequestId, Query)
+  | search(id: RequestId, query: Query, is_watch: Bool)
+  | unwatch(RequestId)
   | retry
+  | ask_for_news
+  | review_watches
   | give_up
   | deliver(index: Size)  // any request or reply that was ever sent
 
@@ -56,6 +61,12 @@ pub type Agency {
       and start.query == open.query
       and search_fits(open.search, start, @world.history())
   }
+  // A watch shows exactly the matching homes at one committed position.
+  claim every id, watch in @client.watches {
+    @searches.get(id) is some(start)
+      and start.query == watch.query
+      and is_committed(watch.shown, watch.query, @world.history())
+  }
 
 spec fn supersedes_rightly(
   packet: Packet,
@@ -75,6 +86,10 @@ spec fn belongs_to_its_search(
     :request(_, :search(id, query, _)) => searches.get(id) is some(start) and start.query == query
     :reply(from, :report(id, report)) =>
       searches.get(id) is some(start) and report_fits(report, from, start, history)
+    :request(_, :watch(question, _)) =>
+      searches.get(question.id) is some(start) and start.query == question.query
+    :reply(_, :news(id, _, news)) =>
+      searches.get(id) is some(start) and is_committed_news(news, start.query, history)
     else => true
   }
 }
@@ -95,6 +110,31 @@ pub spec fn Agency.is_right(self, outcome: Outcome) -> Bool {
   }
 }
 
+// A watch begins by showing its first answer. From then on, it moves only as it tells changes.
+pub spec fn Agency.moves_watches_rightly(self, earlier: Client, outcomes: [Outcome]) -> Bool {
+  if outcomes is [:altered(told_id, told)] {
+    earlier.watches.get(told_id) is some(was)
+      and @client.watches.get(told_id) is some(watch)
+      and has_told(was, watch, told, @history())
+      and keeps_other_watches(earlier, @client, told_id)
+  } else if outcomes is [:searched(open, some(answer))] and open.is_watch {
+    not earlier.watches.has(open.id)
+      and @client.watches.get(open.id) is some(watch)
+      and identical(watch.shown, answer.snapshot)
+      and keeps_other_watches(earlier, @client, open.id)
+  } else {
+    @client.has_only_watches_of(earlier)
+      and every outcome in outcomes { outcome is not (:altered(_, _) | :reviewed(_, :altered(_))) }
+  }
+}
+
+// Each watch but this one was open before, and has heard nothing since.
+spec fn keeps_other_watches(earlier: Client, client: Client, moved: RequestId) -> Bool {
+  every id, watch in client.watches {
+    id == moved or (earlier.watches.get(id) is some(was) and watch.knows_the_same_as(was))
+  }
+}
+
 pub fn Agency.new(node_count: Size, seed: Int, patience: Duration) -> Agency {
   require node_count >= 3
 
@@ -104,6 +144,7 @@ pub fn Agency.new(node_count: Size, seed: Int, patience: Duration) -> Agency {
 // Returns the requests that ended. A step with a used id, or with no such packet, does nothing.
 pub fn Agency.step(edit self, step: Step, now: Duration) -> List<Outcome> {
   claim every outcome in result { @is_right(outcome) }
+  claim @moves_watches_rightly(old @client, result)
 
   // What's committed stays so.
   claim (old @world).leads_to(@world)
@@ -111,7 +152,7 @@ pub fn Agency.step(edit self, step: Step, now: Duration) -> List<Outcome> {
   // A search's start is recorded as it starts, and never changes.
   claim identical(
     @searches,
-    if step is :search(id, query) and id > old @client.last_id {
+    if step is :search(id, query, _) and id > old @client.last_id {
       (old @searches).with_entry(id, Start { query, past: old @world.past })
     } else {
       old @searches
@@ -121,11 +162,21 @@ pub fn Agency.step(edit self, step: Step, now: Duration) -> List<Outcome> {
   match step {
     :cluster(action) => @act(action, now)
     :change(change) => if change.id > @client.last_id { @start_change(change, now) }
-    :search(id, query) => if id > @client.last_id { @start_search(id, query, now) }
+    :search(id, query, is_watch) => if id > @client.last_id {
+      @start_search(id, query, is_watch, now)
+    }
+    :unwatch(id) => @unwatch(id, now)
     :retry => @retry(now)
+    :ask_for_news => @ask_for_news(now)
+    :review_watches => return @review_watches(now)
     :give_up => return @give_up(now)
     :deliver(index) => match @packets.get(index) {
       some(:request(to, request)) if to < @world.servers.size => @serve(to, request)
+      some(:reply(from, :news(id, asked_at, news))) => if @receive_news(
+        from, id, asked_at, news, now,
+      ) is some(outcome) {
+        return [outcome]
+      }
       some(:reply(from, reply)) => if @receive(from, reply, now) is some(outcome) {
         return [outcome]
       }
@@ -155,11 +206,11 @@ fn Agency.start_change(edit self, change: Change, now: Duration) {
   @changes = proof_only(@changes.with_entry(change.id, change))
 }
 
-fn Agency.start_search(edit self, id: RequestId, query: Query, now: Duration) {
+fn Agency.start_search(edit self, id: RequestId, query: Query, is_watch: Bool, now: Duration) {
   proved require id > @client.last_id
   claim identical(@world, old @world)
 
-  sent = @client.start_search(id, query, now)
+  sent = @client.start_search(id, query, now, is_watch)
   @packets.append(sent)
   @searches = proof_only(@searches.with_entry(id, Start { query, past: @world.past }))
 }
@@ -169,6 +220,26 @@ fn Agency.retry(edit self, now: Duration) {
 
   sent = @client.retry(now)
   @packets.append(sent)
+}
+
+fn Agency.unwatch(edit self, id: RequestId, now: Duration) {
+  claim identical(@world, old @world) and @client.has_only_watches_of(old @client)
+
+  _ = @client.unwatch(id, now)
+}
+
+fn Agency.ask_for_news(edit self, now: Duration) {
+  claim identical(@world, old @world) and @client.has_only_watches_of(old @client)
+
+  sent = @client.ask_for_news(now)
+  @packets.append(sent)
+}
+
+fn Agency.review_watches(edit self, now: Duration) -> List<Outcome> {
+  claim identical(@world, old @world) and every outcome in result { @is_right(outcome) }
+  claim @moves_watches_rightly(old @client, result)
+
+  @client.review_watches(now)
 }
 
 fn Agency.give_up(edit self, now: Duration) -> List<Outcome> {
@@ -196,7 +267,51 @@ fn Agency.serve(edit self, to: NodeId, request: Request) {
     }
   }
 
+  if reply is :news(id, _, news) {
+    proof one_history(@world)
+    prove @searches.get(id) is some(start)
+        and is_committed_news(news, start.query, @world.history()) by {
+      if @searches.get(id) is some(begun) {
+        same_alterations(
+          begun.query,
+          @world.servers[to].node.journal.entries,
+          @world.history(),
+          news.since,
+          news.stamp.position,
+        )
+      }
+    }
+  }
+
   @packets.push(:reply(to, reply))
+}
+
+fn Agency.receive_news(
+  edit self,
+  from: NodeId,
+  id: RequestId,
+  asked_at: Duration,
+  news: News,
+  now: Duration,
+) -> Outcome? {
+  proved require any packet in @packets {
+    packet is :reply(sender, sent) and sender == from and identical(sent, :news(id, asked_at, news))
+  }
+
+  claim identical(@world, old @world)
+  claim if result is some(outcome) {
+    outcome is :altered(_, _) and @moves_watches_rightly(old @client, [outcome])
+  } else {
+    @client.has_only_watches_of(old @client)
+  }
+
+  spec earlier = @client
+  outcome = @client.receive(from, :news(id, asked_at, news), now)
+  if outcome is some(:altered(_, told)) {
+    proof news_is_told(earlier.watches[id], @client.watches[id], news, told, @world.history())
+  }
+
+  outcome
 }
 
 fn Agency.receive(edit self, from: NodeId, reply: Reply, now: Duration) -> Outcome? {
@@ -204,8 +319,14 @@ fn Agency.receive(edit self, from: NodeId, reply: Reply, now: Duration) -> Outco
     packet is :reply(sender, sent) and sender == from and identical(sent, reply)
   }
 
+  proved require reply is not :news(_, _, _)
   claim identical(@world, old @world)
   claim if result is some(outcome) { @is_right(outcome) }
+  claim if result is some(outcome) {
+    @moves_watches_rightly(old @client, [outcome])
+  } else {
+    @client.has_only_watches_of(old @client)
+  }
 
   outcome = @client.receive(from, reply, now)
   if outcome is some(:searched(open, some(answer))) {
@@ -244,6 +365,22 @@ proof fn searches_still_fit(agency: Agency, later: World) {
     if packet is :reply(_, :report(id, report)) and agency.searches.get(id) is some(start) {
       same_results(report.snapshot, start.query, agency.history(), later.history())
     }
+
+    if packet is :reply(_, :news(id, _, news)) and agency.searches.get(id) is some(start) {
+      same_alterations(
+        start.query,
+        agency.history(),
+        later.history(),
+        news.since,
+        news.stamp.position,
+      )
+    }
+  }
+
+  claim every _, watch in agency.client.watches {
+    is_committed(watch.shown, watch.query, later.history())
+  } by {
+    same_results(watch.shown, watch.query, agency.history(), later.history())
   }
 
   claim every id, open in agency.client.searches {

@@ -1,16 +1,25 @@
 // What a user can rely on, said of the real Client and Servers without the terms of the proof.
 import /src/client { OpenChange }
 import /src/journal { Position, RequestId, listing_at }
-import /src/listing { Query }
-import /src/report { Snapshot, are_results }
+import /src/listing { Home, Query }
+import /src/news { Alteration, alterations_in, shown_after }
+import /src/report { Snapshot, are_results, shown_at }
 import ./agency { Agency, Step }
+import ./freshness { is_committed, same_results }
+import ./telling { alterations_add_up, same_alterations, stretches_join }
 import ./world { one_history }
 
 // A step, and what the clock says then.
 pub data Turn { step: Step, now: Duration }
 
-// Starts a search in any reachable Agency, and takes any turns until it's answered.
-pub fn search_during(edit agency: Agency, query: Query, now: Duration, turns: [Turn]) -> Snapshot? {
+// Starts a search or a watch in any reachable Agency, and takes any turns until it's answered.
+pub fn search_during(
+  edit agency: Agency,
+  query: Query,
+  now: Duration,
+  turns: [Turn],
+  is_watch: Bool = false,
+) -> Snapshot? {
   // An answer is exactly the matching homes at the committed position that it names.
   claim if result is some(answer) {
     answer.stamp.position <= agency.history().size
@@ -29,7 +38,7 @@ pub fn search_during(edit agency: Agency, query: Query, now: Duration, turns: [T
 
   id = agency.client.last_id + 1
   spec completed = agency.history().size
-  _ = agency.step(:search(id, query), now)
+  _ = agency.step(:search(id, query, is_watch), now)
   for turn in turns {
     invariant agency.searches.get(id) is some(start)
       and start.query == query
@@ -42,6 +51,66 @@ pub fn search_during(edit agency: Agency, query: Query, now: Duration, turns: [T
   }
 
   none
+}
+
+// The changes that a watch has told, and the position that it has reached.
+pub data Told { lines: List<Alteration>, position: Position }
+
+// Takes any turns, for as long as a watch stays open.
+pub fn watch_during(edit agency: Agency, id: RequestId, turns: [Turn]) -> Told {
+  require agency.client.watches.has(id)
+
+  spec query = (old agency).client.watches[id].query
+  spec first = (old agency).client.watches[id].shown
+
+  // Its position is committed, and never goes back.
+  claim first.stamp.position <= result.position <= agency.history().size
+
+  // It has told each change to its results up to there, once and in order, and nothing else.
+  claim result.lines
+    == alterations_in(query, agency.history(), first.stamp.position, result.position)
+
+  // So what it showed, with those lines, is exactly the matching homes there.
+  claim every home: Home {
+    shown_after(first.homes, result.lines, home)
+      == shown_at(query, agency.history(), result.position, home)
+  } by {
+    alterations_add_up(
+      first.homes,
+      query,
+      agency.history(),
+      first.stamp.position,
+      result.position,
+      home,
+    )
+  }
+
+  var told = Told { lines: [], position: agency.client.watches[id].shown.stamp.position }
+  for turn in turns {
+    invariant agency.client.watches.get(id) is some(watch)
+      and watch.query == query
+      and watch.shown.stamp.position == told.position
+    invariant first.stamp.position <= told.position and is_committed(first, query, agency.history())
+    invariant told.lines
+      == alterations_in(query, agency.history(), first.stamp.position, told.position)
+
+    spec earlier = agency.history()
+    outcomes = agency.step(turn.step, turn.now)
+    proof same_results(first, query, earlier, agency.history())
+    proof same_alterations(query, earlier, agency.history(), first.stamp.position, told.position)
+    if outcomes is [:altered(told_id, lines)] and told_id == id { told.lines.extend(lines) }
+    watch = agency.client.watches.get(id) else break
+    proof stretches_join(
+      query,
+      agency.history(),
+      first.stamp.position,
+      told.position,
+      watch.shown.stamp.position,
+    )
+    told.position = watch.shown.stamp.position
+  }
+
+  told
 }
 
 // Once a change is done, its home stays as it left it at every later position, until a

@@ -34,3 +34,44 @@ test "a search in an Agency waits for a committed change, and then shows it" {
   answer = search_during(edit agency, Query {}, 0s, turns_of(hear_majority + settle))
   expect answer?.homes.keys() == ["elm"]
 }
+
+// Watch 2 has had its first answer, which shows elm, and n1 has committed elm's withdrawal.
+fn with_withdrawal_untold() -> Agency {
+  var agency = with_unannounced_listing()
+  answer: List<Step> = [
+    :cluster(:tick(0)),
+    :cluster(:deliver(8)),
+    :deliver(1),
+    :deliver(2),
+    :deliver(4),
+    :deliver(5),
+  ]
+  expect search_during(edit agency, Query {}, 0s, turns_of(answer), is_watch: true) is not none
+
+  _ = agency.step(:change(Change { id: 3, home: "elm", listing: none }), 20ms)
+  _ = agency.step(:deliver(agency.packets.size - 1), 20ms)
+  var next = agency.world.sent.size
+  for _ in 0..2 {
+    _ = agency.step(:cluster(:tick(0)), 20ms)
+    while next < agency.world.sent.size {
+      _ = agency.step(:cluster(:deliver(next)), 20ms)
+      next += 1
+    }
+  }
+
+  agency
+}
+
+// The watch asks n2 and n3, and hears their replies.
+fn a_round(agency: Agency, now: Duration) -> List<Turn> {
+  deliveries = List.filled_by(4, at => Step.deliver(agency.packets.size + at))
+  ([Step.ask_for_news] + deliveries).map(step => Turn { step, now })
+}
+
+// The claims would also hold of a watch that never told anything.
+test "a watch in an Agency tells a withdrawal" {
+  var agency = with_withdrawal_untold()
+  turns = a_round(agency, 120ms)
+  told = watch_during(edit agency, 2, turns)
+  expect told.position == 3 and told.lines is [Alteration { effect: :loses, position: 3, .. }]
+}
