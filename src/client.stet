@@ -155,6 +155,21 @@ pub fn Client.receive(edit self, from: NodeId, take reply: Reply, now: Duration)
       and open.started == was.started
   }
 
+  // A watch begins with its search's answer, and is sure of nothing later than that search's start.
+  claim if result is some(:searched(open, some(answer))) and open.is_watch {
+    not (old @watches).has(open.id)
+      and @watches.get(open.id) is some(watch)
+      and watch.query == open.query
+      and identical(watch.shown, answer.snapshot)
+      and not watch.is_in_doubt
+      and watch.held.is_empty()
+      and watch.confirmed.size == @node_count
+      and (every time in watch.confirmed { time == open.started })
+      and @has_other_watches_of(old self, open.id)
+  } else {
+    old reply is :news(_, _, _) or identical(@watches, old @watches)
+  }
+
   match take reply {
     :done(id, position) => {
       open = try @changes.swap_remove(id)
@@ -282,10 +297,18 @@ pub spec fn Client.has_only_watches_of(self, earlier: Client) -> Bool {
   }
 }
 
+// The same is true of each watch but one.
+pub spec fn Client.has_other_watches_of(self, earlier: Client, moved: RequestId) -> Bool {
+  every id, watch in @watches {
+    id == moved or (earlier.watches.get(id) is some(was) and watch.knows_the_same_as(was))
+  }
+}
+
 pub fn Client.ask_for_news(edit self, now: Duration) -> List<Packet> {
+  claim every id, watch in @watches { (old @watches).get(id)?.is_in_doubt == watch.is_in_doubt }
   claim @has_only_watches_of(old self)
   claim every packet in result {
-    any _, watch in @watches { watch.may_send(packet) }
+    any _, watch in @watches { watch.may_send(packet, now) }
   }
 
   var packets = List<Packet>()
@@ -293,11 +316,37 @@ pub fn Client.ask_for_news(edit self, now: Duration) -> List<Packet> {
   packets
 }
 
+spec fn says(outcomes: [Outcome], id: RequestId, notice: Notice) -> Bool {
+  any outcome in outcomes {
+    outcome is :reviewed(teller, told) and teller == id and told == notice
+  }
+}
+
 // Has each watch say whether it has fallen into doubt, is sure again, or has ended.
 pub fn Client.review_watches(edit self, now: Duration) -> List<Outcome> {
   claim @has_only_watches_of(old self)
   claim every outcome in result {
     outcome is :reviewed(_, notice) and notice is not :altered(_)
+  }
+
+  // A watch is in doubt just when a majority hasn't confirmed the last second,
+  claim every _, watch in @watches { watch.is_in_doubt != watch.reflects_commits_until(now - 1s) }
+
+  // and it says so each time that changes.
+  claim every id, watch in @watches {
+    if (old @watches).get(id)?.is_in_doubt != watch.is_in_doubt {
+      says(result, id, if watch.is_in_doubt { :in_doubt } else { :sure_again })
+    }
+  }
+
+  // It ends with a count only if a majority has confirmed a time after its `unwatch`.
+  claim every outcome in result {
+    if outcome is :reviewed(id, :ended(some(count))) {
+      (old @watches).get(id) is some(was)
+        and was.unwatched_at is some(at)
+        and was.reflects_commits_until(at)
+        and count == was.shown.homes.size
+    }
   }
 
   var outcomes = List<Outcome>()

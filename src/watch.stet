@@ -27,9 +27,9 @@ pub type Watch {
   pub readonly query: Query,
   pub readonly shown: Snapshot,  // what its first answer and its lines add up to
   // By node, a time by which it had no relevant change that the watch doesn't now reflect.
-  confirmed: List<Duration>,
+  pub readonly confirmed: List<Duration>,
   // Replies that will confirm such a time, once this node's pending change is settled.
-  held: Map<(NodeId, Stamp), Duration> = Map(),
+  pub readonly held: Map<(NodeId, Stamp), Duration> = Map(),
   pub readonly is_in_doubt: Bool = false,
   pub readonly unwatched_at: Duration? = none,
   round_at: Duration,
@@ -69,14 +69,17 @@ pub spec fn Watch.knows_the_same_as(self, was: Watch) -> Bool {
     and identical(@held, was.held)
 }
 
-pub spec fn Watch.may_send(self, packet: Packet) -> Bool {
-  packet is :request(_, :watch(question, _)) and question.id == @id and question.query == @query
+pub spec fn Watch.may_send(self, packet: Packet, now: Duration) -> Bool {
+  packet is :request(_, :watch(question, _))
+    and question.id == @id
+    and question.query == @query
+    and question.asked_at == now
 }
 
 // A round asks every follower. Until it has a majority, it's retried like a search, but only on the
 // nodes that are silent.
 pub fn Watch.ask(edit self, leader: NodeId, now: Duration) -> List<Packet> {
-  claim every packet in result { @may_send(packet) }
+  claim every packet in result { @may_send(packet, now) }
 
   is_new_round = now >= @round_at
   if is_new_round {
@@ -114,11 +117,37 @@ pub spec fn Watch.has_caught_up(self, was: Watch, news: News, told: [Alteration]
     }
 }
 
+// Every time that it keeps is from this reply, or it had it already. None is confirmed while the
+// change that it was held for is unsettled.
+pub spec fn Watch.has_recorded(
+  self,
+  was: Watch,
+  from: NodeId,
+  asked_at: Duration,
+  awaited: Stamp?,
+) -> Bool {
+  @confirmed.size == was.confirmed.size
+    and (every (node, change), time in @held {
+      was.held.get((node, change)) == time
+        or (node == from and time == asked_at and awaited == change)
+    })
+    and every node, time in @confirmed {
+      time == was.confirmed[node]
+        or (node == from
+          and time == asked_at
+          and (awaited is none or (awaited is some(change) and is_settled(change, @shown.stamp))))
+        or any (holder, change), held_time in was.held {
+          holder == node and held_time == time and is_settled(change, @shown.stamp)
+        }
+    }
+}
+
 // Returns the changes to tell. The news has to answer one of this watch's questions, or it could
 // leave a gap.
 pub fn Watch.hear(edit self, from: NodeId, asked_at: Duration, news: News) -> List<Alteration> {
   require news.since <= @shown.stamp.position
   claim @has_caught_up(old self, news, result)
+  claim @has_recorded(old self, from, asked_at, news.awaited) and @is_in_doubt == old @is_in_doubt
 
   if edit @unanswered is some(round) and asked_at >= round.started {
     round.repliers.add(from)
@@ -178,6 +207,14 @@ fn Watch.catch_up(edit self, news: News) -> List<Alteration> {
 
 // Each reply waits only for its own changes, so a steady stream of new ones can't starve the watch.
 fn Watch.release_settled(edit self) {
+  claim @confirmed.size == (old @confirmed).size
+  claim every key, time in @held { (old @held).get(key) == time }
+  claim every node, time in @confirmed {
+    time == (old @confirmed)[node] or any (holder, change), held_time in old @held {
+      holder == node and held_time == time and is_settled(change, @shown.stamp)
+    }
+  }
+
   for (node, change), asked_at in @held {
     if is_settled(change, @shown.stamp) { @confirmed[node] = max(@confirmed[node], asked_at) }
   }

@@ -2,7 +2,7 @@
 // when requests and replies too may be lost, delayed, reordered and repeated.
 import /src/client { Client, Outcome }
 import /src/cluster { NodeId }
-import /src/journal { Change, Entry, RequestId, is_superseded }
+import /src/journal { Change, Entry, RequestId, is_superseded, terms_never_fall }
 import /src/listing { Query }
 import /src/news { Alteration, News }
 import /src/server { Packet, Reply, Request }
@@ -11,6 +11,7 @@ import ./freshness {
   search_fits,
 }
 import ./past { growth_chains, history_grows, history_is_well_formed }
+import ./sureness { Mark, hearing_keeps_fit, new_news_vouches, new_watch_fits, vouches, watch_fits }
 import ./telling { has_told, is_committed_news, news_is_told, same_alterations }
 import ./world { Action, World, one_history }
 
@@ -32,6 +33,8 @@ pub type Agency {
   // All the requests that were ever started.
   changes: ProofOnly<SpecMap<RequestId, Change>> = proof_only(SpecMap()),
   pub readonly searches: ProofOnly<SpecMap<RequestId, Start>> = proof_only(SpecMap()),
+  // The mark changes nothing that happens, so what's proved of it holds of every time.
+  pub readonly mark: ProofOnly<Mark>,
 }
   claim @client.node_count == @world.servers.size
   claim every id: RequestId {
@@ -67,6 +70,27 @@ pub type Agency {
       and start.query == watch.query
       and is_committed(watch.shown, watch.query, @world.history())
   }
+  // Whatever has a time after the mark was made after it.
+  claim if @mark.past is some(past) { past.is_sound() and past.grows_into(@world.past) }
+  claim every packet in @packets { fits_mark(packet, @searches, @mark) }
+  claim every id, open in @client.searches {
+    open.started <= @mark.time
+      or (@mark.past is some(past)
+        and @searches.get(id) is some(start)
+        and past.history().size <= start.completed().size)
+  }
+  claim every _, watch in @client.watches {
+    watch.confirmed.size == @world.servers.size and watch_fits(watch, @mark)
+  }
+
+spec fn fits_mark(packet: Packet, searches: SpecMap<RequestId, Start>, mark: Mark) -> Bool {
+  match packet {
+    :request(_, :watch(question, _)) => mark.allows(question.asked_at)
+    :reply(from, :news(id, asked_at, news)) => searches.get(id) is some(start)
+      and vouches(mark, start.query, from, asked_at, news.stamp.position, news.awaited)
+    else => true
+  }
+}
 
 spec fn supersedes_rightly(
   packet: Packet,
@@ -116,29 +140,32 @@ pub spec fn Agency.moves_watches_rightly(self, earlier: Client, outcomes: [Outco
     earlier.watches.get(told_id) is some(was)
       and @client.watches.get(told_id) is some(watch)
       and has_told(was, watch, told, @history())
-      and keeps_other_watches(earlier, @client, told_id)
+      and @client.has_other_watches_of(earlier, told_id)
   } else if outcomes is [:searched(open, some(answer))] and open.is_watch {
     not earlier.watches.has(open.id)
       and @client.watches.get(open.id) is some(watch)
       and identical(watch.shown, answer.snapshot)
-      and keeps_other_watches(earlier, @client, open.id)
+      and @client.has_other_watches_of(earlier, open.id)
   } else {
     @client.has_only_watches_of(earlier)
       and every outcome in outcomes { outcome is not (:altered(_, _) | :reviewed(_, :altered(_))) }
   }
 }
 
-// Each watch but this one was open before, and has heard nothing since.
-spec fn keeps_other_watches(earlier: Client, client: Client, moved: RequestId) -> Bool {
-  every id, watch in client.watches {
-    id == moved or (earlier.watches.get(id) is some(was) and watch.knows_the_same_as(was))
-  }
-}
-
-pub fn Agency.new(node_count: Size, seed: Int, patience: Duration) -> Agency {
+pub fn Agency.new(
+  node_count: Size,
+  seed: Int,
+  patience: Duration,
+  marked_time: Duration = 0s,
+) -> Agency {
   require node_count >= 3
 
-  Agency { world: World(node_count, seed), client: Client(node_count, patience) }
+  spec mark = Mark { time: marked_time, past: none }
+  Agency {
+    world: World(node_count, seed),
+    client: Client(node_count, patience),
+    mark: proof_only(mark),
+  }
 }
 
 // Returns the requests that ended. A step with a used id, or with no such packet, does nothing.
@@ -159,6 +186,9 @@ pub fn Agency.step(edit self, step: Step, now: Duration) -> List<Outcome> {
     },
   )
 
+  claim identical(@mark, (old @mark).after_reading(now, old @world.past))
+
+  @read_clock(now)
   match step {
     :cluster(action) => @act(action, now)
     :change(change) => if change.id > @client.last_id { @start_change(change, now) }
@@ -187,6 +217,12 @@ pub fn Agency.step(edit self, step: Step, now: Duration) -> List<Outcome> {
   []
 }
 
+fn Agency.read_clock(edit self, now: Duration) {
+  claim identical(@mark, (old @mark).after_reading(now, @world.past))
+
+  @mark = proof_only(@mark.after_reading(now, @world.past))
+}
+
 fn Agency.act(edit self, action: Action, now: Duration) {
   claim (old @world).leads_to(@world)
 
@@ -207,9 +243,10 @@ fn Agency.start_change(edit self, change: Change, now: Duration) {
 }
 
 fn Agency.start_search(edit self, id: RequestId, query: Query, is_watch: Bool, now: Duration) {
-  proved require id > @client.last_id
+  proved require id > @client.last_id and @mark.allows(now)
   claim identical(@world, old @world)
 
+  proof mark_precedes_history(self)
   sent = @client.start_search(id, query, now, is_watch)
   @packets.append(sent)
   @searches = proof_only(@searches.with_entry(id, Start { query, past: @world.past }))
@@ -229,6 +266,7 @@ fn Agency.unwatch(edit self, id: RequestId, now: Duration) {
 }
 
 fn Agency.ask_for_news(edit self, now: Duration) {
+  proved require @mark.allows(now)
   claim identical(@world, old @world) and @client.has_only_watches_of(old @client)
 
   sent = @client.ask_for_news(now)
@@ -267,7 +305,15 @@ fn Agency.serve(edit self, to: NodeId, request: Request) {
     }
   }
 
-  if reply is :news(id, _, news) {
+  if reply is :news(id, asked_at, news) {
+    proof new_news_vouches(
+      news,
+      @world.servers[to].node,
+      @searches[id].query,
+      asked_at,
+      @mark,
+      @world.past,
+    )
     proof one_history(@world)
     prove @searches.get(id) is some(start)
         and is_committed_news(news, start.query, @world.history()) by {
@@ -305,10 +351,21 @@ fn Agency.receive_news(
     @client.has_only_watches_of(old @client)
   }
 
+  spec before = self
   spec earlier = @client
   outcome = @client.receive(from, :news(id, asked_at, news), now)
   if outcome is some(:altered(_, told)) {
     proof news_is_told(earlier.watches[id], @client.watches[id], news, told, @world.history())
+    proof mark_precedes_history(before)
+    proof hearing_keeps_fit(
+      earlier.watches[id],
+      @client.watches[id],
+      from,
+      asked_at,
+      news,
+      @mark,
+      @world.history(),
+    )
   }
 
   outcome
@@ -328,29 +385,36 @@ fn Agency.receive(edit self, from: NodeId, reply: Reply, now: Duration) -> Outco
     @client.has_only_watches_of(old @client)
   }
 
+  proof mark_precedes_history(self)
   outcome = @client.receive(from, reply, now)
   if outcome is some(:searched(open, some(answer))) {
-    proof history_is_well_formed(@world.past)
-
     // Only a report ends a search with an answer. Saying so keeps the next step quick.
     prove reply is :report(id, report)
       and id == open.id
-      and @searches.get(id) is some(start)
-      and report_fits(report, from, start, @world.history())
-    prove @is_right(:searched(open, answer)) by {
-      if @searches.get(open.id) is some(start) {
-        history_grows(start.past, @world.past)
-        answer_is_fresh(open.search, answer.snapshot, start, @world.history())
-      }
+      and @searches.get(id) is some(begun)
+      and report_fits(report, from, begun, @world.history())
+    spec start = @searches[open.id]
+    proof history_grows(start.past, @world.past)
+    proof answer_is_fresh(open.search, answer.snapshot, start, @world.history())
+    if open.is_watch {
+      proof new_watch_fits(@client.watches[open.id], open.started, @mark, @world.history())
     }
   }
 
   outcome
 }
 
+pub proof fn mark_precedes_history(agency: Agency) {
+  claim agency.mark.precedes(agency.history()) and terms_never_fall(agency.history())
+
+  history_is_well_formed(agency.world.past)
+  if agency.mark.past is some(past) { history_grows(past, agency.world.past) }
+}
+
 // What's true of a search stays so as the cluster carries on.
 proof fn searches_still_fit(agency: Agency, later: World) {
   require agency.world.leads_to(later)
+  claim if agency.mark.past is some(past) { past.grows_into(later.past) }
   claim every id: RequestId {
     if agency.searches.get(id) is some(start) { start.past.grows_into(later.past) }
   } by {

@@ -1,11 +1,13 @@
 // What a user can rely on, said of the real Client and Servers without the terms of the proof.
-import /src/client { OpenChange }
-import /src/journal { Position, RequestId, listing_at }
+import /src/client { Client, OpenChange, Outcome }
+import /src/journal { Entry, Position, RequestId, listing_at }
 import /src/listing { Home, Query }
 import /src/news { Alteration, alterations_in, shown_after }
 import /src/report { Snapshot, are_results, shown_at }
-import ./agency { Agency, Step }
-import ./freshness { is_committed, same_results }
+import /src/watch { Watch }
+import ./agency { Agency, Step, mark_precedes_history }
+import ./freshness { is_committed, same_results, unrelated_changes_are_unseen }
+import ./sureness { is_up_to, sure_is_up_to_date }
 import ./telling { alterations_add_up, same_alterations, stretches_join }
 import ./world { one_history }
 
@@ -111,6 +113,85 @@ pub fn watch_during(edit agency: Agency, id: RequestId, turns: [Turn]) -> Told {
   }
 
   told
+}
+
+// The watch has no line left to tell of the first `completed` entries, and shows the matching homes
+// at a position that's no earlier.
+pub spec fn is_current(watch: Watch, history: [Entry], completed: Int) -> Bool {
+  is_up_to(watch, history, completed)
+    and are_results(
+      watch.shown.homes,
+      watch.query,
+      history,
+      max(watch.shown.stamp.position, completed),
+    )
+}
+
+// The client after it has reviewed its watches, and what they said.
+pub data Review { client: Client, outcomes: List<Outcome> }
+
+// Begins in any reachable Agency whose clock hasn't passed the marked time, so all that it has
+// committed was committed by then. Takes any turns, and then has the client review its watches.
+pub fn review_after(edit agency: Agency, turns: [Turn], now: Duration) -> Review {
+  proved require agency.mark.past is none
+
+  spec time = (old agency).mark.time
+  spec completed = (old agency).history().size
+
+  // A second later, a watch that isn't in doubt reflects all of that.
+  claim every _, watch in result.client.watches {
+    if now - time >= 1s and not watch.is_in_doubt { is_current(watch, agency.history(), completed) }
+  } by {
+    sure_watches_are_current(agency, now - 1s, completed)
+  }
+
+  // So does one that was unwatched then or later, if it ends with a count.
+  claim every outcome in result.outcomes {
+    if outcome is :reviewed(id, :ended(some(count))) {
+      agency.client.watches.get(id) is some(watch)
+        and count == watch.shown.homes.size
+        and watch.unwatched_at is some(at)
+        and (at < time or is_current(watch, agency.history(), completed))
+    }
+  } by {
+    if outcome is :reviewed(ended, _)
+        and agency.client.watches.get(ended)?.unwatched_at is some(asked) {
+      sure_watches_are_current(agency, asked, completed)
+    }
+  }
+
+  for turn in turns {
+    invariant agency.mark.time == time and completed <= agency.history().size
+    invariant if agency.mark.past is some(past) { completed <= past.history().size }
+
+    _ = agency.step(turn.step, turn.now)
+  }
+
+  var client = copy agency.client
+  outcomes = client.review_watches(now)
+  Review { client, outcomes }
+}
+
+proof fn sure_watches_are_current(agency: Agency, time: Duration, completed: Int) {
+  require if agency.mark.past is some(past) { completed <= past.history().size }
+  claim every _, watch in agency.client.watches {
+    if time >= agency.mark.time and watch.reflects_commits_until(time) {
+      is_current(watch, agency.history(), completed)
+    }
+  } by {
+    if time >= agency.mark.time and watch.reflects_commits_until(time) {
+      mark_precedes_history(agency)
+      sure_is_up_to_date(watch, time, agency.mark, agency.history())
+      spec from = watch.shown.stamp.position
+      spec to = max(from, completed)
+      prove every home: Home {
+        shown_at(watch.query, agency.history(), from, home)
+          == shown_at(watch.query, agency.history(), to, home)
+      } by {
+        unrelated_changes_are_unseen(watch.query, agency.history(), from, to, home)
+      }
+    }
+  }
 }
 
 // Once a change is done, its home stays as it left it at every later position, until a

@@ -5,7 +5,7 @@ fn turns_of(steps: [Step]) -> List<Turn> { steps.map(step => Turn { step, now: 2
 
 // n1 has committed a new listing. n2 has it as pending, and n3 has never heard of it.
 fn with_unannounced_listing() -> Agency {
-  var agency = Agency(3, 1, 5s)
+  var agency = Agency(3, 1, 5s, marked_time: 20ms)
   steps: List<Step> = [
     :cluster(:campaign(0)),
     :cluster(:deliver(0)),
@@ -74,4 +74,14 @@ test "a watch in an Agency tells a withdrawal" {
   turns = a_round(agency, 120ms)
   told = watch_during(edit agency, 2, turns)
   expect told.position == 3 and told.lines is [Alteration { effect: :loses, position: 3, .. }]
+}
+
+// They'd also hold of one that was always in doubt, and never ended.
+test "a watch in an Agency is in doubt unless it has asked again, and can end with a count" {
+  var silent = with_withdrawal_untold()
+  expect review_after(edit silent, [], 1020ms).outcomes is [:reviewed(2, :in_doubt)]
+
+  var agency = with_withdrawal_untold()
+  turns = turns_of([:unwatch(2)]) + a_round(agency, 120ms)
+  expect review_after(edit agency, turns, 1020ms).outcomes is [:reviewed(2, :ended(some(0)))]
 }

@@ -16,7 +16,7 @@ pub spec data Start { query: Query, past: Past }
 pub spec fn Start.completed(self) -> [Entry] { @past.history() }
 
 // By node, whether it had acknowledged them all.
-spec fn Start.holders(self) -> [Bool] {
+pub spec fn Start.holders(self) -> [Bool] {
   @past.records.map(record => record.ack(@past.newest) >= @past.commit(@past.newest))
 }
 
@@ -94,7 +94,9 @@ pub proof fn answer_is_fresh(search: Search, answer: Snapshot, start: Start, his
   require search_fits(search, start, history), search.is_ready()
   require search.latest is some(latest) and identical(latest.snapshot, answer)
 
+  spec position = answer.stamp.position
   claim is_fresh(answer, start.query, history, completed)
+  claim every later in position + 1..=completed { not matters(start.query, history, later) }
 
   holders_are_a_majority(start)
   majorities_meet(search.reports, start.holders())
@@ -102,7 +104,6 @@ pub proof fn answer_is_fresh(search: Search, answer: Snapshot, start: Start, his
 
   // Some holder is in the search's majority. It would have named a completed change that matters,
   // and such a change is only settled once the answer's position has reached it.
-  spec position = answer.stamp.position
   prove every later in position + 1..=completed { not matters(start.query, history, later) }
 
   prove every home: Home {
@@ -113,14 +114,14 @@ pub proof fn answer_is_fresh(search: Search, answer: Snapshot, start: Start, his
   }
 }
 
-proof fn holders_are_a_majority(start: Start) {
+pub proof fn holders_are_a_majority(start: Start) {
   require start.past.is_sound(), start.past.records.size > 0
   claim 2 * start.holders().count(holds => holds) > start.past.records.size
 
   prove start.past.is_sound_in(start.past.newest)
 }
 
-proof fn holder_keeps_history(start: Start, now: Past, node: Node) {
+pub proof fn holder_keeps_history(start: Start, now: Past, node: Node) {
   require start.past.is_sound(), start.past.grows_into(now), now.is_sound(), node_fits(now, node)
   require start.holders()[node.id]
   claim agree_up_to(node.journal.entries, start.completed(), start.completed().size)
@@ -133,7 +134,7 @@ proof fn holder_keeps_history(start: Start, now: Past, node: Node) {
   }
 }
 
-proof fn same_changes_matter(query: Query, log: [Entry], prefix: [Entry]) {
+pub proof fn same_changes_matter(query: Query, log: [Entry], prefix: [Entry]) {
   require agree_up_to(log, prefix, prefix.size)
   claim every position in 1..=prefix.size {
     matters(query, log, position) == matters(query, prefix, position)
@@ -156,7 +157,13 @@ proof fn majorities_meet(reports: [Report?], holders: [Bool]) {
   }
 }
 
-proof fn unrelated_changes_are_unseen(query: Query, log: [Entry], from: Int, to: Int, home: Home) {
+pub proof fn unrelated_changes_are_unseen(
+  query: Query,
+  log: [Entry],
+  from: Int,
+  to: Int,
+  home: Home,
+) {
   require 0 <= from <= to <= log.size
   require every position in from + 1..=to { not matters(query, log, position) }
   claim shown_at(query, log, from, home) == shown_at(query, log, to, home)
