@@ -308,7 +308,7 @@ pub fn Client.ask_for_news(edit self, now: Duration) -> List<Packet> {
   claim every id, watch in @watches { (old @watches).get(id)?.is_in_doubt == watch.is_in_doubt }
   claim @has_only_watches_of(old self)
   claim every packet in result {
-    any _, watch in @watches { watch.may_send(packet, now) }
+    any _, watch in @watches { watch.may_send(packet, @leader, now) }
   }
 
   var packets = List<Packet>()

@@ -36,6 +36,8 @@ pub type Watch {
   retry_at: Duration = 0s,
   unanswered: Round? = none,  // a round that has had no majority yet
 }
+  claim every (node, _), _ in @held { node < @confirmed.size }
+  claim if @unanswered is some(round) { 2 * round.repliers.size <= @confirmed.size }
 
 // However long the first answer took, it may miss what was committed after the watch started.
 pub fn Watch.new(
@@ -69,17 +71,30 @@ pub spec fn Watch.knows_the_same_as(self, was: Watch) -> Bool {
     and identical(@held, was.held)
 }
 
-pub spec fn Watch.may_send(self, packet: Packet, now: Duration) -> Bool {
-  packet is :request(_, :watch(question, _))
-    and question.id == @id
+// The packet is this watch's question, and leaves the leader alone unless a round has had no
+// majority for 200ms.
+pub spec fn Watch.may_send(self, packet: Packet, leader: NodeId, now: Duration) -> Bool {
+  :request(to, :watch(question, is_last_resort)) = packet else return false
+  is_overdue = @unanswered is some(round) and now - round.started >= 200ms
+  question.id == @id
     and question.query == @query
+    and question.since == @shown.stamp.position
     and question.asked_at == now
+    and (is_overdue or (to != leader and not is_last_resort))
 }
 
 // A round asks every follower. Until it has a majority, it's retried like a search, but only on the
 // nodes that are silent.
 pub fn Watch.ask(edit self, leader: NodeId, now: Duration) -> List<Packet> {
-  claim every packet in result { @may_send(packet, now) }
+  claim every packet in result { @may_send(packet, leader, now) }
+
+  // A round's time runs from when it asked every follower.
+  claim identical(@unanswered, old @unanswered)
+    or (old @unanswered is none
+      and @unanswered?.started == now
+      and every node in 0..@confirmed.size {
+        node == leader or any packet in result { packet is :request(to, _) and to == node }
+      })
 
   is_new_round = now >= @round_at
   if is_new_round {
@@ -145,9 +160,23 @@ pub spec fn Watch.has_recorded(
 // Returns the changes to tell. The news has to answer one of this watch's questions, or it could
 // leave a gap.
 pub fn Watch.hear(edit self, from: NodeId, asked_at: Duration, news: News) -> List<Alteration> {
-  require news.since <= @shown.stamp.position
+  require from < @confirmed.size, news.since <= @shown.stamp.position
   claim @has_caught_up(old self, news, result)
   claim @has_recorded(old self, from, asked_at, news.awaited) and @is_in_doubt == old @is_in_doubt
+
+  // A reply confirms its question's time at once, unless it has a relevant change to wait for.
+  claim if news.awaited is none
+      or (news.awaited is some(change) and is_settled(change, @shown.stamp)) {
+    @confirmed[from] >= asked_at
+  }
+
+  // Each reply to a round, or to a later one, counts toward that round's majority.
+  claim if @unanswered is some(round) {
+    old @unanswered is some(was)
+      and round.started == was.started
+      and round.repliers.has_all(was.repliers)
+      and (asked_at < round.started or round.repliers.has(from))
+  }
 
   if edit @unanswered is some(round) and asked_at >= round.started {
     round.repliers.add(from)
@@ -208,6 +237,11 @@ fn Watch.catch_up(edit self, news: News) -> List<Alteration> {
 // Each reply waits only for its own changes, so a steady stream of new ones can't starve the watch.
 fn Watch.release_settled(edit self) {
   claim @confirmed.size == (old @confirmed).size
+  claim every node, time in old @confirmed { @confirmed[node] >= time }
+  claim every (node, change), time in old @held {
+    if is_settled(change, @shown.stamp) { @confirmed[node] >= time }
+  }
+
   claim every key, time in @held { (old @held).get(key) == time }
   claim every node, time in @confirmed {
     time == (old @confirmed)[node] or any (holder, change), held_time in old @held {
