@@ -391,6 +391,34 @@ test "a leader with a healthy majority stays, whatever befalls the rest" (
   expect simulation.elections() == [(0, 1)] and simulation.has_caught_up()
 }
 
+test "a watch stays sure while a majority is healthy, whatever befalls the rest" (
+  seed: Int,
+  node_count: FewNodes,
+) {
+  var simulation = Simulation(node_count, seed, 2s), rng = random.new(seed)
+  simulation.run(:request(:watch(Query { neighborhood: "Hilltop" }), false))
+  var nodes = List.filled_by(node_count, at => NodeId(at))
+  for price in 0..6 {
+    rng.shuffle(edit nodes)
+    simulation.trouble(nodes[..(node_count - 1) / 2], edit rng)
+    simulation.run(:request(:list("elm", riverside(price)), true))
+    simulation.run(:wait(Duration.from_ms(rng.below(1500))))
+    simulation.recover()
+  }
+
+  expect simulation.events.all(event => event.what is not :told(_, _))
+}
+
+test "a quiet watch costs at most 40 reports in any second, with its first answer" (seed: Int) {
+  var simulation = play(seed, ["watch &"])
+  var counts: List<Int> = [0]
+  for _ in 0..2500 {
+    simulation.advance()
+    counts.push(simulation.load.follower_reports)
+    expect counts[counts.size - 1] - counts[max(counts.size - 1001, 0)] <= 40
+  }
+}
+
 test "a node that stood in an outage, and is only heard later, doesn't cost a healthy leader" (
   seed: Int,
   node_count: FewNodes,

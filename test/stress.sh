@@ -43,3 +43,28 @@ awk 'BEGIN {
   print "wait 20s\nheal\ncrash n4\ncrash n5\nwithdraw home-0"
 }' | "$PROGRAM" run > story
 grep -q '^Changes: 20001 done, 0 superseded, 0 unconfirmed' story
+
+# A watch tells 150,000 changes, which are committed in two bursts, across a change of leader.
+awk 'BEGIN {
+  print "watch\nwatch in Area 1"
+  for (i = 0; i < 100000; i++) print "list home-" i, 100000 + i, "Area", i % 100, "&"
+  print "wait"
+  for (i = 0; i < 100000; i += 2) print "withdraw home-" i, "&"
+  print "wait 6ms\ncrash leader\nwait\nwait 60s"
+}' | "$PROGRAM" run > story
+grep -q '^Watches: 2 opened, 151000 changes told, 0 times in doubt' story
+grep -q '#1 ends with 50,000 homes' story
+grep -q '#2 ends with 1,000 homes' story
+
+# 10,000 watches are open at once. Each home is in one of them, which is in doubt until it hears.
+awk 'BEGIN {
+  for (i = 0; i < 10000; i++) print "watch", i ".." i, "&"
+  print "wait\ndelay notices 1500ms"
+  for (i = 0; i < 10000; i += 100) print "list home-" i, i, "Area &"
+  print "wait 2s"
+  for (i = 1; i <= 10000; i += 2) print "unwatch", i, "&"
+}' | "$PROGRAM" run > story
+grep -q '^Watches: 10000 opened, 100 changes told, 100 times in doubt' story
+grep -q ' 0 from leaders' story
+[ "$(grep -c 'ends with 1 home' story)" = 100 ]
+[ "$(grep -c 'ends with no homes' story)" = 9900 ]
