@@ -92,7 +92,8 @@
   or more ago. It still tells changes, and says that it's sure again as soon as it is.
 - While a majority is healthy and no relevant change is pending, a sure watch stays sure.
 - A first answer is only known to be as fresh as the moment when the watch started. So one that took
-  about 1s or more is followed by doubt, until a majority has replied again.
+  over 990ms may be followed by doubt, until a majority has replied again. That's 790ms if the
+  majority needs the leader, since rule 13 outranks staying sure.
 - `unwatch` tells every change committed before that step, and may tell later ones, before the watch
   ends. It ends in doubt if it can't be sure of that within the patience, counted from the step.
 - A watch that's ending may still say that it's in doubt, which the totals count. They don't count

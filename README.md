@@ -2,10 +2,10 @@
 
 A simulator of a real estate agency's replicated listings, in which searches are answered by
 followers and still never show a withdrawn home. It delays commits, replaces leaders, and explains
-each search's wait and result.
+each search's wait and result. A buyer can also watch a search, and be told as its results change.
 
     stet build -o tmp/listings
-    tmp/listings run scenarios/withdrawn.txt         # play a scenario; scenarios/ has two more
+    tmp/listings run scenarios/withdrawn.txt         # play a scenario; scenarios/ has three more
     tmp/listings invent --seed 7 | tmp/listings run  # make up a hard one, and play it
     tmp/listings stress --runs 1000                  # play many, and print the totals
 
@@ -45,6 +45,28 @@ Changes go through a leader, by Raft's rules (src/node.stet). A search doesn't:
 A completed change is on a majority, so someone that the client asked has either applied it or holds
 it as pending. If it wasn't reported, it can't alter the results.
 
+## How a watch works
+
+A watch begins as a search. Then it tells each committed change to its results, once and in order
+(scenarios/watch.txt):
+
+       156ms  #2 gains 7-oak at position 3: off the market -> $380,000 in Riverside
+       276ms  unwatch 2
+      1149ms  #2 is in doubt
+      2281ms  #2 loses 12-elm at position 5: $450,000 in Riverside -> off the market
+      2281ms  #2 is sure again
+      2281ms  #2 ends with 1 home
+
+1. Every 120ms, it asks the followers what has changed since its position (src/watch.stet). It asks
+   the leader only if they've made no majority for 200ms.
+2. Each replies with the applied changes that alter the results, and names the last pending change
+   that could (src/news.stet). Any one reply can move the watch forward.
+3. A reply confirms the time of its question once that pending change is settled. The watch is sure
+   while a majority has confirmed a time in the last second, and otherwise it's in doubt.
+
+It ends once a majority has confirmed a time after its `unwatch`, or in doubt if the patience runs
+out first.
+
 ## How changes and leaders work
 
 Changes to one home keep the order of their request numbers. A leader leaves out a change if its log
@@ -68,7 +90,9 @@ is like `200ms` or `2s`.
 | `list HOME PRICE NEIGHBORHOOD` | Puts a home on the market, or changes its listing. |
 | `withdraw HOME` | Takes it off. |
 | `search [LOW..HIGH] [in NEIGHBORHOOD]` | Searches. The range includes its ends, and either may be left out. |
-| `wait TIME`, `wait` | Lets time pass, or waits for every open request. |
+| `watch [LOW..HIGH] [in NEIGHBORHOOD]` | Searches, and then tells each change to the results. |
+| `unwatch 2` | Ends the watch with this request number, once it has told all that was committed before this step. |
+| `wait TIME`, `wait` | Lets time pass, or waits for every open request. Of a watch, that's only its first answer or its ending. |
 | `delay commits TIME` | Delays followers' acknowledgments, so changes stay uncommitted for longer. |
 | `delay notices TIME` | Delays the news of commits, so completed changes stay pending on followers. |
 | `slow NODE TIME` | Delays every packet to or from a node. |
@@ -78,8 +102,9 @@ is like `200ms` or `2s`.
 | `crash NODE`, `restart` | Stops a node, or restarts all that are stopped. |
 | `elect NODE` | Has a node stand for election now, even against a healthy leader. It may lose, if its log is behind. |
 
-`list`, `withdraw` and `search` run to their end before the next step, unless the line ends in `&`.
-The client gives up on a request after `--patience`, which is 5s by default.
+`list`, `withdraw`, `search` and `unwatch` run to their end before the next step, and `watch` to its
+first answer, unless the line ends in `&`. The client gives up on each after `--patience`, which is
+5s by default. A watch that has had its answer stays open until it's unwatched, or the scenario ends.
 
 ## What's proved, and what's tested
 
@@ -88,7 +113,15 @@ however packets are lost, delayed, reordered or repeated, whatever the clocks sa
 nodes restart or stand for election:
 
 - An answer is exactly the homes that match that search at one committed position, and it reflects
-  every change that was committed before the search started (end_to_end.stet).
+  every change that was committed before the search started. So does a watch's first answer
+  (end_to_end.stet).
+- After that, a watch tells just the committed changes that alter its results, once each and in the
+  log's order, up to a position that never goes back. Its first answer with those lines is exactly
+  the matching homes there (end_to_end.stet).
+- Each time that the client reviews its watches, one that isn't in doubt has told every change to
+  its results that was committed 1s or more ago. One that ends with a count has told those committed
+  by the time that the client noted for its `unwatch`, and the count is of the homes that it shows
+  (end_to_end.stet).
 - When the client says that a change is done, that very change is committed at the position that it
   names, and stays there (agency.stet). From there on, its home is as it left it, until a
   higher-numbered change to that home is committed (end_to_end.stet).
@@ -106,8 +139,14 @@ nodes restart or stand for election:
   again every 20ms, however old it is (src/search.stet and src/client.stet).
 - A search asks the node that the client takes for the leader only when it has had no majority for
   200ms, and only then is it marked as a last resort. That node is whichever last called a change
-  done or superseded, or declined a search. A leader declines any search without the mark
+  done or superseded, or declined a search or a watch. A leader declines any search without the mark
   (src/client.stet and src/server.stet).
+- The same goes for a watch, whose 200ms run from when it asked every follower. Each reply that it
+  hears to that question or a later one counts toward the majority (src/watch.stet and
+  src/server.stet).
+- A reply makes a watch wait only for a pending change whose old or new listing matches. If there's
+  none, it confirms its question's time at once (src/news.stet and src/watch.stet).
+- A review has an open watch say so whenever it falls into doubt or is sure again (src/client.stet).
 - A node stands by itself only if it has counted a majority for a poll in its present term. A
   heartbeat starts 120ms of loyalty to its sender. A leader or a loyal node answers no rival's poll,
   and gives it no vote unless the vote is forced, which no timeout does (src/server.stet).
@@ -130,6 +169,10 @@ nodes restart or stand for election:
 - That a change that has lost is told so, and isn't left unconfirmed.
 - That on a healthy network, an answer comes within 30ms of a follower's settling its changes,
   unless the client takes that follower for the leader.
+- That a watch keeps asking and hears each reply, so that on a healthy network it tells a change
+  within 150ms, for at most 40 reports a second, and stays sure while a majority is healthy.
+- That a watch says only once that it's in doubt, that `unwatch` notes the right time and ends it
+  within the patience, and that nothing of it follows.
 - That a leader doesn't flood a slow follower with copies of its log.
 - That a search first asks enough different followers for a majority, and that a change is sent
   again.
@@ -139,4 +182,6 @@ nodes restart or stand for election:
 
 **Checked on every run:** an audit (src/audit.stet) compares the nodes' logs each millisecond,
 checks the order of each home's changes and each change that's called done or superseded, and works
-out each answer again from the committed log. The client checks that each request's id is new.
+out each answer and each watch's lines again from the committed log. It also objects to a watch
+that's a second behind and isn't in doubt. The client checks that each request's id is new, and that
+each reply to a watch begins no later than the watch's position, so that it leaves no gap.

@@ -26,7 +26,7 @@ pub type Watch {
   pub readonly id: RequestId,
   pub readonly query: Query,
   pub readonly shown: Snapshot,  // what its first answer and its lines add up to
-  // By node, a time by which it had no relevant change that the watch doesn't now reflect.
+  // By node, the time of the latest question whose reply left no relevant change unsettled.
   pub readonly confirmed: List<Duration>,
   // Replies that will confirm such a time, once this node's pending change is settled.
   pub readonly held: Map<(NodeId, Stamp), Duration> = Map(),
