@@ -28,8 +28,8 @@
     elected again has stayed.
 11. **My watch's first answer, with the changes that it has told me, is always exactly the matching
     homes at one committed position,** which never goes back.
-12. **My watch never shows a withdrawn home for more than a second,** unless it has told me that it's
-    in doubt.
+12. **My watch never shows a withdrawn home for more than a second,** unless it has told me that
+    it's in doubt.
 13. **Watching doesn't load the leader while the followers answer,** which is unless they've given
     the watch no majority for 200ms.
 
@@ -78,14 +78,14 @@
 - A scenario with a mistake on any line is refused before it runs.
 
 ## Other rules for watches
-- A watch's first answer is a search's in every way, and counts as one in the totals. After that, the
-  patience applies only to its ending.
+- A watch's first answer is a search's in every way, and counts as one in the totals. After that,
+  the patience applies only to its ending.
 - It tells each committed change that alters its results, once and in the log's order, however
   briefly a home was there. A change that leaves the listing the same isn't told.
 - On a healthy network, a line comes within 150ms of the commit.
 - It asks every follower every 120ms, or every 20ms while it's ending. Until a majority has replied,
-  it asks the silent ones again every 20ms. Each reply counts as a report, so on five healthy nodes a
-  quiet watch costs at most 40 a second. Homes that haven't changed aren't sent again.
+  it asks the silent ones again every 20ms. Each reply counts as a report, so on five healthy nodes
+  a quiet watch costs at most 40 a second. Homes that haven't changed aren't sent again.
 - It never waits for an unrelated change. A pending change is relevant just as it is to a search,
   even if it leaves the listing the same.
 - It says once that it's in doubt, when it can't be sure that it reflects every change committed 1s
