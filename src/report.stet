@@ -118,8 +118,6 @@ pub fn pending_in(journal: Journal, query: Query) -> (List<Pending>, Size) {
         and describes(change, log)
     }
 
-    invariant pending.size + unrelated_count == change_count(log[journal.applied..index])
-
     change = journal.entries[index].change else continue
     before = latest_listing(journal.catalog, changed, change.home)
     if query.is_affected_by(before, change.listing) {

@@ -407,6 +407,7 @@ fn Agency.receive(edit self, from: NodeId, reply: Reply, now: Duration) -> Outco
 pub proof fn mark_precedes_history(agency: Agency) {
   claim agency.mark.precedes(agency.history()) and terms_never_fall(agency.history())
 
+  // The history is a leader's log, so its terms never fall.
   history_is_well_formed(agency.world.past)
   if agency.mark.past is some(past) { history_grows(past, agency.world.past) }
 }

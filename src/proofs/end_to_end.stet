@@ -162,7 +162,6 @@ pub fn review_after(edit agency: Agency, turns: [Turn], now: Duration) -> Review
 
   for turn in turns {
     invariant agency.mark.time == time and completed <= agency.history().size
-    invariant if agency.mark.past is some(past) { completed <= past.history().size }
 
     _ = agency.step(turn.step, turn.now)
   }

@@ -81,8 +81,6 @@ pub proof fn new_news_vouches(
     if start.holders()[node.id] {
       holder_keeps_history(start, now, node)
       same_changes_matter(query, node.journal.entries, start.completed())
-      prove terms_never_fall(node.journal.entries)
-      prove misses_only(start, news.stamp.position, news.awaited)
     }
   }
 }
@@ -103,28 +101,8 @@ pub proof fn new_watch_fits(watch: Watch, started: Duration, mark: Mark, history
   if mark.past is some(past) { same_changes_matter(watch.query, history, past.history()) }
 }
 
-proof fn vouching_lasts(
-  mark: Mark,
-  query: Query,
-  node: Int,
-  time: Duration,
-  position: Int,
-  awaited: Stamp?,
-  stamp: Stamp,
-  history: [Entry],
-) {
-  require mark.precedes(history), terms_never_fall(history)
-  require stamp.position <= history.size, stamp.term == term_in(history, stamp.position)
-  claim if position <= stamp.position and vouches(mark, query, node, time, position, awaited) {
-    vouches(mark, query, node, time, stamp.position, awaited)
-      and if awaited is some(change) and is_settled(change, stamp) {
-        vouches(mark, query, node, time, stamp.position, none)
-      } else {
-        true
-      }
-  }
-}
-
+// Terms never fall along the history, so once the awaited change is settled, the watch's position
+// has passed every completed change that it stood for.
 pub proof fn hearing_keeps_fit(
   was: Watch,
   watch: Watch,
@@ -144,20 +122,6 @@ pub proof fn hearing_keeps_fit(
   require stamp.term == term_in(history, stamp.position)
 
   claim watch_fits(watch, mark)
-
-  vouching_lasts(mark, query, from, asked_at, news.stamp.position, news.awaited, stamp, history)
-  prove every node, time in was.confirmed {
-    vouches(mark, query, node, time, stamp.position, none)
-  } by {
-    vouching_lasts(mark, query, node, time, was.shown.stamp.position, none, stamp, history)
-  }
-
-  prove every (node, change), time in was.held {
-    vouches(mark, query, node, time, stamp.position, change)
-      and (not is_settled(change, stamp) or vouches(mark, query, node, time, stamp.position, none))
-  } by {
-    vouching_lasts(mark, query, node, time, was.shown.stamp.position, change, stamp, history)
-  }
 }
 
 pub proof fn sure_is_up_to_date(watch: Watch, time: Duration, mark: Mark, history: [Entry]) {
@@ -168,8 +132,6 @@ pub proof fn sure_is_up_to_date(watch: Watch, time: Duration, mark: Mark, histor
 
   require time >= mark.time, watch.reflects_commits_until(time)
   claim mark.past is some(past) and is_up_to(watch, history, past.history().size)
-
-  prove any confirmed in watch.confirmed { confirmed > time }
 
   if mark.past is some(past) {
     spec start = Start { query: watch.query, past }

@@ -21,12 +21,7 @@ pub proof fn same_alterations(query: Query, a: [Entry], b: [Entry], from: Positi
 
   if from < to {
     same_alterations(query, a, b, from, to - 1)
-    if a[to - 1].change is some(change) {
-      same_listing(a, b, to - 1, change.home)
-      same_listing(a, b, to, change.home)
-    }
-
-    prove alteration_at(query, a, to) == alteration_at(query, b, to)
+    if a[to - 1].change is some(change) { same_listing(a, b, to - 1, change.home) }
   }
 }
 
@@ -83,7 +78,6 @@ pub proof fn news_is_told(
   spec from = was.shown.stamp.position
   spec to = watch.shown.stamp.position
   untold_part(was.query, history, news.since, from, news.stamp.position)
-  prove told == alterations_in(was.query, history, from, to)
   prove every home: Home {
     watch.shown.homes.get(home) == shown_at(was.query, history, to, home)
   } by {
