@@ -104,7 +104,7 @@ is like `200ms` or `2s`.
 
 `list`, `withdraw`, `search` and `unwatch` run to their end before the next step, and `watch` to its
 first answer, unless the line ends in `&`. The client gives up on each after `--patience`, which is
-5s by default. A watch that has had its answer stays open until it's unwatched, or the scenario ends.
+5s by default. Once it's answered, a watch stays open until it's unwatched or the scenario ends.
 
 ## What's proved, and what's tested
 
