@@ -1,9 +1,13 @@
 # Notes
 
 ## Open questions
-- **Was a watch "opened" if its first answer never came?** The totals count it, as they count every
-  `watch` step. Its last line is `has no answer`, with no `ends` line, even if an `unwatch` was
-  waiting for it.
+- **May a batched watch go on showing a withdrawn home until its next batch?** The ticket for
+  batches would have it so, with no doubt, but rule 12 forbids that and the ticket doesn't name it.
+  So rule 12 stands, and such a `loses` line comes early (see "Other rules for batches"). That goes
+  for a home that only left the range or the neighborhood too, since the watch would never hear of
+  its withdrawal after that.
+- **Should `search in Riverside every 10s` be refused?** "`search` takes no `every`", but only a
+  `watch` is said to be refused for ending so. It's still a search in "Riverside every 10s".
 
 ## Rules that must always hold
 1. **I never see a home that was withdrawn before I searched.** A search reflects every change that
@@ -32,6 +36,9 @@
     it's in doubt.
 13. **Watching doesn't load the leader while the followers answer,** which is unless they've given
     the watch no majority for 200ms.
+14. **However I batch my watch, I get the same lines about changes as a plain watch,** once each and
+    in the same order.
+15. **When my watch ends, even in doubt, it has nothing left saved up.**
 
 ## Other rules
 - One client, with many requests open, stands for all of the agency's users.
@@ -80,16 +87,18 @@
 ## Other rules for watches
 - A watch's first answer is a search's in every way, and counts as one in the totals. After that,
   the patience applies only to its ending.
+- A watch counts as opened even if its first answer never came. Its last line is then `has no
+  answer`, with no `ends` line, even if an `unwatch` was waiting for it.
 - It tells each committed change that alters its results, once and in the log's order, however
   briefly a home was there. A change that leaves the listing the same isn't told.
-- On a healthy network, a line comes within 150ms of the commit.
+- On a healthy network, a plain watch's line comes within 150ms of the commit.
 - It asks every follower every 120ms, or every 20ms while it's ending. Until a majority has replied,
   it asks the silent ones again every 20ms. Each reply counts as a report, so on five healthy nodes
   a quiet watch costs at most 40 a second. Homes that haven't changed aren't sent again.
 - It never waits for an unrelated change. A pending change is relevant just as it is to a search,
   even if it leaves the listing the same.
-- It says once that it's in doubt, when it can't be sure that it reflects every change committed 1s
-  or more ago. It still tells changes, and says that it's sure again as soon as it is.
+- It says once that it's in doubt, when it can't be sure that it has heard of every change committed
+  1s or more ago. It still tells changes, and says that it's sure again as soon as it is.
 - While a majority is healthy and no relevant change is pending, a sure watch stays sure.
 - A first answer is only known to be as fresh as the moment when the watch started. So one that took
   over 990ms may be followed by doubt, until a majority has replied again. That's 790ms if the
@@ -101,3 +110,17 @@
 - An `unwatch` of a watch that's over or ending is skipped, and waits for nothing.
 - The watches that remain after the last step end together, once the open requests have, and the
   story shows no step for that.
+
+## Other rules for batches
+- At each multiple of TIME after its first answer, `watch every TIME` tells the lines about changes
+  that a plain watch would have told by then, even in that very millisecond or while it's in doubt.
+- It asks, doubts, ends and counts in the totals just as a plain watch does.
+- It tells what it has saved straight after its `unwatch`, or when the remaining watches begin to
+  end, and is a plain watch from then on. If that's before its first answer, it never saves a line.
+- By rule 12, a saved line that loses a home that the buyer has been shown waits only until the loss
+  may be 1s old. On a healthy network, that's 850ms to 1s after the commit. While the watch is in
+  doubt it waits on, and comes just before `is sure again`.
+- The watch then tells its saved lines up to the last loss that may be that old. Later lines wait,
+  and the batches keep their times. A home that's gained and lost between batches hurries nothing.
+- A `watch` is refused if its last two words are `every` and a time, even `0s`, anywhere but straight
+  after `watch`. Any other `every` in a neighborhood is part of its name.
