@@ -1,8 +1,9 @@
 // The agency's client: whom it asks, when it asks again, and when it gives up.
+import ./batch { Batch, Interval }
 import ./cluster { NodeId }
 import ./journal { Change, Position, RequestId }
 import ./listing { Query }
-import ./news { Alteration }
+import ./news { Alteration, News }
 import ./report { Pending, Report }
 import ./search { Answer, Search, last_resort_after, search_retry_interval }
 import ./server { Packet, Reply, Request }
@@ -20,7 +21,8 @@ pub data OpenSearch {
   search: Search,
   quorum: Quorum? = none,
   has_asked_leader: Bool = false,
-  is_watch: Bool = false,  // its answer is a watch's first
+  is_watch: Bool = false,      // its answer is a watch's first
+  interval: Interval? = none,  // that watch saves up its lines
   unwatched_at: Duration? = none,
 }
 
@@ -44,6 +46,7 @@ pub type Client {
   pub readonly changes: Map<RequestId, OpenChange> = Map(),
   pub readonly searches: Map<RequestId, OpenSearch> = Map(),
   pub readonly watches: Map<RequestId, Watch> = Map(),  // those that have had their first answer
+  pub readonly batches: Map<RequestId, Batch> = Map(),  // for those that save up their lines
 }
   // A search never stays open once it has heard enough to be answered.
   claim every _, open in @searches { not open.search.is_ready() }
@@ -88,6 +91,7 @@ pub fn Client.start_search(
   query: Query,
   now: Duration,
   is_watch: Bool = false,
+  interval: Interval? = none,
 ) -> List<Packet> {
   require id > @last_id
   claim @searches.get(id) is some(open) and open.started == now and open.retry_at == now + 20ms
@@ -100,7 +104,7 @@ pub fn Client.start_search(
   @last_id = id
   retry_at = now + search_retry_interval
   search = Search(@node_count)
-  @searches[id] = OpenSearch { id, query, started: now, retry_at, search, is_watch }
+  @searches[id] = OpenSearch { id, query, started: now, retry_at, search, is_watch, interval }
 
   // Each search begins with a different follower, to spread the load.
   followers = @followers()
@@ -108,19 +112,21 @@ pub fn Client.start_search(
   to_each(majority, :search(id, query, false))
 }
 
-// Begins to end a watch. Returns false if it's already over or ending.
-pub fn Client.unwatch(edit self, id: RequestId, now: Duration) -> Bool {
+// Begins to end a watch, which is a plain one from now on. Returns the lines that it had saved, or
+// none if it's already over or ending.
+pub fn Client.unwatch(edit self, id: RequestId, now: Duration) -> List<Alteration>? {
   if edit @searches.get(id) is some(open) and open.is_watch and open.unwatched_at is none {
     open.unwatched_at = now
-    return true
+    return []
   }
 
   if edit @watches.get(id) is some(watch) and watch.unwatched_at is none {
     watch.unwatch(now)
-    return true
+    batch = @batches.swap_remove(id) else return []
+    return batch.lines()
   }
 
-  false
+  none
 }
 
 // The report counts toward a majority if there was none, and can end the wait.
@@ -182,10 +188,7 @@ pub fn Client.receive(edit self, from: NodeId, take reply: Reply, now: Duration)
       :superseded(open, by)
     }
     :report(id, report) => @hear(id, from, report, now)
-    :news(id, asked_at, news) => {
-      edit watch = try @watches.get(id)
-      :altered(id, watch.hear(from, asked_at, news))
-    }
+    :news(id, asked_at, news) => :altered(id, try @hear_news(id, from, asked_at, news))
     :leading(_) => {
       @leader = from
       none
@@ -316,6 +319,18 @@ pub fn Client.ask_for_news(edit self, now: Duration) -> List<Packet> {
   packets
 }
 
+// Has each watch tell the saved lines that are due. This comes before the review, so that a watch
+// has told its stale losses when it says that it's sure again.
+pub fn Client.tell_batches(edit self, now: Duration) -> List<Outcome> {
+  var outcomes = List<Outcome>()
+  for id, edit batch in @batches {
+    lines = batch.take_due(@watches[id].is_sure(now), now)
+    if not lines.is_empty() { outcomes.push(:altered(id, lines)) }
+  }
+
+  outcomes
+}
+
 spec fn says(outcomes: [Outcome], id: RequestId, notice: Notice) -> Bool {
   any outcome in outcomes {
     outcome is :reviewed(teller, told) and teller == id and told == notice
@@ -406,11 +421,31 @@ fn Client.hear(
   finished = @searches.swap_remove(id) else panic("the search was open")
   if finished.is_watch {
     var watch = Watch(id, finished.query, answer.snapshot, @node_count, finished.started)
-    if finished.unwatched_at is some(at) { watch.unwatch(at) }
+    if finished.unwatched_at is some(at) {
+      watch.unwatch(at)
+    } else if finished.interval is some(interval) {
+      @batches[id] = Batch(interval, now)
+    }
+
     @watches[id] = watch
   }
 
   :searched(finished, answer)
+}
+
+// Returns the lines to tell at once, or none if the watch is over.
+fn Client.hear_news(
+  edit self,
+  id: RequestId,
+  from: NodeId,
+  asked_at: Duration,
+  news: News,
+) -> List<Alteration>? {
+  edit watch = try @watches.get(id)
+  edit batch = @batches.get(id) else return watch.hear(from, asked_at, news)
+  stale_at = watch.sure_until()
+  for line in watch.hear(from, asked_at, news) { batch.save(line, stale_at) }
+  []
 }
 
 fn Client.followers(self) -> List<NodeId> {

@@ -1,3 +1,4 @@
+import ./news { news_in }
 import ./report { report_on }
 import ./samples { journal_of, listed }
 
@@ -105,4 +106,41 @@ test "the client gives up on each request at its own time, and once" {
   expect client.changes.keys() == [3] and client.searches.keys() == [4]
   expect client.give_up(5001ms) is [:changed(_, none), :searched(_, none)]
   expect client.is_idle()
+}
+
+// Watch 1 has had its first answer, at 5ms, and saves up its lines for 2s.
+fn with_batched_watch(unwatched_at: Duration? = none) -> Client {
+  var client = Client(3, 5s)
+  _ = client.start_search(1, Query {}, 0ms, is_watch: true, interval: 2s)
+  if unwatched_at is some(at) { expect client.unwatch(1, at) == [] }
+  for node in [1, 2] { _ = client.receive(node, elm_report(1, 1), 5ms) }
+  client
+}
+
+// The watch hears that so much of the log is applied. Returns the homes that it tells of at once.
+fn Client.hear_up_to(edit self, applied: Position) -> List<Text> {
+  log = [listed(1, "elm", 400), listed(1, "oak", 300), listed(1, "ash", 200)]
+  outcome = @receive(1, :news(1, 120ms, news_in(journal_of(log, applied), Query {}, 1)), 125ms)
+  some(:altered(1, lines)) = outcome else panic("the watch is open")
+  lines.map(line => line.home)
+}
+
+test "a batched watch saves each line once, and its interval runs from its first answer" {
+  var client = with_batched_watch()
+  for applied in [2, 3, 3] { expect client.hear_up_to(applied) == [] }
+  expect client.tell_batches(2004ms).is_empty()
+  expect client.tell_batches(2005ms)
+    is [:altered(1, [Alteration { position: 2, .. }, Alteration { position: 3, .. }])]
+  expect client.tell_batches(4005ms).is_empty()
+}
+
+test "`unwatch` hands over what's saved, and makes the watch a plain one" {
+  var client = with_batched_watch()
+  _ = client.hear_up_to(2)
+  expect client.unwatch(1, 200ms) is some([Alteration { position: 2, .. }])
+  expect client.hear_up_to(3) == ["ash"]
+  expect client.unwatch(1, 201ms) is none and client.tell_batches(2005ms).is_empty()
+
+  client = with_batched_watch(unwatched_at: 1ms)
+  expect client.hear_up_to(3) == ["oak", "ash"]
 }

@@ -183,7 +183,7 @@ fn Simulation.start(edit self, errand: Errand) -> RequestId {
 
 // Returns false if the watch is already over or ending.
 fn Simulation.unwatch(edit self, id: RequestId) -> Bool {
-  if not @client.unwatch(id, @now) { return false }
+  if @client.unwatch(id, @now) is none { return false }
   @audit.unwatch(id)
   true
 }

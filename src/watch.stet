@@ -201,6 +201,17 @@ pub fn Watch.reflects_commits_until(self, time: Duration) -> Bool {
   is_majority(@confirmed.count(confirmed => confirmed > time), @confirmed.size)
 }
 
+pub fn Watch.is_sure(self, now: Duration) -> Bool { @reflects_commits_until(now - doubt_after) }
+
+// Until then, no change that it has yet to hear of can be a second old.
+pub fn Watch.sure_until(self) -> Duration {
+  agreed = @confirmed.filter(time => {
+    is_majority(@confirmed.count(confirmed => confirmed >= time), @confirmed.size)
+  })
+
+  (agreed.max() else panic("every node has confirmed the earliest time")) + doubt_after
+}
+
 // Returns the watch's last line, once that's due.
 pub fn Watch.ending(self, patience: Duration, now: Duration) -> Notice? {
   unwatched_at = try @unwatched_at
@@ -210,7 +221,7 @@ pub fn Watch.ending(self, patience: Duration, now: Duration) -> Notice? {
 
 // Returns a line if the watch has fallen into doubt, or is sure again.
 pub fn Watch.review(edit self, now: Duration) -> Notice? {
-  is_in_doubt = not @reflects_commits_until(now - doubt_after)
+  is_in_doubt = not @is_sure(now)
   if replace(edit @is_in_doubt, is_in_doubt) == is_in_doubt { return none }
   if is_in_doubt { :in_doubt } else { :sure_again }
 }

@@ -102,3 +102,9 @@ test "a reply confirms nothing until its relevant changes are settled" {
   expect watch.reflects_commits_until(499ms) and not watch.reflects_commits_until(500ms)
   expect watch.held.is_empty()
 }
+
+test "a watch knows just when it would fall into doubt" (times: [u8; 5]) {
+  var watch = new_watch()
+  for node, ms in times { watch.hear_all([node], Duration.from_ms(ms)) }
+  expect watch.is_sure(watch.sure_until() - 1ms) and not watch.is_sure(watch.sure_until())
+}
