@@ -23,6 +23,8 @@ pub table Violation  | message: Str {
   missing_line       | "a watch left out a committed change to its results"
   repeated_line      | "a watch told the same thing twice"
   stale_watch        | "a watch that isn't in doubt misses a change that was committed 1s ago"
+  early_line         | "a watch told a change between its batches, with no lost home on show"
+  late_line          | "a watch kept a change saved up past its batch or its ending"
 }
 
 pub data View { journal: read Journal, leads: Term? }
@@ -36,6 +38,15 @@ data Watched {
   is_in_doubt: Bool = false,
 }
 
+// Such a watch that was opened with `every`.
+data Batched {
+  interval: Duration,
+  answered_at: Duration,
+  heard: Position,               // a plain watch would have told every change up to here
+  checked: Position,             // no change up to here makes it stale, given what it has told
+  hurried_at: Duration? = none,  // when it last had a reason to tell lines early
+}
+
 pub type Audit {
   history: List<Entry> = [],  // every entry that any node has applied
   versions: Map<Home, List<Version>> = Map(),
@@ -44,6 +55,7 @@ pub type Audit {
   checked: List<Position>,  // by node, how much of its log has been compared with the history
   commit_times: List<Duration> = [],  // by entry of the history
   watches: Map<RequestId, Watched> = Map(),
+  batches: Map<RequestId, Batched> = Map(),
   // For each watch that's ending, what was committed before that began.
   owed: Map<RequestId, Position> = Map(),
 }
@@ -107,9 +119,21 @@ pub fn Audit.open_watch(edit self, id: RequestId, query: Query, position: Positi
   @watches[id] = Watched { query, position }
 }
 
+// Call this next, if the watch saves up its lines.
+pub fn Audit.open_batch(edit self, id: RequestId, interval: Duration, now: Duration) {
+  position = @watches[id].position
+  @batches[id] = Batched { interval, answered_at: now, heard: position, checked: position }
+}
+
+// A reply that goes as far as this position has reached the watch.
+pub fn Audit.hear_news(edit self, id: RequestId, position: Position) {
+  if edit @batches.get(id) is some(batch) { batch.heard = max(batch.heard, position) }
+}
+
 pub fn Audit.unwatch(edit self, id: RequestId) { @owed[id] = @history.size }
 
-pub fn Audit.check_notice(edit self, id: RequestId, notice: Notice) {
+pub fn Audit.check_notice(edit self, id: RequestId, notice: Notice, now: Duration) {
+  if @batches.has(id) { @check_batched_notice(id, notice, now) }
   edit watch = @watches.get(id) else fail Violation.wrong_line
   due = watch.next_due(@history, @versions)
   match notice {
@@ -143,11 +167,70 @@ pub fn Audit.check_notice(edit self, id: RequestId, notice: Notice) {
 // Call this each millisecond, once the watches have told all that they're going to.
 pub fn Audit.check_watches(edit self, now: Duration) {
   @commit_times.grow_to(@history.size, now)
-  for _, edit watch in @watches {
+  for id, edit watch in @watches {
     if watch.is_in_doubt { continue }
     due = watch.next_due(@history, @versions) else continue
-    if now - @commit_times[due.position - 1] >= 1s { fail Violation.stale_watch }
+    if now - @commit_times[due.position - 1] >= 1s and not @batches.has(id) {
+      fail Violation.stale_watch
+    }
   }
+
+  for id in @batches.keys() { @check_batch(id, now) }
+}
+
+fn Audit.check_batched_notice(edit self, id: RequestId, notice: Notice, now: Duration) {
+  if notice is :ended(_) {
+    if @has_saved(id) { fail Violation.late_line }
+    @batches.swap_remove(id)
+  } else if notice is :altered(told) {
+    if not @is_batch_due(id, now) and @batches[id].hurried_at != now {
+      if not @has_saved_shown_loss(id) { fail Violation.early_line }
+      @batches[id].hurried_at = now
+    }
+
+    @batches[id].checked = told.position
+  }
+}
+
+// Unless the watch is in doubt, it has heard of each change that's a second old, and has told it if
+// it loses a home that's on show.
+fn Audit.check_batch(edit self, id: RequestId, now: Duration) {
+  if @is_batch_due(id, now) and @has_saved(id) { fail Violation.late_line }
+  watch = @watches[id]
+  if watch.is_in_doubt { return }
+  edit batch = @batches[id]
+  while @commit_times.get(batch.checked) is some(committed_at) and now - committed_at >= 1s {
+    batch.checked += 1
+    change = alteration_at(batch.checked, watch.query, @history, @versions) else continue
+    if change.position > batch.heard or watch.still_shows(change, @versions) {
+      fail Violation.stale_watch
+    }
+  }
+}
+
+// A watch that's ending may save nothing.
+fn Audit.is_batch_due(self, id: RequestId, now: Duration) -> Bool {
+  batch = @batches[id]
+  (now - batch.answered_at).ms() % batch.interval.ms() == 0 or @owed.has(id)
+}
+
+fn Audit.has_saved(edit self, id: RequestId) -> Bool {
+  @watches[id].next_due(@history, @versions) is some(due) and due.position <= @batches[id].heard
+}
+
+fn Audit.has_saved_shown_loss(self, id: RequestId) -> Bool {
+  watch = @watches[id]
+  for position in watch.position + 1..=@batches[id].heard {
+    change = alteration_at(position, watch.query, @history, @versions) else continue
+    if watch.still_shows(change, @versions) { return true }
+  }
+
+  false
+}
+
+// The change loses a home that's among the watch's first answer and the lines that it has told.
+fn Watched.still_shows(self, change: Alteration, versions: Map<Home, List<Version>>) -> Bool {
+  change.effect is :loses and is_shown(@query, listing_at(versions[change.home], @position))
 }
 
 // Passes over the entries that there's nothing to tell of, and returns the next line's change.
@@ -171,13 +254,15 @@ fn alteration_at(
   versions: Map<Home, List<Version>>,
 ) -> Alteration? {
   change = try history.get(position - 1)?.change
-  of_home = versions[change.home]
-  before =
-    of_home[..of_home.partition_point(version => version.position < position)].last()?.listing
+  before = listing_at(versions[change.home], position - 1)
   (was_shown, is_now_shown) = (is_shown(query, before), is_shown(query, change.listing))
   if before == change.listing or not (was_shown or is_now_shown) { return none }
   effect: Effect = if not was_shown { :gains } else if is_now_shown { :updates } else { :loses }
   Alteration { effect, position, home: change.home, before, after: change.listing }
+}
+
+fn listing_at(of_home: [Version], position: Int) -> Listing? {
+  of_home[..of_home.partition_point(version => version.position <= position)].last()?.listing
 }
 
 fn Audit.record(edit self, entry: Entry) {

@@ -130,8 +130,8 @@ const loss = Alteration {
   after: none,
 }
 
-fn Audit.hear(edit self, notices: [Notice]) {
-  for notice in notices { @check_notice(9, notice) }
+fn Audit.hear(edit self, notices: [Notice], now: Duration = 0s) {
+  for notice in notices { @check_notice(9, notice, now) }
 }
 
 test "the audit accepts a watch's right lines, and nothing after the last" {
@@ -189,4 +189,59 @@ test "the audit refuses a watch that's 1s behind, unless it's in doubt" {
   expect audit.check_watches(6s) fails :stale_watch
   audit.hear([:altered(loss)])
   expect audit.check_watches(9s) succeeds
+}
+
+// The same watch has a batch at 3s, 6s and so on. The changes were committed at 1ms, and it has
+// heard as far as this position.
+fn batching(heard: Position) -> Audit {
+  var audit = watching()
+  audit.open_batch(9, 3s, 0s)
+  for position in [heard, 1] { audit.hear_news(9, position) }
+  audit.check_watches(1ms)
+  audit
+}
+
+test "the audit wants a batch to have all that was heard, at its time and no sooner" {
+  var audit = batching(5)
+  audit.hear([:in_doubt])
+  expect audit.check_watches(2999ms) succeeds
+  var early = copy audit
+  expect early.hear([:altered(gain)], each(2999ms, 3001ms)) fails :early_line
+  audit.hear([:altered(gain)], 3s)
+  expect audit.check_watches(3s) fails :late_line
+  audit.hear([:altered(update)], 3s)
+  expect audit.check_watches(3s) succeeds
+}
+
+test "the audit refuses a watch that has something saved once it's ending, even in doubt" {
+  var audit = batching(3)
+  audit.unwatch(9)
+  var ended = copy audit
+  expect ended.hear([:ended(none)], 2ms) fails :late_line
+  expect audit.check_watches(2ms) fails :late_line
+  audit.hear([:altered(gain), :ended(none)], 2ms)
+  expect audit.check_watches(3s) succeeds
+}
+
+test "the audit refuses a batched watch that hasn't heard of a change, or shows a lost home, 1s on" {
+  var audit = batching(each(5, 6))
+  expect audit.check_watches(1000ms) succeeds
+  expect audit.check_watches(1001ms) fails :stale_watch
+
+  var hurried = batching(6)
+  hurried.hear([:altered(gain), :altered(update), :altered(loss)], 1001ms)
+  expect hurried.check_watches(1001ms) succeeds
+}
+
+test "the audit lets the loss of a home stay saved, but only as long as its gain does" {
+  log = [entry(1, "oak", riverside(900)), entry(2, "ash", none), entry(3, "oak", riverside(300))]
+  var audit = audit_of([journal_of(log + [entry(4, "oak", none)], 4)])
+  audit.open_watch(9, Query { highest: 500 }, 1)
+  audit.open_batch(9, 3s, 0s)
+  audit.hear_news(9, 4)
+  for now in [1ms, 2s] { audit.check_watches(now) }
+  var early = copy audit
+  expect early.hear([:altered(gain)], 2s) fails :early_line
+  audit.hear([:altered(gain)], 3s)
+  expect audit.check_watches(3001ms) fails :stale_watch
 }

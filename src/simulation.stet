@@ -311,7 +311,7 @@ fn Simulation.finish(edit self, take outcome: Outcome) {
 
 fn Simulation.tell(edit self, id: RequestId, notice: Notice) {
   @note(:told(id, notice))
-  @audit.check_notice(id, notice)
+  @audit.check_notice(id, notice, @now)
 }
 
 fn Simulation.fate_of(self, change: Pending) -> Fate {
