@@ -53,7 +53,7 @@ fn steps_for(
     :search => [:request(:search(some_query(edit rng)), true)]
     :watch => {
       requests.open_watches.push(requests.count)
-      [:request(:watch(some_query(edit rng)), true)]
+      [:request(:watch(some_query(edit rng), none), true)]
     }
     :unwatch => {
       if requests.open_watches.is_empty() {

@@ -153,7 +153,7 @@ test "whatever failed, every request ends once a bare majority is running and he
 // An invented scenario whose pauses are stretched, so that faults can outlast a second.
 fn slow_events(seed: Int, node_count: NodeCount) -> List<Event> {
   var simulation = Simulation(node_count, seed, 1m)
-  simulation.run(:request(:watch(Query {}), false))
+  simulation.run(:request(:watch(Query {}, none), false))
   for step in invent(seed, node_count, 50).steps {
     simulation.run(match step {
       :wait(span) => :wait(min(span * 5, 1500ms))

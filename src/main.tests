@@ -141,6 +141,17 @@ test "the totals count watches, their changes and their doubts, but not endings"
         + "list elm 700 Riverside; withdraw oak",
       "1 opened, 4 changes told, 0 times in doubt",
     ),
+    (
+      "list elm 500 Riverside; watch every 10s ..600 in Riverside; list oak 380 Riverside; "
+        + "wait 3s; list oak 350 Riverside; list pine 900 Hilltop; wait 8s; "
+        + "list ash 400 Riverside; wait 20s",
+      "1 opened, 3 changes told, 0 times in doubt",
+    ),
+    (
+      "watch every 2s in Old Town; watch in Old Town; list elm 5 Old Town; list elm 6 Old Town; "
+        + "wait 3s",
+      "2 opened, 4 changes told, 0 times in doubt",
+    ),
     ("watch; watch; lose 100%; watch", "3 opened, 0 changes told, 2 times in doubt"),
   )
   with_tool(() => {
@@ -155,6 +166,12 @@ test "a bad `watch` or `unwatch` is refused, with its line" with scenarios {
     ("unwatch 1\nwatch", 1),
     ("watch\nunwatch", 2),
     ("watch 5..4", 1),
+    ("watch every", 1),
+    ("watch every 0s", 1),
+    ("heal\nwatch every soon", 2),
+    ("watch ..600 every 2s", 1),
+    ("heal\n\nwatch in Riverside every 10s", 3),
+    ("search every 2s", 1),
   )
   with_tool(() => {
     refusal = run_command("run", input: script)

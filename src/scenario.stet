@@ -1,4 +1,5 @@
 // The script that drives a simulation, with one step on each line. README.md describes the steps.
+import ./batch { Interval }
 import ./cluster { NodeId }
 import ./journal { RequestId }
 import ./listing { Home, Listing, Price, Query }
@@ -9,7 +10,7 @@ pub type NodeCount = Int where 3 <= it <= 99
 
 pub data Scenario { node_count: NodeCount = 5, steps: List<Step> = [] }
 
-pub type Errand = list(Home, Listing) | withdraw(Home) | search(Query) | watch(Query)
+pub type Errand = list(Home, Listing) | withdraw(Home) | search(Query) | watch(Query, Interval?)
 
 // A role is looked up when its step runs.
 pub type Target = node(NodeId) | leader | follower
@@ -34,6 +35,8 @@ pub table Problem | message: Str {
   bad_price       | "expected a price in whole dollars, such as 450000"
   bad_range       | "expected a price range such as 300000..500000, with the lower price first"
   bad_span        | "expected a time such as 200ms or 2s"
+  bad_interval    | "expected a time of more than 0 after `every`, such as 200ms or 2s"
+  late_interval   | "`every TIME` has to come straight after `watch`"
   bad_percent     | "expected a percentage from 0% to 100%"
   bad_target      | "expected leader, follower, or a node of this cluster, such as n1"
   bad_watch       | "expected the request number of an earlier watch"
@@ -80,7 +83,7 @@ fn Parser.add_step(edit self, take step: Step) {
   if step is :unwatch(id, _) and not @watches.has(id) { fail Problem.bad_watch }
   if step is :request(errand, _) {
     @request_count += 1
-    if errand is :watch(_) { @watches.add(@request_count) }
+    if errand is :watch(_, _) { @watches.add(@request_count) }
   }
 
   @scenario.steps.push(step)
@@ -126,9 +129,17 @@ fn parse_errand(words: [Str]) -> Errand {
       :list(home, Listing { price: parse_price(price), neighborhood: words[3..].join(" ") })
     ["withdraw", home] => :withdraw(home)
     ["search", ..] => :search(parse_query(words[1..]))
-    ["watch", ..] => :watch(parse_query(words[1..]))
+    ["watch", "every"] => fail Problem.bad_interval
+    ["watch", "every", interval, ..] => parse_watch(words[3..], parse_interval(interval))
+    ["watch", ..] => parse_watch(words[1..], none)
     else => fail Problem.bad_words
   }
+}
+
+fn parse_watch(words: [Str], interval: Interval?) -> Errand {
+  // These would be taken for the end of the neighborhood's name.
+  if words is [.., "every", last] and span_of(last) is not none { fail Problem.late_interval }
+  :watch(parse_query(words), interval)
 }
 
 fn parse_query(words: [Str]) -> Query {
@@ -152,16 +163,22 @@ fn parse_range(word: Str) -> Query {
 
 fn parse_price(word: Str) -> Price { whole_number(word) else fail Problem.bad_price }
 
-fn parse_span(word: Str) -> Span {
+fn parse_span(word: Str) -> Span { span_of(word) else fail Problem.bad_span }
+
+fn parse_interval(word: Str) -> Interval {
+  Interval.of(span_of(word) else fail Problem.bad_interval) else fail Problem.bad_interval
+}
+
+fn span_of(word: Str) -> Span? {
   (digits, micros_each) = if word.strip_suffix("ms") is some(ms) {
     (ms, 1000)
   } else {
-    (word.strip_suffix("s") else fail Problem.bad_span, 1_000_000)
+    (try word.strip_suffix("s"), 1_000_000)
   }
 
-  count = whole_number(digits) else fail Problem.bad_span
-  micros = count.checked_mul(micros_each) else fail Problem.bad_span
-  Duration.checked_from_micros(micros) else fail Problem.bad_span
+  count = try whole_number(digits)
+  micros = try count.checked_mul(micros_each)
+  try Duration.checked_from_micros(micros)
 }
 
 fn parse_percent(word: Str) -> Percent {
@@ -210,7 +227,8 @@ pub fn Errand.line(self) -> Text {
     :list(home, listing) => "list {home} {listing.price} {listing.neighborhood}"
     :withdraw(home) => "withdraw {home}"
     :search(query) => query_line("search", query)
-    :watch(query) => query_line("watch", query)
+    :watch(query, none) => query_line("watch", query)
+    :watch(query, some(interval)) => query_line("watch every {interval.ms()}ms", query)
   }
 }
 

@@ -9,6 +9,8 @@ const every_step = """
   search in Riverside
   watch
   watch ..500000 in Old Town &
+  watch every 1ms
+  watch every 10000ms ..600 in Riverside &
   unwatch 9
   unwatch 8 &
   wait
@@ -46,6 +48,18 @@ test "a name may have `&` or `#` inside it" {
   expect parse("list apt#4 5 B&O & Ward#3").steps == [:request(:list("apt#4", listing), false)]
 }
 
+test "`every` is part of a name, unless it and a time end a watch" {
+  line = each(
+    "watch in Market every day",
+    "watch in every",
+    "watch in every 2s Lane",
+    "watch every 5ms in Market every day",
+    "search in Market every 2s",
+    "list elm 5 Market every 2s",
+  )
+  expect parse(line).steps[0].line() == line
+}
+
 fn problem_in(script: [u8]) -> Problem? {
   _ = parse(script) catch bad { return bad.problem }
   none
@@ -59,6 +73,18 @@ test problem_in {
   "search in"                              => :bad_words
   "watch in"                               => :bad_words
   "watch 5..4"                             => :bad_range
+  "watch every"                            => :bad_interval
+  "watch every &"                          => :bad_interval
+  "watch every 0ms"                        => :bad_interval
+  "watch every -2s"                        => :bad_interval
+  "watch every in Riverside"               => :bad_interval
+  "watch every 9223372036854775807s"       => :bad_interval
+  "watch every 2s in"                      => :bad_words
+  "watch every 2s every 3s"                => :late_interval
+  "watch every 2s in Old Town every 3s"    => :late_interval
+  "watch ..5 in Riverside every 0s&"       => :late_interval
+  "watch in every 2s"                      => :late_interval
+  "search every 2s"                        => :bad_words
   "watch\nunwatch"                         => :bad_words
   "watch\nunwatch 1 1"                     => :bad_words
   "watch\nunwatch one"                     => :bad_watch

@@ -6,6 +6,7 @@ import ./client { Client, OpenSearch, Outcome }
 import ./cluster { NodeId }
 import ./journal { Change, Position, RequestId, Term }
 import ./network { Network }
+import ./news { Alteration }
 import ./report { Pending }
 import ./scenario { Errand, NodeCount, Step, Target }
 import ./search { Answer, is_settled }
@@ -81,8 +82,9 @@ pub fn Simulation.run(edit self, step: Step) fails Violation {
       while not in_background and @client.is_open(id) { @advance() }
     }
     :unwatch(id, in_background) => {
-      if not @unwatch(id) { return @note(:skipped(:unwatch(id, false))) }
+      saved = @unwatch(id) else return @note(:skipped(:unwatch(id, false)))
       @note(:took(:unwatch(id, false)))
+      @finish(:altered(id, saved))
       while not in_background and @client.is_open(id) { @advance() }
     }
     :wait(span) => {
@@ -134,7 +136,10 @@ pub fn Simulation.conclude(edit self) fails Violation {
   claim if succeeds { audit_has_passed() }
 
   @run(:wait_for_requests)
-  for id in @client.watches.keys() { _ = @unwatch(id) }
+  for id in @client.watches.keys() {
+    if @unwatch(id) is some(saved) { @finish(:altered(id, saved)) }
+  }
+
   @run(:wait_for_requests)
 }
 
@@ -162,7 +167,7 @@ fn Simulation.campaign(edit self, id: NodeId) {
 }
 
 fn Simulation.start(edit self, errand: Errand) -> RequestId {
-  claim if errand is :search(_) | :watch(_) {
+  claim if errand is :search(_) | :watch(_, _) {
     @committed_at_start.get(result) == @audit.committed()
   }
 
@@ -171,21 +176,21 @@ fn Simulation.start(edit self, errand: Errand) -> RequestId {
   packets = match errand {
     :list(home, listing) => @client.start_change(Change { id, home, listing }, @now)
     :withdraw(home) => @client.start_change(Change { id, home, listing: none }, @now)
-    :search(query) | :watch(query) => {
-      @committed_at_start[id] = @audit.committed()
-      @client.start_search(id, query, @now, is_watch: errand is :watch(_))
-    }
+    :search(query) => @client.start_search(id, query, @now)
+    :watch(query, interval) =>
+      @client.start_search(id, query, @now, is_watch: true, interval: interval)
   }
 
+  if errand is :search(_) | :watch(_, _) { @committed_at_start[id] = @audit.committed() }
   @send(packets)
   id
 }
 
-// Returns false if the watch is already over or ending.
-fn Simulation.unwatch(edit self, id: RequestId) -> Bool {
-  if @client.unwatch(id, @now) is none { return false }
+// Returns the lines that the watch had saved, or none if it's already over or ending.
+fn Simulation.unwatch(edit self, id: RequestId) -> List<Alteration>? {
+  saved = try @client.unwatch(id, @now)
   @audit.unwatch(id)
-  true
+  saved
 }
 
 fn Simulation.advance(edit self) {
@@ -206,6 +211,8 @@ fn Simulation.advance(edit self) {
   @observe()
   abandoned = @client.give_up(@now)
   for outcome in take abandoned { @finish(outcome) }
+  batches = @client.tell_batches(@now)
+  for outcome in take batches { @finish(outcome) }
   reviews = @client.review_watches(@now)
   for outcome in take reviews { @finish(outcome) }
   @audit.check_watches(@now)
@@ -243,6 +250,7 @@ fn Simulation.deliver(edit self, take packet: Packet) {
       @network.send(:reply(to, reply), @now)
     }
     :reply(from, reply) => {
+      if reply is :news(id, _, news) { @audit.hear_news(id, news.stamp.position) }
       outcome = @client.receive(from, reply, @now) else return
       @finish(outcome)
     }
@@ -302,6 +310,7 @@ fn Simulation.finish(edit self, take outcome: Outcome) {
       @audit.check_answer(open.query, given.snapshot, committed)
       if open.is_watch {
         @audit.open_watch(open.id, open.query, given.snapshot.stamp.position)
+        if open.interval is some(interval) { @audit.open_batch(open.id, interval, @now) }
       }
     }
     :altered(id, alterations) => for alteration in alterations { @tell(id, :altered(alteration)) }

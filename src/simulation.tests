@@ -396,7 +396,7 @@ test "a watch stays sure while a majority is healthy, whatever befalls the rest"
   node_count: FewNodes,
 ) {
   var simulation = Simulation(node_count, seed, 2s), rng = random.new(seed)
-  simulation.run(:request(:watch(Query { neighborhood: "Hilltop" }), false))
+  simulation.run(:request(:watch(Query { neighborhood: "Hilltop" }, none), false))
   var nodes = List.filled_by(node_count, at => NodeId(at))
   for price in 0..6 {
     rng.shuffle(edit nodes)
@@ -533,7 +533,7 @@ test "calling a change superseded, by one that isn't committed, stops the run" {
 // Watch #2 shows elm, which has been withdrawn, and the watch hears nothing but forgeries.
 fn with_withdrawal_untold() -> Simulation {
   var simulation = with_elm_listed()
-  simulation.run(:request(:watch(Query {}), false))
+  simulation.run(:request(:watch(Query {}, none), false))
   simulation.run(:request(:withdraw("elm"), false))
   for node in 0..3 { simulation.run(:crash(:node(node))) }
   simulation

@@ -2,8 +2,8 @@
 import ./scenario
 import ./simulation { Load, Simulation }
 
-// The first line of each event, and when it happened.
-data Story { lines: List<(Duration, Text)>, load: Load }
+// The first line of each event and when it happened, and the whole text.
+data Story { lines: List<(Duration, Text)>, text: Text, load: Load }
 
 // The script's steps are separated by semicolons.
 fn story_of(seed: Int, script: Str, patience: Duration = 5s) -> Story {
@@ -11,8 +11,9 @@ fn story_of(seed: Int, script: Str, patience: Duration = 5s) -> Story {
   var simulation = Simulation(parsed.node_count, seed, patience)
   for step in parsed.steps { simulation.run(step) }
   simulation.conclude()
-  lines = simulation.take_events().map(event => (event.at, lines_of(event)[0]))
-  Story { lines, load: simulation.load }
+  events = simulation.take_events()
+  lines = events.map(event => (event.at, lines_of(event)[0]))
+  Story { lines, text: events.map(event => tell(event)).join(""), load: simulation.load }
 }
 
 // What the watch told after its first answer.
@@ -243,4 +244,87 @@ test "the remaining watches end together, after the open requests" (seed: Int) {
 
   cut_off = story_of(seed, "watch; watch; lose 100%")
   expect cut_off.time_of("#1 ends in doubt") == cut_off.time_of("#2 ends in doubt")
+}
+
+// How long after its first answer the watch told each line about a change.
+fn Story.delays_of(self, id: Int) -> List<Duration> {
+  answered_at = @time_of("#{id} is answered")
+  @lines
+    .filter(((_, line)) => line.starts_with("#{id} ") and line.contains(" at position "))
+    .map(((at, _)) => at - answered_at)
+}
+
+test "a batched watch tells its changes together, at multiples of its interval" {
+  story = story_of(
+    each(1..=100),
+    "list elm 500 Riverside; watch every 10s ..600 in Riverside; list oak 380 Riverside; wait 3s; "
+      + "list oak 350 Riverside; list pine 900 Hilltop; wait 8s; list ash 400 Riverside; wait 20s",
+  )
+  expect story.text.contains("  #2 watch every 10000ms ..600 in Riverside\n")
+  expect story.text.contains("shows 1 home:\n               elm: $500 in Riverside\n")
+  expect story.told_by(2) == [
+    "gains oak at position 3: off the market -> $380 in Riverside",
+    "updates oak at position 4: $380 in Riverside -> $350 in Riverside",
+    "gains ash at position 6: off the market -> $400 in Riverside",
+    "ends with 3 homes",
+  ]
+  expect story.delays_of(2) == [10s, 10s, 20s] and story.load.leader_reports == 0
+}
+
+test "a batched watch holds up no plain one" {
+  story = story_of(
+    each(1..=100),
+    "watch every 2s in Old Town; watch in Old Town; list elm 5 Old Town; list elm 6 Old Town; "
+      + "wait 3s",
+  )
+  expect story.told_by(2) == [
+    "gains elm at position 2: off the market -> $5 in Old Town",
+    "updates elm at position 3: $5 in Old Town -> $6 in Old Town",
+    "ends with 1 home",
+  ]
+  expect story.time_of("#2 gains") - story.time_of("#3 is done") <= 150ms
+  expect story.time_of("#2 updates") - story.time_of("#4 is done") <= 150ms
+  expect story.told_by(1) == story.told_by(2) and story.delays_of(1) == [2s, 2s]
+}
+
+test "batches are timed from the first answer, however long that took" {
+  story = story_of(
+    each(1..=100),
+    "delay notices 300ms; list elm 5 Riverside; watch every 2s; heal; list oak 7 Riverside; wait 3s",
+  )
+  expect story.time_of("#2 is answered") - story.time_of("#2 watch") > 250ms
+  expect story.text.contains("shows 1 home:\n               elm: $5 in Riverside\n")
+  expect story.told_by(2)
+    == ["gains oak at position 3: off the market -> $7 in Riverside", "ends with 2 homes"]
+  expect story.delays_of(2) == [2s]
+}
+
+test "a batched watch tells what it has saved as it begins to end" {
+  (ending, moment) = each(("; unwatch 1", "unwatch 1"), ("", "#4 is done"))
+  story = story_of(
+    each(1..=100),
+    "watch every 60s; list elm 5 Riverside; withdraw elm; list oak 7 Riverside{ending}",
+  )
+  gains_oak = "gains oak at position 4: off the market -> $7 in Riverside"
+  expect story.told_by(1) == [gains_elm, loses_elm, gains_oak, "ends with 1 home"]
+  expect story.place_of(moment) < story.place_of("#1 gains")
+  expect story.time_of("#1 ends") - story.time_of(moment) <= 50ms
+}
+
+const saved_outage = "list elm 5 Riverside; wait 500ms; crash n3; crash n4; crash n5"
+
+test "doubt isn't saved up, and brings no batch forward" {
+  story = story_of(each(1..=100), "watch every 10s; {saved_outage}; wait 2s; restart; wait 9s")
+  expect story.told_by(1) == ["is in doubt", "is sure again", gains_elm, "ends with 1 home"]
+  expect story.time_of("#1 is in doubt") - story.time_of("crash n5") <= 1s
+  expect story.time_of("#1 is sure again") - story.time_of("restart") <= 100ms
+  expect story.delays_of(1) == [10s]
+}
+
+test "a watch that ends in doubt has told what it had saved" {
+  story = story_of(each(1..=100), "watch every 60s; {saved_outage}; unwatch 1")
+  expect story.told_by(1) == [gains_elm, "is in doubt", "ends in doubt"]
+  expect story.place_of("#1 gains") == story.place_of("unwatch 1") + 1
+  expect story.time_of("#1 gains") == story.time_of("unwatch 1")
+  expect story.time_of("#1 ends") - story.time_of("unwatch 1") == 5s
 }

@@ -38,7 +38,7 @@ pub fn Tally.add(edit self, event: Event) {
       @committed_waits += waits.count(wait => wait.fate is :committed)
       @discarded_waits += waits.count(wait => wait.fate is :discarded)
     }
-    :started(_, :watch(_)) => @watches += 1
+    :started(_, :watch(_, _)) => @watches += 1
     :told(_, :altered(_)) => @told_changes += 1
     :told(_, :in_doubt) => @doubts += 1
     :took(_) | :skipped(_) | :started(_, _) | :told(_, :sure_again | :ended(_)) => {}
