@@ -328,3 +328,52 @@ test "a watch that ends in doubt has told what it had saved" {
   expect story.time_of("#1 gains") == story.time_of("unwatch 1")
   expect story.time_of("#1 ends") - story.time_of("unwatch 1") == 5s
 }
+
+test "a batched watch doesn't show a withdrawn home for more than a second" (seed: Int, pause: u8) {
+  // After the others, the withdrawal would be no change to its results.
+  loss = each("withdraw elm", "list elm 9 Old; withdraw elm", "list elm 5 Hilltop; withdraw elm")
+  story = story_of(
+    seed,
+    "list elm 5 Old; watch every 3s ..8 in Old; wait {pause}ms; {loss}; list oak 7 Old; wait 4s",
+  )
+  expect 850ms <= story.time_of("#2 loses elm") - story.time_of("#3 is done") <= 1s
+  expect story.told_by(2).size == 3 and story.delays_of(2)[1] == 3s
+}
+
+test "a loss waits for its batch if that's soon enough, or if the home was never shown" (
+  seed: Int,
+) {
+  (script, delays): (Str, List<Duration>) = each(
+    ("list elm 5 Old; watch every 800ms; withdraw elm", [800ms]),
+    ("list elm 5 Old; watch every 3s; wait 2200ms; withdraw elm", [3s]),
+    ("list oak 5 Old; watch every 3s; list elm 5 Old; withdraw elm", [3s, 3s]),
+  )
+  story = story_of(seed, "{script}; wait 4s")
+  expect story.delays_of(2) == delays and not story.told_by(2).has("is in doubt")
+}
+
+test "a batched watch that's in doubt tells a withdrawal before it's sure again" (seed: Int) {
+  story =
+    story_of(seed, "list elm 5 Riverside; watch every 60s; delay notices 3s; withdraw elm; wait 5s")
+  expect story.told_by(2) == ["is in doubt", loses_elm, "is sure again", "ends with no homes"]
+  expect story.time_of("#2 loses") == story.time_of("#2 is sure again")
+}
+
+test "a batch comes on time while its watch is in doubt" (seed: Int) {
+  story = story_of(seed, "watch every 2s; {saved_outage}; wait 3s")
+  expect story.told_by(1) == ["is in doubt", gains_elm, "ends in doubt"]
+  expect story.delays_of(1) == [2s]
+}
+
+test "a watch that's ending saves nothing, even if its first answer was still due" (seed: Int) {
+  rest = "delay notices 300ms; list elm 5 Riverside; unwatch 1 &; list oak 7 Riverside; wait 1s"
+  (start, ampersand) = each(("heal", ""), ("slow n2 50ms; slow n3 50ms", " &"))
+  plain = story_of(seed, "{start}; watch{ampersand}; {rest}")
+  batched = story_of(seed, "{start}; watch every 9s{ampersand}; {rest}")
+  expect batched.text.replace(" every 9000ms", "") == plain.text
+}
+
+test "the longest interval never comes round" {
+  story = story_of(1, "watch every 1152921504606846ms; list elm 5 Riverside; wait 2s; unwatch 1")
+  expect story.time_of("#1 gains") == story.time_of("unwatch 1")
+}
