@@ -1,5 +1,6 @@
 // Invents scenarios that are hard on searches and watches.
 import random { Rng }
+import ./batch { Interval }
 import ./journal { RequestId }
 import ./listing { Listing, Price, Query }
 import ./network { Span }
@@ -53,7 +54,7 @@ fn steps_for(
     :search => [:request(:search(some_query(edit rng)), true)]
     :watch => {
       requests.open_watches.push(requests.count)
-      [:request(:watch(some_query(edit rng), none), true)]
+      [:request(:watch(some_query(edit rng), some_interval(edit rng)), true)]
     }
     :unwatch => {
       if requests.open_watches.is_empty() {
@@ -109,6 +110,13 @@ fn some_neighborhood(edit rng: Rng) -> Text { neighborhoods[rng.below(neighborho
 // Most are about as long as a round trip, and some outlast an election.
 fn some_span(edit rng: Rng) -> Span {
   longest = if rng.chance(0.7) { 30 } else { 400 }
+  Duration.from_ms(rng.between(1, longest))
+}
+
+// Half of the watches are plain. Some others have many batches, and some save lines for seconds.
+fn some_interval(edit rng: Rng) -> Interval? {
+  if rng.chance(0.5) { return none }
+  longest = if rng.chance(0.5) { 400 } else { 4000 }
   Duration.from_ms(rng.between(1, longest))
 }
 

@@ -1,6 +1,7 @@
-import ./news { Effect }
+import ./news { Alteration, Effect }
 import ./scenario
 import ./simulation { Event, Happening, Simulation }
+import ./story { tell }
 
 type SmallCount = Int where 3 <= it <= 6
 
@@ -150,18 +151,23 @@ test "whatever failed, every request ends once a bare majority is running and he
   }
 }
 
-// An invented scenario whose pauses are stretched, so that faults can outlast a second.
-fn slow_events(seed: Int, node_count: NodeCount) -> List<Event> {
+// An invented scenario whose pauses are stretched, so that faults can outlast a second. Given an
+// interval, its first watch has that one and the rest have their own. Otherwise they're all plain.
+fn slow_events(seed: Int, node_count: NodeCount, interval: Interval? = none) -> List<Event> {
   var simulation = Simulation(node_count, seed, 1m)
-  simulation.run(:request(:watch(Query {}, none), false))
+  simulation.run(:request(:watch(Query {}, interval), false))
   for step in invent(seed, node_count, 50).steps {
     simulation.run(match step {
       :wait(span) => :wait(min(span * 5, 1500ms))
       :unwatch(id, in_background) => :unwatch(id + 1, in_background)
+      :request(:watch(query, _), in_background) if interval is none =>
+        :request(:watch(query, none), in_background)
       else => step
     })
   }
 
+  // The last `heal` shows when the remaining watches begin to end.
+  for step in [Step.wait_for_requests, :heal] { simulation.run(step) }
   simulation.conclude()
   simulation.take_events()
 }
@@ -238,4 +244,86 @@ test "whatever fails, a watch tells just what one server would, or says that it'
 
     expect has_ended
   }
+}
+
+fn changes_told(events: [Event], id: Int) -> List<(Duration, Alteration)> {
+  events.filter_map(event => {
+    :told(teller, :altered(line)) = event.what else return none
+    if teller == id { (event.at, line) } else { none }
+  })
+}
+
+// The story, without the watches' steps and their lines about changes.
+fn other_lines(events: [Event]) -> List<Text> {
+  events
+    .filter(event => event.what is not (:started(_, :watch(_, _)) | :told(_, :altered(_))))
+    .map(event => tell(event))
+}
+
+test "whatever fails, batching changes only when a watch tells its changes" (
+  seed: Int,
+  node_count: SmallCount,
+  tenths: u8,
+) {
+  set_time_limit(120s)
+  plain = slow_events(seed, node_count)
+  batched = slow_events(seed, node_count, Duration.from_ms(1 + Int(tenths) * 100))
+  expect other_lines(batched) == other_lines(plain)
+  for opening in batched {
+    :searched(open, some(_), _) = opening.what else continue
+    (told, prompt) = (changes_told(batched, open.id), changes_told(plain, open.id))
+    expect told.map(((_, line)) => line) == prompt.map(((_, line)) => line)
+
+    ending = batched.first_where(event => event.what == :took(:unwatch(open.id, false)))
+      else batched.last_where(event => event.what == :took(:heal))
+      else panic("a scenario ends by healing")
+    for index, (at, _) in told {
+      heard_at = prompt[index].0
+      batch_at = opening.at + (heard_at - opening.at).round_up(open.interval else 1ms)
+      due_at = max(heard_at, min(batch_at, ending.at))
+
+      // A line is early only if a loss comes with it.
+      is_hurried = told[index..].any(((time, line)) => time == at and line.effect == :loses)
+      expect at == due_at or (heard_at <= at < due_at and is_hurried)
+    }
+  }
+}
+
+test "whatever fails, a batched watch that isn't in doubt shows no home withdrawn a second ago" (
+  seed: Int,
+  node_count: SmallCount,
+) {
+  set_time_limit(120s)
+  events = slow_events(seed, node_count, 5s)
+  receipts = receipts_in(events)
+  for first, opening in events {
+    :searched(open, some(answer), _) = opening.what else continue
+
+    // For each home on show, the position that put it there or last updated it.
+    var shown = Map.of(answer.snapshot.homes.keys(), home => (home, answer.snapshot.stamp.position))
+    var is_in_doubt = false, last_at = opening.at
+    for event in events[first + 1..] {
+      :told(id, notice) = event.what else continue
+      if id != open.id { continue }
+
+      // Lines that come together show nothing in between.
+      has_shown = replace(edit last_at, event.at) < event.at and not is_in_doubt
+      for position, errand in receipts.errands {
+        if errand is :withdraw(home) and shown.get(home) is some(since) and since < position {
+          expect not has_shown or event.at - receipts.times[position] <= 1s
+        }
+      }
+
+      match notice {
+        :altered(told) if told.effect == :loses => _ = shown.swap_remove(told.home)
+        :altered(told) => shown[told.home] = told.position
+        else => is_in_doubt = notice == :in_doubt
+      }
+    }
+  }
+}
+
+test "invented scenarios have plain watches and batched ones" {
+  script = invent(1, 5, 1000).script()
+  expect 0 < script.count("\nwatch every ") < script.count("\nwatch ")
 }

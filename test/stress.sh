@@ -68,3 +68,29 @@ grep -q '^Watches: 10000 opened, 100 changes told, 100 times in doubt' story
 grep -q ' 0 from leaders' story
 [ "$(grep -c 'ends with 1 home' story)" = 100 ]
 [ "$(grep -c 'ends with no homes' story)" = 9900 ]
+
+# A watch saves up 100,000 gains for a minute. Then those homes are on show, and are withdrawn over
+# 5s among 20,000 more gains. Another watch saves everything until its end.
+awk 'BEGIN {
+  print "watch every 60s\nwatch every 1000s"
+  for (i = 0; i < 100000; i++) print "list home-" i, 100000 + i, "Area &"
+  print "wait\nwait 60s"
+  for (i = 0; i < 100000; i++) {
+    print "withdraw home-" i, "&"
+    if (i % 5 == 0) print "list new-" i, i, "Area &"
+    if (i % 20 == 0) print "wait 1ms"
+  }
+  print "wait 2s"
+}' | "$PROGRAM" run > story
+grep -q '^Watches: 2 opened, 440000 changes told, 0 times in doubt' story
+[ "$(grep -c 'ends with 20,000 homes' story)" = 2 ]
+[ "$(grep -E '#2 (gains|loses)' story | awk '{ print $1 }' | uniq | wc -l)" -eq 1 ]
+
+# 10,000 batched watches are open at once, each with its own interval.
+awk 'BEGIN {
+  for (i = 0; i < 10000; i++) print "watch every", i + 1 "ms", i ".." i, "&"
+  print "wait"
+  for (i = 0; i < 10000; i += 100) print "list home-" i, i, "Area &"
+  print "wait 2s"
+}' | "$PROGRAM" run > story
+grep -q '^Watches: 10000 opened, 100 changes told, 0 times in doubt' story
