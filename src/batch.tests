@@ -10,7 +10,7 @@ fn told(interval: Interval, lines: [(Int, Str)], sure_from: Int = 0) -> List<(In
       (verb, some(home)) = words.cut(' ') else panic("a line has two words")
       effect = Effect.from_name(verb) else panic("a line begins with its effect")
       line = Alteration { effect, position, home, before: none, after: none }
-      batch.save(line, Duration.from_ms(ms + 900))
+      batch.save_all([line], Duration.from_ms(ms + 900))
     }
 
     due = batch.take_due(ms >= sure_from, Duration.from_ms(ms))

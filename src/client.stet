@@ -1,5 +1,5 @@
 // The agency's client: whom it asks, when it asks again, and when it gives up.
-import ./batch { Batch, Interval }
+import ./batch { Batch, Interval, Saved, lines_of }
 import ./cluster { NodeId }
 import ./journal { Change, Position, RequestId }
 import ./listing { Query }
@@ -57,6 +57,38 @@ pub type Client {
   // Nothing can give a watch a second first answer.
   claim every id, _ in @searches { id <= @last_id }
   claim every id, watch in @watches { watch.id == id and id <= @last_id and not @searches.has(id) }
+  // A watch that's ending or over has nothing saved up.
+  claim every id, _ in @batches {
+    @watches.get(id) is some(watch) and watch.unwatched_at is none
+  }
+
+pub spec fn Client.saved_by(self, id: RequestId) -> [Saved] {
+  if @batches.get(id) is some(batch) { batch.saved } else { [] }
+}
+
+// What the watch tells of changes, in these outcomes.
+pub spec fn lines_in(outcomes: [Outcome], id: RequestId) -> [Alteration] {
+  claim result.is_empty() or any outcome in outcomes { outcome is :altered(_, _) }
+
+  last = outcomes.last() else return []
+  earlier = lines_in(outcomes[..outcomes.size - 1], id)
+  if last is :altered(teller, lines) and teller == id { earlier + lines } else { earlier }
+}
+
+// The watch has told these of its saved lines, which are the first, and has kept the rest.
+pub spec fn Client.has_passed_on(self, earlier: Client, id: RequestId, told: [Alteration]) -> Bool {
+  saved = earlier.saved_by(id)
+  told.size <= saved.size
+    and told == lines_of(saved[..told.size])
+    and @saved_by(id) == saved[told.size..]
+}
+
+// No watch that's sure still shows a home whose loss may be a second old.
+pub spec fn Client.has_told_stale_losses(self, now: Duration) -> Bool {
+  every id, batch in @batches {
+    @watches.get(id) is some(watch) and not (watch.is_sure(now) and batch.has_stale_loss(now))
+  }
+}
 
 pub fn Client.new(node_count: Size, patience: Duration) -> Client {
   require node_count >= 3
@@ -115,6 +147,11 @@ pub fn Client.start_search(
 // Begins to end a watch, which is a plain one from now on. Returns the lines that it had saved, or
 // none if it's already over or ending.
 pub fn Client.unwatch(edit self, id: RequestId, now: Duration) -> List<Alteration>? {
+  claim (result else []) == lines_of((old self).saved_by(id)) and not @batches.has(id)
+  claim every other: RequestId {
+    other == id or @saved_by(other) == (old self).saved_by(other)
+  }
+
   if edit @searches.get(id) is some(open) and open.is_watch and open.unwatched_at is none {
     open.unwatched_at = now
     return []
@@ -175,6 +212,10 @@ pub fn Client.receive(edit self, from: NodeId, take reply: Reply, now: Duration)
   } else {
     old reply is :news(_, _, _) or identical(@watches, old @watches)
   }
+
+  // Only news adds to what a watch has saved.
+  claim old reply is :news(_, _, _)
+    or every id: RequestId { @saved_by(id) == (old self).saved_by(id) }
 
   match take reply {
     :done(id, position) => {
@@ -322,8 +363,16 @@ pub fn Client.ask_for_news(edit self, now: Duration) -> List<Packet> {
 // Has each watch tell the saved lines that are due. This comes before the review, so that a watch
 // has told its stale losses when it says that it's sure again.
 pub fn Client.tell_batches(edit self, now: Duration) -> List<Outcome> {
+  claim every outcome in result { outcome is :altered(id, _) and @batches.has(id) }
+  claim every id: RequestId { @has_passed_on(old self, id, lines_in(result, id)) }
+  claim @has_told_stale_losses(now)
+
   var outcomes = List<Outcome>()
   for id, edit batch in @batches {
+    invariant every done, kept in @batches {
+      _rest.has(done) or not (@watches[done].is_sure(now) and kept.has_stale_loss(now))
+    }
+
     lines = batch.take_due(@watches[id].is_sure(now), now)
     if not lines.is_empty() { outcomes.push(:altered(id, lines)) }
   }
@@ -352,6 +401,11 @@ pub fn Client.review_watches(edit self, now: Duration) -> List<Outcome> {
     if (old @watches).get(id)?.is_in_doubt != watch.is_in_doubt {
       says(result, id, if watch.is_in_doubt { :in_doubt } else { :sure_again })
     }
+  }
+
+  // Whether or not it's in doubt, it has nothing saved when it ends.
+  claim every outcome in result {
+    if outcome is :reviewed(id, :ended(_)) { (old self).saved_by(id).is_empty() }
   }
 
   // It ends with a count only if a majority has confirmed a time after its `unwatch`.
@@ -433,6 +487,24 @@ fn Client.hear(
   :searched(finished, answer)
 }
 
+// The watch has told the lines that are new to it, or has put them after those that it had saved.
+pub spec fn Client.has_heard_news(
+  self,
+  earlier: Client,
+  id: RequestId,
+  news: News,
+  told: [Alteration],
+) -> Bool {
+  was = earlier.watches.get(id) else return false
+  (kept, saved) = (earlier.saved_by(id), @saved_by(id))
+  kept.size <= saved.size
+    and saved[..kept.size] == kept
+    and (if earlier.batches.has(id) { told.is_empty() } else { saved.is_empty() })
+    and (every each in saved[kept.size..] { was.is_sure_until(each.stale_at) })
+    and @watches.get(id) is some(watch)
+    and watch.has_caught_up(was, news, told + lines_of(saved[kept.size..]))
+}
+
 // Returns the lines to tell at once, or none if the watch is over.
 fn Client.hear_news(
   edit self,
@@ -441,10 +513,25 @@ fn Client.hear_news(
   asked_at: Duration,
   news: News,
 ) -> List<Alteration>? {
+  claim if result is some(told) {
+    @has_heard_news(old self, id, news, told)
+      and (old @watches).get(id) is some(was)
+      and @watches.get(id) is some(watch)
+      and watch.query == was.query
+      and watch.has_recorded(was, from, asked_at, news.awaited)
+      and @has_other_watches_of(old self, id)
+      and every other: RequestId {
+        other == id or @saved_by(other) == (old self).saved_by(other)
+      }
+  } else {
+    identical(self, old self)
+  }
+
   edit watch = try @watches.get(id)
   edit batch = @batches.get(id) else return watch.hear(from, asked_at, news)
   stale_at = watch.sure_until()
-  for line in watch.hear(from, asked_at, news) { batch.save(line, stale_at) }
+  lines = watch.hear(from, asked_at, news)
+  batch.save_all(lines, stale_at)
   []
 }
 

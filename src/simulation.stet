@@ -209,12 +209,10 @@ fn Simulation.advance(edit self) {
   }
 
   @observe()
-  abandoned = @client.give_up(@now)
-  for outcome in take abandoned { @finish(outcome) }
-  batches = @client.tell_batches(@now)
-  for outcome in take batches { @finish(outcome) }
-  reviews = @client.review_watches(@now)
-  for outcome in take reviews { @finish(outcome) }
+  var outcomes = @client.give_up(@now)
+  outcomes.append(@client.tell_batches(@now))
+  outcomes.append(@client.review_watches(@now))
+  for outcome in take outcomes { @finish(outcome) }
   @audit.check_watches(@now)
   retries = @client.retry(@now)
   @send(retries)

@@ -204,7 +204,13 @@ pub fn Watch.reflects_commits_until(self, time: Duration) -> Bool {
 pub fn Watch.is_sure(self, now: Duration) -> Bool { @reflects_commits_until(now - doubt_after) }
 
 // Until then, no change that it has yet to hear of can be a second old.
+pub spec fn Watch.is_sure_until(self, limit: Duration) -> Bool {
+  every time: Duration { limit - time <= 1s or @reflects_commits_until(time) }
+}
+
 pub fn Watch.sure_until(self) -> Duration {
+  claim @is_sure_until(result)
+
   agreed = @confirmed.filter(time => {
     is_majority(@confirmed.count(confirmed => confirmed >= time), @confirmed.size)
   })

@@ -1,27 +1,32 @@
 // The real client, joined to a World of real servers. An Agency is any state that they can reach,
 // when requests and replies too may be lost, delayed, reordered and repeated.
-import /src/client { Client, Outcome }
+import /src/batch { Interval, lines_of }
+import /src/client { Client, Outcome, lines_in }
 import /src/cluster { NodeId }
 import /src/journal { Change, Entry, RequestId, is_superseded, terms_never_fall }
 import /src/listing { Query }
-import /src/news { Alteration, News }
+import /src/news { Alteration, News, alterations_in }
 import /src/server { Packet, Reply, Request }
 import ./freshness {
   Start, answer_is_fresh, is_committed, is_fresh, new_report_fits, report_fits, same_results,
   search_fits,
 }
 import ./past { growth_chains, history_grows, history_is_well_formed }
+import ./saving {
+  is_last_stretch, is_young_until, new_lines_are_young, stretch_splits, told_position,
+}
 import ./sureness { Mark, hearing_keeps_fit, new_news_vouches, new_watch_fits, vouches, watch_fits }
-import ./telling { has_told, is_committed_news, news_is_told, same_alterations }
+import ./telling { is_committed_news, news_is_told, same_alterations, stretches_join }
 import ./world { Action, World, one_history }
 
 pub type Step =
   | cluster(Action)
   | change(Change)
-  | search(id: RequestId, query: Query, is_watch: Bool)
+  | search(id: RequestId, query: Query, is_watch: Bool, interval: Interval?)
   | unwatch(RequestId)
   | retry
   | ask_for_news
+  | tell_batches
   | review_watches
   | give_up
   | deliver(index: Size)  // any request or reply that was ever sent
@@ -82,6 +87,20 @@ pub type Agency {
   claim every _, watch in @client.watches {
     watch.confirmed.size == @world.servers.size and watch_fits(watch, @mark)
   }
+  // What a watch has saved is the end of what it has heard.
+  claim every id, watch in @client.watches {
+    is_last_stretch(
+      lines_of(@client.saved_by(id)),
+      watch.query,
+      @world.history(),
+      watch.shown.stamp.position,
+    )
+  }
+  claim every id, _ in @client.watches {
+    every saved in @client.saved_by(id) {
+      is_young_until(saved.line.position, saved.stale_at, @mark)
+    }
+  }
 
 spec fn fits_mark(packet: Packet, searches: SpecMap<RequestId, Start>, mark: Mark) -> Bool {
   match packet {
@@ -134,13 +153,10 @@ pub spec fn Agency.is_right(self, outcome: Outcome) -> Bool {
   }
 }
 
-// A watch begins by showing its first answer. From then on, it moves only as it tells changes.
+// A watch begins by showing its first answer. From then on, it moves only by its own news.
 pub spec fn Agency.moves_watches_rightly(self, earlier: Client, outcomes: [Outcome]) -> Bool {
-  if outcomes is [:altered(told_id, told)] {
-    earlier.watches.get(told_id) is some(was)
-      and @client.watches.get(told_id) is some(watch)
-      and has_told(was, watch, told, @history())
-      and @client.has_other_watches_of(earlier, told_id)
+  if outcomes is [:altered(told_id, _)] and earlier.watches.has(told_id) {
+    @client.watches.has(told_id) and @client.has_other_watches_of(earlier, told_id)
   } else if outcomes is [:searched(open, some(answer))] and open.is_watch {
     not earlier.watches.has(open.id)
       and @client.watches.get(open.id) is some(watch)
@@ -148,7 +164,21 @@ pub spec fn Agency.moves_watches_rightly(self, earlier: Client, outcomes: [Outco
       and @client.has_other_watches_of(earlier, open.id)
   } else {
     @client.has_only_watches_of(earlier)
-      and every outcome in outcomes { outcome is not (:altered(_, _) | :reviewed(_, :altered(_))) }
+      and every outcome in outcomes { outcome is not :reviewed(_, :altered(_)) }
+  }
+}
+
+// What a watch tells, and then what it keeps saved, is what it had saved and then every alteration
+// on its way. One that's new or over tells nothing, and has nothing saved.
+pub spec fn Agency.tells_rightly(self, earlier: Client, id: RequestId, told: [Alteration]) -> Bool {
+  (kept, saved) = (lines_of(earlier.saved_by(id)), lines_of(@client.saved_by(id)))
+  if earlier.watches.get(id) is some(was) and @client.watches.get(id) is some(watch) {
+    (from, to) = (was.shown.stamp.position, watch.shown.stamp.position)
+    from <= to
+      and told + saved == kept + alterations_in(was.query, @history(), from, to)
+      and (earlier.batches.has(id) or not @client.batches.has(id))
+  } else {
+    told.is_empty() and kept.is_empty() and saved.is_empty()
   }
 }
 
@@ -172,6 +202,8 @@ pub fn Agency.new(
 pub fn Agency.step(edit self, step: Step, now: Duration) -> List<Outcome> {
   claim every outcome in result { @is_right(outcome) }
   claim @moves_watches_rightly(old @client, result)
+  claim every id: RequestId { @tells_rightly(old @client, id, lines_in(result, id)) }
+  claim step is not :tell_batches or @client.has_told_stale_losses(now)
 
   // What's committed stays so.
   claim (old @world).leads_to(@world)
@@ -179,7 +211,7 @@ pub fn Agency.step(edit self, step: Step, now: Duration) -> List<Outcome> {
   // A search's start is recorded as it starts, and never changes.
   claim identical(
     @searches,
-    if step is :search(id, query, _) and id > old @client.last_id {
+    if step is :search(id, query, _, _) and id > old @client.last_id {
       (old @searches).with_entry(id, Start { query, past: old @world.past })
     } else {
       old @searches
@@ -192,12 +224,13 @@ pub fn Agency.step(edit self, step: Step, now: Duration) -> List<Outcome> {
   match step {
     :cluster(action) => @act(action, now)
     :change(change) => if change.id > @client.last_id { @start_change(change, now) }
-    :search(id, query, is_watch) => if id > @client.last_id {
-      @start_search(id, query, is_watch, now)
+    :search(id, query, is_watch, interval) => if id > @client.last_id {
+      @start_search(id, query, is_watch, interval, now)
     }
-    :unwatch(id) => @unwatch(id, now)
+    :unwatch(id) => return @unwatch(id, now)
     :retry => @retry(now)
     :ask_for_news => @ask_for_news(now)
+    :tell_batches => return @tell_batches(now)
     :review_watches => return @review_watches(now)
     :give_up => return @give_up(now)
     :deliver(index) => match @packets.get(index) {
@@ -242,12 +275,19 @@ fn Agency.start_change(edit self, change: Change, now: Duration) {
   @changes = proof_only(@changes.with_entry(change.id, change))
 }
 
-fn Agency.start_search(edit self, id: RequestId, query: Query, is_watch: Bool, now: Duration) {
+fn Agency.start_search(
+  edit self,
+  id: RequestId,
+  query: Query,
+  is_watch: Bool,
+  interval: Interval?,
+  now: Duration,
+) {
   proved require id > @client.last_id and @mark.allows(now)
   claim identical(@world, old @world)
 
   proof mark_precedes_history(self)
-  sent = @client.start_search(id, query, now, is_watch)
+  sent = @client.start_search(id, query, now, is_watch, interval)
   @packets.append(sent)
   @searches = proof_only(@searches.with_entry(id, Start { query, past: @world.past }))
 }
@@ -259,10 +299,41 @@ fn Agency.retry(edit self, now: Duration) {
   @packets.append(sent)
 }
 
-fn Agency.unwatch(edit self, id: RequestId, now: Duration) {
-  claim identical(@world, old @world) and @client.has_only_watches_of(old @client)
+fn Agency.unwatch(edit self, id: RequestId, now: Duration) -> List<Outcome> {
+  claim identical(@world, old @world) and every outcome in result { @is_right(outcome) }
+  claim @moves_watches_rightly(old @client, result)
+  claim every each: RequestId { @tells_rightly(old @client, each, lines_in(result, each)) }
 
-  _ = @client.unwatch(id, now)
+  saved = @client.unwatch(id, now) else return []
+  [:altered(id, saved)]
+}
+
+fn Agency.tell_batches(edit self, now: Duration) -> List<Outcome> {
+  claim identical(@world, old @world) and every outcome in result { @is_right(outcome) }
+  claim @moves_watches_rightly(old @client, result) and @client.has_told_stale_losses(now)
+  claim every id: RequestId { @tells_rightly(old @client, id, lines_in(result, id)) }
+
+  spec earlier = @client
+  outcomes = @client.tell_batches(now)
+  prove every id, watch in @client.watches {
+    is_last_stretch(
+      lines_of(@client.saved_by(id)),
+      watch.query,
+      @world.history(),
+      watch.shown.stamp.position,
+    )
+  } by {
+    stretch_splits(
+      watch.query,
+      @world.history(),
+      told_position(lines_of(earlier.saved_by(id)), watch.shown.stamp.position),
+      watch.shown.stamp.position,
+      lines_in(outcomes, id),
+      lines_of(@client.saved_by(id)),
+    )
+  }
+
+  outcomes
 }
 
 fn Agency.ask_for_news(edit self, now: Duration) {
@@ -276,12 +347,14 @@ fn Agency.ask_for_news(edit self, now: Duration) {
 fn Agency.review_watches(edit self, now: Duration) -> List<Outcome> {
   claim identical(@world, old @world) and every outcome in result { @is_right(outcome) }
   claim @moves_watches_rightly(old @client, result)
+  claim every id: RequestId { @tells_rightly(old @client, id, lines_in(result, id)) }
 
   @client.review_watches(now)
 }
 
 fn Agency.give_up(edit self, now: Duration) -> List<Outcome> {
   claim identical(@world, old @world) and every outcome in result { @is_right(outcome) }
+  claim every id: RequestId { @tells_rightly(old @client, id, lines_in(result, id)) }
 
   @client.give_up(now)
 }
@@ -351,11 +424,19 @@ fn Agency.receive_news(
     @client.has_only_watches_of(old @client)
   }
 
+  claim every each: RequestId {
+    @tells_rightly(
+      old @client,
+      each,
+      if result is some(outcome) { lines_in([outcome], each) } else { [] },
+    )
+  }
+
   spec before = self
   spec earlier = @client
   outcome = @client.receive(from, :news(id, asked_at, news), now)
   if outcome is some(:altered(_, told)) {
-    proof news_is_told(earlier.watches[id], @client.watches[id], news, told, @world.history())
+    proof news_is_saved(before, @client, id, news, told)
     proof mark_precedes_history(before)
     proof hearing_keeps_fit(
       earlier.watches[id],
@@ -385,6 +466,9 @@ fn Agency.receive(edit self, from: NodeId, reply: Reply, now: Duration) -> Outco
     @client.has_only_watches_of(old @client)
   }
 
+  claim every id: RequestId { @tells_rightly(old @client, id, []) }
+  claim result is not some(:altered(_, _))
+
   proof mark_precedes_history(self)
   outcome = @client.receive(from, reply, now)
   if outcome is some(:searched(open, some(answer))) {
@@ -402,6 +486,41 @@ fn Agency.receive(edit self, from: NodeId, reply: Reply, now: Duration) -> Outco
   }
 
   outcome
+}
+
+proof fn news_is_saved(
+  agency: Agency,
+  client: Client,
+  id: RequestId,
+  news: News,
+  told: [Alteration],
+) {
+  require client.has_heard_news(agency.client, id, news, told)
+
+  spec (was, watch) = (agency.client.watches[id], client.watches[id])
+  spec (from, to) = (was.shown.stamp.position, watch.shown.stamp.position)
+  spec (kept, saved) = (agency.client.saved_by(id), client.saved_by(id))
+  spec history = agency.history()
+
+  require is_committed_news(news, was.query, history)
+
+  claim from <= to and is_committed(watch.shown, was.query, history)
+  claim told + lines_of(saved) == lines_of(kept) + alterations_in(was.query, history, from, to)
+  claim is_last_stretch(lines_of(saved), was.query, history, to)
+  claim every each in saved {
+    is_young_until(each.line.position, each.stale_at, agency.mark)
+  }
+
+  news_is_told(was, watch, news, told + lines_of(saved[kept.size..]), history)
+  spec start = told_position(lines_of(kept), from)
+  stretches_join(was.query, history, start, from, to)
+  stretch_splits(was.query, history, start, to, told, lines_of(saved))
+  mark_precedes_history(agency)
+  prove every each in saved[kept.size..] {
+    is_young_until(each.line.position, each.stale_at, agency.mark)
+  } by {
+    new_lines_are_young(was, each.stale_at, to, agency.mark, history)
+  }
 }
 
 pub proof fn mark_precedes_history(agency: Agency) {
@@ -446,6 +565,23 @@ proof fn searches_still_fit(agency: Agency, later: World) {
     is_committed(watch.shown, watch.query, later.history())
   } by {
     same_results(watch.shown, watch.query, agency.history(), later.history())
+  }
+
+  claim every id, watch in agency.client.watches {
+    is_last_stretch(
+      lines_of(agency.client.saved_by(id)),
+      watch.query,
+      later.history(),
+      watch.shown.stamp.position,
+    )
+  } by {
+    same_alterations(
+      watch.query,
+      agency.history(),
+      later.history(),
+      told_position(lines_of(agency.client.saved_by(id)), watch.shown.stamp.position),
+      watch.shown.stamp.position,
+    )
   }
 
   claim every id, open in agency.client.searches {

@@ -1,5 +1,6 @@
 // What a user can rely on, said of the real Client and Servers without the terms of the proof.
-import /src/client { Client, OpenChange, Outcome }
+import /src/batch { Interval, lines_of }
+import /src/client { Client, OpenChange, Outcome, lines_in }
 import /src/journal { Entry, Position, RequestId, listing_at }
 import /src/listing { Home, Query }
 import /src/news { Alteration, alterations_in, shown_after }
@@ -7,6 +8,7 @@ import /src/report { Snapshot, are_results, shown_at }
 import /src/watch { Watch }
 import ./agency { Agency, Step, mark_precedes_history }
 import ./freshness { is_committed, same_results, unrelated_changes_are_unseen }
+import ./saving { shown_home_stays, stretch_splits, told_position }
 import ./sureness { is_up_to, sure_is_up_to_date }
 import ./telling { alterations_add_up, same_alterations, stretches_join }
 import ./world { one_history }
@@ -21,6 +23,7 @@ pub fn search_during(
   now: Duration,
   turns: [Turn],
   is_watch: Bool = false,
+  interval: Interval? = none,
 ) -> Snapshot? {
   // An answer is exactly the matching homes at the committed position that it names.
   claim if result is some(answer) {
@@ -40,7 +43,7 @@ pub fn search_during(
 
   id = agency.client.last_id + 1
   spec completed = agency.history().size
-  _ = agency.step(:search(id, query, is_watch), now)
+  _ = agency.step(:search(id, query, is_watch, interval), now)
   for turn in turns {
     invariant agency.searches.get(id) is some(start)
       and start.query == query
@@ -55,68 +58,107 @@ pub fn search_during(
   none
 }
 
-// The changes that a watch has told, and the position that it has reached.
-pub data Told { lines: List<Alteration>, position: Position }
+// The changes that a watch has told, those that it has saved up, and how far it has heard.
+pub data Told { lines: List<Alteration>, saved: List<Alteration>, heard: Position }
 
-// Takes any turns, for as long as a watch stays open.
+pub spec fn Told.position(self) -> Position { told_position(@saved, @heard) }
+
+// Takes any turns, for as long as a watch stays open. A watch has nothing saved at its first
+// answer.
 pub fn watch_during(edit agency: Agency, id: RequestId, turns: [Turn]) -> Told {
   require agency.client.watches.has(id)
+  proved require agency.client.saved_by(id).is_empty()
 
   spec query = (old agency).client.watches[id].query
   spec first = (old agency).client.watches[id].shown
 
-  // Its position is committed, and never goes back.
-  claim first.stamp.position <= result.position <= agency.history().size
+  // However it's batched, it has told or saved each change to its results as far as it has heard,
+  // once and in order, and nothing else.
+  claim result.lines + result.saved
+    == alterations_in(query, agency.history(), first.stamp.position, result.heard)
+
+  // It has nothing saved if it's plain, or once it's ending or over.
+  claim result.saved.is_empty()
+    or ((old agency).client.batches.has(id)
+      and agency.client.watches.get(id) is some(watch)
+      and watch.unwatched_at is none)
+
+  // The position where its told lines end is committed, and never goes back.
+  claim first.stamp.position <= result.position() <= result.heard <= agency.history().size
 
   // It has told each change to its results up to there, once and in order, and nothing else.
   claim result.lines
-    == alterations_in(query, agency.history(), first.stamp.position, result.position)
+    == alterations_in(query, agency.history(), first.stamp.position, result.position())
 
   // So what it showed, with those lines, is exactly the matching homes there.
   claim every home: Home {
     shown_after(first.homes, result.lines, home)
-      == shown_at(query, agency.history(), result.position, home)
+      == shown_at(query, agency.history(), result.position(), home)
   } by {
     alterations_add_up(
       first.homes,
       query,
       agency.history(),
       first.stamp.position,
-      result.position,
+      result.position(),
       home,
     )
   }
 
-  var told = Told { lines: [], position: agency.client.watches[id].shown.stamp.position }
+  var told = Told { lines: [], saved: [], heard: agency.client.watches[id].shown.stamp.position }
   for turn in turns {
     invariant agency.client.watches.get(id) is some(watch)
       and watch.query == query
-      and watch.shown.stamp.position == told.position
-    invariant first.stamp.position <= told.position and is_committed(first, query, agency.history())
-    invariant told.lines
-      == alterations_in(query, agency.history(), first.stamp.position, told.position)
+      and watch.shown.stamp.position == told.heard
+    invariant told.saved == lines_of(agency.client.saved_by(id))
+    invariant (old agency).client.batches.has(id) or not agency.client.batches.has(id)
+    invariant first.stamp.position <= told.heard and is_committed(first, query, agency.history())
+    invariant told.lines + told.saved
+      == alterations_in(query, agency.history(), first.stamp.position, told.heard)
 
     spec earlier = agency.history()
     outcomes = agency.step(turn.step, turn.now)
     proof same_results(first, query, earlier, agency.history())
-    proof same_alterations(query, earlier, agency.history(), first.stamp.position, told.position)
-    if outcomes is [:altered(told_id, lines)] and told_id == id { told.lines.extend(lines) }
+    proof same_alterations(query, earlier, agency.history(), first.stamp.position, told.heard)
+    told.lines.extend(lines_among(outcomes, id))
     watch = agency.client.watches.get(id) else break
     proof stretches_join(
       query,
       agency.history(),
       first.stamp.position,
-      told.position,
+      told.heard,
       watch.shown.stamp.position,
     )
-    told.position = watch.shown.stamp.position
+    told.heard = watch.shown.stamp.position
+    told.saved = if agency.client.batches.get(id) is some(batch) { batch.lines() } else { [] }
   }
 
+  proof stretch_splits(
+    query,
+    agency.history(),
+    first.stamp.position,
+    told.heard,
+    told.lines,
+    told.saved,
+  )
   told
 }
 
-// The watch has no line left to tell of the first `completed` entries, and shows the matching homes
-// at a position that's no earlier.
+fn lines_among(outcomes: [Outcome], id: RequestId) -> List<Alteration> {
+  claim result == lines_in(outcomes, id)
+
+  var lines = List<Alteration>()
+  for at, outcome in outcomes {
+    invariant lines == lines_in(outcomes[..at], id)
+
+    if outcome is :altered(teller, told) and teller == id { lines.extend(told) }
+  }
+
+  lines
+}
+
+// The watch has told or saved each line of the first `completed` entries, and they add up to the
+// matching homes at a position that's no earlier.
 pub spec fn is_current(watch: Watch, history: [Entry], completed: Int) -> Bool {
   is_up_to(watch, history, completed)
     and are_results(
@@ -127,11 +169,29 @@ pub spec fn is_current(watch: Watch, history: [Entry], completed: Int) -> Bool {
     )
 }
 
+// Each home that the watch's first answer and told lines show has stayed in its results ever since,
+// as far as the first `completed` entries go. So none of those has withdrawn it.
+pub spec fn shows_no_lost_home(
+  watch: Watch,
+  saved: [Alteration],
+  history: [Entry],
+  completed: Int,
+) -> Bool {
+  told = told_position(saved, watch.shown.stamp.position)
+  every position in told..=completed {
+    every home: Home {
+      shown_at(watch.query, history, told, home) is none
+        or shown_at(watch.query, history, position, home) is not none
+    }
+  }
+}
+
 // The client after it has reviewed its watches, and what they said.
 pub data Review { client: Client, outcomes: List<Outcome> }
 
 // Begins in any reachable Agency whose clock hasn't passed the marked time, so all that it has
-// committed was committed by then. Takes any turns, and then has the client review its watches.
+// committed was committed by then. Takes any turns, and then has the client tell its due batches
+// and review its watches.
 pub fn review_after(edit agency: Agency, turns: [Turn], now: Duration) -> Review {
   proved require agency.mark.past is none
 
@@ -145,7 +205,19 @@ pub fn review_after(edit agency: Agency, turns: [Turn], now: Duration) -> Review
     sure_watches_are_current(agency, now - 1s, completed)
   }
 
-  // So does one that was unwatched then or later, if it ends with a count.
+  // However it's batched, it shows no home that was withdrawn by then.
+  claim every id, watch in result.client.watches {
+    if now - time >= 1s and not watch.is_in_doubt {
+      shows_no_lost_home(watch, lines_of(result.client.saved_by(id)), agency.history(), completed)
+    }
+  } by {
+    sure_watches_are_current(agency, now - 1s, completed)
+    if now - time >= 1s and not watch.is_in_doubt {
+      stale_losses_are_told(agency, id, now, completed)
+    }
+  }
+
+  // One that was unwatched then or later reflects it all too, if it ends with a count.
   claim every outcome in result.outcomes {
     if outcome is :reviewed(id, :ended(some(count))) {
       agency.client.watches.get(id) is some(watch)
@@ -166,9 +238,38 @@ pub fn review_after(edit agency: Agency, turns: [Turn], now: Duration) -> Review
     _ = agency.step(turn.step, turn.now)
   }
 
+  _ = agency.step(:tell_batches, now)
   var client = copy agency.client
   outcomes = client.review_watches(now)
   Review { client, outcomes }
+}
+
+proof fn stale_losses_are_told(agency: Agency, id: RequestId, now: Duration, completed: Int) {
+  require agency.client.watches.has(id), agency.client.has_told_stale_losses(now)
+
+  spec watch = agency.client.watches[id]
+  spec saved = agency.client.saved_by(id)
+  spec history = agency.history()
+
+  require now - agency.mark.time >= 1s, watch.is_sure(now), is_up_to(watch, history, completed)
+  require completed <= history.size
+  require if agency.mark.past is some(past) { completed <= past.history().size }
+
+  claim shows_no_lost_home(watch, lines_of(saved), history, completed)
+
+  spec heard = watch.shown.stamp.position
+  spec told = told_position(lines_of(saved), heard)
+  prove every position in told..=completed {
+    every home: Home {
+      shown_at(watch.query, history, told, home) is none
+        or shown_at(watch.query, history, position, home) is not none
+    }
+  } by {
+    if shown_at(watch.query, history, told, home) is not none {
+      shown_home_stays(saved, watch.query, history, told, min(position, heard), heard, home)
+      unrelated_changes_are_unseen(watch.query, history, min(position, heard), position, home)
+    }
+  }
 }
 
 proof fn sure_watches_are_current(agency: Agency, time: Duration, completed: Int) {

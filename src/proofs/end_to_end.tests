@@ -36,7 +36,7 @@ test "a search in an Agency waits for a committed change, and then shows it" {
 }
 
 // Watch 2 has had its first answer, which shows elm, and n1 has committed elm's withdrawal.
-fn with_withdrawal_untold() -> Agency {
+fn with_withdrawal_untold(interval: Interval? = none) -> Agency {
   var agency = with_unannounced_listing()
   answer: List<Step> = [
     :cluster(:tick(0)),
@@ -46,7 +46,14 @@ fn with_withdrawal_untold() -> Agency {
     :deliver(4),
     :deliver(5),
   ]
-  expect search_during(edit agency, Query {}, 0s, turns_of(answer), is_watch: true) is not none
+  expect search_during(
+    edit agency,
+    Query {},
+    0s,
+    turns_of(answer),
+    is_watch: true,
+    interval: interval,
+  ) is not none
 
   _ = agency.step(:change(Change { id: 3, home: "elm", listing: none }), 20ms)
   _ = agency.step(:deliver(agency.packets.size - 1), 20ms)
@@ -73,7 +80,7 @@ test "a watch in an Agency tells a withdrawal" {
   var agency = with_withdrawal_untold()
   turns = a_round(agency, 120ms)
   told = watch_during(edit agency, 2, turns)
-  expect told.position == 3 and told.lines is [Alteration { effect: :loses, position: 3, .. }]
+  expect told.heard == 3 and told.lines is [Alteration { effect: :loses, position: 3, .. }]
 }
 
 // They'd also hold of one that was always in doubt, and never ended.
@@ -84,4 +91,19 @@ test "a watch in an Agency is in doubt unless it has asked again, and can end wi
   var agency = with_withdrawal_untold()
   turns = turns_of([:unwatch(2)]) + a_round(agency, 120ms)
   expect review_after(edit agency, turns, 1020ms).outcomes is [:reviewed(2, :ended(some(0)))]
+}
+
+// And they'd hold of one that never saved a line.
+test "a batched watch in an Agency saves a withdrawal, until it's stale or unwatched" {
+  var agency = with_withdrawal_untold(60s)
+  var turns = a_round(agency, 120ms)
+  var waiting = copy agency, reviewed = copy agency
+  told = watch_during(edit waiting, 2, turns + [Turn { step: :tell_batches, now: 999ms }])
+  expect told.lines == [] and told.saved is [Alteration { effect: :loses, position: 3, .. }]
+
+  client = review_after(edit reviewed, turns, 1020ms).client
+  expect not client.watches[2].is_in_doubt and client.batches[2].saved.is_empty()
+
+  turns.push(Turn { step: each(:tell_batches, :unwatch(2)), now: 1s })
+  expect watch_during(edit agency, 2, turns) == Told { lines: told.saved, saved: [], heard: 3 }
 }
