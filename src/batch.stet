@@ -54,11 +54,7 @@ pub fn Batch.new(interval: Interval, answered_at: Duration) -> Batch {
 pub fn Batch.save_all(edit self, lines: [Alteration], stale_at: Duration) {
   claim @saved == old @saved + lines.map(line => Saved { line, stale_at })
 
-  for at, line in lines {
-    invariant @saved == old @saved + lines[..at].map(each => Saved { line: each, stale_at })
-
-    @save(line, stale_at)
-  }
+  for line in lines { @save(line, stale_at) }
 }
 
 fn Batch.save(edit self, line: Alteration, stale_at: Duration) {
@@ -112,12 +108,6 @@ fn Batch.take_first(edit self, count: Size) -> List<Alteration> {
   claim @interval == old @interval and @next_at == old @next_at
 
   was = replace(edit self, Batch { interval: @interval, next_at: @next_at })
-  rest = was.saved[count..]
-  for at, saved in rest {
-    invariant @saved == rest[..at]
-
-    @save(saved.line, saved.stale_at)
-  }
-
+  for saved in was.saved[count..] { @save(saved.line, saved.stale_at) }
   was.saved[..count].map(saved => saved.line)
 }

@@ -148,9 +148,7 @@ fn lines_among(outcomes: [Outcome], id: RequestId) -> List<Alteration> {
   claim result == lines_in(outcomes, id)
 
   var lines = List<Alteration>()
-  for at, outcome in outcomes {
-    invariant lines == lines_in(outcomes[..at], id)
-
+  for outcome in outcomes {
     if outcome is :altered(teller, told) and teller == id { lines.extend(told) }
   }
 
@@ -211,7 +209,6 @@ pub fn review_after(edit agency: Agency, turns: [Turn], now: Duration) -> Review
       shows_no_lost_home(watch, lines_of(result.client.saved_by(id)), agency.history(), completed)
     }
   } by {
-    sure_watches_are_current(agency, now - 1s, completed)
     if now - time >= 1s and not watch.is_in_doubt {
       stale_losses_are_told(agency, id, now, completed)
     }

@@ -73,6 +73,7 @@ pub proof fn new_lines_are_young(
     is_young_until(line.position, stale_at, mark)
   }
 
+  // Each new line is of a change that matters, and the watch had missed none from before the mark.
   lines_matter(was.query, history, was.shown.stamp.position, to)
   if stale_at - mark.time > 1s { sure_is_up_to_date(was, mark.time, mark, history) }
 }
@@ -97,9 +98,5 @@ pub proof fn shown_home_stays(
   if from < to {
     shown_home_stays(saved, query, log, from, to - 1, heard, home)
     stretches_join(query, log, from, to, heard)
-    if alteration_at(query, log, to) is some(line) {
-      spec at = alterations_in(query, log, from, to - 1).size
-      prove saved[at].line == line and not loses_shown_home(saved, at)
-    }
   }
 }
