@@ -122,5 +122,5 @@
   doubt it waits on, and comes just before `is sure again`.
 - The watch then tells its saved lines up to the last loss that may be that old. Later lines wait,
   and the batches keep their times. A home that's gained and lost between batches hurries nothing.
-- A `watch` is refused if its last two words are `every` and a time, even `0s`, anywhere but straight
-  after `watch`. Any other `every` in a neighborhood is part of its name.
+- A `watch` is refused if its last two words are `every` and a time, even `0s`, unless they come
+  straight after `watch`. Any other `every` in a neighborhood is part of its name.

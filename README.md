@@ -67,6 +67,20 @@ A watch begins as a search. Then it tells each committed change to its results, 
 It ends once a majority has confirmed a time after its `unwatch`, or in doubt if the patience runs
 out first.
 
+`watch every 10s` asks and doubts in just the same way, but saves up its lines about changes
+(src/batch.stet). It tells them together at each multiple of 10s after its first answer, and at its
+`unwatch`. This one was answered at 39ms:
+
+     10039ms  #2 gains 7-oak at position 3: off the market -> $380,000 in Riverside
+     10039ms  #2 updates 7-oak at position 4: $380,000 in Riverside -> $350,000 in Riverside
+     12067ms  #5 withdraw 12-elm
+     12082ms  #5 is done after 15ms, at position 5
+     13032ms  #2 loses 12-elm at position 5: $450,000 in Riverside -> off the market
+
+That last line came early, since no watch may show a withdrawn home for more than a second unless
+it's in doubt. So the loss of a home that the buyer has been shown waits no longer than that, and
+brings the lines before it along.
+
 ## How changes and leaders work
 
 Changes to one home keep the order of their request numbers. A leader leaves out a change if its log
@@ -91,6 +105,7 @@ is like `200ms` or `2s`.
 | `withdraw HOME` | Takes it off. |
 | `search [LOW..HIGH] [in NEIGHBORHOOD]` | Searches. The range includes its ends, and either may be left out. |
 | `watch [LOW..HIGH] [in NEIGHBORHOOD]` | Searches, and then tells each change to the results. |
+| `watch every TIME [LOW..HIGH] [in NEIGHBORHOOD]` | Does the same, but tells the changes in batches. TIME has to be more than 0. |
 | `unwatch 2` | Ends the watch with this request number, once it has told all that was committed before this step. |
 | `wait TIME`, `wait` | Lets time pass, or waits for every open request. Of a watch, that's only its first answer or its ending. |
 | `delay commits TIME` | Delays followers' acknowledgments, so changes stay uncommitted for longer. |
@@ -118,9 +133,13 @@ nodes restart or stand for election:
 - After that, a watch tells just the committed changes that alter its results, once each and in the
   log's order, up to a position that never goes back. Its first answer with those lines is exactly
   the matching homes there (end_to_end.stet).
-- Each time that the client reviews its watches, one that isn't in doubt has told every change to
-  its results that was committed 1s or more ago. One that ends with a count has told those committed
-  by the time that the client noted for its `unwatch`, and the count is of the homes that it shows
+- However a watch is batched, the lines that it has told and then those that it has saved are just
+  those changes, as far as it has heard. A plain watch has nothing saved, and nor has one that's
+  ending or over, even in doubt (end_to_end.stet).
+- Each time that the client tells its due batches and reviews its watches, one that isn't in doubt
+  has told or saved every change to its results that was committed 1s or more ago, and shows no home
+  that such a change took out of them. One that ends with a count has told those committed by the
+  time that the client noted for its `unwatch`, and the count is of the homes that it shows
   (end_to_end.stet).
 - When the client says that a change is done, that very change is committed at the position that it
   names, and stays there (agency.stet). From there on, its home is as it left it, until a
@@ -147,6 +166,9 @@ nodes restart or stand for election:
 - A reply makes a watch wait only for a pending change whose old or new listing matches. If there's
   none, it confirms its question's time at once (src/news.stet and src/watch.stet).
 - A review has an open watch say so whenever it falls into doubt or is sure again (src/client.stet).
+- A batch that's due has every saved line, and the next is due one interval later. In between, a
+  watch tells lines only if it has saved the loss of a home on show, and the time noted for that has
+  come (src/batch.stet).
 - A node stands by itself only if it has counted a majority for a poll in its present term. A
   heartbeat starts 120ms of loyalty to its sender. A leader or a loyal node answers no rival's poll,
   and gives it no vote unless the vote is forced, which no timeout does (src/server.stet).
@@ -169,10 +191,13 @@ nodes restart or stand for election:
 - That a change that has lost is told so, and isn't left unconfirmed.
 - That on a healthy network, an answer comes within 30ms of a follower's settling its changes,
   unless the client takes that follower for the leader.
-- That a watch keeps asking and hears each reply, so that on a healthy network it tells a change
+- That a watch keeps asking and hears each reply, so that on a healthy network it hears of a change
   within 150ms, for at most 40 reports a second, and stays sure while a majority is healthy.
 - That a watch says only once that it's in doubt, that `unwatch` notes the right time and ends it
   within the patience, and that nothing of it follows.
+- That a batched watch hears, doubts and costs just what a plain one does, that its batches are
+  timed from its first answer, and that on a healthy network a loss waits at least 850ms before it's
+  told early.
 - That a leader doesn't flood a slow follower with copies of its log.
 - That a search first asks enough different followers for a majority, and that a change is sent
   again.
@@ -183,5 +208,6 @@ nodes restart or stand for election:
 **Checked on every run:** an audit (src/audit.stet) compares the nodes' logs each millisecond,
 checks the order of each home's changes and each change that's called done or superseded, and works
 out each answer and each watch's lines again from the committed log. It also objects to a watch
-that's a second behind and isn't in doubt. The client checks that each request's id is new, and that
-each reply to a watch begins no later than the watch's position, so that it leaves no gap.
+that's a second behind and isn't in doubt, and to a batched one that tells a line too early or too
+late, or shows a home that it lost a second ago. The client checks that each request's id is new,
+and that each reply to a watch begins no later than the watch's position, so that it leaves no gap.
