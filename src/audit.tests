@@ -223,7 +223,7 @@ test "the audit refuses a watch that has something saved once it's ending, even 
   expect audit.check_watches(3s) succeeds
 }
 
-test "the audit refuses a batched watch that hasn't heard of a change, or shows a lost home, 1s on" {
+test "the audit refuses a batched watch that's 1s behind in hearing, or in losing a home" {
   var audit = batching(each(5, 6))
   expect audit.check_watches(1000ms) succeeds
   expect audit.check_watches(1001ms) fails :stale_watch

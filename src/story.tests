@@ -290,7 +290,8 @@ test "a batched watch holds up no plain one" {
 test "batches are timed from the first answer, however long that took" {
   story = story_of(
     each(1..=100),
-    "delay notices 300ms; list elm 5 Riverside; watch every 2s; heal; list oak 7 Riverside; wait 3s",
+    "delay notices 300ms; list elm 5 Riverside; watch every 2s; heal; list oak 7 Riverside; "
+      + "wait 3s",
   )
   expect story.time_of("#2 is answered") - story.time_of("#2 watch") > 250ms
   expect story.text.contains("shows 1 home:\n               elm: $5 in Riverside\n")
