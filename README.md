@@ -133,14 +133,14 @@ nodes restart or stand for election:
 - After that, a watch tells just the committed changes that alter its results, once each and in the
   log's order, up to a position that never goes back. Its first answer with those lines is exactly
   the matching homes there (end_to_end.stet).
-- However a watch is batched, the lines that it has told and then those that it has saved are just
-  those changes, as far as it has heard. A plain watch has nothing saved, and nor has one that's
-  ending or over, even in doubt (end_to_end.stet).
-- Each time that the client tells its due batches and reviews its watches, one that isn't in doubt
-  has told or saved every change to its results that was committed 1s or more ago, and shows no home
-  that such a change took out of them. One that ends with a count has told those committed by the
-  time that the client noted for its `unwatch`, and the count is of the homes that it shows
+- Batching drops, repeats and reorders none of those lines: each change that a watch has heard of
+  is either told or still saved. A watch that's ending or over has nothing saved, even in doubt
   (end_to_end.stet).
+- Whenever the client checks its watches, one that isn't in doubt has told or saved every change
+  to its results that was committed 1s or more ago. However it's batched, it shows no home that such
+  a change took out of them (end_to_end.stet).
+- A watch that ends with a count has told every change to its results that was committed by the
+  time noted for its `unwatch`. The count is of the homes that it shows (end_to_end.stet).
 - When the client says that a change is done, that very change is committed at the position that it
   names, and stays there (agency.stet). From there on, its home is as it left it, until a
   higher-numbered change to that home is committed (end_to_end.stet).
@@ -165,10 +165,11 @@ nodes restart or stand for election:
   src/server.stet).
 - A reply makes a watch wait only for a pending change whose old or new listing matches. If there's
   none, it confirms its question's time at once (src/news.stet and src/watch.stet).
-- A review has an open watch say so whenever it falls into doubt or is sure again (src/client.stet).
-- A batch that's due has every saved line, and the next is due one interval later. In between, a
-  watch tells lines only if it has saved the loss of a home on show, and the time noted for that has
-  come (src/batch.stet).
+- When the client's check finds that an open watch has fallen into doubt, or is sure again, the
+  watch says so (src/client.stet).
+- When the client asks for a batch that's due, it gets every saved line, and the next is due one
+  interval later. If it asks sooner, it gets lines only when one of those saved is the loss of a
+  home that the buyer has been shown, and that loss may be a second old (src/batch.stet).
 - A node stands by itself only if it has counted a majority for a poll in its present term. A
   heartbeat starts 120ms of loyalty to its sender. A leader or a loyal node answers no rival's poll,
   and gives it no vote unless the vote is forced, which no timeout does (src/server.stet).
@@ -180,6 +181,7 @@ nodes restart or stand for election:
 - They take it that a node's disk survives a crash, that no packet is forged or damaged, and that
   there's one client. They also rely on the claims of Stet's own libraries.
 - They're about calls that return, and don't say that a request ever succeeds.
+- They cover a watch only for as long as the client keeps it open.
 - They join the client and the servers by a network of their own. The simulator's is only tested.
 
 **Only tested:**
@@ -191,13 +193,16 @@ nodes restart or stand for election:
 - That a change that has lost is told so, and isn't left unconfirmed.
 - That on a healthy network, an answer comes within 30ms of a follower's settling its changes,
   unless the client takes that follower for the leader.
+- That a watch stays open until its last line, and that the client checks it every millisecond.
 - That a watch keeps asking and hears each reply, so that on a healthy network it hears of a change
   within 150ms, for at most 40 reports a second, and stays sure while a majority is healthy.
 - That a watch says only once that it's in doubt, that `unwatch` notes the right time and ends it
   within the patience, and that nothing of it follows.
-- That a batched watch hears, doubts and costs just what a plain one does, that its batches are
-  timed from its first answer, and that on a healthy network a loss waits at least 850ms before it's
-  told early.
+- That a plain watch saves nothing, and that `watch every TIME` tells its batch at each multiple of
+  TIME after its first answer, even in doubt.
+- That a batched watch hears, doubts and costs just what a plain one does.
+- That on a healthy network, a loss waits at least 850ms before it's told early. That's tested with
+  no other change just before it, and after one the loss can come sooner (REVIEWS.md).
 - That a leader doesn't flood a slow follower with copies of its log.
 - That a search first asks enough different followers for a majority, and that a change is sent
   again.
@@ -208,6 +213,7 @@ nodes restart or stand for election:
 **Checked on every run:** an audit (src/audit.stet) compares the nodes' logs each millisecond,
 checks the order of each home's changes and each change that's called done or superseded, and works
 out each answer and each watch's lines again from the committed log. It also objects to a watch
-that's a second behind and isn't in doubt, and to a batched one that tells a line too early or too
-late, or shows a home that it lost a second ago. The client checks that each request's id is new,
-and that each reply to a watch begins no later than the watch's position, so that it leaves no gap.
+that's a second behind and isn't in doubt. A batched watch may not hold a line past its batch, tell
+one early unless a home on show is lost, or show such a home for over a second while it's sure. The
+client checks that each request's id is new, and that each reply to a watch begins no later than
+the watch's position, so that it leaves no gap.
