@@ -1,5 +1,60 @@
 # Reviews
 
+## 2027-01-09, a second review, at 139b712
+
+One small bug, in keeping a healthy leader. I found no wrong answer, lost change or panic. The code
+is as it was for the review below, whose bug and questions are still open.
+
+Steps are separated here by semicolons.
+
+### Bug: two returning followers can unseat a healthy leader
+
+    isolate n4; isolate n5; elect n4; elect n5; elect n5; wait 1s; heal; wait 100ms; crash n2; crash n3; wait 2s
+
+- **Right:** n1 stays leader. At every moment it reaches two followers with no faults, so it's
+  healthy by rule 10 in NOTES.md. The three `elect` steps reached no one, and were a second old. Of
+  a node that "stood while it was away", NOTES.md says "If it has a later term than a healthy
+  leader's, that leader is elected again, in about 15ms". Its exception for outages doesn't apply,
+  as there was none, and the network had been healed for well over 35ms.
+- **Seen,** with `--seed 6`: `1376ms  n4 leads term 4`. Another node takes over with 177 of the
+  seeds from 1 to 1,000.
+- With `wait 50ms` after `heal`, it's 343 seeds, or 340 if n2 and n3 are only slowed by 200ms. If n2
+  alone crashes, which leaves n1 three good followers, it's 16 seeds, such as 188.
+- I didn't see it when n4 and n5 stood equally often, when n2 and n3 stayed well, or when they
+  crashed 350ms after `heal`.
+
+The harm is slight: a needless change of leader, and a pause in changes. A `list` straight after the
+crashes took up to 583ms over 500 seeds, against 20ms without the `elect` steps.
+
+### For the owner to decide
+
+**Names that look the same can differ, so a withdrawn home can stay on show.** NOTES.md says that
+names match exactly, and a no-break space (U+00A0), as in text pasted from a web page, is taken as
+part of a name. After `list b<U+00A0> 5 R; withdraw b`, the withdrawal is called done, and a search
+still shows the home. `search in Old Town` misses a home in `Old<U+00A0>Town`, though the story
+prints them alike. The two ways to encode `Café` differ too. Nothing warns of any of these.
+
+### What I tried
+
+- The explanations and totals. In 12,000 random fault scenarios, on 3 to 11 nodes and with a
+  patience from 5ms to 20s, a separate checker tested each search's majority, last resort, waiting
+  time and awaited changes, and added up the story to compare with every total but the reports. That
+  was 133,000 explanations, and 35,000 awaited changes.
+- The 6,000 of those with no batches told the same story, byte for byte, as the program before the
+  ticket (ef84a20). The ticket's six scenarios kept their times for seeds 1 to 100, and its six bad
+  lines were refused. `stress` gave the same totals as `invent | run` added up.
+- 6,000 scenarios in which the troubled minority keeps changing. They found the bug above, but no
+  doubt, and no request was given up.
+- 6,000 that recover from a bad spell, half with a minority then left down, and each line came in
+  time. 6,000 with 25 `elect` steps each, in which no leader made a report.
+- `&` and `#` in names, tabs, lone CRs, signs and leading zeros, repeated `nodes`, roles with no
+  node, the extreme seeds, `--runs 0`, and closed input and output.
+- Large inputs: 20,000 narrow searches of 20,000 homes (6s), 1,000 elections over a log of 50,000
+  (10s), 100 watches through a minute's outage with 2,000 pending changes (10s), and 10,000 changes
+  on 99 lossy nodes (2s, 378MB).
+
+As the issue asked, I didn't check again what README.md calls proved.
+
 ## 2027-01-09, at 8916afa
 
 One small bug, in timing. I found no wrong answer, lost line or panic.
