@@ -55,6 +55,18 @@ test "a superseded change is told, and counted" with scenarios {
   })
 }
 
+test "a withdrawal that finds no home is counted as done" with scenarios {
+  script = "list elm 5 R\nwithdraw Elm\nsearch\nwithdraw elm\nwithdraw elm\nsearch\n"
+  with_tool(() => {
+    run = run_command("run", input: script)
+    expect run.stdout.contains(
+      "  #2 is done after 17ms, at position 3, but Elm wasn't on the market\n"
+    )
+    expect run.exit_code == 0
+    expect run.stdout.contains("\nChanges: 4 done, 0 superseded, 0 unconfirmed\n")
+  })
+}
+
 test "a search that gives up on a committed change says why" with scenarios {
   script = "list elm 5 Riverside\nwait 20ms\ndelay notices 9s\nwithdraw elm\nsearch\n"
   with_tool(() => {
