@@ -194,6 +194,25 @@ fn Receipts.turns_after(self, position: Int, query: Query) -> List<Int> {
   })
 }
 
+test "whatever fails, a receipt says that the home wasn't on the market just when it wasn't" (
+  seed: Int,
+  node_count: SmallCount,
+) {
+  set_time_limit(120s)
+  events = slow_events(seed, node_count)
+  errands = receipts_in(events).errands
+  for event in events {
+    :changed(_, _, some(position)) = event.what else continue
+    market = model(errands, position - 1, Query {})
+    remark = match errands[position] {
+      :withdraw(home) if not market.has(home) => ", but {home} wasn't on the market"
+      else => ""
+    }
+
+    expect tell(event).ends_with(", at position {position}{remark}\n")
+  }
+}
+
 // This too judges only by what the client was told.
 test "whatever fails, a watch tells just what one server would, or says that it's in doubt" (
   seed: Int,
