@@ -39,6 +39,8 @@
 14. **However I batch my watch, I get the same lines about changes as a plain watch,** once each and
     in the same order.
 15. **When my watch ends, even in doubt, it has nothing left saved up.**
+16. **When my withdrawal is done, I'm told that the home wasn't on the market exactly when it
+    wasn't,** just before the withdrawal's position, however often that was sent.
 
 ## Other rules
 - One client, with many requests open, stands for all of the agency's users.
@@ -54,8 +56,8 @@
 - A change that took effect is never called superseded, however late its receipt is.
 - The client learns that a change is superseded when it next sends it, after the winner is
   committed.
-- Withdrawing a home that isn't listed succeeds, and affects no search. It still supersedes the
-  earlier changes to that home that haven't happened.
+- Withdrawing a home that isn't listed counts as done, and affects no search. It still supersedes
+  the earlier changes to that home that haven't happened.
 - A home's name is one word, and a price is in whole dollars. Names and neighborhoods match exactly,
   including their case.
 - Results are shown by price, and then by name.

@@ -88,6 +88,10 @@ has a higher-numbered one to that home, and says so once that one is committed:
 
         54ms  #1 is superseded after 38ms, by #2
 
+A withdrawal whose home wasn't on the market just before its position is done too, and says so:
+
+        49ms  #2 is done after 17ms, at position 3, but Elm wasn't on the market
+
 A follower that stops hearing its leader polls the others first, and stands only if a majority has
 lost that leader too (src/server.stet). So a slow or returning follower doesn't unseat a healthy
 one.
@@ -144,6 +148,8 @@ nodes restart or stand for election:
 - When the client says that a change is done, that very change is committed at the position that it
   names, and stays there (agency.stet). From there on, its home is as it left it, until a
   higher-numbered change to that home is committed (end_to_end.stet).
+- A withdrawal's receipt names its home as missing exactly when that home wasn't on the market just
+  before the withdrawal's position. No other receipt names one (end_to_end.stet).
 - When the client says that a change is superseded, that change is never committed. The one that it
   names is committed, has a higher number, and is to the same home (end_to_end.stet).
 - A term has at most one leader. All nodes apply one history, which never loses an entry, has no
@@ -212,8 +218,8 @@ nodes restart or stand for election:
 
 **Checked on every run:** an audit (src/audit.stet) compares the nodes' logs each millisecond,
 checks the order of each home's changes and each change that's called done or superseded, and works
-out each answer and each watch's lines again from the committed log. It also objects to a watch
-that's a second behind and isn't in doubt. A batched watch may not hold a line past its batch, tell
-one early unless a home on show is lost, or show such a home for over a second while it's sure. The
-client checks that each request's id is new, and that each reply to a watch begins no later than
-the watch's position, so that it leaves no gap.
+out again from the committed log each answer, each watch's lines, and whether each withdrawal found
+its home. It also objects to a watch that's a second behind and isn't in doubt. A batched watch may
+not hold a line past its batch, tell one early unless a home on show is lost, or show such a home
+for over a second while it's sure. The client checks that each request's id is new, and that each
+reply to a watch begins no later than the watch's position, so that it leaves no gap.

@@ -2,7 +2,7 @@
 // out each search's answer and each watch's lines again from the committed log, with none of the
 // replicas' or the client's rules, so that a mistake in those can't hide itself.
 import ./cluster { NodeId }
-import ./journal { Change, Entry, Journal, Position, RequestId, Stamp, Term }
+import ./journal { Change, Entry, Journal, Position, Receipt, RequestId, Stamp, Term }
 import ./listing { Catalog, Home, Listing, Query }
 import ./news { Alteration, Effect }
 import ./report { Snapshot }
@@ -16,6 +16,7 @@ pub table Violation  | message: Str {
   change_repeated    | "a change was committed twice"
   out_of_order       | "a change was committed after a higher-numbered change to the same home"
   false_receipt      | "a client was told that a change was done, and it wasn't"
+  wrong_missing_home | "a receipt is wrong about whether a withdrawn home was on the market"
   falsely_superseded | "a client was told that another change superseded its own, and that one didn't"
   uncommitted_read   | "an answer doesn't match the committed position that it names"
   stale_read         | "an answer misses a change that was committed before the search started"
@@ -92,8 +93,11 @@ pub fn Audit.observe(edit self, nodes: [View]) {
   if 2 * holders <= nodes.size { fail Violation.not_on_majority }
 }
 
-pub fn Audit.check_receipt(self, change: Change, position: Position) {
-  if @history.get(position - 1)?.change != change { fail Violation.false_receipt }
+pub fn Audit.check_receipt(self, change: Change, receipt: Receipt) {
+  if @history.get(receipt.position - 1)?.change != change { fail Violation.false_receipt }
+  before = listing_at(@versions[change.home], receipt.position - 1)
+  missing_home: Home? = if change.listing is none and before is none { change.home } else { none }
+  if receipt.missing_home != missing_home { fail Violation.wrong_missing_home }
 }
 
 // If the change is committed after this, it's out of order.

@@ -35,8 +35,32 @@ test "the audit refuses stale and uncommitted answers, and accepts the right one
 
 test "the audit refuses a receipt for a change that isn't committed" {
   audit = audit_of([journal_of([entry(1, "elm", none), entry(2, "elm", none)], 1)])
-  expect audit.check_receipt(Change { id: 1, home: "elm", listing: none }, 1) succeeds
-  expect audit.check_receipt(Change { id: 2, home: "elm", listing: none }, 2) fails :false_receipt
+  receipt = Receipt { position: 1, missing_home: "elm" }
+  expect audit.check_receipt(Change { id: 1, home: "elm", listing: none }, receipt) succeeds
+  expect audit.check_receipt(
+    Change { id: 2, home: "elm", listing: none },
+    Receipt { ..receipt, position: 2 },
+  ) fails :false_receipt
+}
+
+test "the audit wants a receipt to name a home just when a withdrawal didn't find it" {
+  log = [
+    entry(1, "elm", riverside(400)),
+    entry(2, "oak", none),
+    entry(3, "elm", none),
+    entry(4, "elm", none),
+    entry(5, "oak", riverside(400)),
+  ]
+  right: List<Home?> = [none, "oak", none, "elm", none]
+  audit = audit_of([journal_of(log, 5)])
+  index = each(0..5)
+  change = log[index].change else panic("each entry has one")
+  receipt = Receipt { position: index + 1, missing_home: each(none, "elm", "oak") }
+  if receipt.missing_home == right[index] {
+    expect audit.check_receipt(change, receipt) succeeds
+  } else {
+    expect audit.check_receipt(change, receipt) fails :wrong_missing_home
+  }
 }
 
 test "the audit notices each way that replication could go wrong" {
@@ -83,7 +107,10 @@ test "the audit compares every part of an answer, a receipt and an entry" {
   expect audit.check_answer(Query {}, snapshot(2, ["elm"]), 2) fails :uncommitted_read
   expect audit.check_answer(Query {}, snapshot(1, ["elm"]), 2) fails :stale_read
   expect audit.check_answer(Query {}, snapshot(0, []), 1) fails :stale_read
-  expect audit.check_receipt(Change { id: 1, home: "elm", listing: none }, 1) fails :false_receipt
+  expect audit.check_receipt(
+    Change { id: 1, home: "elm", listing: none },
+    Receipt { position: 1 },
+  ) fails :false_receipt
   expect audit_of([
     journal_of([Entry { term: 1 }], 1),
     journal_of([Entry { term: 2 }], 1),

@@ -1,3 +1,4 @@
+import ./journal { Receipt }
 import ./news { Alteration, Effect }
 import ./scenario
 import ./simulation { Event, Happening, Simulation }
@@ -61,7 +62,7 @@ test "whatever fails, every request ends, and clients see one server" (
     if what is :started(id, errand) {
       errands[id] = errand
       done_before[id] = newest_receipt
-    } else if what is :changed(id, _, some(position)) {
+    } else if what is :changed(id, _, some(Receipt { position, .. })) {
       expect position > done_before[id] and not receipts.has(position)
       receipts[position] = errands[id]
       newest_receipt = max(newest_receipt, position)
@@ -179,7 +180,7 @@ fn receipts_in(events: [Event]) -> Receipts {
   var errands = Map<Int, Errand>(), receipts = Receipts {}
   for event in events {
     if event.what is :started(id, errand) { errands[id] = errand }
-    :changed(id, _, some(position)) = event.what else continue
+    :changed(id, _, some(Receipt { position, .. })) = event.what else continue
     receipts.times[position] = event.at
     receipts.errands[position] = errands[id]
   }
@@ -202,7 +203,7 @@ test "whatever fails, a receipt says that the home wasn't on the market just whe
   events = slow_events(seed, node_count)
   errands = receipts_in(events).errands
   for event in events {
-    :changed(_, _, some(position)) = event.what else continue
+    :changed(_, _, some(Receipt { position, .. })) = event.what else continue
     market = model(errands, position - 1, Query {})
     remark = match errands[position] {
       :withdraw(home) if not market.has(home) => ", but {home} wasn't on the market"

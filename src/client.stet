@@ -1,7 +1,7 @@
 // The agency's client: whom it asks, when it asks again, and when it gives up.
 import ./batch { Batch, Interval, Saved, lines_of }
 import ./cluster { NodeId }
-import ./journal { Change, Position, RequestId }
+import ./journal { Change, Receipt, RequestId }
 import ./listing { Query }
 import ./news { Alteration, News }
 import ./report { Pending, Report }
@@ -29,10 +29,10 @@ pub data OpenSearch {
 // When a majority had replied, and what was then left to wait for.
 pub data Quorum { at: Duration, awaited: List<Pending> }
 
-// How a request ended. The position or answer is none if the client gave up, and such a change may
+// How a request ended. The receipt or answer is none if the client gave up, and such a change may
 // still happen. A watch has a search's outcome, and then any number of its own.
 pub type Outcome =
-  | changed(OpenChange, Position?)
+  | changed(OpenChange, Receipt?)
   | superseded(OpenChange, by: RequestId)
   | searched(OpenSearch, Answer?)
   | altered(RequestId, List<Alteration>)
@@ -218,10 +218,10 @@ pub fn Client.receive(edit self, from: NodeId, take reply: Reply, now: Duration)
     or every id: RequestId { @saved_by(id) == (old self).saved_by(id) }
 
   match take reply {
-    :done(id, position) => {
+    :done(id, receipt) => {
       open = try @changes.swap_remove(id)
       @leader = from
-      :changed(open, position)
+      :changed(open, receipt)
     }
     :superseded(id, by) => {
       open = try @changes.swap_remove(id)

@@ -1,3 +1,4 @@
+import ./journal { Position }
 import ./news { news_in }
 import ./report { report_on }
 import ./samples { journal_of, listed }
@@ -60,8 +61,9 @@ test "the client learns who leads" {
 test "the client learns who leads from a receipt, but not from a late copy of one" {
   var client = Client(3, 5s)
   _ = client.start_change(Change { id: 1, home: "elm", listing: none }, 0ms)
-  expect client.receive(2, :done(1, 2), 60ms) is some(:changed(_, some(2)))
-  expect client.receive(0, :done(1, 2), 61ms) is none
+  receipt = Receipt { position: 2, missing_home: "elm" }
+  expect client.receive(2, :done(1, receipt), 60ms) is some(:changed(_, told)) and told == receipt
+  expect client.receive(0, :done(1, receipt), 61ms) is none
   expect recipients(client.start_search(2, Query {}, 61ms)) == [0, 1]
 }
 

@@ -17,11 +17,21 @@ pub data Entry { term: Term, change: Change? = none }
 // Names an entry. Two logs that have the same stamp are the same up to its position.
 pub data Stamp { position: Position, term: Term }
 
+// Where a change is committed. If it withdraws a home that wasn't on the market, that's named.
+pub data Receipt { position: Position, missing_home: Home? = none }
+
 // A home's listing at a position, which is whatever the last change to it says.
 pub spec fn listing_at(log: [Entry], position: Int, home: Home) -> Listing? {
   if position <= 0 or position > log.size { return none }
   if log[position - 1].change is some(change) and change.home == home { return change.listing }
   listing_at(log, position - 1, home)
+}
+
+// The receipt names a home just when its change withdraws that one, and it had no listing before.
+pub spec fn is_receipt_in(receipt: Receipt, log: [Entry]) -> Bool {
+  change = log.get(receipt.position - 1)?.change else return false
+  was_listed = listing_at(log, receipt.position - 1, change.home) is not none
+  receipt.missing_home == if change.listing is none and not was_listed { change.home } else { none }
 }
 
 pub spec fn term_in(log: [Entry], position: Int) -> Term {
@@ -120,6 +130,15 @@ pub fn Journal.has(self, stamp: Stamp) -> Bool {
 // There has to be a change at this position.
 pub fn Journal.id_at(self, position: Position) -> RequestId {
   @entries[position - 1].change?.id else panic("that entry opens a term")
+}
+
+// There has to be an applied change at this position. Its receipt is the same whenever it's made.
+pub fn Journal.receipt_at(self, position: Position) -> Receipt {
+  claim result.position == position and is_receipt_in(result, @entries)
+
+  change = @entries[position - 1].change else panic("that entry opens a term")
+  is_missing = change.listing is none and @replaced[position - 1] is none
+  Receipt { position, missing_home: if is_missing { change.home } else { none } }
 }
 
 pub fn Journal.append(edit self, take entry: Entry) {

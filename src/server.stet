@@ -1,7 +1,7 @@
 // A running node: when it campaigns and sends heartbeats, and how it answers clients.
 import random
 import ./cluster { NodeId, is_majority }
-import ./journal { Change, Position, RequestId, Term, term_in }
+import ./journal { Change, Position, Receipt, RequestId, Term, is_receipt_in, term_in }
 import ./listing { Query }
 import ./news { News, is_news_in, news_in }
 import ./node { Message, Node }
@@ -22,7 +22,7 @@ pub type Request =
 pub data Question { id: RequestId, query: Query, since: Position, asked_at: Duration }
 
 pub type Reply =
-  | done(id: RequestId, position: Position)
+  | done(id: RequestId, receipt: Receipt)
   | superseded(id: RequestId, by: RequestId)
   | report(id: RequestId, report: Report)
   | news(id: RequestId, asked_at: Duration, news: News)
@@ -65,9 +65,11 @@ pub fn Server.restart(edit self, now: Duration) {
 // Stands at once, with no poll. Even a healthy leader gives way.
 pub fn Server.campaign(edit self, now: Duration) -> List<Packet> { @stand(now, is_forced: true) }
 
-// The node has applied the change with this id, at this position.
-pub spec fn has_applied(node: Node, id: RequestId, position: Position) -> Bool {
-  1 <= position <= node.journal.applied and node.journal.entries[position - 1].change?.id == id
+// The node has applied the change with this id, and this is its receipt.
+pub spec fn has_applied(node: Node, id: RequestId, receipt: Receipt) -> Bool {
+  1 <= receipt.position <= node.journal.applied
+    and node.journal.entries[receipt.position - 1].change?.id == id
+    and is_receipt_in(receipt, node.journal.entries)
 }
 
 // The packet has the end of the leader's log, how far it has committed, or a change's receipt.
@@ -84,7 +86,7 @@ pub spec fn is_news_of(packet: Packet, leader: Node) -> Bool {
           stamp.position == leader.journal.applied and stamp.term == term_in(log, stamp.position)
         else => false
       }
-    :reply(from, :done(id, position)) => from == leader.id and has_applied(leader, id, position)
+    :reply(from, :done(id, receipt)) => from == leader.id and has_applied(leader, id, receipt)
     else => false
   }
 }
@@ -146,7 +148,7 @@ pub fn Server.tick(edit self, now: Duration) -> List<Packet> {
 
   for index in newly_applied_from..@announced {
     change = @node.journal.entries[index].change else continue
-    packets.push(:reply(@node.id, :done(change.id, index + 1)))
+    packets.push(:reply(@node.id, :done(change.id, @node.journal.receipt_at(index + 1))))
   }
 
   packets
@@ -234,7 +236,8 @@ pub fn Server.serve(edit self, request: Request) -> Reply? {
       // Until it's committed, even a change that would supersede this one may be discarded.
       if position > @node.journal.applied { return none }
       winner = @node.journal.id_at(position)
-      if winner == change.id { :done(change.id, position) } else { :superseded(change.id, winner) }
+      if winner != change.id { return :superseded(change.id, winner) }
+      :done(change.id, @node.journal.receipt_at(position))
     }
     :search(id, query, is_last_resort) => {
       if @node.is_leader() and not is_last_resort { return :leading(id) }

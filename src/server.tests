@@ -41,8 +41,9 @@ test "a change is confirmed only when it's committed, and again if it's sent aga
   request = Request.submit(Change { id: 7, home: "elm", listing: none })
   expect servers[(leader + 1) % 3].serve(request) is none
   expect servers[leader].serve(request) is none
-  expect run_between(edit servers, 400, 500) == [:done(7, 2)]
-  expect servers[leader].serve(request) == :done(7, 2)
+  receipt = Receipt { position: 2, missing_home: "elm" }
+  expect run_between(edit servers, 400, 500) == [:done(7, receipt)]
+  expect servers[leader].serve(request) == :done(7, receipt)
 }
 
 test "the leader reports on a search only as a last resort" {

@@ -4,7 +4,7 @@ import random
 import ./audit { Audit, View, Violation }
 import ./client { Client, OpenSearch, Outcome }
 import ./cluster { NodeId }
-import ./journal { Change, Position, RequestId, Term }
+import ./journal { Change, Position, Receipt, RequestId, Term }
 import ./network { Network }
 import ./news { Alteration }
 import ./report { Pending }
@@ -20,7 +20,7 @@ pub type Happening =
   | skipped(Step)  // no running node fits its target, or its watch is over or ending
   | elected(NodeId, Term)
   | started(RequestId, Errand)
-  | changed(id: RequestId, took: Duration, position: Position?)
+  | changed(id: RequestId, took: Duration, receipt: Receipt?)
   | superseded(id: RequestId, took: Duration, by: RequestId)
   | searched(search: OpenSearch, answer: Answer?, waits: List<Wait>)
   | told(id: RequestId, notice: Notice)
@@ -267,8 +267,10 @@ fn Simulation.finish(edit self, take outcome: Outcome) {
   claim if succeeds { audit_has_passed() }
 
   // The audit checks each receipt,
-  claim if succeeds and old outcome is :changed(open, some(position)) {
-    any Audit.check_receipt(_, change, at) returned _ { change == open.change and at == position }
+  claim if succeeds and old outcome is :changed(open, some(receipt)) {
+    any Audit.check_receipt(_, change, given) returned _ {
+      change == open.change and given == receipt
+    }
   }
 
   // each change that's called superseded,
@@ -288,9 +290,9 @@ fn Simulation.finish(edit self, take outcome: Outcome) {
   }
 
   match take outcome {
-    :changed(open, position) => {
-      @note(:changed(open.change.id, @now - open.started, position))
-      if position is some(at) { @audit.check_receipt(open.change, at) }
+    :changed(open, receipt) => {
+      @note(:changed(open.change.id, @now - open.started, receipt))
+      if receipt is some(given) { @audit.check_receipt(open.change, given) }
     }
     :superseded(open, by) => {
       @note(:superseded(open.change.id, @now - open.started, by))

@@ -4,6 +4,7 @@ import ./node { Message }
 import ./report { Report, report_on }
 import ./samples { listed, riverside }
 import ./scenario
+import ./server { Reply }
 
 // What a search showed, or none if it gave up, and what became of each change that it waited for.
 data Found { homes: List<Text>?, fates: List<Fate> = [] }
@@ -139,8 +140,8 @@ fn Simulation.prices(self) -> List<List<(Text, Int)>> {
 fn Simulation.receipt(self, id: RequestId) -> (Duration, Position)? {
   @events
     .filter_map(event => {
-      :changed(ended, took, some(position)) = event.what else return none
-      if ended == id { (took, position) } else { none }
+      :changed(ended, took, some(receipt)) = event.what else return none
+      if ended == id { (took, receipt.position) } else { none }
     })
     .first()
 }
@@ -234,8 +235,10 @@ test "a change that took effect is done, though a later one's receipt came first
     "withdraw elm",
     "wait",
   ])
-  expect simulation.events.map(event => event.what).last_items(2)
-    is [:changed(2, _, some(3)), :changed(1, _, some(2))]
+  expect simulation.events.map(event => event.what).last_items(2) is [
+    :changed(2, _, some(Receipt { position: 3, .. })),
+    :changed(1, _, some(Receipt { position: 2, .. })),
+  ]
   expect simulation.supersessions() == []
 }
 
@@ -516,8 +519,17 @@ test "a receipt for a change that's uncommitted, or somewhere else, stops the ru
   var simulation = with_elm_listed()
   simulation.run(:inject(:delay_commits(1s)))
   id = simulation.start(:withdraw("elm"))
-  simulation.network.send(:reply(0, :done(id, each(2, 3))), simulation.now)
+  simulation.network.send(:reply(0, :done(id, Receipt { position: each(2, 3) })), simulation.now)
   expect simulation.run(:wait_for_requests) fails :false_receipt
+}
+
+test "a receipt that's wrong about whether the home was on the market stops the run" {
+  (home, missing_home): (Text, Text?) = each(("elm", "elm"), ("oak", none))
+  var simulation = with_elm_listed()
+  id = simulation.start(:withdraw(home))
+  while simulation.audit.committed() < 3 { simulation.advance() }
+  forgery = Reply.done(id, Receipt { position: 3, missing_home })
+  expect simulation.deliver(:reply(0, forgery)) fails :wrong_missing_home
 }
 
 test "calling a change superseded, by one that isn't committed, stops the run" {

@@ -1,6 +1,7 @@
 // Tells what happened in a simulation, and explains each search's wait and result.
 import ./client { OpenSearch, Quorum }
 import ./cluster { NodeId }
+import ./journal { Receipt }
 import ./listing { Listing }
 import ./report { Report }
 import ./scenario { node_name }
@@ -23,13 +24,22 @@ fn lines_of(event: Event) -> List<Text> {
     :skipped(step) => ["{step.line()}: skipped, as no such node is running"]
     :elected(id, term) => ["{node_name(id)} leads term {term}"]
     :started(id, errand) => ["#{id} {errand.line()}"]
-    :changed(id, took, some(position)) => [
-      "#{id} is done after {in_ms(took)}, at position {position}",
+    :changed(id, took, some(receipt)) => [
+      "#{id} is done after {in_ms(took)}, {receipt_words(receipt)}",
     ]
     :changed(id, took, none) => ["#{id} is unconfirmed after {in_ms(took)}, and may yet happen"]
     :superseded(id, took, by) => ["#{id} is superseded after {in_ms(took)}, by #{by}"]
     :searched(open, answer, waits) => explain(open, answer, waits, event.at)
     :told(id, notice) => ["#{id} {notice_words(notice)}"]
+  }
+}
+
+fn receipt_words(receipt: Receipt) -> Text {
+  place = "at position {receipt.position}"
+  if receipt.missing_home is some(home) {
+    "{place}, but {home} wasn't on the market"
+  } else {
+    place
   }
 }
 

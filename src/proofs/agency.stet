@@ -3,7 +3,9 @@
 import /src/batch { Interval, lines_of }
 import /src/client { Client, Outcome, lines_in }
 import /src/cluster { NodeId }
-import /src/journal { Change, Entry, RequestId, is_superseded, terms_never_fall }
+import /src/journal {
+  Change, Entry, RequestId, is_receipt_in, is_superseded, same_listing, terms_never_fall,
+}
 import /src/listing { Query }
 import /src/news { Alteration, News, alterations_in }
 import /src/server { Packet, Reply, Request }
@@ -53,7 +55,7 @@ pub type Agency {
   }
   // A receipt stays true, however late it arrives.
   claim every packet in @packets {
-    if packet is :reply(_, :done(id, position)) { @world.is_done(id, position) }
+    if packet is :reply(_, :done(id, receipt)) { @world.is_done(id, receipt) }
   }
   // So does the news that a change is superseded.
   claim every packet in @packets { supersedes_rightly(packet, @changes, @world.history()) }
@@ -143,8 +145,9 @@ pub spec fn Agency.is_right(self, outcome: Outcome) -> Bool {
   history = @history()
   match outcome {
     // A receipt names the committed position of the very change that the client started.
-    :changed(open, some(position)) =>
-      1 <= position <= history.size and history[position - 1].change == open.change
+    :changed(open, some(receipt)) => 1 <= receipt.position <= history.size
+      and history[receipt.position - 1].change == open.change
+      and is_receipt_in(receipt, history)
     :superseded(open, by) => is_superseded(history, open.change, by)
     :searched(open, some(answer)) => @searches.get(open.id) is some(start)
       and is_committed(answer.snapshot, start.query, history)
@@ -262,6 +265,7 @@ fn Agency.act(edit self, action: Action, now: Duration) {
   spec before = self
   sent = @world.act(action, now)
   proof searches_still_fit(before, @world)
+  proof receipts_last(before, @world)
   proof supersessions_last(before, @world)
   @packets.append(sent.filter(packet => packet is :reply(_, _)))
 }
@@ -367,6 +371,7 @@ fn Agency.serve(edit self, to: NodeId, request: Request) {
   spec before = self
   served = @world.serve(to, request)
   proof searches_still_fit(before, @world)
+  proof receipts_last(before, @world)
   proof supersessions_last(before, @world)
   reply = served else return
   if reply is :report(id, report) {
@@ -589,6 +594,18 @@ proof fn searches_still_fit(agency: Agency, later: World) {
   } by {
     if open.search.latest is some(latest) {
       same_results(latest.snapshot, open.query, agency.history(), later.history())
+    }
+  }
+}
+
+proof fn receipts_last(agency: Agency, later: World) {
+  require agency.world.leads_to(later)
+  claim every packet in agency.packets {
+    if packet is :reply(_, :done(_, receipt)) { is_receipt_in(receipt, later.history()) }
+  } by {
+    if packet is :reply(_, :done(_, given))
+        and agency.history()[given.position - 1].change is some(change) {
+      same_listing(agency.history(), later.history(), given.position - 1, change.home)
     }
   }
 }

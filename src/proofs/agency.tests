@@ -1,3 +1,4 @@
+import /src/journal { Receipt }
 import /src/samples { riverside }
 
 // Ticks the leader, n1, and then delivers every packet that's new since the agency was `earlier`.
@@ -34,7 +35,7 @@ test "an Agency's client gets a receipt for its change" {
   var agency = Agency(3, 1, 5s)
   expect agency.run(:cluster(:campaign(0))).is_empty()
   change = Change { id: 1, home: "elm", listing: riverside(400) }
-  expect agency.run(:change(change)) is [:changed(_, some(2))]
+  expect agency.run(:change(change)) is [:changed(_, some(Receipt { position: 2, .. }))]
 }
 
 test "an Agency's client hears that a change is superseded" {
@@ -42,6 +43,7 @@ test "an Agency's client hears that a change is superseded" {
   _ = agency.run(:cluster(:campaign(0)))
   late_copy = agency.packets.size
   _ = agency.step(:change(Change { id: 1, home: "elm", listing: riverside(400) }), 0s)
-  expect agency.run(:change(Change { id: 2, home: "elm", listing: none })) is [:changed(_, some(2))]
+  expect agency.run(:change(Change { id: 2, home: "elm", listing: none }))
+    is [:changed(_, some(Receipt { position: 2, .. }))]
   expect agency.run(:deliver(late_copy)) is [:superseded(_, 2)]
 }

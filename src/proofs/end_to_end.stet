@@ -1,7 +1,7 @@
 // What a user can rely on, said of the real Client and Servers without the terms of the proof.
 import /src/batch { Interval, lines_of }
 import /src/client { Client, OpenChange, Outcome, lines_in }
-import /src/journal { Entry, Position, RequestId, listing_at }
+import /src/journal { Entry, Position, Receipt, RequestId, listing_at }
 import /src/listing { Home, Query }
 import /src/news { Alteration, alterations_in, shown_after }
 import /src/report { Snapshot, are_results, shown_at }
@@ -293,9 +293,10 @@ proof fn sure_watches_are_current(agency: Agency, time: Duration, completed: Int
 
 // Once a change is done, its home stays as it left it at every later position, until a
 // higher-numbered change to that home is committed.
-pub proof fn done_stays_done(agency: Agency, later: Agency, open: OpenChange, at: Position) {
-  require agency.is_right(:changed(open, at)), agency.world.leads_to(later.world)
+pub proof fn done_stays_done(agency: Agency, later: Agency, open: OpenChange, receipt: Receipt) {
+  require agency.is_right(:changed(open, receipt)), agency.world.leads_to(later.world)
 
+  spec at = receipt.position
   spec history = later.history()
   spec change = open.change
   claim every position in at..=history.size {
@@ -305,6 +306,20 @@ pub proof fn done_stays_done(agency: Agency, later: Agency, open: OpenChange, at
   }
 
   one_history(later.world)
+}
+
+// A withdrawal is told that its home wasn't on the market exactly when it wasn't, just before the
+// withdrawal's position. No other change is told so.
+pub proof fn missing_home_is_told(agency: Agency, open: OpenChange, receipt: Receipt) {
+  require agency.is_right(:changed(open, receipt))
+
+  spec change = open.change
+  spec before = listing_at(agency.history(), receipt.position - 1, change.home)
+  claim if change.listing is none and before is none {
+    receipt.missing_home == change.home
+  } else {
+    receipt.missing_home is none
+  }
 }
 
 // A superseded change is never committed, and the one that was named stays so.

@@ -21,7 +21,7 @@ pub spec fn come_from(packets: [Packet], node: Node) -> Bool {
   every packet in packets {
     match packet {
       :peer(message) => every entry in message.entries() { node.journal.entries.has(entry) }
-      :reply(_, :done(id, position)) => has_applied(node, id, position)
+      :reply(_, :done(id, receipt)) => has_applied(node, id, receipt)
       else => false
     }
   }
@@ -103,7 +103,7 @@ pub fn serve(edit server: Server, edit past: ProofOnly<Past>, request: Request) 
       or (request is :submit(change) and entry.change == change)
   }
 
-  claim if result is some(:done(id, position)) { has_applied(server.node, id, position) }
+  claim if result is some(:done(id, receipt)) { has_applied(server.node, id, receipt) }
   claim if result is some(:superseded(id, by)) {
     request is :submit(change)
       and id == change.id

@@ -4,8 +4,8 @@
 import random
 import /src/cluster { NodeId }
 import /src/journal {
-  Change, Entry, Position, RequestId, Term, agree_up_to, is_superseded, keeps_request_order,
-  repeats_no_change,
+  Change, Entry, Receipt, RequestId, Term, agree_up_to, is_receipt_in, is_superseded,
+  keeps_request_order, repeats_no_change,
 }
 import /src/news { is_news_in }
 import /src/node { Message }
@@ -51,11 +51,12 @@ spec fn all_fit(past: Past, servers: [Server], sent: [Packet]) -> Bool {
 
 pub spec fn World.history(self) -> [Entry] { @past.history() }
 
-// A change that was submitted with this id is committed at this position.
-pub spec fn World.is_done(self, id: RequestId, position: Position) -> Bool {
-  1 <= position <= @history().size
-    and @history()[position - 1].change is some(change)
+// A change that was submitted with this id is committed, and this is its receipt.
+pub spec fn World.is_done(self, id: RequestId, receipt: Receipt) -> Bool {
+  1 <= receipt.position <= @history().size
+    and @history()[receipt.position - 1].change is some(change)
     and change.id == id
+    and is_receipt_in(receipt, @history())
     and @submitted.has(change)
 }
 
@@ -129,7 +130,7 @@ pub fn World.act(edit self, action: Action, now: Duration) -> List<Packet> {
 
   // All that a server tells a client unasked is that a change is done, and then it is.
   claim every packet in result {
-    packet is :peer(_) or (packet is :reply(_, :done(id, position)) and @is_done(id, position))
+    packet is :peer(_) or (packet is :reply(_, :done(id, receipt)) and @is_done(id, receipt))
   }
 
   id = match action {
@@ -153,7 +154,7 @@ pub fn World.serve(edit self, id: NodeId, request: Request) -> Reply? {
     == if request is :submit(change) { old @submitted + [change] } else { old @submitted }
 
   // A server says that a change is done only if it is.
-  claim if result is some(:done(change, position)) { @is_done(change, position) }
+  claim if result is some(:done(change, receipt)) { @is_done(change, receipt) }
 
   // Nor does it call one superseded unless it is.
   claim if result is some(:superseded(answered, by)) {

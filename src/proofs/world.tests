@@ -23,5 +23,5 @@ test "a World can elect a leader and commit a change" {
   }
 
   expect world.servers.map(server => server.node.journal.applied) == [2, 2, 2]
-  expect world.serve(0, submit) == :done(1, 2)
+  expect world.serve(0, submit) == :done(1, Receipt { position: 2, missing_home: "elm" })
 }
