@@ -134,6 +134,36 @@ test "bad input is refused before anything runs" with scenarios {
   })
 }
 
+test "pasted spaces and a byte-order mark don't change the story" with scenarios {
+  plain = "list b 5 R; list c 6 Old Town; list d 7 Old Town; withdraw b; search in Old Town; search"
+  pasted = "\u{feff}list b\u{a0} 5 R; list c 6 Old\u{a0}Town; list d 7 Old\u{3000}\u{202f}Town; "
+    + "withdraw b; search in Old Town; search"
+  homes = "shows 2 homes:\n               c: $6 in Old Town\n               d: $7 in Old Town\n"
+  command = "run --seed {each(1..=100)}"
+  with_tool(() => {
+    run = run_command(command, input: plain.replace("; ", "\n"))
+    expect run.exit_code == 0 and run.stdout.count(homes) == 2
+    expect run_command(command, input: pasted.replace("; ", "\n")) == run
+  })
+}
+
+// Runs the line after a good one, and returns why it was refused.
+fn refusal_of(line: Str) -> Text {
+  run = run_command("run", input: "list apt 5 R\n{line}\n")
+  expect run.exit_code == 2 and run.stdout == "" and run.stderr.starts_with("listings: line 2: ")
+  run.stderr
+}
+
+test "a step with an invisible character is refused" with scenarios {
+  line = each(
+    "withdraw apt\u{200b}",
+    "list a 1 River\u{ad}side",
+    "search in R\u{2060}",
+    "\u{feff}search",
+  )
+  with_tool(() => { expect refusal_of(line).contains("invisible") })
+}
+
 test "a watch's first answer is a search's, in the story and in the totals" with scenarios {
   script = "list elm 5 Old\ndelay notices 300ms\nlist oak 7 Old\nsearch ..7 in Old &\nwait\nheal\n"
   with_tool(() => {
