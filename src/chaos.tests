@@ -13,9 +13,9 @@ test "an invented scenario reads back from its script" (seed: Int, node_count: N
 
 test "spacing and comments never change what a scenario means" (seed: Int) {
   invented = invent(seed, 5, 30)
-  gap = each(" ", "\t", "  ")
-  before_ampersand = each("", " ", "\t")
-  ending = each("", " ", "\r", " # a note &")
+  gap = each(" ", "\t", "  ", "\u{a0}")
+  before_ampersand = each("", " ", "\t", "\u{202f}")
+  ending = each("", " ", "\r", " # a note &", "\u{3000}#\u{a0}a note")
   lines = invented.script().lines().map(line => {
     line.replace(" &", "&").replace(" ", gap).replace("&", "{before_ampersand}&") + ending
   })

@@ -108,6 +108,44 @@ test problem_in {
   [0xff]                                   => :bad_text
 }
 
+// Unicode's space separators, and the ASCII characters that part words within a line.
+const gaps = " \t\r\u{c}\u{a0}\u{1680}\u{2000}\u{2001}\u{2002}\u{2003}\u{2004}\u{2005}\u{2006}"
+  + "\u{2007}\u{2008}\u{2009}\u{200a}\u{202f}\u{205f}\u{3000}"
+
+// All of Unicode's spaces are in its first plane.
+test "each character parts words, is refused or is kept exactly, and a comment may have any" {
+  for code in 0..0x10000 {
+    c = Char.of(u32(code)) else continue
+    if c == '\n' { continue }
+    line = "list elm 5 Old{c}Town"
+    if gaps.contains("{c}") {
+      expect parse(line) == parse("list elm 5 Old Town")
+    } else if c.is_unsafe_to_print() or code is 0xad | 0x200b | 0x2060 | 0xfeff {
+      expect problem_in(line) is not none
+    } else {
+      expect parse(line).steps[0].line() == line
+    }
+
+    expect parse("#{c}\nheal # a{c}").steps == [:heal]
+  }
+}
+
+test "no step may have an invisible character anywhere, but a byte-order mark may come first" {
+  invisible = each("\u{ad}", "\u{200b}", "\u{2060}", "\u{feff}")
+  for at in 0..=every_step.size {
+    script = every_step[..at] + invisible + every_step[at..]
+    if script.starts_with("\u{feff}") {
+      expect parse(script) == parse(every_step) and problem_in("\u{feff}{script}") is not none
+    } else {
+      expect problem_in(script) is not none
+    }
+  }
+}
+
+test "the two ways to encode an accent make different names" {
+  expect parse("withdraw caf\u{e9}") != parse("withdraw cafe\u{301}")
+}
+
 test "a mistake is reported with its line" {
   expect parse("heal\n\nsell elm") fails BadLine { number: 3, .. }
 }
