@@ -58,8 +58,7 @@
   committed.
 - Withdrawing a home that isn't listed counts as done, and affects no search. It still supersedes
   the earlier changes to that home that haven't happened.
-- A home's name is one word, and a price is in whole dollars. Names and neighborhoods match exactly,
-  including their case.
+- A home's name is one word, and a price is in whole dollars.
 - Results are shown by price, and then by name.
 - A packet takes 2ms to 5ms. A search asks again every 20ms and a change every 50ms. A leader sends
   a heartbeat every 30ms, and a follower polls the others after 150ms to 300ms without one.

@@ -102,6 +102,11 @@ A scenario has one step on each line. A `#` at the start of a word begins a comm
 name. NODE is `n1`, `n2` and so on, `leader`, or `follower` for the first one that's running. TIME
 is like `200ms` or `2s`.
 
+Any Unicode space parts words, such as a no-break space, and a byte-order mark at the very start is
+ignored. A step is refused if it has the invisible U+00AD, U+200B, U+2060 or U+FEFF, though a
+comment may have them. Otherwise names match exactly: `Elm` isn't `elm`, and the two ways to encode
+`é` make different names, though they print alike.
+
 | Step | What it does |
 |-|-|
 | `nodes 3` | Sets the cluster's size, from 3 to 99, before any other step. It's 5 by default, and n1 leads first. |

@@ -1,4 +1,5 @@
 // The script that drives a simulation, with one step on each line. README.md describes the steps.
+import unicode
 import ./batch { Interval }
 import ./cluster { NodeId }
 import ./journal { RequestId }
@@ -30,6 +31,7 @@ pub type Step =
 
 pub table Problem | message: Str {
   bad_text        | "the line isn't printable UTF-8"
+  invisible_text  | "this step has an invisible character (U+00AD, U+200B, U+2060 or U+FEFF). Type it again without that"
   unknown_step    | "unknown step. The steps are list, withdraw, search, watch, unwatch, wait, delay, jitter, lose, duplicate, slow, isolate, heal, crash, restart and elect"
   bad_words       | "this step has missing or extra words"
   bad_price       | "expected a price in whole dollars, such as 450000"
@@ -53,9 +55,11 @@ type Parser {
   watches: Set<RequestId> = Set(),
 }
 
+const byte_order_mark = "\u{feff}"
+
 pub fn parse(script: [u8]) -> Scenario {
   var parser = Parser {}
-  for index, line in script.split('\n').list() {
+  for index, line in (script.strip_prefix(byte_order_mark) else script).split('\n').list() {
     parser.add_line(line) catch problem { fail BadLine { number: index + 1, problem } }
   }
 
@@ -64,9 +68,9 @@ pub fn parse(script: [u8]) -> Scenario {
 
 fn Parser.add_line(edit self, line: [u8]) {
   text = line.utf8() else fail Problem.bad_text
-  all_words = text.words().list()
+  all_words = words_in(text)
   words = all_words[..all_words.find_where(word => word.starts_with("#")) else all_words.size]
-  if words.any(word => word.char_list().any(c => c.is_unsafe_to_print())) { fail Problem.bad_text }
+  for word in words { check_word(word) }
   match words {
     [] => {}
     ["nodes", ..] => {
@@ -76,6 +80,20 @@ fn Parser.add_line(edit self, line: [u8]) {
         else fail Problem.bad_node_count
     }
     else => @add_step(parse_step(words, @scenario.node_count))
+  }
+}
+
+// `unicode.words` would also part them at a line separator or a vertical tab, which are refused.
+fn words_in(line: Str) -> List<Str> {
+  unicode
+    .split_where(line, c => c is '\t' | '\r' | '\u{c}' or unicode.category(c) is :space_separator)
+    .filter(word => not word.is_empty())
+}
+
+fn check_word(word: Str) {
+  for c in word.chars {
+    if c.is_unsafe_to_print() { fail Problem.bad_text }
+    if c is '\u{ad}' | '\u{200b}' | '\u{2060}' | '\u{feff}' { fail Problem.invisible_text }
   }
 }
 
