@@ -164,6 +164,27 @@ test "a step with an invisible character is refused" with scenarios {
   with_tool(() => { expect refusal_of(line).contains("invisible") })
 }
 
+test "a word that begins with `#` is refused, unless it begins a comment" with scenarios {
+  line = each("withdraw apt #4", "list a 1 Ward #3", "search in Ward #B", "wait 1s #pause")
+  with_tool(() => {
+    refusal = refusal_of(line)
+    expect refusal.contains("`apt#4`") and refusal.contains("`# a comment`")
+  })
+}
+
+test "names may have `#`, `.` and `Every`, and comments may have anything" with scenarios {
+  script = "#note; list apt#4 5 Ward#3 # a #note\u{200b} on every 1..2; list b 6 St. Every Park #; "
+    + "search in Ward#3; search in St. Every Park"
+  command = "run --seed {each(1..=100)}"
+  with_tool(() => {
+    run = run_command(command, input: script.replace("; ", "\n"))
+    (first, second) = run.stdout.cut_text("#4 search")
+    expect run.exit_code == 0
+    expect first.contains("shows 1 home:\n               apt#4: $5 in Ward#3\n")
+    expect second?.contains("shows 1 home:\n               b: $6 in St. Every Park\n") == true
+  })
+}
+
 test "a watch's first answer is a search's, in the story and in the totals" with scenarios {
   script = "list elm 5 Old\ndelay notices 300ms\nlist oak 7 Old\nsearch ..7 in Old &\nwait\nheal\n"
   with_tool(() => {
