@@ -108,6 +108,62 @@ test problem_in {
   [0xff]                                   => :bad_text
 }
 
+// What someone might type in a name, or after one.
+table Word     | text: Str {
+  plain        | "Old"
+  capitalized  | "Every"
+  longer       | "everyone"
+  dotted       | "St."
+  numbered     | "apt#4"
+  trailing     | "Ward#"
+  number_sign  | "#"
+  number       | "#4"
+  doubled_sign | "##"
+}
+
+fn name_in(step: Step) -> Text? {
+  match step {
+    :request(:list(_, listing), _) => listing.neighborhood
+    :request(:withdraw(home), _) => home
+    :request(:search(query) | :watch(query, _), _) => query.neighborhood
+    else => none
+  }
+}
+
+test "a name is all that was typed before a lone `#`, or else its step is refused" {
+  start = each("withdraw", "list a 1", "search in", "watch ..5 in", "watch every 2s in")
+  ending = each("", " &")
+  for words in phrases() {
+    line = "{start} {words.map(word => word.text).join(" ")}{ending}"
+    typed = words[..words.find(:number_sign) else words.size]
+    is_name = typed.size == 1 or (typed.size > 1 and start != "withdraw")
+    if is_name and typed.all(word => word is not (:number | :doubled_sign)) {
+      expect parse(line).steps.map(step => name_in(step))
+        == [typed.map(word => word.text).join(" ")]
+    } else {
+      expect problem_in(line) is not none
+    }
+  }
+}
+
+// Every phrase of one to three words.
+fn phrases() -> List<List<Word>> {
+  var all = List<List<Word>>()
+  for first in Word.all {
+    all.push([first])
+    for second in Word.all {
+      all.push([first, second])
+      for third in Word.all { all.push([first, second, third]) }
+    }
+  }
+
+  all
+}
+
+test "a line whose first word begins with `#` is a comment" {
+  expect parse("{each("", " ", "\u{a0}")}{each("#", "#4", "##", "#list")} a #1 R").steps == []
+}
+
 // Unicode's space separators, and the ASCII characters that part words within a line.
 const gaps = " \t\r\u{c}\u{a0}\u{1680}\u{2000}\u{2001}\u{2002}\u{2003}\u{2004}\u{2005}\u{2006}"
   + "\u{2007}\u{2008}\u{2009}\u{200a}\u{202f}\u{205f}\u{3000}"
