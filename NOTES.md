@@ -41,6 +41,7 @@
 15. **When my watch ends, even in doubt, it has nothing left saved up.**
 16. **When my withdrawal is done, I'm told that the home wasn't on the market exactly when it
     wasn't,** just before the withdrawal's position, however often that was sent.
+17. **A comment never silently changes the name that I typed.**
 
 ## Other rules
 - One client, with many requests open, stands for all of the agency's users.

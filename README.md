@@ -98,9 +98,12 @@ one.
 
 ## Scenarios
 
-A scenario has one step on each line. A `#` at the start of a word begins a comment, so `apt#4` is a
-name. NODE is `n1`, `n2` and so on, `leader`, or `follower` for the first one that's running. TIME
-is like `200ms` or `2s`.
+A scenario has one step on each line. NODE is `n1`, `n2` and so on, `leader`, or `follower` for the
+first one that's running. TIME is like `200ms` or `2s`.
+
+A line whose first word begins with `#` is a comment. After a step, a comment begins with a `#`
+that's a word by itself, and any other word that begins with `#` is refused. So write `apt#4`, and
+not `apt #4`.
 
 Any Unicode space parts words, such as a no-break space, and a byte-order mark at the very start is
 ignored. A step is refused if it has the invisible U+00AD, U+200B, U+2060 or U+FEFF, though a

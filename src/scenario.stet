@@ -32,6 +32,7 @@ pub type Step =
 pub table Problem | message: Str {
   bad_text        | "the line isn't printable UTF-8"
   invisible_text  | "this step has an invisible character (U+00AD, U+200B, U+2060 or U+FEFF). Type it again without that"
+  bad_number_sign | "a word can't begin with `#`. Write a name like `apt#4`, or a comment like `# a comment`"
   unknown_step    | "unknown step. The steps are list, withdraw, search, watch, unwatch, wait, delay, jitter, lose, duplicate, slow, isolate, heal, crash, restart and elect"
   bad_words       | "this step has missing or extra words"
   bad_price       | "expected a price in whole dollars, such as 450000"
@@ -69,7 +70,8 @@ pub fn parse(script: [u8]) -> Scenario {
 fn Parser.add_line(edit self, line: [u8]) {
   text = line.utf8() else fail Problem.bad_text
   all_words = words_in(text)
-  words = all_words[..all_words.find_where(word => word.starts_with("#")) else all_words.size]
+  if all_words.first() is some(first) and first.starts_with("#") { return }
+  words = all_words[..all_words.find("#") else all_words.size]
   for word in words { check_word(word) }
   match words {
     [] => {}
@@ -91,6 +93,7 @@ fn words_in(line: Str) -> List<Str> {
 }
 
 fn check_word(word: Str) {
+  if word.starts_with("#") { fail Problem.bad_number_sign }
   for c in word.chars {
     if c.is_unsafe_to_print() { fail Problem.bad_text }
     if c is '\u{ad}' | '\u{200b}' | '\u{2060}' | '\u{feff}' { fail Problem.invisible_text }

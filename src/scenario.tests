@@ -105,6 +105,8 @@ test problem_in {
   "nodes 2"                                => :bad_node_count
   "heal\nnodes 3"                          => :late_node_count
   "withdraw \u{1b}[2J"                     => :bad_text
+  "withdraw apt #&"                        => :bad_number_sign
+  "nodes 3 #three"                         => :bad_number_sign
   [0xff]                                   => :bad_text
 }
 
