@@ -172,6 +172,24 @@ test "a word that begins with `#` is refused, unless it begins a comment" with s
   })
 }
 
+test "an `every` or a range in a neighborhood is refused, and told where it belongs"
+    with scenarios {
+  line = each(
+    "watch in Riverside every 5m",
+    "watch in Riverside every minute",
+    "watch in Riverside every 10s ..600",
+    "watch every 2s in Riverside 300..",
+    "search in Riverside every 10s",
+    "search in Riverside ..600",
+    "list a 1 Riverside every day",
+    "list a 1 Riverside 1..2",
+  )
+  with_tool(() => {
+    refusal = refusal_of(line)
+    expect refusal.contains("straight after `watch`") and refusal.contains("before `in`")
+  })
+}
+
 test "names may have `#`, `.` and `Every`, and comments may have anything" with scenarios {
   script = "#note; list apt#4 5 Ward#3 # a #note\u{200b} on every 1..2; list b 6 St. Every Park #; "
     + "search in Ward#3; search in St. Every Park"
