@@ -48,18 +48,6 @@ test "a name may have `&` or `#` inside it" {
   expect parse("list apt#4 5 B&O & Ward#3").steps == [:request(:list("apt#4", listing), false)]
 }
 
-test "`every` is part of a name, unless it and a time end a watch" {
-  line = each(
-    "watch in Market every day",
-    "watch in every",
-    "watch in every 2s Lane",
-    "watch every 5ms in Market every day",
-    "search in Market every 2s",
-    "list elm 5 Market every 2s",
-  )
-  expect parse(line).steps[0].line() == line
-}
-
 fn problem_in(script: [u8]) -> Problem? {
   _ = parse(script) catch bad { return bad.problem }
   none
@@ -121,6 +109,11 @@ table Word     | text: Str {
   number_sign  | "#"
   number       | "#4"
   doubled_sign | "##"
+  interval     | "every"
+  time         | "2s"
+  range        | "1..2"
+  from_price   | "300.."
+  up_to_price  | "..600"
 }
 
 fn name_in(step: Step) -> Text? {
@@ -138,7 +131,13 @@ test "a name is all that was typed before a lone `#`, or else its step is refuse
   for words in phrases() {
     line = "{start} {words.map(word => word.text).join(" ")}{ending}"
     typed = words[..words.find(:number_sign) else words.size]
-    is_name = typed.size == 1 or (typed.size > 1 and start != "withdraw")
+    is_name = if start == "withdraw" {
+      typed.size == 1
+    } else {
+      typed.size >= 1
+        and typed.all(word => word is not (:interval | :range | :from_price | :up_to_price))
+    }
+
     if is_name and typed.all(word => word is not (:number | :doubled_sign)) {
       expect parse(line).steps.map(step => name_in(step))
         == [typed.map(word => word.text).join(" ")]
