@@ -6,8 +6,6 @@
   So rule 12 stands, and such a `loses` line comes early (see "Other rules for batches"). That goes
   for a home that only left the range or the neighborhood too, since the watch would never hear of
   its withdrawal after that.
-- **Should `search in Riverside every 10s` be refused?** "`search` takes no `every`", but only a
-  `watch` is said to be refused for ending so. It's still a search in "Riverside every 10s".
 
 ## Rules that must always hold
 1. **I never see a home that was withdrawn before I searched.** A search reflects every change that
@@ -41,7 +39,7 @@
 15. **When my watch ends, even in doubt, it has nothing left saved up.**
 16. **When my withdrawal is done, I'm told that the home wasn't on the market exactly when it
     wasn't,** just before the withdrawal's position, however often that was sent.
-17. **A comment never silently changes the name that I typed.**
+17. **A comment, a range or an `every` never silently changes the name that I typed.**
 
 ## Other rules
 - One client, with many requests open, stands for all of the agency's users.
@@ -124,5 +122,3 @@
   doubt it waits on, and comes just before `is sure again`.
 - The watch then tells its saved lines up to the last loss that may be that old. Later lines wait,
   and the batches keep their times. A home that's gained and lost between batches hurries nothing.
-- A `watch` is refused if its last two words are `every` and a time, even `0s`, unless they come
-  straight after `watch`. Any other `every` in a neighborhood is part of its name.

@@ -105,6 +105,9 @@ A line whose first word begins with `#` is a comment. After a step, a comment be
 that's a word by itself, and any other word that begins with `#` is refused. So write `apt#4`, and
 not `apt #4`.
 
+A NEIGHBORHOOD may have several words, but not the word `every` in lower case, or a word with `..`
+in it. Those are refused, as they'd be a misplaced interval or range.
+
 Any Unicode space parts words, such as a no-break space, and a byte-order mark at the very start is
 ignored. A step is refused if it has the invisible U+00AD, U+200B, U+2060 or U+FEFF, though a
 comment may have them. Otherwise names match exactly: `Elm` isn't `elm`, and the two ways to encode

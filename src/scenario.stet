@@ -29,22 +29,23 @@ pub type Step =
   | restart
   | elect(Target)
 
-pub table Problem | message: Str {
-  bad_text        | "the line isn't printable UTF-8"
-  invisible_text  | "this step has an invisible character (U+00AD, U+200B, U+2060 or U+FEFF). Type it again without that"
-  bad_number_sign | "a word can't begin with `#`. Write a name like `apt#4`, or a comment like `# a comment`"
-  unknown_step    | "unknown step. The steps are list, withdraw, search, watch, unwatch, wait, delay, jitter, lose, duplicate, slow, isolate, heal, crash, restart and elect"
-  bad_words       | "this step has missing or extra words"
-  bad_price       | "expected a price in whole dollars, such as 450000"
-  bad_range       | "expected a price range such as 300000..500000, with the lower price first"
-  bad_span        | "expected a time such as 200ms or 2s"
-  bad_interval    | "expected a time of more than 0 after `every`, such as 200ms or 2s"
-  late_interval   | "`every TIME` has to come straight after `watch`"
-  bad_percent     | "expected a percentage from 0% to 100%"
-  bad_target      | "expected leader, follower, or a node of this cluster, such as n1"
-  bad_watch       | "expected the request number of an earlier watch"
-  bad_node_count  | "expected a number of nodes from 3 to 99"
-  late_node_count | "`nodes` has to come before the first step"
+pub table Problem  | message: Str {
+  bad_text         | "the line isn't printable UTF-8"
+  invisible_text   | "this step has an invisible character (U+00AD, U+200B, U+2060 or U+FEFF). Type it again without that"
+  bad_number_sign  | "a word can't begin with `#`. Write a name like `apt#4`, or a comment like `# a comment`"
+  unknown_step     | "unknown step. The steps are list, withdraw, search, watch, unwatch, wait, delay, jitter, lose, duplicate, slow, isolate, heal, crash, restart and elect"
+  bad_words        | "this step has missing or extra words"
+  bad_price        | "expected a price in whole dollars, such as 450000"
+  bad_range        | "expected a price range such as 300000..500000, with the lower price first"
+  bad_span         | "expected a time such as 200ms or 2s"
+  bad_interval     | "expected a time of more than 0 after `every`, such as 200ms or 2s"
+  late_interval    | "`every TIME` has to come straight after `watch`"
+  bad_neighborhood | "a neighborhood can't have the word `every`, or a word with `..`. `every TIME` goes straight after `watch`, and a price range before `in`"
+  bad_percent      | "expected a percentage from 0% to 100%"
+  bad_target       | "expected leader, follower, or a node of this cluster, such as n1"
+  bad_watch        | "expected the request number of an earlier watch"
+  bad_node_count   | "expected a number of nodes from 3 to 99"
+  late_node_count  | "`nodes` has to come before the first step"
 }
 
 pub data BadLine { number: Int, problem: Problem }
@@ -146,8 +147,10 @@ fn parse_step(words: [Str], node_count: NodeCount) -> Step {
 
 fn parse_errand(words: [Str]) -> Errand {
   match words {
-    ["list", home, price, _, ..] =>
-      :list(home, Listing { price: parse_price(price), neighborhood: words[3..].join(" ") })
+    ["list", home, price, _, ..] => :list(home, Listing {
+      price: parse_price(price),
+      neighborhood: parse_neighborhood(words[3..]),
+    })
     ["withdraw", home] => :withdraw(home)
     ["search", ..] => :search(parse_query(words[1..]))
     ["watch", "every"] => fail Problem.bad_interval
@@ -158,20 +161,28 @@ fn parse_errand(words: [Str]) -> Errand {
 }
 
 fn parse_watch(words: [Str], interval: Interval?) -> Errand {
-  // These would be taken for the end of the neighborhood's name.
-  if words is [.., "every", last] and span_of(last) is not none { fail Problem.late_interval }
+  if words[..words.find("in") else words.size].has("every") { fail Problem.late_interval }
   :watch(parse_query(words), interval)
 }
 
 fn parse_query(words: [Str]) -> Query {
   match words {
     [] => Query {}
-    ["in", _, ..] => Query { neighborhood: words[1..].join(" ") }
+    ["in", _, ..] => Query { neighborhood: parse_neighborhood(words[1..]) }
     ["in"] => fail Problem.bad_words
     [range] => parse_range(range)
-    [range, "in", _, ..] => Query { ..parse_range(range), neighborhood: words[2..].join(" ") }
+    [range, "in", _, ..] => Query {
+      ..parse_range(range),
+      neighborhood: parse_neighborhood(words[2..]),
+    }
     else => fail Problem.bad_words
   }
+}
+
+// A neighborhood runs to the end of its step, so it would swallow a misplaced interval or range.
+fn parse_neighborhood(words: [Str]) -> Text {
+  if words.any(word => word == "every" or word.contains("..")) { fail Problem.bad_neighborhood }
+  words.join(" ")
 }
 
 fn parse_range(word: Str) -> Query {

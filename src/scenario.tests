@@ -69,9 +69,11 @@ test problem_in {
   "watch every 9223372036854775807s"       => :bad_interval
   "watch every 2s in"                      => :bad_words
   "watch every 2s every 3s"                => :late_interval
-  "watch every 2s in Old Town every 3s"    => :late_interval
-  "watch ..5 in Riverside every 0s&"       => :late_interval
-  "watch in every 2s"                      => :late_interval
+  "watch every 2s in Old Town every 3s"    => :bad_neighborhood
+  "watch ..5 in Riverside every 0s&"       => :bad_neighborhood
+  "watch in every 2s"                      => :bad_neighborhood
+  "watch ..5 every 2s"                     => :late_interval
+  "search in Riverside every&"             => :bad_neighborhood
   "search every 2s"                        => :bad_words
   "watch\nunwatch"                         => :bad_words
   "watch\nunwatch 1 1"                     => :bad_words
