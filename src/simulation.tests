@@ -350,6 +350,22 @@ test "a node that was told to stand while it was cut off still counts toward a m
   expect simulation.elections()[..2] == [(0, 1), (1, 2)] and simulation.receipt(1) is not none
 }
 
+// test/leader.sh has the seeds up to 1,000.
+test "two followers that come back in different terms don't unseat the leader" {
+  set_time_limit(120s)
+  away: List<Str> = [
+    "isolate n4", "isolate n5", "elect n4", "elect n5", "elect n5", "wait 1s", "heal",
+  ]
+  trouble: List<Str> = each(
+    ["wait 100ms", "crash n2", "crash n3"],
+    ["wait 50ms", "crash n2", "crash n3"],
+    ["wait 50ms", "crash n2"],
+    ["wait 50ms", "slow n2 200ms", "slow n3 200ms"],
+  )
+  simulation = play(each(each(1..=20), 188), away + trouble + ["wait 2s"])
+  expect simulation.elections().all(((id, _)) => id == 0) and simulation.find(:leader) == 0
+}
+
 // Slows each of the nodes, cuts it off alone or with the others, crashes it or restarts it.
 fn Simulation.trouble(edit self, nodes: [NodeId], edit rng: random.Rng) {
   if rng.chance(0.3) { @run(:isolate(nodes.map(id => Target.node(id)))) }
