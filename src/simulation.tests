@@ -410,6 +410,42 @@ test "a leader with a healthy majority stays, whatever befalls the rest" (
   expect simulation.elections() == [(0, 1)] and simulation.has_caught_up()
 }
 
+// Cuts the nodes off, alone or together, and has each stand a few times where no other node hears.
+fn Simulation.stand_while_away(edit self, nodes: [NodeId], edit rng: random.Rng) {
+  @run(:isolate(nodes.map(id => Target.node(id))))
+  for id in nodes {
+    if rng.chance(0.7) { @run(:isolate([:node(id)])) }
+    for _ in 0..rng.below(4) { @run(:elect(:node(id))) }
+    if rng.chance(0.15) { @run(:crash(:node(id))) }
+  }
+}
+
+test "a leader with a healthy majority stays, however often the rest stood while they were away" (
+  seed: Int,
+  node_count: FewNodes,
+) {
+  set_time_limit(120s)
+  var simulation = Simulation(node_count, seed, 2s), rng = random.new(seed)
+  var followers = List.filled_by(node_count - 1, at => NodeId(at + 1))
+  minority = (node_count - 1) / 2
+  for _ in 0..6 {
+    rng.shuffle(edit followers)
+    simulation.stand_while_away(followers[..minority], edit rng)
+    simulation.run(:wait(Duration.from_ms(rng.between(35, 400))))
+    simulation.recover()
+
+    // Then the leader may need those very nodes, and others come back that haven't heard it lately.
+    simulation.run(:wait(Duration.from_ms(max(0, rng.between(-50, 100)))))
+    simulation.trouble(followers.last_items(rng.between(1, minority)), edit rng)
+    simulation.run(:wait(Duration.from_ms(rng.between(35, 400))))
+    simulation.recover()
+  }
+
+  simulation.run(:wait(300ms))
+  expect simulation.elections().all(((id, _)) => id == 0)
+  expect simulation.find(:leader) == 0 and simulation.has_caught_up()
+}
+
 test "a watch stays sure while a majority is healthy, whatever befalls the rest" (
   seed: Int,
   node_count: FewNodes,
