@@ -25,9 +25,10 @@
    leads and whatever restarts. That includes a change that the client gave up on.
 9. **If I'm told that my change was superseded, it never took effect and never will,** and the one
    named did. That one is a higher-numbered change to the same home.
-10. **A slow or returning follower doesn't cost me a healthy leader,** which is one that reaches
-    enough followers for a majority with no faults. Only `elect` can unseat it. A leader that's
-    elected again has stayed.
+10. **Slow or returning followers don't cost me a healthy leader,** which is one that reaches
+    enough followers for a majority with no faults. That goes for any minority, however often each
+    stood while it was away. Only an `elect` that reaches the leader or a majority can unseat it. A
+    leader that's elected again has stayed.
 11. **My watch's first answer, with the changes that it has told me, is always exactly the matching
     homes at one committed position,** which never goes back.
 12. **My watch never shows a withdrawn home for more than a second,** unless it has told me that
@@ -66,14 +67,20 @@
   the leader doesn't count, as it isn't asked.
 - A node stands only if a majority supports its poll before its next timeout, which adds a round
   trip to replacing a leader. It then asks every 30ms for the votes that it lacks.
+- A node that's told to stand by `elect` can win only with the nodes that its first request reaches.
+  It asks again every 30ms, but that only recovers votes that were lost on the way.
 - A leader helps no rival, and nor does a node for 120ms after it hears its leader, votes or
   restarts.
 - After an outage that cost a leader its majority, it's healthy again only once a heartbeat has
   reached enough followers, which takes up to 35ms. An election that begins before that may replace
   it.
 - A node that comes back catches up and counts toward a majority, even if it stood while it was
-  away. If it has a later term than a healthy leader's, that leader is elected again, in about 15ms,
-  and the story and "Leaders elected" show that.
+  away. If it has a later term than a healthy leader's, it says so at the next heartbeat. That
+  leader is then elected again, in about 15ms, and the story and "Leaders elected" show that. It
+  takes up to about 170ms if the leader needs a node that has only just stood, voted or restarted.
+- Until it's elected again, that leader is the incumbent. It takes no changes and doesn't count as
+  `leader`, but it helps no rival, and its polls keep nodes loyal as its heartbeats did. It gives up
+  only if it restarts, hears of a later leader or log, or gives its vote to an `elect`.
 - The client takes the leader to be whichever node last called a change done or superseded, or
   declined a search or a watch. If that's out of date, either may reach the real leader, which
   declines it and does no work.

@@ -94,7 +94,9 @@ A withdrawal whose home wasn't on the market just before its position is done to
 
 A follower that stops hearing its leader polls the others first, and stands only if a majority has
 lost that leader too (src/server.stet). So a slow or returning follower doesn't unseat a healthy
-one.
+one. If one returns in a later term, the leader has to be elected again. Meanwhile it's the
+incumbent: it helps no rival, and polls every 30ms in place of its heartbeats, until it has passed
+every term that it needs to.
 
 ## Scenarios
 
@@ -130,7 +132,7 @@ comment may have them. Otherwise names match exactly: `Elm` isn't `elm`, and the
 | `isolate NODE...` | Cuts these nodes off from the others. Clients still reach them. |
 | `heal` | Ends all of the network's faults. |
 | `crash NODE`, `restart` | Stops a node, or restarts all that are stopped. |
-| `elect NODE` | Has a node stand for election now, even against a healthy leader. It may lose, if its log is behind. |
+| `elect NODE` | Has a node stand for election now, even against a healthy leader. It may lose, if its log is behind or too few nodes hear it at once. |
 
 `list`, `withdraw`, `search` and `unwatch` run to their end before the next step, and `watch` to its
 first answer, unless the line ends in `&`. The client gives up on each after `--patience`, which is
@@ -188,8 +190,11 @@ nodes restart or stand for election:
   interval later. If it asks sooner, it gets lines only when one of those saved is the loss of a
   home that the buyer has been shown, and that loss may be a second old (src/batch.stet).
 - A node stands by itself only if it has counted a majority for a poll in its present term. A
-  heartbeat starts 120ms of loyalty to its sender. A leader or a loyal node answers no rival's poll,
-  and gives it no vote unless the vote is forced, which no timeout does (src/server.stet).
+  heartbeat starts 120ms of loyalty to its sender, unless its term is past. A leader, an incumbent
+  or a loyal node answers no rival's poll, and gives it no vote unless the vote is forced, which no
+  timeout does. A reminder from a node that was told to stand wins it no new vote (src/server.stet).
+- No timeout makes a leader or an incumbent give up, and nor does another node's poll, unforced
+  request for a vote or news of a later term, unless that node has a later log (src/server.stet).
 - If the audit objects to anything, the command prints no totals and exits with 1, or with 3 if
   output was lost too (src/simulation.stet and src/main.stet).
 
@@ -205,8 +210,9 @@ nodes restart or stand for election:
 
 - That leaders get elected, and that requests finish once a majority is running and the network
   heals.
-- That those rules for polls add up to keeping a healthy leader, that a poll's support is counted
-  rightly, and that a lost leader is soon replaced.
+- That those rules for polls add up to keeping a healthy leader, whichever followers return, that an
+  incumbent keeps polling, that a poll's support is counted rightly, and that a lost leader is soon
+  replaced.
 - That a change that has lost is told so, and isn't left unconfirmed.
 - That on a healthy network, an answer comes within 30ms of a follower's settling its changes,
   unless the client takes that follower for the leader.

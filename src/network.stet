@@ -94,8 +94,8 @@ fn Conditions.delay_of(self, packet: Packet) -> Duration {
     :peer(message) => @lag[message.from] + @lag[message.to] + match message.body {
       :stored(_) => @commit_delay
       :committed(_) => @notice_delay
-      :poll(_, _) | :support(_) | :vote_request(_, _) | :vote => 0s
-      :append(_, _, _) | :mismatch(_, _) => 0s
+      :poll(_, _, _) | :support(_) | :vote_request(_, _) | :vote => 0s
+      :append(_, _, _) | :mismatch(_, _) | :ahead(_) => 0s
     }
   }
 }

@@ -9,15 +9,22 @@ pub data Message { from: NodeId, to: NodeId, term: Term, body: Body }
 // How often the leader has gone back in its log for a follower. It's only compared, so it may wrap.
 pub type Attempt = u64
 
+// On what grounds a candidate asks for a vote.
+pub type Appeal =
+  | polled    // a majority supported its poll
+  | forced    // it was told to stand, and took no poll
+  | reminder  // it was forced, and asks again in case a vote was lost
+
 pub type Body =
-  | poll(last: Stamp, asked_at: Duration)       // asks who would vote for the sender, if it stood
-  | support(asked_at: Duration)                 // the sender would, but it promises nothing
-  | vote_request(last: Stamp, is_forced: Bool)  // it's forced if the candidate took no poll
+  | poll(last: Stamp, asked_at: Duration, is_incumbent: Bool)  // asks who would vote for the sender
+  | support(asked_at: Duration)  // the sender would, but it promises nothing
+  | vote_request(last: Stamp, appeal: Appeal)
   | vote
   | append(previous: Stamp, entries: List<Entry>, attempt: Attempt)  // a heartbeat has no entries
   | stored(position: Position)  // the follower's log is the leader's, up to this position
   | mismatch(shared: Position, attempt: Attempt)  // it lacks `previous`, so resend from here
   | committed(stamp: Stamp)  // a commit notice
+  | ahead(last: Stamp)  // tells a leader or an incumbent that the sender has a later term or log
 
 pub spec fn Message.entries(self) -> [Entry] {
   if @body is :append(_, entries, _) { entries } else { [] }
@@ -63,22 +70,22 @@ pub fn Node.peers(self) -> List<NodeId> {
 pub fn Node.restart(edit self) { @role = :follower }
 
 // A poll is in the node's present term, so a node that polls in vain leaves no leader behind.
-pub fn Node.poll(self, asked_at: Duration) -> List<Message> {
-  @peers().map(peer => @message_to(peer, :poll(@journal.last_stamp(), asked_at)))
+pub fn Node.poll(self, asked_at: Duration, is_incumbent: Bool) -> List<Message> {
+  @peers().map(peer => @message_to(peer, :poll(@journal.last_stamp(), asked_at, is_incumbent)))
 }
 
 // Stands for election in a new term.
-pub fn Node.campaign(edit self, is_forced: Bool) -> List<Message> {
+pub fn Node.campaign(edit self, appeal: Appeal) -> List<Message> {
   @term += 1
   @voted_for = @id
   @role = :candidate(List.filled_by(@node_count, voter => voter == @id))
-  @ask_for_votes(is_forced)
+  @ask_for_votes(appeal)
 }
 
 // A candidate asks each node whose vote it lacks.
-pub fn Node.ask_for_votes(self, is_forced: Bool) -> List<Message> {
+pub fn Node.ask_for_votes(self, appeal: Appeal) -> List<Message> {
   :candidate(votes) = @role else return []
-  request = Body.vote_request(@journal.last_stamp(), is_forced)
+  request = Body.vote_request(@journal.last_stamp(), appeal)
   @peers().filter(peer => not votes[peer]).map(peer => @message_to(peer, request))
 }
 
@@ -139,12 +146,13 @@ pub fn Node.receive(edit self, message: Message) -> Message? {
   claim if result is some(reply) { reply.entries().is_empty() }
 
   @notice_term(message.term)
-  if message.term < @term { return none }
+  if message.term < @term { return @refuse(message) }
   match message.body {
-    :poll(last, asked_at) => if not is_behind(last, @journal.last_stamp()) {
+    :poll(last, asked_at, _) => {
+      if is_behind(last, @journal.last_stamp()) { return @refuse(message) }
       return @message_to(message.from, :support(asked_at))
     }
-    :support(_) => {}  // The server counts these.
+    :support(_) | :ahead(_) => {}  // These are for the server.
     :vote_request(last, _) => return @consider_candidate(message.from, last)
     :vote => @count_vote(message.from)
     :append(previous, entries, attempt) => return @store(message.from, previous, entries, attempt)
@@ -158,6 +166,12 @@ pub fn Node.receive(edit self, message: Message) -> Message? {
 
 fn Node.message_to(self, to: NodeId, take body: Body) -> Message {
   Message { from: @id, to, term: @term, body }
+}
+
+// Only a leader or an incumbent is told why, since it would otherwise keep asking.
+fn Node.refuse(self, message: Message) -> Message? {
+  if message.body is not (:append(_, _, _) | :poll(_, _, true)) { return none }
+  @message_to(message.from, :ahead(@journal.last_stamp()))
 }
 
 // A candidate whose log is behind this one might lack a committed change.

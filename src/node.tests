@@ -10,13 +10,13 @@ fn deliver(edit nodes: List<Node>, messages: [Message], reachable: [NodeId]) {
 }
 
 fn elect(edit nodes: List<Node>, candidate: NodeId, voters: [NodeId]) {
-  requests = nodes[candidate].campaign(is_forced: false)
+  requests = nodes[candidate].campaign(:polled)
   deliver(edit nodes, requests, voters)
 }
 
 test "a candidate needs the votes of a majority, and a repeated vote counts once" {
   var nodes = cluster_of(5)
-  requests = nodes[0].campaign(is_forced: false)
+  requests = nodes[0].campaign(:polled)
   deliver(edit nodes, requests + requests, [1])
   expect not nodes[0].is_leader()
   deliver(edit nodes, requests, [2])
@@ -33,8 +33,8 @@ test "a node votes once in a term, even if it restarts" {
 
 test "a vote from an earlier term doesn't count" {
   var nodes = cluster_of(3)
-  requests = nodes[0].campaign(is_forced: false)
-  _ = nodes[0].campaign(is_forced: false)
+  requests = nodes[0].campaign(:polled)
+  _ = nodes[0].campaign(:polled)
   deliver(edit nodes, requests, [1, 2])
   expect not nodes[0].is_leader()
 }
@@ -50,8 +50,8 @@ test "a poll changes no node, and is supported only if its log isn't behind" {
   var nodes = cluster_of(3)
   elect(edit nodes, 0, [1, 2])
   before = copy nodes
-  expect nodes[0].receive(nodes[1].poll(1s)[0]) is none
-  expect nodes[2].receive(nodes[1].poll(1s)[1])?.body == :support(1s)
+  expect nodes[0].receive(nodes[1].poll(1s, false)[0]) is none
+  expect nodes[2].receive(nodes[1].poll(1s, false)[1])?.body == :support(1s)
   expect nodes == before
 }
 

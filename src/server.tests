@@ -97,7 +97,7 @@ fn Server.first_poll(edit self, start_ms: Int) -> Message {
 }
 
 fn support_for(poll: Message) -> Message {
-  :poll(_, asked_at) = poll.body else panic("it's a poll")
+  :poll(_, asked_at, _) = poll.body else panic("it's a poll")
   Message { from: poll.to, to: poll.from, term: poll.term, body: :support(asked_at) }
 }
 
@@ -142,12 +142,19 @@ test "a server helps no rival for 120ms after it hears its leader or restarts, u
   since = each(1s, 2s)
   if since == 2s { server.restart(since) }
 
-  bid = Message { from: 2, to: 0, term: 2, body: each(:poll(last, 0s), :vote_request(last, false)) }
+  bid = Message {
+    from: 2,
+    to: 0,
+    term: 2,
+    body: each(:poll(last, 0s, false), :vote_request(last, :polled)),
+  }
+
   expect server.receive(bid, since + 119ms) is none and server.node.term == 1
   if each(true, false) {
     expect server.receive(bid, since + 120ms) is not none
   } else {
-    expect server.receive(Message { ..bid, body: :vote_request(last, true) }, since)?.body == :vote
+    expect server.receive(Message { ..bid, body: :vote_request(last, :forced) }, since)?.body
+      == :vote
   }
 }
 
@@ -167,7 +174,13 @@ test "a candidate asks again every 30ms for the votes that it lacks, until it ti
 
 test "supporting a poll doesn't put off a server's own" (seed: Int) {
   var server = Server(0, 3, random.new(seed)), twin = copy server
-  poll = Message { from: 1, to: 0, term: 0, body: :poll(Stamp { position: 0, term: 0 }, 140ms) }
+  poll = Message {
+    from: 1,
+    to: 0,
+    term: 0,
+    body: :poll(Stamp { position: 0, term: 0 }, 140ms, false),
+  }
+
   expect server.receive(poll, 140ms)?.body == :support(140ms)
   expect server.silence_from(140) == twin.silence_from(140)
 }
@@ -177,11 +190,60 @@ test "a leader that hears a bid from a later term leads the one after it" (seed:
   _ = run_between(edit servers, 0, 400)
   leader = leader_of(servers)
   last = servers[leader].node.journal.last_stamp()
-  body: Body = each(:poll(last, 0s), :vote_request(last, false))
+  body: Body = each(:poll(last, 0s, false), :vote_request(last, :polled))
   bid = Message { from: (leader + 1) % 3, to: leader, term: 7, body }
   expect servers[leader].receive(bid, 400ms) is none
   _ = run_between(edit servers, 400, 403)
   expect servers[leader].node.is_leader() and servers.all(server => server.node.term == 8)
+}
+
+// A leader of three that has just heard of term 7, at 400ms, from a node whose log ends so.
+fn outranked(last: Stamp) -> Server {
+  var servers = servers_of(1)
+  _ = run_between(edit servers, 0, 400)
+  var leader = copy servers[leader_of(servers)]
+  from = (leader.node.id + 1) % 3
+  _ = leader.receive(Message { from, to: leader.node.id, term: 7, body: :ahead(last) }, 400ms)
+  leader
+}
+
+test "an incumbent polls every 30ms and helps no rival, unless it has seen a later log" {
+  is_replaced = each(false, true)
+  last = Stamp { position: 1, term: if is_replaced { 2 } else { 1 } }
+  var server = outranked(last), polled_at = List<Int>()
+  for ms in 400..1000 {
+    if server.tick(Duration.from_ms(ms)) is [:peer(Message { body: :poll(_, _, true), .. }), ..] {
+      polled_at.push(ms)
+    }
+  }
+
+  expect polled_at == if is_replaced { [] } else { List.filled_by(20, round => 400 + 30 * round) }
+  id = server.node.id
+  bid = Message { from: (id + 2) % 3, to: id, term: 8, body: :vote_request(last, :polled) }
+  expect (server.receive(bid, 1s) is not none) == is_replaced
+}
+
+test "a server in a later term tells a leader so, unless it has a leader or a candidate" {
+  last = Stamp { position: 0, term: 0 }
+  var server = Server(0, 3, random.new(1))
+  for _ in 0..2 { _ = server.campaign(0ms) }
+  stale = Message {
+    from: 1,
+    to: 0,
+    term: 1,
+    body: each(:append(last, [], 0), :poll(last, 0s, true)),
+  }
+
+  expect server.receive(stale, 119ms) is none
+  expect server.receive(stale, 120ms) == Message { from: 0, to: 1, term: 2, body: :ahead(last) }
+}
+
+test "a candidate that took no poll gets a lost vote again, but no new one" {
+  var candidate = Server(0, 3, random.new(1)), voter = Server(1, 3, random.new(2))
+  [:peer(forced), ..] = candidate.campaign(0ms) else panic("it has peers to ask")
+  [:peer(reminder), ..] = candidate.tick(30ms) else panic("it asks again")
+  expect voter.receive(reminder, 35ms) is none
+  expect voter.receive(forced, 40ms)?.body == :vote and voter.receive(reminder, 45ms)?.body == :vote
 }
 
 // An entry is sent when it's new, and again if it was lost or overtaken. A rejection that crosses

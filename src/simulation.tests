@@ -446,6 +446,28 @@ test "a leader with a healthy majority stays, however often the rest stood while
   expect simulation.find(:leader) == 0 and simulation.has_caught_up()
 }
 
+test "nor is it lost while the nodes that stand keep changing" (seed: Int, node_count: FewNodes) {
+  set_time_limit(120s)
+  var simulation = Simulation(node_count, seed, 2s), rng = random.new(seed)
+  var followers = List.filled_by(node_count - 1, at => NodeId(at + 1))
+  for _ in 0..30 {
+    rng.shuffle(edit followers)
+    away = followers[..(node_count - 1) / 2]
+    if rng.chance(0.5) {
+      simulation.stand_while_away(away, edit rng)
+    } else {
+      simulation.trouble(away, edit rng)
+    }
+
+    simulation.run(:wait(Duration.from_ms(max(35, rng.below(130)))))
+    simulation.recover()
+  }
+
+  simulation.run(:wait(300ms))
+  expect simulation.elections().all(((id, _)) => id == 0)
+  expect simulation.find(:leader) == 0 and simulation.has_caught_up()
+}
+
 test "a watch stays sure while a majority is healthy, whatever befalls the rest" (
   seed: Int,
   node_count: FewNodes,
@@ -511,6 +533,21 @@ test "a lost leader is nearly always replaced within the longest election timeou
     if play(seed, start + ["wait 1s", loss, "wait 310ms"]).elections().size == 2 {
       prompt_count += 1
     }
+  }
+
+  expect prompt_count >= 90
+}
+
+test "so is one that's lost as followers come back in later terms" {
+  set_time_limit(120s)
+  away: List<Str> = ["isolate n4", "isolate n5", "elect n4", "elect n5", "elect n5", "wait 300ms"]
+  loss = each("crash n1", "isolate n1")
+  var prompt_count = 0
+  for seed in 1..=100 {
+    var simulation = play(seed, away + ["heal", "wait {seed / 2}ms", loss])
+    _ = simulation.take_events()
+    simulation.run(:wait(310ms))
+    if simulation.elections().any(((id, _)) => id != 0) { prompt_count += 1 }
   }
 
   expect prompt_count >= 90

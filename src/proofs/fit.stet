@@ -50,7 +50,7 @@ pub spec fn message_fits(past: Past, message: Message) -> Bool {
   sender = past.records[message.from]
   term = message.term
   match message.body {
-    :poll(_, _) | :support(_) => true
+    :poll(_, _, _) | :support(_) | :ahead(_) => true
     :vote_request(last, _) => sender.bids.get(term) is some(log)
       and past.is_well_formed(log, term)
       and last.position == log.size

@@ -1,19 +1,19 @@
 // Runs a node's rules for campaigning and proposing, and proves that each is a fair step.
 import /src/cluster { NodeId }
 import /src/journal { Change, Entry, Position, can_follow, is_superseded, keeps_request_order }
-import /src/node { Message, Node }
+import /src/node { Appeal, Message, Node }
 import ./deeds { backs, log_grows, longer_log_respects, record_grows, with_log, with_record }
 import ./fit { is_fair_step, is_vouched_for, message_fits, node_fits, own_log_facts_last }
 import ./past { Past, Record }
 
-pub fn campaign(edit node: Node, edit past: ProofOnly<Past>, is_forced: Bool) -> List<Message> {
+pub fn campaign(edit node: Node, edit past: ProofOnly<Past>, appeal: Appeal) -> List<Message> {
   proved require past.is_sound() and node_fits(past, node)
   claim is_fair_step(old past, past, old node, node)
   claim every message in result { message_fits(past, message) }
 
   spec before = past
   spec record = before.records[node.id]
-  requests = node.campaign(is_forced)
+  requests = node.campaign(appeal)
   spec bid = Record {
     ..record,
     term: node.term,

@@ -64,7 +64,7 @@ fn receive_in_two_steps(edit node: Node, edit past: ProofOnly<Past>, message: Me
     :vote => count_vote(edit node, edit past, message)
     :append(previous, entries, _) => store(edit node, edit past, message, previous, entries)
     :stored(_) => count_copy(edit node, edit past, message)
-    :poll(_, _) | :support(_) | :mismatch(_, _) => node.receive(message)
+    :poll(_, _, _) | :support(_) | :ahead(_) | :mismatch(_, _) => node.receive(message)
     :committed(stamp) => apply(edit node, past, message, stamp)
   }
 

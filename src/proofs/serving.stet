@@ -42,7 +42,7 @@ pub fn campaign(edit server: Server, edit past: ProofOnly<Past>, now: Duration) 
     and come_from(result, server.node)
 
   var twin = copy server.node
-  _ = leading.campaign(edit twin, edit past, is_forced: true)
+  _ = leading.campaign(edit twin, edit past, :forced)
   server.campaign(now)
 }
 
@@ -55,7 +55,7 @@ pub fn tick(edit server: Server, edit past: ProofOnly<Past>, now: Duration) -> L
   if server.node.is_leader() { return lead(edit server, past, now) }
   var twin = copy server.node
   packets = server.tick(now)
-  if server.node.term > twin.term { _ = leading.campaign(edit twin, edit past, is_forced: false) }
+  if server.node.term > twin.term { _ = leading.campaign(edit twin, edit past, :polled) }
   packets
 }
 
@@ -88,7 +88,7 @@ pub fn receive(
   var twin = copy server.node
   if not server.turns_away(message, now) {
     _ = receiving.receive(edit twin, edit past, message)
-  } else if twin.is_leader() {
+  } else if server.holds_lead() {
     receiving.notice_term(edit twin, edit past, message.term)
   }
 
