@@ -1,11 +1,7 @@
 # Notes
 
 ## Open questions
-- **May a batched watch go on showing a withdrawn home until its next batch?** The ticket for
-  batches would have it so, with no doubt, but rule 12 forbids that and the ticket doesn't name it.
-  So rule 12 stands, and such a `loses` line comes early (see "Other rules for batches"). That goes
-  for a home that only left the range or the neighborhood too, since the watch would never hear of
-  its withdrawal after that.
+None.
 
 ## Rules that must always hold
 1. **I never see a home that was withdrawn before I searched.** A search reflects every change that
@@ -125,7 +121,9 @@
 - It tells what it has saved straight after its `unwatch`, or when the remaining watches begin to
   end, and is a plain watch from then on. If that's before its first answer, it never saves a line.
 - By rule 12, a saved line that loses a home that the buyer has been shown waits only until the loss
-  may be 1s old. On a healthy network, that's 850ms to 1s after the commit. While the watch is in
+  may be 1s old. On a healthy network, that's 750ms to 1s after the commit. While the watch is in
   doubt it waits on, and comes just before `is sure again`.
+- That goes for a home that only left the range or the neighborhood too, since the watch would never
+  hear of its withdrawal after that.
 - The watch then tells its saved lines up to the last loss that may be that old. Later lines wait,
   and the batches keep their times. A home that's gained and lost between batches hurries nothing.

@@ -224,8 +224,8 @@ nodes restart or stand for election:
 - That a plain watch saves nothing, and that `watch every TIME` tells its batch at each multiple of
   TIME after its first answer, even in doubt.
 - That a batched watch hears, doubts and costs just what a plain one does.
-- That on a healthy network, a loss waits at least 850ms before it's told early. That's tested with
-  no other change just before it, and after one the loss can come sooner (REVIEWS.md).
+- That on a healthy network, a loss that's told early comes 750ms to 1s after its commit, with or
+  without other changes just before it.
 - That a leader doesn't flood a slow follower with copies of its log.
 - That a search first asks enough different followers for a majority, and that a change is sent
   again.

@@ -496,6 +496,30 @@ test "a quiet watch costs at most 40 reports in any second, with its first answe
   }
 }
 
+// Each listing may be pending when the watch asks, which keeps that round from confirming its time.
+test "a batched watch tells a loss 750ms to 1s after its commit, whatever came just before" (
+  seed: Int,
+  node_count: FewNodes,
+) {
+  set_time_limit(120s)
+  loss = each(Errand.withdraw("elm"), :list("elm", riverside(9)))
+  var simulation = play(seed, ["nodes {node_count}", "list elm 5 Riverside", "watch every 60s ..8"])
+  var rng = random.new(seed)
+  for number in 0..rng.below(40) {
+    simulation.run(:request(:list("home-{number}", riverside(6)), false))
+  }
+
+  simulation.run(:wait(Duration.from_ms(rng.below(120))))
+  position = simulation.audit.committed() + 1
+  _ = simulation.start(loss)
+  while simulation.audit.committed() < position { simulation.advance() }
+  committed_at = simulation.now
+  simulation.run(:wait(1s))
+  told = simulation.events.filter(event => event.what is :told(_, _))
+  expect told.last()?.what is some(:told(_, :altered(Alteration { effect: :loses, .. })))
+  expect told.all(event => event.at - committed_at >= 750ms)
+}
+
 test "a node that stood in an outage, and is only heard later, doesn't cost a healthy leader" (
   seed: Int,
   node_count: FewNodes,

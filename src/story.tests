@@ -377,6 +377,15 @@ test "a batched watch doesn't show a withdrawn home for more than a second" (see
   expect story.told_by(2).size == 3 and story.delays_of(2)[1] == 3s
 }
 
+test "an early loss brings the gain just before it along" {
+  story = story_of(
+    each(1..=100),
+    "list elm 5 R; watch every 60s; wait 103ms; list oak 6 R; wait 100ms; withdraw elm; wait 2s",
+  )
+  expect story.time_of("#2 gains oak") == story.time_of("#2 loses elm")
+  expect 740ms <= story.time_of("#2 loses elm") - story.time_of("#4 is done") <= 1s
+}
+
 test "a loss waits for its batch if that's soon enough, or if the home was never shown" (
   seed: Int,
 ) {
