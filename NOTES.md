@@ -1,7 +1,9 @@
 # Notes
 
 ## Open questions
-None.
+- **Should an `elect` still win when most of its first requests are lost?** It used to, by asking
+  again, but so could a node that stood while it was away, against rule 10. No voter can tell the
+  two apart, so rule 10 stands. With `lose 30%; elect n2`, n2 now wins with 87% of seeds, not 92%.
 
 ## Rules that must always hold
 1. **I never see a home that was withdrawn before I searched.** A search reflects every change that
