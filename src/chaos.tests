@@ -1,35 +1,31 @@
 import ./journal { Receipt }
 import ./news { Alteration, Effect }
 import ./scenario
-import ./simulation { Event, Happening, Simulation }
+import ./simulation { Event }
 import ./story { tell }
-
-type SmallCount = Int where 3 <= it <= 6
+import ./system/playing { FewNodes, play, story_of }
 
 test "an invented scenario reads back from its script" (seed: Int, node_count: NodeCount) {
-  invented = invent(seed, node_count, 30)
-  expect scenario.parse(invented.script()) == invented
+  original = invent(seed, node_count, 30)
+  expect scenario.parse(original.script()) == original
 }
 
 test "spacing and comments never change what a scenario means" (seed: Int) {
-  invented = invent(seed, 5, 30)
+  original = invent(seed, 5, 30)
   gap = each(" ", "\t", "  ", "\u{a0}")
   before_ampersand = each("", " ", "\t", "\u{202f}")
   ending = each("", " ", "\r", " # a note &", "\u{3000}#\u{a0}a note")
-  lines = invented.script().lines().map(line => {
+  lines = original.script().lines().map(line => {
     line.replace(" &", "&").replace(" ", gap).replace("&", "{before_ampersand}&") + ending
   })
 
-  expect scenario.parse(lines.join("\n")) == invented
+  expect scenario.parse(lines.join("\n")) == original
 }
 
-// By default, the client is patient enough that every request outlasts the faults.
-fn happenings(seed: Int, node_count: NodeCount, patience: Duration = 1m) -> List<Happening> {
-  var simulation = Simulation(node_count, seed, patience)
-  for step in invent(seed, node_count, 50).steps { simulation.run(step) }
-  simulation.conclude()
-  simulation.take_events().map(event => event.what)
-}
+// With this patience, every request outlasts an invented scenario's faults.
+const ample = 1m
+
+fn invented(seed: Int, node_count: NodeCount) -> Text { invent(seed, node_count, 50).script() }
 
 // What a single server would show, if it made the changes with receipts up to this position.
 fn model(receipts: Map<Int, Errand>, position: Int, query: Query) -> Map<Text, Listing> {
@@ -52,10 +48,10 @@ fn model(receipts: Map<Int, Errand>, position: Int, query: Query) -> Map<Text, L
 // This judges only by what clients were told, so it doesn't rely on the audit.
 test "whatever fails, every request ends, and clients see one server" (
   seed: Int,
-  node_count: SmallCount,
+  node_count: FewNodes,
 ) {
   set_time_limit(120s)
-  story = happenings(seed, node_count)
+  story = story_of(seed, invented(seed, node_count), ample).events.map(event => event.what)
   var errands = Map<Int, Errand>(), receipts = Map<Int, Errand>()
   var newest_receipt = 0, done_before = Map<Int, Int>(), ended_count = 0
   for what in story {
@@ -102,12 +98,13 @@ fn effect_on(home: Str, errand: Errand) -> Listing?? {
 // This too judges only by what the client was told, and here it often gives up.
 test "whatever fails, a search shows nothing that was asked for before a change that's done" (
   seed: Int,
-  node_count: SmallCount,
+  node_count: FewNodes,
   patience_ms: u8,
 ) {
   set_time_limit(120s)
   var errands = Map<Int, Errand>(), done = List<Int>(), done_before = Map<Int, List<Int>>()
-  for what in happenings(seed, node_count, 20ms + Duration.from_ms(patience_ms)) {
+  story = story_of(seed, invented(seed, node_count), 20ms + Duration.from_ms(patience_ms))
+  for what in story.events.map(event => event.what) {
     if what is :started(id, errand) {
       errands[id] = errand
       done_before[id] = done
@@ -131,10 +128,10 @@ test "whatever fails, a search shows nothing that was asked for before a change 
 // An invented scenario ends with every node running, which is more than a client is promised.
 test "whatever failed, every request ends once a bare majority is running and healthy" (
   seed: Int,
-  node_count: SmallCount,
+  node_count: FewNodes,
 ) {
   set_time_limit(120s)
-  var simulation = Simulation(node_count, seed, 1m)
+  var simulation = play(seed, "nodes {node_count}", ample)
   steps = invent(seed, node_count, 50).steps
   repair = steps.find_last_where(step => step == :heal) else panic("a scenario ends by healing")
   for step in steps[..repair] + [:heal, :restart] { simulation.run(step) }
@@ -154,11 +151,10 @@ test "whatever failed, every request ends once a bare majority is running and he
 
 // An invented scenario whose pauses are stretched, so that faults can outlast a second. Given an
 // interval, its first watch has that one and the rest have their own. Otherwise they're all plain.
-fn slow_events(seed: Int, node_count: NodeCount, interval: Interval? = none) -> List<Event> {
-  var simulation = Simulation(node_count, seed, 1m)
-  simulation.run(:request(:watch(Query {}, interval), false))
+fn stretched(seed: Int, node_count: NodeCount, interval: Interval? = none) -> Text {
+  var steps: List<Step> = [:request(:watch(Query {}, interval), false)]
   for step in invent(seed, node_count, 50).steps {
-    simulation.run(match step {
+    steps.push(match step {
       :wait(span) => :wait(min(span * 5, 1500ms))
       :unwatch(id, in_background) => :unwatch(id + 1, in_background)
       :request(:watch(query, _), in_background) if interval is none =>
@@ -168,9 +164,8 @@ fn slow_events(seed: Int, node_count: NodeCount, interval: Interval? = none) -> 
   }
 
   // The last `heal` shows when the remaining watches begin to end.
-  for step in [Step.wait_for_requests, :heal] { simulation.run(step) }
-  simulation.conclude()
-  simulation.take_events()
+  steps.append([:wait_for_requests, :heal])
+  Scenario { node_count, steps }.script()
 }
 
 // When each position's receipt came, which is no earlier than its commit, and what was done there.
@@ -197,10 +192,10 @@ fn Receipts.turns_after(self, position: Int, query: Query) -> List<Int> {
 
 test "whatever fails, a receipt says that the home wasn't on the market just when it wasn't" (
   seed: Int,
-  node_count: SmallCount,
+  node_count: FewNodes,
 ) {
   set_time_limit(120s)
-  events = slow_events(seed, node_count)
+  events = story_of(seed, stretched(seed, node_count), ample).events
   errands = receipts_in(events).errands
   for event in events {
     :changed(_, _, some(Receipt { position, .. })) = event.what else continue
@@ -217,10 +212,10 @@ test "whatever fails, a receipt says that the home wasn't on the market just whe
 // This too judges only by what the client was told.
 test "whatever fails, a watch tells just what one server would, or says that it's in doubt" (
   seed: Int,
-  node_count: SmallCount,
+  node_count: FewNodes,
 ) {
   set_time_limit(120s)
-  events = slow_events(seed, node_count)
+  events = story_of(seed, stretched(seed, node_count), ample).events
   receipts = receipts_in(events)
   for first, opening in events {
     :searched(open, some(answer), _) = opening.what else continue
@@ -282,12 +277,13 @@ fn other_lines(events: [Event]) -> List<Text> {
 
 test "whatever fails, batching changes only when a watch tells its changes" (
   seed: Int,
-  node_count: SmallCount,
+  node_count: FewNodes,
   tenths: u8,
 ) {
   set_time_limit(120s)
-  plain = slow_events(seed, node_count)
-  batched = slow_events(seed, node_count, Duration.from_ms(1 + Int(tenths) * 100))
+  plain = story_of(seed, stretched(seed, node_count), ample).events
+  interval = Duration.from_ms(1 + Int(tenths) * 100)
+  batched = story_of(seed, stretched(seed, node_count, interval), ample).events
   expect other_lines(batched) == other_lines(plain)
   for opening in batched {
     :searched(open, some(_), _) = opening.what else continue
@@ -311,10 +307,10 @@ test "whatever fails, batching changes only when a watch tells its changes" (
 
 test "whatever fails, a batched watch that isn't in doubt shows no home withdrawn a second ago" (
   seed: Int,
-  node_count: SmallCount,
+  node_count: FewNodes,
 ) {
   set_time_limit(120s)
-  events = slow_events(seed, node_count, 5s)
+  events = story_of(seed, stretched(seed, node_count, 5s), ample).events
   receipts = receipts_in(events)
   for first, opening in events {
     :searched(open, some(answer), _) = opening.what else continue

@@ -1,11 +1,7 @@
 import ./journal { Position }
 import ./news { news_in }
 import ./report { report_on }
-import ./samples { journal_of, listed }
-
-fn recipients(packets: [Packet]) -> List<Int> {
-  packets.filter_map(packet => if packet is :request(to, _) { Int(to) } else { none })
-}
+import ./samples { journal_of, listed, recipients }
 
 fn elm_report(id: RequestId, applied: Position) -> Reply {
   :report(id, report_on(journal_of([listed(1, "elm", 400)], applied), Query {}))

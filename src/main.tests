@@ -1,11 +1,16 @@
 // These tests run the real main on a simulated machine.
 import server/scenarios { CommandResult, run_command }
+import ./system/playing { script_of }
 
 const samples = embed "../scenarios/"
 const stories = embed "../test/expected/"
 
 fn with_tool(scene: fn()) {
   scenarios.run(main, autostart: false, files: [("in", "heal\n")], scene)
+}
+
+fn run_steps(steps: Str, command: Str = "run") -> CommandResult {
+  run_command(command, input: script_of(steps))
 }
 
 test "each sample scenario tells its story" with scenarios {
@@ -18,7 +23,7 @@ test "each sample scenario tells its story" with scenarios {
 }
 
 test "requests that can't finish are explained" with scenarios {
-  script = "nodes 3\ncrash n2\ncrash n3\nsearch &\nwithdraw elm\ncrash n2\n"
+  steps = "nodes 3; crash n2; crash n3; search &; withdraw elm; crash n2"
   story = """
          7ms  n1 leads term 1
         16ms  crash n2
@@ -42,23 +47,23 @@ test "requests that can't finish are explained" with scenarios {
 
     """
   with_tool(() => {
-    expect run_command("run --patience 1s", input: script) == CommandResult { stdout: story }
+    expect run_steps(steps, "run --patience 1s") == CommandResult { stdout: story }
   })
 }
 
 test "a superseded change is told, and counted" with scenarios {
-  script = "nodes 3\nslow n1 30ms\nlist elm 500 Riverside &\nheal\nlist elm 400 Riverside\n"
+  steps = "nodes 3; slow n1 30ms; list elm 500 Riverside &; heal; list elm 400 Riverside"
   with_tool(() => {
-    story = run_command("run", input: script).stdout
+    story = run_steps(steps).stdout
     expect story.contains("ms  #1 is superseded after 38ms, by #2\n")
     expect story.contains("\nChanges: 1 done, 1 superseded, 0 unconfirmed\n")
   })
 }
 
 test "a withdrawal that finds no home is counted as done" with scenarios {
-  script = "list elm 5 R\nwithdraw Elm\nsearch\nwithdraw elm\nwithdraw elm\nsearch\n"
+  steps = "list elm 5 R; withdraw Elm; search; withdraw elm; withdraw elm; search"
   with_tool(() => {
-    run = run_command("run", input: script)
+    run = run_steps(steps)
     expect run.stdout.contains(
       "  #2 is done after 17ms, at position 3, but Elm wasn't on the market\n"
     )
@@ -68,9 +73,9 @@ test "a withdrawal that finds no home is counted as done" with scenarios {
 }
 
 test "a search that gives up on a committed change says why" with scenarios {
-  script = "list elm 5 Riverside\nwait 20ms\ndelay notices 9s\nwithdraw elm\nsearch\n"
+  steps = "list elm 5 Riverside; wait 20ms; delay notices 9s; withdraw elm; search"
   with_tool(() => {
-    story = run_command("run --patience 1s", input: script).stdout
+    story = run_steps(steps, "run --patience 1s").stdout
     expect story.contains("#3 has no answer after 1000ms")
     expect story.contains("elm: $5 in Riverside -> off the market (position 3, term 1): committed")
     expect story.contains("so it gave up rather than be stale")
@@ -79,25 +84,10 @@ test "a search that gives up on a committed change says why" with scenarios {
 
 test "an explanation has every change that was awaited, and its homes by price and then name"
     with scenarios {
-  script = """
-    nodes 3
-    list oak 500 Hilltop
-    list elm 500 Riverside
-    list pine 300 Hilltop
-    wait 20ms
-    delay commits 200ms
-    list ash 700 Hilltop &
-    wait 10ms
-    list pine 400 Hilltop &
-    wait 10ms
-    withdraw ash &
-    wait 10ms
-    search
-    delay commits 9s
-    withdraw elm &
-    wait 20ms
-    search in Riverside
-    """
+  steps = "nodes 3; list oak 500 Hilltop; list elm 500 Riverside; list pine 300 Hilltop; "
+    + "wait 20ms; delay commits 200ms; list ash 700 Hilltop &; wait 10ms; "
+    + "list pine 400 Hilltop &; wait 10ms; withdraw ash &; wait 10ms; search; "
+    + "delay commits 9s; withdraw elm &; wait 20ms; search in Riverside"
   explanation = """
        314ms  #7 is answered after 207ms
                  A majority had replied after 10ms:
@@ -113,7 +103,7 @@ test "an explanation has every change that was awaited, and its homes by price a
                    oak: $500 in Hilltop
     """
   with_tool(() => {
-    story = run_command("run --patience 1s", input: script).stdout
+    story = run_steps(steps, "run --patience 1s").stdout
     expect story.contains(explanation)
     expect story.contains("off the market (position 8, term 1): still undecided")
     expect story.contains("Waited for: 3 committed, 0 discarded")
@@ -125,7 +115,7 @@ test "bad input is refused before anything runs" with scenarios {
     expect run_command("run in").exit_code == 0
     expect run_command("run x")
       == CommandResult { exit_code: 2, stderr: "listings: \"x\": no such file or folder\n" }
-    expect run_command("run", input: "heal\nwait 5\n") == CommandResult {
+    expect run_steps("heal; wait 5") == CommandResult {
       exit_code: 2,
       stderr: "listings: line 2: expected a time such as 200ms or 2s\n",
     }
@@ -141,15 +131,15 @@ test "pasted spaces and a byte-order mark don't change the story" with scenarios
   homes = "shows 2 homes:\n               c: $6 in Old Town\n               d: $7 in Old Town\n"
   command = "run --seed {each(1..=100)}"
   with_tool(() => {
-    run = run_command(command, input: plain.replace("; ", "\n"))
+    run = run_steps(plain, command)
     expect run.exit_code == 0 and run.stdout.count(homes) == 2
-    expect run_command(command, input: pasted.replace("; ", "\n")) == run
+    expect run_steps(pasted, command) == run
   })
 }
 
 // Runs the line after a good one, and returns why it was refused.
 fn refusal_of(line: Str) -> Text {
-  run = run_command("run", input: "list apt 5 R\n{line}\n")
+  run = run_steps("list apt 5 R; {line}")
   expect run.exit_code == 2 and run.stdout == "" and run.stderr.starts_with("listings: line 2: ")
   run.stderr
 }
@@ -191,11 +181,11 @@ test "an `every` or a range in a neighborhood is refused, and told where it belo
 }
 
 test "names may have `#`, `.` and `Every`, and comments may have anything" with scenarios {
-  script = "#note; list apt#4 5 Ward#3 # a #note\u{200b} on every 1..2; list b 6 St. Every Park #; "
+  steps = "#note; list apt#4 5 Ward#3 # a #note\u{200b} on every 1..2; list b 6 St. Every Park #; "
     + "search in Ward#3; search in St. Every Park"
   command = "run --seed {each(1..=100)}"
   with_tool(() => {
-    run = run_command(command, input: script.replace("; ", "\n"))
+    run = run_steps(steps, command)
     (first, second) = run.stdout.cut_text("#4 search")
     expect run.exit_code == 0
     expect first.contains("shows 1 home:\n               apt#4: $5 in Ward#3\n")
@@ -204,10 +194,10 @@ test "names may have `#`, `.` and `Every`, and comments may have anything" with 
 }
 
 test "a watch's first answer is a search's, in the story and in the totals" with scenarios {
-  script = "list elm 5 Old\ndelay notices 300ms\nlist oak 7 Old\nsearch ..7 in Old &\nwait\nheal\n"
+  steps = "list elm 5 Old; delay notices 300ms; list oak 7 Old; search ..7 in Old &; wait; heal"
   with_tool(() => {
-    searched = run_command("run", input: script).stdout
-    watched = run_command("run", input: script.replace("search", "watch")).stdout
+    searched = run_steps(steps).stdout
+    watched = run_steps(steps.replace("search", "watch")).stdout
     explanation = searched.cut_text("ms  heal").0.replace("#3 search", "#3 watch")
     expect explanation.contains("It waited") and watched.starts_with(explanation)
     expect watched.contains("\nSearches: 0 didn't wait (0 despite unrelated changes), 1 waited")
@@ -215,7 +205,7 @@ test "a watch's first answer is a search's, in the story and in the totals" with
 }
 
 test "the totals count watches, their changes and their doubts, but not endings" with scenarios {
-  (script, totals) = each(
+  (steps, totals) = each(
     (
       "list elm 500 Riverside; watch ..600 in Riverside; list oak 380 Riverside; "
         + "list oak 350 Riverside; list oak 350 Riverside; list pine 900 Hilltop; "
@@ -236,26 +226,26 @@ test "the totals count watches, their changes and their doubts, but not endings"
     ("watch; watch; lose 100%; watch", "3 opened, 0 changes told, 2 times in doubt"),
   )
   with_tool(() => {
-    run = run_command("run", input: script.replace("; ", "\n"))
+    run = run_steps(steps)
     expect run.exit_code == 0 and run.stdout.contains(" unconfirmed\nWatches: {totals}\n")
   })
 }
 
 test "a bad `watch` or `unwatch` is refused, with its line" with scenarios {
-  (script, line) = each(
-    ("search\nunwatch 1", 2),
-    ("unwatch 1\nwatch", 1),
-    ("watch\nunwatch", 2),
+  (steps, line) = each(
+    ("search; unwatch 1", 2),
+    ("unwatch 1; watch", 1),
+    ("watch; unwatch", 2),
     ("watch 5..4", 1),
     ("watch every", 1),
     ("watch every 0s", 1),
-    ("heal\nwatch every soon", 2),
+    ("heal; watch every soon", 2),
     ("watch ..600 every 2s", 1),
-    ("heal\n\nwatch in Riverside every 10s", 3),
+    ("heal; ; watch in Riverside every 10s", 3),
     ("search every 2s", 1),
   )
   with_tool(() => {
-    refusal = run_command("run", input: script)
+    refusal = run_steps(steps)
     expect refusal.exit_code == 2 and refusal.stdout == ""
     expect refusal.stderr.starts_with("listings: line {line}: ")
   })

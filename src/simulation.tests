@@ -3,19 +3,11 @@ import ./news { News, news_in }
 import ./node { Message }
 import ./report { Report, report_on }
 import ./samples { listed, riverside }
-import ./scenario
 import ./server { Reply }
+import ./system/playing { FewNodes, play }
 
 // What a search showed, or none if it gave up, and what became of each change that it waited for.
 data Found { homes: List<Text>?, fates: List<Fate> = [] }
-
-fn play(seed: Int, lines: [Str], patience: Duration = 2s) -> Simulation {
-  script = scenario.parse(lines.join("\n"))
-  var simulation = Simulation(script.node_count, seed, patience)
-  for step in script.steps { simulation.run(step) }
-  simulation.run(:wait_for_requests)
-  simulation
-}
 
 fn Simulation.found(self) -> List<Found> {
   @events.filter_map(event => {
@@ -26,15 +18,11 @@ fn Simulation.found(self) -> List<Found> {
 }
 
 test "a search waits for a completed withdrawal that no follower has applied" (seed: Int) {
-  simulation = play(seed, [
-    "list elm 400 Riverside",
-    "list oak 900 Hilltop",
-    "wait 20ms",
-    "delay notices 300ms",
-    "withdraw elm",
-    "search in Riverside &",
-    "search in Hilltop &",
-  ])
+  simulation = play(
+    seed,
+    "list elm 400 Riverside; list oak 900 Hilltop; wait 20ms; delay notices 300ms; withdraw elm; "
+      + "search in Riverside &; search in Hilltop &",
+  )
   expect simulation.found() == [Found { homes: ["oak"] }, Found { homes: [], fates: [:committed] }]
   expect simulation.load.leader_reports == 0
 }
@@ -44,7 +32,7 @@ test "however long a search has waited, it's answered within 30ms of a follower'
   seed: Int,
 ) {
   delay = "delay {each("commits", "notices")} {each(60, 450, 1800)}ms"
-  var simulation = play(seed, ["nodes 3", "list elm 400 Riverside", "wait 20ms", delay])
+  var simulation = play(seed, "nodes 3; list elm 400 Riverside; wait 20ms; {delay}")
   simulation.run(:request(:withdraw("elm"), true))
   simulation.run(:wait(15ms))
   id = simulation.start(:search(Query {}))
@@ -59,54 +47,37 @@ test "however long a search has waited, it's answered within 30ms of a follower'
 
 test "a search waits for a cut-off leader's change only until it's discarded" (seed: Int) {
   // With n5 down, the search's majority has to include n2, which has the change.
-  simulation = play(seed, [
-    "isolate n1 n2",
-    "crash n5",
-    "list elm 400 Riverside &",
-    "wait 20ms",
-    "search &",
-    "wait 40ms",
-    "restart",
-    "elect n3",
-  ])
+  simulation = play(
+    seed,
+    "isolate n1 n2; crash n5; list elm 400 Riverside &; wait 20ms; search &; wait 40ms; restart; "
+      + "elect n3",
+  )
   expect simulation.found() is [Found { homes: some(_), fates: [:discarded] }]
 }
 
 test "a deposed leader's followers can't bring back a withdrawn home" (seed: Int) {
-  simulation = play(seed, [
-    "list elm 400 Riverside",
-    "wait 20ms",
-    "isolate n1 n2",
-    "elect n3",
-    "withdraw elm",
-    "slow n3 50ms",
-    "slow n4 50ms",
-    "slow n5 50ms",
-    "search",
-  ])
+  simulation = play(
+    seed,
+    "list elm 400 Riverside; wait 20ms; isolate n1 n2; elect n3; withdraw elm; slow n3 50ms; "
+      + "slow n4 50ms; slow n5 50ms; search",
+  )
   expect simulation.found().map(found => found.homes) == [[]]
 }
 
 test "searches go on with no leader, and fall back on the leader with too few followers" (
   seed: Int,
 ) {
-  start = ["nodes 3", "list elm 400 Riverside", "wait 20ms"]
-  leaderless = play(seed, start + ["crash leader", "search"])
+  start = "nodes 3; list elm 400 Riverside; wait 20ms"
+  leaderless = play(seed, "{start}; crash leader; search")
   expect leaderless.found() == [Found { homes: ["elm"] }] and leaderless.now < 100ms
 
-  fallback = play(seed, start + ["crash follower", "search"])
+  fallback = play(seed, "{start}; crash follower; search")
   expect fallback.found() == [Found { homes: ["elm"] }] and fallback.load.leader_reports == 1
 }
 
 test "once a new leader has confirmed a change, searches go round it at once" (seed: Int) {
-  var simulation = play(seed, [
-    "nodes 3",
-    "wait 20ms",
-    "elect n2",
-    "wait 20ms",
-    "list elm 400 Riverside",
-    "wait 20ms",
-  ])
+  var simulation =
+    play(seed, "nodes 3; wait 20ms; elect n2; wait 20ms; list elm 400 Riverside; wait 20ms")
 
   // Asking the leader first would take a second round, 20ms later.
   simulation.run(:request(:search(Query {}), true))
@@ -117,14 +88,13 @@ test "once a new leader has confirmed a change, searches go round it at once" (s
 test "a search gives up rather than answer from a minority, or past an unsettled change" (
   seed: Int,
 ) {
-  expect play(seed, ["nodes 3", "crash n1", "crash n2", "search"]).found()
-    == [Found { homes: none }]
-  expect play(seed, ["delay commits 9s", "list elm 400 Riverside &", "wait 20ms", "search"]).found()
+  expect play(seed, "nodes 3; crash n1; crash n2; search").found() == [Found { homes: none }]
+  expect play(seed, "delay commits 9s; list elm 400 Riverside &; wait 20ms; search").found()
     == [Found { homes: none, fates: [:undecided] }]
 }
 
 test "a withdrawal whose `&` has no space before it takes the home off the market" {
-  simulation = play(1, ["list elm 400 Riverside", "withdraw elm&", "wait", "search"])
+  simulation = play(1, "list elm 400 Riverside; withdraw elm&; wait; search")
   expect simulation.found().map(found => found.homes) == [[]]
 }
 
@@ -159,7 +129,7 @@ fn Simulation.supersessions(self) -> List<(RequestId, RequestId)> {
 }
 
 test "a listing can't undo the withdrawal that was asked for after it" {
-  simulation = play(each(1..=100), ["list elm 5 Riverside &", "withdraw elm", "wait", "search"])
+  simulation = play(each(1..=100), "list elm 5 Riverside &; withdraw elm; wait; search")
   expect simulation.prices() == [[]]
   if simulation.supersessions() == [(1, 2)] {
     expect simulation.receipt(1) is none and simulation.receipt(2) is some((_, 2))
@@ -171,31 +141,23 @@ test "a listing can't undo the withdrawal that was asked for after it" {
 test "nor can a listing that the client gave up on" {
   simulation = play(
     each(1..=100),
-    [
-      "nodes 3",
-      "slow n1 100ms",
-      "list elm 5 Riverside",
-      "heal",
-      "withdraw elm",
-      "wait 500ms",
-      "search",
-    ],
-    40ms,
+    "nodes 3; slow n1 100ms; list elm 5 Riverside; heal; withdraw elm; wait 500ms; search",
+    patience: 40ms,
   )
   expect simulation.is_unconfirmed(1) and simulation.receipt(2) is not none
   expect simulation.prices() == [[]]
 }
 
-const slow_listing: List<Str> = ["nodes 3", "slow n1 30ms", "list elm 500 Riverside &", "heal"]
+const slow_listing = "nodes 3; slow n1 30ms; list elm 500 Riverside &; heal"
 
 test "an old price can't replace a new one, which isn't held back for it" {
-  simulation = play(each(1..=100), slow_listing + ["list elm 400 Riverside", "wait", "search"])
+  simulation = play(each(1..=100), "{slow_listing}; list elm 400 Riverside; wait; search")
   expect simulation.is_done_within(2, 25ms) and simulation.prices() == [[("elm", 400)]]
   expect simulation.supersessions() == [(1, 2)]
 }
 
 test "changes to different homes may commit in either order" {
-  simulation = play(each(1..=100), slow_listing + ["list oak 400 Riverside", "wait", "search"])
+  simulation = play(each(1..=100), "{slow_listing}; list oak 400 Riverside; wait; search")
   expect simulation.receipt(1) is some((_, 3)) and simulation.receipt(2) is some((_, 2))
   expect simulation.prices() == [[("elm", 500), ("oak", 400)]]
 }
@@ -203,38 +165,20 @@ test "changes to different homes may commit in either order" {
 test "a home stays withdrawn when its leader restarts, until it's listed again" {
   simulation = play(
     each(1..=100),
-    [
-      "nodes 3",
-      "slow n1 2s",
-      "list elm 5 Riverside",
-      "heal",
-      "withdraw elm",
-      "crash n1",
-      "restart",
-      "elect n1",
-      "wait 3s",
-      "search",
-      "list elm 7 Riverside",
-      "search",
-    ],
-    40ms,
+    "nodes 3; slow n1 2s; list elm 5 Riverside; heal; withdraw elm; crash n1; restart; elect n1; "
+      + "wait 3s; search; list elm 7 Riverside; search",
+    patience: 40ms,
   )
   expect simulation.elections() == [(0, 1), (0, 2)]
   expect simulation.prices() == [[], [("elm", 7)]]
 }
 
 test "a change that took effect is done, though a later one's receipt came first" {
-  simulation = play(each(1..=100), [
-    "nodes 3",
-    "delay commits 30ms",
-    "list elm 5 Riverside &",
-    "wait 20ms",
-    "lose 100%",
-    "wait 35ms",
-    "heal",
-    "withdraw elm",
-    "wait",
-  ])
+  simulation = play(
+    each(1..=100),
+    "nodes 3; delay commits 30ms; list elm 5 Riverside &; wait 20ms; lose 100%; wait 35ms; heal; "
+      + "withdraw elm; wait",
+  )
   expect simulation.events.map(event => event.what).last_items(2) is [
     :changed(2, _, some(Receipt { position: 3, .. })),
     :changed(1, _, some(Receipt { position: 2, .. })),
@@ -244,7 +188,7 @@ test "a change that took effect is done, though a later one's receipt came first
 
 test "a change isn't superseded by one that's discarded" (seed: Int) {
   // Only n1 has the withdrawal, and it's cut off. The next leader takes the listing.
-  var simulation = play(seed, ["nodes 3", "wait 20ms", "isolate n1", "slow n1 30ms"])
+  var simulation = play(seed, "nodes 3; wait 20ms; isolate n1; slow n1 30ms")
   id = simulation.start(:list("elm", riverside(5)))
   _ = simulation.servers[0].serve(:submit(Change { id: id + 1, home: "elm", listing: none }))
   simulation.run(:wait_for_requests)
@@ -252,7 +196,7 @@ test "a change isn't superseded by one that's discarded" (seed: Int) {
 }
 
 test "a change is superseded even while its home's newest change is always pending" (seed: Int) {
-  var simulation = play(seed, ["nodes 3", "slow n1 30ms"])
+  var simulation = play(seed, "nodes 3; slow n1 30ms")
   id = simulation.start(:withdraw("elm"))
   for step in [Step.heal, :inject(:delay_commits(20ms))] { simulation.run(step) }
   for price in 0..10 {
@@ -264,18 +208,18 @@ test "a change is superseded even while its home's newest change is always pendi
 }
 
 test "a step whose node isn't there is skipped, and says so" {
-  simulation = play(1, ["crash leader", "crash leader", "elect n1"])
+  simulation = play(1, "crash leader; crash leader; elect n1")
   expect simulation.events.map(event => event.what).last_items(3)
     is [:took(:crash(:node(0))), :skipped(:crash(:leader)), :skipped(:elect(:node(0)))]
 }
 
 test "an isolation is skipped whole if one of its nodes isn't there" {
-  simulation = play(1, ["crash leader", "isolate n2 leader"])
+  simulation = play(1, "crash leader; isolate n2 leader")
   expect simulation.events.last()?.what is some(:skipped(:isolate(_)))
 }
 
 test "`leader` is the one with the latest term, and `follower` the first that's running" {
-  simulation = play(1, ["wait 20ms", "isolate n1", "elect n3", "wait 20ms", "crash n2"])
+  simulation = play(1, "wait 20ms; isolate n1; elect n3; wait 20ms; crash n2")
   expect simulation.servers[0].node.is_leader()
   expect simulation.find(:leader) == 2 and simulation.find(:follower) == 3
 }
@@ -285,16 +229,14 @@ fn Simulation.elections(self) -> List<(NodeId, Term)> {
 }
 
 test "the story has a leader whose votes arrive after a later term has begun" {
-  simulation = play(1, [
-    "nodes 3", "wait 20ms", "slow n2 40ms", "elect n2", "wait 60ms", "elect n3", "wait 30ms",
-  ])
+  simulation = play(1, "nodes 3; wait 20ms; slow n2 40ms; elect n2; wait 60ms; elect n3; wait 30ms")
   expect simulation.servers[1].node.is_leader()
   expect simulation.elections() == [(0, 1), (2, 3), (1, 2)]
 }
 
 // A term's first entry is in its leader's log before any other's.
 test "the story names the leader of every term that reaches a log, once" (seed: Int) {
-  var simulation = Simulation(5, seed, 2s), rng = random.new(seed)
+  var simulation = play(seed, "nodes 5"), rng = random.new(seed)
   var leaders = Map<Term, NodeId>.of_pairs([(1, 0)])
   for _ in 0..2000 {
     if rng.chance(0.05) {
@@ -315,54 +257,38 @@ test "the story names the leader of every term that reaches a log, once" (seed: 
 }
 
 test "a very slow follower doesn't unseat the leader" {
-  simulation = play(each(1..=100), ["slow n5 400ms", "wait 20s", "list elm 5 Riverside"])
+  simulation = play(each(1..=100), "slow n5 400ms; wait 20s; list elm 5 Riverside")
   expect simulation.elections() == [(0, 1)] and simulation.is_done_within(1, 25ms)
 }
 
 test "a follower that was cut off doesn't unseat the leader, and counts toward its majority" {
-  simulation = play(each(1..=100), [
-    "isolate n5",
-    "list elm 5 Riverside",
-    "wait 2s",
-    "heal",
-    "wait 1s",
-    "crash n3",
-    "crash n4",
-    "withdraw elm",
-  ])
+  simulation = play(
+    each(1..=100),
+    "isolate n5; list elm 5 Riverside; wait 2s; heal; wait 1s; crash n3; crash n4; withdraw elm",
+  )
   expect simulation.elections() == [(0, 1)] and simulation.is_done_within(2, 25ms)
 }
 
 test "a node that was told to stand while it was cut off still counts toward a majority" {
-  simulation = play(each(1..=100), [
-    "nodes 3",
-    "wait 20ms",
-    "elect n2",
-    "wait 100ms",
-    "isolate n3",
-    "elect n3",
-    "wait 1s",
-    "heal",
-    "wait 2s",
-    "crash n1",
-    "list elm 5 Riverside",
-  ])
+  simulation = play(
+    each(1..=100),
+    "nodes 3; wait 20ms; elect n2; wait 100ms; isolate n3; elect n3; wait 1s; heal; wait 2s; "
+      + "crash n1; list elm 5 Riverside",
+  )
   expect simulation.elections()[..2] == [(0, 1), (1, 2)] and simulation.receipt(1) is not none
 }
 
 // test/leader.sh has the seeds up to 1,000.
 test "two followers that come back in different terms don't unseat the leader" {
   set_time_limit(120s)
-  away: List<Str> = [
-    "isolate n4", "isolate n5", "elect n4", "elect n5", "elect n5", "wait 1s", "heal",
-  ]
-  trouble: List<Str> = each(
-    ["wait 100ms", "crash n2", "crash n3"],
-    ["wait 50ms", "crash n2", "crash n3"],
-    ["wait 50ms", "crash n2"],
-    ["wait 50ms", "slow n2 200ms", "slow n3 200ms"],
+  away = "isolate n4; isolate n5; elect n4; elect n5; elect n5; wait 1s; heal"
+  trouble = each(
+    "wait 100ms; crash n2; crash n3",
+    "wait 50ms; crash n2; crash n3",
+    "wait 50ms; crash n2",
+    "wait 50ms; slow n2 200ms; slow n3 200ms",
   )
-  simulation = play(each(each(1..=20), 188), away + trouble + ["wait 2s"])
+  simulation = play(each(each(1..=20), 188), "{away}; {trouble}; wait 2s")
   expect simulation.elections().all(((id, _)) => id == 0) and simulation.find(:leader) == 0
 }
 
@@ -388,13 +314,11 @@ fn Simulation.has_caught_up(self) -> Bool {
   @servers.all(server => server.node.journal.applied == @audit.committed())
 }
 
-type FewNodes = Int where 3 <= it <= 7
-
 test "a leader with a healthy majority stays, whatever befalls the rest" (
   seed: Int,
   node_count: FewNodes,
 ) {
-  var simulation = Simulation(node_count, seed, 2s), rng = random.new(seed)
+  var simulation = play(seed, "nodes {node_count}"), rng = random.new(seed)
   var followers = List.filled_by(node_count - 1, at => NodeId(at + 1))
   for _ in 0..10 {
     rng.shuffle(edit followers)
@@ -425,7 +349,7 @@ test "a leader with a healthy majority stays, however often the rest stood while
   node_count: FewNodes,
 ) {
   set_time_limit(120s)
-  var simulation = Simulation(node_count, seed, 2s), rng = random.new(seed)
+  var simulation = play(seed, "nodes {node_count}"), rng = random.new(seed)
   var followers = List.filled_by(node_count - 1, at => NodeId(at + 1))
   minority = (node_count - 1) / 2
   for _ in 0..6 {
@@ -448,7 +372,7 @@ test "a leader with a healthy majority stays, however often the rest stood while
 
 test "nor is it lost while the nodes that stand keep changing" (seed: Int, node_count: FewNodes) {
   set_time_limit(120s)
-  var simulation = Simulation(node_count, seed, 2s), rng = random.new(seed)
+  var simulation = play(seed, "nodes {node_count}"), rng = random.new(seed)
   var followers = List.filled_by(node_count - 1, at => NodeId(at + 1))
   for _ in 0..30 {
     rng.shuffle(edit followers)
@@ -472,7 +396,7 @@ test "a watch stays sure while a majority is healthy, whatever befalls the rest"
   seed: Int,
   node_count: FewNodes,
 ) {
-  var simulation = Simulation(node_count, seed, 2s), rng = random.new(seed)
+  var simulation = play(seed, "nodes {node_count}"), rng = random.new(seed)
   simulation.run(:request(:watch(Query { neighborhood: "Hilltop" }, none), false))
   var nodes = List.filled_by(node_count, at => NodeId(at))
   for price in 0..6 {
@@ -487,7 +411,7 @@ test "a watch stays sure while a majority is healthy, whatever befalls the rest"
 }
 
 test "a quiet watch costs at most 40 reports in any second, with its first answer" (seed: Int) {
-  var simulation = play(seed, ["watch &"])
+  var simulation = play(seed, "watch &")
   var counts: List<Int> = [0]
   for _ in 0..2500 {
     simulation.advance()
@@ -503,7 +427,7 @@ test "a batched watch tells a loss 750ms to 1s after its commit, whatever came j
 ) {
   set_time_limit(120s)
   loss = each(Errand.withdraw("elm"), :list("elm", riverside(9)))
-  var simulation = play(seed, ["nodes {node_count}", "list elm 5 Riverside", "watch every 60s ..8"])
+  var simulation = play(seed, "nodes {node_count}; list elm 5 Riverside; watch every 60s ..8")
   var rng = random.new(seed)
   for number in 0..rng.below(40) {
     simulation.run(:request(:list("home-{number}", riverside(6)), false))
@@ -524,7 +448,7 @@ test "a node that stood in an outage, and is only heard later, doesn't cost a he
   seed: Int,
   node_count: FewNodes,
 ) {
-  var simulation = Simulation(node_count, seed, 2s), rng = random.new(seed)
+  var simulation = play(seed, "nodes {node_count}"), rng = random.new(seed)
   simulation.run(:isolate([:leader]))
   while simulation.servers.all(server => server.node.term == 1) { simulation.advance() }
 
@@ -550,11 +474,11 @@ test "a node that stood in an outage, and is only heard later, doesn't cost a he
 
 // The rest split the vote, and need a second timeout.
 test "a lost leader is nearly always replaced within the longest election timeout" {
-  start: List<Str> = [each("nodes 3", "nodes 5", "slow n5 400ms", "isolate n5")]
+  start = each("nodes 3", "nodes 5", "slow n5 400ms", "isolate n5")
   loss = each("crash n1", "isolate n1")
   var prompt_count = 0
   for seed in 1..=100 {
-    if play(seed, start + ["wait 1s", loss, "wait 310ms"]).elections().size == 2 {
+    if play(seed, "{start}; wait 1s; {loss}; wait 310ms").elections().size == 2 {
       prompt_count += 1
     }
   }
@@ -564,11 +488,11 @@ test "a lost leader is nearly always replaced within the longest election timeou
 
 test "so is one that's lost as followers come back in later terms" {
   set_time_limit(120s)
-  away: List<Str> = ["isolate n4", "isolate n5", "elect n4", "elect n5", "elect n5", "wait 300ms"]
+  away = "isolate n4; isolate n5; elect n4; elect n5; elect n5; wait 300ms"
   loss = each("crash n1", "isolate n1")
   var prompt_count = 0
   for seed in 1..=100 {
-    var simulation = play(seed, away + ["heal", "wait {seed / 2}ms", loss])
+    var simulation = play(seed, "{away}; heal; wait {seed / 2}ms; {loss}")
     _ = simulation.take_events()
     simulation.run(:wait(310ms))
     if simulation.elections().any(((id, _)) => id != 0) { prompt_count += 1 }
@@ -578,29 +502,22 @@ test "so is one that's lost as followers come back in later terms" {
 }
 
 test "a leader that crashes comes back as a follower, with its log" {
-  simulation = play(1, ["list elm 400 Riverside", "crash leader", "restart"])
+  simulation = play(1, "list elm 400 Riverside; crash leader; restart")
   expect simulation.find(:leader) is none and simulation.servers[0].node.journal.applied == 2
 }
 
 test "a change beyond the end of a later leader's log counts as discarded" (seed: Int) {
-  simulation = play(seed, [
-    "wait 20ms",
-    "isolate n1 n2",
-    "crash n5",
-    "list elm 400 Riverside &",
-    "list oak 900 Hilltop &",
-    "wait 20ms",
-    "search &",
-    "wait 40ms",
-    "restart",
-    "elect n3",
-  ])
+  simulation = play(
+    seed,
+    "wait 20ms; isolate n1 n2; crash n5; list elm 400 Riverside &; list oak 900 Hilltop &; "
+      + "wait 20ms; search &; wait 40ms; restart; elect n3",
+  )
   expect simulation.found() is [Found { homes: some(_), fates: [:discarded, :discarded] }]
 }
 
 // Real nodes never break a rule, so the tests below forge packets to see that the audit is asked.
 
-fn with_elm_listed() -> Simulation { play(1, ["nodes 3", "list elm 400 Riverside", "wait 20ms"]) }
+fn with_elm_listed() -> Simulation { play(1, "nodes 3; list elm 400 Riverside; wait 20ms") }
 
 // Starts a search that only forged copies of this report will answer.
 fn Simulation.search_with_forgery(edit self, report: Report) {

@@ -1,36 +1,6 @@
 // What watches and withdrawals tell, from a scenario's text to the story's.
-import ./scenario
-import ./simulation { Load, Simulation }
-
-// The first line of each event and when it happened, and the whole text.
-data Story { lines: List<(Duration, Text)>, text: Text, load: Load }
-
-// The script's steps are separated by semicolons.
-fn story_of(seed: Int, script: Str, patience: Duration = 5s) -> Story {
-  parsed = scenario.parse(script.replace("; ", "\n"))
-  var simulation = Simulation(parsed.node_count, seed, patience)
-  for step in parsed.steps { simulation.run(step) }
-  simulation.conclude()
-  events = simulation.take_events()
-  lines = events.map(event => (event.at, lines_of(event)[0]))
-  Story { lines, text: events.map(event => tell(event)).join(""), load: simulation.load }
-}
-
-// What the watch told after its first answer.
-fn Story.told_by(self, id: Int) -> List<Text> {
-  @lines.filter_map(((_, line)) => Text(try line.strip_prefix("#{id} ")))[2..]
-}
-
-fn Story.place_of(self, start: Str) -> Int {
-  @lines.find_where(((_, line)) => line.starts_with(start)) else panic("no line begins so")
-}
-
-fn Story.time_of(self, start: Str) -> Duration { @lines[@place_of(start)].0 }
-
-// What follows "is done after so long, ".
-fn Story.receipt_of(self, id: Int) -> Text {
-  @lines[@place_of("#{id} is done")].1.cut_text("ms, ").1 else panic("it says how long it took")
-}
+import ./simulation { Load }
+import ./system/playing { Story, story_of }
 
 test "a withdrawal says so if its home wasn't on the market" {
   story = story_of(
@@ -97,13 +67,17 @@ test "a change is told within 150ms, wherever it falls between two rounds" (seed
 }
 
 test "a watch outlasts the patience, and holds up no step" (seed: Int) {
-  story = story_of(seed, "watch &; wait; wait 1s; list elm 5 Riverside; wait 1s", 50ms)
+  story = story_of(seed, "watch &; wait; wait 1s; list elm 5 Riverside; wait 1s", patience: 50ms)
   expect story.time_of("#2 list") == story.time_of("#1 is answered") + 1s
   expect story.told_by(1)[0].starts_with("gains elm")
 }
 
 test "a watch with no first answer is over" (seed: Int) {
-  story = story_of(seed, "lose 100%; watch; heal; wait 1s; list elm 5 Riverside; wait 2s", 100ms)
+  story = story_of(
+    seed,
+    "lose 100%; watch; heal; wait 1s; list elm 5 Riverside; wait 2s",
+    patience: 100ms,
+  )
   expect story.time_of("#1 has no answer") == story.time_of("#1 watch") + 100ms
   expect story.told_by(1) == [] and story.load == Load {}
 }
@@ -118,7 +92,7 @@ test "a watch leaves the leader alone while enough followers answer" (seed: Int)
     "watch; delay notices 9s; list elm 5 Riverside",
     "nodes 3; watch; elect n2",
   )
-  expect story_of(seed, "{trouble}; wait 3s").load.leader_reports == 0
+  expect story_of(seed, "{trouble}; wait 3s", patience: 5s).load.leader_reports == 0
 }
 
 test "a watch falls back on the leader when too few followers answer" (seed: Int) {
@@ -173,7 +147,8 @@ test "a sure watch stays sure while a majority is healthy and nothing relevant i
     "delay commits 9s; list elm 5 Riverside &",
     "delay notices 9s; list elm 5 Riverside",
   )
-  expect story_of(seed, "watch in Hilltop; {trouble}; wait 4s").told_by(1) == ["ends with no homes"]
+  expect story_of(seed, "watch in Hilltop; {trouble}; wait 4s", patience: 5s).told_by(1)
+    == ["ends with no homes"]
 }
 
 test "a steady stream of changes that each settle in time leaves a watch sure" (seed: Int) {
@@ -183,7 +158,7 @@ test "a steady stream of changes that each settle in time leaves a watch sure" (
 }
 
 test "a first answer that took over a second is in doubt from the start" (seed: Int) {
-  story = story_of(seed, "delay notices 2s; list elm 5 Riverside; watch; wait 1s")
+  story = story_of(seed, "delay notices 2s; list elm 5 Riverside; watch; wait 1s", patience: 5s)
   expect story.told_by(2) == ["is in doubt", "is sure again", "ends with 1 home"]
   expect story.time_of("#2 is in doubt") == story.time_of("#2 is answered")
   expect story.time_of("#2 is sure again") - story.time_of("#2 is answered") <= 10ms
@@ -202,14 +177,9 @@ test "`unwatch` first tells what was committed before it, and nothing follows" {
 
 test "a watch never tells a change that's discarded" {
   script = "watch; isolate n1 n2; list elm 5 Riverside; wait 2s; heal; wait 1s"
-  story = story_of(each(1..=100), script, 100ms)
+  story = story_of(each(1..=100), script, patience: 100ms)
   expect story.place_of("#2 is unconfirmed") < story.place_of("heal")
   expect story.told_by(1) == ["ends with no homes"]
-}
-
-// Where the change was done.
-fn Story.position_of(self, id: Int) -> Text {
-  @lines[@place_of("#{id} is done")].1.cut_last(' ').1 else ""
 }
 
 test "a watch tells each change once, across leaders and followers" {
@@ -226,7 +196,7 @@ test "a watch tells each change once, across leaders and followers" {
 }
 
 test "a watch that can't be sure ends in doubt, when the patience runs out" {
-  story = story_of(each(1..=100), outage)
+  story = story_of(each(1..=100), outage, patience: 5s)
   expect story.told_by(1) == ["is in doubt", "ends in doubt"]
   expect story.time_of("#1 ends") - story.time_of("crash n5") == 15s
 }
@@ -253,7 +223,8 @@ test "`unwatch &` holds up no step, and `wait` waits for it" (seed: Int) {
 }
 
 test "an `unwatch` ends with a first answer that never comes" (seed: Int) {
-  story = story_of(seed, "lose 100%; watch &; wait 1s; unwatch 1; unwatch 1; heal; wait 9s")
+  story =
+    story_of(seed, "lose 100%; watch &; wait 1s; unwatch 1; unwatch 1; heal; wait 9s", patience: 5s)
   expect story.time_of("#1 has no answer") == story.time_of("unwatch 1: skipped")
   expect story.told_by(1) == []
 }
@@ -262,7 +233,7 @@ test "an ending's patience counts from its step, though the first answer was sti
   seed: Int,
 ) {
   script = "slow n2 5ms; slow n3 5ms; watch &; wait 1ms; unwatch 1 &; wait 10ms; lose 100%"
-  story = story_of(seed, script, 500ms)
+  story = story_of(seed, script, patience: 500ms)
   expect story.time_of("#1 ends in doubt") - story.time_of("unwatch 1") == 500ms
 }
 
@@ -278,7 +249,7 @@ test "the remaining watches end together, after the open requests" (seed: Int) {
   expect story.told_by(2).last() == "ends with 2 homes" and story.told_by(3) == ["ends with 1 home"]
   expect 0s < story.time_of("#3 ends") - story.time_of("#4 is done") <= 11ms
 
-  cut_off = story_of(seed, "watch; watch; lose 100%")
+  cut_off = story_of(seed, "watch; watch; lose 100%", patience: 5s)
   expect cut_off.time_of("#1 ends in doubt") == cut_off.time_of("#2 ends in doubt")
 }
 
@@ -359,7 +330,7 @@ test "doubt isn't saved up, and brings no batch forward" {
 }
 
 test "a watch that ends in doubt has told what it had saved" {
-  story = story_of(each(1..=100), "watch every 60s; {saved_outage}; unwatch 1")
+  story = story_of(each(1..=100), "watch every 60s; {saved_outage}; unwatch 1", patience: 5s)
   expect story.told_by(1) == [gains_elm, "is in doubt", "ends in doubt"]
   expect story.place_of("#1 gains") == story.place_of("unwatch 1") + 1
   expect story.time_of("#1 gains") == story.time_of("unwatch 1")
@@ -406,7 +377,7 @@ test "a batched watch that's in doubt tells a withdrawal before it's sure again"
 }
 
 test "a batch comes on time while its watch is in doubt" (seed: Int) {
-  story = story_of(seed, "watch every 2s; {saved_outage}; wait 3s")
+  story = story_of(seed, "watch every 2s; {saved_outage}; wait 3s", patience: 5s)
   expect story.told_by(1) == ["is in doubt", gains_elm, "ends in doubt"]
   expect story.delays_of(1) == [2s]
 }

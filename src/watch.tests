@@ -1,7 +1,7 @@
 import ./journal { Entry, Position }
 import ./news { news_in }
 import ./report { report_on }
-import ./samples { journal_of, listed, riverside, withdrawn }
+import ./samples { journal_of, listed, recipients, riverside, withdrawn }
 
 const cheap = Query { highest: 500 }
 
@@ -16,10 +16,6 @@ const log: List<Entry> = [
 // It started at 0ms, in a cluster of five, and its first answer is at position 1.
 fn new_watch() -> Watch {
   Watch(1, cheap, report_on(journal_of(log, 1), cheap).snapshot, 5, 0ms)
-}
-
-fn recipients(packets: [Packet]) -> List<Int> {
-  packets.filter_map(packet => if packet is :request(to, _) { Int(to) } else { none })
 }
 
 // These nodes have applied the whole log.

@@ -1,0 +1,62 @@
+// How a test plays a scenario, and reads what happened. The tests in this folder are of the whole
+// system: the servers and the client, on the simulated network and under the audit.
+import /src/scenario
+import /src/simulation { Event, Load, Simulation }
+import /src/story { tell }
+
+pub type FewNodes = Int where 3 <= it <= 7
+
+// It's shorter than the command's, so that a request that's slow to end fails its test.
+const usual_patience = 2s
+
+// Tests part their steps by semicolons, and a script has one on each line.
+pub fn script_of(steps: Str) -> Text { steps.replace("; ", "\n") }
+
+// Takes the steps, and waits for the open requests. Watches stay open, so a test can carry on.
+pub fn play(seed: Int, steps: Str, patience: Duration = usual_patience) -> Simulation {
+  parsed = scenario.parse(script_of(steps))
+  var simulation = Simulation(parsed.node_count, seed, patience)
+  for step in parsed.steps { simulation.run(step) }
+  simulation.run(:wait_for_requests)
+  simulation
+}
+
+pub data Story {
+  events: List<Event>,
+  lines: List<(Duration, Text)>,  // each event's time, and its first line
+  text: Text,
+  load: Load,
+}
+
+// Plays the steps to the very end, as the command does.
+pub fn story_of(seed: Int, steps: Str, patience: Duration = usual_patience) -> Story {
+  var simulation = play(seed, steps, patience)
+  simulation.conclude()
+  events = simulation.take_events()
+  lines = events.map(event => (event.at, first_line_of(event)))
+  Story { events, lines, text: events.map(event => tell(event)).join(""), load: simulation.load }
+}
+
+fn first_line_of(event: Event) -> Text {
+  tell(event).lines()[0].cut_text("ms  ").1 else panic("a line begins with its time")
+}
+
+// What the watch told after its first answer.
+pub fn Story.told_by(self, id: Int) -> List<Text> {
+  @lines.filter_map(((_, line)) => Text(try line.strip_prefix("#{id} ")))[2..]
+}
+
+pub fn Story.place_of(self, start: Str) -> Int {
+  @lines.find_where(((_, line)) => line.starts_with(start)) else panic("no line begins so")
+}
+
+pub fn Story.time_of(self, start: Str) -> Duration { @lines[@place_of(start)].0 }
+
+// What follows "is done after so long, ".
+pub fn Story.receipt_of(self, id: Int) -> Text {
+  @lines[@place_of("#{id} is done")].1.cut_text("ms, ").1 else panic("it says how long it took")
+}
+
+pub fn Story.position_of(self, id: Int) -> Int {
+  @receipt_of(id).trim_prefix("at position ").cut(',').0.to_int() else panic("it has a position")
+}
