@@ -1,211 +1,21 @@
 import ./listing { Query }
 import ./news { News, news_in }
-import ./node { Message }
+import ./node { Message, Node }
 import ./report { Report, report_on }
 import ./samples { listed, riverside }
 import ./server { Reply }
-import ./system/playing { FewNodes, play }
-
-// What a search showed, or none if it gave up, and what became of each change that it waited for.
-data Found { homes: List<Text>?, fates: List<Fate> = [] }
-
-fn Simulation.found(self) -> List<Found> {
-  @events.filter_map(event => {
-    :searched(_, answer, waits) = event.what else return none
-    homes = answer.map(given => given.snapshot.homes.keys().sorted())
-    Found { homes, fates: waits.map(wait => wait.fate) }
-  })
+import ./system/playing {
+  FewNodes, Found, elections_in, found_in, is_done_within, play, receipt_in, supersessions_in,
 }
 
-test "a search waits for a completed withdrawal that no follower has applied" (seed: Int) {
-  simulation = play(
-    seed,
-    "list elm 400 Riverside; list oak 900 Hilltop; wait 20ms; delay notices 300ms; withdraw elm; "
-      + "search in Riverside &; search in Hilltop &",
-  )
-  expect simulation.found() == [Found { homes: ["oak"] }, Found { homes: [], fates: [:committed] }]
-  expect simulation.load.leader_reports == 0
-}
+// These let the tests in system/ look inside a simulation.
 
-// That's the 20ms until the search next asks, and 5ms each way.
-test "however long a search has waited, it's answered within 30ms of a follower's commit" (
-  seed: Int,
-) {
-  delay = "delay {each("commits", "notices")} {each(60, 450, 1800)}ms"
-  var simulation = play(seed, "nodes 3; list elm 400 Riverside; wait 20ms; {delay}")
-  simulation.run(:request(:withdraw("elm"), true))
-  simulation.run(:wait(15ms))
-  id = simulation.start(:search(Query {}))
-  while simulation.servers[1..].all(follower => follower.node.journal.applied < 3) {
-    expect simulation.client.is_open(id)
-    simulation.advance()
-  }
+pub fn events_in(simulation: Simulation) -> [Event] { simulation.events }
 
-  simulation.run(:wait(30ms))
-  expect simulation.found() == [Found { homes: [], fates: [:committed] }]
-}
+pub fn node_in(simulation: Simulation, id: NodeId) -> read Node { simulation.servers[id].node }
 
-test "a search waits for a cut-off leader's change only until it's discarded" (seed: Int) {
-  // With n5 down, the search's majority has to include n2, which has the change.
-  simulation = play(
-    seed,
-    "isolate n1 n2; crash n5; list elm 400 Riverside &; wait 20ms; search &; wait 40ms; restart; "
-      + "elect n3",
-  )
-  expect simulation.found() is [Found { homes: some(_), fates: [:discarded] }]
-}
-
-test "a deposed leader's followers can't bring back a withdrawn home" (seed: Int) {
-  simulation = play(
-    seed,
-    "list elm 400 Riverside; wait 20ms; isolate n1 n2; elect n3; withdraw elm; slow n3 50ms; "
-      + "slow n4 50ms; slow n5 50ms; search",
-  )
-  expect simulation.found().map(found => found.homes) == [[]]
-}
-
-test "searches go on with no leader, and fall back on the leader with too few followers" (
-  seed: Int,
-) {
-  start = "nodes 3; list elm 400 Riverside; wait 20ms"
-  leaderless = play(seed, "{start}; crash leader; search")
-  expect leaderless.found() == [Found { homes: ["elm"] }] and leaderless.now < 100ms
-
-  fallback = play(seed, "{start}; crash follower; search")
-  expect fallback.found() == [Found { homes: ["elm"] }] and fallback.load.leader_reports == 1
-}
-
-test "once a new leader has confirmed a change, searches go round it at once" (seed: Int) {
-  var simulation =
-    play(seed, "nodes 3; wait 20ms; elect n2; wait 20ms; list elm 400 Riverside; wait 20ms")
-
-  // Asking the leader first would take a second round, 20ms later.
-  simulation.run(:request(:search(Query {}), true))
-  simulation.run(:wait(10ms))
-  expect simulation.found() == [Found { homes: ["elm"] }] and simulation.load.leader_reports == 0
-}
-
-test "a search gives up rather than answer from a minority, or past an unsettled change" (
-  seed: Int,
-) {
-  expect play(seed, "nodes 3; crash n1; crash n2; search").found() == [Found { homes: none }]
-  expect play(seed, "delay commits 9s; list elm 400 Riverside &; wait 20ms; search").found()
-    == [Found { homes: none, fates: [:undecided] }]
-}
-
-test "a withdrawal whose `&` has no space before it takes the home off the market" {
-  simulation = play(1, "list elm 400 Riverside; withdraw elm&; wait; search")
-  expect simulation.found().map(found => found.homes) == [[]]
-}
-
-// The homes that each search showed, with their prices.
-fn Simulation.prices(self) -> List<List<(Text, Int)>> {
-  @events.filter_map(event => {
-    :searched(_, some(answer), _) = event.what else return none
-    answer.snapshot.homes.map((home, listing) => (home, Int(listing.price))).sorted()
-  })
-}
-
-// How long the change took and where it landed, if the client was told that it's done.
-fn Simulation.receipt(self, id: RequestId) -> (Duration, Position)? {
-  @events
-    .filter_map(event => {
-      :changed(ended, took, some(receipt)) = event.what else return none
-      if ended == id { (took, receipt.position) } else { none }
-    })
-    .first()
-}
-
-fn Simulation.is_done_within(self, id: RequestId, limit: Duration) -> Bool {
-  @receipt(id) is some((took, _)) and took <= limit
-}
-
-fn Simulation.is_unconfirmed(self, id: RequestId) -> Bool {
-  @events.any(event => event.what is :changed(ended, _, none) and ended == id)
-}
-
-fn Simulation.supersessions(self) -> List<(RequestId, RequestId)> {
-  @events.filter_map(event => if event.what is :superseded(id, _, by) { (id, by) } else { none })
-}
-
-test "a listing can't undo the withdrawal that was asked for after it" {
-  simulation = play(each(1..=100), "list elm 5 Riverside &; withdraw elm; wait; search")
-  expect simulation.prices() == [[]]
-  if simulation.supersessions() == [(1, 2)] {
-    expect simulation.receipt(1) is none and simulation.receipt(2) is some((_, 2))
-  } else {
-    expect simulation.receipt(1) is some((_, 2)) and simulation.receipt(2) is some((_, 3))
-  }
-}
-
-test "nor can a listing that the client gave up on" {
-  simulation = play(
-    each(1..=100),
-    "nodes 3; slow n1 100ms; list elm 5 Riverside; heal; withdraw elm; wait 500ms; search",
-    patience: 40ms,
-  )
-  expect simulation.is_unconfirmed(1) and simulation.receipt(2) is not none
-  expect simulation.prices() == [[]]
-}
-
-const slow_listing = "nodes 3; slow n1 30ms; list elm 500 Riverside &; heal"
-
-test "an old price can't replace a new one, which isn't held back for it" {
-  simulation = play(each(1..=100), "{slow_listing}; list elm 400 Riverside; wait; search")
-  expect simulation.is_done_within(2, 25ms) and simulation.prices() == [[("elm", 400)]]
-  expect simulation.supersessions() == [(1, 2)]
-}
-
-test "changes to different homes may commit in either order" {
-  simulation = play(each(1..=100), "{slow_listing}; list oak 400 Riverside; wait; search")
-  expect simulation.receipt(1) is some((_, 3)) and simulation.receipt(2) is some((_, 2))
-  expect simulation.prices() == [[("elm", 500), ("oak", 400)]]
-}
-
-test "a home stays withdrawn when its leader restarts, until it's listed again" {
-  simulation = play(
-    each(1..=100),
-    "nodes 3; slow n1 2s; list elm 5 Riverside; heal; withdraw elm; crash n1; restart; elect n1; "
-      + "wait 3s; search; list elm 7 Riverside; search",
-    patience: 40ms,
-  )
-  expect simulation.elections() == [(0, 1), (0, 2)]
-  expect simulation.prices() == [[], [("elm", 7)]]
-}
-
-test "a change that took effect is done, though a later one's receipt came first" {
-  simulation = play(
-    each(1..=100),
-    "nodes 3; delay commits 30ms; list elm 5 Riverside &; wait 20ms; lose 100%; wait 35ms; heal; "
-      + "withdraw elm; wait",
-  )
-  expect simulation.events.map(event => event.what).last_items(2) is [
-    :changed(2, _, some(Receipt { position: 3, .. })),
-    :changed(1, _, some(Receipt { position: 2, .. })),
-  ]
-  expect simulation.supersessions() == []
-}
-
-test "a change isn't superseded by one that's discarded" (seed: Int) {
-  // Only n1 has the withdrawal, and it's cut off. The next leader takes the listing.
-  var simulation = play(seed, "nodes 3; wait 20ms; isolate n1; slow n1 30ms")
-  id = simulation.start(:list("elm", riverside(5)))
-  _ = simulation.servers[0].serve(:submit(Change { id: id + 1, home: "elm", listing: none }))
-  simulation.run(:wait_for_requests)
-  expect simulation.receipt(id) is some((_, 3)) and simulation.servers[0].node.is_leader()
-}
-
-test "a change is superseded even while its home's newest change is always pending" (seed: Int) {
-  var simulation = play(seed, "nodes 3; slow n1 30ms")
-  id = simulation.start(:withdraw("elm"))
-  for step in [Step.heal, :inject(:delay_commits(20ms))] { simulation.run(step) }
-  for price in 0..10 {
-    simulation.run(:request(:list("elm", riverside(price)), true))
-    simulation.run(:wait(10ms))
-  }
-
-  expect simulation.supersessions() == [(id, id + 1)]
-}
+// The packet arrives at once, though nobody sent it.
+pub fn forge(edit simulation: Simulation, packet: Packet) { simulation.deliver(packet) }
 
 test "a step whose node isn't there is skipped, and says so" {
   simulation = play(1, "crash leader; crash leader; elect n1")
@@ -224,14 +34,10 @@ test "`leader` is the one with the latest term, and `follower` the first that's 
   expect simulation.find(:leader) == 2 and simulation.find(:follower) == 3
 }
 
-fn Simulation.elections(self) -> List<(NodeId, Term)> {
-  @events.filter_map(event => if event.what is :elected(id, term) { (id, term) } else { none })
-}
-
 test "the story has a leader whose votes arrive after a later term has begun" {
   simulation = play(1, "nodes 3; wait 20ms; slow n2 40ms; elect n2; wait 60ms; elect n3; wait 30ms")
   expect simulation.servers[1].node.is_leader()
-  expect simulation.elections() == [(0, 1), (2, 3), (1, 2)]
+  expect elections_in(simulation) == [(0, 1), (2, 3), (1, 2)]
 }
 
 // A term's first entry is in its leader's log before any other's.
@@ -252,13 +58,13 @@ test "the story names the leader of every term that reaches a log, once" (seed: 
   }
 
   for term, id in leaders {
-    expect simulation.elections().filter(((_, led)) => led == term) == [(id, term)]
+    expect elections_in(simulation).filter(((_, led)) => led == term) == [(id, term)]
   }
 }
 
 test "a very slow follower doesn't unseat the leader" {
   simulation = play(each(1..=100), "slow n5 400ms; wait 20s; list elm 5 Riverside")
-  expect simulation.elections() == [(0, 1)] and simulation.is_done_within(1, 25ms)
+  expect elections_in(simulation) == [(0, 1)] and is_done_within(simulation, 1, 25ms)
 }
 
 test "a follower that was cut off doesn't unseat the leader, and counts toward its majority" {
@@ -266,7 +72,7 @@ test "a follower that was cut off doesn't unseat the leader, and counts toward i
     each(1..=100),
     "isolate n5; list elm 5 Riverside; wait 2s; heal; wait 1s; crash n3; crash n4; withdraw elm",
   )
-  expect simulation.elections() == [(0, 1)] and simulation.is_done_within(2, 25ms)
+  expect elections_in(simulation) == [(0, 1)] and is_done_within(simulation, 2, 25ms)
 }
 
 test "a node that was told to stand while it was cut off still counts toward a majority" {
@@ -275,7 +81,7 @@ test "a node that was told to stand while it was cut off still counts toward a m
     "nodes 3; wait 20ms; elect n2; wait 100ms; isolate n3; elect n3; wait 1s; heal; wait 2s; "
       + "crash n1; list elm 5 Riverside",
   )
-  expect simulation.elections()[..2] == [(0, 1), (1, 2)] and simulation.receipt(1) is not none
+  expect elections_in(simulation)[..2] == [(0, 1), (1, 2)] and receipt_in(simulation, 1) is not none
 }
 
 // test/leader.sh has the seeds up to 1,000.
@@ -289,7 +95,7 @@ test "two followers that come back in different terms don't unseat the leader" {
     "wait 50ms; slow n2 200ms; slow n3 200ms",
   )
   simulation = play(each(each(1..=20), 188), "{away}; {trouble}; wait 2s")
-  expect simulation.elections().all(((id, _)) => id == 0) and simulation.find(:leader) == 0
+  expect elections_in(simulation).all(((id, _)) => id == 0) and simulation.find(:leader) == 0
 }
 
 // Slows each of the nodes, cuts it off alone or with the others, crashes it or restarts it.
@@ -331,7 +137,7 @@ test "a leader with a healthy majority stays, whatever befalls the rest" (
   }
 
   simulation.run(:wait(100ms))
-  expect simulation.elections() == [(0, 1)] and simulation.has_caught_up()
+  expect elections_in(simulation) == [(0, 1)] and simulation.has_caught_up()
 }
 
 // Cuts the nodes off, alone or together, and has each stand a few times where no other node hears.
@@ -366,7 +172,7 @@ test "a leader with a healthy majority stays, however often the rest stood while
   }
 
   simulation.run(:wait(300ms))
-  expect simulation.elections().all(((id, _)) => id == 0)
+  expect elections_in(simulation).all(((id, _)) => id == 0)
   expect simulation.find(:leader) == 0 and simulation.has_caught_up()
 }
 
@@ -388,7 +194,7 @@ test "nor is it lost while the nodes that stand keep changing" (seed: Int, node_
   }
 
   simulation.run(:wait(300ms))
-  expect simulation.elections().all(((id, _)) => id == 0)
+  expect elections_in(simulation).all(((id, _)) => id == 0)
   expect simulation.find(:leader) == 0 and simulation.has_caught_up()
 }
 
@@ -469,7 +275,7 @@ test "a node that stood in an outage, and is only heard later, doesn't cost a he
   simulation.recover()
   simulation.run(:wait(1s))
   expect simulation.find(:leader) == leader and simulation.has_caught_up()
-  expect simulation.elections().all(((id, _)) => id == leader)
+  expect elections_in(simulation).all(((id, _)) => id == leader)
 }
 
 // The rest split the vote, and need a second timeout.
@@ -478,7 +284,7 @@ test "a lost leader is nearly always replaced within the longest election timeou
   loss = each("crash n1", "isolate n1")
   var prompt_count = 0
   for seed in 1..=100 {
-    if play(seed, "{start}; wait 1s; {loss}; wait 310ms").elections().size == 2 {
+    if elections_in(play(seed, "{start}; wait 1s; {loss}; wait 310ms")).size == 2 {
       prompt_count += 1
     }
   }
@@ -495,7 +301,7 @@ test "so is one that's lost as followers come back in later terms" {
     var simulation = play(seed, "{away}; heal; wait {seed / 2}ms; {loss}")
     _ = simulation.take_events()
     simulation.run(:wait(310ms))
-    if simulation.elections().any(((id, _)) => id != 0) { prompt_count += 1 }
+    if elections_in(simulation).any(((id, _)) => id != 0) { prompt_count += 1 }
   }
 
   expect prompt_count >= 90
@@ -504,15 +310,6 @@ test "so is one that's lost as followers come back in later terms" {
 test "a leader that crashes comes back as a follower, with its log" {
   simulation = play(1, "list elm 400 Riverside; crash leader; restart")
   expect simulation.find(:leader) is none and simulation.servers[0].node.journal.applied == 2
-}
-
-test "a change beyond the end of a later leader's log counts as discarded" (seed: Int) {
-  simulation = play(
-    seed,
-    "wait 20ms; isolate n1 n2; crash n5; list elm 400 Riverside &; list oak 900 Hilltop &; "
-      + "wait 20ms; search &; wait 40ms; restart; elect n3",
-  )
-  expect simulation.found() is [Found { homes: some(_), fates: [:discarded, :discarded] }]
 }
 
 // Real nodes never break a rule, so the tests below forge packets to see that the audit is asked.
@@ -534,7 +331,7 @@ test "an answer that misses the last change before the search stops the run" {
   expect simulation.search_with_forgery(before_withdrawal) fails :stale_read
 
   // The story has the answer that broke the rule.
-  expect simulation.found() == [Found { homes: ["elm"] }]
+  expect found_in(simulation) == [Found { homes: ["elm"] }]
 }
 
 test "an answer that shows an uncommitted change stops the run" {
@@ -569,7 +366,7 @@ test "calling a change superseded, by one that isn't committed, stops the run" {
   later = simulation.start(:withdraw("elm"))
   simulation.network.send(:reply(0, :superseded(id, later)), simulation.now)
   expect simulation.run(:wait_for_requests) fails :falsely_superseded
-  expect simulation.supersessions() == [(id, later)]
+  expect supersessions_in(simulation) == [(id, later)]
 }
 
 // Watch #2 shows elm, which has been withdrawn, and the watch hears nothing but forgeries.

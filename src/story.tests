@@ -2,37 +2,6 @@
 import ./simulation { Load }
 import ./system/playing { Story, story_of }
 
-test "a withdrawal says so if its home wasn't on the market" {
-  story = story_of(
-    each(1..=100),
-    "list elm 5 R; withdraw Elm; search; withdraw elm; withdraw elm; search",
-  )
-  expect [1, 2, 4, 5].map(id => story.receipt_of(id)) == [
-    "at position 2",
-    "at position 3, but Elm wasn't on the market",
-    "at position 4",
-    "at position 5, but elm wasn't on the market",
-  ]
-  expect story.text.cut_text("#4 withdraw").0
-    .contains("shows 1 home:\n               elm: $5 in R\n")
-  expect story.text.ends_with("shows no homes.\n")
-}
-
-test "a withdrawal that took its home off doesn't say otherwise, however often it's sent" {
-  withdrawal = each(
-    "duplicate 100%; delay commits 300ms; withdraw elm",
-    "withdraw elm &; wait 7ms; crash n1; wait",
-  )
-  receipt = story_of(each(1..=100), "list elm 5 R; {withdrawal}").receipt_of(2)
-  expect receipt.trim_prefix("at position ").to_int() is not none
-}
-
-test "a withdrawal that overtakes its home's listing finds no home" {
-  story = story_of(each(1..=100), "jitter 40ms; list elm 5 R &; withdraw elm; wait")
-  expect story.receipt_of(2).ends_with(", but elm wasn't on the market")
-    == story.text.contains("#1 is superseded")
-}
-
 const gains_elm = "gains elm at position 2: off the market -> $5 in Riverside"
 const loses_elm = "loses elm at position 3: $5 in Riverside -> off the market"
 

@@ -1,7 +1,9 @@
 // How a test plays a scenario, and reads what happened. The tests in this folder are of the whole
 // system: the servers and the client, on the simulated network and under the audit.
+import /src/cluster { NodeId }
+import /src/journal { Position, RequestId, Term }
 import /src/scenario
-import /src/simulation { Event, Load, Simulation }
+import /src/simulation { Event, Fate, Load, Simulation, events_in }
 import /src/story { tell }
 
 pub type FewNodes = Int where 3 <= it <= 7
@@ -19,6 +21,41 @@ pub fn play(seed: Int, steps: Str, patience: Duration = usual_patience) -> Simul
   for step in parsed.steps { simulation.run(step) }
   simulation.run(:wait_for_requests)
   simulation
+}
+
+// What a search showed, or none if it gave up, and what became of each change that it waited for.
+pub data Found { homes: List<Text>?, fates: List<Fate> = [] }
+
+pub fn found_in(simulation: Simulation) -> List<Found> {
+  events_in(simulation).filter_map(event => {
+    :searched(_, answer, waits) = event.what else return none
+    homes = answer.map(given => given.snapshot.homes.keys().sorted())
+    Found { homes, fates: waits.map(wait => wait.fate) }
+  })
+}
+
+// How long the change took and where it landed, if the client was told that it's done.
+pub fn receipt_in(simulation: Simulation, id: RequestId) -> (Duration, Position)? {
+  events_in(simulation)
+    .filter_map(event => {
+      :changed(ended, took, some(receipt)) = event.what else return none
+      if ended == id { (took, receipt.position) } else { none }
+    })
+    .first()
+}
+
+pub fn is_done_within(simulation: Simulation, id: RequestId, limit: Duration) -> Bool {
+  receipt_in(simulation, id) is some((took, _)) and took <= limit
+}
+
+pub fn supersessions_in(simulation: Simulation) -> List<(RequestId, RequestId)> {
+  events_in(simulation)
+    .filter_map(event => if event.what is :superseded(id, _, by) { (id, by) } else { none })
+}
+
+pub fn elections_in(simulation: Simulation) -> List<(NodeId, Term)> {
+  events_in(simulation)
+    .filter_map(event => if event.what is :elected(id, term) { (id, term) } else { none })
 }
 
 pub data Story {
