@@ -72,7 +72,7 @@ fn Server.silence_from(edit self, start_ms: Int) -> Int {
   ms
 }
 
-test "a follower stands after 150ms to 300ms, also if it has just stopped leading" (seed: Int) {
+test "a follower polls after 150ms to 300ms, also if it has just stopped leading" (seed: Int) {
   var servers = servers_of(seed)
   expect servers[0].silence_from(0) is 150..=300
 

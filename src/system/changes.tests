@@ -2,7 +2,7 @@
 import /src/journal { Change, Receipt, RequestId }
 import /src/samples { riverside }
 import /src/scenario { Step }
-import /src/simulation { Simulation, events_in, forge, node_in }
+import /src/simulation { Simulation, events_in, forge, servers_in }
 import ./playing {
   elections_in, found_in, is_done_within, play, receipt_in, story_of, supersessions_in,
 }
@@ -88,7 +88,7 @@ test "a change isn't superseded by one that's discarded" (seed: Int) {
   simulation.run(:request(:list("elm", riverside(5)), true))
   forge(edit simulation, :request(0, :submit(Change { id: 2, home: "elm", listing: none })))
   simulation.run(:wait_for_requests)
-  expect receipt_in(simulation, 1) is some((_, 3)) and node_in(simulation, 0).is_leader()
+  expect receipt_in(simulation, 1) is some((_, 3)) and servers_in(simulation)[0].node.is_leader()
 }
 
 test "a change is superseded even while its home's newest change is always pending" (seed: Int) {

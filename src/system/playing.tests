@@ -1,8 +1,9 @@
 // How a test plays a scenario, and reads what happened. The tests in this folder are of the whole
 // system: the servers and the client, on the simulated network and under the audit.
+import random
 import /src/cluster { NodeId }
 import /src/journal { Position, RequestId, Term }
-import /src/scenario
+import /src/scenario { Step, Target }
 import /src/simulation { Event, Fate, Load, Simulation, events_in }
 import /src/story { tell }
 
@@ -21,6 +22,24 @@ pub fn play(seed: Int, steps: Str, patience: Duration = usual_patience) -> Simul
   for step in parsed.steps { simulation.run(step) }
   simulation.run(:wait_for_requests)
   simulation
+}
+
+// Slows each of the nodes, cuts it off alone or with the others, crashes it or restarts it.
+pub fn trouble(edit simulation: Simulation, nodes: [NodeId], edit rng: random.Rng) {
+  if rng.chance(0.3) { simulation.run(:isolate(nodes.map(id => Target.node(id)))) }
+  for id in nodes {
+    match rng.below(5) {
+      0 => simulation.run(:isolate([:node(id)]))
+      1 | 2 => simulation.run(:slow(:node(id), Duration.from_ms(rng.below(600))))
+      else => simulation.run(:crash(:node(id)))
+    }
+
+    if rng.chance(0.3) { simulation.run(:restart) }
+  }
+}
+
+pub fn recover(edit simulation: Simulation) {
+  for step in [Step.heal, :restart] { simulation.run(step) }
 }
 
 // What a search showed, or none if it gave up, and what became of each change that it waited for.
@@ -88,6 +107,14 @@ pub fn Story.place_of(self, start: Str) -> Int {
 }
 
 pub fn Story.time_of(self, start: Str) -> Duration { @lines[@place_of(start)].0 }
+
+// How long after its first answer the watch told each line about a change.
+pub fn Story.delays_of(self, id: Int) -> List<Duration> {
+  answered_at = @time_of("#{id} is answered")
+  @lines
+    .filter(((_, line)) => line.starts_with("#{id} ") and line.contains(" at position "))
+    .map(((at, _)) => at - answered_at)
+}
 
 // What follows "is done after so long, ".
 pub fn Story.receipt_of(self, id: Int) -> Text {

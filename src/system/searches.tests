@@ -1,6 +1,6 @@
 // What a search waits for, whom it asks and what it shows.
 import /src/listing { Query }
-import /src/simulation { node_in }
+import /src/simulation { servers_in }
 import ./playing { Found, found_in, play }
 
 test "a search waits for a completed withdrawal that no follower has applied" (seed: Int) {
@@ -23,7 +23,7 @@ test "however long a search has waited, it's answered within 30ms of a follower'
   simulation.run(:request(:withdraw("elm"), true))
   simulation.run(:wait(15ms))
   simulation.run(:request(:search(Query {}), true))
-  while [1, 2].all(follower => node_in(simulation, follower).journal.applied < 3) {
+  while [1, 2].all(follower => servers_in(simulation)[follower].node.journal.applied < 3) {
     expect found_in(simulation) == []
     simulation.run(:wait(1ms))
   }
