@@ -7,7 +7,7 @@ import ./network { Span }
 import ./scenario { Errand, NodeCount, Scenario, Step, Target }
 
 // There are only a few of each, so that changes and searches often overlap.
-const homes: List<Text> = ["12-elm", "7-oak", "3-pine", "5-ash", "9-birch", "2-cedar"]
+pub const homes: List<Text> = ["12-elm", "7-oak", "3-pine", "5-ash", "9-birch", "2-cedar"]
 const neighborhoods: List<Text> = ["Riverside", "Hilltop", "Old Town"]
 
 table Move | weight: F64 {

@@ -1,9 +1,12 @@
 // How a test plays a scenario, and reads what happened. The tests in this folder are of the whole
 // system: the servers and the client, on the simulated network and under the audit.
 import random
+import /src/batch { Interval }
+import /src/chaos { invent }
 import /src/cluster { NodeId }
 import /src/journal { Position, RequestId, Term }
-import /src/scenario { Step, Target }
+import /src/listing { Query }
+import /src/scenario { NodeCount, Scenario, Step, Target }
 import /src/simulation { Event, Fate, Load, Simulation, events_in }
 import /src/story { tell }
 
@@ -22,6 +25,30 @@ pub fn play(seed: Int, steps: Str, patience: Duration = usual_patience) -> Simul
   for step in parsed.steps { simulation.run(step) }
   simulation.run(:wait_for_requests)
   simulation
+}
+
+// With this patience, every request outlasts an invented scenario's faults.
+pub const ample_patience = 1m
+
+pub fn invented(seed: Int, node_count: NodeCount) -> Text { invent(seed, node_count, 50).script() }
+
+// An invented scenario whose pauses are stretched, so that faults can outlast a second. Given an
+// interval, its first watch has that one and the rest have their own. Otherwise they're all plain.
+pub fn stretched(seed: Int, node_count: NodeCount, interval: Interval? = none) -> Text {
+  var steps: List<Step> = [:request(:watch(Query {}, interval), false)]
+  for step in invent(seed, node_count, 50).steps {
+    steps.push(match step {
+      :wait(span) => :wait(min(span * 5, 1500ms))
+      :unwatch(id, in_background) => :unwatch(id + 1, in_background)
+      :request(:watch(query, _), in_background) if interval is none =>
+        :request(:watch(query, none), in_background)
+      else => step
+    })
+  }
+
+  // The last `heal` shows when the remaining watches begin to end.
+  steps.append([:wait_for_requests, :heal])
+  Scenario { node_count, steps }.script()
 }
 
 // Slows each of the nodes, cuts it off alone or with the others, crashes it or restarts it.
