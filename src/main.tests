@@ -193,6 +193,33 @@ test "names may have `#`, `.` and `Every`, and comments may have anything" with 
   })
 }
 
+test "a name may look like a keyword or a range, and an `&` may touch it" with scenarios {
+  steps = "list every 5 in; list 1..2 6 B&O&; wait; search in in; search 6..6 in B&O &; wait; "
+    + "withdraw every"
+  command = "run --seed {each(1..=100)}"
+  with_tool(() => {
+    run = run_steps(steps, command)
+    (first, some(second)) = run.stdout.cut_text("#4 search") else panic("it has two searches")
+    expect run.exit_code == 0
+    expect first.contains("shows 1 home:\n               every: $5 in in\n")
+    expect second.contains("shows 1 home:\n               1..2: $6 in B&O\n")
+    expect second.cut_text("#5 is done").1?.contains("ms, at position 4\n") == true
+  })
+}
+
+test "a stray `&` or a second `every` is refused, and says what was expected" with scenarios {
+  (step, message) = each(
+    ("wait &", "expected a time such as 200ms or 2s"),
+    ("withdraw &", "this step has missing or extra words"),
+    ("unwatch &", "this step has missing or extra words"),
+    ("watch every 2s ..5 every", "`every TIME` has to come straight after `watch`"),
+  )
+  with_tool(() => {
+    expect run_steps("heal; {step}")
+      == CommandResult { exit_code: 2, stderr: "listings: line 2: {message}\n" }
+  })
+}
+
 test "a watch's first answer is a search's, in the story and in the totals" with scenarios {
   steps = "list elm 5 Old; delay notices 300ms; list oak 7 Old; search ..7 in Old &; wait; heal"
   with_tool(() => {

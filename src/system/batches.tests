@@ -164,3 +164,17 @@ test "the longest interval never comes round" {
   story = story_of(1, "watch every 1152921504606846ms; list elm 5 Riverside; wait 2s; unwatch 1")
   expect story.time_of("#1 gains") == story.time_of("unwatch 1")
 }
+
+test "after an outage, a batched watch tells a loss later than a plain one, but within 1s" {
+  story = story_of(
+    each(1..=100),
+    "list elm 5 R; watch every 60s; watch; lose 100%; withdraw elm &; wait 2s; heal; wait 3s",
+    patience: 5s,
+  )
+  loss = "loses elm at position {story.position_of(4)}: $5 in R -> off the market"
+  for id in [2, 3] {
+    expect story.told_by(id) == ["is in doubt", "is sure again", loss, "ends with no homes"]
+  }
+
+  expect story.time_of("#3 loses") < story.time_of("#2 loses") <= story.time_of("#4 is done") + 1s
+}

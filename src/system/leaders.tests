@@ -4,7 +4,9 @@ import /src/cluster { NodeId }
 import /src/journal { Term }
 import /src/scenario { Target }
 import /src/simulation { Simulation, committed_in, leader_in, servers_in }
-import ./playing { FewNodes, elections_in, is_done_within, play, receipt_in, recover, trouble }
+import ./playing {
+  FewNodes, elections_in, is_done_within, play, receipt_in, recover, story_of, trouble,
+}
 
 test "a very slow follower doesn't unseat the leader" {
   simulation = play(each(1..=100), "slow n5 400ms; wait 20s; list elm 5 Riverside")
@@ -216,4 +218,22 @@ test "the story names the leader of every term that reaches a log, once" (seed: 
   for term, id in leaders {
     expect elections_in(simulation).filter(((_, led)) => led == term) == [(id, term)]
   }
+}
+
+test "an `elect` whose first requests are all lost doesn't unseat the leader" {
+  steps = "lose 100%; elect n2; heal; wait 1s; list elm 5 R"
+  simulation = play(each(1..=100), steps)
+  expect elections_in(simulation) == [(0, 1), (0, 3)] and receipt_in(simulation, 1) is some((_, 3))
+}
+
+test "an incumbent doesn't count as `leader`, and is elected again once it has a majority" {
+  story = story_of(
+    each(1..=100),
+    "isolate n5; elect n5; crash n2; crash n3; crash n4; wait 500ms; heal; wait 500ms; "
+      + "crash leader; restart; list elm 5 R",
+  )
+  expect story.text.contains("  crash leader: skipped, as no such node is running\n")
+  expect story.place_of("restart") < story.place_of("n1 leads term 3")
+  expect story.text.count(" leads ") == story.text.count(" n1 leads ")
+  expect story.position_of(1) == 3
 }

@@ -4,6 +4,7 @@ import /src/cluster { NodeId }
 import /src/listing { Query }
 import /src/samples { riverside }
 import /src/simulation { Load, events_in }
+import /src/story { tell }
 import ./playing { FewNodes, play, recover, story_of, trouble }
 
 pub const gains_elm = "gains elm at position 2: off the market -> $5 in Riverside"
@@ -252,4 +253,22 @@ test "a quiet watch costs at most 40 reports in any second, with its first answe
     counts.push(simulation.load.follower_reports)
     expect counts[counts.size - 1] - counts[max(counts.size - 1001, 0)] <= 40
   }
+}
+
+test "withdrawing a home that isn't listed holds up no search, and tells a watch nothing" {
+  story = story_of(each(1..=100), "watch; delay commits 300ms; withdraw elm &; wait 20ms; search")
+  explanation = tell(story.events[story.place_of("#3 is answered")])
+  expect explanation.count("; pending changes: 0 relevant, 1 unrelated\n") == 3
+  expect explanation.contains("It didn't wait")
+  expect story.place_of("#3 is answered") < story.place_of("#2 is done")
+  expect story.receipt_of(2) == "at position 2, but elm wasn't on the market"
+  expect story.told_by(1) == ["ends with no homes"]
+}
+
+test "a change that leaves a listing the same is waited for, but a watch doesn't tell it" {
+  steps = "list elm 5 R; watch; delay notices 2s; list elm 5 R; search"
+  story = story_of(each(1..=100), steps, patience: 5s)
+  expect tell(story.events[story.place_of("#4 is answered")])
+    .contains("  elm: $5 in R -> $5 in R (position 3, term 1): committed\n")
+  expect story.told_by(2) == ["is in doubt", "is sure again", "ends with 1 home"]
 }
