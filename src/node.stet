@@ -32,7 +32,7 @@ pub spec fn Message.entries(self) -> [Entry] {
 
 pub type Role =
   | follower
-  | candidate(votes: List<Bool>)  // by node
+  | candidate(votes: List<Bool>, appeal: Appeal)  // the votes are by node
   | leader(Leadership)
 
 pub data Leadership {
@@ -78,13 +78,18 @@ pub fn Node.poll(self, asked_at: Duration, is_incumbent: Bool) -> List<Message> 
 pub fn Node.campaign(edit self, appeal: Appeal) -> List<Message> {
   @term += 1
   @voted_for = @id
-  @role = :candidate(List.filled_by(@node_count, voter => voter == @id))
+  @role = :candidate(List.filled_by(@node_count, voter => voter == @id), appeal)
   @ask_for_votes(appeal)
 }
 
+// Only a candidate's first request can force a vote.
+pub fn Node.ask_again(self) -> List<Message> {
+  @ask_for_votes(if @role is :candidate(_, :forced) { :reminder } else { :polled })
+}
+
 // A candidate asks each node whose vote it lacks.
-pub fn Node.ask_for_votes(self, appeal: Appeal) -> List<Message> {
-  :candidate(votes) = @role else return []
+fn Node.ask_for_votes(self, appeal: Appeal) -> List<Message> {
+  :candidate(votes, _) = @role else return []
   request = Body.vote_request(@journal.last_stamp(), appeal)
   @peers().filter(peer => not votes[peer]).map(peer => @message_to(peer, request))
 }
@@ -185,7 +190,7 @@ fn Node.consider_candidate(edit self, candidate: NodeId, last: Stamp) -> Message
 pub fn is_behind(a: Stamp, b: Stamp) -> Bool { (a.term, a.position) < (b.term, b.position) }
 
 fn Node.count_vote(edit self, voter: NodeId) {
-  if edit @role is :candidate(votes) {
+  if edit @role is :candidate(votes, _) {
     votes[voter] = true
     if is_majority(votes.count(vote => vote), @node_count) { @take_office() }
   }

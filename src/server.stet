@@ -36,11 +36,9 @@ pub type Server {
   pub readonly node: Node,
   rng: random.Rng,
   loyalty: Loyalty,
-  poll: Poll? = none,
-  is_incumbent: Bool = false,  // it has stopped leading only to get past another node's term
-  was_forced: Bool = false,    // it took no poll before it last stood
-  election_at: Duration = 0s,
-  ask_again_at: Duration = 0s,
+  stance: Stance = :waiting,
+  election_at: Duration = 0s,       // when it next polls, unless it backs a node first
+  ask_for_votes_at: Duration = 0s,  // when it next asks again, if it's a candidate
   heartbeat_at: Duration = 0s,
   announced: Position = 0,  // the applied position at the last tick
 }
@@ -109,7 +107,7 @@ pub fn Server.tick(edit self, now: Duration) -> List<Packet> {
 
   // No timeout ends a term, unless a majority has supported a poll in that term.
   claim @node.term == old @node.term
-    or (old @poll is some(poll)
+    or ((old @stance).poll() is some(poll)
       and poll.term == old @node.term
       and 2 * poll.supporters.size > @node.node_count)
 
@@ -122,11 +120,7 @@ pub fn Server.tick(edit self, now: Duration) -> List<Packet> {
   }
 
   newly_applied_from = replace(edit @announced, @node.journal.applied)
-  if not @node.is_leader() {
-    if @has_support() { return @stand(now, :polled) }
-    if @is_incumbent { return @ask_to_stay(now) }
-    return if now >= @election_at { @start_poll(now) } else { @ask_again(now) }
-  }
+  if not @node.is_leader() { return @seek_election(now) }
 
   @back(@node.id, now)
   is_heartbeat = now >= @heartbeat_at

@@ -25,7 +25,7 @@ pub spec fn node_fits(past: Past, node: Node) -> Bool {
     and is_vouched_for(past, log, node.journal.applied, node.term)
     and match node.role {
       :follower => true
-      :candidate(votes) => past.leaders.get(node.term) != node.id
+      :candidate(votes, _) => past.leaders.get(node.term) != node.id
         and record.bids.get(node.term) == log
         and votes.size == node.node_count
         and every voter in 0..node.node_count {

@@ -136,7 +136,7 @@ fn count_vote(edit node: Node, edit past: ProofOnly<Past>, message: Message) -> 
   spec before = past
   was = copy node
   reply = node.receive(message)
-  if was.role is :candidate(votes) and node.is_leader() {
+  if was.role is :candidate(votes, _) and node.is_leader() {
     proof winner_inherits(
       before,
       node.id,

@@ -12,6 +12,24 @@ data Loyalty { to: NodeId, until: Duration }
 // A server stands only once a majority has supported its latest poll.
 data Poll { term: Term, asked_at: Duration, supporters: Set<NodeId> }
 
+// What the server is doing about the next term. Its node's role says what it is in the present one.
+type Stance =
+  // It's giving time to the node that it last backed. A leader or a candidate backs itself.
+  | waiting
+  // That time ran out, so it has asked who would vote for it.
+  | polling(Poll)
+  // It stopped leading only to get past another node's term. It polls in place of its heartbeats,
+  // until it gives up or has its first tick as leader again.
+  | incumbent(poll: Poll?, poll_at: Duration)
+
+fn Stance.poll(self) -> edit Poll? {
+  match edit self {
+    :waiting => none
+    :polling(poll) => poll
+    :incumbent(poll, _) => poll
+  }
+}
+
 // Stands at once, with no poll. Even a healthy leader gives way.
 pub fn Server.campaign(edit self, now: Duration) -> List<Packet> { @stand(now, :forced) }
 
@@ -60,7 +78,9 @@ pub fn Server.receive(edit self, message: Message, now: Duration) -> Message? {
     return none
   }
 
-  if message.body is :support(asked_at) and edit @poll is some(poll) and poll.asked_at == asked_at {
+  if message.body is :support(asked_at)
+      and edit @stance.poll() is some(poll)
+      and poll.asked_at == asked_at {
     poll.supporters.add(message.from)
   }
 
@@ -77,7 +97,7 @@ pub fn Server.receive(edit self, message: Message, now: Duration) -> Message? {
   reply
 }
 
-pub fn Server.holds_lead(self) -> Bool { @node.is_leader() or @is_incumbent }
+pub fn Server.holds_lead(self) -> Bool { @node.is_leader() or @stance is :incumbent(_, _) }
 
 // The server won't hear the message out, as it has a leader or a candidate already.
 pub fn Server.turns_away(self, message: Message, now: Duration) -> Bool {
@@ -100,70 +120,79 @@ fn Server.defend_lead(edit self, message: Message, now: Duration) {
   (:poll(last, _, _) | :vote_request(last, _) | :ahead(last)) = message.body else return
   if message.term > @node.term {
     @node.notice_term(message.term)
-    @is_incumbent = true
-    @ask_again_at = now
+    @stance = :incumbent(none, now)
   }
 
-  if is_behind(@node.journal.last_stamp(), last) { @is_incumbent = false }
-}
-
-// An incumbent polls as often as it sent heartbeats, and keeps the support that it has in its term.
-// It does so even as a candidate, since the nodes that it needs may have voted in that term.
-fn Server.ask_to_stay(edit self, now: Duration) -> List<Packet> {
-  if now < @ask_again_at { return [] }
-  polls = if @poll is some(poll) and poll.term == @node.term {
-    @send_poll(poll.asked_at)
-  } else {
-    @start_poll(now)
+  if is_behind(@node.journal.last_stamp(), last) {
+    @stance = if @stance.poll() is some(poll) { :polling(copy poll) } else { :waiting }
   }
-
-  @ask_for_votes(now) + polls
 }
 
-fn Server.start_poll(edit self, now: Duration) -> List<Packet> {
-  @put_off_election(now)
-  @poll = Poll { term: @node.term, asked_at: now, supporters: Set.of([@node.id]) }
-  @send_poll(now)
-}
-
-fn Server.send_poll(self, asked_at: Duration) -> List<Packet> {
-  @node.poll(asked_at, @is_incumbent).map(message => Packet.peer(message))
+// The tick of a server that isn't leading.
+fn Server.seek_election(edit self, now: Duration) -> List<Packet> {
+  if @has_support() { return @stand(now, :polled) }
+  match @stance {
+    // It polls even as a candidate, since the nodes that it needs may have voted in that term.
+    :incumbent(_, _) => @ask_for_votes(now) + @poll_as_incumbent(now)
+    :waiting | :polling(_) if now >= @election_at => {
+      poll = @new_poll(now)
+      @stance = :polling(poll)
+      to_peers(@node.poll(now, is_incumbent: false))
+    }
+    :waiting => @ask_for_votes(now)
+    :polling(_) => []
+  }
 }
 
 fn Server.has_support(self) -> Bool {
-  @poll is some(poll)
+  @stance.poll() is some(poll)
     and poll.term == @node.term
     and is_majority(poll.supporters.size, @node.node_count)
 }
 
+// An incumbent repeats its poll for as long as its term is the same, and so keeps its support.
+fn Server.poll_as_incumbent(edit self, now: Duration) -> List<Packet> {
+  if @stance is :incumbent(_, poll_at) and now < poll_at { return [] }
+  poll = if @stance.poll() is some(last) and last.term == @node.term {
+    last
+  } else {
+    @new_poll(now)
+  }
+
+  @stance = :incumbent(poll, now + heartbeat_interval)
+  to_peers(@node.poll(poll.asked_at, is_incumbent: true))
+}
+
+fn Server.new_poll(edit self, now: Duration) -> Poll {
+  @put_off_election(now)
+  Poll { term: @node.term, asked_at: now, supporters: Set.of([@node.id]) }
+}
+
+// An incumbent stays one, since it may lose this term and still be the healthy leader.
 fn Server.stand(edit self, now: Duration, appeal: Appeal) -> List<Packet> {
-  was_incumbent = @is_incumbent
-  @back(@node.id, now)
-  @is_incumbent = was_incumbent
-  @was_forced = appeal is :forced
+  next_round = now + heartbeat_interval
+  @give_time_to(@node.id, now)
+  @stance = if @stance is :incumbent(_, _) { :incumbent(none, next_round) } else { :waiting }
+  @ask_for_votes_at = next_round
   @heartbeat_at = now
-  @ask_again_at = now + heartbeat_interval
-  @node.campaign(appeal).map(message => Packet.peer(message))
+  to_peers(@node.campaign(appeal))
 }
 
-// A candidate keeps asking until its time is up, so that one lost vote doesn't cost it another
-// poll.
-fn Server.ask_again(edit self, now: Duration) -> List<Packet> {
-  if now < @ask_again_at or @poll is not none { return [] }
-  @ask_for_votes(now)
-}
-
+// A candidate keeps asking, so that one lost vote doesn't cost it another poll.
 fn Server.ask_for_votes(edit self, now: Duration) -> List<Packet> {
-  @ask_again_at = now + heartbeat_interval
-  @node.ask_for_votes(if @was_forced { :reminder } else { :polled })
-    .map(message => Packet.peer(message))
+  if now < @ask_for_votes_at { return [] }
+  @ask_for_votes_at = now + heartbeat_interval
+  to_peers(@node.ask_again())
 }
 
-// Gives a leader or a candidate time, in which this server neither polls nor helps another.
+// The server drops its own poll, or its place as the incumbent, for a leader or a candidate.
 fn Server.back(edit self, id: NodeId, now: Duration) {
+  @give_time_to(id, now)
+  @stance = :waiting
+}
+
+fn Server.give_time_to(edit self, id: NodeId, now: Duration) {
   @loyalty = Loyalty { to: id, until: now + loyalty_span }
-  @poll = none
-  @is_incumbent = false
   @put_off_election(now)
 }
 
@@ -172,3 +201,5 @@ fn Server.put_off_election(edit self, now: Duration) {
   extra = Duration.from_ms(@rng.below(shortest_election_timeout.ms()))
   @election_at = now + shortest_election_timeout + extra
 }
+
+fn to_peers(messages: [Message]) -> List<Packet> { messages.map(message => Packet.peer(message)) }
