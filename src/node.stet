@@ -133,6 +133,10 @@ pub fn Node.commit_notice(self, peer: NodeId) -> Message {
   @message_to(peer, :committed(@journal.stamp_at(@journal.applied)))
 }
 
+pub fn Node.ahead_notice(self, peer: NodeId) -> Message {
+  @message_to(peer, :ahead(@journal.last_stamp()))
+}
+
 // A node that hears of a later term joins it, as a follower that hasn't voted.
 pub fn Node.notice_term(edit self, term: Term) {
   if term <= @term { return }
@@ -151,10 +155,10 @@ pub fn Node.receive(edit self, message: Message) -> Message? {
   claim if result is some(reply) { reply.entries().is_empty() }
 
   @notice_term(message.term)
-  if message.term < @term { return @refuse(message) }
+  if message.term < @term { return none }
   match message.body {
     :poll(last, asked_at, _) => {
-      if is_behind(last, @journal.last_stamp()) { return @refuse(message) }
+      if is_behind(last, @journal.last_stamp()) { return none }
       return @message_to(message.from, :support(asked_at))
     }
     :support(_) | :ahead(_) => {}  // These are for the server.
@@ -171,12 +175,6 @@ pub fn Node.receive(edit self, message: Message) -> Message? {
 
 fn Node.message_to(self, to: NodeId, take body: Body) -> Message {
   Message { from: @id, to, term: @term, body }
-}
-
-// Only a leader or an incumbent is told why, since it would otherwise keep asking.
-fn Node.refuse(self, message: Message) -> Message? {
-  if message.body is not (:append(_, _, _) | :poll(_, _, true)) { return none }
-  @message_to(message.from, :ahead(@journal.last_stamp()))
 }
 
 // A candidate whose log is behind this one might lack a committed change.

@@ -2,7 +2,7 @@
 // server/elections.stet.
 import random
 import ./cluster { NodeId, is_majority }
-import ./journal { Change, Position, Receipt, RequestId, Term, is_receipt_in, term_in }
+import ./journal { Change, Position, Receipt, RequestId, Stamp, Term, is_receipt_in, term_in }
 import ./listing { Query }
 import ./news { News, is_news_in, news_in }
 import ./node { Appeal, Message, Node, is_behind }

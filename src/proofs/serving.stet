@@ -86,10 +86,11 @@ pub fn receive(
   claim if result is some(reply) { reply.entries().is_empty() }
 
   var twin = copy server.node
-  if not server.turns_away(message, now) {
-    _ = receiving.receive(edit twin, edit past, message)
-  } else if server.holds_lead() {
-    receiving.notice_term(edit twin, edit past, message.term)
+  match server.reception_of(message, now) {
+    :ignore => {}
+    :defend_lead(_) => receiving.notice_term(edit twin, edit past, message.term)
+    :hear_leader(_) | :hear_candidate | :hear =>
+      _ = receiving.receive(edit twin, edit past, message)
   }
 
   server.receive(message, now)

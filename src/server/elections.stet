@@ -41,7 +41,8 @@ pub fn Server.receive(edit self, message: Message, now: Duration) -> Message? {
 
   // So does an incumbent's poll, in any term, unless the server is taken or has a later log.
   claim if message.body is :poll(last, _, true)
-      and not (old self).turns_away(message, now)
+      and not (old self).holds_lead()
+      and (now >= old @loyalty.until or message.from == old @loyalty.to)
       and not is_behind(last, @node.journal.last_stamp()) {
     @loyalty.to == message.from and @loyalty.until == now + 120ms
   }
@@ -73,53 +74,70 @@ pub fn Server.receive(edit self, message: Message, now: Duration) -> Message? {
     }
   }
 
-  if @turns_away(message, now) {
-    if @holds_lead() { @defend_lead(message, now) }
-    return none
+  match @reception_of(message, now) {
+    :ignore => none
+    :defend_lead(last) => {
+      @defend_lead(message.term, last, now)
+      none
+    }
+    :hear_leader(is_backed) => {
+      if is_backed { @back(message.from, now) }
+
+      // If the node has no reply, the sender is out of date. It would keep asking if it weren't
+      // told.
+      @node.receive(message) else @node.ahead_notice(message.from)
+    }
+    :hear_candidate => {
+      vote = try @node.receive(message)
+      @back(message.from, now)
+      vote
+    }
+    :hear => {
+      if message.body is :support(asked_at) { @count_support(message.from, asked_at) }
+      @node.receive(message)
+    }
   }
-
-  if message.body is :support(asked_at)
-      and edit @stance.poll() is some(poll)
-      and poll.asked_at == asked_at {
-    poll.supporters.add(message.from)
-  }
-
-  reply = try @node.receive(message)
-
-  is_backed = match message.body {
-    // An incumbent's poll stands in for its heartbeat, even if its term is too early for support.
-    :poll(last, _, is_incumbent) => is_incumbent and not is_behind(last, @node.journal.last_stamp())
-    // Apart from polls and refusals, a node replies only to its leader, or with its vote.
-    else => reply.body is not :ahead(_)
-  }
-
-  if is_backed { @back(message.from, now) }
-  reply
 }
 
-pub fn Server.holds_lead(self) -> Bool { @node.is_leader() or @stance is :incumbent(_, _) }
+// What a server does with a message from another.
+pub type Reception =
+  | ignore
+  | defend_lead(last: Stamp)  // a leader or an incumbent turns it away, but heeds its term and log
+  | hear_leader(is_backed: Bool)  // it's from a leader or an incumbent, which always gets a reply
+  | hear_candidate  // the server backs the sender if its node votes for it
+  | hear  // the server backs no one for it
 
-// The server won't hear the message out, as it has a leader or a candidate already.
-pub fn Server.turns_away(self, message: Message, now: Duration) -> Bool {
+pub fn Server.reception_of(self, message: Message, now: Duration) -> Reception {
   is_taken = @holds_lead() or (now < @loyalty.until and message.from != @loyalty.to)
   match message.body {
-    :poll(_, _, _) | :vote_request(_, :polled) | :ahead(_) => is_taken
-    :append(_, _, _) => is_taken and message.term < @node.term
+    :poll(last, _, _) | :vote_request(last, :polled | :reminder) | :ahead(last)
+      if is_taken => if @holds_lead() { :defend_lead(last) } else { :ignore }
+    :append(_, _, _) if message.term >= @node.term => :hear_leader(true)
+    :append(_, _, _) => if is_taken { :ignore } else { :hear_leader(false) }
+    // An incumbent's poll stands in for its heartbeat, even if its term is too early for support.
+    :poll(last, _, true) => :hear_leader(not is_behind(last, @node.journal.last_stamp()))
     // A new vote would let a candidate that took no poll gather a majority, one node at a time.
-    :vote_request(_, :reminder) =>
-      is_taken or message.term != @node.term or @node.voted_for != message.from
-    else => false
+    :vote_request(_, :reminder) if message.term != @node.term or @node.voted_for != message.from =>
+      :ignore
+    :vote_request(_, _) => :hear_candidate
+    :poll(_, _, false) | :support(_) | :ahead(_) | :vote => :hear
+    :stored(_) | :mismatch(_, _) | :committed(_) => :hear
   }
+}
+
+fn Server.holds_lead(self) -> Bool { @node.is_leader() or @stance is :incumbent(_, _) }
+
+fn Server.count_support(edit self, from: NodeId, asked_at: Duration) {
+  if edit @stance.poll() is some(poll) and poll.asked_at == asked_at { poll.supporters.add(from) }
 }
 
 // The sender can never follow an earlier term than its own, so the leader moves past that term. As
 // the incumbent, it keeps its followers and helps no rival until it's elected again, or learns that
 // it has been replaced, which a later log shows. That has no time limit, since the nodes that it
 // needs may keep coming and going.
-fn Server.defend_lead(edit self, message: Message, now: Duration) {
-  (:poll(last, _, _) | :vote_request(last, _) | :ahead(last)) = message.body else return
-  if message.term > @node.term {
-    @node.notice_term(message.term)
+fn Server.defend_lead(edit self, term: Term, last: Stamp, now: Duration) {
+  if term > @node.term {
+    @node.notice_term(term)
     @stance = :incumbent(none, now)
   }
 
