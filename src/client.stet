@@ -21,10 +21,11 @@ pub data OpenSearch {
   search: Search,
   quorum: Quorum? = none,
   has_asked_leader: Bool = false,
-  is_watch: Bool = false,      // its answer is a watch's first
-  interval: Interval? = none,  // that watch saves up its lines
-  unwatched_at: Duration? = none,
+  watch: Opening? = none,  // the watch whose first answer this will be
 }
+
+// A watch that hasn't had its first answer. If it has an interval, it will save up its lines.
+pub data Opening { interval: Interval? = none, unwatched_at: Duration? = none }
 
 // When a majority had replied, and what was then left to wait for.
 pub data Quorum { at: Duration, awaited: List<Pending> }
@@ -122,8 +123,7 @@ pub fn Client.start_search(
   id: RequestId,
   query: Query,
   now: Duration,
-  is_watch: Bool = false,
-  interval: Interval? = none,
+  watch: Opening? = none,
 ) -> List<Packet> {
   require id > @last_id
   claim @searches.get(id) is some(open) and open.started == now and open.retry_at == now + 20ms
@@ -136,7 +136,7 @@ pub fn Client.start_search(
   @last_id = id
   retry_at = now + search_retry_interval
   search = Search(@node_count)
-  @searches[id] = OpenSearch { id, query, started: now, retry_at, search, is_watch, interval }
+  @searches[id] = OpenSearch { id, query, started: now, retry_at, search, watch }
 
   // Each search begins with a different follower, to spread the load.
   followers = @followers()
@@ -152,8 +152,10 @@ pub fn Client.unwatch(edit self, id: RequestId, now: Duration) -> List<Alteratio
     other == id or @saved_by(other) == (old self).saved_by(other)
   }
 
-  if edit @searches.get(id) is some(open) and open.is_watch and open.unwatched_at is none {
-    open.unwatched_at = now
+  if edit @searches.get(id) is some(open)
+      and edit open.watch is some(opening)
+      and opening.unwatched_at is none {
+    opening.unwatched_at = now
     return []
   }
 
@@ -199,7 +201,7 @@ pub fn Client.receive(edit self, from: NodeId, take reply: Reply, now: Duration)
   }
 
   // A watch begins with its search's answer, and is sure of nothing later than that search's start.
-  claim if result is some(:searched(open, some(answer))) and open.is_watch {
+  claim if result is some(:searched(open, some(answer))) and open.watch is not none {
     not (old @watches).has(open.id)
       and @watches.get(open.id) is some(watch)
       and watch.query == open.query
@@ -264,7 +266,7 @@ pub spec fn Client.has_only_requests_of(self, earlier: Client) -> Bool {
       earlier.searches.get(id) is some(was)
         and open.query == was.query
         and open.started == was.started
-        and open.is_watch == was.is_watch
+        and open.watch == was.watch
         and identical(open.search, was.search)
     }
 }
@@ -473,11 +475,11 @@ fn Client.hear(
 
   answer = try open.search.answer()
   finished = @searches.swap_remove(id) else panic("the search was open")
-  if finished.is_watch {
+  if finished.watch is some(opening) {
     var watch = Watch(id, finished.query, answer.snapshot, @node_count, finished.started)
-    if finished.unwatched_at is some(at) {
+    if opening.unwatched_at is some(at) {
       watch.unwatch(at)
-    } else if finished.interval is some(interval) {
+    } else if opening.interval is some(interval) {
       @batches[id] = Batch(interval, now)
     }
 

@@ -109,7 +109,7 @@ test "the client gives up on each request at its own time, and once" {
 // Watch 1 has had its first answer, at 5ms, and saves up its lines for 2s.
 fn with_batched_watch(unwatched_at: Duration? = none) -> Client {
   var client = Client(3, 5s)
-  _ = client.start_search(1, Query {}, 0ms, is_watch: true, interval: 2s)
+  _ = client.start_search(1, Query {}, 0ms, Opening { interval: 2s })
   if unwatched_at is some(at) { expect client.unwatch(1, at) == [] }
   for node in [1, 2] { _ = client.receive(node, elm_report(1, 1), 5ms) }
   client

@@ -2,7 +2,7 @@
 // The same seed and steps always give the same run.
 import random
 import ./audit { Audit, View, Violation }
-import ./client { Client, OpenSearch, Outcome }
+import ./client { Client, OpenSearch, Opening, Outcome }
 import ./cluster { NodeId }
 import ./journal { Change, Position, Receipt, RequestId, Term }
 import ./network { Network }
@@ -177,8 +177,7 @@ fn Simulation.start(edit self, errand: Errand) -> RequestId {
     :list(home, listing) => @client.start_change(Change { id, home, listing }, @now)
     :withdraw(home) => @client.start_change(Change { id, home, listing: none }, @now)
     :search(query) => @client.start_search(id, query, @now)
-    :watch(query, interval) =>
-      @client.start_search(id, query, @now, is_watch: true, interval: interval)
+    :watch(query, interval) => @client.start_search(id, query, @now, Opening { interval })
   }
 
   if errand is :search(_) | :watch(_, _) { @committed_at_start[id] = @audit.committed() }
@@ -308,9 +307,9 @@ fn Simulation.finish(edit self, take outcome: Outcome) {
       committed = @committed_at_start.swap_remove(open.id) else panic("the search was started")
       given = answer else return
       @audit.check_answer(open.query, given.snapshot, committed)
-      if open.is_watch {
+      if open.watch is some(opening) {
         @audit.open_watch(open.id, open.query, given.snapshot.stamp.position)
-        if open.interval is some(interval) { @audit.open_batch(open.id, interval, @now) }
+        if opening.interval is some(interval) { @audit.open_batch(open.id, interval, @now) }
       }
     }
     :altered(id, alterations) => for alteration in alterations { @tell(id, :altered(alteration)) }

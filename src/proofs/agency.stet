@@ -1,7 +1,7 @@
 // The real client, joined to a World of real servers. An Agency is any state that they can reach,
 // when requests and replies too may be lost, delayed, reordered and repeated.
-import /src/batch { Interval, lines_of }
-import /src/client { Client, Outcome, lines_in }
+import /src/batch { lines_of }
+import /src/client { Client, Opening, Outcome, lines_in }
 import /src/cluster { NodeId }
 import /src/journal {
   Change, Entry, RequestId, is_receipt_in, is_superseded, same_listing, terms_never_fall,
@@ -24,7 +24,7 @@ import ./world { Action, World, one_history }
 pub type Step =
   | cluster(Action)
   | change(Change)
-  | search(id: RequestId, query: Query, is_watch: Bool, interval: Interval?)
+  | search(id: RequestId, query: Query, watch: Opening?)
   | unwatch(RequestId)
   | retry
   | ask_for_news
@@ -160,7 +160,7 @@ pub spec fn Agency.is_right(self, outcome: Outcome) -> Bool {
 pub spec fn Agency.moves_watches_rightly(self, earlier: Client, outcomes: [Outcome]) -> Bool {
   if outcomes is [:altered(told_id, _)] and earlier.watches.has(told_id) {
     @client.watches.has(told_id) and @client.has_other_watches_of(earlier, told_id)
-  } else if outcomes is [:searched(open, some(answer))] and open.is_watch {
+  } else if outcomes is [:searched(open, some(answer))] and open.watch is not none {
     not earlier.watches.has(open.id)
       and @client.watches.get(open.id) is some(watch)
       and identical(watch.shown, answer.snapshot)
@@ -214,7 +214,7 @@ pub fn Agency.step(edit self, step: Step, now: Duration) -> List<Outcome> {
   // A search's start is recorded as it starts, and never changes.
   claim identical(
     @searches,
-    if step is :search(id, query, _, _) and id > old @client.last_id {
+    if step is :search(id, query, _) and id > old @client.last_id {
       (old @searches).with_entry(id, Start { query, past: old @world.past })
     } else {
       old @searches
@@ -227,9 +227,7 @@ pub fn Agency.step(edit self, step: Step, now: Duration) -> List<Outcome> {
   match step {
     :cluster(action) => @act(action, now)
     :change(change) => if change.id > @client.last_id { @start_change(change, now) }
-    :search(id, query, is_watch, interval) => if id > @client.last_id {
-      @start_search(id, query, is_watch, interval, now)
-    }
+    :search(id, query, watch) => if id > @client.last_id { @start_search(id, query, watch, now) }
     :unwatch(id) => return @unwatch(id, now)
     :retry => @retry(now)
     :ask_for_news => @ask_for_news(now)
@@ -279,19 +277,12 @@ fn Agency.start_change(edit self, change: Change, now: Duration) {
   @changes = proof_only(@changes.with_entry(change.id, change))
 }
 
-fn Agency.start_search(
-  edit self,
-  id: RequestId,
-  query: Query,
-  is_watch: Bool,
-  interval: Interval?,
-  now: Duration,
-) {
+fn Agency.start_search(edit self, id: RequestId, query: Query, watch: Opening?, now: Duration) {
   proved require id > @client.last_id and @mark.allows(now)
   claim identical(@world, old @world)
 
   proof mark_precedes_history(self)
-  sent = @client.start_search(id, query, now, is_watch, interval)
+  sent = @client.start_search(id, query, now, watch)
   @packets.append(sent)
   @searches = proof_only(@searches.with_entry(id, Start { query, past: @world.past }))
 }
@@ -485,7 +476,7 @@ fn Agency.receive(edit self, from: NodeId, reply: Reply, now: Duration) -> Outco
     spec start = @searches[open.id]
     proof history_grows(start.past, @world.past)
     proof answer_is_fresh(open.search, answer.snapshot, start, @world.history())
-    if open.is_watch {
+    if open.watch is not none {
       proof new_watch_fits(@client.watches[open.id], open.started, @mark, @world.history())
     }
   }

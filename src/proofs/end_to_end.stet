@@ -1,6 +1,6 @@
 // What a user can rely on, said of the real Client and Servers without the terms of the proof.
-import /src/batch { Interval, lines_of }
-import /src/client { Client, OpenChange, Outcome, lines_in }
+import /src/batch { lines_of }
+import /src/client { Client, OpenChange, Opening, Outcome, lines_in }
 import /src/journal { Entry, Position, Receipt, RequestId, listing_at }
 import /src/listing { Home, Query }
 import /src/news { Alteration, alterations_in, shown_after }
@@ -22,8 +22,7 @@ pub fn search_during(
   query: Query,
   now: Duration,
   turns: [Turn],
-  is_watch: Bool = false,
-  interval: Interval? = none,
+  watch: Opening? = none,
 ) -> Snapshot? {
   // An answer is exactly the matching homes at the committed position that it names.
   claim if result is some(answer) {
@@ -43,7 +42,7 @@ pub fn search_during(
 
   id = agency.client.last_id + 1
   spec completed = agency.history().size
-  _ = agency.step(:search(id, query, is_watch, interval), now)
+  _ = agency.step(:search(id, query, watch), now)
   for turn in turns {
     invariant agency.searches.get(id) is some(start)
       and start.query == query

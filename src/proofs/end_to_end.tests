@@ -1,3 +1,4 @@
+import /src/batch { Interval }
 import /src/journal { Change }
 import /src/samples { riverside }
 
@@ -46,14 +47,8 @@ fn with_withdrawal_untold(interval: Interval? = none) -> Agency {
     :deliver(4),
     :deliver(5),
   ]
-  expect search_during(
-    edit agency,
-    Query {},
-    0s,
-    turns_of(answer),
-    is_watch: true,
-    interval: interval,
-  ) is not none
+  expect search_during(edit agency, Query {}, 0s, turns_of(answer), Opening { interval })
+    is not none
 
   _ = agency.step(:change(Change { id: 3, home: "elm", listing: none }), 20ms)
   _ = agency.step(:deliver(agency.packets.size - 1), 20ms)

@@ -16,7 +16,7 @@ test "whatever fails, a watch tells just what one server would, or says that it'
   receipts = receipts_in(events)
   for first, opening in events {
     :searched(open, some(answer), _) = opening.what else continue
-    if not open.is_watch { continue }
+    if open.watch is none { continue }
     var shown = copy answer.snapshot.homes, is_in_doubt = false, has_ended = false
     var due = receipts.turns_after(answer.snapshot.stamp.position, open.query)
     unwatched_at = events.first_where(event => event.what == :took(:unwatch(open.id, false)))?.at
@@ -92,7 +92,7 @@ test "whatever fails, batching changes only when a watch tells its changes" (
       else panic("a scenario ends by healing")
     for index, (at, _) in told {
       heard_at = prompt[index].0
-      batch_at = opening.at + (heard_at - opening.at).round_up(open.interval else 1ms)
+      batch_at = opening.at + (heard_at - opening.at).round_up(open.watch?.interval else 1ms)
       due_at = max(heard_at, min(batch_at, ending.at))
 
       // A line is early only if a loss comes with it.
