@@ -136,26 +136,33 @@ pub fn Audit.hear_news(edit self, id: RequestId, position: Position) {
 
 pub fn Audit.unwatch(edit self, id: RequestId) { @owed[id] = @history.size }
 
-pub fn Audit.check_notice(edit self, id: RequestId, notice: Notice, now: Duration) {
-  if @batches.has(id) { @check_batched_notice(id, notice, now) }
+pub fn Audit.check_alteration(edit self, id: RequestId, told: Alteration, now: Duration) {
+  if @batches.has(id) { @check_batched_alteration(id, told, now) }
   edit watch = @watches.get(id) else fail Violation.wrong_line
-  due = watch.next_due(@history, @versions)
-  match notice {
-    :altered(told) => {
-      if told != due {
-        if told != alteration_at(told.position, watch.query, @history, @versions) {
-          fail Violation.wrong_line
-        }
-
-        fail if told.position <= watch.position {
-          Violation.repeated_line
-        } else {
-          Violation.missing_line
-        }
-      }
-
-      watch.position = told.position
+  if told != watch.next_due(@history, @versions) {
+    if told != alteration_at(told.position, watch.query, @history, @versions) {
+      fail Violation.wrong_line
     }
+
+    fail if told.position <= watch.position {
+      Violation.repeated_line
+    } else {
+      Violation.missing_line
+    }
+  }
+
+  watch.position = told.position
+}
+
+pub fn Audit.check_notice(edit self, id: RequestId, notice: Notice) {
+  if @batches.has(id) and notice is :ended(_) {
+    if @has_saved(id) { fail Violation.late_line }
+    @batches.swap_remove(id)
+  }
+
+  edit watch = @watches.get(id) else fail Violation.wrong_line
+  _ = watch.next_due(@history, @versions)
+  match notice {
     :in_doubt => if replace(edit watch.is_in_doubt, true) { fail Violation.repeated_line }
     :sure_again => if not replace(edit watch.is_in_doubt, false) { fail Violation.repeated_line }
     :ended(home_count) => {
@@ -182,18 +189,13 @@ pub fn Audit.check_watches(edit self, now: Duration) {
   for id in @batches.keys() { @check_batch(id, now) }
 }
 
-fn Audit.check_batched_notice(edit self, id: RequestId, notice: Notice, now: Duration) {
-  if notice is :ended(_) {
-    if @has_saved(id) { fail Violation.late_line }
-    @batches.swap_remove(id)
-  } else if notice is :altered(told) {
-    if not @is_batch_due(id, now) and @batches[id].hurried_at != now {
-      if not @has_saved_shown_loss(id) { fail Violation.early_line }
-      @batches[id].hurried_at = now
-    }
-
-    @batches[id].checked = told.position
+fn Audit.check_batched_alteration(edit self, id: RequestId, told: Alteration, now: Duration) {
+  if not @is_batch_due(id, now) and @batches[id].hurried_at != now {
+    if not @has_saved_shown_loss(id) { fail Violation.early_line }
+    @batches[id].hurried_at = now
   }
+
+  @batches[id].checked = told.position
 }
 
 // Unless the watch is in doubt, it has heard of each change that's a second old, and has told it if

@@ -157,15 +157,20 @@ const loss = Alteration {
   after: none,
 }
 
-fn Audit.hear(edit self, notices: [Notice], now: Duration = 0s) {
-  for notice in notices { @check_notice(9, notice, now) }
+fn Audit.hear(edit self, lines: [Alteration], now: Duration = 0s) {
+  for line in lines { @check_alteration(9, line, now) }
 }
 
 test "the audit accepts a watch's right lines, and nothing after the last" {
   var audit = watching()
   audit.unwatch(9)
-  audit.hear([:altered(gain), :in_doubt, :altered(update), :altered(loss), :sure_again, :ended(1)])
-  expect audit.hear([each(:in_doubt, :ended(1))]) fails :wrong_line
+  audit.hear([gain])
+  audit.check_notice(9, :in_doubt)
+  audit.hear([update, loss])
+  audit.check_notice(9, :sure_again)
+  audit.check_notice(9, :ended(1))
+  expect audit.check_notice(9, each(:in_doubt, :ended(1))) fails :wrong_line
+  expect audit.hear([loss]) fails :wrong_line
 }
 
 test "the audit refuses a line that's wrong in any part, uncommitted or no alteration" {
@@ -179,42 +184,49 @@ test "the audit refuses a line that's wrong in any part, uncommitted or no alter
     Alteration { ..update, position: 4, after: riverside(400) },
     Alteration { ..loss, position: 7, home: "oak", before: riverside(300) },
   )
-  expect audit.hear([:altered(wrong)]) fails :wrong_line
+  expect audit.hear([wrong]) fails :wrong_line
 }
 
 test "the audit refuses a missing or a repeated line" {
   var audit = watching()
-  (notices, violation): (List<Notice>, Violation) = each(
-    ([:altered(update)], :missing_line),
-    ([:altered(gain), :altered(update), :ended(2)], :missing_line),
-    ([:altered(gain), :altered(gain)], :repeated_line),
-    ([:in_doubt, :in_doubt], :repeated_line),
-    ([:sure_again], :repeated_line),
+  (lines, notices, violation): (List<Alteration>, List<Notice>, Violation) = each(
+    ([update], [], :missing_line),
+    ([gain, update], [:ended(2)], :missing_line),
+    ([gain, gain], [], :repeated_line),
+    ([], [:in_doubt, :in_doubt], :repeated_line),
+    ([], [:sure_again], :repeated_line),
   )
   audit.unwatch(9)
   var found: Violation? = none
-  audit.hear(notices) catch objection { found = objection }
+  {
+    audit.hear(lines)
+    for notice in notices { audit.check_notice(9, notice) }
+  } catch objection {
+    found = objection
+  }
+
   expect found == violation
 }
 
 test "the audit refuses an ending that has the wrong count, or that nobody asked for" {
   var audit = watching()
-  audit.hear([:altered(gain), :altered(update), :altered(loss)])
+  audit.hear([gain, update, loss])
   var unasked = copy audit
-  expect unasked.hear([:ended(1)]) fails :wrong_line
+  expect unasked.check_notice(9, :ended(1)) fails :wrong_line
   audit.unwatch(9)
-  expect audit.hear([:ended(each(0, 2))]) fails :wrong_line
+  expect audit.check_notice(9, :ended(each(0, 2))) fails :wrong_line
 }
 
 test "the audit refuses a watch that's 1s behind, unless it's in doubt" {
   var audit = watching()
   for now in [5s, 5999ms] { audit.check_watches(now) }
   expect audit.check_watches(6s) fails :stale_watch
-  audit.hear([:in_doubt])
+  audit.check_notice(9, :in_doubt)
   expect audit.check_watches(6s) succeeds
-  audit.hear([:altered(gain), :altered(update), :sure_again])
+  audit.hear([gain, update])
+  audit.check_notice(9, :sure_again)
   expect audit.check_watches(6s) fails :stale_watch
-  audit.hear([:altered(loss)])
+  audit.hear([loss])
   expect audit.check_watches(9s) succeeds
 }
 
@@ -230,13 +242,13 @@ fn batching(heard: Position) -> Audit {
 
 test "the audit wants a batch to have all that was heard, at its time and no sooner" {
   var audit = batching(5)
-  audit.hear([:in_doubt])
+  audit.check_notice(9, :in_doubt)
   expect audit.check_watches(2999ms) succeeds
   var early = copy audit
-  expect early.hear([:altered(gain)], each(2999ms, 3001ms)) fails :early_line
-  audit.hear([:altered(gain)], 3s)
+  expect early.hear([gain], each(2999ms, 3001ms)) fails :early_line
+  audit.hear([gain], 3s)
   expect audit.check_watches(3s) fails :late_line
-  audit.hear([:altered(update)], 3s)
+  audit.hear([update], 3s)
   expect audit.check_watches(3s) succeeds
 }
 
@@ -244,9 +256,10 @@ test "the audit refuses a watch that has something saved once it's ending, even 
   var audit = batching(3)
   audit.unwatch(9)
   var ended = copy audit
-  expect ended.hear([:ended(none)], 2ms) fails :late_line
+  expect ended.check_notice(9, :ended(none)) fails :late_line
   expect audit.check_watches(2ms) fails :late_line
-  audit.hear([:altered(gain), :ended(none)], 2ms)
+  audit.hear([gain], 2ms)
+  audit.check_notice(9, :ended(none))
   expect audit.check_watches(3s) succeeds
 }
 
@@ -256,7 +269,7 @@ test "the audit refuses a batched watch that's 1s behind in hearing, or in losin
   expect audit.check_watches(1001ms) fails :stale_watch
 
   var hurried = batching(6)
-  hurried.hear([:altered(gain), :altered(update), :altered(loss)], 1001ms)
+  hurried.hear([gain, update, loss], 1001ms)
   expect hurried.check_watches(1001ms) succeeds
 }
 
@@ -268,7 +281,7 @@ test "the audit lets the loss of a home stay saved, but only as long as its gain
   audit.hear_news(9, 4)
   for now in [1ms, 2s] { audit.check_watches(now) }
   var early = copy audit
-  expect early.hear([:altered(gain)], 2s) fails :early_line
-  audit.hear([:altered(gain)], 3s)
+  expect early.hear([gain], 2s) fails :early_line
+  audit.hear([gain], 3s)
   expect audit.check_watches(3001ms) fails :stale_watch
 }

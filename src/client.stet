@@ -391,9 +391,7 @@ spec fn says(outcomes: [Outcome], id: RequestId, notice: Notice) -> Bool {
 // Has each watch say whether it has fallen into doubt, is sure again, or has ended.
 pub fn Client.review_watches(edit self, now: Duration) -> List<Outcome> {
   claim @has_only_watches_of(old self)
-  claim every outcome in result {
-    outcome is :reviewed(_, notice) and notice is not :altered(_)
-  }
+  claim every outcome in result { outcome is :reviewed(_, _) }
 
   // A watch is in doubt just when a majority hasn't confirmed the last second,
   claim every _, watch in @watches { watch.is_in_doubt != watch.reflects_commits_until(now - 1s) }

@@ -23,7 +23,8 @@ pub type Happening =
   | changed(id: RequestId, took: Duration, receipt: Receipt?)
   | superseded(id: RequestId, took: Duration, by: RequestId)
   | searched(search: OpenSearch, answer: Answer?, waits: List<Wait>)
-  | told(id: RequestId, notice: Notice)
+  | altered(id: RequestId, Alteration)
+  | reviewed(id: RequestId, Notice)
 
 // A change that a search waited for, and what had become of it when the search ended.
 pub data Wait { change: Pending, fate: Fate }
@@ -49,6 +50,7 @@ spec fn audit_has_passed() -> Bool {
     and Audit.check_receipt never failed
     and Audit.check_superseded never failed
     and Audit.check_answer never failed
+    and Audit.check_alteration never failed
     and Audit.check_notice never failed
     and Audit.check_watches never failed
 }
@@ -312,14 +314,15 @@ fn Simulation.finish(edit self, take outcome: Outcome) {
         if opening.interval is some(interval) { @audit.open_batch(open.id, interval, @now) }
       }
     }
-    :altered(id, alterations) => for alteration in alterations { @tell(id, :altered(alteration)) }
-    :reviewed(id, notice) => @tell(id, notice)
+    :altered(id, alterations) => for alteration in alterations {
+      @note(:altered(id, alteration))
+      @audit.check_alteration(id, alteration, @now)
+    }
+    :reviewed(id, notice) => {
+      @note(:reviewed(id, notice))
+      @audit.check_notice(id, notice)
+    }
   }
-}
-
-fn Simulation.tell(edit self, id: RequestId, notice: Notice) {
-  @note(:told(id, notice))
-  @audit.check_notice(id, notice, @now)
 }
 
 fn Simulation.fate_of(self, change: Pending) -> Fate {

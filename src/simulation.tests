@@ -85,7 +85,7 @@ test "a watch that tells a wrong change stops the run" {
   expect simulation.run(:wait(5ms)) fails :wrong_line
 
   // The story has the line that broke the rule.
-  expect simulation.events.last()?.what is some(:told(2, :altered(_)))
+  expect simulation.events.last()?.what is some(:altered(2, _))
 }
 
 test "a watch that misses a withdrawal stops the run, when it ends or a second later" {

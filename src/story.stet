@@ -3,6 +3,7 @@ import ./client { OpenSearch, Quorum }
 import ./cluster { NodeId }
 import ./journal { Receipt }
 import ./listing { Listing }
+import ./news { Alteration }
 import ./report { Report }
 import ./scenario { node_name }
 import ./search { Answer }
@@ -30,7 +31,8 @@ fn lines_of(event: Event) -> List<Text> {
     :changed(id, took, none) => ["#{id} is unconfirmed after {in_ms(took)}, and may yet happen"]
     :superseded(id, took, by) => ["#{id} is superseded after {in_ms(took)}, by #{by}"]
     :searched(open, answer, waits) => explain(open, answer, waits, event.at)
-    :told(id, notice) => ["#{id} {notice_words(notice)}"]
+    :altered(id, change) => ["#{id} {alteration_words(change)}"]
+    :reviewed(id, notice) => ["#{id} {notice_words(notice)}"]
   }
 }
 
@@ -43,10 +45,13 @@ fn receipt_words(receipt: Receipt) -> Text {
   }
 }
 
+fn alteration_words(change: Alteration) -> Text {
+  "{change.effect.name} {change.home} at position {change.position}: "
+    + "{describe(change.before)} -> {describe(change.after)}"
+}
+
 fn notice_words(notice: Notice) -> Text {
   match notice {
-    :altered(change) => "{change.effect.name} {change.home} at position {change.position}: "
-      + "{describe(change.before)} -> {describe(change.after)}"
     :in_doubt => "is in doubt"
     :sure_again => "is sure again"
     :ended(none) => "ends in doubt"

@@ -39,9 +39,9 @@ pub fn Tally.add(edit self, event: Event) {
       @discarded_waits += waits.count(wait => wait.fate is :discarded)
     }
     :started(_, :watch(_, _)) => @watches += 1
-    :told(_, :altered(_)) => @told_changes += 1
-    :told(_, :in_doubt) => @doubts += 1
-    :took(_) | :skipped(_) | :started(_, _) | :told(_, :sure_again | :ended(_)) => {}
+    :altered(_, _) => @told_changes += 1
+    :reviewed(_, :in_doubt) => @doubts += 1
+    :took(_) | :skipped(_) | :started(_, _) | :reviewed(_, :sure_again | :ended(_)) => {}
   }
 }
 

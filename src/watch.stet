@@ -12,9 +12,8 @@ import ./server { Packet, Question }
 const round_interval = 120ms
 const doubt_after = 1s
 
-// A line that a watch tells after its first answer.
+// What a watch says about itself after its first answer. A line about a change is an Alteration.
 pub type Notice =
-  | altered(Alteration)
   | in_doubt
   | sure_again
   | ended(home_count: Size?)  // It's none if the watch ends in doubt.

@@ -167,7 +167,6 @@ pub spec fn Agency.moves_watches_rightly(self, earlier: Client, outcomes: [Outco
       and @client.has_other_watches_of(earlier, open.id)
   } else {
     @client.has_only_watches_of(earlier)
-      and every outcome in outcomes { outcome is not :reviewed(_, :altered(_)) }
   }
 }
 

@@ -113,8 +113,8 @@ test "a batched watch tells a loss 750ms to 1s after its commit, whatever came j
   while committed_in(simulation) < position { simulation.run(:wait(1ms)) }
   committed_at = simulation.now
   simulation.run(:wait(1s))
-  told = events_in(simulation).filter(event => event.what is :told(_, _))
-  expect told.last()?.what is some(:told(_, :altered(Alteration { effect: :loses, .. })))
+  told = events_in(simulation).filter(event => event.what is :altered(_, _) | :reviewed(_, _))
+  expect told.last()?.what is some(:altered(_, Alteration { effect: :loses, .. }))
   expect told.all(event => event.at - committed_at >= 750ms)
 }
 

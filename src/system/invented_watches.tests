@@ -21,7 +21,7 @@ test "whatever fails, a watch tells just what one server would, or says that it'
     var due = receipts.turns_after(answer.snapshot.stamp.position, open.query)
     unwatched_at = events.first_where(event => event.what == :took(:unwatch(open.id, false)))?.at
     for event in events[first + 1..] {
-      :told(id, notice) = event.what else continue
+      (:altered(id, _) | :reviewed(id, _)) = event.what else continue
       if id != open.id { continue }
       expect not has_ended
 
@@ -30,8 +30,8 @@ test "whatever fails, a watch tells just what one server would, or says that it'
         expect event.at - receipts.times[next] <= 1s
       }
 
-      match notice {
-        :altered(told) => {
+      match event.what {
+        :altered(_, told) => {
           expect told.position == due.remove(0)
           expect told.before == model(receipts.errands, told.position - 1, Query {}).get(told.home)
           expect told.after == model(receipts.errands, told.position, Query {}).get(told.home)
@@ -44,13 +44,14 @@ test "whatever fails, a watch tells just what one server would, or says that it'
 
           expect shown == model(receipts.errands, told.position, open.query)
         }
-        :in_doubt => expect not replace(edit is_in_doubt, true)
-        :sure_again => expect replace(edit is_in_doubt, false)
-        :ended(count) => {
+        :reviewed(_, :in_doubt) => expect not replace(edit is_in_doubt, true)
+        :reviewed(_, :sure_again) => expect replace(edit is_in_doubt, false)
+        :reviewed(_, :ended(count)) => {
           has_ended = true
           expect count == shown.size
           expect due.all(next => receipts.times[next] > (unwatched_at else event.at))
         }
+        else => panic("the watch told it")
       }
     }
 
@@ -60,7 +61,7 @@ test "whatever fails, a watch tells just what one server would, or says that it'
 
 fn changes_told(events: [Event], id: Int) -> List<(Duration, Alteration)> {
   events.filter_map(event => {
-    :told(teller, :altered(line)) = event.what else return none
+    :altered(teller, line) = event.what else return none
     if teller == id { (event.at, line) } else { none }
   })
 }
@@ -68,7 +69,7 @@ fn changes_told(events: [Event], id: Int) -> List<(Duration, Alteration)> {
 // The story, without the watches' steps and their lines about changes.
 fn other_lines(events: [Event]) -> List<Text> {
   events
-    .filter(event => event.what is not (:started(_, :watch(_, _)) | :told(_, :altered(_))))
+    .filter(event => event.what is not (:started(_, :watch(_, _)) | :altered(_, _)))
     .map(event => tell(event))
 }
 
@@ -116,7 +117,7 @@ test "whatever fails, a batched watch that isn't in doubt shows no home withdraw
     var shown = Map.of(answer.snapshot.homes.keys(), home => (home, answer.snapshot.stamp.position))
     var is_in_doubt = false, last_at = opening.at
     for event in events[first + 1..] {
-      :told(id, notice) = event.what else continue
+      (:altered(id, _) | :reviewed(id, _)) = event.what else continue
       if id != open.id { continue }
 
       // Lines that come together show nothing in between.
@@ -127,10 +128,10 @@ test "whatever fails, a batched watch that isn't in doubt shows no home withdraw
         }
       }
 
-      match notice {
-        :altered(told) if told.effect == :loses => _ = shown.swap_remove(told.home)
-        :altered(told) => shown[told.home] = told.position
-        else => is_in_doubt = notice == :in_doubt
+      match event.what {
+        :altered(_, told) if told.effect == :loses => _ = shown.swap_remove(told.home)
+        :altered(_, told) => shown[told.home] = told.position
+        else => is_in_doubt = event.what is :reviewed(_, :in_doubt)
       }
     }
   }

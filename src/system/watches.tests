@@ -242,7 +242,7 @@ test "a watch stays sure while a majority is healthy, whatever befalls the rest"
     recover(edit simulation)
   }
 
-  expect events_in(simulation).all(event => event.what is not :told(_, _))
+  expect events_in(simulation).all(event => event.what is not (:altered(_, _) | :reviewed(_, _)))
 }
 
 test "a quiet watch costs at most 40 reports in any second, with its first answer" (seed: Int) {
