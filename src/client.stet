@@ -93,6 +93,10 @@ pub fn Client.receive(edit self, from: NodeId, take reply: Reply, now: Duration)
     }
   }
 
+  // A search learns nothing but what its own reports say.
+  claim every _, open in @searches { (old self).explains(open, from, old reply) }
+  claim if result is some(:searched(open, _)) { (old self).explains(open, from, old reply) }
+
   // No reply puts off a search's next round.
   claim every id, open in @searches {
     (old @searches).get(id) is some(was)
@@ -118,6 +122,9 @@ pub fn Client.receive(edit self, from: NodeId, take reply: Reply, now: Duration)
   // Only news adds to what a watch has saved.
   claim old reply is :news(_, _, _)
     or every id: RequestId { @saved_by(id) == (old self).saved_by(id) }
+
+  // A watch that's plain stays so.
+  claim every id, _ in @batches { (old @batches).has(id) or not (old @watches).has(id) }
 
   match take reply {
     :done(id, receipt) => {

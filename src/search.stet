@@ -39,9 +39,20 @@ pub fn Search.has_majority(self) -> Bool {
   is_majority(@reports.count(report => report is not none), @reports.size)
 }
 
+// All that it has, it had before or has from this report.
+pub spec fn Search.has_only_heard(self, was: Search, from: NodeId, report: Report) -> Bool {
+  @reports.size == was.reports.size
+    and (identical(@latest, was.latest)
+      or (@latest is some(latest) and identical(latest.snapshot, report.snapshot)))
+    and every node, heard in @reports {
+      identical(heard, was.reports[node]) or (node == from and identical(heard, some(report)))
+    }
+}
+
 // The report has to have been made after the search started.
 pub fn Search.hear(edit self, from: NodeId, take report: Report) {
   require from < @reports.size
+  claim @has_only_heard(old self, from, old report)
 
   // Until there's a majority, each node's first report counts toward it.
   claim (old self).has_majority() or @reports[from] is not none

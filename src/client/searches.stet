@@ -49,6 +49,16 @@ spec fn has_heard(was: Search, search: Search, from: NodeId, report: Report) -> 
     and latest.snapshot.stamp.position >= report.snapshot.stamp.position
 }
 
+// The search was open, and has heard nothing since but this reply, if that's a report for it.
+pub spec fn Client.explains(self, open: OpenSearch, from: NodeId, reply: Reply) -> Bool {
+  was = @searches.get(open.id) else return false
+  if reply is :report(id, report) and id == open.id {
+    open.query == was.query and open.search.has_only_heard(was.search, from, report)
+  } else {
+    identical(open, was)
+  }
+}
+
 fn Client.hear(
   edit self,
   id: RequestId,

@@ -1,7 +1,7 @@
 // The real client, joined to a World of real servers. An Agency is any state that they can reach,
 // when requests and replies too may be lost, delayed, reordered and repeated.
 import /src/batch { lines_of }
-import /src/client { Client, Opening, Outcome, lines_in }
+import /src/client { Client, OpenSearch, Opening, Outcome, lines_in }
 import /src/cluster { NodeId }
 import /src/journal {
   Change, Entry, RequestId, is_receipt_in, is_superseded, same_listing, terms_never_fall,
@@ -10,8 +10,8 @@ import /src/listing { Query }
 import /src/news { Alteration, News, alterations_in }
 import /src/server { Packet, Reply, Request }
 import ./freshness {
-  Start, answer_is_fresh, is_committed, is_fresh, new_report_fits, report_fits, same_results,
-  search_fits,
+  Start, answer_is_fresh, is_committed, is_fresh, new_report_fits, report_fits, report_keeps_fit,
+  same_results, search_fits,
 }
 import ./past { growth_chains, history_grows, history_is_well_formed }
 import ./saving {
@@ -465,14 +465,17 @@ fn Agency.receive(edit self, from: NodeId, reply: Reply, now: Duration) -> Outco
   claim result is not some(:altered(_, _))
 
   proof mark_precedes_history(self)
+  spec before = self
   outcome = @client.receive(from, reply, now)
+  prove every id, open in @client.searches {
+    search_fits(open.search, @searches[id], @world.history())
+  } by {
+    reply_keeps_fit(before, open, from, reply)
+  }
+
   if outcome is some(:searched(open, some(answer))) {
-    // Only a report ends a search with an answer. Saying so keeps the next step quick.
-    prove reply is :report(id, report)
-      and id == open.id
-      and @searches.get(id) is some(begun)
-      and report_fits(report, from, begun, @world.history())
     spec start = @searches[open.id]
+    proof reply_keeps_fit(before, open, from, reply)
     proof history_grows(start.past, @world.past)
     proof answer_is_fresh(open.search, answer.snapshot, start, @world.history())
     if open.watch is not none {
@@ -481,6 +484,22 @@ fn Agency.receive(edit self, from: NodeId, reply: Reply, now: Duration) -> Outco
   }
 
   outcome
+}
+
+proof fn reply_keeps_fit(agency: Agency, open: OpenSearch, from: NodeId, reply: Reply) {
+  require any packet in agency.packets {
+    packet is :reply(sender, sent) and sender == from and identical(sent, reply)
+  }
+
+  require agency.client.explains(open, from, reply)
+  claim agency.searches.get(open.id) is some(start)
+    and start.query == open.query
+    and search_fits(open.search, start, agency.history())
+
+  if reply is :report(id, report) and id == open.id {
+    spec was = agency.client.searches[id].search
+    report_keeps_fit(was, open.search, from, report, agency.searches[id], agency.history())
+  }
 }
 
 proof fn news_is_saved(
