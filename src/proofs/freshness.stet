@@ -112,7 +112,7 @@ pub proof fn answer_is_fresh(search: Search, answer: Snapshot, start: Start, his
   claim every later in position + 1..=completed { not matters(start.query, history, later) }
 
   holders_are_a_majority(start)
-  majorities_meet(search.reports, start.holders())
+  majorities_meet(search.reports, start.holders(), report => report is not none)
   same_changes_matter(start.query, history, start.completed())
 
   // Some holder is in the search's majority. It would have named a completed change that matters,
@@ -132,6 +132,18 @@ pub proof fn holders_are_a_majority(start: Start) {
   claim 2 * start.holders().count(holds => holds) > start.past.records.size
 
   prove start.past.is_sound_in(start.past.newest)
+}
+
+// Both lists are by node.
+pub proof fn majorities_meet<T: Exact>(heard: [T], holders: [Bool], counts: fn(T) -> Bool) {
+  require heard.size == holders.size
+  claim if heard.count(counts) + holders.count(holds => holds) > holders.size {
+    any node in 0..holders.size { holders[node] and counts(heard[node]) }
+  }
+
+  if holders.size > 0 {
+    majorities_meet(heard[..holders.size - 1], holders[..holders.size - 1], counts)
+  }
 }
 
 pub proof fn holder_keeps_history(start: Start, now: Past, node: Node) {
@@ -155,18 +167,6 @@ pub proof fn same_changes_matter(query: Query, log: [Entry], prefix: [Entry]) {
     if prefix[position - 1].change is some(change) {
       same_listing(log, prefix, position - 1, change.home)
     }
-  }
-}
-
-proof fn majorities_meet(reports: [Report?], holders: [Bool]) {
-  require reports.size == holders.size
-  claim if reports.count(report => report is not none) + holders.count(holds => holds)
-      > holders.size {
-    any node in 0..holders.size { holders[node] and reports[node] is not none }
-  }
-
-  if holders.size > 0 {
-    majorities_meet(reports[..holders.size - 1], holders[..holders.size - 1])
   }
 }
 

@@ -6,13 +6,13 @@ import /src/report { Report, Snapshot, matters, report_on }
 import /src/search { Search }
 
 // A node's journal at a moment when it answered the search. A node may answer many times.
-pub data Reply { from: NodeId, journal: Journal }
+pub data JournalAtReply { from: NodeId, journal: Journal }
 
-pub spec fn replier_count(replies: [Reply], node_count: Int) -> Int {
+pub spec fn replier_count(replies: [JournalAtReply], node_count: Int) -> Int {
   range_list(0, node_count).count(node => replies.any(reply => reply.from == node))
 }
 
-pub spec fn nothing_matters(query: Query, replies: [Reply]) -> Bool {
+pub spec fn nothing_matters(query: Query, replies: [JournalAtReply]) -> Bool {
   every reply in replies {
     every position in reply.journal.applied + 1..=reply.journal.entries.size {
       not matters(query, reply.journal.entries, position)
@@ -21,7 +21,7 @@ pub spec fn nothing_matters(query: Query, replies: [Reply]) -> Bool {
 }
 
 // Runs one search on these replies. Returns none if it's still waiting after the last of them.
-pub fn search_through(query: Query, node_count: Size, replies: [Reply]) -> Snapshot? {
+pub fn search_through(query: Query, node_count: Size, replies: [JournalAtReply]) -> Snapshot? {
   require replies.all(reply => reply.from < node_count)
 
   // If a majority replies, and none of them has a pending change that matters, it doesn't wait.
@@ -48,7 +48,7 @@ pub fn search_through(query: Query, node_count: Size, replies: [Reply]) -> Snaps
   (try search.answer()).snapshot
 }
 
-proof fn counts_by_node(reports: [Report?], replies: [Reply]) {
+proof fn counts_by_node(reports: [Report?], replies: [JournalAtReply]) {
   claim if every node, heard in reports {
     (heard is not none) == replies.any(reply => reply.from == node)
   } {

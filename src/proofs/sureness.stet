@@ -9,7 +9,9 @@ import /src/report { matters }
 import /src/search { is_settled }
 import /src/watch { Watch }
 import ./fit { node_fits }
-import ./freshness { Start, holder_keeps_history, holders_are_a_majority, same_changes_matter }
+import ./freshness {
+  Start, holder_keeps_history, holders_are_a_majority, majorities_meet, same_changes_matter,
+}
 import ./past { Past, count_follows }
 
 // Any one time, and all that had happened when the clock first passed it.
@@ -136,18 +138,7 @@ pub proof fn sure_is_up_to_date(watch: Watch, time: Duration, mark: Mark, histor
   if mark.past is some(past) {
     spec start = Start { query: watch.query, past }
     holders_are_a_majority(start)
-    a_holder_confirmed(watch.confirmed, time, start.holders())
+    majorities_meet(watch.confirmed, start.holders(), at => at > time)
     same_changes_matter(watch.query, history, past.history())
-  }
-}
-
-proof fn a_holder_confirmed(confirmed: [Duration], time: Duration, holders: [Bool]) {
-  require confirmed.size == holders.size
-  claim if confirmed.count(at => at > time) + holders.count(holds => holds) > holders.size {
-    any node in 0..holders.size { holders[node] and confirmed[node] > time }
-  }
-
-  if holders.size > 0 {
-    a_holder_confirmed(confirmed[..holders.size - 1], time, holders[..holders.size - 1])
   }
 }

@@ -60,15 +60,7 @@ pub spec fn World.is_done(self, id: RequestId, receipt: Receipt) -> Bool {
     and @submitted.has(change)
 }
 
-// A term has at most one leader.
-pub proof fn one_leader(world: World, a: Server, b: Server) {
-  require world.servers.has(a), world.servers.has(b)
-  claim if a.node.is_leader() and b.node.is_leader() and a.node.term == b.node.term {
-    a.node.id == b.node.id
-  }
-}
-
-// Nor can one node lead a term, and another lead it later.
+// A term has at most one leader, at once or one after another, since a World leads to itself.
 pub proof fn one_leader_ever(world: World, later: World, a: Server, b: Server) {
   require world.leads_to(later), world.servers.has(a), later.servers.has(b)
   claim if a.node.is_leader() and b.node.is_leader() and a.node.term == b.node.term {
@@ -118,10 +110,10 @@ pub spec fn World.leads_to(self, later: World) -> Bool {
     and later.servers.size == @servers.size
 }
 
-// Each step claims `leads_to`, so it holds across any number of them.
-pub proof fn leading_chains(first: World, second: World, third: World) {
+// Each step claims `leads_to`, so it holds across any number of them, or none.
+pub proof fn leads_to_chains(first: World, second: World, third: World) {
   require first.leads_to(second), second.leads_to(third)
-  claim first.leads_to(third)
+  claim first.leads_to(first) and first.leads_to(third)
 }
 
 // Returns what the server sent. An action that names no server or message does nothing.
