@@ -1,10 +1,11 @@
 // A referee that sees every node at once, and stops the simulation if a rule is broken. It works
 // out each search's answer and each watch's lines again from the committed log, with none of the
 // replicas' or the client's rules, so that a mistake in those can't hide itself.
+import ./audit/history { History, is_shown }
 import ./cluster { NodeId }
-import ./journal { Change, Entry, Journal, Position, Receipt, RequestId, Stamp, Term }
-import ./listing { Catalog, Home, Listing, Query }
-import ./news { Alteration, Effect }
+import ./journal { Change, Journal, Position, Receipt, RequestId, Stamp, Term }
+import ./listing { Home, Query }
+import ./news { Alteration }
 import ./report { Snapshot }
 import ./watch { Notice }
 
@@ -30,8 +31,6 @@ pub table Violation  | message: Str {
 
 pub data View { journal: read Journal, leads: Term? }
 
-data Version { id: RequestId, position: Position, listing: Listing? }
-
 // A watch that has had its first answer, and hasn't ended.
 data Watched {
   query: Query,
@@ -49,71 +48,68 @@ data Batched {
 }
 
 pub type Audit {
-  history: List<Entry> = [],  // every entry that any node has applied
-  versions: Map<Home, List<Version>> = Map(),
-  committed_homes: Map<RequestId, Home> = Map(),  // the home of each committed change
+  history: History = History(),
   leaders: Map<Term, NodeId> = Map(),
-  checked: List<Position>,  // by node, how much of its log has been compared with the history
-  commit_times: List<Duration> = [],  // by entry of the history
+  compared: List<Position>,  // by node, how much of its log has been compared with the history
   watches: Map<RequestId, Watched> = Map(),
   batches: Map<RequestId, Batched> = Map(),
   // For each watch that's ending, what was committed before that began.
   owed: Map<RequestId, Position> = Map(),
 }
 
-pub fn Audit.new(node_count: Size) -> Audit { Audit { checked: List.filled(node_count, 0) } }
+pub fn Audit.new(node_count: Size) -> Audit { Audit { compared: List.filled(node_count, 0) } }
 
-pub fn Audit.committed(self) -> Position { @history.size }
+pub fn Audit.committed(self) -> Position { @history.end() }
 
 pub fn Audit.newest(self) -> Stamp {
-  Stamp { position: @history.size, term: @history.last()?.term else 0 }
+  Stamp { position: @history.end(), term: @history.entries.last()?.term else 0 }
 }
 
 pub fn Audit.is_committed(self, stamp: Stamp) -> Bool {
-  @history.get(stamp.position - 1)?.term == stamp.term
+  @history.entries.get(stamp.position - 1)?.term == stamp.term
 }
 
-pub fn Audit.observe(edit self, nodes: [View]) {
+pub fn Audit.observe(edit self, nodes: [View], now: Duration) {
   for id, node in nodes {
     if node.leads is some(term) and @leaders.get_or_insert(term, id) != id {
       fail Violation.two_leaders
     }
 
-    for index in @checked[id]..node.journal.applied {
+    for index in @compared[id]..node.journal.applied {
       entry = node.journal.entries[index]
-      if index == @history.size { @record(entry) }
-      if entry != @history[index] { fail Violation.logs_differ }
+      if index == @history.end() { @history.record(entry, now) }
+      if entry != @history.entries[index] { fail Violation.logs_differ }
     }
 
-    @checked[id] = node.journal.applied
+    @compared[id] = node.journal.applied
   }
 
-  newest = @history.last() else return
-  holders = nodes.count(node => node.journal.entries.get(@history.size - 1) == newest)
+  newest = @history.entries.last() else return
+  holders = nodes.count(node => node.journal.entries.get(@history.end() - 1) == newest)
   if 2 * holders <= nodes.size { fail Violation.not_on_majority }
 }
 
 pub fn Audit.check_receipt(self, change: Change, receipt: Receipt) {
-  if @history.get(receipt.position - 1)?.change != change { fail Violation.false_receipt }
-  before = listing_at(@versions[change.home], receipt.position - 1)
+  if @history.entries.get(receipt.position - 1)?.change != change { fail Violation.false_receipt }
+  before = @history.listing_at(change.home, receipt.position - 1)
   missing_home: Home? = if change.listing is none and before is none { change.home } else { none }
   if receipt.missing_home != missing_home { fail Violation.wrong_missing_home }
 }
 
 // If the change is committed after this, it's out of order.
 pub fn Audit.check_superseded(self, change: Change, by: RequestId) {
-  has_lost = by > change.id and @committed_homes.get(by) == change.home
-  if not has_lost or @committed_homes.has(change.id) { fail Violation.falsely_superseded }
+  has_lost = by > change.id and @history.homes.get(by) == change.home
+  if not has_lost or @history.homes.has(change.id) { fail Violation.falsely_superseded }
 }
 
 pub fn Audit.check_answer(self, query: Query, answer: Snapshot, committed_at_start: Position) {
   position = answer.stamp.position
-  if position > @history.size or answer.homes != @results(query, position) {
+  if position > @history.end() or answer.homes != @history.results(query, position) {
     fail Violation.uncommitted_read
   }
 
   // An answer may name an earlier position, if the changes since then make no difference to it.
-  if position < committed_at_start and answer.homes != @results(query, committed_at_start) {
+  if position < committed_at_start and answer.homes != @history.results(query, committed_at_start) {
     fail Violation.stale_read
   }
 }
@@ -134,15 +130,13 @@ pub fn Audit.hear_news(edit self, id: RequestId, position: Position) {
   if edit @batches.get(id) is some(batch) { batch.heard = max(batch.heard, position) }
 }
 
-pub fn Audit.unwatch(edit self, id: RequestId) { @owed[id] = @history.size }
+pub fn Audit.unwatch(edit self, id: RequestId) { @owed[id] = @history.end() }
 
 pub fn Audit.check_alteration(edit self, id: RequestId, told: Alteration, now: Duration) {
   if @batches.has(id) { @check_batched_alteration(id, told, now) }
   edit watch = @watches.get(id) else fail Violation.wrong_line
-  if told != watch.next_due(@history, @versions) {
-    if told != alteration_at(told.position, watch.query, @history, @versions) {
-      fail Violation.wrong_line
-    }
+  if told != watch.next_due(@history) {
+    if told != @history.alteration_at(watch.query, told.position) { fail Violation.wrong_line }
 
     fail if told.position <= watch.position {
       Violation.repeated_line
@@ -161,7 +155,7 @@ pub fn Audit.check_notice(edit self, id: RequestId, notice: Notice) {
   }
 
   edit watch = @watches.get(id) else fail Violation.wrong_line
-  _ = watch.next_due(@history, @versions)
+  _ = watch.next_due(@history)
   match notice {
     :in_doubt => if replace(edit watch.is_in_doubt, true) { fail Violation.repeated_line }
     :sure_again => if not replace(edit watch.is_in_doubt, false) { fail Violation.repeated_line }
@@ -170,18 +164,17 @@ pub fn Audit.check_notice(edit self, id: RequestId, notice: Notice) {
       owed = @owed.swap_remove(id) else fail Violation.wrong_line
       count = home_count else return
       if ended.position < owed { fail Violation.missing_line }
-      if count != @results(ended.query, ended.position).size { fail Violation.wrong_line }
+      if count != @history.results(ended.query, ended.position).size { fail Violation.wrong_line }
     }
   }
 }
 
 // Call this each millisecond, once the watches have told all that they're going to.
 pub fn Audit.check_watches(edit self, now: Duration) {
-  @commit_times.grow_to(@history.size, now)
   for id, edit watch in @watches {
     if watch.is_in_doubt { continue }
-    due = watch.next_due(@history, @versions) else continue
-    if now - @commit_times[due.position - 1] >= 1s and not @batches.has(id) {
+    due = watch.next_due(@history) else continue
+    if now - @history.commit_times[due.position - 1] >= 1s and not @batches.has(id) {
       fail Violation.stale_watch
     }
   }
@@ -205,10 +198,11 @@ fn Audit.check_batch(edit self, id: RequestId, now: Duration) {
   watch = @watches[id]
   if watch.is_in_doubt { return }
   edit batch = @batches[id]
-  while @commit_times.get(batch.checked) is some(committed_at) and now - committed_at >= 1s {
+  while @history.commit_times.get(batch.checked) is some(committed_at)
+      and now - committed_at >= 1s {
     batch.checked += 1
-    change = alteration_at(batch.checked, watch.query, @history, @versions) else continue
-    if change.position > batch.heard or watch.still_shows(change, @versions) {
+    change = @history.alteration_at(watch.query, batch.checked) else continue
+    if change.position > batch.heard or watch.still_shows(change, @history) {
       fail Violation.stale_watch
     }
   }
@@ -221,81 +215,30 @@ fn Audit.is_batch_due(self, id: RequestId, now: Duration) -> Bool {
 }
 
 fn Audit.has_saved(edit self, id: RequestId) -> Bool {
-  @watches[id].next_due(@history, @versions) is some(due) and due.position <= @batches[id].heard
+  @watches[id].next_due(@history) is some(due) and due.position <= @batches[id].heard
 }
 
 fn Audit.has_saved_shown_loss(self, id: RequestId) -> Bool {
   watch = @watches[id]
   for position in watch.position + 1..=@batches[id].heard {
-    change = alteration_at(position, watch.query, @history, @versions) else continue
-    if watch.still_shows(change, @versions) { return true }
+    change = @history.alteration_at(watch.query, position) else continue
+    if watch.still_shows(change, @history) { return true }
   }
 
   false
 }
 
 // The change loses a home that's among the watch's first answer and the lines that it has told.
-fn Watched.still_shows(self, change: Alteration, versions: Map<Home, List<Version>>) -> Bool {
-  change.effect is :loses and is_shown(@query, listing_at(versions[change.home], @position))
+fn Watched.still_shows(self, change: Alteration, history: History) -> Bool {
+  change.effect is :loses and is_shown(@query, history.listing_at(change.home, @position))
 }
 
 // Passes over the entries that there's nothing to tell of, and returns the next line's change.
-fn Watched.next_due(
-  edit self,
-  history: [Entry],
-  versions: Map<Home, List<Version>>,
-) -> Alteration? {
-  while @position < history.size {
-    if alteration_at(@position + 1, @query, history, versions) is some(due) { return due }
+fn Watched.next_due(edit self, history: History) -> Alteration? {
+  while @position < history.end() {
+    if history.alteration_at(@query, @position + 1) is some(due) { return due }
     @position += 1
   }
 
   none
-}
-
-fn alteration_at(
-  position: Position,
-  query: Query,
-  history: [Entry],
-  versions: Map<Home, List<Version>>,
-) -> Alteration? {
-  change = try history.get(position - 1)?.change
-  before = listing_at(versions[change.home], position - 1)
-  (was_shown, is_now_shown) = (is_shown(query, before), is_shown(query, change.listing))
-  if before == change.listing or not (was_shown or is_now_shown) { return none }
-  effect: Effect = if not was_shown { :gains } else if is_now_shown { :updates } else { :loses }
-  Alteration { effect, position, home: change.home, before, after: change.listing }
-}
-
-fn listing_at(of_home: [Version], position: Int) -> Listing? {
-  of_home[..of_home.partition_point(version => version.position <= position)].last()?.listing
-}
-
-fn Audit.record(edit self, entry: Entry) {
-  if @history.last() is some(previous) and previous.term > entry.term { fail Violation.term_fell }
-  @history.push(entry)
-  change = entry.change else return
-  if @committed_homes.has(change.id) { fail Violation.change_repeated }
-  @committed_homes[change.id] = change.home
-  edit versions = @versions.get_or_insert(change.home, [])
-  if versions.last() is some(latest) and latest.id > change.id { fail Violation.out_of_order }
-  versions.push(Version { id: change.id, position: @history.size, listing: change.listing })
-}
-
-fn Audit.results(self, query: Query, position: Position) -> Catalog {
-  var homes = Map<Home, Listing>()
-  for home, versions in @versions {
-    version = versions.last_where(each => each.position <= position) else continue
-    if is_shown(query, version.listing) and version.listing is some(listing) {
-      homes[home] = listing
-    }
-  }
-
-  homes
-}
-
-fn is_shown(query: Query, listing: Listing?) -> Bool {
-  listed = listing else return false
-  is_in_range = (query.lowest else 0) <= listed.price <= (query.highest else Int.max_value())
-  is_in_range and (query.neighborhood is none or query.neighborhood == listed.neighborhood)
 }

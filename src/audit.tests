@@ -1,12 +1,14 @@
+import ./journal { Entry }
+import ./listing { Listing }
 import ./samples { journal_of, riverside }
 
 fn entry(id: RequestId, home: Str, listing: Listing?) -> Entry {
   Entry { term: 1, change: Change { id, home, listing } }
 }
 
-fn audit_of(journals: [Journal]) -> Audit {
+fn audit_of(journals: [Journal], committed_at: Duration = 0s) -> Audit {
   var audit = Audit(journals.size)
-  audit.observe(journals.map(journal => View { journal, leads: none }))
+  audit.observe(journals.map(journal => View { journal, leads: none }), committed_at)
   audit
 }
 
@@ -72,7 +74,10 @@ test "the audit notices each way that replication could go wrong" {
 
   var audit = Audit(2)
   journal = Journal()
-  expect audit.observe([View { journal, leads: 1 }, View { journal, leads: 1 }]) fails :two_leaders
+  expect audit.observe(
+    [View { journal, leads: 1 }, View { journal, leads: 1 }],
+    0s,
+  ) fails :two_leaders
 }
 
 test "the audit refuses a home's changes out of order, and lets different homes' be" {
@@ -118,7 +123,7 @@ test "the audit compares every part of an answer, a receipt and an entry" {
 }
 
 // Watch 9 is of prices up to 500, and its first answer shows elm, at position 1.
-fn watching() -> Audit {
+fn watching(committed_at: Duration = 0s) -> Audit {
   log = [
     entry(1, "elm", riverside(400)),
     entry(2, "oak", riverside(900)),
@@ -128,7 +133,7 @@ fn watching() -> Audit {
     entry(6, "elm", none),
     entry(7, "oak", none),
   ]
-  var audit = audit_of([journal_of(log, 6)])
+  var audit = audit_of([journal_of(log, 6)], committed_at)
   audit.open_watch(9, Query { highest: 500 }, 1)
   audit
 }
@@ -218,7 +223,7 @@ test "the audit refuses an ending that has the wrong count, or that nobody asked
 }
 
 test "the audit refuses a watch that's 1s behind, unless it's in doubt" {
-  var audit = watching()
+  var audit = watching(committed_at: 5s)
   for now in [5s, 5999ms] { audit.check_watches(now) }
   expect audit.check_watches(6s) fails :stale_watch
   audit.check_notice(9, :in_doubt)
@@ -233,7 +238,7 @@ test "the audit refuses a watch that's 1s behind, unless it's in doubt" {
 // The same watch has a batch at 3s, 6s and so on. The changes were committed at 1ms, and it has
 // heard as far as this position.
 fn batching(heard: Position) -> Audit {
-  var audit = watching()
+  var audit = watching(committed_at: 1ms)
   audit.open_batch(9, 3s, 0s)
   for position in [heard, 1] { audit.hear_news(9, position) }
   audit.check_watches(1ms)
@@ -275,7 +280,7 @@ test "the audit refuses a batched watch that's 1s behind in hearing, or in losin
 
 test "the audit lets the loss of a home stay saved, but only as long as its gain does" {
   log = [entry(1, "oak", riverside(900)), entry(2, "ash", none), entry(3, "oak", riverside(300))]
-  var audit = audit_of([journal_of(log + [entry(4, "oak", none)], 4)])
+  var audit = audit_of([journal_of(log + [entry(4, "oak", none)], 4)], committed_at: 1ms)
   audit.open_watch(9, Query { highest: 500 }, 1)
   audit.open_batch(9, 3s, 0s)
   audit.hear_news(9, 4)

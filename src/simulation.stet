@@ -257,10 +257,12 @@ fn Simulation.deliver(edit self, take packet: Packet) {
 }
 
 fn Simulation.observe(edit self) {
-  @audit.observe(@servers.map(server => View {
+  views = @servers.map(server => View {
     journal: server.node.journal,
     leads: if server.node.is_leader() { server.node.term } else { none },
-  }))
+  })
+
+  @audit.observe(views, @now)
 }
 
 // The event is noted before it's checked, so that the story shows an answer that breaks a rule.
