@@ -1,7 +1,8 @@
 // A referee that sees every node at once, and stops the simulation if a rule is broken. It works
 // out each search's answer and each watch's lines again from the committed log, with none of the
 // replicas' or the client's rules, so that a mistake in those can't hide itself.
-import ./audit/history { History, is_shown }
+import ./audit/history { History }
+import ./audit/watched { Watched }
 import ./cluster { NodeId }
 import ./journal { Change, Journal, Position, Receipt, RequestId, Stamp, Term }
 import ./listing { Home, Query }
@@ -31,30 +32,13 @@ pub table Violation  | message: Str {
 
 pub data View { journal: read Journal, leads: Term? }
 
-// A watch that has had its first answer, and hasn't ended.
-data Watched {
-  query: Query,
-  position: Position,  // no change up to here is still to be told
-  is_in_doubt: Bool = false,
-}
-
-// Such a watch that was opened with `every`.
-data Batched {
-  interval: Duration,
-  answered_at: Duration,
-  heard: Position,               // a plain watch would have told every change up to here
-  checked: Position,             // no change up to here makes it stale, given what it has told
-  hurried_at: Duration? = none,  // when it last had a reason to tell lines early
-}
-
 pub type Audit {
   history: History = History(),
   leaders: Map<Term, NodeId> = Map(),
   compared: List<Position>,  // by node, how much of its log has been compared with the history
-  watches: Map<RequestId, Watched> = Map(),
-  batches: Map<RequestId, Batched> = Map(),
-  // For each watch that's ending, what was committed before that began.
-  owed: Map<RequestId, Position> = Map(),
+  watches: Map<RequestId, Watched> = Map(),  // from their first answers until they end
+  // What was committed at each `unwatch` whose watch has had no first answer.
+  early_unwatches: Map<RequestId, Position> = Map(),
 }
 
 pub fn Audit.new(node_count: Size) -> Audit { Audit { compared: List.filled(node_count, 0) } }
@@ -114,131 +98,46 @@ pub fn Audit.check_answer(self, query: Query, answer: Snapshot, committed_at_sta
   }
 }
 
-// Call this with a watch's first answer, once that has been checked.
-pub fn Audit.open_watch(edit self, id: RequestId, query: Query, position: Position) {
-  @watches[id] = Watched { query, position }
-}
-
-// Call this next, if the watch saves up its lines.
-pub fn Audit.open_batch(edit self, id: RequestId, interval: Duration, now: Duration) {
-  position = @watches[id].position
-  @batches[id] = Batched { interval, answered_at: now, heard: position, checked: position }
+// Call this with the position of a watch's first answer, once that has been checked. A plain watch
+// has no interval.
+pub fn Audit.open_watch(
+  edit self,
+  id: RequestId,
+  query: Query,
+  interval: Duration?,
+  position: Position,
+  now: Duration,
+) {
+  var watch = Watched(query, interval, position, now)
+  if @early_unwatches.swap_remove(id) is some(owed) { watch.unwatch(owed) }
+  @watches[id] = watch
 }
 
 // A reply that goes as far as this position has reached the watch.
 pub fn Audit.hear_news(edit self, id: RequestId, position: Position) {
-  if edit @batches.get(id) is some(batch) { batch.heard = max(batch.heard, position) }
+  if edit @watches.get(id) is some(watch) { watch.hear_news(position) }
 }
 
-pub fn Audit.unwatch(edit self, id: RequestId) { @owed[id] = @history.end() }
+pub fn Audit.unwatch(edit self, id: RequestId) {
+  if edit @watches.get(id) is some(watch) {
+    watch.unwatch(@history.end())
+  } else {
+    @early_unwatches[id] = @history.end()
+  }
+}
 
 pub fn Audit.check_alteration(edit self, id: RequestId, told: Alteration, now: Duration) {
-  if @batches.has(id) { @check_batched_alteration(id, told, now) }
   edit watch = @watches.get(id) else fail Violation.wrong_line
-  if told != watch.next_due(@history) {
-    if told != @history.alteration_at(watch.query, told.position) { fail Violation.wrong_line }
-
-    fail if told.position <= watch.position {
-      Violation.repeated_line
-    } else {
-      Violation.missing_line
-    }
-  }
-
-  watch.position = told.position
+  watch.check_alteration(told, @history, now)
 }
 
 pub fn Audit.check_notice(edit self, id: RequestId, notice: Notice) {
-  if @batches.has(id) and notice is :ended(_) {
-    if @has_saved(id) { fail Violation.late_line }
-    @batches.swap_remove(id)
-  }
-
   edit watch = @watches.get(id) else fail Violation.wrong_line
-  _ = watch.next_due(@history)
-  match notice {
-    :in_doubt => if replace(edit watch.is_in_doubt, true) { fail Violation.repeated_line }
-    :sure_again => if not replace(edit watch.is_in_doubt, false) { fail Violation.repeated_line }
-    :ended(home_count) => {
-      ended = @watches.swap_remove(id) else panic("the watch was open")
-      owed = @owed.swap_remove(id) else fail Violation.wrong_line
-      count = home_count else return
-      if ended.position < owed { fail Violation.missing_line }
-      if count != @history.results(ended.query, ended.position).size { fail Violation.wrong_line }
-    }
-  }
+  watch.check_notice(notice, @history)
+  if notice is :ended(_) { @watches.swap_remove(id) }
 }
 
 // Call this each millisecond, once the watches have told all that they're going to.
 pub fn Audit.check_watches(edit self, now: Duration) {
-  for id, edit watch in @watches {
-    if watch.is_in_doubt { continue }
-    due = watch.next_due(@history) else continue
-    if now - @history.commit_times[due.position - 1] >= 1s and not @batches.has(id) {
-      fail Violation.stale_watch
-    }
-  }
-
-  for id in @batches.keys() { @check_batch(id, now) }
-}
-
-fn Audit.check_batched_alteration(edit self, id: RequestId, told: Alteration, now: Duration) {
-  if not @is_batch_due(id, now) and @batches[id].hurried_at != now {
-    if not @has_saved_shown_loss(id) { fail Violation.early_line }
-    @batches[id].hurried_at = now
-  }
-
-  @batches[id].checked = told.position
-}
-
-// Unless the watch is in doubt, it has heard of each change that's a second old, and has told it if
-// it loses a home that's on show.
-fn Audit.check_batch(edit self, id: RequestId, now: Duration) {
-  if @is_batch_due(id, now) and @has_saved(id) { fail Violation.late_line }
-  watch = @watches[id]
-  if watch.is_in_doubt { return }
-  edit batch = @batches[id]
-  while @history.commit_times.get(batch.checked) is some(committed_at)
-      and now - committed_at >= 1s {
-    batch.checked += 1
-    change = @history.alteration_at(watch.query, batch.checked) else continue
-    if change.position > batch.heard or watch.still_shows(change, @history) {
-      fail Violation.stale_watch
-    }
-  }
-}
-
-// A watch that's ending may save nothing.
-fn Audit.is_batch_due(self, id: RequestId, now: Duration) -> Bool {
-  batch = @batches[id]
-  (now - batch.answered_at).ms() % batch.interval.ms() == 0 or @owed.has(id)
-}
-
-fn Audit.has_saved(edit self, id: RequestId) -> Bool {
-  @watches[id].next_due(@history) is some(due) and due.position <= @batches[id].heard
-}
-
-fn Audit.has_saved_shown_loss(self, id: RequestId) -> Bool {
-  watch = @watches[id]
-  for position in watch.position + 1..=@batches[id].heard {
-    change = @history.alteration_at(watch.query, position) else continue
-    if watch.still_shows(change, @history) { return true }
-  }
-
-  false
-}
-
-// The change loses a home that's among the watch's first answer and the lines that it has told.
-fn Watched.still_shows(self, change: Alteration, history: History) -> Bool {
-  change.effect is :loses and is_shown(@query, history.listing_at(change.home, @position))
-}
-
-// Passes over the entries that there's nothing to tell of, and returns the next line's change.
-fn Watched.next_due(edit self, history: History) -> Alteration? {
-  while @position < history.end() {
-    if history.alteration_at(@query, @position + 1) is some(due) { return due }
-    @position += 1
-  }
-
-  none
+  for _, edit watch in @watches { watch.check_not_late(@history, now) }
 }

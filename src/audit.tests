@@ -123,7 +123,7 @@ test "the audit compares every part of an answer, a receipt and an entry" {
 }
 
 // Watch 9 is of prices up to 500, and its first answer shows elm, at position 1.
-fn watching(committed_at: Duration = 0s) -> Audit {
+fn watching(committed_at: Duration = 0s, interval: Duration? = none) -> Audit {
   log = [
     entry(1, "elm", riverside(400)),
     entry(2, "oak", riverside(900)),
@@ -134,7 +134,7 @@ fn watching(committed_at: Duration = 0s) -> Audit {
     entry(7, "oak", none),
   ]
   var audit = audit_of([journal_of(log, 6)], committed_at)
-  audit.open_watch(9, Query { highest: 500 }, 1)
+  audit.open_watch(9, Query { highest: 500 }, interval, 1, 0s)
   audit
 }
 
@@ -222,6 +222,20 @@ test "the audit refuses an ending that has the wrong count, or that nobody asked
   expect audit.check_notice(9, :ended(each(0, 2))) fails :wrong_line
 }
 
+test "the audit wants an ending to have what was committed at an `unwatch` before the answer" {
+  log = [entry(1, "elm", riverside(400)), entry(2, "oak", riverside(400))]
+  committed = each(1, 2)
+  var audit = audit_of([journal_of(log, committed)])
+  audit.unwatch(9)
+  audit.observe([View { journal: journal_of(log, 2), leads: none }], 1ms)
+  audit.open_watch(9, Query {}, none, 1, 1ms)
+  if committed == 1 {
+    expect audit.check_notice(9, :ended(1)) succeeds
+  } else {
+    expect audit.check_notice(9, :ended(1)) fails :missing_line
+  }
+}
+
 test "the audit refuses a watch that's 1s behind, unless it's in doubt" {
   var audit = watching(committed_at: 5s)
   for now in [5s, 5999ms] { audit.check_watches(now) }
@@ -238,8 +252,7 @@ test "the audit refuses a watch that's 1s behind, unless it's in doubt" {
 // The same watch has a batch at 3s, 6s and so on. The changes were committed at 1ms, and it has
 // heard as far as this position.
 fn batching(heard: Position) -> Audit {
-  var audit = watching(committed_at: 1ms)
-  audit.open_batch(9, 3s, 0s)
+  var audit = watching(committed_at: 1ms, interval: 3s)
   for position in [heard, 1] { audit.hear_news(9, position) }
   audit.check_watches(1ms)
   audit
@@ -281,8 +294,7 @@ test "the audit refuses a batched watch that's 1s behind in hearing, or in losin
 test "the audit lets the loss of a home stay saved, but only as long as its gain does" {
   log = [entry(1, "oak", riverside(900)), entry(2, "ash", none), entry(3, "oak", riverside(300))]
   var audit = audit_of([journal_of(log + [entry(4, "oak", none)], 4)], committed_at: 1ms)
-  audit.open_watch(9, Query { highest: 500 }, 1)
-  audit.open_batch(9, 3s, 0s)
+  audit.open_watch(9, Query { highest: 500 }, 3s, 1, 0s)
   audit.hear_news(9, 4)
   for now in [1ms, 2s] { audit.check_watches(now) }
   var early = copy audit

@@ -312,8 +312,8 @@ fn Simulation.finish(edit self, take outcome: Outcome) {
       given = answer else return
       @audit.check_answer(open.query, given.snapshot, committed)
       if open.watch is some(opening) {
-        @audit.open_watch(open.id, open.query, given.snapshot.stamp.position)
-        if opening.interval is some(interval) { @audit.open_batch(open.id, interval, @now) }
+        position = given.snapshot.stamp.position
+        @audit.open_watch(open.id, open.query, opening.interval, position, @now)
       }
     }
     :altered(id, alterations) => for alteration in alterations {
