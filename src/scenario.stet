@@ -111,53 +111,71 @@ fn Parser.add_step(edit self, take step: Step) {
   @scenario.steps.push(step)
 }
 
-fn parse_step(words: [Str], node_count: NodeCount) -> Step {
-  // The `&` may touch the last word, and isn't part of it.
-  line = words.join(" ")
-  errand = line.trim_suffix("&").words().list()
-  if errand is ["list" | "withdraw" | "search" | "watch", ..] {
-    return :request(parse_errand(errand), line.ends_with("&"))
-  }
+// The word that a step begins with. Only some steps may end in `&`.
+table Verb  | may_run_in_background: Bool {
+  list      | true
+  withdraw  | true
+  search    | true
+  watch     | true
+  unwatch   | true
+  wait      | false
+  delay     | false
+  jitter    | false
+  lose      | false
+  duplicate | false
+  slow      | false
+  isolate   | false
+  heal      | false
+  crash     | false
+  restart   | false
+  elect     | false
+}
 
-  if errand is ["unwatch", ..] {
-    [_, number] = errand else fail Problem.bad_words
-    id = RequestId.of(whole_number(number) else fail Problem.bad_watch) else fail Problem.bad_watch
-    return :unwatch(id, line.ends_with("&"))
-  }
-
-  match words {
-    ["wait"] => :wait_for_requests
-    ["wait", span] => :wait(parse_span(span))
-    ["delay", "commits", span] => :inject(:delay_commits(parse_span(span)))
-    ["delay", "notices", span] => :inject(:delay_notices(parse_span(span)))
-    ["jitter", span] => :inject(:jitter(parse_span(span)))
-    ["lose", percent] => :inject(:lose(parse_percent(percent)))
-    ["duplicate", percent] => :inject(:duplicate(parse_percent(percent)))
-    ["slow", target, span] => :slow(parse_target(target, node_count), parse_span(span))
-    ["isolate", _, ..] => :isolate(words[1..].map(word => parse_target(word, node_count)))
-    ["heal"] => :heal
-    ["crash", target] => :crash(parse_target(target, node_count))
-    ["restart"] => :restart
-    ["elect", target] => :elect(parse_target(target, node_count))
-    ["wait" | "delay" | "jitter" | "lose" | "duplicate" | "slow", ..] => fail Problem.bad_words
-    ["isolate" | "heal" | "crash" | "restart" | "elect", ..] => fail Problem.bad_words
-    else => fail Problem.unknown_step
+fn parse_step(typed: [Str], node_count: NodeCount) -> Step {
+  shortened = without_ampersand(typed)
+  in_background = shortened is not none
+  words = if shortened is some(rest) { rest[..] } else { typed }
+  verb = Verb.from_name(words[0]) else fail Problem.unknown_step
+  match (verb, words[1..]) {
+    (:list, [home, price, _, ..]) => {
+      listing = Listing { price: parse_price(price), neighborhood: parse_neighborhood(words[3..]) }
+      :request(:list(home, listing), in_background)
+    }
+    (:withdraw, [home]) => :request(:withdraw(home), in_background)
+    (:search, query) => :request(:search(parse_query(query)), in_background)
+    (:watch, ["every"]) => fail Problem.bad_interval
+    (:watch, ["every", span, ..]) =>
+      :request(parse_watch(words[3..], parse_interval(span)), in_background)
+    (:watch, query) => :request(parse_watch(query, none), in_background)
+    (:unwatch, [number]) => :unwatch(parse_watch_number(number), in_background)
+    (:wait, []) => :wait_for_requests
+    (:wait, [span]) => :wait(parse_span(span))
+    (:delay, ["commits", span]) => :inject(:delay_commits(parse_span(span)))
+    (:delay, ["notices", span]) => :inject(:delay_notices(parse_span(span)))
+    (:jitter, [span]) => :inject(:jitter(parse_span(span)))
+    (:lose, [percent]) => :inject(:lose(parse_percent(percent)))
+    (:duplicate, [percent]) => :inject(:duplicate(parse_percent(percent)))
+    (:slow, [target, span]) => :slow(parse_target(target, node_count), parse_span(span))
+    (:isolate, [_, ..]) => :isolate(words[1..].map(word => parse_target(word, node_count)))
+    (:heal, []) => :heal
+    (:crash, [target]) => :crash(parse_target(target, node_count))
+    (:restart, []) => :restart
+    (:elect, [target]) => :elect(parse_target(target, node_count))
+    else => fail Problem.bad_words
   }
 }
 
-fn parse_errand(words: [Str]) -> Errand {
-  match words {
-    ["list", home, price, _, ..] => :list(home, Listing {
-      price: parse_price(price),
-      neighborhood: parse_neighborhood(words[3..]),
-    })
-    ["withdraw", home] => :withdraw(home)
-    ["search", ..] => :search(parse_query(words[1..]))
-    ["watch", "every"] => fail Problem.bad_interval
-    ["watch", "every", interval, ..] => parse_watch(words[3..], parse_interval(interval))
-    ["watch", ..] => parse_watch(words[1..], none)
-    else => fail Problem.bad_words
-  }
+// Returns none unless the step ends in `&`, and may. The `&` may touch the last word.
+fn without_ampersand(typed: [Str]) -> List<Str>? {
+  last = try (try typed.last()).strip_suffix("&")
+  var words = copy typed[..typed.size - 1]
+  if not last.is_empty() { words.push(last) }
+  verb = try Verb.from_name(try words.first())
+  if verb.may_run_in_background { words } else { none }
+}
+
+fn parse_watch_number(word: Str) -> RequestId {
+  RequestId.of(whole_number(word) else fail Problem.bad_watch) else fail Problem.bad_watch
 }
 
 fn parse_watch(words: [Str], interval: Interval?) -> Errand {

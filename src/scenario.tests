@@ -48,6 +48,11 @@ test "a name may have `&` or `#` inside it" {
   expect parse("list apt#4 5 B&O & Ward#3").steps == [:request(:list("apt#4", listing), false)]
 }
 
+test "only the last `&` sends a request to the background, even if it touches the verb" {
+  expect parse("search&").steps == [:request(:search(Query {}), true)]
+  expect parse(each("withdraw & &", "withdraw &&")).steps == [:request(:withdraw("&"), true)]
+}
+
 fn problem_in(script: [u8]) -> Problem? {
   _ = parse(script) catch bad { return bad.problem }
   none
@@ -56,6 +61,12 @@ fn problem_in(script: [u8]) -> Problem? {
 test problem_in {
   "sell elm"                               => :unknown_step
   "&"                                      => :unknown_step
+  "heal&"                                  => :unknown_step
+  "search&&"                               => :unknown_step
+  "list&"                                  => :bad_words
+  "wait 2s&"                               => :bad_span
+  "isolate n1 &"                           => :bad_target
+  "delay soon 2s"                          => :bad_words
   "list elm 5"                             => :bad_words
   "list elm 5 &"                           => :bad_words
   "search in"                              => :bad_words
@@ -98,6 +109,12 @@ test problem_in {
   "withdraw apt #&"                        => :bad_number_sign
   "nodes 3 #three"                         => :bad_number_sign
   [0xff]                                   => :bad_text
+}
+
+test "the message for an unknown step names every step" {
+  [.., last] = Verb.all else panic("there are steps")
+  others = Verb.all[..Verb.all.size - 1].map(verb => verb.name).join(", ")
+  expect Problem.unknown_step.message.ends_with("The steps are {others} and {last.name}")
 }
 
 // What someone might type in a name, or after one.
