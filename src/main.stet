@@ -124,23 +124,28 @@ fn play<E>(
   claim if succeeds { no_rule_was_broken() }
 
   var simulation = Simulation(script.node_count, seed, patience)
-  for at in 0..=script.steps.size {
-    var broken: Violation? = none
-    {
-      if script.steps.get(at) is some(step) { simulation.run(step) } else { simulation.conclude() }
-    } catch violation {
-      broken = violation
+  var broken: Violation? = none
+  {
+    for step in script.steps {
+      simulation.run(step)
+      pass_on(simulation.take_events(), edit tally, show)
     }
 
-    for event in simulation.take_events() {
-      tally.add(event)
-      show(event)
-    }
-
-    if broken is some(violation) { fail violation }
+    simulation.conclude()
+  } catch Violation(violation) {
+    broken = violation
   }
 
+  pass_on(simulation.take_events(), edit tally, show)
+  if broken is some(violation) { fail violation }
   tally.add_load(simulation.load)
+}
+
+fn pass_on<E>(events: [Event], edit tally: Tally, show: fn(Event) fails E) {
+  for event in events {
+    tally.add(event)
+    show(event)
+  }
 }
 
 fn complain(exit_code: u8, message: Str) -> u8 {
