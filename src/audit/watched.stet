@@ -69,6 +69,7 @@ pub fn Watched.check_notice(edit self, notice: Notice, history: History) {
 
 // Checks that by now, it has told all that it had to.
 pub fn Watched.check_not_late(edit self, history: History, now: Duration) {
+  if @position >= history.end() { return }
   if @is_batch_due(now) { @check_nothing_is_saved(history) }
   if not @is_in_doubt { @check_not_stale(history, now) }
 }

@@ -83,8 +83,7 @@ pub fn Server.receive(edit self, message: Message, now: Duration) -> Message? {
     :hear_leader(is_backed) => {
       if is_backed { @back(message.from, now) }
 
-      // If the node has no reply, the sender is out of date. It would keep asking if it weren't
-      // told.
+      // With no reply from the node, the sender is out of date, and would keep asking unless told.
       @node.receive(message) else @node.ahead_notice(message.from)
     }
     :hear_candidate => {
@@ -101,12 +100,18 @@ pub fn Server.receive(edit self, message: Message, now: Duration) -> Message? {
 
 // What a server does with a message from another.
 pub type Reception =
+  // The server turns it away.
   | ignore
-  | defend_lead(last: Stamp)  // a leader or an incumbent turns it away, but heeds its term and log
-  | hear_leader(is_backed: Bool)  // it's from a leader or an incumbent, which always gets a reply
-  | hear_candidate  // the server backs the sender if its node votes for it
-  | hear  // the server backs no one for it
+  // A leader or an incumbent turns it away, but heeds the sender's term and log.
+  | defend_lead(last: Stamp)
+  // It's from a leader or an incumbent, which always gets a reply.
+  | hear_leader(is_backed: Bool)
+  // The server backs the sender if its node votes for it.
+  | hear_candidate
+  // The node hears it, and the server backs no one for it.
+  | hear
 
+// A server that's taken has a leader or a candidate already, and it isn't the sender.
 pub fn Server.reception_of(self, message: Message, now: Duration) -> Reception {
   is_taken = @holds_lead() or (now < @loyalty.until and message.from != @loyalty.to)
   match message.body {
@@ -146,12 +151,15 @@ fn Server.defend_lead(edit self, term: Term, last: Stamp, now: Duration) {
   }
 }
 
-// The tick of a server that isn't leading.
-fn Server.seek_election(edit self, now: Duration) -> List<Packet> {
+// The tick of a server that isn't leading. It's inline, as most ticks are these and send nothing.
+inline fn Server.seek_election(edit self, now: Duration) -> List<Packet> {
   if @has_support() { return @stand(now, :polled) }
   match @stance {
     // It polls even as a candidate, since the nodes that it needs may have voted in that term.
-    :incumbent(_, _) => @ask_for_votes(now) + @poll_as_incumbent(now)
+    :incumbent(_, poll_at) => {
+      requests = @ask_for_votes(now)
+      if now < poll_at { requests } else { requests + @poll_as_incumbent(now) }
+    }
     :waiting | :polling(_) if now >= @election_at => {
       poll = @new_poll(now)
       @stance = :polling(poll)
@@ -170,7 +178,6 @@ fn Server.has_support(self) -> Bool {
 
 // An incumbent repeats its poll for as long as its term is the same, and so keeps its support.
 fn Server.poll_as_incumbent(edit self, now: Duration) -> List<Packet> {
-  if @stance is :incumbent(_, poll_at) and now < poll_at { return [] }
   poll = if @stance.poll() is some(last) and last.term == @node.term {
     last
   } else {
