@@ -4,6 +4,7 @@ import ./system/playing { script_of }
 
 const samples = embed "../scenarios/"
 const stories = embed "../test/expected/"
+const readme = embed "../README.md"
 
 fn with_tool(scene: fn()) {
   scenarios.run(main, autostart: false, files: [("in", "heal\n")], scene)
@@ -19,6 +20,17 @@ test "each sample scenario tells its story" with scenarios {
   with_tool(() => {
     expect run_command("run", input: samples[at].1.utf8_lossy())
       == CommandResult { stdout: stories[at].1.utf8_lossy() }
+  })
+}
+
+fn part_of_readme(start: Str, end: Str) -> Text {
+  (readme.utf8_lossy().cut_text(start).1 else panic("README.md has no such part")).cut_text(end).0
+}
+
+test "the example in README.md runs as it's shown" with scenarios {
+  with_tool(() => {
+    expect run_command("run", input: part_of_readme("run <<END\n", "END\n"))
+      == CommandResult { stdout: part_of_readme("```text\n", "```") }
   })
 }
 
