@@ -10,8 +10,8 @@ import /src/listing { Query }
 import /src/news { Alteration, News, alterations_in }
 import /src/server { Packet, Reply, Request }
 import ./freshness {
-  Start, answer_is_fresh, is_committed, is_fresh, new_report_fits, report_fits, report_keeps_fit,
-  same_results, search_fits,
+  Start, answer_is_fresh, is_committed, is_fresh, new_report_fits, report_fits, same_results,
+  search_fits,
 }
 import ./past { growth_chains, history_grows, history_is_well_formed }
 import ./saving {
@@ -495,11 +495,6 @@ proof fn reply_keeps_fit(agency: Agency, open: OpenSearch, from: NodeId, reply: 
   claim agency.searches.get(open.id) is some(start)
     and start.query == open.query
     and search_fits(open.search, start, agency.history())
-
-  if reply is :report(id, report) and id == open.id {
-    spec was = agency.client.searches[id].search
-    report_keeps_fit(was, open.search, from, report, agency.searches[id], agency.history())
-  }
 }
 
 proof fn news_is_saved(

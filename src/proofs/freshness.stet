@@ -75,19 +75,6 @@ pub proof fn new_report_fits(report: Report, node: Node, start: Start, now: Past
   }
 }
 
-pub proof fn report_keeps_fit(
-  was: Search,
-  search: Search,
-  from: NodeId,
-  report: Report,
-  start: Start,
-  history: [Entry],
-) {
-  require search_fits(was, start, history), report_fits(report, from, start, history)
-  require search.has_only_heard(was, from, report)
-  claim search_fits(search, start, history)
-}
-
 pub proof fn same_results(snapshot: Snapshot, query: Query, a: [Entry], b: [Entry]) {
   require is_committed(snapshot, query, a), agree_up_to(a, b, snapshot.stamp.position)
   claim is_committed(snapshot, query, b)
