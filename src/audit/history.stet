@@ -31,7 +31,7 @@ pub fn History.record(edit self, entry: Entry, now: Duration) {
 }
 
 // The home has to have a committed change.
-pub fn History.listing_at(self, home: Str, position: Int) -> Listing? {
+pub fn History.listing_at(self, home: Str, position: Int) -> read Listing? {
   versions = @versions[home]
   versions[..versions.partition_point(version => version.position <= position)].last()?.listing
 }
@@ -48,12 +48,19 @@ pub fn History.results(self, query: Query, position: Position) -> Catalog {
   homes
 }
 
-pub fn History.alteration_at(self, query: Query, position: Position) -> Alteration? {
+// Returns none if the entry that ends at the position leaves the results as they were.
+pub fn History.effect_at(self, query: Query, position: Position) -> Effect? {
   change = try @entries.get(position - 1)?.change
   before = @listing_at(change.home, position - 1)
   (was_shown, is_now_shown) = (is_shown(query, before), is_shown(query, change.listing))
   if before == change.listing or not (was_shown or is_now_shown) { return none }
-  effect: Effect = if not was_shown { :gains } else if is_now_shown { :updates } else { :loses }
+  if not was_shown { :gains } else if is_now_shown { :updates } else { :loses }
+}
+
+pub fn History.alteration_at(self, query: Query, position: Position) -> Alteration? {
+  effect = try @effect_at(query, position)
+  change = @entries[position - 1].change else panic("only a change has an effect")
+  before = @listing_at(change.home, position - 1)
   Alteration { effect, position, home: change.home, before, after: change.listing }
 }
 

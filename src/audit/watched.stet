@@ -40,7 +40,8 @@ pub fn Watched.unwatch(edit self, owed: Position) { @owed = owed }
 
 pub fn Watched.check_alteration(edit self, told: Alteration, history: History, now: Duration) {
   @check_not_early(history, now)
-  if told != @skip_to_next_line(history) {
+  @skip_to_next_line(history)
+  if told != history.alteration_at(@query, @position + 1) {
     if told != history.alteration_at(@query, told.position) { fail Violation.wrong_line }
     if told.position <= @position { fail Violation.repeated_line }
     fail Violation.missing_line
@@ -60,7 +61,7 @@ pub fn Watched.check_notice(edit self, notice: Notice, history: History) {
       @check_nothing_is_saved(history)
       owed = @owed else fail Violation.wrong_line
       count = home_count else return
-      _ = @skip_to_next_line(history)
+      @skip_to_next_line(history)
       if @position < owed { fail Violation.missing_line }
       if count != history.results(@query, @position).size { fail Violation.wrong_line }
     }
@@ -76,7 +77,7 @@ pub fn Watched.check_not_late(edit self, history: History, now: Duration) {
 
 // The watch has told each change that's a second old, or else may keep it saved.
 fn Watched.check_not_stale(edit self, history: History, now: Duration) {
-  if @skip_to_next_line(history) is none { return }
+  @skip_to_next_line(history)
   @fresh_up_to = max(@fresh_up_to, @position)
   while history.commit_times.get(@fresh_up_to) is some(committed_at) and now - committed_at >= 1s {
     untold = history.alteration_at(@query, @fresh_up_to + 1)
@@ -102,8 +103,8 @@ fn Watched.check_not_early(edit self, history: History, now: Duration) {
 
 fn Watched.check_nothing_is_saved(edit self, history: History) {
   heard = @batching?.heard else return
-  next = @skip_to_next_line(history) else return
-  if next.position <= heard { fail Violation.late_line }
+  @skip_to_next_line(history)
+  if @position < min(heard, history.end()) { fail Violation.late_line }
 }
 
 // A watch that's ending may save nothing, so its batch is always due.
@@ -126,12 +127,9 @@ fn Watched.loses_shown_home(self, change: Alteration, history: History) -> Bool 
   change.effect is :loses and is_shown(@query, history.listing_at(change.home, @position))
 }
 
-// Moves past the entries that there's nothing to tell of, and returns the next line's change.
-fn Watched.skip_to_next_line(edit self, history: History) -> Alteration? {
-  while @position < history.end() {
-    if history.alteration_at(@query, @position + 1) is some(next) { return next }
+// Moves past the entries that there's nothing to tell of.
+fn Watched.skip_to_next_line(edit self, history: History) {
+  while @position < history.end() and history.effect_at(@query, @position + 1) is none {
     @position += 1
   }
-
-  none
 }
